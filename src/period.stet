@@ -1,0 +1,35 @@
+// The month that's being reconciled, and the time around it that's read too.
+import time
+import zone { Zone }
+
+pub type Days = Int where 0 <= it <= 3660
+
+// From `start` up to, but not including, `end`.
+pub data Span { start: Moment, end: Moment }
+
+pub fn Span.has(self, moment: Moment) -> Bool { @start <= moment < @end }
+
+// Returns `cents` if they moved during this span, and otherwise nothing.
+pub fn Span.counted(self, moment: Moment, cents: Int) -> Int {
+  if @has(moment) { cents } else { 0 }
+}
+
+pub data Period {
+  month: Span,
+  window: Span,   // the month with its margins
+  lag: Duration,  // how long one side may ordinarily take to follow the other
+}
+
+// Returns none if a margin would leave the calendar.
+pub fn of_month(month: time.YearMonth, local: Zone, margin: Days, lag: Days) -> Period? {
+  first = month.first_day()
+  next = try month.last_day().plus_days(1)
+  Period {
+    month: Span { start: local.start_of_day(first), end: local.start_of_day(next) },
+    window: Span {
+      start: local.start_of_day(try first.plus_days(-margin)),
+      end: local.start_of_day(try next.plus_days(margin)),
+    },
+    lag: 24h * lag,
+  }
+}

@@ -1,0 +1,24 @@
+import tzdata
+import ./samples { january }
+
+fn moment(text: Str) -> Moment { time.parse(text) else panic("that's a time") }
+
+test "a month has its first instant, and not the next month's" {
+  month = january().month
+  expect month.has(moment("2027-01-01T00:00:00Z")) and month.has(moment("2027-01-31T23:59:59.999Z"))
+  expect not month.has(moment("2026-12-31T23:59:59.999Z"))
+  expect not month.has(moment("2027-02-01T00:00:00Z"))
+}
+
+test "the month and its margins follow local clocks" {
+  new_york = tzdata.load("America/New_York") else panic("that's a zone")
+  march = of_month(time.YearMonth { year: 2027, month: 3 }, new_york, 7, 3) else panic("in range")
+  expect march.month.start == moment("2027-03-01T05:00:00Z")
+  expect march.month.end == moment("2027-04-01T04:00:00Z")
+  expect march.window.start == moment("2027-02-22T05:00:00Z")
+  expect march.window.end == moment("2027-04-08T04:00:00Z")
+}
+
+test "a month at the end of the calendar is refused" {
+  expect of_month(time.YearMonth { year: 9999, month: 12 }, Zone.new_utc(), 7, 3) is none
+}

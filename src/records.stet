@@ -1,0 +1,54 @@
+// What the shop and the processor list, as they send it.
+import json { Json }
+
+// The limit is a billion in whole units, which keeps any sum that fits in memory inside an Int.
+const max_cents = 100_000_000_000
+
+pub type Cents = Int where 0 <= it <= max_cents
+
+// A fee is negative when the processor gives one back.
+pub type Fee = Int where -max_cents <= it <= max_cents
+
+pub type Id = Text where not it.is_empty(), "can't be empty"
+
+pub data Order {
+  id: Id,
+  placed_at: Moment,
+  total_cents: Cents,
+  currency: Text,
+  refunds: List<Refund> = [],
+}
+
+pub data Refund { issued_at: Moment, amount_cents: Cents }
+
+// A `fee` is one that's charged to the whole account, such as a monthly one.
+pub type Kind = charge | refund | fee
+
+// Any movement of money at the processor.
+pub data Payment {
+  id: Id,
+  kind: Kind,
+  created_at: Moment,
+  amount_cents: Cents,
+  fee_cents: Fee = 0,
+  currency: Text,
+  reference: Text? = none,  // the id of an order
+  charge: Text? = none,     // on a refund, the id of the charge that it reverses
+}
+
+pub Order is Json
+pub Payment is Json
+
+// Returns what an amount of this kind adds to a total.
+pub fn signed(kind: Kind, cents: Int) -> Int {
+  match kind {
+    :charge => cents
+    :refund | :fee => -cents
+  }
+}
+
+// Some services send a blank text for a reference that they don't have.
+pub fn Payment.order_id(self) -> Str? {
+  id = (try @reference).trim()
+  if id.is_empty() { none } else { id }
+}

@@ -1,0 +1,41 @@
+// Short ways to write records for January 2027, for the tests of every module.
+import time
+import zone
+import ./period { Period }
+import ./records { Cents, Order, Payment, Refund }
+
+// January in UTC, with a margin of a week and a lag of three days.
+pub fn january() -> Period {
+  month = time.YearMonth { year: 2027, month: 1 }
+  period.of_month(month, zone.Zone.new_utc(), 7, 3) else panic("January is in range")
+}
+
+// Returns noon on this day of January. Day 0 is the last of December, and 32 the first of February.
+pub fn day(number: Int) -> Moment { january().month.start + 24h * (number - 1) + 12h }
+
+pub fn order(id: Str, at: Moment, cents: Cents, refunds: [(Moment, Int)] = []) -> Order {
+  issued = refunds.map(((issued_at, amount_cents)) => Refund { issued_at, amount_cents })
+  Order { id, placed_at: at, total_cents: cents, currency: "USD", refunds: issued }
+}
+
+pub fn charge(id: Str, at: Moment, cents: Cents, reference: Str? = none, fee: Int = 0) -> Payment {
+  Payment {
+    id,
+    kind: :charge,
+    created_at: at,
+    amount_cents: cents,
+    fee_cents: fee,
+    currency: "USD",
+    reference,
+  }
+}
+
+pub fn refund(
+  id: Str,
+  at: Moment,
+  cents: Cents,
+  reference: Str? = none,
+  of: Str? = none,
+) -> Payment {
+  Payment { ..charge(id, at, cents, reference), kind: :refund, charge: of }
+}
