@@ -18,7 +18,7 @@ pub data Period {
   month: Span,
   window: Span,   // the month with its margins
   lag: Duration,  // how long one side may ordinarily take to follow the other
-}
+} where window.start <= month.start and month.end <= window.end
 
 // Returns none if a margin would leave the calendar.
 pub fn of_month(month: time.YearMonth, local: Zone, margin: Days, lag: Days) -> Period? {

@@ -1,0 +1,155 @@
+// Both sides' records, and which money at the processor answers which at the shop. The matching
+// modules decide what to join, but can only do it through `assign` and `link`.
+import ./period { Period, Span }
+import ./records { Cents, Kind, Order, Payment, signed }
+
+// A sale or a refund in the shop's books. `open` is the part that no payment answers yet.
+pub data Entry { order: Size, kind: Kind, at: Moment, cents: Cents, open: Cents }
+
+// A record at the processor. `open` is the part that answers no entry yet.
+pub data Movement { payment: Payment, open: Cents, owner: Owner? = none }
+
+pub data Owner { order: Size, basis: Basis }
+pub type Basis = reference | its_charge | amount_and_time
+
+// Says that some of a movement answers some of an entry.
+pub data Link {
+  entry: Size,
+  movement: Size,
+  kind: Kind,
+  cents: Cents,
+  booked_at: Moment,
+  moved_at: Moment,
+}
+
+pub type Ledger {
+  pub readonly period: Period,
+  pub readonly orders: List<Order>,
+  pub readonly entries: List<Entry>,
+  pub readonly movements: List<Movement>,
+  pub readonly links: List<Link>,
+  pub readonly shop_total: Int,
+  pub readonly processor_total: Int,
+}
+  // A payment only ever goes toward entries of the one order that owns it.
+  claim every link in @links {
+    link.entry < @entries.size
+      and link.movement < @movements.size
+      and @movements[link.movement].owner is some(owner)
+      and owner.order == @entries[link.entry].order
+  }
+
+  // Each cent of a payment or an entry is either open or in exactly one link.
+  claim every at, movement in @movements {
+    movement.open + @links.sum(link => if link.movement == at { link.cents } else { 0 })
+      == movement.payment.amount_cents
+  }
+  claim every at, entry in @entries {
+    entry.open + @links.sum(link => if link.entry == at { link.cents } else { 0 }) == entry.cents
+  }
+
+  // So each total is made of what's linked and what's open, which is what the bridge relies on.
+  claim @shop_total
+    == @links.sum(link => link.booked_in(@period.month))
+      + @entries.sum(entry => entry.open_in(@period.month))
+  claim @processor_total
+    == @links.sum(link => link.moved_in(@period.month))
+      + @movements.sum(movement => movement.open_in(@period.month) - movement.fee_in(@period.month))
+
+pub fn Link.booked_in(self, month: Span) -> Int { month.counted(@booked_at, signed(@kind, @cents)) }
+pub fn Link.moved_in(self, month: Span) -> Int { month.counted(@moved_at, signed(@kind, @cents)) }
+pub fn Entry.open_in(self, month: Span) -> Int { month.counted(@at, signed(@kind, @open)) }
+
+pub fn Movement.open_in(self, month: Span) -> Int {
+  month.counted(@payment.created_at, signed(@payment.kind, @open))
+}
+
+pub fn Movement.fee_in(self, month: Span) -> Int {
+  month.counted(@payment.created_at, @payment.fee_cents)
+}
+
+// What an order adds to the shop's total for the month.
+pub spec fn net_sales(order: Order, month: Span) -> Int {
+  (if month.start <= order.placed_at < month.end { order.total_cents } else { 0 })
+    - order.refunds.sum(refund => {
+      if month.start <= refund.issued_at < month.end { refund.amount_cents } else { 0 }
+    })
+}
+
+// What a payment adds to the processor's total for the month.
+pub spec fn net_receipts(payment: Payment, month: Span) -> Int {
+  if not (month.start <= payment.created_at < month.end) { return 0 }
+  (if payment.kind is :charge { payment.amount_cents } else { -payment.amount_cents })
+    - payment.fee_cents
+}
+
+// Starts with nothing matched. Whatever happened outside the window is left out, such as the sale
+// of an old order that's listed for its refund, because the other side of it wasn't read.
+pub fn Ledger.new(period: Period, take orders: List<Order>, payments: [Payment]) -> Ledger {
+  claim result.shop_total == (old orders).sum(order => net_sales(order, period.month))
+  claim result.processor_total == payments.sum(payment => net_receipts(payment, period.month))
+
+  entries = entries_of(orders, period)
+  movements = payments
+    .filter(payment => period.window.has(payment.created_at))
+    .map(payment => Movement { payment, open: payment.amount_cents })
+
+  month = period.month
+  shop_total = entries.sum(entry => entry.open_in(month))
+  processor_total = movements.sum(movement => movement.open_in(month) - movement.fee_in(month))
+  Ledger { period, orders, entries, movements, links: [], shop_total, processor_total }
+}
+
+fn entries_of(orders: [Order], period: Period) -> List<Entry> {
+  claim every entry in result { entry.open == entry.cents }
+  claim result.sum(entry => entry.open_in(period.month))
+    == orders.sum(order => net_sales(order, period.month))
+
+  var entries = List<Entry>()
+  for at, order in orders { entries.append(entries_of_order(at, order, period)) }
+  entries
+}
+
+fn entries_of_order(at: Size, order: Order, period: Period) -> List<Entry> {
+  claim every entry in result { entry.open == entry.cents }
+  claim result.sum(entry => entry.open_in(period.month)) == net_sales(order, period.month)
+
+  var entries = order.refunds.map(refund => {
+    open_entry(at, :refund, refund.issued_at, refund.amount_cents)
+  })
+
+  entries.insert(0, open_entry(at, :charge, order.placed_at, order.total_cents))
+  entries.filter(entry => period.window.has(entry.at))
+}
+
+fn open_entry(order: Size, kind: Kind, at: Moment, cents: Cents) -> Entry {
+  Entry { order, kind, at, cents, open: cents }
+}
+
+// Gives a movement to an order, for good.
+pub fn Ledger.assign(edit self, movement: Size, owner: Owner) {
+  require movement < @movements.size and @movements[movement].owner is none
+
+  @movements[movement].owner = owner
+}
+
+// Sets as much as it can of a movement against an entry of the order that owns it.
+pub fn Ledger.link(edit self, entry: Size, movement: Size) {
+  require entry < @entries.size and movement < @movements.size
+  require @movements[movement].owner is some(owner) and owner.order == @entries[entry].order
+  require @movements[movement].payment.kind == @entries[entry].kind
+
+  cents = min(@entries[entry].open, @movements[movement].open)
+  if cents == 0 { return }
+
+  @entries[entry].open -= cents
+  @movements[movement].open -= cents
+  @links.push(Link {
+    entry,
+    movement,
+    kind: @entries[entry].kind,
+    cents,
+    booked_at: @entries[entry].at,
+    moved_at: @movements[movement].payment.created_at,
+  })
+}
