@@ -33,3 +33,7 @@ pub fn of_month(month: time.YearMonth, local: Zone, margin: Days, lag: Days) -> 
     lag: 24h * lag,
   }
 }
+
+pub fn gap(a: Moment, b: Moment) -> Duration {
+  if a < b { b - a } else { a - b }
+}

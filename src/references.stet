@@ -1,0 +1,60 @@
+// Matches the payments that say whose they are, however late they came and whatever their amounts.
+import ./ledger { Ledger, Owner }
+import ./period
+import ./records { Kind }
+
+// Gives each charge and refund to the order that it names.
+pub fn assign_named(edit books: Ledger) {
+  var order_by_id = Map<Text, Size>()
+  for at, order in books.orders { order_by_id[order.id] = at }
+
+  for at in 0..books.movements.size {
+    payment = books.movements[at].payment
+    if payment.kind is :fee { continue }
+    id = payment.order_id() else continue
+    order = order_by_id.get(id) else continue
+    books.assign(at, Owner { order, basis: :reference })
+  }
+}
+
+// Gives each refund that has no order yet to the order of the charge that it reverses.
+pub fn assign_refunds_by_charge(edit books: Ledger) {
+  var order_by_charge = Map<Text, Size>()
+  for movement in books.movements {
+    if movement.payment.kind is :charge and movement.owner is some(owner) {
+      order_by_charge[movement.payment.id] = owner.order
+    }
+  }
+
+  for at in 0..books.movements.size {
+    movement = books.movements[at]
+    if movement.payment.kind is not :refund or movement.owner is not none { continue }
+    charge = movement.payment.charge else continue
+    order = order_by_charge.get(charge) else continue
+    books.assign(at, Owner { order, basis: :its_charge })
+  }
+}
+
+// Sets each order's payments of this kind against its entries, until one side runs out. Equal
+// amounts go first, so that a refund that never went out isn't covered by a part of another.
+pub fn link_assigned(edit books: Ledger, kind: Kind) {
+  var entries_by_order = List.filled(books.orders.size, List<Size>())
+  for at, entry in books.entries {
+    if entry.kind == kind { entries_by_order[entry.order].push(at) }
+  }
+
+  var pairs = List<(Size, Size)>()
+  for at, movement in books.movements {
+    if movement.payment.kind == kind and movement.owner is some(owner) {
+      for entry in entries_by_order[owner.order] { pairs.push((entry, at)) }
+    }
+  }
+
+  pairs.sort_by(((entry, movement)) => {
+    booked = books.entries[entry]
+    moved = books.movements[movement].payment
+    (booked.cents != moved.amount_cents, period.gap(booked.at, moved.created_at))
+  })
+
+  for (entry, movement) in pairs { books.link(entry, movement) }
+}

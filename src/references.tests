@@ -1,0 +1,58 @@
+import ./records { Order, Payment }
+import ./samples { charge, day, january, order, refund }
+
+fn matched(orders: List<Order>, payments: List<Payment>) -> Ledger {
+  var books = Ledger(january(), orders, payments)
+  assign_named(edit books)
+  assign_refunds_by_charge(edit books)
+  link_assigned(edit books, :charge)
+  link_assigned(edit books, :refund)
+  books
+}
+
+fn owners(books: Ledger) -> Text {
+  books.movements
+    .map(movement => movement.owner.map(owner => "{books.orders[owner.order].id}") else "-")
+    .join(" ")
+}
+
+fn open_entries(books: Ledger) -> List<Int> { books.entries.map(entry => Int(entry.open)) }
+
+test "an order can be paid in any number of parts, however late" {
+  payments = List.filled_by(5, i => charge("p{i}", day(1 + 7 * i), 200, "A"))
+  books = matched([order("A", day(1), 1000)], payments)
+  expect owners(books) == "A A A A A" and open_entries(books) == [0]
+}
+
+test "the second of two full charges is the one that's left over" {
+  payments = [charge("q", day(3), 1000, "A"), charge("p", day(1), 1000, "A")]
+  books = matched([order("A", day(1), 1000)], payments)
+  expect books.movements.map(movement => movement.open) == [1000, 0]
+}
+
+test "a refund follows its charge, unless it names an order itself" {
+  orders = [order("A", day(1), 1000), order("B", day(1), 1000)]
+  payments = [
+    charge("p", day(1), 1000, "A"),
+    refund("r", day(2), 100, of: "p"),
+    refund("s", day(2), 100, "B", of: "p"),
+    refund("t", day(2), 100, of: "unlisted"),
+  ]
+  expect owners(matched(orders, payments)) == "A A B -"
+}
+
+test "a refund that never went out isn't covered by a later one" {
+  orders = [order("A", day(1), 0, [(day(5), 100), (day(9), 300)])]
+  expect open_entries(matched(orders, [refund("r", day(6), 300, "A")])) == [0, 100, 0]
+}
+
+test "one refund at the processor can answer two at the shop" {
+  orders = [order("A", day(1), 0, [(day(5), 100), (day(5), 300)])]
+  expect open_entries(matched(orders, [refund("r", day(6), 400, "A")])) == [0, 0, 0]
+}
+
+test "an account fee or an unknown reference has no order" {
+  fee = Payment { ..charge("f", day(1), 1000, "A"), kind: :fee }
+  books = matched([order("A", day(1), 1000)], [fee, charge("p", day(1), 1000, "Z")])
+  expect owners(books) == "- -"
+}
