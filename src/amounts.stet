@@ -1,0 +1,121 @@
+// Matches what references didn't, by amount and time.
+//
+// It searches in rounds, from the best kind of match to the worst. A round joins each entry to
+// every payment that could answer it, which makes clusters. A cluster is matched only if there's
+// just one way to read it. Any other cluster stays joined, so that a later round can't hand one of
+// its members to a worse match, and it ends up as a question for a person.
+import graph { UnionFind }
+import ./ledger { Entry, Ledger, Owner }
+import ./records { Kind, Payment }
+
+// Positions in a ledger of entries and movements that could belong together.
+pub data Cluster { entries: List<Size> = [], movements: List<Size> = [] }
+
+// A payment that has no order yet.
+data Loose { movement: Size, at: Moment, cents: Int }
+
+// Matches entries and movements of one kind, and returns the clusters that it couldn't decide.
+pub fn match_loose(edit books: Ledger, kind: Kind) -> List<Cluster> {
+  doubts = Doubts(books)
+  var joined = UnionFind.new()
+  for reach in reaches(books.period.lag) {
+    join_whole(edit joined, books, kind, reach)
+    for cluster in open_clusters(edit joined, books) {
+      if is_certain(cluster, books, doubts) { accept(edit books, cluster) }
+    }
+  }
+
+  open_clusters(edit joined, books)
+}
+
+// Matches whose times are within the same one of these are equally good.
+fn reaches(lag: Duration) -> List<Duration> { [10m, 1h, 24h].filter(reach => reach < lag) + [lag] }
+
+// Joins each open entry to the loose payments within reach that have exactly its open amount.
+fn join_whole(edit joined: UnionFind, books: Ledger, kind: Kind, reach: Duration) {
+  by_amount = loose_payments(books, kind).group_by(loose => loose.cents)
+  for at, entry in books.entries {
+    if entry.kind != kind { continue }
+    equal = by_amount.get(entry.open) else continue
+    for loose in near(equal, entry, reach) { _ = joined.union(at, node_of(loose.movement, books)) }
+  }
+}
+
+// Returns them in order of time.
+fn loose_payments(books: Ledger, kind: Kind) -> List<Loose> {
+  var found = List<Loose>()
+  for at, movement in books.movements {
+    if movement.payment.kind == kind and movement.owner is none and movement.open > 0 {
+      found.push(Loose { movement: at, at: movement.payment.created_at, cents: movement.open })
+    }
+  }
+
+  found.sort_by(loose => loose.at)
+  found
+}
+
+fn near(by_time: [Loose], entry: Entry, reach: Duration) -> [Loose] {
+  first = by_time.partition_point(loose => loose.at < entry.at - reach)
+  end = by_time.partition_point(loose => loose.at <= entry.at + reach)
+  by_time[first..end]
+}
+
+// Entries and movements share one UnionFind, in which the entries come first.
+fn node_of(movement: Size, books: Ledger) -> Size { books.entries.size + movement }
+
+fn open_clusters(edit joined: UnionFind, books: Ledger) -> List<Cluster> {
+  var clusters = Map<Size, Cluster>()
+  for at, entry in books.entries {
+    if entry.open > 0 {
+      clusters.get_or_insert(joined.find(at), Cluster {}).entries.push(at)
+    }
+  }
+
+  for at, movement in books.movements {
+    if movement.owner is not none { continue }
+    edit cluster = clusters.get(joined.find(node_of(at, books))) else continue
+    cluster.movements.push(at)
+  }
+
+  clusters.values().filter(cluster => not cluster.movements.is_empty())
+}
+
+// Amounts are positive, so if there were a second way to pay the entry, the payments would add up
+// to more than it.
+fn is_certain(cluster: Cluster, books: Ledger, doubts: Doubts) -> Bool {
+  [only] = cluster.entries else return false
+  entry = books.entries[only]
+  cluster.movements.sum(at => books.movements[at].open) == entry.open
+    and not cluster.movements.any(at => doubts.apply(books.movements[at].payment, entry.order))
+}
+
+fn accept(edit books: Ledger, cluster: Cluster) {
+  entry = cluster.entries[0]
+  owner = Owner { order: books.entries[entry].order, basis: :amount_and_time }
+  for movement in cluster.movements {
+    books.assign(movement, owner)
+    books.link(entry, movement)
+  }
+}
+
+// What's needed to tell that a loose payment says it belongs somewhere else.
+type Doubts { listed_charges: Set<Text>, paid_orders: Set<Size> }
+
+fn Doubts.new(books: Ledger) -> Doubts {
+  charges = books.movements.filter(movement => movement.payment.kind is :charge)
+  paid = books.entries.filter(entry => entry.kind is :charge and entry.open == 0)
+  Doubts {
+    listed_charges: Set.of(charges.map(movement => "{movement.payment.id}")),
+    paid_orders: Set.of(paid.map(entry => entry.order)),
+  }
+}
+
+// A loose payment's reference names no listed order, so it's either mistyped or for an older one.
+// A loose refund's charge can only be this order's if it's from before the margin, and the order
+// wasn't paid in full since then.
+fn Doubts.apply(self, payment: Payment, order: Size) -> Bool {
+  if payment.order_id() is not none { return true }
+  if payment.kind is not :refund { return false }
+  charge = payment.charge else return false
+  @listed_charges.has(charge) or @paid_orders.has(order)
+}
