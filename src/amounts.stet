@@ -6,22 +6,32 @@
 // its members to a worse match, and it ends up as a question for a person.
 import graph { UnionFind }
 import ./ledger { Entry, Ledger, Owner }
-import ./records { Kind, Payment }
+import ./parts
+import ./records { Cents, Kind, Payment }
 
 // Positions in a ledger of entries and movements that could belong together.
 pub data Cluster { entries: List<Size> = [], movements: List<Size> = [] }
 
 // A payment that has no order yet.
-data Loose { movement: Size, at: Moment, cents: Int }
+data Loose { movement: Size, at: Moment, cents: Cents }
+
+// How an entry is paid, from the better match to the worse.
+type Shape = whole | in_parts
 
 // Matches entries and movements of one kind, and returns the clusters that it couldn't decide.
 pub fn match_loose(edit books: Ledger, kind: Kind) -> List<Cluster> {
   doubts = Doubts(books)
   var joined = UnionFind.new()
-  for reach in reaches(books.period.lag) {
-    join_whole(edit joined, books, kind, reach)
-    for cluster in open_clusters(edit joined, books) {
-      if is_certain(cluster, books, doubts) { accept(edit books, cluster) }
+  for shape in Shape.all {
+    for reach in reaches(books.period.lag) {
+      match shape {
+        :whole => join_whole(edit joined, books, kind, reach)
+        :in_parts => join_parts(edit joined, books, kind, reach)
+      }
+
+      for cluster in open_clusters(edit joined, books) {
+        if is_certain(cluster, books, doubts) { accept(edit books, cluster) }
+      }
     }
   }
 
@@ -38,6 +48,21 @@ fn join_whole(edit joined: UnionFind, books: Ledger, kind: Kind, reach: Duration
     if entry.kind != kind { continue }
     equal = by_amount.get(entry.open) else continue
     for loose in near(equal, entry, reach) { _ = joined.union(at, node_of(loose.movement, books)) }
+  }
+}
+
+// Joins each open entry to the loose payments within reach that could be one of its parts. Payments
+// with an unknown reference are left out, or another shop's on the same account would fit anything.
+fn join_parts(edit joined: UnionFind, books: Ledger, kind: Kind, reach: Duration) {
+  unnamed = loose_payments(books, kind)
+    .filter(loose => books.movements[loose.movement].payment.order_id() is none)
+  for at, entry in books.entries {
+    if entry.kind != kind or entry.open == 0 { continue }
+    candidates = near(unnamed, entry, reach)
+    usable = parts.usable_amounts(candidates.map(loose => loose.cents), entry.open)
+    for loose in candidates {
+      if usable.has(loose.cents) { _ = joined.union(at, node_of(loose.movement, books)) }
+    }
   }
 }
 

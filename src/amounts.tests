@@ -79,3 +79,96 @@ test "a refund of a charge that isn't the order's is only suggested" {
   expect outcome(orders, [reversal, charge("p", day(1), 1000, "A")], :refund) == "A?r"
   expect outcome(orders, [reversal, charge("other", day(1), 700)], :refund) == "A?r"
 }
+
+test "an order can be paid in two or three parts with no reference" {
+  orders = [order("A", day(5), 1000)]
+  first = charge("p", day(5), 500)
+  expect outcome(orders, [first, charge("q", day(6), 500)]) == "A=p, A=q"
+  expect outcome(orders, [first, charge("q", day(6), 300), charge("r", day(7), 200)])
+    == "A=p, A=q, A=r"
+  expect outcome(orders, [first, charge("q", day(9), 500)]) == ""
+  expect outcome(orders, [first, charge("q", day(6), 500, "Z")]) == ""
+}
+
+test "one whole payment is a better match than parts" {
+  payments = [charge("p", day(5), 400), charge("q", day(5), 600), charge("r", day(7), 1000)]
+  expect outcome([order("A", day(5), 1000)], payments) == "A=r"
+}
+
+test "two ways to make up an order are a question" {
+  payments = [charge("p", day(5), 400), charge("q", day(5), 600), charge("r", day(5), 600)]
+  expect outcome([order("A", day(5), 1000)], payments) == "A?p q r"
+}
+
+test "two orders that need the same part are a question" {
+  orders = [order("A", day(5), 1000), order("B", day(5), 700)]
+  payments = [charge("p", day(5), 400), charge("q", day(5), 600), charge("r", day(5), 300)]
+  expect outcome(orders, payments) == "A B?p q r"
+}
+
+// ## A model that lists every way to pay every order
+
+// These lie on both sides of each band's edge.
+const minutes = [0, 10, 11, 60, 71, 1440, 1500, 4320, 4400, 9000]
+
+type Slot = Int where 0 <= it <= 9
+type Price = Int where 1 <= it <= 6
+data Drawn { slot: Slot, cents: Price }
+
+// A lower rank is a better match.
+data Way { order: Int, payments: List<Int>, rank: Int }
+
+fn band(a: Drawn, b: Drawn) -> Int? {
+  [10, 60, 1440, 4320].find_where(limit => (minutes[a.slot] - minutes[b.slot]).abs() <= limit)
+}
+
+fn every_way(orders: [Drawn], payments: [Drawn]) -> List<Way> {
+  var ways = List<Way>()
+  for at, sale in orders {
+    for mask in 1..(1 << payments.size) {
+      chosen = List.filled_by(payments.size, i => Int(i)).filter(i => ((mask >> i) & 1) == 1)
+      if chosen.size > 3 or chosen.sum(i => payments[i].cents) != sale.cents { continue }
+      bands = chosen.filter_map(i => band(sale, payments[i]))
+      if bands.size < chosen.size { continue }
+      rank = (bands.max() else panic("one was chosen")) + if chosen.size > 1 { 4 } else { 0 }
+      ways.push(Way { order: at, payments: chosen, rank })
+    }
+  }
+
+  ways
+}
+
+fn clash(a: Way, b: Way) -> Bool { a.order == b.order or a.payments.any(i => b.payments.has(i)) }
+
+test "a way is matched exactly when no rival that's still possible is as good" (
+  drawn_orders: List<Drawn>,
+  drawn_payments: List<Drawn>,
+) {
+  orders = drawn_orders.first_items(4)
+  payments = drawn_payments.first_items(6)
+  var possible = every_way(orders, payments), winners = List<Way>()
+  for rank in 0..8 {
+    good = possible.filter(way => way.rank <= rank)
+    winners.append(good.filter(way => good.count(other => clash(way, other)) == 1))
+    possible.retain(way => not winners.any(winner => clash(way, winner)))
+  }
+
+  var books = Ledger(
+    january(),
+    orders.map(drawn => order("o", day(5) + 1m * minutes[drawn.slot], drawn.cents)),
+    payments.map(drawn => charge("p", day(5) + 1m * minutes[drawn.slot], drawn.cents)),
+  )
+  questions = match_loose(edit books, :charge)
+
+  for at, movement in books.movements {
+    winner = winners.first_where(way => way.payments.has(at))
+    expect movement.owner.map(owner => Int(owner.order)) == winner.map(way => way.order)
+    expect questions.any(question => question.movements.has(at))
+      == possible.any(way => way.payments.has(at))
+  }
+
+  for at in 0..orders.size {
+    expect questions.any(question => question.entries.has(at))
+      == possible.any(way => way.order == at)
+  }
+}
