@@ -1,0 +1,131 @@
+import ./records { Kind }
+import ./samples { charge, day, january, order, refund }
+
+fn long_after() -> Evidence { Evidence { is_complete: true, read_at: day(60) } }
+
+fn bridged(orders: [Order], payments: [Payment], evidence: Evidence = long_after()) -> Text {
+  run(january(), orders, payments, evidence).lines
+    .map(line => "{line.reason.name} {line.cents}")
+    .join(", ")
+}
+
+test "a split payment with a partial refund leaves only its fees" {
+  payments = [
+    charge("p", day(5), 400, fee: 12),
+    charge("q", day(6), 600, fee: 18),
+    refund("r", day(20), 250, of: "q"),
+    Payment { ..charge("f", day(31), 99), kind: :fee },
+  ]
+  expect bridged([order("A", day(5), 1000, [(day(9), 250)])], payments)
+    == "payment_fees -30, account_fees -99"
+}
+
+test "a sale and a payment on two sides of a month's edge are lag" {
+  sale = order("A", day(31), 1000)
+  expect bridged([sale], [charge("p", day(31), 400), charge("q", day(32), 600)])
+    == "paid_later -600"
+  expect bridged([order("A", day(1), 1000)], [charge("p", day(0), 1000)]) == "paid_earlier -1000"
+  expect bridged([order("A", day(0), 1000)], [charge("p", day(1), 1000)]) == "sold_earlier 1000"
+  expect bridged([order("A", day(32), 1000)], [charge("p", day(31), 1000)]) == "sold_later 1000"
+}
+
+fn refunded(issued: Int, sent: Int) -> Text {
+  bridged([order("A", day(-40), 1000, [(day(issued), 300)])], [refund("r", day(sent), 300, "A")])
+}
+
+test "so are the two sides of a refund" {
+  expect refunded(1, 0) == "refund_sent_earlier 300"
+  expect refunded(31, 32) == "refund_sent_later 300"
+  expect refunded(0, 1) == "refund_issued_earlier -300"
+  expect refunded(32, 31) == "refund_issued_later -300"
+}
+
+test "what lies wholly in a margin belongs to another month" {
+  expect bridged([order("A", day(0), 1000)], [charge("p", day(33), 700, fee: 9)]) == ""
+  expect bridged([order("A", day(0), 1000)], [charge("p", day(33), 1000, "A")]) == ""
+}
+
+test "each kind of mismatch has its line" {
+  sale = order("A", day(5), 1000)
+  expect bridged([sale], []) == "unpaid -1000"
+  expect bridged([sale], [charge("p", day(5), 999, "A")]) == "underpaid -1"
+  expect bridged([sale], [charge("p", day(5), 1001, "A")]) == "overcharged 1"
+  expect bridged([], [charge("p", day(5), 700)]) == "charge_without_sale 700"
+  expect bridged([], [refund("r", day(5), 700)]) == "refund_not_issued -700"
+  expect bridged([order("A", day(-40), 1000, [(day(5), 300)])], [charge("p", day(5), 1000, "A")])
+    == "refund_not_sent 300, charge_without_sale 1000"
+}
+
+test "a second charge for last month's order isn't passed off as lag" {
+  payments = [charge("p", day(0), 1000, "A"), charge("q", day(1), 1000, "A")]
+  expect bridged([order("A", day(0), 1000)], payments) == "overcharged 1000"
+}
+
+test "a leftover only becomes a mismatch once the lag has passed" {
+  orders = [order("A", day(31), 1000)]
+  payments = [charge("p", day(31), 700)]
+  expect bridged(orders, payments, Evidence { is_complete: true, read_at: day(34) })
+    == "awaiting_processor -1000, awaiting_shop 700"
+  expect bridged(orders, payments, Evidence { is_complete: true, read_at: day(34) + 1ms })
+    == "unpaid -1000, charge_without_sale 700"
+}
+
+test "orders in a tie aren't called unpaid, and nor is their refund called missing" {
+  orders = [order("A", day(5), 1000, [(day(9), 300)]), order("B", day(5), 1000)]
+  expect bridged(orders, [charge("p", day(5), 1000), refund("r", day(9), 300, of: "p")])
+    == "entry_in_question -1700, payment_in_question 700"
+}
+
+test "with a partial listing, only references match and the rest is unconfirmed" {
+  orders = [order("A", day(5), 1000), order("B", day(5), 700), order("C", day(5), 500)]
+  payments = [charge("p", day(5), 1000, "A"), charge("q", day(5), 700)]
+  expect bridged(orders, payments, Evidence { ..long_after(), is_complete: false })
+    == "entry_unconfirmed -1200, payment_unconfirmed 700"
+}
+
+// ## Any small month
+
+// These are outside the window, in each margin, and in the month.
+const days = [-20, -1, 0, 1, 2, 30, 31, 32, 50]
+
+type When = Int where 0 <= it <= 8
+type Few = Int where 0 <= it <= 4
+data DrawnOrder { when: When, cents: Few, refunds: List<(When, Few)> }
+data DrawnPayment { kind: Kind, when: When, cents: Few, fee: Few, order: Few?, charge: Few? }
+
+fn orders_of(drawn: [DrawnOrder]) -> List<Order> {
+  List.filled_by(min(drawn.size, 8), i => {
+    refunds = drawn[i].refunds.first_items(3).map(((when, cents)) => (day(days[when]), Int(cents)))
+    order("o{i}", day(days[drawn[i].when]), drawn[i].cents, refunds)
+  })
+}
+
+fn payments_of(drawn: [DrawnPayment]) -> List<Payment> {
+  List.filled_by(min(drawn.size, 12), i => {
+    Payment {
+      ..charge("p{i}", day(days[drawn[i].when]), drawn[i].cents, fee: drawn[i].fee - 1),
+      kind: drawn[i].kind,
+      reference: drawn[i].order.map(number => "o{number}"),
+      charge: drawn[i].charge.map(number => "p{number}"),
+    }
+  })
+}
+
+test "a payment goes to the order that it names, in whatever order the services list" (
+  drawn_orders: List<DrawnOrder>,
+  drawn_payments: List<DrawnPayment>,
+  is_complete: Bool,
+) {
+  orders = orders_of(drawn_orders)
+  payments = payments_of(drawn_payments)
+  evidence = Evidence { ..long_after(), is_complete }
+  outcome = run(january(), orders, payments, evidence)
+  expect outcome.lines == run(january(), orders.reversed(), payments.reversed(), evidence).lines
+
+  for movement in outcome.books.movements {
+    named =
+      orders.first_where(each_order => movement.payment.reference == each_order.id) else continue
+    if movement.payment.kind is :fee { continue }
+    expect movement.owner is some(owner) and outcome.books.orders[owner.order] == named
+  }
+}
