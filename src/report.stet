@@ -1,0 +1,187 @@
+// The report that the bookkeeper reads.
+import printf
+import zone { Zone }
+import ./bridge { Item, Line }
+import ./ledger { Basis, Entry, Ledger, Movement }
+import ./reasons { Category }
+import ./reconcile { Reconciliation }
+
+type Money = Decimal(2)
+
+const amount_width = 15
+const title_width = 62
+
+// Returns every section of the report, with times as they were in `local`.
+pub fn sections(outcome: Reconciliation, local: Zone) -> Text {
+  page = Page { books: outcome.books, local }
+  [
+    section("MATCHED", page.groups()),
+    section("ACROSS THE MONTH'S EDGES", page.details(outcome.lines, is_crossing)),
+    section("LEFT OVER AT THE SHOP", page.details(outcome.lines, is_shop_leftover)),
+    section("LEFT OVER AT THE PROCESSOR", page.details(outcome.lines, is_processor_leftover)),
+    section("FOR A PERSON TO SETTLE", page.questions(outcome)),
+    section("BRIDGE", [bridge_table(outcome)]),
+  ].join("\n")
+}
+
+fn section(title: Str, blocks: [Text]) -> Text {
+  if blocks.is_empty() { "{title}\n  none\n" } else { "{title}\n{blocks.join("\n")}" }
+}
+
+fn money(cents: Int) -> Text { Money.units(cents).text().with_commas() }
+
+fn is_crossing(item: Item) -> Bool { item.source is :link(_) }
+
+fn is_shop_leftover(item: Item) -> Bool {
+  item.source is :entry(_) and item.reason.category is not :to_settle
+}
+
+fn is_processor_leftover(item: Item) -> Bool {
+  item.source is :movement(_)
+    and item.reason.category is not :to_settle
+    and item.reason is not :payment_fees
+}
+
+fn bridge_table(outcome: Reconciliation) -> Text {
+  var text = bridge_row("Shop's sales less refunds", outcome.books.shop_total)
+  for category in Category.all {
+    lines = outcome.lines.filter(line => line.reason.category == category)
+    if not lines.is_empty() { text.add("  {category.title}\n") }
+    for line in lines {
+      text.add(bridge_row("  {line.reason.title} ({line.items.size})", line.cents))
+    }
+  }
+
+  text + bridge_row("Processor's charges less refunds and fees", outcome.books.processor_total)
+}
+
+fn bridge_row(title: Str, cents: Int) -> Text {
+  "  {title.pad_end(title_width)} {money(cents).pad_start(amount_width)}\n"
+}
+
+type Page { books: read Ledger, local: read Zone }
+
+// Returns a block for each order that has a payment, unless all of it lies in the margins.
+fn Page.groups(self) -> List<Text> {
+  var entries = List.filled(@books.orders.size, List<Size>())
+  for at, entry in @books.entries { entries[entry.order].push(at) }
+
+  var movements = List.filled(@books.orders.size, List<Size>())
+  for at, movement in @books.movements {
+    if movement.owner is some(owner) { movements[owner.order].push(at) }
+  }
+
+  var blocks = List<Text>()
+  for order, owned in movements {
+    if owned.is_empty() or not @touches_month(entries[order], owned) { continue }
+    var block = ""
+    for at in entries[order] {
+      entry = @books.entries[at]
+      block.add(@entry_row(entry, entry.cents, unmatched_note(entry.open)))
+    }
+
+    for at in owned {
+      movement = @books.movements[at]
+      block.add(
+        @movement_row(movement, movement.payment.amount_cents, unmatched_note(movement.open))
+      )
+    }
+
+    blocks.push(block)
+  }
+
+  blocks
+}
+
+fn Page.questions(self, outcome: Reconciliation) -> List<Text> {
+  outcome.questions
+    .filter(question => @touches_month(question.entries, question.movements))
+    .map(question => {
+      var block = "  Which of these belong together, if any?\n"
+      for at in question.entries { block.add(@open_entry_row(at)) }
+      for at in question.movements { block.add(@open_movement_row(at)) }
+      block
+    })
+}
+
+fn Page.touches_month(self, entries: [Size], movements: [Size]) -> Bool {
+  month = @books.period.month
+  entries.any(at => month.has(@books.entries[at].at))
+    or movements.any(at => month.has(@books.movements[at].payment.created_at))
+}
+
+// Returns a block for each of the bridge's lines that has such items, with their records.
+fn Page.details(self, lines: [Line], is_wanted: fn(Item) -> Bool) -> List<Text> {
+  var blocks = List<Text>()
+  for line in lines {
+    rows = line.items.filter(is_wanted).map(item => @item_rows(item))
+    if rows.is_empty() { continue }
+    blocks.push("  {line.reason.category.title}: {line.reason.title}\n{rows.join("")}")
+  }
+
+  blocks
+}
+
+fn Page.item_rows(self, item: Item) -> Text {
+  match item.source {
+    :entry(at) => @open_entry_row(at)
+    :movement(at) => @open_movement_row(at)
+    :link(at) => {
+      link = @books.links[at]
+      entry = @books.entries[link.entry]
+      movement = @books.movements[link.movement]
+      @entry_row(entry, link.cents, part_note(link.cents, entry.cents))
+        + @movement_row(movement, link.cents, part_note(link.cents, movement.payment.amount_cents))
+    }
+  }
+}
+
+fn Page.open_entry_row(self, at: Size) -> Text {
+  entry = @books.entries[at]
+  @entry_row(entry, entry.open, part_note(entry.open, entry.cents))
+}
+
+fn Page.open_movement_row(self, at: Size) -> Text {
+  movement = @books.movements[at]
+  @movement_row(movement, movement.open, part_note(movement.open, movement.payment.amount_cents))
+}
+
+fn unmatched_note(open: Int) -> Text {
+  if open == 0 { "" } else { ", {money(open)} unmatched" }
+}
+
+fn part_note(part: Int, whole: Int) -> Text {
+  if part == whole { "" } else { ", out of {money(whole)}" }
+}
+
+fn Page.entry_row(self, entry: Entry, cents: Int, note: Str) -> Text {
+  label = if entry.kind is :refund { "shop refund" } else { "shop sale" }
+  @row(label, entry.at, cents, "order {@books.orders[entry.order].id}{note}")
+}
+
+fn Page.movement_row(self, movement: Movement, cents: Int, note: Str) -> Text {
+  payment = movement.payment
+  var about = "{payment.id}{note}"
+  if payment.fee_cents != 0 { about.add(", fee {money(payment.fee_cents)}") }
+  if payment.charge is some(charge) { about.add(", reverses {charge}") }
+  if movement.owner is some(owner) {
+    about.add(", for {@books.orders[owner.order].id} {describe(owner.basis)}")
+  } else if payment.order_id() is some(id) {
+    about.add(", with reference {id}")
+  }
+
+  @row("  {payment.kind.name}", payment.created_at, cents, about)
+}
+
+table describe(basis: Basis) -> Str {
+  :reference       => "by reference"
+  :its_charge      => "by its charge"
+  :amount_and_time => "by amount and time"
+}
+
+// The services' own text comes last and is cleaned, so that it can't pass for a figure or a row.
+fn Page.row(self, label: Str, at: Moment, cents: Int, about: Str) -> Text {
+  when = @local.format("%F %H:%M", at)
+  amount = money(cents).pad_start(amount_width)
+  "    {label.pad_end(11)}  {when} {amount}  {printf.replace_control_chars(about)}\n"
+}

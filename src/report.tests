@@ -1,0 +1,80 @@
+import ./reasons { Evidence }
+import ./records { Order, Payment }
+import ./samples { charge, day, january, order, refund }
+
+fn shown(orders: [Order], payments: [Payment]) -> Text {
+  evidence = Evidence { is_complete: true, read_at: day(60) }
+  sections(reconcile.run(january(), orders, payments, evidence), Zone.new_utc())
+}
+
+test "a month with something in every section" {
+  orders = [
+    order("A", day(5), 123_400, [(day(9), 2500)]),
+    order("B", day(31), 5000),
+    order("C", day(12), 700),
+    order("D", day(20), 2000),
+    order("E", day(20), 2000),
+    order("F", day(-2), 900),
+  ]
+  payments = [
+    charge("a1", day(5), 100_000, "A", fee: 2900),
+    charge("a2", day(6), 23_400),
+    refund("a3", day(10), 2500, of: "a2"),
+    charge("b1", day(32), 5005, "B", fee: 150),
+    charge("d1", day(20), 2000),
+    charge("f1", day(-2), 900),
+    charge("x1", day(15), 5, "Z"),
+  ]
+  expect shown(orders, payments) == """
+    MATCHED
+        shop sale    2027-01-05 12:00        1,234.00  order A
+        shop refund  2027-01-09 12:00           25.00  order A
+          charge     2027-01-05 12:00        1,000.00  a1, fee 29.00, for A by reference
+          charge     2027-01-06 12:00          234.00  a2, for A by amount and time
+          refund     2027-01-10 12:00           25.00  a3, reverses a2, for A by its charge
+
+        shop sale    2027-01-31 12:00           50.00  order B
+          charge     2027-02-01 12:00           50.05  b1, 0.05 unmatched, fee 1.50, for B by reference
+
+    ACROSS THE MONTH'S EDGES
+      Ordinary lag: Sold this month, paid after it
+        shop sale    2027-01-31 12:00           50.00  order B
+          charge     2027-02-01 12:00           50.00  b1, out of 50.05, fee 1.50, for B by reference
+
+    LEFT OVER AT THE SHOP
+      Mismatches: Unpaid orders
+        shop sale    2027-01-12 12:00            7.00  order C
+
+    LEFT OVER AT THE PROCESSOR
+      Mismatches: Charges with no sale in the month or its margins
+          charge     2027-01-15 12:00            0.05  x1, with reference Z
+
+    FOR A PERSON TO SETTLE
+      Which of these belong together, if any?
+        shop sale    2027-01-20 12:00           20.00  order D
+        shop sale    2027-01-20 12:00           20.00  order E
+          charge     2027-01-20 12:00           20.00  d1
+
+    BRIDGE
+      Shop's sales less refunds                                             1,306.00
+      Fees
+        Fees on payments (1)                                                  -29.00
+      Ordinary lag
+        Sold this month, paid after it (1)                                    -50.00
+      Mismatches
+        Unpaid orders (1)                                                      -7.00
+        Charges with no sale in the month or its margins (1)                    0.05
+      For a person to settle
+        Sales and refunds with an undecided match (2)                         -40.00
+        Payments with an undecided match (1)                                   20.00
+      Processor's charges less refunds and fees                             1,200.05
+
+    """
+}
+
+test "a service's text can't add a row or reach the terminal" {
+  text = shown([order("A\nBRIDGE\u{1b}[2J", day(5), 100)], [])
+  expect text.lines().count(line => line.starts_with("BRIDGE")) == 1 and not text.contains("\u{1b}")
+}
+
+expect money(-5) == "-0.05" and money(-123_456_789) == "-1,234,567.89" and money(0) == "0.00"
