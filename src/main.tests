@@ -1,0 +1,208 @@
+// These tests run the real main against two fake services, on a simulated network and clock. Each
+// begins on 2027-03-01.
+import json
+import server/scenarios {
+  CommandResult, FakeResponse, PeerRequest, Peers, peer_address, run_command, set_peer,
+}
+import ./records { Order, Payment }
+import ./samples { charge, day, order, refund }
+
+with scenarios
+
+// `broken` has a service and the position from which its pages fail.
+shared type Fakes {
+  orders: List<Order> = [],
+  payments: List<Payment> = [],
+  broken: (Text, Int)? = none,
+}
+
+Fakes is Peers {
+  fn respond(edit self, request: PeerRequest) -> FakeResponse {
+    expect request.header("authorization") == "Bearer {request.peer}-token"
+    expect request.route == ["GET", if request.peer == "shop" { "orders" } else { "payments" }]
+
+    window = period.Span { start: moment_at(request, "from"), end: moment_at(request, "to") }
+    items = if request.peer == "shop" {
+      @orders
+        .filter(
+          sale => window.has(sale.placed_at) or sale.refunds.any(back => window.has(back.issued_at))
+        )
+        .map(sale => json.encode(sale))
+    } else {
+      @payments
+        .filter(payment => window.has(payment.created_at))
+        .map(payment => json.encode(payment))
+    }
+
+    first = (request.query.get("cursor") else "0").to_int() else panic("the cursor is ours")
+    if @broken is some((peer, from)) and peer == request.peer and first >= from {
+      return FakeResponse { status: 500 }
+    }
+
+    page = json.object()
+      .raw_list("items", items[first..].first_items(2))
+      .put("has_more", first + 2 < items.size)
+      .put("next_cursor", "{first + 2}")
+    FakeResponse { body: page.finish() }
+  }
+}
+
+fn moment_at(request: PeerRequest, name: Str) -> Moment {
+  time.parse(request.query.get(name) else "") else panic("{name} should be a time")
+}
+
+// Every order here is paid, and it takes both margins to see that.
+fn paid_month() -> Fakes {
+  Fakes {
+    orders: [
+      order("A", day(0), 1000),
+      order("B", day(5), 2000, [(day(9), 500)]),
+      order("C", day(31) + 11h, 4000),
+    ],
+    payments: [
+      charge("a", day(1), 1000, "A", fee: 30),
+      charge("b1", day(5), 1200),
+      charge("b2", day(5), 800),
+      refund("b3", day(10), 500, of: "b1"),
+      charge("c", day(32) - 11h, 4000, "C"),
+    ],
+  }
+}
+
+with Peers = paid_month()
+
+fn Fakes.add(edit self, take sale: Order) { @orders.push(sale) }
+fn Fakes.break_from(edit self, peer: Str, position: Int) { @broken = (peer, position) }
+
+fn with_services(story: fn()) {
+  variables: [Str] = [
+    "SHOP_URL={peer_address("shop")}",
+    "SHOP_TOKEN=shop-token",
+    "PROCESSOR_URL={peer_address("processor")}",
+    "PROCESSOR_TOKEN=processor-token",
+  ]
+  scenarios.run(main, autostart: false, settings: variables, story)
+}
+
+// Returns the bridge's lines, without their padding.
+fn bridge_of(run: CommandResult) -> List<Text> {
+  (_, some(rows)) = run.stdout.cut_text("\nBRIDGE\n") else return []
+  rows.lines().map(row => row.words().list().join(" "))
+}
+
+const paid_bridge: List<Text> = [
+  "Shop's sales less refunds 55.00",
+  "Fees",
+  "Fees on payments (1) -0.30",
+  "Ordinary lag",
+  "Sold this month, paid after it (1) -40.00",
+  "Paid this month, sold before it (1) 10.00",
+  "Processor's charges less refunds and fees 24.70",
+]
+
+test "fees and lag explain a month" {
+  with_services(() => {
+    run = run_command("2027-01")
+    expect run.exit_code == 0 and run.stderr == "" and bridge_of(run) == paid_bridge
+    expect run.stdout.starts_with("""
+      Orders against payments for 2027-01 (UTC), in USD
+      Read with a margin of 7 days, allowing a lag of 3 days.
+
+      MATCHED
+      """)
+  })
+}
+
+test "the time zone decides which month a record is in" {
+  with_services(() => {
+    run = run_command("2027-01 --zone America/New_York")
+    expect bridge_of(run).last() == "Processor's charges less refunds and fees 64.70"
+  })
+}
+
+test "an unpaid order needs a person" {
+  with_services(() => {
+    Peers.add(order("D", day(20), 900))
+    run = run_command("2027-01")
+    expect run.exit_code == 1 and bridge_of(run).has("Unpaid orders (1) -9.00")
+  })
+}
+
+test "an order from yesterday is only lag, and the report says it's early" {
+  with_services(() => {
+    Peers.add(order("D", day(59), 900))
+    run = run_command("2027-02")
+    expect run.exit_code == 0 and run.stdout.contains("more records may come")
+    expect bridge_of(run).has("Too recent to be at the processor yet (1) -9.00")
+  })
+}
+
+test "when either listing is cut short, the report says so and has no mismatch" {
+  with_services(() => {
+    (peer, noun) = each(("processor", "payment"), ("shop", "order"))
+    Peers.break_from(peer, 2)
+    run = run_command("2027-01 --zone America/New_York")
+    expect run.exit_code == 3 and run.stderr.contains("the {noun} listing was cut short: page 2")
+    expect run.stdout.contains("WARNING: the {noun} listing was cut short")
+    expect run.stdout.contains("Unconfirmed") and not run.stdout.contains("Mismatches")
+  })
+}
+
+test "there's no report if a service gives nothing" {
+  with_services(() => {
+    set_peer(each("shop", "processor"), each(:status(401), :down, :stall))
+    run = run_command("2027-01")
+    expect run.exit_code == 4
+      and run.stdout == ""
+      and run.stderr.contains("page 1 couldn't be read")
+    expect not run.stderr.contains("-token")
+  })
+}
+
+test "whatever fails, the report is either right or says that it's partial" {
+  with_services(() => {
+    set_peer("processor", :flaky(each(0, 60)))
+    run = simulate(() => run_command("2027-01"))
+    expect not run.stdout.contains("Unpaid") and not run.stdout.contains("Mismatches")
+    match run.exit_code {
+      0 => expect bridge_of(run) == paid_bridge
+      3 => expect run.stdout.contains("WARNING")
+      4 => expect run.stdout == ""
+      else => expect run.exit_code is 137 | 143  // The simulation killed it, or sent SIGTERM.
+    }
+  })
+}
+
+test "two currencies are never added up" {
+  with_services(() => {
+    Peers.add(Order { ..order("D", day(20), 900), currency: "eur" })
+    refused = run_command(each("2027-01", "2027-01 --currency USE"))
+    expect refused.exit_code == 2 and refused.stderr.contains("--currency: EUR, USD")
+    expect bridge_of(run_command("2027-01 --currency usd")) == paid_bridge
+  })
+}
+
+test "a month with no records is explained" {
+  with_services(() => {
+    run = run_command("2020-06")
+    expect run.exit_code == 0 and bridge_of(run).size == 2
+  })
+}
+
+test "a wrong argument or setting is refused" {
+  with_services(() => {
+    run = run_command(
+      each(
+        "",
+        "2027-13",
+        "9999-12",
+        "2027-01 --zone Mars",
+        "2027-01 --margin 5",
+        "2027-01 --lag=-1",
+        "SHOP_URL=nowhere 2027-01",
+        "PROCESSOR_TOKEN= 2027-01",
+      )
+    )
+    expect run.exit_code == 2 and run.stdout == "" and run.stderr != ""
+  })
+}
