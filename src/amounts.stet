@@ -15,31 +15,36 @@ pub data Cluster { entries: List<Size> = [], movements: List<Size> = [] }
 // A payment that has no order yet.
 data Loose { movement: Size, at: Moment, cents: Cents }
 
-// How an entry is paid, from the better match to the worse.
-type Shape = whole | in_parts
+// A search for one payment or for parts, within some time of an entry. All the matches that a round
+// is the first to find are equally good.
+type Round = whole(Duration) | in_parts(Duration)
 
 // Matches entries and movements of one kind, and returns the clusters that it couldn't decide.
 pub fn match_loose(edit books: Ledger, kind: Kind) -> List<Cluster> {
   doubts = Doubts(books)
   var joined = UnionFind.new()
-  for shape in Shape.all {
-    for reach in reaches(books.period.lag) {
-      match shape {
-        :whole => join_whole(edit joined, books, kind, reach)
-        :in_parts => join_parts(edit joined, books, kind, reach)
-      }
+  for round in rounds(books.period.lag) {
+    match round {
+      :whole(reach) => join_whole(edit joined, books, kind, reach)
+      :in_parts(reach) => join_parts(edit joined, books, kind, reach)
+    }
 
-      for cluster in open_clusters(edit joined, books) {
-        if is_certain(cluster, books, doubts) { accept(edit books, cluster) }
-      }
+    for cluster in open_clusters(edit joined, books) {
+      if is_certain(cluster, books, doubts) { accept(edit books, cluster) }
     }
   }
 
   open_clusters(edit joined, books)
 }
 
-// Matches whose times are within the same one of these are equally good.
-fn reaches(lag: Duration) -> List<Duration> { [10m, 1h, 24h].filter(reach => reach < lag) + [lag] }
+// What was paid at checkout comes first, even in parts. Further off, payments add up by chance more
+// often than one has the right amount by chance, so every whole match comes before any in parts.
+fn rounds(lag: Duration) -> List<Round> {
+  checkout = min(10m, lag)
+  later = [1h, 24h].filter(reach => reach < lag) + [lag]
+  at_checkout: List<Round> = [:whole(checkout), :in_parts(checkout)]
+  at_checkout + later.map(reach => Round.whole(reach)) + later.map(reach => Round.in_parts(reach))
+}
 
 // Joins each open entry to the loose payments within reach that have exactly its open amount.
 fn join_whole(edit joined: UnionFind, books: Ledger, kind: Kind, reach: Duration) {

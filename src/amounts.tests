@@ -90,9 +90,13 @@ test "an order can be paid in two or three parts with no reference" {
   expect outcome(orders, [first, charge("q", day(6), 500, "Z")]) == ""
 }
 
-test "one whole payment is a better match than parts" {
-  payments = [charge("p", day(5), 400), charge("q", day(5), 600), charge("r", day(7), 1000)]
-  expect outcome([order("A", day(5), 1000)], payments) == "A=r"
+test "one whole payment is a better match than parts, unless only they were paid at checkout" {
+  orders = [order("A", day(5), 1000)]
+  halves = [charge("p", day(5), 400), charge("q", day(5) + 10m, 600)]
+  expect outcome(orders, halves + [charge("r", day(5) + 10m, 1000)]) == "A=r"
+  expect outcome(orders, halves + [charge("r", day(7), 1000)]) == "A=p, A=q"
+  expect outcome(orders, [halves[0], charge("q", day(5) + 11m, 600), charge("r", day(7), 1000)])
+    == "A=r"
 }
 
 test "two ways to make up an order are a question" {
@@ -130,7 +134,8 @@ fn every_way(orders: [Drawn], payments: [Drawn]) -> List<Way> {
       if chosen.size > 3 or chosen.sum(i => payments[i].cents) != sale.cents { continue }
       bands = chosen.filter_map(i => band(sale, payments[i]))
       if bands.size < chosen.size { continue }
-      rank = (bands.max() else panic("one was chosen")) + if chosen.size > 1 { 4 } else { 0 }
+      ranks = if chosen.size == 1 { [0, 2, 3, 4] } else { [1, 5, 6, 7] }
+      rank = ranks[bands.max() else panic("one was chosen")]
       ways.push(Way { order: at, payments: chosen, rank })
     }
   }
