@@ -14,3 +14,21 @@
 4. No order is called unpaid if the payment listing was cut short.
 5. A payment that names an order goes to that order, whatever else its amount and time would fit.
 6. Each service's token goes to that service alone, and nothing is changed at either.
+
+## Other rules that a user would notice
+- If either listing is cut short, nothing is matched by amount and time, since an equal match may
+  be on a page that wasn't read. Every leftover but an account fee is then unconfirmed.
+- A listing is cut short if a page fails five times or can't be understood, if its cursors are
+  missing or go in a circle, if 100 pages in a row have nothing new, if it lists one id with two
+  different contents, or if it ends short of its own `total_count`. An exact repeat is dropped.
+- A reference has to equal an order's id, apart from spaces around it. A payment whose reference
+  names no listed order is never matched. If its whole amount and its time fit, a person is asked.
+- A refund's own reference wins over its charge's order.
+- A refund that fits by amount and time is left for a person if its charge seems not to be that
+  order's: the charge is listed and has no order, or other listed charges paid the order in full.
+- A worse match never settles a tie. Its order and payments join the same question.
+- A charge beyond its order's total is a mismatch at once, however recent it is.
+- A charge for an order from before the margin is a mismatch, since the order's other payments
+  weren't read. A wider `--margin` explains it.
+- What lies wholly in a margin is left to its own month's report.
+- A `--currency` that no listed record has is refused.
