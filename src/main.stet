@@ -99,9 +99,11 @@ fn choose_currency(listed: [Text], chosen: Text?) -> Text? {
 
 fn heading(options: Options, currency: Text?, warnings: [Text], is_early: Bool) -> Text {
   unit = currency.map(code => ", in {code}") else ""
+  margin = options.margin.with_noun("day", "days")
+  lag = options.lag.with_noun("day", "days")
   var lines: List<Text> = [
     "Orders against payments for {options.month} ({options.zone}){unit}",
-    "Read with a margin of {options.margin.with_noun("day", "days")}, allowing a lag of {options.lag.with_noun("day", "days")}.",
+    "Read with a margin of {margin}, allowing a lag of {lag}.",
   ]
   if is_early {
     lines.push("The margin after the month isn't over, so more records may come.")
