@@ -58,6 +58,11 @@ test "two orders that fit one payment about as well are a question" {
   expect outcome(orders, [charge("p", day(5) + 2m, 1000)]) == "A B?p"
 }
 
+test "a refund that fits two orders' refunds about as well is a question" {
+  orders = [order("A", day(1), 1000, [(day(5), 300)]), order("B", day(2), 700, [(day(5), 300)])]
+  expect outcome(orders, [refund("r", day(each(5, 7)), 300)], :refund) == "A B?r"
+}
+
 test "a worse match doesn't settle a tie, and joins the question" {
   orders = [order("A", day(5), 1000), order("B", day(5), 1000), order("C", day(3), 1000)]
   payments = [charge("p", day(5), 1000), charge("q", day(8), 1000)]

@@ -63,6 +63,17 @@ test "a listing that ends before its own count is cut short" {
   expect listed([page(["a"], "x", 3), page(["b"])]).cut_short == "it counts 3 records, but listed 2"
 }
 
+test "the highest count is believed, whichever page gives it" {
+  (first, second, third) = each((4, 3, 3), (3, 4, 3), (3, 3, 4), (4, 0, 0))
+  listing = listed([page(["a"], "x", first), page(["b"], "y", second), page(["c"], none, third)])
+  expect listing.cut_short == "it counts 4 records, but listed 3"
+}
+
+test "a repeat doesn't make up for a record that's missing" {
+  listing = listed([page(["a", "b"], "x", 3), page(["b"], none, 3)])
+  expect listing.cut_short == "it counts 3 records, but listed 2"
+}
+
 test "a listing that never gets anywhere is cut short" {
   listing = listed(List.filled_by(200, i => page(["a"], "{i}")))
   expect listing.cut_short == "100 pages in a row had nothing new" and listing.page_count == 101

@@ -72,6 +72,7 @@ fn paid_month() -> Fakes {
 with Peers = paid_month()
 
 fn Fakes.add(edit self, take sale: Order) { @orders.push(sale) }
+fn Fakes.add_payment(edit self, take payment: Payment) { @payments.push(payment) }
 fn Fakes.break_from(edit self, peer: Str, position: Int) { @broken = (peer, position) }
 
 fn with_services(story: fn()) {
@@ -125,6 +126,30 @@ test "an unpaid order needs a person" {
     Peers.add(order("D", day(20), 900))
     run = run_command("2027-01")
     expect run.exit_code == 1 and bridge_of(run).has("Unpaid orders (1) -9.00")
+  })
+}
+
+test "a tie needs a person, even if it's the only trouble and its lines cancel out" {
+  with_services(() => {
+    for id in ["D", "E"] {
+      Peers.add(order(id, day(20), 900))
+      Peers.add_payment(charge("for {id}", day(20), 900))
+    }
+
+    run = run_command("2027-01")
+    expect run.exit_code == 1 and not run.stdout.contains("Mismatches")
+    expect bridge_of(run).has("Payments with an undecided match (2) 18.00")
+  })
+}
+
+test "with no lag, only a payment at the very time of an order is matched by amount" {
+  with_services(() => {
+    delay = each(0ms, 1ms, 10m, 1h, 24h)
+    Peers.add(order("D", day(20), 900))
+    Peers.add_payment(charge("d", day(20) + delay, 900))
+    run = run_command("2027-01 --lag 0")
+    expect run.stdout.contains("d, for D by amount and time") == (delay == 0ms)
+    expect bridge_of(run).has("Unpaid orders (1) -9.00") == (delay != 0ms)
   })
 }
 

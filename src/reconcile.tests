@@ -83,6 +83,14 @@ test "with a partial listing, only references match and the rest is unconfirmed"
     == "entry_unconfirmed -1200, payment_unconfirmed 700"
 }
 
+test "with a partial listing, a refund isn't matched by amount and time either" {
+  orders = [order("A", day(-40), 1000, [(day(5), 300)])]
+  payments = [refund("r", day(5), 300)]
+  expect bridged(orders, payments) == ""
+  expect bridged(orders, payments, Evidence { ..long_after(), is_complete: false })
+    == "entry_unconfirmed 300, payment_unconfirmed -300"
+}
+
 // ## Any small month
 
 // These are outside the window, in each margin, and in the month.

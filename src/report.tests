@@ -72,6 +72,15 @@ test "a month with something in every section" {
     """
 }
 
+test "a question is shown if either of its sides is in the month" {
+  (sold, paid, is_shown) = each((0, 1, true), (32, 31, true), (1, 0, true), (0, 0, false))
+  orders = [order("A", day(sold), 900), order("B", day(sold), 900)]
+  text = shown(orders, [charge("p", day(paid), 900)])
+  for part in ["Which of these", "order A\n", "order B\n", "  p\n", "undecided match"] {
+    expect text.contains(part) == is_shown
+  }
+}
+
 test "a service's text can't add a row or reach the terminal" {
   text = shown([order("A\nBRIDGE\u{1b}[2J", day(5), 100)], [])
   expect text.lines().count(line => line.starts_with("BRIDGE")) == 1 and not text.contains("\u{1b}")
