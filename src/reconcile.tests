@@ -76,6 +76,12 @@ test "orders in a tie aren't called unpaid, and nor is their refund called missi
     == "entry_in_question -1700, payment_in_question 700"
 }
 
+test "a refund whose reference and charge disagree is left for a person" {
+  orders = [order("A", day(5), 1000, [(day(9), 300)])]
+  payments = [charge("p", day(5), 1000, "A"), refund("r", day(9), 300, "Z", of: "p")]
+  expect bridged(orders, payments) == "entry_in_question 300, payment_in_question -300"
+}
+
 test "with a partial listing, only references match and the rest is unconfirmed" {
   orders = [order("A", day(5), 1000), order("B", day(5), 700), order("C", day(5), 500)]
   payments = [charge("p", day(5), 1000, "A"), charge("q", day(5), 700)]

@@ -17,7 +17,7 @@ pub fn assign_named(edit books: Ledger) {
   }
 }
 
-// Gives each refund that has no order yet to the order of the charge that it reverses.
+// Gives each refund that names no order to the order of the charge that it reverses.
 pub fn assign_refunds_by_charge(edit books: Ledger) {
   var order_by_charge = Map<Text, Size>()
   for movement in books.movements {
@@ -29,6 +29,7 @@ pub fn assign_refunds_by_charge(edit books: Ledger) {
   for at in 0..books.movements.size {
     movement = books.movements[at]
     if movement.payment.kind is not :refund or movement.owner is not none { continue }
+    if movement.payment.order_id() is not none { continue }
     charge = movement.payment.charge else continue
     order = order_by_charge.get(charge) else continue
     books.assign(at, Owner { order, basis: :its_charge })

@@ -41,6 +41,11 @@ test "a refund follows its charge, unless it names an order itself" {
   expect owners(matched(orders, payments)) == "A A B -"
 }
 
+test "a refund that names an unlisted order doesn't follow its charge to another" {
+  payments = [charge("p", day(1), 1000, "A"), refund("r", day(2), 100, "Z", of: "p")]
+  expect owners(matched([order("A", day(1), 1000, [(day(2), 100)])], payments)) == "A -"
+}
+
 test "a refund that never went out isn't covered by a later one" {
   orders = [order("A", day(1), 0, [(day(5), 100), (day(9), 300)])]
   expect open_entries(matched(orders, [refund("r", day(6), 300, "A")])) == [0, 100, 0]
