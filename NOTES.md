@@ -21,8 +21,9 @@
 - A listing is cut short if a page fails five times or can't be understood, if its cursors are
   missing or go in a circle, if 100 pages in a row have nothing new, if it lists one id with two
   different contents, or if it ends short of its own `total_count`. An exact repeat is dropped.
-- A reference has to equal an order's id, apart from spaces around it. A payment whose reference
-  names no listed order is never matched. If its whole amount and its time fit, a person is asked.
+- A reference has to equal an order's id, as it is or else without the spaces around it.
+- A payment whose reference names no listed order is never matched. If its whole amount and its
+  time fit, a person is asked.
 - A refund's own reference wins over its charge's order, even if it names no listed order.
 - A refund that fits by amount and time is left for a person if its charge seems not to be that
   order's: the charge is listed and has no order, or other listed charges paid the order in full.

@@ -11,8 +11,9 @@ pub fn assign_named(edit books: Ledger) {
   for at in 0..books.movements.size {
     payment = books.movements[at].payment
     if payment.kind is :fee { continue }
-    id = payment.order_id() else continue
-    order = order_by_id.get(id) else continue
+    reference = payment.reference else continue
+    trimmed = payment.order_id() else continue
+    order = (order_by_id.get(reference) else order_by_id.get(trimmed)) else continue
     books.assign(at, Owner { order, basis: :reference })
   }
 }

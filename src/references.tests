@@ -56,6 +56,13 @@ test "one refund at the processor can answer two at the shop" {
   expect open_entries(matched(orders, [refund("r", day(6), 400, "A")])) == [0, 0, 0]
 }
 
+test "a reference that's exactly an order's id names it, even with spaces around both" {
+  orders = [order("A", day(1), 1000), order("A ", day(1), 1000), order(" B", day(1), 1000)]
+  payments = ["A", "A ", " A", " B", "B"].map(name => charge("p", day(1), 100, name))
+  expect matched(orders, payments).movements.map(movement => movement.owner?.order else -1)
+    == [0, 1, 0, 2, -1]
+}
+
 test "an account fee or an unknown reference has no order" {
   fee = Payment { ..charge("f", day(1), 1000, "A"), kind: :fee }
   books = matched([order("A", day(1), 1000)], [fee, charge("p", day(1), 1000, "Z")])
