@@ -31,5 +31,6 @@
 - A charge beyond its order's total is a mismatch at once, however recent it is.
 - A charge for an order from before the margin is a mismatch, since the order's other payments
   weren't read. A wider `--margin` explains it.
+- A margin is whole local days, but never less than twice the lag, whose days are 24 hours.
 - What lies wholly in a margin is left to its own month's report.
 - A `--currency` that no listed record has is refused.

@@ -22,16 +22,23 @@ pub data Period {
 
 // Returns none if a margin would leave the calendar.
 pub fn of_month(month: time.YearMonth, local: Zone, margin: Days, lag: Days) -> Period? {
+  // The two orders in a tie can be twice the lag apart, and both have to be read.
+  claim if result is some(dates) {
+    dates.window.start <= dates.month.start - 48h * lag
+      and dates.window.end >= dates.month.end + 48h * lag
+  }
+
   first = month.first_day()
   next = try month.last_day().plus_days(1)
-  Period {
-    month: Span { start: local.start_of_day(first), end: local.start_of_day(next) },
-    window: Span {
-      start: local.start_of_day(try first.plus_days(-margin)),
-      end: local.start_of_day(try next.plus_days(margin)),
-    },
-    lag: 24h * lag,
+  span = Span { start: local.start_of_day(first), end: local.start_of_day(next) }
+
+  // A margin of local days is an hour short when the clocks go forward.
+  window = Span {
+    start: min(local.start_of_day(try first.plus_days(-margin)), span.start - 48h * lag),
+    end: max(local.start_of_day(try next.plus_days(margin)), span.end + 48h * lag),
   }
+
+  Period { month: span, window, lag: 24h * lag }
 }
 
 pub fn gap(a: Moment, b: Moment) -> Duration {

@@ -19,6 +19,14 @@ test "the month and its margins follow local clocks" {
   expect march.window.end == moment("2027-04-08T04:00:00Z")
 }
 
+test "a change of clocks doesn't make a margin shorter than twice the lag" {
+  (name, number) = each(("Europe/Berlin", 4), ("America/Santiago", 8))
+  local = tzdata.load(name) else panic("that's a zone")
+  dates = of_month(time.YearMonth { year: 2027, month: number }, local, 6, 3) else panic("in range")
+  expect dates.month.start - dates.window.start == 144h
+  expect dates.window.end - dates.month.end == 144h
+}
+
 test "a month at the end of the calendar is refused" {
   expect of_month(time.YearMonth { year: 9999, month: 12 }, Zone.new_utc(), 7, 3) is none
 }
