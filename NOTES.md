@@ -32,5 +32,6 @@
 - A charge for an order from before the margin is a mismatch, since the order's other payments
   weren't read. A wider `--margin` explains it.
 - A margin is whole local days, but never less than twice the lag, whose days are 24 hours.
+- A payment of 0.00 that has a fee and no order is listed with the processor's leftovers.
 - What lies wholly in a margin is left to its own month's report.
 - A `--currency` that no listed record has is refused.

@@ -18,7 +18,10 @@ pub fn sections(outcome: Reconciliation, local: Zone) -> Text {
     section("MATCHED", page.groups()),
     section("ACROSS THE MONTH'S EDGES", page.details(outcome.lines, is_crossing)),
     section("LEFT OVER AT THE SHOP", page.details(outcome.lines, is_shop_leftover)),
-    section("LEFT OVER AT THE PROCESSOR", page.details(outcome.lines, is_processor_leftover)),
+    section(
+      "LEFT OVER AT THE PROCESSOR",
+      page.details(outcome.lines, item => is_processor_leftover(item, outcome.books)),
+    ),
     section("FOR A PERSON TO SETTLE", page.questions(outcome)),
     section("BRIDGE", [bridge_table(outcome)]),
   ].join("\n")
@@ -36,10 +39,13 @@ fn is_shop_leftover(item: Item) -> Bool {
   item.source is :entry(_) and item.reason.category is not :to_settle
 }
 
-fn is_processor_leftover(item: Item) -> Bool {
-  item.source is :movement(_)
-    and item.reason.category is not :to_settle
-    and item.reason is not :payment_fees
+fn is_processor_leftover(item: Item, books: Ledger) -> Bool {
+  :movement(at) = item.source else return false
+  if item.reason is not :payment_fees { return item.reason.category is not :to_settle }
+
+  // A fee is shown on its payment's row, but a payment with no amount and no order has no other.
+  movement = books.movements[at]
+  movement.payment.amount_cents == 0 and movement.owner is none
 }
 
 fn bridge_table(outcome: Reconciliation) -> Text {

@@ -1,5 +1,5 @@
 import ./reasons { Evidence }
-import ./records { Order, Payment }
+import ./records { Kind, Order, Payment }
 import ./samples { charge, day, january, order, refund }
 
 fn shown(orders: [Order], payments: [Payment]) -> Text {
@@ -79,6 +79,12 @@ test "a question is shown if either of its sides is in the month" {
   for part in ["Which of these", "order A\n", "order B\n", "  p\n", "undecided match"] {
     expect text.contains(part) == is_shown
   }
+}
+
+test "a payment that's nothing but a fee is listed" {
+  kind = each(Kind.all)
+  text = shown([], [Payment { ..charge("f", day(5), 0, fee: 1000), kind }])
+  expect text.contains("Fees on payments (1)") and text.contains("0.00  f, fee 10.00\n")
 }
 
 test "a service's text can't add a row or reach the terminal" {
