@@ -1,3 +1,6 @@
+import ./model
+import ./months { Month }
+import ./reasons { Reason }
 import ./records { Kind }
 import ./samples { charge, day, january, order, refund }
 
@@ -141,5 +144,53 @@ test "a payment goes to the order that it names, in whatever order the services 
       orders.first_where(each_order => movement.payment.reference == each_order.id) else continue
     if movement.payment.kind is :fee { continue }
     expect movement.owner is some(owner) and outcome.books.orders[owner.order] == named
+  }
+}
+
+// ## Against the plain model
+
+fn reconciled(month: Month) -> Reconciliation {
+  run(month.period, month.orders, month.payments, month.evidence)
+}
+
+test "the matches, the questions and every line of the bridge agree with the model" (seed: u64) {
+  for month in months.draw(seed, 50) {
+    outcome = reconciled(month)
+    books = outcome.books
+    plain = model.reconciled(month)
+    expect books.entries.map(entry => Int(entry.open)) == plain.booked.map(booked => booked.open)
+    expect books.movements.map(moved => moved.owner.map(owner => "{books.orders[owner.order].id}"))
+      == plain.moved.map(moved => moved.order)
+
+    expect outcome.questions.flat_map(question => question.entries.map(at => Int(at))).sorted()
+      == Set.of(plain.undecided.map(way => way.booked)).keys().sorted()
+    expect outcome.questions.flat_map(question => question.movements.map(at => Int(at))).sorted()
+      == Set.of(plain.undecided.flat_map(way => way.moved)).keys().sorted()
+    for way in plain.undecided {
+      expect outcome.questions.any(question => {
+        question.entries.has(way.booked) and way.moved.all(at => question.movements.has(at))
+      })
+    }
+
+    for reason in Reason.all {
+      items = outcome.lines.filter(line => line.reason == reason).flat_map(line => line.items)
+      expected = plain.differences.filter(((why, _)) => why == reason)
+      expect items.map(item => item.cents).sorted() == expected.map(((_, cents)) => cents).sorted()
+    }
+  }
+}
+
+test "the random months reach every line of the bridge, and ties of each kind and rank" {
+  models = months.draw(1, 5000).map(month => model.reconciled(month))
+  for reason in Reason.all {
+    expect models.any(plain => plain.differences.any(((why, _)) => why == reason))
+  }
+
+  for kind in [Kind.charge, :refund] {
+    for rank in 0..8 {
+      expect models.any(plain => {
+        plain.undecided.any(way => way.rank == rank and plain.booked[way.booked].kind == kind)
+      })
+    }
   }
 }

@@ -1,0 +1,213 @@
+// A slow, plain reconciliation that's written from README.md and NOTES.md. It calls none of the
+// real code, and must stay that way, or one slip would change both.
+import ./months { Month }
+import ./period { Span }
+import ./reasons { Reason }
+import ./records { Kind, Payment }
+
+// A sale or a refund at the shop, and a record at the processor.
+pub data Booked { order: Text, kind: Kind, at: Moment, cents: Int, open: Int }
+pub data Moved { payment: Payment, open: Int, order: Text? = none }
+
+// One way to pay all that's open of something booked. A lower rank is a better match.
+pub data Way { booked: Int, moved: List<Int>, rank: Int }
+
+pub data Model {
+  month: Month,
+  booked: List<Booked> = [],
+  moved: List<Moved> = [],
+  undecided: List<Way> = [],
+  differences: List<(Reason, Int)> = [],
+}
+
+pub fn reconciled(month: Month) -> Model {
+  var model = Model { month }
+  model.read_window()
+  for kind in [Kind.charge, :refund] {
+    model.follow_names(kind)
+    model.set_off_owned(kind)
+    if month.evidence.is_complete { model.match_amounts(kind) }
+  }
+
+  model.explain_leftovers()
+  model.differences.retain(((_, cents)) => cents != 0)
+  model
+}
+
+fn within(span: Span, at: Moment) -> Bool { span.start <= at and at < span.end }
+
+fn Model.read_window(edit self) {
+  for sale in @month.orders.sorted_by(sale => (sale.placed_at, sale.id[..])) {
+    cents = sale.total_cents
+    @booked.push(Booked { order: sale.id, kind: :charge, at: sale.placed_at, cents, open: cents })
+    for back in sale.refunds {
+      owed = back.amount_cents
+      @booked.push(Booked {
+        order: sale.id,
+        kind: :refund,
+        at: back.issued_at,
+        cents: owed,
+        open: owed,
+      })
+    }
+  }
+
+  window = @month.period.window
+  @booked.retain(booked => within(window, booked.at))
+  @moved = @month.payments
+    .filter(payment => within(window, payment.created_at))
+    .sorted_by(payment => (payment.created_at, payment.id[..]))
+    .map(payment => Moved { payment, open: payment.amount_cents })
+}
+
+fn Model.follow_names(edit self, kind: Kind) {
+  for at in 0..@moved.size {
+    payment = @moved[at].payment
+    if payment.kind != kind { continue }
+    if payment.reference is some(name) {
+      if @month.orders.any(sale => sale.id == name) { @moved[at].order = name }
+    } else if kind is :refund {
+      @moved[at].order = @charge_of(payment)?.order
+    }
+  }
+}
+
+fn Model.charge_of(self, refund: Payment) -> Moved? {
+  @moved
+    .filter(moved => moved.payment.kind is :charge and refund.charge == moved.payment.id)
+    .first()
+}
+
+fn Model.apart(self, booked: Int, moved: Int) -> Duration {
+  (a, b) = (@booked[booked].at, @moved[moved].payment.created_at)
+  max(a, b) - min(a, b)
+}
+
+// Within an order, equal amounts go first, and then the closest in time.
+fn Model.set_off_owned(edit self, kind: Kind) {
+  var pairs = List<(Bool, Duration, Int, Int)>()
+  for m, moved in @moved {
+    for b, booked in @booked {
+      if moved.order == booked.order and moved.payment.kind == kind and booked.kind == kind {
+        pairs.push((booked.cents != moved.payment.amount_cents, @apart(b, m), m, b))
+      }
+    }
+  }
+
+  for (_, _, m, b) in pairs.sorted() { @set_off(b, m) }
+}
+
+fn Model.set_off(edit self, booked: Int, moved: Int) {
+  cents = min(@booked[booked].open, @moved[moved].open)
+  @booked[booked].open -= cents
+  @moved[moved].open -= cents
+
+  kind = @booked[booked].kind
+  (booked_at, moved_at) = (@booked[booked].at, @moved[moved].payment.created_at)
+  month = @month.period.month
+  reason: Reason = if moved_at < month.start {
+    if kind is :charge { :paid_earlier } else { :refund_sent_earlier }
+  } else if moved_at >= month.end {
+    if kind is :charge { :paid_later } else { :refund_sent_later }
+  } else if booked_at < month.start {
+    if kind is :charge { :sold_earlier } else { :refund_issued_earlier }
+  } else {
+    if kind is :charge { :sold_later } else { :refund_issued_later }
+  }
+
+  @differences.push((reason, @worth(kind, moved_at, cents) - @worth(kind, booked_at, cents)))
+}
+
+fn Model.worth(self, kind: Kind, at: Moment, cents: Int) -> Int {
+  if not within(@month.period.month, at) { 0 } else if kind is :charge { cents } else { -cents }
+}
+
+// A way is matched exactly when no rival that's still possible is as good, and nothing casts doubt.
+fn Model.match_amounts(edit self, kind: Kind) {
+  var possible = @every_way(kind)
+  for rank in 0..8 {
+    good = possible.filter(way => way.rank <= rank)
+    winners = good.filter(way => good.count(other => clash(way, other)) == 1 and not @doubts(way))
+    possible.retain(way => not winners.any(winner => clash(way, winner)))
+    for way in winners {
+      for moved in way.moved {
+        @moved[moved].order = @booked[way.booked].order
+        @set_off(way.booked, moved)
+      }
+    }
+  }
+
+  @undecided.append(possible)
+}
+
+fn clash(a: Way, b: Way) -> Bool { a.booked == b.booked or a.moved.any(at => b.moved.has(at)) }
+
+fn Model.every_way(self, kind: Kind) -> List<Way> {
+  var choices: List<List<Int>> = [[]]
+  for at, moved in @moved {
+    if moved.payment.kind != kind or moved.order is not none or moved.open == 0 { continue }
+    choices.append(choices.filter(chosen => chosen.size < 3).map(chosen => chosen + [at]))
+  }
+
+  var ways = List<Way>()
+  for at, booked in @booked {
+    for chosen in choices[1..] {
+      if booked.kind != kind or chosen.sum(m => @moved[m].open) != booked.open { continue }
+      if chosen.size > 1 and chosen.any(m => @moved[m].payment.reference is not none) { continue }
+      furthest = chosen.map(m => @apart(at, m)).max() else panic("one was chosen")
+      if furthest > @month.period.lag { continue }
+      band = [10m, 1h, 24h].count(limit => furthest > limit)
+      ranks = if chosen.size == 1 { [0, 2, 3, 4] } else { [1, 5, 6, 7] }
+      ways.push(Way { booked: at, moved: chosen, rank: ranks[band] })
+    }
+  }
+
+  ways
+}
+
+fn Model.doubts(self, way: Way) -> Bool {
+  order = @booked[way.booked].order
+  is_paid = @booked.any(sale => sale.order == order and sale.kind is :charge and sale.open == 0)
+  way.moved.map(at => @moved[at].payment).any(payment => {
+    payment.reference is not none
+      or (payment.charge is not none and (is_paid or @charge_of(payment) is not none))
+  })
+}
+
+fn Model.explain_leftovers(edit self) {
+  for at, booked in @booked {
+    @differences.push((@why_booked(at), -@worth(booked.kind, booked.at, booked.open)))
+  }
+
+  for at, moved in @moved {
+    payment = moved.payment
+    @differences.push((@why_moved(at), @worth(payment.kind, payment.created_at, moved.open)))
+    @differences.push((:payment_fees, @worth(:fee, payment.created_at, payment.fee_cents)))
+  }
+}
+
+fn Model.is_recent(self, at: Moment) -> Bool { @month.evidence.read_at - at <= @month.period.lag }
+
+fn Model.why_booked(self, at: Int) -> Reason {
+  booked = @booked[at]
+  if not @month.evidence.is_complete { return :entry_unconfirmed }
+  if @undecided.any(way => way.booked == at) { return :entry_in_question }
+  if @is_recent(booked.at) { return :awaiting_processor }
+  if booked.kind is :refund { return :refund_not_sent }
+  if booked.open < booked.cents { :underpaid } else { :unpaid }
+}
+
+fn Model.why_moved(self, at: Int) -> Reason {
+  moved = @moved[at]
+  kind = moved.payment.kind
+  if kind is :fee { return :account_fees }
+  if not @month.evidence.is_complete { return :payment_unconfirmed }
+  if @undecided.any(way => way.moved.has(at)) { return :payment_in_question }
+  if kind is :charge and moved.order is not none {
+    has_sale = @booked.any(sale => moved.order == sale.order and sale.kind is :charge)
+    return if has_sale { :overcharged } else { :charge_without_sale }
+  }
+
+  if @is_recent(moved.payment.created_at) { return :awaiting_shop }
+  if kind is :refund { :refund_not_issued } else { :charge_without_sale }
+}

@@ -1,0 +1,59 @@
+// Small random months, crowded with equal amounts and close times so that ties are common.
+import random { Rng }
+import ./period { Period }
+import ./reasons { Evidence }
+import ./records { Kind, Order, Payment }
+import ./samples { charge, day, january, order }
+
+pub data Month { period: Period, orders: List<Order>, payments: List<Payment>, evidence: Evidence }
+
+// The gaps between these lie on both sides of each band's edge, and of each lag's.
+const minutes = [0, 0, 0, 10, 11, 60, 71, 1440, 1500, 2880, 4320, 4400]
+
+// Orders are named o0, o1 and so on, and payments p0, p1 and so on. Both come in no order of time.
+pub fn draw(seed: u64, count: Size) -> List<Month> {
+  var rng = random.new(seed), months = List<Month>()
+  for _ in 0..count { months.push(draw_one(edit rng)) }
+  months
+}
+
+fn draw_one(edit rng: Rng) -> Month {
+  month = january().month
+  around = pick(edit rng, [day(10), month.start - 1h, month.end - 1h, january().window.start - 1h])
+
+  var orders = List<Order>()
+  for number in 0..rng.below(5) {
+    var refunds = List<(Moment, Int)>()
+    for _ in 0..rng.below(3) { refunds.push((moment(edit rng, around), rng.below(4))) }
+    orders.push(order("o{number}", moment(edit rng, around), rng.below(6), refunds))
+  }
+
+  var payments = List<Payment>()
+  for number in 0..rng.below(9) { payments.push(payment(edit rng, "p{number}", around)) }
+
+  Month {
+    period: Period { ..january(), lag: 24h * rng.below(4) },
+    orders,
+    payments,
+    evidence: Evidence {
+      is_complete: rng.below(6) > 0,
+      read_at: pick(edit rng, [day(60), day(60), around + 72h]),
+    },
+  }
+}
+
+// Some references and charges name a record that isn't there.
+fn payment(edit rng: Rng, id: Str, around: Moment) -> Payment {
+  kind = pick(edit rng, [Kind.charge, :charge, :charge, :refund, :refund, :refund, :fee])
+  var drawn = charge(id, moment(edit rng, around), rng.below(5), fee: rng.below(3) - 1)
+  drawn.kind = kind
+  if rng.below(4) == 0 { drawn.reference = "o{rng.below(4)}" }
+  if kind is :refund and rng.below(2) == 0 { drawn.charge = "p{rng.below(6)}" }
+  drawn
+}
+
+fn moment(edit rng: Rng, around: Moment) -> Moment {
+  if rng.below(12) == 0 { day(-40) } else { around + 1m * pick(edit rng, minutes) }
+}
+
+fn pick<T: Copy + Owned>(edit rng: Rng, choices: [T]) -> T { choices[rng.below(choices.size)] }
