@@ -1,4 +1,5 @@
-import ./reasons { Evidence }
+import ./months
+import ./reasons { Evidence, Reason }
 import ./records { Kind, Order, Payment }
 import ./samples { charge, day, january, order, refund }
 
@@ -93,3 +94,83 @@ test "a service's text can't add a row or reach the terminal" {
 }
 
 expect money(-5) == "-0.05" and money(-123_456_789) == "-1,234,567.89" and money(0) == "0.00"
+
+// ## Adding up the printed report again, as a bookkeeper would
+
+// A record's row, with the title of its section and the heading above it.
+data Row { section: Text, heading: Text, is_shop: Bool, id: Text, effect: Int, fee: Int }
+
+fn cents_in(word: Str) -> Int {
+  word.replace(".", "").replace(",", "").to_int() else panic("{word} should be an amount")
+}
+
+// Returns the rows that are dated in January.
+fn rows_of(text: Str) -> List<Row> {
+  var rows = List<Row>(), section = "", heading = ""
+  for line in text.lines() {
+    if line == "BRIDGE" { break }
+    if not line.starts_with(" ") and line != "" {
+      section = line
+      heading = ""
+    } else if not line.starts_with("    ") {
+      heading = line.trim()
+    } else {
+      is_shop = line.starts_with("    shop ")
+      words = line.trim().trim_prefix("shop ").words().list()
+      if not words[1].starts_with("2027-01") { continue }
+      cents = if words[0] is "sale" | "charge" { cents_in(words[3]) } else { -cents_in(words[3]) }
+      fee = words[4..].find("fee").map(at => cents_in(words[at + 5])) else 0
+      id = words[4].trim_suffix(",")
+      rows.push(Row {
+        section,
+        heading,
+        is_shop,
+        id,
+        effect: if is_shop { -cents } else { cents },
+        fee,
+      })
+    }
+  }
+
+  rows
+}
+
+// Returns what each record that's printed for this reason adds to the bridge.
+fn printed_for(reason: Reason, rows: [Row]) -> List<Int> {
+  if reason is :payment_fees {
+    return Map.of(rows.filter(row => row.fee != 0), row => (row.id, -row.fee)).values()
+  }
+
+  if reason.category is :to_settle {
+    asked = rows.filter(row => row.section == "FOR A PERSON TO SETTLE")
+    return asked.filter(row => row.is_shop == (reason is :entry_in_question)).map(row => row.effect)
+  }
+
+  rows
+    .filter(row => row.heading == "{reason.category.title}: {reason.title}")
+    .map(row => row.effect)
+}
+
+test "each line of the bridge is the count and the sum of records that the report prints" (
+  seed: u64,
+) {
+  for month in months.draw(seed, 20) {
+    outcome = reconcile.run(month.period, month.orders, month.payments, month.evidence)
+    text = sections(outcome, Zone.new_utc())
+    rows = rows_of(text)
+    (_, some(ending)) = text.cut_text("\nBRIDGE\n") else panic("every report has a bridge")
+    bridge_rows = ending.lines().map(line => line.words().list().join(" "))
+
+    var total = cents_in(bridge_rows[0].trim_prefix("Shop's sales less refunds "))
+    expect total == outcome.books.shop_total
+    for reason in Reason.all {
+      amounts = printed_for(reason, rows)
+      expected = "{reason.title} ({amounts.size}) {money(amounts.sum())}"
+      expect bridge_rows.filter(row => row.starts_with("{reason.title} (")).join("\n")
+        == if amounts.is_empty() { "" } else { expected }
+      total += amounts.sum()
+    }
+
+    expect bridge_rows.last() == "Processor's charges less refunds and fees {money(total)}"
+  }
+}
