@@ -21,20 +21,22 @@ type Round = whole(Duration) | in_parts(Duration)
 
 // Matches entries and movements of one kind, and returns the clusters that it couldn't decide.
 pub fn match_loose(edit books: Ledger, kind: Kind) -> List<Cluster> {
+  claim books.follows(old books)
+
   doubts = Doubts(books)
   var joined = UnionFind.new()
   for round in rounds(books.period.lag) {
+    invariant books.follows(old books)
+
     match round {
       :whole(reach) => join_whole(edit joined, books, kind, reach)
       :in_parts(reach) => join_parts(edit joined, books, kind, reach)
     }
 
-    for cluster in open_clusters(edit joined, books) {
-      if is_certain(cluster, books, doubts) { accept(edit books, cluster) }
-    }
+    accept_certain(edit books, joined, kind, doubts)
   }
 
-  open_clusters(edit joined, books)
+  open_clusters(joined, books, kind).values()
 }
 
 // What was paid at checkout comes first, even in parts. Further off, payments add up by chance more
@@ -93,21 +95,75 @@ fn near(by_time: [Loose], entry: Entry, reach: Duration) -> [Loose] {
 // Entries and movements share one UnionFind, in which the entries come first.
 fn node_of(movement: Size, books: Ledger) -> Size { books.entries.size + movement }
 
-fn open_clusters(edit joined: UnionFind, books: Ledger) -> List<Cluster> {
+spec fn entry_root(joined: UnionFind, at: Size) -> Int { joined.smallest_in_set(at) }
+
+spec fn movement_root(joined: UnionFind, books: Ledger, at: Size) -> Int {
+  joined.smallest_in_set(books.entries.size + at)
+}
+
+spec fn is_open(books: Ledger, kind: Kind, at: Size) -> Bool {
+  at < books.entries.size and books.entries[at].kind == kind and books.entries[at].open > 0
+}
+
+spec fn is_loose(books: Ledger, kind: Kind, at: Size) -> Bool {
+  at < books.movements.size
+    and books.movements[at].payment.kind == kind
+    and books.movements[at].owner is none
+}
+
+// Returns the open entries and loose movements of each set that has both, by the set's root.
+fn open_clusters(joined: UnionFind, books: Ledger, kind: Kind) -> Map<Size, Cluster> {
+  claim every root, cluster in result {
+    every at in cluster.entries { is_open(books, kind, at) and entry_root(joined, at) == root }
+  }
+
+  claim every root, cluster in result {
+    every at in cluster.movements {
+      is_loose(books, kind, at) and movement_root(joined, books, at) == root
+    }
+  }
+
+  claim every _, cluster in result { cluster.movements.all_distinct(at => at) }
+
+  roots = joined.labels(books.entries.size + books.movements.size)
   var clusters = Map<Size, Cluster>()
   for at, entry in books.entries {
-    if entry.open > 0 {
-      clusters.get_or_insert(joined.find(at), Cluster {}).entries.push(at)
+    invariant every _, cluster in clusters { cluster.movements.is_empty() }
+
+    if entry.kind == kind and entry.open > 0 {
+      clusters.get_or_insert(roots[at], Cluster {}).entries.push(at)
     }
   }
 
   for at, movement in books.movements {
-    if movement.owner is not none { continue }
-    edit cluster = clusters.get(joined.find(node_of(at, books))) else continue
+    invariant every _, cluster in clusters {
+      every done in cluster.movements { done < at }
+    }
+
+    if movement.payment.kind != kind or movement.owner is not none { continue }
+    edit cluster = clusters.get(roots[node_of(at, books)]) else continue
     cluster.movements.push(at)
   }
 
-  clusters.values().filter(cluster => not cluster.movements.is_empty())
+  clusters.retain((_, cluster) => not cluster.movements.is_empty())
+  clusters
+}
+
+fn accept_certain(edit books: Ledger, joined: UnionFind, kind: Kind, doubts: Doubts) {
+  claim books.follows(old books)
+
+  var certain = open_clusters(joined, books, kind)
+  certain.retain((_, cluster) => is_certain(cluster, books, doubts))
+  for _, cluster in certain {
+    invariant books.follows(old books)
+    invariant every at in 0..books.movements.size {
+      if _rest.has(movement_root(joined, books, at)) {
+        identical(books.movements[at], (old books).movements[at])
+      }
+    }
+
+    accept(edit books, cluster)
+  }
 }
 
 // Amounts are positive, so if there were a second way to pay the entry, the payments would add up
@@ -120,9 +176,25 @@ fn is_certain(cluster: Cluster, books: Ledger, doubts: Doubts) -> Bool {
 }
 
 fn accept(edit books: Ledger, cluster: Cluster) {
+  proved require cluster.entries.size == 1 and cluster.entries[0] < books.entries.size
+  proved require cluster.movements.all_distinct(at => at)
+  proved require every at in cluster.movements {
+    is_loose(books, books.entries[cluster.entries[0]].kind, at)
+  }
+
+  claim books.follows(old books)
+  claim every at, movement in books.movements {
+    cluster.movements.has(at) or identical(movement, (old books).movements[at])
+  }
+
   entry = cluster.entries[0]
   owner = Owner { order: books.entries[entry].order, basis: :amount_and_time }
-  for movement in cluster.movements {
+  for done, movement in cluster.movements {
+    invariant books.follows(old books)
+    invariant every at, other in books.movements {
+      cluster.movements[..done].has(at) or identical(other, (old books).movements[at])
+    }
+
     books.assign(movement, owner)
     books.link(entry, movement)
   }

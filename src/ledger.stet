@@ -56,6 +56,21 @@ pub type Ledger {
     == @links.sum(link => link.moved_in(@period.month))
       + @movements.sum(movement => movement.open_in(@period.month) - movement.fee_in(@period.month))
 
+  claim every method { @follows(old self) }
+
+// Matching only ever adds to a ledger. No record changes, and no payment is taken from its order.
+pub spec fn Ledger.follows(self, earlier: Ledger) -> Bool {
+  @period == earlier.period
+    and identical(@orders, earlier.orders)
+    and @entries.size == earlier.entries.size
+    and @movements.size == earlier.movements.size
+    and (every at, entry in @entries { entry == Entry { ..earlier.entries[at], open: entry.open } })
+    and (every at, movement in @movements {
+      identical(movement.payment, earlier.movements[at].payment)
+        and (earlier.movements[at].owner is none or movement.owner == earlier.movements[at].owner)
+    })
+}
+
 pub fn Link.booked_in(self, month: Span) -> Int { month.counted(@booked_at, signed(@kind, @cents)) }
 pub fn Link.moved_in(self, month: Span) -> Int { month.counted(@moved_at, signed(@kind, @cents)) }
 pub fn Entry.open_in(self, month: Span) -> Int { month.counted(@at, signed(@kind, @open)) }
@@ -88,6 +103,7 @@ pub spec fn net_receipts(payment: Payment, month: Span) -> Int {
 pub fn Ledger.new(period: Period, take orders: List<Order>, payments: [Payment]) -> Ledger {
   claim result.shop_total == (old orders).sum(order => net_sales(order, period.month))
   claim result.processor_total == payments.sum(payment => net_receipts(payment, period.month))
+  claim every movement in result.movements { movement.owner is none }
 
   entries = entries_of(orders, period)
   movements = payments
@@ -128,16 +144,22 @@ fn open_entry(order: Size, kind: Kind, at: Moment, cents: Cents) -> Entry {
 
 // Gives a movement to an order, for good.
 pub fn Ledger.assign(edit self, movement: Size, owner: Owner) {
-  require movement < @movements.size and @movements[movement].owner is none
+  proved require movement < @movements.size and @movements[movement].owner is none
 
   @movements[movement].owner = owner
 }
 
+pub spec fn Ledger.can_link(self, entry: Int, movement: Int) -> Bool {
+  0 <= entry < @entries.size
+    and 0 <= movement < @movements.size
+    and @movements[movement].payment.kind == @entries[entry].kind
+    and @movements[movement].owner is some(owner)
+    and owner.order == @entries[entry].order
+}
+
 // Sets as much as it can of a movement against an entry of the order that owns it.
 pub fn Ledger.link(edit self, entry: Size, movement: Size) {
-  require entry < @entries.size and movement < @movements.size
-  require @movements[movement].owner is some(owner) and owner.order == @entries[entry].order
-  require @movements[movement].payment.kind == @entries[entry].kind
+  proved require @can_link(entry, movement)
 
   cents = min(@entries[entry].open, @movements[movement].open)
   if cents == 0 { return }

@@ -41,6 +41,8 @@ pub fn run(
 // A partial listing may lack a match that's just as good, so then only references count. Refunds
 // come after charges, since they follow them.
 fn match_all(edit books: Ledger, evidence: Evidence) -> List<Cluster> {
+  proved require every movement in books.movements { movement.owner is none }
+  claim books.follows(old books)
   claim books.shop_total == old books.shop_total
     and books.processor_total == old books.processor_total
 

@@ -5,10 +5,16 @@ import ./records { Kind }
 
 // Gives each charge and refund to the order that it names.
 pub fn assign_named(edit books: Ledger) {
+  proved require every movement in books.movements { movement.owner is none }
+  claim books.follows(old books)
+
   var order_by_id = Map<Text, Size>()
   for at, order in books.orders { order_by_id[order.id] = at }
 
   for at in 0..books.movements.size {
+    invariant books.follows(old books)
+    invariant every later in at..books.movements.size { books.movements[later].owner is none }
+
     payment = books.movements[at].payment
     if payment.kind is :fee { continue }
     reference = payment.reference else continue
@@ -20,6 +26,8 @@ pub fn assign_named(edit books: Ledger) {
 
 // Gives each refund that names no order to the order of the charge that it reverses.
 pub fn assign_refunds_by_charge(edit books: Ledger) {
+  claim books.follows(old books)
+
   var order_by_charge = Map<Text, Size>()
   for movement in books.movements {
     if movement.payment.kind is :charge and movement.owner is some(owner) {
@@ -40,8 +48,36 @@ pub fn assign_refunds_by_charge(edit books: Ledger) {
 // Sets each order's payments of this kind against its entries, until one side runs out. Equal
 // amounts go first, so that a refund that never went out isn't covered by a part of another.
 pub fn link_assigned(edit books: Ledger, kind: Kind) {
+  claim books.follows(old books)
+
+  var pairs = linkable_pairs(books, kind)
+  pairs.sort_by(((entry, movement)) => {
+    booked = books.entries[entry]
+    moved = books.movements[movement].payment
+    (booked.cents != moved.amount_cents, period.gap(booked.at, moved.created_at))
+  })
+
+  for (entry, movement) in pairs {
+    invariant books.follows(old books)
+
+    books.link(entry, movement)
+  }
+}
+
+// Pairs each entry of this kind with each such movement that its order owns.
+fn linkable_pairs(books: Ledger, kind: Kind) -> List<(Size, Size)> {
+  claim every pair in result { books.can_link(pair.0, pair.1) }
+
   var entries_by_order = List.filled(books.orders.size, List<Size>())
   for at, entry in books.entries {
+    invariant every order, listed in entries_by_order {
+      every each_at in listed {
+        each_at < at
+          and books.entries[each_at].order == order
+          and books.entries[each_at].kind == kind
+      }
+    }
+
     if entry.kind == kind { entries_by_order[entry.order].push(at) }
   }
 
@@ -52,11 +88,5 @@ pub fn link_assigned(edit books: Ledger, kind: Kind) {
     }
   }
 
-  pairs.sort_by(((entry, movement)) => {
-    booked = books.entries[entry]
-    moved = books.movements[movement].payment
-    (booked.cents != moved.amount_cents, period.gap(booked.at, moved.created_at))
-  })
-
-  for (entry, movement) in pairs { books.link(entry, movement) }
+  pairs
 }
