@@ -21,6 +21,7 @@ type Round = whole(Duration) | in_parts(Duration)
 
 // Matches entries and movements of one kind, and returns the clusters that it couldn't decide.
 pub fn match_loose(edit books: Ledger, kind: Kind) -> List<Cluster> {
+  proved require kind is not :fee
   claim books.follows(old books)
 
   doubts = Doubts(books)
@@ -150,6 +151,7 @@ fn open_clusters(joined: UnionFind, books: Ledger, kind: Kind) -> Map<Size, Clus
 }
 
 fn accept_certain(edit books: Ledger, joined: UnionFind, kind: Kind, doubts: Doubts) {
+  proved require kind is not :fee
   claim books.follows(old books)
 
   var certain = open_clusters(joined, books, kind)
@@ -177,9 +179,11 @@ fn is_certain(cluster: Cluster, books: Ledger, doubts: Doubts) -> Bool {
 
 fn accept(edit books: Ledger, cluster: Cluster) {
   proved require cluster.entries.size == 1 and cluster.entries[0] < books.entries.size
+  proved require books.entries[cluster.entries[0]].kind is not :fee
   proved require cluster.movements.all_distinct(at => at)
   proved require every at in cluster.movements {
     is_loose(books, books.entries[cluster.entries[0]].kind, at)
+      and not books.movements[at].payment.has_reference()
   }
 
   claim books.follows(old books)

@@ -39,6 +39,12 @@ pub type Ledger {
       and owner.order == @entries[link.entry].order
   }
 
+  // A payment with a reference never belongs to an order that it doesn't name.
+  claim every movement in @movements {
+    if movement.owner is some(owner) { may_own(@orders, owner, movement.payment) }
+  }
+  claim every entry in @entries { entry.order < @orders.size }
+
   // Each cent of a payment or an entry is either open or in exactly one link.
   claim every at, movement in @movements {
     movement.open + @links.sum(link => if link.movement == at { link.cents } else { 0 })
@@ -57,6 +63,19 @@ pub type Ledger {
       + @movements.sum(movement => movement.open_in(@period.month) - movement.fee_in(@period.month))
 
   claim every method { @follows(old self) }
+
+pub spec fn may_own(orders: [Order], owner: Owner, payment: Payment) -> Bool {
+  owner.order < orders.size
+    and payment.kind is not :fee
+    and (not payment.has_reference() or payment.names(orders[owner.order]))
+}
+
+// Whether any payment was matched by amount and time.
+pub spec fn Ledger.has_guesses(self) -> Bool {
+  any movement in @movements {
+    movement.owner is some(owner) and owner.basis is :amount_and_time
+  }
+}
 
 // Matching only ever adds to a ledger. No record changes, and no payment is taken from its order.
 pub spec fn Ledger.follows(self, earlier: Ledger) -> Bool {
@@ -103,7 +122,13 @@ pub spec fn net_receipts(payment: Payment, month: Span) -> Int {
 pub fn Ledger.new(period: Period, take orders: List<Order>, payments: [Payment]) -> Ledger {
   claim result.shop_total == (old orders).sum(order => net_sales(order, period.month))
   claim result.processor_total == payments.sum(payment => net_receipts(payment, period.month))
+  claim result.period == period and identical(result.orders, old orders)
   claim every movement in result.movements { movement.owner is none }
+  claim every payment in payments {
+    if period.window.has(payment.created_at) {
+      any movement in result.movements { identical(movement.payment, payment) }
+    }
+  }
 
   entries = entries_of(orders, period)
   movements = payments
@@ -117,7 +142,7 @@ pub fn Ledger.new(period: Period, take orders: List<Order>, payments: [Payment])
 }
 
 fn entries_of(orders: [Order], period: Period) -> List<Entry> {
-  claim every entry in result { entry.open == entry.cents }
+  claim every entry in result { entry.open == entry.cents and entry.order < orders.size }
   claim result.sum(entry => entry.open_in(period.month))
     == orders.sum(order => net_sales(order, period.month))
 
@@ -127,7 +152,7 @@ fn entries_of(orders: [Order], period: Period) -> List<Entry> {
 }
 
 fn entries_of_order(at: Size, order: Order, period: Period) -> List<Entry> {
-  claim every entry in result { entry.open == entry.cents }
+  claim every entry in result { entry.open == entry.cents and entry.order == at }
   claim result.sum(entry => entry.open_in(period.month)) == net_sales(order, period.month)
 
   var entries = order.refunds.map(refund => {
@@ -145,6 +170,7 @@ fn open_entry(order: Size, kind: Kind, at: Moment, cents: Cents) -> Entry {
 // Gives a movement to an order, for good.
 pub fn Ledger.assign(edit self, movement: Size, owner: Owner) {
   proved require movement < @movements.size and @movements[movement].owner is none
+  proved require may_own(@orders, owner, @movements[movement].payment)
 
   @movements[movement].owner = owner
 }

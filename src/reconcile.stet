@@ -27,6 +27,20 @@ pub fn run(
     }
   }
 
+  // Nor is anything matched by amount and time, since an equal match may not have been read.
+  claim if not evidence.is_complete {
+    not result.books.has_guesses() and result.questions.is_empty()
+  }
+
+  // Every payment in the month or a margin is in the books, and goes to any order that it names.
+  claim every payment in payments {
+    if period.window.has(payment.created_at) {
+      any movement in result.books.movements { identical(movement.payment, payment) }
+    }
+  }
+
+  claim every movement in result.books.movements { references.is_placed(movement, orders) }
+
   // Sorting keeps the order in which the services list things out of the report.
   var books = Ledger(
     period,
@@ -43,6 +57,8 @@ pub fn run(
 fn match_all(edit books: Ledger, evidence: Evidence) -> List<Cluster> {
   proved require every movement in books.movements { movement.owner is none }
   claim books.follows(old books)
+  claim every movement in books.movements { references.is_placed(movement, books.orders) }
+  claim if not evidence.is_complete { not books.has_guesses() and result.is_empty() }
   claim books.shop_total == old books.shop_total
     and books.processor_total == old books.processor_total
 

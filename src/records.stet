@@ -49,6 +49,16 @@ pub fn signed(kind: Kind, cents: Int) -> Int {
 
 // Some services send a blank text for a reference that they don't have.
 pub fn Payment.order_id(self) -> Str? {
+  claim (result is not none) == @has_reference()
+
   id = (try @reference).trim()
   if id.is_empty() { none } else { id }
+}
+
+pub spec fn Payment.has_reference(self) -> Bool {
+  @reference is some(text) and not text.trim().is_empty()
+}
+
+pub spec fn Payment.names(self, order: Order) -> Bool {
+  @has_reference() and @reference is some(text) and (text == order.id or text.trim() == order.id)
 }

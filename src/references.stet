@@ -1,18 +1,28 @@
 // Matches the payments that say whose they are, however late they came and whatever their amounts.
-import ./ledger { Ledger, Owner }
+import ./ledger { Ledger, Movement, Owner }
 import ./period
-import ./records { Kind }
+import ./records { Kind, Order }
+
+// A charge or a refund that names a listed order has an order. The ledger sees to it that it's the
+// one that's named.
+pub spec fn is_placed(movement: Movement, orders: [Order]) -> Bool {
+  movement.payment.kind is :fee
+    or movement.owner is not none
+    or every order in orders { not movement.payment.names(order) }
+}
 
 // Gives each charge and refund to the order that it names.
 pub fn assign_named(edit books: Ledger) {
   proved require every movement in books.movements { movement.owner is none }
-  claim books.follows(old books)
+  claim books.follows(old books) and not books.has_guesses()
+  claim every movement in books.movements { is_placed(movement, books.orders) }
 
-  var order_by_id = Map<Text, Size>()
-  for at, order in books.orders { order_by_id[order.id] = at }
+  order_by_id = positions_by_id(books.orders)
 
   for at in 0..books.movements.size {
     invariant books.follows(old books)
+    invariant not books.has_guesses()
+    invariant every done in 0..at { is_placed(books.movements[done], books.orders) }
     invariant every later in at..books.movements.size { books.movements[later].owner is none }
 
     payment = books.movements[at].payment
@@ -24,18 +34,32 @@ pub fn assign_named(edit books: Ledger) {
   }
 }
 
+fn positions_by_id(orders: [Order]) -> Map<Text, Size> {
+  claim every id, at in result { at < orders.size and orders[at].id == id }
+  claim every order in orders { result.has(order.id) }
+
+  var positions = Map<Text, Size>()
+  for at, order in orders { positions[order.id] = at }
+  positions
+}
+
 // Gives each refund that names no order to the order of the charge that it reverses.
 pub fn assign_refunds_by_charge(edit books: Ledger) {
   claim books.follows(old books)
+  claim if books.has_guesses() { (old books).has_guesses() }
 
   var order_by_charge = Map<Text, Size>()
   for movement in books.movements {
+    invariant every _, order in order_by_charge { order < books.orders.size }
+
     if movement.payment.kind is :charge and movement.owner is some(owner) {
       order_by_charge[movement.payment.id] = owner.order
     }
   }
 
   for at in 0..books.movements.size {
+    invariant books.follows(old books)
+
     movement = books.movements[at]
     if movement.payment.kind is not :refund or movement.owner is not none { continue }
     if movement.payment.order_id() is not none { continue }
@@ -49,6 +73,7 @@ pub fn assign_refunds_by_charge(edit books: Ledger) {
 // amounts go first, so that a refund that never went out isn't covered by a part of another.
 pub fn link_assigned(edit books: Ledger, kind: Kind) {
   claim books.follows(old books)
+  claim if books.has_guesses() { (old books).has_guesses() }
 
   var pairs = linkable_pairs(books, kind)
   pairs.sort_by(((entry, movement)) => {
