@@ -4,6 +4,8 @@
 // every payment that could answer it, which makes clusters. A cluster is matched only if there's
 // just one way to read it. Any other cluster stays joined, so that a later round can't hand one of
 // its members to a worse match, and it ends up as a question for a person.
+part proofs/amounts
+
 import graph { UnionFind }
 import ./ledger { Entry, Ledger, Owner }
 import ./parts
@@ -19,30 +21,112 @@ data Loose { movement: Size, at: Moment, cents: Cents }
 // is the first to find are equally good.
 type Round = whole(Duration) | in_parts(Duration)
 
+pub spec fn is_open(books: Ledger, kind: Kind, at: Size) -> Bool {
+  at < books.entries.size and books.entries[at].kind == kind and books.entries[at].open > 0
+}
+
+pub spec fn is_loose(books: Ledger, kind: Kind, at: Size) -> Bool {
+  at < books.movements.size
+    and books.movements[at].payment.kind == kind
+    and books.movements[at].owner is none
+}
+
+// A payment with no order is exactly what's still owed on an entry.
+pub spec fn has_amount(books: Ledger, kind: Kind, entry: Size, movement: Size) -> Bool {
+  is_open(books, kind, entry)
+    and is_loose(books, kind, movement)
+    and books.movements[movement].open == books.entries[entry].open
+}
+
+pub spec fn fits(books: Ledger, kind: Kind, entry: Size, movement: Size, reach: Duration) -> Bool {
+  has_amount(books, kind, entry, movement)
+    and books.entries[entry].at - reach
+      <= books.movements[movement].payment.created_at
+      <= books.entries[entry].at + reach
+}
+
+// Two matches that want the same entry or the same payment. Only claims use it.
+pub data Tie { entry: Size, movement: Size, rival_entry: Size, rival_movement: Size }
+
+pub spec fn Tie.stands(self, books: Ledger, kind: Kind, reach: Duration) -> Bool {
+  (@entry == @rival_entry) != (@movement == @rival_movement)
+    and fits(books, kind, @entry, @movement, reach)
+    and fits(books, kind, @rival_entry, @rival_movement, reach)
+}
+
+pub spec fn asks(questions: [Cluster], entry: Size, movement: Size) -> Bool {
+  any question in questions {
+    question.entries.has(entry) and question.movements.has(movement)
+  }
+}
+
 // Matches entries and movements of one kind, and returns the clusters that it couldn't decide.
 pub fn match_loose(edit books: Ledger, kind: Kind) -> List<Cluster> {
   proved require kind is not :fee
   claim books.follows(old books)
 
-  doubts = Doubts(books)
-  var joined = UnionFind.new()
-  for round in rounds(books.period.lag) {
-    invariant books.follows(old books)
+  // Nothing can beat a tie at checkout, so it's always left for a person.
+  claim every tie: Tie {
+    if tie.stands(old books, kind, min(10m, books.period.lag)) {
+      tie.stands(books, kind, min(10m, books.period.lag))
+    }
+  }
 
-    match round {
-      :whole(reach) => join_whole(edit joined, books, kind, reach)
-      :in_parts(reach) => join_parts(edit joined, books, kind, reach)
+  // Whatever still fits is asked about, and so isn't called missing.
+  claim every entry in 0..books.entries.size {
+    every movement in 0..books.movements.size {
+      if fits(books, kind, entry, movement, books.period.lag) { asks(result, entry, movement) }
+    }
+  }
+
+  doubts = Doubts(books)
+  lag = books.period.lag
+  plan = rounds(lag)
+  var joined = UnionFind.new()
+  for done, round in plan {
+    invariant books.follows(old books)
+    invariant every tie: Tie {
+      if tie.stands(old books, kind, min(10m, lag)) {
+        tie.stands(books, kind, min(10m, lag)) and (done == 0 or tie.is_joined(joined, books))
+      }
     }
 
-    accept_certain(edit books, joined, kind, doubts)
+    invariant if plan[..done].has(:whole(lag)) { joins_all_fits(joined, books, kind, lag) }
+
+    play(edit books, edit joined, kind, round, doubts)
   }
 
   open_clusters(joined, books, kind).values()
 }
 
+fn play(edit books: Ledger, edit joined: UnionFind, kind: Kind, round: Round, doubts: Doubts) {
+  proved require kind is not :fee
+  claim only_closes(books, old books) and keeps_joins(joined, old joined, books)
+  claim if round is :whole(reach) { joins_all_fits(joined, old books, kind, reach) }
+
+  // No round settles a tie between whole payments that it or an earlier round found.
+  claim every tie: Tie {
+    if tie.is_joined(joined, books) { tie.is_kept(books, old books, kind) }
+  }
+
+  match round {
+    :whole(reach) => join_whole(edit joined, books, kind, reach)
+    :in_parts(reach) => join_parts(edit joined, books, kind, reach)
+  }
+
+  accept_certain(edit books, joined, kind, doubts)
+}
+
 // What was paid at checkout comes first, even in parts. Further off, payments add up by chance more
 // often than one has the right amount by chance, so every whole match comes before any in parts.
 fn rounds(lag: Duration) -> List<Round> {
+  claim result.first() == Round.whole(min(10m, lag)) and result.has(:whole(lag))
+  claim every round in result {
+    match round {
+      :whole(reach) | :in_parts(reach) => reach <= lag
+    }
+  }
+
   checkout = min(10m, lag)
   later = [1h, 24h].filter(reach => reach < lag) + [lag]
   at_checkout: List<Round> = [:whole(checkout), :in_parts(checkout)]
@@ -51,31 +135,62 @@ fn rounds(lag: Duration) -> List<Round> {
 
 // Joins each open entry to the loose payments within reach that have exactly its open amount.
 fn join_whole(edit joined: UnionFind, books: Ledger, kind: Kind, reach: Duration) {
+  claim keeps_joins(joined, old joined, books) and joins_all_fits(joined, books, kind, reach)
+
   by_amount = loose_payments(books, kind).group_by(loose => loose.cents)
+  prove every _, group in by_amount { is_by_time(group) }
+  prove every at in 0..books.movements.size {
+    if is_loose(books, kind, at) and books.movements[at].open > 0 {
+      by_amount.get(books.movements[at].open) is some(group) and group.has(loose_at(books, at))
+    }
+  }
+
   for at, entry in books.entries {
+    invariant keeps_joins(joined, old joined, books)
+    invariant every done in 0..at {
+      every movement in 0..books.movements.size {
+        if fits(books, kind, done, movement, reach) { are_joined(joined, books, done, movement) }
+      }
+    }
+
     if entry.kind != kind { continue }
     equal = by_amount.get(entry.open) else continue
-    for loose in near(equal, entry, reach) { _ = joined.union(at, node_of(loose.movement, books)) }
+    join(edit joined, books, at, near(equal, entry, reach))
   }
 }
 
 // Joins each open entry to the loose payments within reach that could be one of its parts. Payments
 // with an unknown reference are left out, or another shop's on the same account would fit anything.
 fn join_parts(edit joined: UnionFind, books: Ledger, kind: Kind, reach: Duration) {
+  claim keeps_joins(joined, old joined, books)
+
   unnamed = loose_payments(books, kind)
     .filter(loose => books.movements[loose.movement].payment.order_id() is none)
   for at, entry in books.entries {
+    invariant keeps_joins(joined, old joined, books)
+
     if entry.kind != kind or entry.open == 0 { continue }
     candidates = near(unnamed, entry, reach)
     usable = parts.usable_amounts(candidates.map(loose => loose.cents), entry.open)
-    for loose in candidates {
-      if usable.has(loose.cents) { _ = joined.union(at, node_of(loose.movement, books)) }
-    }
+    join(edit joined, books, at, candidates.filter(loose => usable.has(loose.cents)))
   }
 }
 
-// Returns them in order of time.
+fn join(edit joined: UnionFind, books: Ledger, entry: Size, payments: [Loose]) {
+  claim keeps_joins(joined, old joined, books)
+  claim every loose in payments { are_joined(joined, books, entry, loose.movement) }
+
+  for loose in payments { _ = joined.union(entry, node_of(loose.movement, books)) }
+}
+
 fn loose_payments(books: Ledger, kind: Kind) -> List<Loose> {
+  claim is_by_time(result)
+  claim every at in 0..books.movements.size {
+    if is_loose(books, kind, at) and books.movements[at].open > 0 {
+      result.has(loose_at(books, at))
+    }
+  }
+
   var found = List<Loose>()
   for at, movement in books.movements {
     if movement.payment.kind == kind and movement.owner is none and movement.open > 0 {
@@ -88,6 +203,12 @@ fn loose_payments(books: Ledger, kind: Kind) -> List<Loose> {
 }
 
 fn near(by_time: [Loose], entry: Entry, reach: Duration) -> [Loose] {
+  claim if is_by_time(by_time) {
+    every loose in by_time {
+      if entry.at - reach <= loose.at <= entry.at + reach { result.has(loose) }
+    }
+  }
+
   first = by_time.partition_point(loose => loose.at < entry.at - reach)
   end = by_time.partition_point(loose => loose.at <= entry.at + reach)
   by_time[first..end]
@@ -95,22 +216,6 @@ fn near(by_time: [Loose], entry: Entry, reach: Duration) -> [Loose] {
 
 // Entries and movements share one UnionFind, in which the entries come first.
 fn node_of(movement: Size, books: Ledger) -> Size { books.entries.size + movement }
-
-spec fn entry_root(joined: UnionFind, at: Size) -> Int { joined.smallest_in_set(at) }
-
-spec fn movement_root(joined: UnionFind, books: Ledger, at: Size) -> Int {
-  joined.smallest_in_set(books.entries.size + at)
-}
-
-spec fn is_open(books: Ledger, kind: Kind, at: Size) -> Bool {
-  at < books.entries.size and books.entries[at].kind == kind and books.entries[at].open > 0
-}
-
-spec fn is_loose(books: Ledger, kind: Kind, at: Size) -> Bool {
-  at < books.movements.size
-    and books.movements[at].payment.kind == kind
-    and books.movements[at].owner is none
-}
 
 // Returns the open entries and loose movements of each set that has both, by the set's root.
 fn open_clusters(joined: UnionFind, books: Ledger, kind: Kind) -> Map<Size, Cluster> {
@@ -125,11 +230,24 @@ fn open_clusters(joined: UnionFind, books: Ledger, kind: Kind) -> Map<Size, Clus
   }
 
   claim every _, cluster in result { cluster.movements.all_distinct(at => at) }
+  claim every root, cluster in result { has_whole_set(cluster, root, joined, books, kind) }
+  claim every entry in 0..books.entries.size {
+    every movement in 0..books.movements.size {
+      if has_amount(books, kind, entry, movement) and are_joined(joined, books, entry, movement) {
+        result.has(entry_root(joined, entry))
+      }
+    }
+  }
 
   roots = joined.labels(books.entries.size + books.movements.size)
   var clusters = Map<Size, Cluster>()
   for at, entry in books.entries {
     invariant every _, cluster in clusters { cluster.movements.is_empty() }
+    invariant every done in 0..at {
+      if is_open(books, kind, done) {
+        clusters.get(roots[done]) is some(cluster) and cluster.entries.has(done)
+      }
+    }
 
     if entry.kind == kind and entry.open > 0 {
       clusters.get_or_insert(roots[at], Cluster {}).entries.push(at)
@@ -139,6 +257,19 @@ fn open_clusters(joined: UnionFind, books: Ledger, kind: Kind) -> Map<Size, Clus
   for at, movement in books.movements {
     invariant every _, cluster in clusters {
       every done in cluster.movements { done < at }
+    }
+
+    invariant every entry in 0..books.entries.size {
+      if is_open(books, kind, entry) {
+        clusters.get(roots[entry]) is some(cluster) and cluster.entries.has(entry)
+      }
+    }
+
+    invariant every done in 0..at {
+      if is_loose(books, kind, done)
+          and clusters.get(roots[books.entries.size + done]) is some(cluster) {
+        cluster.movements.has(done)
+      }
     }
 
     if movement.payment.kind != kind or movement.owner is not none { continue }
@@ -152,18 +283,41 @@ fn open_clusters(joined: UnionFind, books: Ledger, kind: Kind) -> Map<Size, Clus
 
 fn accept_certain(edit books: Ledger, joined: UnionFind, kind: Kind, doubts: Doubts) {
   proved require kind is not :fee
-  claim books.follows(old books)
+  claim only_closes(books, old books)
+  claim every tie: Tie {
+    if tie.is_joined(joined, books) { tie.is_kept(books, old books, kind) }
+  }
 
   var certain = open_clusters(joined, books, kind)
   certain.retain((_, cluster) => is_certain(cluster, books, doubts))
+  prove every _, cluster in certain { is_exact(cluster, books) }
+  prove every tie: Tie {
+    if tie.is_joined(joined, books) and tie.has_amounts(books, kind) {
+      not certain.has(entry_root(joined, tie.entry))
+    }
+  } by {
+    if certain.get(entry_root(joined, tie.entry)) is some(cluster) {
+      no_tie_is_exact(cluster, books, kind, tie)
+    }
+  }
+
   for _, cluster in certain {
-    invariant books.follows(old books)
+    invariant only_closes(books, old books)
     invariant every at in 0..books.movements.size {
-      if _rest.has(movement_root(joined, books, at)) {
+      if _rest.has(movement_root(joined, books, at))
+          or not certain.has(movement_root(joined, books, at)) {
         identical(books.movements[at], (old books).movements[at])
       }
     }
 
+    invariant every at in 0..books.entries.size {
+      if _rest.has(entry_root(joined, at)) or not certain.has(entry_root(joined, at)) {
+        books.entries[at] == (old books).entries[at]
+      }
+    }
+
+    prove every at in cluster.movements { open_of(books, at) == open_of(old books, at) }
+    proof sum_same(cluster.movements, at => open_of(books, at), at => open_of(old books, at))
     accept(edit books, cluster)
   }
 }
@@ -171,6 +325,8 @@ fn accept_certain(edit books: Ledger, joined: UnionFind, kind: Kind, doubts: Dou
 // Amounts are positive, so if there were a second way to pay the entry, the payments would add up
 // to more than it.
 fn is_certain(cluster: Cluster, books: Ledger, doubts: Doubts) -> Bool {
+  claim if result { is_exact(cluster, books) }
+
   [only] = cluster.entries else return false
   entry = books.entries[only]
   cluster.movements.sum(at => books.movements[at].open) == entry.open
@@ -178,7 +334,7 @@ fn is_certain(cluster: Cluster, books: Ledger, doubts: Doubts) -> Bool {
 }
 
 fn accept(edit books: Ledger, cluster: Cluster) {
-  proved require cluster.entries.size == 1 and cluster.entries[0] < books.entries.size
+  proved require is_exact(cluster, books)
   proved require books.entries[cluster.entries[0]].kind is not :fee
   proved require cluster.movements.all_distinct(at => at)
   proved require every at in cluster.movements {
@@ -186,7 +342,11 @@ fn accept(edit books: Ledger, cluster: Cluster) {
       and not books.movements[at].payment.has_reference()
   }
 
-  claim books.follows(old books)
+  claim only_closes(books, old books)
+  claim every at, entry in books.entries {
+    at == cluster.entries[0] or entry == (old books).entries[at]
+  }
+
   claim every at, movement in books.movements {
     cluster.movements.has(at) or identical(movement, (old books).movements[at])
   }
@@ -195,6 +355,9 @@ fn accept(edit books: Ledger, cluster: Cluster) {
   owner = Owner { order: books.entries[entry].order, basis: :amount_and_time }
   for done, movement in cluster.movements {
     invariant books.follows(old books)
+    invariant books.entries[entry].open == total_open(old books, cluster.movements[done..])
+    invariant every at, other in books.entries { at == entry or other == (old books).entries[at] }
+    invariant every at in cluster.movements[..done] { books.movements[at].owner is not none }
     invariant every at, other in books.movements {
       cluster.movements[..done].has(at) or identical(other, (old books).movements[at])
     }

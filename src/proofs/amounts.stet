@@ -1,0 +1,112 @@
+// What the proofs in amounts.stet say about the sets of entries and movements that are joined.
+part of amounts
+
+spec fn loose_at(books: Ledger, at: Size) -> Loose {
+  require at < books.movements.size
+
+  movement = books.movements[at]
+  Loose { movement: at, at: movement.payment.created_at, cents: movement.open }
+}
+
+spec fn is_by_time(payments: [Loose]) -> Bool {
+  every later in 0..payments.size {
+    every earlier in 0..later { payments[earlier].at <= payments[later].at }
+  }
+}
+
+spec fn entry_root(joined: UnionFind, at: Size) -> Int { joined.smallest_in_set(at) }
+
+spec fn movement_root(joined: UnionFind, books: Ledger, at: Size) -> Int {
+  joined.smallest_in_set(books.entries.size + at)
+}
+
+spec fn are_joined(joined: UnionFind, books: Ledger, entry: Size, movement: Size) -> Bool {
+  entry_root(joined, entry) == movement_root(joined, books, movement)
+}
+
+spec fn keeps_joins(joined: UnionFind, earlier: UnionFind, books: Ledger) -> Bool {
+  every entry in 0..books.entries.size {
+    every movement in 0..books.movements.size {
+      if are_joined(earlier, books, entry, movement) { are_joined(joined, books, entry, movement) }
+    }
+  }
+}
+
+spec fn joins_all_fits(joined: UnionFind, books: Ledger, kind: Kind, reach: Duration) -> Bool {
+  every entry in 0..books.entries.size {
+    every movement in 0..books.movements.size {
+      if fits(books, kind, entry, movement, reach) { are_joined(joined, books, entry, movement) }
+    }
+  }
+}
+
+// Each entry is as it was or paid in full, and each movement is as it was or has an order.
+spec fn only_closes(books: Ledger, earlier: Ledger) -> Bool {
+  books.follows(earlier)
+    and (every at, entry in books.entries { entry.open == 0 or entry == earlier.entries[at] })
+    and every at, movement in books.movements {
+      movement.owner is not none or identical(movement, earlier.movements[at])
+    }
+}
+
+spec fn Tie.is_kept(self, books: Ledger, earlier: Ledger, kind: Kind) -> Bool {
+  not @has_amounts(earlier, kind) or @has_amounts(books, kind)
+}
+
+spec fn Tie.has_amounts(self, books: Ledger, kind: Kind) -> Bool {
+  (@entry == @rival_entry) != (@movement == @rival_movement)
+    and has_amount(books, kind, @entry, @movement)
+    and has_amount(books, kind, @rival_entry, @rival_movement)
+}
+
+spec fn Tie.is_joined(self, joined: UnionFind, books: Ledger) -> Bool {
+  are_joined(joined, books, @entry, @movement)
+    and are_joined(joined, books, @rival_entry, @rival_movement)
+}
+
+// The cluster has every open entry and loose movement in the set with this root.
+spec fn has_whole_set(
+  cluster: Cluster,
+  root: Int,
+  joined: UnionFind,
+  books: Ledger,
+  kind: Kind,
+) -> Bool {
+  (every at in 0..books.entries.size {
+    if is_open(books, kind, at) and entry_root(joined, at) == root { cluster.entries.has(at) }
+  })
+    and every at in 0..books.movements.size {
+      if is_loose(books, kind, at) and movement_root(joined, books, at) == root {
+        cluster.movements.has(at)
+      }
+    }
+}
+
+spec fn open_of(books: Ledger, at: Size) -> Int {
+  if at < books.movements.size { books.movements[at].open } else { 0 }
+}
+
+spec fn total_open(books: Ledger, movements: [Size]) -> Int {
+  movements.sum(at => open_of(books, at))
+}
+
+// The cluster has one entry, and its payments add up to what's owed on that.
+spec fn is_exact(cluster: Cluster, books: Ledger) -> Bool {
+  cluster.entries.size == 1
+    and cluster.entries[0] < books.entries.size
+    and total_open(books, cluster.movements) == books.entries[cluster.entries[0]].open
+}
+
+// A tie has two entries, or two payments that add up to twice what's owed.
+proof fn no_tie_is_exact(cluster: Cluster, books: Ledger, kind: Kind, tie: Tie) {
+  require tie.has_amounts(books, kind)
+  require cluster.entries.has(tie.entry) and cluster.entries.has(tie.rival_entry)
+  require cluster.movements.has(tie.movement) and cluster.movements.has(tie.rival_movement)
+  claim not is_exact(cluster, books)
+
+  if tie.movement != tie.rival_movement and cluster.movements.find(tie.movement) is some(at) {
+    sum_without(cluster.movements, at, each_at => open_of(books, each_at))
+    prove cluster.movements.without(at).has(tie.rival_movement)
+    prove total_open(books, cluster.movements.without(at)) >= open_of(books, tie.rival_movement)
+  }
+}
