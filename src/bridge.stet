@@ -1,8 +1,9 @@
 // The lines that lead from the shop's total to the processor's. Each is added up from the records
 // that cause it, and none is worked out as a remainder.
 import ./amounts { Cluster }
-import ./ledger { Ledger }
-import ./reasons { Evidence, Reason }
+import ./ledger { Entry, Ledger }
+import ./period { Period }
+import ./reasons { Category, Evidence, Reason }
 
 // A position in one of the ledger's lists.
 pub type Source = link(Size) | entry(Size) | movement(Size)
@@ -11,25 +12,93 @@ pub type Source = link(Size) | entry(Size) | movement(Size)
 pub data Item { reason: Reason, source: Source, cents: Int }
 pub data Line { reason: Reason, items: List<Item>, cents: Int }
 
+// An item's figure is what its own record puts in one side's total and not in the other's.
+pub spec fn Item.is_backed(self, books: Ledger) -> Bool {
+  month = books.period.month
+  match @source {
+    :link(at) => at < books.links.size
+      and @cents == books.links[at].moved_in(month) - books.links[at].booked_in(month)
+    :entry(at) => at < books.entries.size and @cents == -books.entries[at].open_in(month)
+    :movement(at) => at < books.movements.size
+      and @cents
+        == if @reason is :payment_fees {
+          -books.movements[at].fee_in(month)
+        } else {
+          books.movements[at].open_in(month)
+        }
+  }
+}
+
+pub spec fn Line.is_sum_of_items(self) -> Bool {
+  @cents == @items.sum(item => item.cents) and every item in @items { item.reason == @reason }
+}
+
+// Some of a sale or a refund in the month has no payment, and the lag has passed.
+pub spec fn is_overdue(entry: Entry, period: Period, evidence: Evidence) -> Bool {
+  entry.open > 0
+    and period.month.start <= entry.at < period.month.end
+    and evidence.read_at > entry.at + period.lag
+}
+
+pub spec fn overdue_category(questions: [Cluster], entry: Size) -> Category {
+  if questions.any(question => question.entries.has(entry)) { :to_settle } else { :mismatch }
+}
+
+pub spec fn reports(lines: [Line], source: Source, category: Category) -> Bool {
+  any line in lines {
+    line.reason.category == category and any item in line.items { item.source == source }
+  }
+}
+
 pub fn lines(books: Ledger, questions: [Cluster], evidence: Evidence) -> List<Line> {
   claim books.shop_total + result.sum(line => line.cents) == books.processor_total
   claim every line in result {
     if line.reason.category is :mismatch { evidence.is_complete }
   }
 
-  asked_entries = Set.of(questions.flat_map(question => question.entries))
+  // No line balances the others. Each reason has one at most, which is the sum of its own records.
+  claim result.all_distinct(line => line.reason)
+  claim every line in result {
+    line.is_sum_of_items() and every item in line.items { item.is_backed(books) }
+  }
+
+  // What's overdue in complete listings is never passed off as lag, or left out.
+  claim every at, entry in books.entries {
+    if evidence.is_complete and is_overdue(entry, books.period, evidence) {
+      reports(result, :entry(at), overdue_category(questions, at))
+    }
+  }
+
+  by_reason(all_items(books, questions, evidence))
+}
+
+// Returns an item for each record or link that makes the totals differ.
+fn all_items(books: Ledger, questions: [Cluster], evidence: Evidence) -> List<Item> {
+  claim books.shop_total + result.sum(item => item.cents) == books.processor_total
+  claim every item in result {
+    item.is_backed(books) and if item.reason.category is :mismatch { evidence.is_complete }
+  }
+
+  claim every at, entry in books.entries {
+    if evidence.is_complete and is_overdue(entry, books.period, evidence) {
+      any item in result {
+        item.source == :entry(at) and item.reason.category == overdue_category(questions, at)
+      }
+    }
+  }
+
   asked_movements = Set.of(questions.flat_map(question => question.movements))
   items = link_items(books)
-    + entry_items(books, asked_entries, evidence)
+    + entry_items(books, questions, evidence)
     + movement_items(books, asked_movements, evidence)
-  by_reason(items.filter(item => item.cents != 0))
+  items.filter(item => item.cents != 0)
 }
 
 fn link_items(books: Ledger) -> List<Item> {
   claim result.sum(item => item.cents)
     == books.links.sum(link => link.moved_in(books.period.month))
       - books.links.sum(link => link.booked_in(books.period.month))
-  claim every item in result { item.reason.category is :lag }
+  claim every item in result { item.reason.category is :lag and item.is_backed(books) }
 
   month = books.period.month
   var items = List<Item>()
@@ -41,13 +110,23 @@ fn link_items(books: Ledger) -> List<Item> {
   items
 }
 
-fn entry_items(books: Ledger, asked: Set<Size>, evidence: Evidence) -> List<Item> {
+fn entry_items(books: Ledger, questions: [Cluster], evidence: Evidence) -> List<Item> {
   claim result.sum(item => item.cents)
     == -books.entries.sum(entry => entry.open_in(books.period.month))
   claim every item in result {
     if item.reason.category is :mismatch { evidence.is_complete }
   }
 
+  claim every item in result { item.is_backed(books) }
+  claim result.size == books.entries.size
+  claim every at, item in result {
+    item.source == :entry(at)
+      and if evidence.is_complete and is_overdue(books.entries[at], books.period, evidence) {
+        item.reason.category == overdue_category(questions, at)
+      }
+  }
+
+  asked = Set.of(questions.flat_map(question => question.entries))
   var items = List<Item>()
   for at, entry in books.entries {
     reason = reasons.for_entry(entry, asked.has(at), books.period, evidence)
@@ -64,6 +143,8 @@ fn movement_items(books: Ledger, asked: Set<Size>, evidence: Evidence) -> List<I
   claim every item in result {
     if item.reason.category is :mismatch { evidence.is_complete }
   }
+
+  claim every item in result { item.is_backed(books) }
 
   month = books.period.month
   var items = List<Item>()
@@ -84,6 +165,14 @@ fn movement_items(books: Ledger, asked: Set<Size>, evidence: Evidence) -> List<I
 fn by_reason(items: [Item]) -> List<Line> {
   claim result.sum(line => line.cents) == items.sum(item => item.cents)
   claim every line in result { items.any(item => item.reason == line.reason) }
+  claim result.all_distinct(line => line.reason)
+  claim every line in result {
+    line.is_sum_of_items() and every item in line.items { items.has(item) }
+  }
+
+  claim every item in items {
+    any line in result { line.items.has(item) }
+  }
 
   var grouped = List<Line>()
   for item in items {

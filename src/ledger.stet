@@ -102,6 +102,18 @@ pub fn Movement.fee_in(self, month: Span) -> Int {
   month.counted(@payment.created_at, @payment.fee_cents)
 }
 
+pub spec fn Entry.is_sale_of(self, order: Order) -> Bool {
+  @kind is :charge and @at == order.placed_at and @cents == order.total_cents
+}
+
+pub spec fn has_sales(entries: [Entry], orders: [Order], month: Span) -> Bool {
+  every at, order in orders {
+    if month.has(order.placed_at) {
+      any entry in entries { entry.order == at and entry.is_sale_of(order) }
+    }
+  }
+}
+
 // What an order adds to the shop's total for the month.
 pub spec fn net_sales(order: Order, month: Span) -> Int {
   (if month.start <= order.placed_at < month.end { order.total_cents } else { 0 })
@@ -123,6 +135,7 @@ pub fn Ledger.new(period: Period, take orders: List<Order>, payments: [Payment])
   claim result.shop_total == (old orders).sum(order => net_sales(order, period.month))
   claim result.processor_total == payments.sum(payment => net_receipts(payment, period.month))
   claim result.period == period and identical(result.orders, old orders)
+  claim has_sales(result.entries, result.orders, period.month)
   claim every movement in result.movements { movement.owner is none }
   claim every payment in payments {
     if period.window.has(payment.created_at) {
@@ -143,6 +156,7 @@ pub fn Ledger.new(period: Period, take orders: List<Order>, payments: [Payment])
 
 fn entries_of(orders: [Order], period: Period) -> List<Entry> {
   claim every entry in result { entry.open == entry.cents and entry.order < orders.size }
+  claim has_sales(result, orders, period.month)
   claim result.sum(entry => entry.open_in(period.month))
     == orders.sum(order => net_sales(order, period.month))
 
@@ -153,6 +167,10 @@ fn entries_of(orders: [Order], period: Period) -> List<Entry> {
 
 fn entries_of_order(at: Size, order: Order, period: Period) -> List<Entry> {
   claim every entry in result { entry.open == entry.cents and entry.order == at }
+  claim if period.month.has(order.placed_at) {
+    any entry in result { entry.is_sale_of(order) }
+  }
+
   claim result.sum(entry => entry.open_in(period.month)) == net_sales(order, period.month)
 
   var entries = order.refunds.map(refund => {

@@ -20,6 +20,26 @@ pub fn run(
   claim result.books.shop_total + result.lines.sum(line => line.cents)
     == result.books.processor_total
 
+  claim every line in result.lines {
+    line.is_sum_of_items() and every item in line.items { item.is_backed(result.books) }
+  }
+
+  // An unpaid order in complete listings is a mismatch, unless a person is asked about it.
+  claim every at, entry in result.books.entries {
+    if evidence.is_complete and bridge.is_overdue(entry, period, evidence) {
+      bridge.reports(result.lines, :entry(at), bridge.overdue_category(result.questions, at))
+    }
+  }
+
+  // Each of the month's sales is such an entry.
+  claim every order in orders {
+    if period.month.has(order.placed_at) {
+      any entry in result.books.entries {
+        entry.is_sale_of(order) and identical(result.books.orders[entry.order], order)
+      }
+    }
+  }
+
   // Nothing is called unpaid, or any other kind of mismatch, on the word of a partial listing.
   claim if not evidence.is_complete {
     every line in result.lines {
@@ -75,5 +95,7 @@ fn match_all(edit books: Ledger, evidence: Evidence) -> List<Cluster> {
 }
 
 pub fn Reconciliation.needs_person(self) -> Bool {
+  claim result == any line in @lines { line.reason.category is not :fees | :lag }
+
   @lines.any(line => line.reason.category.needs_person)
 }
