@@ -42,6 +42,15 @@ pub fn read<T: Json + Owned + Equal + Copy>(
   window: Span,
   id_of: fn(T) -> Text,
 ) -> Listing<T> {
+  // A listing is only whole if every page came, the last said so, and no page counted more records.
+  claim if result.cut_short is none {
+    web.Client.get_json<Page<T>> never failed
+      and (last web.Client.get_json<Page<T>> returned ending and not ending.has_more)
+      and every web.Client.get_json<Page<T>>(_, _) returned page {
+        (page.total_count else 0) <= result.records.size
+      }
+  }
+
   first_page = path.add_query_param("from", "{window.start}").add_query_param("to", "{window.end}")
   var progress = Progress<T> {}, cut_short: Text? = none
   _ = read_pages(edit progress, api, first_page, id_of) catch Broken(broken) {
@@ -59,6 +68,10 @@ fn read_pages<T: Json + Owned + Equal + Copy>(
 ) {
   var cursor: Text? = none
   loop {
+    invariant every web.Client.get_json<Page<T>>(_, _) returned earlier {
+      (earlier.total_count else 0) <= progress.promised
+    }
+
     page = api.get_json<Page<T>>(
       first_page.add_query_param("cursor", cursor)
     ) catch error.Error(e) {
@@ -89,6 +102,8 @@ fn add_page<T: Owned + Equal + Copy>(
   page: Page<T>,
   id_of: fn(T) -> Text,
 ) {
+  claim progress.promised == max(old progress.promised, page.total_count else 0)
+
   progress.page_count += 1
   progress.idle_pages += 1
   if page.total_count is some(count) { progress.promised = max(progress.promised, count) }

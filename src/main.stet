@@ -8,11 +8,15 @@ import printf
 import system
 import time
 import tzdata
+import web
 import ./period { Days, Period }
 import ./reasons { Evidence }
 import ./reconcile { Reconciliation }
 import ./report
 import ./services { Listings }
+
+// Both services are only ever read.
+claim never uses network except [web.Client.get_json]
 
 // Explains why a shop's sales for a month differ from what its payment processor reports.
 data Options {
@@ -53,6 +57,18 @@ fn main() -> u8 {
 }
 
 fn run(options: Options) -> Exit {
+  // The report on a listing that was cut short calls nothing unpaid.
+  claim before report.sections(shown, _) {
+    last services.Services.read returned listed
+      and (listed.is_whole() or every line in shown.lines { line.reason.category is not :mismatch })
+  }
+
+  // The month only passes as explained if both listings are whole, and it's all fees and lag.
+  claim if succeeds and result is :explained {
+    (last services.Services.read returned listed and listed.is_whole())
+      and (last explain returned explained and not explained.needs_person())
+  }
+
   local = tzdata.load(options.zone) else fail stop(:bad_usage, "--zone isn't a known time zone")
   dates = period.of_month(options.month, local, options.margin, options.lag)
     else fail stop(:bad_usage, "the month's margins are outside the calendar")

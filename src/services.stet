@@ -35,6 +35,10 @@ pub fn Services.read(self, window: Span) -> Listings {
   Listings { orders, payments }
 }
 
+pub spec fn Listings.is_whole(self) -> Bool {
+  @orders.cut_short is none and @payments.cut_short is none
+}
+
 // Returns a sentence for each listing that was cut short.
 pub fn Listings.warnings(self) -> List<Text> {
   claim result.is_empty() == (@orders.cut_short is none and @payments.cut_short is none)
