@@ -34,4 +34,5 @@
 - A margin is whole local days, but never less than twice the lag, whose days are 24 hours.
 - A payment of 0.00 that has a fee and no order is listed with the processor's leftovers.
 - What lies wholly in a margin is left to its own month's report.
-- A `--currency` that no listed record has is refused.
+- A `--currency` that no listed record has is refused, unless neither service lists anything.
+- A payment in another currency is left out even if it names an order, which then shows as unpaid.

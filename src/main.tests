@@ -9,17 +9,26 @@ import ./samples { charge, day, order, refund }
 
 with scenarios
 
-// `broken` has a service and the position from which its pages fail.
+// `broken` has a service and the position from which its pages fail. `first_replies` are what the
+// processor says before it lists anything.
 shared type Fakes {
   orders: List<Order> = [],
   payments: List<Payment> = [],
   broken: (Text, Int)? = none,
+  first_replies: List<FakeResponse> = [],
 }
 
 Fakes is Peers {
   fn respond(edit self, request: PeerRequest) -> FakeResponse {
+    if request.peer == "stranger" {
+      expect request.header("authorization") is none
+      return FakeResponse { status: 404 }
+    }
+
     expect request.header("authorization") == "Bearer {request.peer}-token"
     expect request.route == ["GET", if request.peer == "shop" { "orders" } else { "payments" }]
+
+    if request.peer == "processor" and @first_replies.pop() is some(reply) { return reply }
 
     window = period.Span { start: moment_at(request, "from"), end: moment_at(request, "to") }
     items = if request.peer == "shop" {
@@ -73,6 +82,7 @@ with Peers = paid_month()
 
 fn Fakes.add(edit self, take sale: Order) { @orders.push(sale) }
 fn Fakes.add_payment(edit self, take payment: Payment) { @payments.push(payment) }
+fn Fakes.reply_first(edit self, take reply: FakeResponse) { @first_replies.push(reply) }
 fn Fakes.break_from(edit self, peer: Str, position: Int) { @broken = (peer, position) }
 
 fn with_services(story: fn()) {
@@ -118,6 +128,16 @@ test "the time zone decides which month a record is in" {
   with_services(() => {
     run = run_command("2027-01 --zone America/New_York")
     expect bridge_of(run).last() == "Processor's charges less refunds and fees 64.70"
+    expect run.stdout.contains("2027-01-31 20:00           40.00  c, for C by reference")
+  })
+}
+
+test "a wider margin explains a charge for an older order" {
+  with_services(() => {
+    Peers.add(order("D", day(-10), 900))
+    Peers.add_payment(charge("d", day(2), 900, "D"))
+    expect run_command("2027-01 --margin 10").exit_code == 1
+    expect run_command("2027-01 --margin 11").exit_code == 0
   })
 }
 
@@ -159,6 +179,31 @@ test "an order from yesterday is only lag, and the report says it's early" {
     run = run_command("2027-02")
     expect run.exit_code == 0 and run.stdout.contains("more records may come")
     expect bridge_of(run).has("Too recent to be at the processor yet (1) -9.00")
+  })
+}
+
+test "an order isn't called unpaid because its lag ran out during the reading" {
+  with_services(() => {
+    Peers.add(order("D", Clock.now() - 72h + 10s, 900))
+    Peers.reply_first(FakeResponse { body: `{"items": [], "has_more": false}`, delay_ms: 20_000 })
+    expect bridge_of(run_command("2027-02")).has("Too recent to be at the processor yet (1) -9.00")
+  })
+}
+
+test "a page is given up on after five failures, and no sooner" {
+  with_services(() => {
+    status = each(429, 500, 502, 503, 504)
+    (failures, exit_code) = each((4, 0), (5, 4))
+    for _ in 0..failures { Peers.reply_first(FakeResponse { status }) }
+    expect run_command("2027-01").exit_code == exit_code
+  })
+}
+
+test "a redirect doesn't take a token to anyone else" {
+  with_services(() => {
+    elsewhere = "{peer_address(each("stranger", "shop"))}/payments"
+    Peers.reply_first(FakeResponse { status: each(302, 307), headers: [("location", elsewhere)] })
+    expect run_command("2027-01").exit_code == 4
   })
 }
 
@@ -207,9 +252,37 @@ test "two currencies are never added up" {
   })
 }
 
+test "a payment in another currency pays for nothing, even if it names an order" {
+  with_services(() => {
+    Peers.add(order("D", day(20), 900))
+    Peers.add_payment(Payment { ..charge("d", day(20), 900, each("D", "")), currency: "EUR" })
+    expect run_command("2027-01").exit_code == 2
+    expect bridge_of(run_command("2027-01 --currency USD")).has("Unpaid orders (1) -9.00")
+  })
+}
+
+test "a currency in small letters is the same currency" {
+  with_services(() => {
+    Peers.add(Order { ..order("D", day(20), 900), currency: "usd" })
+    Peers.add_payment(Payment { ..charge("d", day(20), 900), currency: "Usd" })
+    run = run_command("2027-01")
+    expect run.exit_code == 0 and run.stdout.contains("d, for D by amount and time")
+  })
+}
+
+test "a service's text can't add a line to the heading" {
+  with_services(() => {
+    Peers.add(Order { ..order("D", day(-100), 900), currency: "USD\nWARNING\u{1b}[2J" })
+    run = run_command("2026-09")
+    expect run.exit_code == 1
+      and not run.stdout.contains("\nWARNING")
+      and not run.stdout.contains("\u{1b}")
+  })
+}
+
 test "a month with no records is explained" {
   with_services(() => {
-    run = run_command("2020-06")
+    run = run_command(each("2020-06", "2020-06 --currency EUR"))
     expect run.exit_code == 0 and bridge_of(run).size == 2
   })
 }
