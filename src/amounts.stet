@@ -84,7 +84,6 @@ pub fn match_loose(edit books: Ledger, kind: Kind) -> List<Cluster> {
   plan = rounds(lag)
   var joined = UnionFind.new()
   for done, round in plan {
-    invariant books.follows(old books)
     invariant every tie: Tie {
       if tie.stands(old books, kind, min(10m, lag)) {
         tie.stands(books, kind, min(10m, lag)) and (done == 0 or tie.is_joined(joined, books))
@@ -167,8 +166,6 @@ fn join_parts(edit joined: UnionFind, books: Ledger, kind: Kind, reach: Duration
   unnamed = loose_payments(books, kind)
     .filter(loose => books.movements[loose.movement].payment.order_id() is none)
   for at, entry in books.entries {
-    invariant keeps_joins(joined, old joined, books)
-
     if entry.kind != kind or entry.open == 0 { continue }
     candidates = near(unnamed, entry, reach)
     usable = parts.usable_amounts(candidates.map(loose => loose.cents), entry.open)

@@ -20,7 +20,6 @@ pub fn assign_named(edit books: Ledger) {
   order_by_id = positions_by_id(books.orders)
 
   for at in 0..books.movements.size {
-    invariant books.follows(old books)
     invariant not books.has_guesses()
     invariant every done in 0..at { is_placed(books.movements[done], books.orders) }
     invariant every later in at..books.movements.size { books.movements[later].owner is none }
@@ -58,8 +57,6 @@ pub fn assign_refunds_by_charge(edit books: Ledger) {
   }
 
   for at in 0..books.movements.size {
-    invariant books.follows(old books)
-
     movement = books.movements[at]
     if movement.payment.kind is not :refund or movement.owner is not none { continue }
     if movement.payment.order_id() is not none { continue }
@@ -82,11 +79,7 @@ pub fn link_assigned(edit books: Ledger, kind: Kind) {
     (booked.cents != moved.amount_cents, period.gap(booked.at, moved.created_at))
   })
 
-  for (entry, movement) in pairs {
-    invariant books.follows(old books)
-
-    books.link(entry, movement)
-  }
+  for (entry, movement) in pairs { books.link(entry, movement) }
 }
 
 // Pairs each entry of this kind with each such movement that its order owns.

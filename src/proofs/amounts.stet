@@ -103,10 +103,4 @@ proof fn no_tie_is_exact(cluster: Cluster, books: Ledger, kind: Kind, tie: Tie) 
   require cluster.entries.has(tie.entry) and cluster.entries.has(tie.rival_entry)
   require cluster.movements.has(tie.movement) and cluster.movements.has(tie.rival_movement)
   claim not is_exact(cluster, books)
-
-  if tie.movement != tie.rival_movement and cluster.movements.find(tie.movement) is some(at) {
-    sum_without(cluster.movements, at, each_at => open_of(books, each_at))
-    prove cluster.movements.without(at).has(tie.rival_movement)
-    prove total_open(books, cluster.movements.without(at)) >= open_of(books, tie.rival_movement)
-  }
 }
