@@ -83,9 +83,13 @@ pub spec fn Ledger.follows(self, earlier: Ledger) -> Bool {
     and identical(@orders, earlier.orders)
     and @entries.size == earlier.entries.size
     and @movements.size == earlier.movements.size
-    and (every at, entry in @entries { entry == Entry { ..earlier.entries[at], open: entry.open } })
+    and (every at, entry in @entries {
+      entry == Entry { ..earlier.entries[at], open: entry.open }
+        and entry.open <= earlier.entries[at].open
+    })
     and (every at, movement in @movements {
       identical(movement.payment, earlier.movements[at].payment)
+        and movement.open <= earlier.movements[at].open
         and (earlier.movements[at].owner is none or movement.owner == earlier.movements[at].owner)
     })
 }
@@ -201,9 +205,14 @@ pub spec fn Ledger.can_link(self, entry: Int, movement: Int) -> Bool {
     and owner.order == @entries[entry].order
 }
 
+pub spec fn Ledger.is_used_up(self, entry: Int, movement: Int) -> Bool {
+  @can_link(entry, movement) and (@entries[entry].open == 0 or @movements[movement].open == 0)
+}
+
 // Sets as much as it can of a movement against an entry of the order that owns it.
 pub fn Ledger.link(edit self, entry: Size, movement: Size) {
   proved require @can_link(entry, movement)
+  claim @is_used_up(entry, movement)
 
   cents = min(@entries[entry].open, @movements[movement].open)
   if cents == 0 { return }

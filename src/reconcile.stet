@@ -60,6 +60,8 @@ pub fn run(
   }
 
   claim every movement in result.books.movements { references.is_placed(movement, orders) }
+  claim references.uses_named(result.books, :charge)
+    and references.uses_named(result.books, :refund)
 
   // Sorting keeps the order in which the services list things out of the report.
   var books = Ledger(
@@ -78,6 +80,7 @@ fn match_all(edit books: Ledger, evidence: Evidence) -> List<Cluster> {
   proved require every movement in books.movements { movement.owner is none }
   claim books.follows(old books)
   claim every movement in books.movements { references.is_placed(movement, books.orders) }
+  claim references.uses_named(books, :charge) and references.uses_named(books, :refund)
   claim if not evidence.is_complete { not books.has_guesses() and result.is_empty() }
   claim books.shop_total == old books.shop_total
     and books.processor_total == old books.processor_total

@@ -11,6 +11,19 @@ pub spec fn is_placed(movement: Movement, orders: [Order]) -> Bool {
     or every order in orders { not movement.payment.names(order) }
 }
 
+// Nothing of this kind is still owed while a payment that names its order has something left.
+pub spec fn uses_named(books: Ledger, kind: Kind) -> Bool {
+  every entry in 0..books.entries.size {
+    every at, movement in books.movements {
+      if movement.payment.kind == kind
+          and movement.payment.has_reference()
+          and books.can_link(entry, at) {
+        books.is_used_up(entry, at)
+      }
+    }
+  }
+}
+
 // Gives each charge and refund to the order that it names.
 pub fn assign_named(edit books: Ledger) {
   proved require every movement in books.movements { movement.owner is none }
@@ -71,6 +84,7 @@ pub fn assign_refunds_by_charge(edit books: Ledger) {
 pub fn link_assigned(edit books: Ledger, kind: Kind) {
   claim books.follows(old books)
   claim if books.has_guesses() { (old books).has_guesses() }
+  claim uses_named(books, kind)
 
   var pairs = linkable_pairs(books, kind)
   pairs.sort_by(((entry, movement)) => {
@@ -79,12 +93,23 @@ pub fn link_assigned(edit books: Ledger, kind: Kind) {
     (booked.cents != moved.amount_cents, period.gap(booked.at, moved.created_at))
   })
 
-  for (entry, movement) in pairs { books.link(entry, movement) }
+  for done, (entry, movement) in pairs {
+    invariant books.follows(old books)
+    invariant every at, moved in books.movements { moved.owner == (old books).movements[at].owner }
+    invariant every pair in pairs[..done] { books.is_used_up(pair.0, pair.1) }
+
+    books.link(entry, movement)
+  }
 }
 
 // Pairs each entry of this kind with each such movement that its order owns.
 fn linkable_pairs(books: Ledger, kind: Kind) -> List<(Size, Size)> {
   claim every pair in result { books.can_link(pair.0, pair.1) }
+  claim every entry in 0..books.entries.size {
+    every at, movement in books.movements {
+      if movement.payment.kind == kind and books.can_link(entry, at) { result.has((entry, at)) }
+    }
+  }
 
   var entries_by_order = List.filled(books.orders.size, List<Size>())
   for at, entry in books.entries {
@@ -96,13 +121,32 @@ fn linkable_pairs(books: Ledger, kind: Kind) -> List<(Size, Size)> {
       }
     }
 
+    invariant entries_by_order.size == books.orders.size
+    invariant every done in 0..at {
+      if books.entries[done].kind == kind { entries_by_order[books.entries[done].order].has(done) }
+    }
+
     if entry.kind == kind { entries_by_order[entry.order].push(at) }
   }
 
   var pairs = List<(Size, Size)>()
   for at, movement in books.movements {
+    invariant every entry in 0..books.entries.size {
+      every done in 0..at {
+        if books.movements[done].payment.kind == kind and books.can_link(entry, done) {
+          pairs.has((entry, done))
+        }
+      }
+    }
+
     if movement.payment.kind == kind and movement.owner is some(owner) {
-      for entry in entries_by_order[owner.order] { pairs.push((entry, at)) }
+      spec earlier = pairs
+      for done, entry in entries_by_order[owner.order] {
+        invariant every pair in earlier { pairs.has(pair) }
+        invariant every paired in entries_by_order[owner.order][..done] { pairs.has((paired, at)) }
+
+        pairs.push((entry, at))
+      }
     }
   }
 
