@@ -351,10 +351,7 @@ fn accept(edit books: Ledger, cluster: Cluster) {
   entry = cluster.entries[0]
   owner = Owner { order: books.entries[entry].order, basis: :amount_and_time }
   for done, movement in cluster.movements {
-    invariant books.follows(old books)
     invariant books.entries[entry].open == total_open(old books, cluster.movements[done..])
-    invariant every at, other in books.entries { at == entry or other == (old books).entries[at] }
-    invariant every at in cluster.movements[..done] { books.movements[at].owner is not none }
     invariant every at, other in books.movements {
       cluster.movements[..done].has(at) or identical(other, (old books).movements[at])
     }

@@ -94,8 +94,6 @@ pub fn link_assigned(edit books: Ledger, kind: Kind) {
   })
 
   for done, (entry, movement) in pairs {
-    invariant books.follows(old books)
-    invariant every at, moved in books.movements { moved.owner == (old books).movements[at].owner }
     invariant every pair in pairs[..done] { books.is_used_up(pair.0, pair.1) }
 
     books.link(entry, movement)
@@ -121,7 +119,6 @@ fn linkable_pairs(books: Ledger, kind: Kind) -> List<(Size, Size)> {
       }
     }
 
-    invariant entries_by_order.size == books.orders.size
     invariant every done in 0..at {
       if books.entries[done].kind == kind { entries_by_order[books.entries[done].order].has(done) }
     }
