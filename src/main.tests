@@ -141,6 +141,38 @@ test "a wider margin explains a charge for an older order" {
   })
 }
 
+test "last month's order, paid in parts and then charged again, is a mismatch" {
+  with_services(() => {
+    Peers.add(order("D", day(-2), 900))
+    Peers.add_payment(charge("d1", day(-2), 400, "D"))
+    Peers.add_payment(charge("d2", day(-2), 500, "D"))
+    Peers.add_payment(charge("again", day(each(1, 20)), 900, "D"))
+    run = run_command("2027-01")
+    expect run.exit_code == 1 and bridge_of(run).has("Charged more than the order (1) 9.00")
+  })
+}
+
+// The default margin begins on day -6.
+test "an order that was paid just before the margin, and then charged again, is a mismatch" {
+  with_services(() => {
+    Peers.add(order("D", day(-6), 900))
+    Peers.add_payment(charge("d", day(-7), 900, "D"))
+    Peers.add_payment(charge("again", day(5), 900, "D"))
+    run = run_command("2027-01")
+    expect run.exit_code == 1 and bridge_of(run).has("Charged more than the order (1) 9.00")
+  })
+}
+
+test "a refund that never went out isn't covered by one that was issued before the margin" {
+  with_services(() => {
+    Peers.add(order("D", day(-20), 900, [(day(-7), 300), (day(20), 300)]))
+    Peers.add_payment(refund("d", day(-6), 300, "D"))
+    run = run_command("2027-01")
+    expect run.exit_code == 1
+      and bridge_of(run).has("Refunds that the processor didn't send (1) 3.00")
+  })
+}
+
 test "an unpaid order needs a person" {
   with_services(() => {
     Peers.add(order("D", day(20), 900))
