@@ -1,8 +1,12 @@
+import random
+import time
+import zone { Zone }
 import ./model
 import ./months { Month }
 import ./reasons { Reason }
 import ./records { Kind }
 import ./samples { charge, day, january, order, refund }
+import ./stories
 
 fn long_after() -> Evidence { Evidence { is_complete: true, read_at: day(60) } }
 
@@ -192,5 +196,30 @@ test "the random months reach every line of the bridge, and ties of each kind an
         plain.undecided.any(way => way.rank == rank and plain.booked[way.booked].kind == kind)
       })
     }
+  }
+}
+
+// ## Against what really happened
+
+test "from December to February, the mismatches come to just what went wrong" (seed: u64) {
+  var rng = random.new(seed)
+  for _ in 0..200 {
+    lag = rng.below(4)
+    margin = 2 * lag + rng.below(3)
+    story = stories.draw(edit rng, 24h * lag)
+
+    var reported = List<Int>()
+    for (year, month) in [(2026, 12), (2027, 1), (2027, 2)] {
+      dates = period.of_month(time.YearMonth { year, month }, Zone.new_utc(), margin, lag)
+        else panic("the month is in range")
+      (orders, payments) = story.listed(dates.window)
+      lines = run(dates, orders, payments, Evidence { is_complete: true, read_at: day(99) }).lines
+      for line in lines.filter(line => line.reason.category.needs_person) {
+        expect line.reason.category is :mismatch and line.cents.sign() == story.fault.sign()
+        reported.push(line.cents)
+      }
+    }
+
+    expect reported.sum() == story.fault
   }
 }
