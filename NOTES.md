@@ -28,6 +28,8 @@
 - A refund that fits by amount and time is left for a person if its charge seems not to be that
   order's: the charge is listed and has no order, or other listed charges paid the order in full.
 - A worse match never settles a tie. Its order and payments join the same question.
+- An order's own payments are set against it in this order: those within the lag, refunds of the
+  same amount, and the closest in time. Of two full charges, the one further off is left over.
 - A charge beyond its order's total is a mismatch at once, however recent it is.
 - A charge for an order from before the margin is a mismatch, since the order's other payments
   weren't read. A wider `--margin` explains it.

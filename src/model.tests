@@ -83,18 +83,19 @@ fn Model.apart(self, booked: Int, moved: Int) -> Duration {
   max(a, b) - min(a, b)
 }
 
-// Within an order, equal amounts go first, and then the closest in time.
+// Within an order, what's inside the lag goes first, then equal refunds, and then the closest.
 fn Model.set_off_owned(edit self, kind: Kind) {
-  var pairs = List<(Bool, Duration, Int, Int)>()
+  var pairs = List<(Bool, Bool, Duration, Int, Int)>()
   for m, moved in @moved {
     for b, booked in @booked {
       if moved.order == booked.order and moved.payment.kind == kind and booked.kind == kind {
-        pairs.push((booked.cents != moved.payment.amount_cents, @apart(b, m), m, b))
+        is_unequal_refund = kind is :refund and booked.cents != moved.payment.amount_cents
+        pairs.push((@apart(b, m) > @month.period.lag, is_unequal_refund, @apart(b, m), m, b))
       }
     }
   }
 
-  for (_, _, m, b) in pairs.sorted() { @set_off(b, m) }
+  for (_, _, _, m, b) in pairs.sorted() { @set_off(b, m) }
 }
 
 fn Model.set_off(edit self, booked: Int, moved: Int) {

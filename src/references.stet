@@ -79,25 +79,30 @@ pub fn assign_refunds_by_charge(edit books: Ledger) {
   }
 }
 
-// Sets each order's payments of this kind against its entries, until one side runs out. Equal
-// amounts go first, so that a refund that never went out isn't covered by a part of another.
+// Sets each order's payments of this kind against its entries, until one side runs out.
 pub fn link_assigned(edit books: Ledger, kind: Kind) {
   claim books.follows(old books)
   claim if books.has_guesses() { (old books).has_guesses() }
   claim uses_named(books, kind)
 
   var pairs = linkable_pairs(books, kind)
-  pairs.sort_by(((entry, movement)) => {
-    booked = books.entries[entry]
-    moved = books.movements[movement].payment
-    (booked.cents != moved.amount_cents, period.gap(booked.at, moved.created_at))
-  })
+  pairs.sort_by(((entry, movement)) => rank(books, entry, movement))
 
   for done, (entry, movement) in pairs {
     invariant every pair in pairs[..done] { books.is_used_up(pair.0, pair.1) }
 
     books.link(entry, movement)
   }
+}
+
+// What came within the lag goes first, and then what's closest, so that one month's report doesn't
+// undo a match that the last one made. Refunds go by equal amounts before they go by closeness, so
+// that one that never went out isn't covered by a part of another.
+fn rank(books: Ledger, entry: Size, movement: Size) -> (Bool, Bool, Duration) {
+  booked = books.entries[entry]
+  moved = books.movements[movement].payment
+  gap = period.gap(booked.at, moved.created_at)
+  (gap > books.period.lag, booked.kind is :refund and booked.cents != moved.amount_cents, gap)
 }
 
 // Pairs each entry of this kind with each such movement that its order owns.
