@@ -122,7 +122,7 @@ fn heading(options: Options, currency: Text?, warnings: [Text], is_early: Bool) 
     "Read with a margin of {margin}, allowing a lag of {lag}.",
   ]
   if is_early {
-    lines.push("The margin after the month isn't over, so more records may come.")
+    lines.push("The time that's read isn't over yet, so more records may come.")
   }
 
   for warning in warnings { lines.push("WARNING: {warning}") }

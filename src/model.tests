@@ -89,6 +89,7 @@ fn Model.set_off_owned(edit self, kind: Kind) {
   for m, moved in @moved {
     for b, booked in @booked {
       if moved.order == booked.order and moved.payment.kind == kind and booked.kind == kind {
+        if @apart(b, m) > @month.period.lag and @may_have_unread_side(booked, moved) { continue }
         is_unequal_refund = kind is :refund and booked.cents != moved.payment.amount_cents
         pairs.push((@apart(b, m) > @month.period.lag, is_unequal_refund, @apart(b, m), m, b))
       }
@@ -96,6 +97,18 @@ fn Model.set_off_owned(edit self, kind: Kind) {
   }
 
   for (_, _, _, m, b) in pairs.sorted() { @set_off(b, m) }
+}
+
+fn Model.may_have_unread_side(self, booked: Booked, moved: Moved) -> Bool {
+  dates = @month.period
+  has_unread_refund = @month.orders.any(sale => {
+    sale.id == booked.order and sale.refunds.any(back => not within(dates.window, back.issued_at))
+  })
+
+  not within(dates.margins, booked.at)
+    or (booked.kind is :refund
+      and has_unread_refund
+      and not within(dates.margins, moved.payment.created_at))
 }
 
 fn Model.set_off(edit self, booked: Int, moved: Int) {
@@ -205,7 +218,10 @@ fn Model.why_moved(self, at: Int) -> Reason {
   if not @month.evidence.is_complete { return :payment_unconfirmed }
   if @undecided.any(way => way.moved.has(at)) { return :payment_in_question }
   if kind is :charge and moved.order is not none {
-    has_sale = @booked.any(sale => moved.order == sale.order and sale.kind is :charge)
+    has_sale = @booked.any(sale => {
+      moved.order == sale.order and sale.kind is :charge and within(@month.period.margins, sale.at)
+    })
+
     return if has_sale { :overcharged } else { :charge_without_sale }
   }
 

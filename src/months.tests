@@ -18,8 +18,9 @@ pub fn draw(seed: u64, count: Size) -> List<Month> {
 }
 
 fn draw_one(edit rng: Rng) -> Month {
-  month = january().month
-  around = pick(edit rng, [day(10), month.start - 1h, month.end - 1h, january().window.start - 1h])
+  dates = january()
+  edges = [dates.month.start, dates.month.end, dates.margins.start, dates.window.start]
+  around = pick(edit rng, edges.map(edge => edge - 1h) + [day(10)])
 
   var orders = List<Order>()
   for number in 0..rng.below(5) {

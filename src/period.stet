@@ -16,9 +16,10 @@ pub fn Span.counted(self, moment: Moment, cents: Int) -> Int {
 
 pub data Period {
   month: Span,
-  window: Span,   // the month with its margins
+  margins: Span,  // the month with its margins
+  window: Span,   // all that's read, which takes in the other side of what's in the margins
   lag: Duration,  // how long one side may ordinarily take to follow the other
-} where window.start <= month.start and month.end <= window.end
+} where window.start <= margins.start <= month.start and month.end <= margins.end <= window.end
 
 // Returns none if a margin would leave the calendar.
 pub fn of_month(month: time.YearMonth, local: Zone, margin: Days, lag: Days) -> Period? {
@@ -28,17 +29,27 @@ pub fn of_month(month: time.YearMonth, local: Zone, margin: Days, lag: Days) -> 
       and dates.window.end >= dates.month.end + 48h * lag
   }
 
+  // Whatever ordinarily answers a record in the month or a margin is read too.
+  claim if result is some(dates) {
+    every at: Moment {
+      if dates.margins.has(at) {
+        dates.window.has(at - 24h * lag) and dates.window.has(at + 24h * lag)
+      }
+    }
+  }
+
   first = month.first_day()
   next = try month.last_day().plus_days(1)
   span = Span { start: local.start_of_day(first), end: local.start_of_day(next) }
 
   // A margin of local days is an hour short when the clocks go forward.
-  window = Span {
+  margins = Span {
     start: min(local.start_of_day(try first.plus_days(-margin)), span.start - 48h * lag),
     end: max(local.start_of_day(try next.plus_days(margin)), span.end + 48h * lag),
   }
 
-  Period { month: span, window, lag: 24h * lag }
+  window = Span { start: margins.start - 24h * lag, end: margins.end + 24h * lag }
+  Period { month: span, margins, window, lag: 24h * lag }
 }
 
 pub fn gap(a: Moment, b: Moment) -> Duration {

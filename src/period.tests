@@ -15,16 +15,16 @@ test "the month and its margins follow local clocks" {
   march = of_month(time.YearMonth { year: 2027, month: 3 }, new_york, 7, 3) else panic("in range")
   expect march.month.start == moment("2027-03-01T05:00:00Z")
   expect march.month.end == moment("2027-04-01T04:00:00Z")
-  expect march.window.start == moment("2027-02-22T05:00:00Z")
-  expect march.window.end == moment("2027-04-08T04:00:00Z")
+  expect march.margins.start == moment("2027-02-22T05:00:00Z")
+  expect march.margins.end == moment("2027-04-08T04:00:00Z")
 }
 
 test "a change of clocks doesn't make a margin shorter than twice the lag" {
   (name, number) = each(("Europe/Berlin", 4), ("America/Santiago", 8))
   local = tzdata.load(name) else panic("that's a zone")
   dates = of_month(time.YearMonth { year: 2027, month: number }, local, 6, 3) else panic("in range")
-  expect dates.month.start - dates.window.start == 144h
-  expect dates.window.end - dates.month.end == 144h
+  expect dates.month.start - dates.margins.start == 144h
+  expect dates.margins.end - dates.month.end == 144h
 }
 
 test "a month at the end of the calendar is refused" {

@@ -92,7 +92,7 @@ pub fn for_movement(
 
   // The shop has the order already, so waiting won't explain this charge.
   if kind is :charge and sold_at is some(moment) {
-    return if period.window.has(moment) { :overcharged } else { :charge_without_sale }
+    return if period.margins.has(moment) { :overcharged } else { :charge_without_sale }
   }
 
   if evidence.read_at <= movement.payment.created_at + period.lag { return :awaiting_shop }

@@ -68,6 +68,20 @@ test "a second charge for last month's order isn't passed off as lag" {
   expect bridged([order("A", day(0), 1000)], payments) == "overcharged 1000"
 }
 
+// The margins run from day -6 to day 38, and a few more days are read.
+test "a late payment that's read beyond the margin still pays its order" {
+  orders = [order("A", day(5), 1000, [(day(9), 300)])]
+  expect bridged(orders, [charge("p", day(40), 1000, "A"), refund("r", day(40), 300, "A")])
+    == "paid_later -1000, refund_sent_later 300"
+}
+
+test "a record beyond the margin doesn't cover for one in the month, if its own may be unread" {
+  expect bridged([order("A", day(-8), 1000)], [charge("p", day(5), 1000, "A")])
+    == "charge_without_sale 1000"
+  refunded_twice = order("A", day(-40), 1000, [(day(9), 300), (day(50), 300)])
+  expect bridged([refunded_twice], [refund("r", day(40), 300, "A")]) == "refund_not_sent 300"
+}
+
 test "a leftover only becomes a mismatch once the lag has passed" {
   orders = [order("A", day(31), 1000)]
   payments = [charge("p", day(31), 700)]

@@ -11,17 +11,42 @@ pub spec fn is_placed(movement: Movement, orders: [Order]) -> Bool {
     or every order in orders { not movement.payment.names(order) }
 }
 
-// Nothing of this kind is still owed while a payment that names its order has something left.
+// Nothing of this kind is still owed while a payment in reach that names its order has something
+// left.
 pub spec fn uses_named(books: Ledger, kind: Kind) -> Bool {
   every entry in 0..books.entries.size {
     every at, movement in books.movements {
       if movement.payment.kind == kind
           and movement.payment.has_reference()
-          and books.can_link(entry, at) {
+          and books.can_link(entry, at)
+          and is_in_reach(books, entry, at) {
         books.is_used_up(entry, at)
       }
     }
   }
+}
+
+// Beyond the margins, a record's own other side may not have been read. It would then seem free to
+// cover for one in the month, so it only answers what's within the lag.
+pub fn is_in_reach(books: Ledger, entry: Size, movement: Size) -> Bool {
+  require entry < books.entries.size and movement < books.movements.size
+
+  // In the month and its margins, no delay is too long.
+  claim if books.period.margins.has(books.entries[entry].at)
+      and books.period.margins.has(books.movements[movement].payment.created_at) {
+    result
+  }
+
+  dates = books.period
+  booked = books.entries[entry]
+  moved_at = books.movements[movement].payment.created_at
+  if period.gap(booked.at, moved_at) <= dates.lag { return true }
+  if not dates.margins.has(booked.at) { return false }
+
+  // A payment out there is safe to use if the books have all that it could be for.
+  dates.margins.has(moved_at)
+    or booked.kind is :charge
+    or books.orders[booked.order].refunds.all(refund => dates.window.has(refund.issued_at))
 }
 
 // Gives each charge and refund to the order that it names.
@@ -86,6 +111,7 @@ pub fn link_assigned(edit books: Ledger, kind: Kind) {
   claim uses_named(books, kind)
 
   var pairs = linkable_pairs(books, kind)
+  pairs.retain(((entry, movement)) => is_in_reach(books, entry, movement))
   pairs.sort_by(((entry, movement)) => rank(books, entry, movement))
 
   for done, (entry, movement) in pairs {
