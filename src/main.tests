@@ -194,6 +194,20 @@ test "a tie needs a person, even if it's the only trouble and its lines cancel o
   })
 }
 
+// Either d1 and d2 paid D, or d2 and e paid E. Each step is just the lag.
+test "a tie between parts is seen, however far into the margin it reaches" {
+  with_services(() => {
+    (first, step) = each((day(1), -72h), (day(31), 72h))
+    Peers.add_payment(charge("d1", first, 610))
+    Peers.add(order("D", first + step, 910))
+    Peers.add_payment(charge("d2", first + step * 2, 300))
+    Peers.add(order("E", first + step * 3, 750))
+    Peers.add_payment(charge("e", first + step * 4, 450))
+    run = run_command("2027-01")
+    expect run.exit_code == 1 and bridge_of(run).has("Payments with an undecided match (1) 6.10")
+  })
+}
+
 test "with no lag, only a payment at the very time of an order is matched by amount" {
   with_services(() => {
     delay = each(0ms, 1ms, 10m, 1h, 24h)
