@@ -29,6 +29,19 @@ pub fn of_month(month: time.YearMonth, local: Zone, margin: Days, lag: Days) -> 
       and dates.window.end >= dates.month.end + 48h * lag
   }
 
+  // A match that touches the month is read whole, and so is any rival that wants one of its parts.
+  claim if result is some(dates) {
+    every first_part: Moment, sale: Moment, shared_part: Moment, rival: Moment, last_part: Moment {
+      if (dates.month.has(first_part) or dates.month.has(sale))
+          and gap(first_part, sale) <= dates.lag
+          and gap(sale, shared_part) <= dates.lag
+          and gap(shared_part, rival) <= dates.lag
+          and gap(rival, last_part) <= dates.lag {
+        every at in [first_part, sale, shared_part, rival, last_part] { dates.window.has(at) }
+      }
+    }
+  }
+
   // Whatever ordinarily answers a record in the month or a margin is read too.
   claim if result is some(dates) {
     every at: Moment {
