@@ -34,9 +34,9 @@
 - A charge for an order from before the margin is a mismatch, since the order's other payments
   weren't read. A wider `--margin` explains it.
 - A margin is whole local days, but never less than twice the lag, whose days are 24 hours.
-- The lag is read beyond each margin, to find the other side of what's in it. A sale or a refund
-  that the shop dates out there only takes payments within the lag. So does a refund that was sent
-  out there, if its order has a refund from outside the time that's read.
+- Twice the lag is read beyond each margin, to find the partners and rivals of what's in it. A sale
+  or a refund that the shop dates out there only takes payments within the lag. So does a refund
+  that was sent out there, if its order has a refund from outside the time that's read.
 - A payment of 0.00 that has a fee and no order is listed with the processor's leftovers.
 - What lies wholly in a margin is left to its own month's report.
 - A `--currency` that no listed record has is refused, unless neither service lists anything.

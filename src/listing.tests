@@ -32,7 +32,7 @@ test "it asks for the whole window, and follows each cursor" {
     == Listing { records: things(["a", "b"]), page_count: 3, cut_short: none }
 
   first = "https://shop.example/v1/things"
-    + "?from=2026-12-22T00%3A00%3A00.000Z&to=2027-02-11T00%3A00%3A00.000Z"
+    + "?from=2026-12-19T00%3A00%3A00.000Z&to=2027-02-14T00%3A00%3A00.000Z"
   expect http.sent.map(request => "{request.url}")
     == [first, "{first}&cursor=x%26y", "{first}&cursor=z"]
 }

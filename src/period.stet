@@ -17,7 +17,7 @@ pub fn Span.counted(self, moment: Moment, cents: Int) -> Int {
 pub data Period {
   month: Span,
   margins: Span,  // the month with its margins
-  window: Span,   // all that's read, which takes in the other side of what's in the margins
+  window: Span,   // all that's read, which goes twice the lag beyond the margins
   lag: Duration,  // how long one side may ordinarily take to follow the other
 } where window.start <= margins.start <= month.start and month.end <= margins.end <= window.end
 
@@ -25,8 +25,8 @@ pub data Period {
 pub fn of_month(month: time.YearMonth, local: Zone, margin: Days, lag: Days) -> Period? {
   // The two orders in a tie can be twice the lag apart, and both have to be read.
   claim if result is some(dates) {
-    dates.window.start <= dates.month.start - 48h * lag
-      and dates.window.end >= dates.month.end + 48h * lag
+    dates.margins.start <= dates.month.start - 48h * lag
+      and dates.margins.end >= dates.month.end + 48h * lag
   }
 
   // A match that touches the month is read whole, and so is any rival that wants one of its parts.
@@ -44,11 +44,8 @@ pub fn of_month(month: time.YearMonth, local: Zone, margin: Days, lag: Days) -> 
 
   // Whatever ordinarily answers a record in the month or a margin is read too.
   claim if result is some(dates) {
-    every at: Moment {
-      if dates.margins.has(at) {
-        dates.window.has(at - 24h * lag) and dates.window.has(at + 24h * lag)
-      }
-    }
+    dates.window.start <= dates.margins.start - 24h * lag
+      and dates.window.end >= dates.margins.end + 24h * lag
   }
 
   first = month.first_day()
@@ -61,7 +58,7 @@ pub fn of_month(month: time.YearMonth, local: Zone, margin: Days, lag: Days) -> 
     end: max(local.start_of_day(try next.plus_days(margin)), span.end + 48h * lag),
   }
 
-  window = Span { start: margins.start - 24h * lag, end: margins.end + 24h * lag }
+  window = Span { start: margins.start - 48h * lag, end: margins.end + 48h * lag }
   Period { month: span, margins, window, lag: 24h * lag }
 }
 
