@@ -45,3 +45,7 @@ def any_price():
 
 
 check("tax added at the processor", 30_000, any_price, charged=lambda cents: cents + cents // 12)
+check("charged half a day later", 100_000, any_price, days_late=0.5)
+check("one price", 200_000, lambda: 999)
+prices = [rng.randrange(5, 100) * 100 + 99 for _ in range(40)]
+check("forty prices", 50_000, lambda: rng.choice(prices))
