@@ -144,8 +144,15 @@ fn join_whole(edit joined: UnionFind, books: Ledger, kind: Kind, reach: Duration
     }
   }
 
+  var latest = Map<Cents, Size>()
   for at, entry in books.entries {
     invariant keeps_joins(joined, old joined, books)
+    invariant every cents, done in latest {
+      done < at
+        and by_amount.get(cents) is some(group)
+        and joins_near(joined, books, done, group, reach)
+    }
+
     invariant every done in 0..at {
       every movement in 0..books.movements.size {
         if fits(books, kind, done, movement, reach) { are_joined(joined, books, done, movement) }
@@ -154,8 +161,32 @@ fn join_whole(edit joined: UnionFind, books: Ledger, kind: Kind, reach: Duration
 
     if entry.kind != kind { continue }
     equal = by_amount.get(entry.open) else continue
-    join(edit joined, books, at, near(equal, entry, reach))
+    join_near(edit joined, books, at, equal, reach, latest.get(entry.open))
+    latest[entry.open] = at
   }
+}
+
+// The payments that are also within reach of `previous` are in one set already, so one of them can
+// stand for the rest. Otherwise a shop with one price would take quadratic time.
+fn join_near(
+  edit joined: UnionFind,
+  books: Ledger,
+  entry: Size,
+  by_time: [Loose],
+  reach: Duration,
+  previous: Size?,
+) {
+  proved require entry < books.entries.size and is_by_time(by_time)
+  proved require if previous is some(at) { joins_near(joined, books, at, by_time, reach) }
+  claim keeps_joins(joined, old joined, books) and joins_near(joined, books, entry, by_time, reach)
+
+  nearby = near(by_time, books.entries[entry], reach)
+  var shared_count = 0
+  if previous is some(at) and books.entries[at].at <= books.entries[entry].at {
+    shared_count = nearby.partition_point(loose => loose.at <= books.entries[at].at + reach)
+  }
+
+  join(edit joined, books, entry, nearby[max(shared_count - 1, 0)..])
 }
 
 // Joins each open entry to the loose payments within reach that could be one of its parts. Payments
@@ -165,11 +196,41 @@ fn join_parts(edit joined: UnionFind, books: Ledger, kind: Kind, reach: Duration
 
   unnamed = loose_payments(books, kind)
     .filter(loose => books.movements[loose.movement].payment.order_id() is none)
+
+  // Entries that are within reach of each other share one sort.
+  var batches = Map<Int, List<Size>>()
   for at, entry in books.entries {
     if entry.kind != kind or entry.open == 0 { continue }
-    candidates = near(unnamed, entry, reach)
-    usable = parts.usable_amounts(candidates.map(loose => loose.cents), entry.open)
-    join(edit joined, books, at, candidates.filter(loose => usable.has(loose.cents)))
+    batches.get_or_insert(entry.at.ms().floor_div(reach.ms() + 1), []).push(at)
+  }
+
+  for _, batch in batches {
+    by_amount =
+      near(unnamed, books.entries[batch[0]], reach * 2 + 1ms).sorted_by(loose => loose.cents)
+    for at in batch {
+      entry = books.entries[at]
+      smaller = by_amount[..by_amount.partition_point(loose => loose.cents < entry.open)]
+      (from, to) = (entry.at - reach, entry.at + reach)
+      join_usable(edit joined, books, at, smaller.filter(loose => from <= loose.at <= to))
+    }
+  }
+}
+
+// Only a payment that isn't in the entry's set yet is worth a search. When many records are
+// unmatched, nearly all of them are in one set.
+fn join_usable(edit joined: UnionFind, books: Ledger, entry: Size, by_amount: [Loose]) {
+  claim keeps_joins(joined, old joined, books)
+
+  choices = parts.Choices(by_amount.map(loose => loose.cents))
+  var root = joined.find(entry), unusable = 0
+  for loose in by_amount {
+    if loose.cents == unusable or joined.find(node_of(loose.movement, books)) == root { continue }
+    if choices.completes(loose.cents, books.entries[entry].open) {
+      _ = joined.union(entry, node_of(loose.movement, books))
+      root = joined.find(entry)
+    } else {
+      unusable = loose.cents
+    }
   }
 }
 
@@ -203,6 +264,12 @@ fn near(by_time: [Loose], entry: Entry, reach: Duration) -> [Loose] {
   claim if is_by_time(by_time) {
     every loose in by_time {
       if entry.at - reach <= loose.at <= entry.at + reach { result.has(loose) }
+    }
+  }
+
+  claim if is_by_time(by_time) {
+    is_by_time(result) and every loose in result {
+      by_time.has(loose) and entry.at - reach <= loose.at <= entry.at + reach
     }
   }
 

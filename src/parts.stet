@@ -4,37 +4,41 @@ import ./records { Cents }
 // With more parts than this, a few stray payments would add up to almost any amount by chance.
 const max_parts = 3
 
-// Returns each amount that's in some choice of two or three of `amounts` that adds up to `total`.
-pub fn usable_amounts(amounts: [Cents], total: Cents) -> Set<Int> {
-  var sorted = List<Cents>()
-  for amount in amounts.filter(amount => 0 < amount < total).sorted() {
+// Amounts to choose parts from, in rising order.
+pub type Choices { amounts: List<Cents> }
+
+pub fn Choices.new(rising: [Cents]) -> Choices {
+  var amounts = List<Cents>()
+  for amount in rising {
     // Further copies of an amount add no new choice.
-    if sorted.size < max_parts or sorted[sorted.size - max_parts] != amount { sorted.push(amount) }
+    is_spare = amounts.size >= max_parts and amounts[amounts.size - max_parts] == amount
+    if amount > 0 and not is_spare { amounts.push(amount) }
   }
 
-  var usable = Set<Int>()
-  _ = add_pairs(edit usable, sorted, total)
-  for at, smallest in sorted {
-    if smallest * max_parts > total { break }
-    if add_pairs(edit usable, sorted[at + 1..], total - smallest) { usable.add(smallest) }
-  }
-
-  usable
+  Choices { amounts }
 }
 
-// Adds both amounts of each pair that adds up to `total`, and returns whether there was one.
-fn add_pairs(edit usable: Set<Int>, sorted: [Cents], total: Int) -> Bool {
-  var low = 0, high = sorted.size - 1, has_pair = false
-  while low < high {
-    sum = sorted[low] + sorted[high]
-    if sum == total {
-      usable.add(sorted[low])
-      usable.add(sorted[high])
-      has_pair = true
-    }
+// Whether `part`, which is one of the amounts, makes `total` with one or two of the others. It
+// stops at the first way, so it's quickest when there are many.
+pub fn Choices.completes(self, part: Cents, total: Cents) -> Bool {
+  if part == 0 { return false }
+  rest = total - part
+  taken = @amounts.partition_point(amount => amount < part)
 
-    if sum <= total { low += 1 } else { high -= 1 }
+  var low = 0, high = @amounts.partition_point(amount => amount <= rest) - 1
+  if high >= 0 and high != taken and @amounts[high] == rest { return true }
+  while low < high {
+    sum = @amounts[low] + @amounts[high]
+    if sum != rest {
+      if sum < rest { low += 1 } else { high -= 1 }
+    } else if low == taken {
+      low += 1
+    } else if high == taken {
+      high -= 1
+    } else {
+      return true
+    }
   }
 
-  has_pair
+  false
 }

@@ -1,5 +1,10 @@
 type Small = Int where 0 <= it <= 12
 
+fn usable_amounts(amounts: [Cents], total: Cents) -> Set<Int> {
+  choices = Choices(amounts.sorted())
+  Set.of(amounts.filter(amount => choices.completes(amount, total)).map(amount => Int(amount)))
+}
+
 expect usable_amounts([4, 6, 10, 7], 10) == Set.of([4, 6])
 expect usable_amounts([5, 5, 5, 5], 15) == Set.of([5])
 expect usable_amounts([5, 5, 5, 5], 20).is_empty()

@@ -26,7 +26,7 @@ spec fn are_joined(joined: UnionFind, books: Ledger, entry: Size, movement: Size
 
 spec fn keeps_joins(joined: UnionFind, earlier: UnionFind, books: Ledger) -> Bool {
   every entry in 0..books.entries.size {
-    every movement in 0..books.movements.size {
+    every movement: Size {
       if are_joined(earlier, books, entry, movement) { are_joined(joined, books, entry, movement) }
     }
   }
@@ -36,6 +36,20 @@ spec fn joins_all_fits(joined: UnionFind, books: Ledger, kind: Kind, reach: Dura
   every entry in 0..books.entries.size {
     every movement in 0..books.movements.size {
       if fits(books, kind, entry, movement, reach) { are_joined(joined, books, entry, movement) }
+    }
+  }
+}
+
+spec fn joins_near(
+  joined: UnionFind,
+  books: Ledger,
+  entry: Size,
+  payments: [Loose],
+  reach: Duration,
+) -> Bool {
+  entry < books.entries.size and every loose in payments {
+    if books.entries[entry].at - reach <= loose.at <= books.entries[entry].at + reach {
+      are_joined(joined, books, entry, loose.movement)
     }
   }
 }
