@@ -298,6 +298,16 @@ test "two currencies are never added up" {
   })
 }
 
+test "a currency that's only on a page that wasn't read isn't called a wrong option" {
+  with_services(() => {
+    Peers.add(Order { ..order("D", day(20), 900), currency: "EUR" })
+    Peers.break_from("shop", 2)
+    run = run_command("2027-01 --currency EUR")
+    expect run.exit_code == 3 and run.stdout.contains("WARNING: the order listing was cut short")
+    expect run.stdout.contains(", in EUR\n") and not run.stdout.contains("order A")
+  })
+}
+
 test "a payment in another currency pays for nothing, even if it names an order" {
   with_services(() => {
     Peers.add(order("D", day(20), 900))
