@@ -264,6 +264,21 @@ test "when either listing is cut short, the report says so and has no mismatch" 
   })
 }
 
+test "a command that works on whole listings says that one was cut short, wherever that happens" {
+  with_services(() => {
+    Peers.add(Order { ..order("D", day(20), 900), currency: each("USD", "EUR") })
+    Peers.add_payment(Payment { ..charge("d", day(20), 900), currency: each("USD", "GBP") })
+    command = "2027-01 {each("", "--currency usd", "--currency EUR", "--currency GBP")}"
+    if run_command(command).exit_code == 2 { return }
+
+    (peer, position) =
+      each(("shop", 0), ("shop", 2), ("processor", 0), ("processor", 2), ("processor", 4))
+    Peers.break_from(peer, position)
+    run = run_command(command)
+    expect run.exit_code == (if position == 0 { 4 } else { 3 }) and run.stderr.contains("cut short")
+  })
+}
+
 test "there's no report if a service gives nothing" {
   with_services(() => {
     set_peer(each("shop", "processor"), each(:status(401), :down, :stall))
