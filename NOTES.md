@@ -39,5 +39,6 @@
   that was sent out there, if its order has a refund from outside the time that's read.
 - A payment of 0.00 that has a fee and no order is listed with the processor's leftovers.
 - What lies wholly in a margin is left to its own month's report.
-- A `--currency` that no listed record has is refused, unless neither service lists anything.
+- A `--currency` that no listed record has is refused, unless neither service lists anything or a
+  listing is cut short.
 - A payment in another currency is left out even if it names an order, which then shows as unpaid.

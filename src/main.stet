@@ -81,7 +81,7 @@ fn run(options: Options) -> Exit {
     fail stop(:no_report, warnings.join("; "))
   }
 
-  currency = choose_currency(listings.currencies(), options.currency)
+  currency = choose_currency(listings.currencies(), options.currency, warnings.is_empty())
   if currency is some(code) { listings.keep_currency(code) }
   outcome = explain(listings, dates, read_at)
 
@@ -105,10 +105,13 @@ fn explain(listings: Listings, dates: Period, read_at: Moment) -> Reconciliation
 }
 
 // Returns none if there are no records. A mistyped code is refused, since it would leave nothing,
-// and nothing reconciles perfectly.
-fn choose_currency(listed: [Text], chosen: Text?) -> Text? {
+// and nothing reconciles perfectly. But only whole listings can show that a code is mistyped.
+fn choose_currency(listed: [Text], chosen: Text?, is_whole: Bool) -> Text? {
   if listed.is_empty() { return none }
-  if chosen is some(code) and listed.has(code.upper_ascii()) { return code.upper_ascii() }
+  if chosen is some(code) and (listed.has(code.upper_ascii()) or not is_whole) {
+    return code.upper_ascii()
+  }
+
   if chosen is none and listed is [only] { return only }
   fail stop(:bad_usage, "choose one of the listed currencies with --currency: {listed.join(", ")}")
 }
