@@ -82,6 +82,13 @@ test "a record beyond the margin doesn't cover for one in the month, if its own 
   expect bridged([refunded_twice], [refund("r", day(40), 300, "A")]) == "refund_not_sent 300"
 }
 
+test "a refund that never went out isn't covered by last month's, which went out late" {
+  (issued, sent) = each((-20, -4), (-9, -4), (-4, 6))
+  refunded_twice = order("A", day(-40), 1000, [(day(issued), 300), (day(10), 300)])
+  lines = bridged([refunded_twice], [refund("r", day(sent), 300, "A")])
+  expect lines.contains("refund_not_sent 300")
+}
+
 test "a leftover only becomes a mismatch once the lag has passed" {
   orders = [order("A", day(31), 1000)]
   payments = [charge("p", day(31), 700)]
