@@ -3,10 +3,11 @@ import time
 import zone { Zone }
 import ./model
 import ./months { Month }
+import ./period { Days }
 import ./reasons { Reason }
 import ./records { Kind }
 import ./samples { charge, day, january, order, refund }
-import ./stories
+import ./stories { Story }
 
 fn long_after() -> Evidence { Evidence { is_complete: true, read_at: day(60) } }
 
@@ -222,25 +223,38 @@ test "the random months reach every line of the bridge, and ties of each kind an
 
 // ## Against what really happened
 
+// Returns the lines that need a person, in the reports for December, January and February.
+fn flagged(story: Story, margin: Days, lag: Days) -> List<Line> {
+  [(2026, 12), (2027, 1), (2027, 2)].flat_map(((year, month)) => {
+    dates = period.of_month(time.YearMonth { year, month }, Zone.new_utc(), margin, lag)
+      else panic("the month is in range")
+    (orders, payments) = story.listed(dates.window)
+    lines = run(dates, orders, payments, Evidence { is_complete: true, read_at: day(99) }).lines
+    lines.filter(line => line.reason.category.needs_person)
+  })
+}
+
 test "from December to February, the mismatches come to just what went wrong" (seed: u64) {
   var rng = random.new(seed)
   for _ in 0..200 {
     lag = rng.below(4)
-    margin = 2 * lag + rng.below(3)
     story = stories.draw(edit rng, 24h * lag)
-
-    var reported = List<Int>()
-    for (year, month) in [(2026, 12), (2027, 1), (2027, 2)] {
-      dates = period.of_month(time.YearMonth { year, month }, Zone.new_utc(), margin, lag)
-        else panic("the month is in range")
-      (orders, payments) = story.listed(dates.window)
-      lines = run(dates, orders, payments, Evidence { is_complete: true, read_at: day(99) }).lines
-      for line in lines.filter(line => line.reason.category.needs_person) {
-        expect line.reason.category is :mismatch and line.cents.sign() == story.fault.sign()
-        reported.push(line.cents)
-      }
+    lines = flagged(story, 2 * lag + rng.below(3), lag)
+    for line in lines {
+      expect line.reason.category is :mismatch and line.cents.sign() == story.fault.sign()
     }
 
-    expect reported.sum() == story.fault
+    expect lines.sum(line => line.cents) == story.fault
+  }
+}
+
+test "what was never paid is a mismatch in some month, however late the rest came" (seed: u64) {
+  var rng = random.new(seed)
+  for _ in 0..200 {
+    lag = rng.below(4)
+    story = stories.draw(edit rng, 24h * lag, is_slow: true)
+    missing = flagged(story, 2 * lag + rng.below(9), lag)
+      .filter(line => line.reason is :unpaid | :underpaid | :refund_not_sent)
+    expect missing.sum(line => line.cents.abs()) >= story.fault.abs()
   }
 }

@@ -5,13 +5,17 @@ import ./records { Kind, Order, Payment, Refund, signed }
 import ./samples { charge, day, january, order }
 
 // Every payment names the order. `fault` is how much more the processor has than it should.
-pub data Story { sale: Order, payments: List<Payment>, fault: Int = 0 }
+pub data Story { sale: Order, payments: List<Payment>, is_slow: Bool, fault: Int = 0 }
 
 // The sale and each refund are paid within the lag, whole or in parts. Most stories have one fault,
 // in January: something isn't paid at all, or there's a payment too many. Amounts are small, so
 // that they often agree by chance.
-pub fn draw(edit rng: Rng, lag: Duration) -> Story {
+//
+// With `is_slow`, half the payments come up to three weeks late, and none is one too many, since
+// that couldn't be told from a late one.
+pub fn draw(edit rng: Rng, lag: Duration, is_slow: Bool = false) -> Story {
   var story = Story {
+    is_slow,
     sale: order("A", day(-20) + 1h * rng.below(60 * 24), 1 + rng.below(4)),
     payments: [],
   }
@@ -26,7 +30,7 @@ pub fn draw(edit rng: Rng, lag: Duration) -> Story {
     story.pay(edit rng, :refund, at, amount_cents, lag)
   }
 
-  if story.fault == 0 and rng.below(4) > 0 {
+  if story.fault == 0 and not is_slow and rng.below(4) > 0 {
     kind: Kind = if rng.below(2) == 0 { :charge } else { :refund }
     cents = 1 + rng.below(4)
     story.add(kind, january().month.start + 1h * rng.below(31 * 24), cents)
@@ -45,7 +49,9 @@ fn Story.pay(edit self, edit rng: Rng, kind: Kind, due: Moment, cents: Int, lag:
   var owed = cents
   while owed > 0 {
     part = 1 + rng.below(owed)
-    @add(kind, due + lag * (rng.below(9) - 4) / 4, part)
+    is_late = @is_slow and rng.below(2) == 0
+    delay = if is_late { 1h * rng.below(21 * 24) } else { lag * (rng.below(9) - 4) / 4 }
+    @add(kind, due + delay, part)
     owed -= part
   }
 }
