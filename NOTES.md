@@ -28,15 +28,16 @@
 - A refund that fits by amount and time is left for a person if its charge seems not to be that
   order's: the charge is listed and has no order, or other listed charges paid the order in full.
 - A worse match never settles a tie. Its order and payments join the same question.
-- An order's own payments are set against it in this order: those within the lag, refunds of the
-  same amount, and the closest in time. Of two full charges, the one further off is left over.
+- An order's own payments are set against it in this order: a refund of the right amount within the
+  lag, anything else within the lag, what's late, and what's early. The closest goes first in each.
 - A charge beyond its order's total is a mismatch at once, however recent it is.
 - A charge for an order from before the margin is a mismatch, since the order's other payments
   weren't read. A wider `--margin` explains it.
 - A margin is whole local days, but never less than twice the lag, whose days are 24 hours.
 - Twice the lag is read beyond each margin, to find the partners and rivals of what's in it. A sale
-  or a refund that the shop dates out there only takes payments within the lag. So does a refund
-  that was sent out there, if its order has a refund from outside the time that's read.
+  or a refund that the shop dates out there only takes payments within the lag.
+- If an order has a refund from outside the margins, its other refunds take nothing that was sent
+  more than the lag early, or late and after the margin. A wider `--margin` explains those.
 - A payment of 0.00 that has a fee and no order is listed with the processor's leftovers.
 - What lies wholly in a margin is left to its own month's report.
 - A `--currency` that no listed record has is refused, unless neither service lists anything or a

@@ -83,32 +83,37 @@ fn Model.apart(self, booked: Int, moved: Int) -> Duration {
   max(a, b) - min(a, b)
 }
 
-// Within an order, what's inside the lag goes first, then equal refunds, and then the closest.
+// Within an order, what's inside the lag goes first, with equal refunds ahead of the rest. Then
+// comes what's late, and then what's early. The closest goes first in each.
 fn Model.set_off_owned(edit self, kind: Kind) {
-  var pairs = List<(Bool, Bool, Duration, Int, Int)>()
+  var pairs = List<(List<Bool>, Duration, Int, Int)>()
   for m, moved in @moved {
     for b, booked in @booked {
       if moved.order == booked.order and moved.payment.kind == kind and booked.kind == kind {
-        if @apart(b, m) > @month.period.lag and @may_have_unread_side(booked, moved) { continue }
-        is_unequal_refund = kind is :refund and booked.cents != moved.payment.amount_cents
-        pairs.push((@apart(b, m) > @month.period.lag, is_unequal_refund, @apart(b, m), m, b))
+        is_far = @apart(b, m) > @month.period.lag
+        if is_far and @may_have_other_side(booked, moved) { continue }
+        is_early = is_far and moved.payment.created_at < booked.at
+        is_equal = not is_far and kind is :refund and booked.cents == moved.payment.amount_cents
+        pairs.push(([is_far, is_early, not is_equal], @apart(b, m), m, b))
       }
     }
   }
 
-  for (_, _, _, m, b) in pairs.sorted() { @set_off(b, m) }
+  for (_, _, m, b) in pairs.sorted() { @set_off(b, m) }
 }
 
-fn Model.may_have_unread_side(self, booked: Booked, moved: Moved) -> Bool {
-  dates = @month.period
-  has_unread_refund = @month.orders.any(sale => {
-    sale.id == booked.order and sale.refunds.any(back => not within(dates.window, back.issued_at))
+fn Model.may_have_other_side(self, booked: Booked, moved: Moved) -> Bool {
+  margins = @month.period.margins
+  if not within(margins, booked.at) { return true }
+
+  sent_at = moved.payment.created_at
+  has_outer_refund = @month.orders.any(sale => {
+    sale.id == booked.order and sale.refunds.any(back => not within(margins, back.issued_at))
   })
 
-  not within(dates.margins, booked.at)
-    or (booked.kind is :refund
-      and has_unread_refund
-      and not within(dates.margins, moved.payment.created_at))
+  booked.kind is :refund
+    and has_outer_refund
+    and (sent_at < booked.at or not within(margins, sent_at))
 }
 
 fn Model.set_off(edit self, booked: Int, moved: Int) {

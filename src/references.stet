@@ -26,14 +26,17 @@ pub spec fn uses_named(books: Ledger, kind: Kind) -> Bool {
   }
 }
 
-// Beyond the margins, a record's own other side may not have been read. It would then seem free to
-// cover for one in the month, so it only answers what's within the lag.
+// Two records that are further apart than the lag only answer each other if neither could belong
+// to something beyond the margins. Otherwise one that's already settled could be used again.
 pub fn is_in_reach(books: Ledger, entry: Size, movement: Size) -> Bool {
   require entry < books.entries.size and movement < books.movements.size
 
-  // In the month and its margins, no delay is too long.
+  // In the month and its margins, no delay is too long, and no charge is too early.
   claim if books.period.margins.has(books.entries[entry].at)
-      and books.period.margins.has(books.movements[movement].payment.created_at) {
+      and books.period.margins.has(books.movements[movement].payment.created_at)
+      and (books.entries[entry].kind is :charge
+        or books.entries[entry].at - books.period.lag
+          <= books.movements[movement].payment.created_at) {
     result
   }
 
@@ -43,10 +46,10 @@ pub fn is_in_reach(books: Ledger, entry: Size, movement: Size) -> Bool {
   if period.gap(booked.at, moved_at) <= dates.lag { return true }
   if not dates.margins.has(booked.at) { return false }
 
-  // A payment out there is safe to use if the books have all that it could be for.
-  dates.margins.has(moved_at)
-    or booked.kind is :charge
-    or books.orders[booked.order].refunds.all(refund => dates.window.has(refund.issued_at))
+  // Only a refund can be for something else of its order's.
+  booked.kind is :charge
+    or booked.at < moved_at < dates.margins.end
+    or books.orders[booked.order].refunds.all(refund => dates.margins.has(refund.issued_at))
 }
 
 // Gives each charge and refund to the order that it names.
@@ -121,14 +124,24 @@ pub fn link_assigned(edit books: Ledger, kind: Kind) {
   }
 }
 
-// What came within the lag goes first, and then what's closest, so that one month's report doesn't
-// undo a match that the last one made. Refunds go by equal amounts before they go by closeness, so
-// that one that never went out isn't covered by a part of another.
-fn rank(books: Ledger, entry: Size, movement: Size) -> (Bool, Bool, Duration) {
+// From best to worst. A refund of the right amount is best, so that one that never went out isn't
+// covered by a part of another. Beyond the lag only time counts, since each month's report sees
+// other refunds, and they all have to make the same choice.
+type Fit = equal_refund | within_lag | late | early
+
+fn rank(books: Ledger, entry: Size, movement: Size) -> (Int, Duration) {
   booked = books.entries[entry]
   moved = books.movements[movement].payment
   gap = period.gap(booked.at, moved.created_at)
-  (gap > books.period.lag, booked.kind is :refund and booked.cents != moved.amount_cents, gap)
+  fit: Fit = if gap > books.period.lag {
+    if moved.created_at > booked.at { :late } else { :early }
+  } else if booked.kind is :refund and booked.cents == moved.amount_cents {
+    :equal_refund
+  } else {
+    :within_lag
+  }
+
+  (Int(fit), gap)
 }
 
 // Pairs each entry of this kind with each such movement that its order owns.
