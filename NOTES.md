@@ -6,6 +6,19 @@
   compared in bands: within ten minutes, an hour, a day, or the lag. Two matches in one band tie.
 - **Which totals?** The shop's is its sales less its refunds, and the processor's is its charges
   less its refunds and fees. Each side counts a record in the month of its own timestamp.
+- **Should a late payment need a person?** One that names its order counts as ordinary lag however
+  late it is, so a sale on 2 December that's paid on 7 January exits with 0. The same goes for a
+  refund that's sent weeks before the shop records it, which a stray refund can look like. They
+  could have a line of their own, but a shop that sells on credit would then never exit with 0.
+- **Should parts paid at checkout beat a whole payment?** They do, which is right for a shop that
+  charges at once. One that charges later and sends no references gets wrong matches by chance: with
+  orders of 10, 20 and 30 that are each charged half an hour later, the 30 can take the other two
+  charges, and their orders are called unpaid. The alternative is to ask a person about all of them.
+- **Who follows up what was too recent?** A report on the day after the month counts an unpaid order
+  from its last days as lag, and next month's leaves it to its own month. It's only called unpaid if
+  the month is run again. Next month's report could list what's still open in its margin.
+- **Should a payment in another currency be shown?** It's left out without a word, even if it names
+  an order, which then shows as unpaid. It could be listed beside that order, outside the totals.
 
 ## Rules that must always hold
 1. Each payment belongs to at most one order, and no cent of it is counted twice.
@@ -18,9 +31,10 @@
 ## Other rules that a user would notice
 - If either listing is cut short, nothing is matched by amount and time, since an equal match may
   be on a page that wasn't read. Every leftover but an account fee is then unconfirmed.
-- A listing is cut short if a page fails five times or can't be understood, if its cursors are
-  missing or go in a circle, if 100 pages in a row have nothing new, if it lists one id with two
-  different contents, or if it ends short of its own `total_count`. An exact repeat is dropped.
+- A page gets five tries if the connection fails or times out, or on a 429, 500, 502, 503 or 504.
+- A listing is cut short if a page fails or can't be understood, if its cursors are missing or go in
+  a circle, if 100 pages in a row have nothing new, if it lists one id with two different contents,
+  or if it ends short of its own `total_count`. An exact repeat is dropped.
 - A reference has to equal an order's id, as it is or else without the spaces around it.
 - A payment whose reference names no listed order is never matched. If its whole amount and its
   time fit, a person is asked.
@@ -32,7 +46,7 @@
   lag, anything else within the lag, what's late, and what's early. The closest goes first in each.
 - A charge beyond its order's total is a mismatch at once, however recent it is.
 - A charge for an order from before the margin is a mismatch, since the order's other payments
-  weren't read. A wider `--margin` explains it.
+  may not have been read. A wider `--margin` explains it.
 - A margin is whole local days, but never less than twice the lag, whose days are 24 hours.
 - Twice the lag is read beyond each margin, to find the partners and rivals of what's in it. A sale
   or a refund that the shop dates out there only takes payments within the lag.
@@ -42,4 +56,3 @@
 - What lies wholly in a margin is left to its own month's report.
 - A `--currency` that no listed record has is refused, unless neither service lists anything or a
   listing is cut short.
-- A payment in another currency is left out even if it names an order, which then shows as unpaid.

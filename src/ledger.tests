@@ -12,7 +12,7 @@ test "each side's total counts only what it dates in the month" {
   expect ledger.shop_total == 1900 and ledger.processor_total == 865
 }
 
-test "a sale from before the margin is left out, and its refund is kept" {
+test "a sale from before the window is left out, and its refund is kept" {
   ledger = Ledger(january(), [order("A", day(-40), 1000, [(day(2), 100)])], [])
   expect ledger.entries.map(entry => entry.kind) == [:refund]
 }

@@ -23,7 +23,7 @@ data Options {
   month: time.YearMonth,  // such as 2027-01
   zone: Text = "UTC",     // the time zone of the books, such as America/New_York
   lag: Days = 3,          // how long one side may ordinarily take to follow the other
-  margin: Days = 7,       // how much to read on either side of the month
+  margin: Days = 7,       // how far to look for a match on either side of the month
   currency: Text?,        // leave out records in any other currency
 } where margin >= 2 * lag, "--margin has to be at least twice --lag, or a tie could go unseen"
 
