@@ -1,11 +1,5 @@
 # Notes
 ## Open questions about the spec
-- **Which shop and which processor?** SPEC.md names neither, so the command speaks a small API of
-  its own, which README.md gives. A real service needs an adapter in front of it.
-- **When are two matches equally good?** A few seconds say nothing about who paid, so times are
-  compared in bands: within ten minutes, an hour, a day, or the lag. Two matches in one band tie.
-- **Which totals?** The shop's is its sales less its refunds, and the processor's is its charges
-  less its refunds and fees. Each side counts a record in the month of its own timestamp.
 - **Should a late payment need a person?** One that names its order counts as ordinary lag however
   late it is, so a sale on 2 December that's paid on 7 January exits with 0. The same goes for a
   refund that's sent weeks before the shop records it, which a stray refund can look like. They
@@ -29,6 +23,7 @@
 6. Each service's token goes to that service alone, and nothing is changed at either.
 
 ## Other rules that a user would notice
+- Each side counts a record in the month of its own timestamp.
 - If either listing is cut short, nothing is matched by amount and time, since an equal match may
   be on a page that wasn't read. Every leftover but an account fee is then unconfirmed.
 - A page gets five tries if the connection fails or times out, or on a 429, 500, 502, 503 or 504.
