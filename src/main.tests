@@ -2,10 +2,10 @@
 // begins on 2027-03-01.
 import json
 import server/scenarios {
-  CommandResult, FakeResponse, PeerRequest, Peers, peer_address, run_command, set_peer,
+  CommandResult, FakeResponse, PeerRequest, Peers, move_clock, peer_address, run_command, set_peer,
 }
 import ./records { Order, Payment }
-import ./samples { charge, day, order, refund }
+import ./samples { charge, day, on, order, refund }
 
 with scenarios
 
@@ -95,11 +95,15 @@ fn with_services(story: fn()) {
   scenarios.run(main, autostart: false, settings: variables, story)
 }
 
-// Returns the bridge's lines, without their padding.
-fn bridge_of(run: CommandResult) -> List<Text> {
-  (_, some(rows)) = run.stdout.cut_text("\nBRIDGE\n") else return []
-  rows.lines().map(row => row.words().list().join(" "))
+// Returns the rows of one section, without their padding.
+fn section_of(run: CommandResult, title: Str) -> List<Text> {
+  (_, some(rest)) = run.stdout.cut_text("\n{title}\n") else return []
+  rows = rest.lines().filter(row => row != "")
+  end = rows.find_where(row => not row.starts_with(" ")) else rows.size
+  rows[..end].map(row => row.words().list().join(" "))
 }
+
+fn bridge_of(run: CommandResult) -> List<Text> { section_of(run, "BRIDGE") }
 
 const paid_bridge: List<Text> = [
   "Shop's sales less refunds 55.00",
@@ -373,5 +377,89 @@ test "a wrong argument or setting is refused" {
       )
     )
     expect run.exit_code == 2 and run.stdout == "" and run.stderr != ""
+  })
+}
+
+// ## November 2026, which none of the records above are in
+
+fn november(options: Str = "", read_at: Moment = day(7)) -> CommandResult {
+  move_clock(read_at - Clock.now())
+  run_command("2026-11 {options}")
+}
+
+fn add_split_order() {
+  Peers.add(order("C", on("11-10 12:30"), 3000))
+  Peers.add_payment(charge("p", on("11-10 12:30"), 1000))
+  Peers.add_payment(charge("q", on("11-10 12:31"), 2000))
+}
+
+test "an order doesn't take two other orders' charges as its parts" {
+  with_services(() => {
+    add_split_order()
+    Peers.add(order("A", on("11-10 12:00"), 1000))
+    Peers.add(order("B", on("11-10 12:01"), 2000))
+    Peers.add_payment(charge("r", on("11-10 13:00"), 3000))
+    run = november()
+    expect run.exit_code == 1 and section_of(run, "MATCHED") == ["none"]
+    expect section_of(run, "FOR A PERSON TO SETTLE") == [
+      "Which of these belong together, if any?",
+      "shop sale 2026-11-10 12:00 10.00 order A",
+      "shop sale 2026-11-10 12:01 20.00 order B",
+      "shop sale 2026-11-10 12:30 30.00 order C",
+      "charge 2026-11-10 12:30 10.00 p",
+      "charge 2026-11-10 12:31 20.00 q",
+      "charge 2026-11-10 13:00 30.00 r",
+    ]
+    expect bridge_of(run) == [
+      "Shop's sales less refunds 60.00",
+      "For a person to settle",
+      "Sales and refunds with an undecided match (3) -60.00",
+      "Payments with an undecided match (3) 60.00",
+      "Processor's charges less refunds and fees 60.00",
+    ]
+  })
+}
+
+const split_rows: List<Text> = [
+  "shop sale 2026-11-10 12:30 30.00 order C",
+  "charge 2026-11-10 12:30 10.00 p, for C by amount and time",
+  "charge 2026-11-10 12:31 20.00 q, for C by amount and time",
+]
+
+test "a split stands if the sale that wants a part of it gets a better match" {
+  with_services(() => {
+    add_split_order()
+    Peers.add(order("A", on("11-08 12:00"), 1000))
+    Peers.add_payment(charge("a", on("11-08 12:30"), 1000))
+    run = november()
+    matched = section_of(run, "MATCHED")
+    expect run.exit_code == 0 and matched[2..] == split_rows
+    expect matched[1] == "charge 2026-11-08 12:30 10.00 a, for A by amount and time"
+  })
+}
+
+test "a split is a question if a sale with no other match wants a part of it" {
+  with_services(() => {
+    add_split_order()
+    Peers.add(order("A", on("11-08 12:00"), 1000))
+    run = november()
+    expect run.exit_code == 1
+      and section_of(run, "FOR A PERSON TO SETTLE") == [
+        "Which of these belong together, if any?",
+        "shop sale 2026-11-08 12:00 10.00 order A",
+        "shop sale 2026-11-10 12:30 30.00 order C",
+        "charge 2026-11-10 12:30 10.00 p",
+        "charge 2026-11-10 12:31 20.00 q",
+      ]
+  })
+}
+
+test "a split stands if the sale that has a part's amount is beyond the lag" {
+  with_services(() => {
+    add_split_order()
+    Peers.add(order("A", on("11-06 12:00"), 1000))
+    run = november()
+    expect run.exit_code == 1 and section_of(run, "MATCHED") == split_rows
+    expect bridge_of(run).has("Unpaid orders (1) -10.00")
   })
 }

@@ -39,3 +39,8 @@ pub fn refund(
 ) -> Payment {
   Payment { ..charge(id, at, cents, reference), kind: :refund, charge: of }
 }
+
+// Returns a moment of 2026 in UTC, from a text such as "11-10 12:30".
+pub fn on(text: Str) -> Moment {
+  time.parse("2026-{text.replace(" ", "T")}:00Z") else panic("{text} should be a day and a time")
+}
