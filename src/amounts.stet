@@ -406,6 +406,9 @@ fn accept(edit books: Ledger, cluster: Cluster) {
       and not books.movements[at].payment.has_reference()
   }
 
+  // No payment is taken as a part while it's exactly what's still owed on something within the lag.
+  proved require robs_nobody(cluster, books, books.entries[cluster.entries[0]].kind)
+
   claim only_closes(books, old books)
   claim every at, entry in books.entries {
     at == cluster.entries[0] or entry == (old books).entries[at]

@@ -223,6 +223,34 @@ test "the random months reach every line of the bridge, and ties of each kind an
 
 // ## Against what really happened
 
+test "if amounts differ and each is paid whole within the lag, none is missed or misplaced" (
+  seed: u64,
+) {
+  var rng = random.new(seed)
+  for _ in 0..200 {
+    kind: Kind = if rng.below(2) == 0 { :charge } else { :refund }
+    delay = [0m, 30m, 12h, 71h][rng.below(4)]
+    var orders = List<Order>(), payments = List<Payment>()
+    for cents in 1..=9 {
+      if rng.below(3) == 0 { continue }
+      at = day(10) + delay * rng.below(3) + 1m * rng.below(15)
+      id = "{cents}"
+      orders.push(
+        if kind is :charge { order(id, at, cents) } else { order(id, at, 0, [(at, cents)]) }
+      )
+      payments.push(Payment { ..charge(id, at + delay + 1m * rng.below(5), cents), kind })
+    }
+
+    outcome = run(january(), orders, payments, long_after())
+    for line in outcome.lines { expect line.reason.category is :to_settle }
+    for movement in outcome.books.movements {
+      if movement.owner is some(owner) {
+        expect outcome.books.orders[owner.order].id == movement.payment.id
+      }
+    }
+  }
+}
+
 // Returns the lines that need a person, in the reports for December, January and February.
 fn flagged(story: Story, margin: Days, lag: Days) -> List<Line> {
   [(2026, 12), (2027, 1), (2027, 2)].flat_map(((year, month)) => {

@@ -111,6 +111,14 @@ spec fn is_exact(cluster: Cluster, books: Ledger) -> Bool {
     and total_open(books, cluster.movements) == books.entries[cluster.entries[0]].open
 }
 
+spec fn robs_nobody(cluster: Cluster, books: Ledger, kind: Kind) -> Bool {
+  cluster.movements.size == 1 or every movement in cluster.movements {
+    every entry in 0..books.entries.size {
+      not fits(books, kind, entry, movement, books.period.lag)
+    }
+  }
+}
+
 // A tie has two entries, or two payments that add up to twice what's owed.
 proof fn no_tie_is_exact(cluster: Cluster, books: Ledger, kind: Kind, tie: Tie) {
   require tie.has_amounts(books, kind)
