@@ -4,10 +4,6 @@
   late it is, so a sale on 2 December that's paid on 7 January exits with 0. The same goes for a
   refund that's sent weeks before the shop records it, which a stray refund can look like. They
   could have a line of their own, but a shop that sells on credit would then never exit with 0.
-- **Should parts paid at checkout beat a whole payment?** They do, which is right for a shop that
-  charges at once. One that charges later and sends no references gets wrong matches by chance: with
-  orders of 10, 20 and 30 that are each charged half an hour later, the 30 can take the other two
-  charges, and their orders are called unpaid. The alternative is to ask a person about all of them.
 - **Who follows up what was too recent?** A report on the day after the month counts an unpaid order
   from its last days as lag, and next month's leaves it to its own month. It's only called unpaid if
   the month is run again. Next month's report could list what's still open in its margin.
@@ -37,6 +33,8 @@
 - A refund that fits by amount and time is left for a person if its charge seems not to be that
   order's: the charge is listed and has no order, or other listed charges paid the order in full.
 - A worse match never settles a tie. Its order and payments join the same question.
+- A sale that's only in a tie for a better match hasn't got one, so a split with a part that it
+  wants doesn't stand. Its own split at checkout is a better match, if that stands.
 - An order's own payments are set against it in this order: a refund of the right amount within the
   lag, anything else within the lag, what's late, and what's early. The closest goes first in each.
 - A charge beyond its order's total is a mismatch at once, however recent it is.

@@ -17,6 +17,9 @@ pub data Cluster { entries: List<Size> = [], movements: List<Size> = [] }
 // A payment that has no order yet.
 data Loose { movement: Size, at: Moment, cents: Cents }
 
+// An entry that's open.
+data Owed { entry: Size, at: Moment, cents: Cents }
+
 // A search for one payment or for parts, within some time of an entry. All the matches that a round
 // is the first to find are equally good.
 type Round = whole(Duration) | in_parts(Duration)
@@ -79,23 +82,72 @@ pub fn match_loose(edit books: Ledger, kind: Kind) -> List<Cluster> {
     }
   }
 
+  // What was paid at checkout comes first, even in parts. Further off, payments add up by chance
+  // more often than one has the right amount by chance, so every whole match comes before any in
+  // parts.
   doubts = Doubts(books)
   lag = books.period.lag
-  plan = rounds(lag)
-  var joined = UnionFind.new()
-  for done, round in plan {
+  checkout = min(10m, lag)
+  var at_checkout = UnionFind.new()
+  play(edit books, edit at_checkout, kind, :whole(checkout), doubts)
+  play(edit books, edit at_checkout, kind, :in_parts(checkout), doubts)
+
+  var joined = match_late_wholes(edit books, at_checkout, kind, doubts)
+  for reach in later_reaches(lag) {
+    invariant joins_all_fits(joined, books, kind, lag)
     invariant every tie: Tie {
-      if tie.stands(old books, kind, min(10m, lag)) {
-        tie.stands(books, kind, min(10m, lag)) and (done == 0 or tie.is_joined(joined, books))
+      if tie.stands(old books, kind, checkout) {
+        tie.stands(books, kind, checkout) and tie.is_joined(joined, books)
       }
     }
 
-    invariant if plan[..done].has(:whole(lag)) { joins_all_fits(joined, books, kind, lag) }
-
-    play(edit books, edit joined, kind, round, doubts)
+    play(edit books, edit joined, kind, :in_parts(reach), doubts)
   }
 
   open_clusters(joined, books, kind).values()
+}
+
+// Plays the later rounds for whole payments, and returns all that's then joined.
+//
+// A split at checkout waits while another entry is owed just one of its parts. If these rounds pay
+// that entry, the split stands after all. But by then they may have joined the split's own entry to
+// worse matches, so they start again without it.
+fn match_late_wholes(
+  edit books: Ledger,
+  at_checkout: UnionFind,
+  kind: Kind,
+  doubts: Doubts,
+) -> UnionFind {
+  proved require kind is not :fee
+  claim only_closes(books, old books) and keeps_joins(result, at_checkout, books)
+  claim joins_all_fits(result, books, kind, books.period.lag)
+  claim every tie: Tie {
+    if tie.is_joined(at_checkout, books) { tie.is_kept(books, old books, kind) }
+  }
+
+  lag = books.period.lag
+  reaches = later_reaches(lag)
+  loop {
+    invariant only_closes(books, old books)
+    invariant every tie: Tie {
+      if tie.is_joined(at_checkout, books) { tie.is_kept(books, old books, kind) }
+    }
+
+    var joined = copy at_checkout
+    for done, reach in reaches {
+      invariant only_closes(books, old books) and keeps_joins(joined, at_checkout, books)
+      invariant if reaches[..done].has(lag) { joins_all_fits(joined, books, kind, lag) }
+      invariant every tie: Tie {
+        if tie.is_joined(at_checkout, books) { tie.is_kept(books, old books, kind) }
+      }
+
+      play(edit books, edit joined, kind, :whole(reach), doubts)
+    }
+
+    link_count = books.links.size
+    accept_certain(edit books, at_checkout, kind, doubts)
+    if books.links.size == link_count { return joined }
+  }
 }
 
 fn play(edit books: Ledger, edit joined: UnionFind, kind: Kind, round: Round, doubts: Doubts) {
@@ -116,20 +168,10 @@ fn play(edit books: Ledger, edit joined: UnionFind, kind: Kind, round: Round, do
   accept_certain(edit books, joined, kind, doubts)
 }
 
-// What was paid at checkout comes first, even in parts. Further off, payments add up by chance more
-// often than one has the right amount by chance, so every whole match comes before any in parts.
-fn rounds(lag: Duration) -> List<Round> {
-  claim result.first() == Round.whole(min(10m, lag)) and result.has(:whole(lag))
-  claim every round in result {
-    match round {
-      :whole(reach) | :in_parts(reach) => reach <= lag
-    }
-  }
+fn later_reaches(lag: Duration) -> List<Duration> {
+  claim result.has(lag) and every reach in result { reach <= lag }
 
-  checkout = min(10m, lag)
-  later = [1h, 24h].filter(reach => reach < lag) + [lag]
-  at_checkout: List<Round> = [:whole(checkout), :in_parts(checkout)]
-  at_checkout + later.map(reach => Round.whole(reach)) + later.map(reach => Round.in_parts(reach))
+  [1h, 24h].filter(reach => reach < lag) + [lag]
 }
 
 // Joins each open entry to the loose payments within reach that have exactly its open amount.
@@ -354,6 +396,19 @@ fn accept_certain(edit books: Ledger, joined: UnionFind, kind: Kind, doubts: Dou
 
   var certain = open_clusters(joined, books, kind)
   certain.retain((_, cluster) => is_certain(cluster, books, doubts))
+  certain = smallest_first(certain, books)
+  prove every root, cluster in certain {
+    every at in cluster.entries { is_open(books, kind, at) and entry_root(joined, at) == root }
+  }
+
+  prove every root, cluster in certain {
+    every at in cluster.movements {
+      is_loose(books, kind, at)
+        and movement_root(joined, books, at) == root
+        and not books.movements[at].payment.has_reference()
+    }
+  }
+
   prove every _, cluster in certain { is_exact(cluster, books) }
   prove every tie: Tie {
     if tie.is_joined(joined, books) and tie.has_amounts(books, kind) {
@@ -365,8 +420,9 @@ fn accept_certain(edit books: Ledger, joined: UnionFind, kind: Kind, doubts: Dou
     }
   }
 
+  owed = owed_by_amount(books, kind)
   for _, cluster in certain {
-    invariant only_closes(books, old books)
+    invariant only_closes(books, old books) and has_all_open(owed, books, kind)
     invariant every at in 0..books.movements.size {
       if _rest.has(movement_root(joined, books, at))
           or not certain.has(movement_root(joined, books, at)) {
@@ -380,10 +436,53 @@ fn accept_certain(edit books: Ledger, joined: UnionFind, kind: Kind, doubts: Dou
       }
     }
 
+    is_split = cluster.movements.size != 1
+    if is_split and cluster.movements.any(at => is_wanted(books, owed, at)) { continue }
+
     prove every at in cluster.movements { open_of(books, at) == open_of(old books, at) }
     proof sum_same(cluster.movements, at => open_of(books, at), at => open_of(old books, at))
     accept(edit books, cluster)
   }
+}
+
+// An entry that wants a part of a split is smaller than the split. So in this order, one pass
+// settles a whole chain of splits that wait for each other.
+fn smallest_first(clusters: Map<Size, Cluster>, books: Ledger) -> Map<Size, Cluster> {
+  claim every root, cluster in result {
+    clusters.get(root) is some(same) and identical(same, cluster)
+  }
+
+  sorted = clusters.entry_list().sorted_by(found => books.entries[found.value.entries[0]].open)
+  Map.of(sorted, found => (found.key, found.value))
+}
+
+// Returns the open entries by amount, and then by time.
+fn owed_by_amount(books: Ledger, kind: Kind) -> List<Owed> {
+  claim is_by_amount(result) and has_all_open(result, books, kind)
+
+  var found = List<Owed>()
+  for at, entry in books.entries {
+    if entry.kind == kind and entry.open > 0 {
+      found.push(Owed { entry: at, at: entry.at, cents: entry.open })
+    }
+  }
+
+  found.sort_by(owed => (owed.cents, owed.at))
+  found
+}
+
+// Whether a payment is exactly what's still owed on one of these entries, within the lag.
+fn is_wanted(books: Ledger, by_amount: [Owed], movement: Size) -> Bool {
+  proved require is_by_amount(by_amount)
+  claim every kind: Kind {
+    if has_all_open(by_amount, books, kind) and not result { is_spare(books, kind, movement) }
+  }
+
+  (cents, at) = (books.movements[movement].open, books.movements[movement].payment.created_at)
+  lag = books.period.lag
+  first = by_amount.partition_point(owed => (owed.cents, owed.at) < (cents, at - lag))
+  end = by_amount.partition_point(owed => (owed.cents, owed.at) <= (cents, at + lag))
+  by_amount[first..end].any(owed => books.entries[owed.entry].open > 0)
 }
 
 // Amounts are positive, so if there were a second way to pay the entry, the payments would add up

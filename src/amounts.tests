@@ -115,6 +115,48 @@ test "two orders that need the same part are a question" {
   expect outcome(orders, payments) == "A B?p q r"
 }
 
+// ## A split at checkout with a part that would pay another order in full
+
+fn with_split(orders: List<Order>, payments: List<Payment>) -> Text {
+  parts = [charge("p", day(5), 1000), charge("q", day(5), 2000)]
+  outcome([order("C", day(5), 3000)] + orders, parts + payments)
+}
+
+test "a part is wanted up to the lag on either side, for what's still owed" {
+  expect with_split([order("A", day(each(2, 8)), 1000)], []) == "C A?p q"
+  expect with_split([order("A", each(day(2) - 1ms, day(8) + 1ms), 1000)], []) == "C=p, C=q"
+  expect with_split([order("A", day(4), 1500)], [charge("a", day(4), 500, "A")]) == "C A?p q"
+  expect with_split([order("A", day(4), 1000)], [charge("a", day(4), 500, "A")]) == "C=p, C=q"
+}
+
+test "only a better match that the other order really gets lets the split stand" {
+  rival = order("A", day(5) - 20h, 1000)
+  expect with_split([rival], [charge("a", rival.placed_at + 1h, 1000)]) == "C=p, C=q, A=a"
+  expect with_split([rival], [charge("a", rival.placed_at + 2h, 1000)]) == "C A?p q a"
+  expect with_split([rival, Order { ..rival, id: "B" }], [charge("a", rival.placed_at, 1000)])
+    == "C A B?p q a"
+}
+
+test "the other order's better match can be a split, if that stands itself" {
+  rival = order("A", day(4), 1000)
+  parts = [charge("a", day(4), 300), charge("b", day(4), 700)]
+  expect with_split([rival], parts) == "C=p, C=q, A=a, A=b"
+  expect with_split([rival, order("B", day(3), 300)], parts) == "C A B?p q a b"
+}
+
+test "a split's order competes for a later whole payment only if the split falls" {
+  orders = [order("A", day(3), 1000), order("D", day(5) + 1h, 3000)]
+  whole = charge("d", day(5) + 30m, 3000)
+  expect with_split(orders, [whole, charge("a", day(4), 1000)]) == "C=p, C=q, D=d, A=a"
+  expect with_split(orders, [whole]) == "C A D?p q d"
+}
+
+test "a refund in parts doesn't take what another refund is owed" {
+  orders = [order("A", day(1), 0, [(day(4), 100)]), order("C", day(1), 0, [(day(5), 300)])]
+  parts = [refund("p", day(5), 100), refund("q", day(5), 200)]
+  expect outcome(orders, parts, :refund) == "A C?p q"
+}
+
 // ## A model that lists every way to pay every order
 
 // These lie on both sides of each band's edge.
@@ -150,6 +192,21 @@ fn every_way(orders: [Drawn], payments: [Drawn]) -> List<Way> {
 
 fn clash(a: Way, b: Way) -> Bool { a.order == b.order or a.payments.any(i => b.payments.has(i)) }
 
+fn robs(split: Way, other: Way) -> Bool {
+  split.rank == 1 and other.payments is [whole] and split.payments.has(whole)
+}
+
+// Returns each rank with the largest price that it takes. A split at checkout has its turn when
+// every cheaper order has had its chance of a whole payment.
+fn turns() -> List<(Int, Int)> {
+  var all: List<(Int, Int)> = [(0, 6)]
+  for price in 1..=6 {
+    for rank in 1..=4 { all.push((rank, price)) }
+  }
+
+  all + [(5, 6), (6, 6), (7, 6)]
+}
+
 test "a way is matched exactly when no rival that's still possible is as good" (
   drawn_orders: List<Drawn>,
   drawn_payments: List<Drawn>,
@@ -157,9 +214,14 @@ test "a way is matched exactly when no rival that's still possible is as good" (
   orders = drawn_orders.first_items(4)
   payments = drawn_payments.first_items(6)
   var possible = every_way(orders, payments), winners = List<Way>()
-  for rank in 0..8 {
+  for (rank, largest) in turns() {
     good = possible.filter(way => way.rank <= rank)
-    winners.append(good.filter(way => good.count(other => clash(way, other)) == 1))
+    winners.append(good.filter(way => {
+      orders[way.order].cents <= largest
+        and good.count(other => clash(way, other)) == 1
+        and not possible.any(other => robs(way, other))
+    }))
+
     possible.retain(way => not winners.any(winner => clash(way, winner)))
   }
 

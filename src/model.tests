@@ -141,22 +141,42 @@ fn Model.worth(self, kind: Kind, at: Moment, cents: Int) -> Int {
   if not within(@month.period.month, at) { 0 } else if kind is :charge { cents } else { -cents }
 }
 
-// A way is matched exactly when no rival that's still possible is as good, and nothing casts doubt.
+// A way is matched exactly when no rival that's still possible is as good, nothing casts doubt, and
+// it's not a split with a part that could still pay something else in full.
+//
+// A part is smaller than its split. So if small amounts go first, it's known by a split's turn
+// whether the others got a better match.
 fn Model.match_amounts(edit self, kind: Kind) {
   var possible = @every_way(kind)
-  for rank in 0..8 {
-    good = possible.filter(way => way.rank <= rank)
-    winners = good.filter(way => good.count(other => clash(way, other)) == 1 and not @doubts(way))
-    possible.retain(way => not winners.any(winner => clash(way, winner)))
-    for way in winners {
-      for moved in way.moved {
-        @moved[moved].order = @booked[way.booked].order
-        @set_off(way.booked, moved)
-      }
-    }
+  @settle(edit possible, 0)
+  for cents in Set.of(@booked.map(booked => booked.open)).keys().sorted() {
+    for rank in 1..=4 { @settle(edit possible, rank, only: cents) }
   }
 
+  for rank in 5..=7 { @settle(edit possible, rank) }
   @undecided.append(possible)
+}
+
+fn Model.settle(edit self, edit possible: List<Way>, rank: Int, only: Int? = none) {
+  good = possible.filter(way => way.rank <= rank)
+  winners = good.filter(way => {
+    (only is none or only == @booked[way.booked].open)
+      and good.count(other => clash(way, other)) == 1
+      and not @doubts(way)
+      and not possible.any(other => robs(way, other))
+  })
+
+  possible.retain(way => not winners.any(winner => clash(way, winner)))
+  for way in winners {
+    for moved in way.moved {
+      @moved[moved].order = @booked[way.booked].order
+      @set_off(way.booked, moved)
+    }
+  }
+}
+
+fn robs(split: Way, other: Way) -> Bool {
+  split.rank == 1 and other.moved is [whole] and split.moved.has(whole)
 }
 
 fn clash(a: Way, b: Way) -> Bool { a.booked == b.booked or a.moved.any(at => b.moved.has(at)) }

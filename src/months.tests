@@ -17,6 +17,30 @@ pub fn draw(seed: u64, count: Size) -> List<Month> {
   months
 }
 
+// Months of sales that are paid whole or in two parts, at once or later, with no references. So
+// many splits at checkout have a part that another sale wants, and some wait for each other.
+pub fn draw_splits(seed: u64, count: Size) -> List<Month> {
+  var rng = random.new(seed), months = List<Month>()
+  for _ in 0..count {
+    var orders = List<Order>(), payments = List<Payment>()
+    for number in 0..2 + rng.below(5) {
+      (at, cents) =
+        (day(10) + 20m * pick(edit rng, [0, 1, 2, 3, 30, 70, 150, 220]), 1 + rng.below(7))
+      orders.push(order("o{number}", at, cents))
+      first = rng.below(cents)
+      paid_at = at + pick(edit rng, [0m, 0m, 0m, 11m, 30m, 2h])
+      for part in [first, cents - first] {
+        if part > 0 { payments.push(charge("p{payments.size}", paid_at, part)) }
+      }
+    }
+
+    evidence = Evidence { is_complete: true, read_at: day(60) }
+    months.push(Month { period: january(), orders, payments, evidence })
+  }
+
+  months
+}
+
 fn draw_one(edit rng: Rng) -> Month {
   dates = january()
   edges = [dates.month.start, dates.month.end, dates.margins.start, dates.window.start]

@@ -180,7 +180,7 @@ fn reconciled(month: Month) -> Reconciliation {
 }
 
 test "the matches, the questions and every line of the bridge agree with the model" (seed: u64) {
-  for month in months.draw(seed, 50) {
+  for month in months.draw(seed, 50) + months.draw_splits(seed, 20) {
     outcome = reconciled(month)
     books = outcome.books
     plain = model.reconciled(month)

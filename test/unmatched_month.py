@@ -38,6 +38,7 @@ def check(name, count, price, charged=lambda cents: cents, days_late=0):
     assert figures[0] == sum(o["total_cents"] for o in orders), bridge
     assert figures[-1] == sum(p["amount_cents"] for p in payments) == sum(figures[:-1]), bridge
     assert "For a person to settle" in bridge, bridge
+    return bridge
 
 
 def any_price():
@@ -45,7 +46,8 @@ def any_price():
 
 
 check("tax added at the processor", 30_000, any_price, charged=lambda cents: cents + cents // 12)
-check("charged half a day later", 100_000, any_price, days_late=0.5)
+all_paid = check("charged half a day later", 100_000, any_price, days_late=0.5)
+assert "Mismatches" not in all_paid, all_paid
 check("one price", 200_000, lambda: 999)
 prices = [rng.randrange(5, 100) * 100 + 99 for _ in range(40)]
 check("forty prices", 50_000, lambda: rng.choice(prices))

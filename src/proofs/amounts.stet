@@ -111,10 +111,26 @@ spec fn is_exact(cluster: Cluster, books: Ledger) -> Bool {
     and total_open(books, cluster.movements) == books.entries[cluster.entries[0]].open
 }
 
+spec fn is_spare(books: Ledger, kind: Kind, movement: Size) -> Bool {
+  every entry in 0..books.entries.size { not fits(books, kind, entry, movement, books.period.lag) }
+}
+
 spec fn robs_nobody(cluster: Cluster, books: Ledger, kind: Kind) -> Bool {
-  cluster.movements.size == 1 or every movement in cluster.movements {
-    every entry in 0..books.entries.size {
-      not fits(books, kind, entry, movement, books.period.lag)
+  cluster.movements.size == 1 or every at in cluster.movements { is_spare(books, kind, at) }
+}
+
+spec fn is_by_amount(owed: [Owed]) -> Bool {
+  every later in 0..owed.size {
+    every earlier in 0..later {
+      (owed[earlier].cents, owed[earlier].at) <= (owed[later].cents, owed[later].at)
+    }
+  }
+}
+
+spec fn has_all_open(owed: [Owed], books: Ledger, kind: Kind) -> Bool {
+  every at, entry in books.entries {
+    if is_open(books, kind, at) {
+      owed.has(Owed { entry: at, at: entry.at, cents: entry.open })
     }
   }
 }
