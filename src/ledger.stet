@@ -77,6 +77,16 @@ pub spec fn Ledger.has_guesses(self) -> Bool {
   }
 }
 
+// Every sale, refund and payment in the month has its other side, to the cent.
+pub spec fn Ledger.is_answered(self) -> Bool {
+  (every entry in @entries { entry.open == 0 or not @period.month.has(entry.at) })
+    and every movement in @movements {
+      movement.open == 0
+        or movement.payment.kind is :fee
+        or not @period.month.has(movement.payment.created_at)
+    }
+}
+
 // Matching only ever adds to a ledger. No record changes, and no payment is taken from its order.
 pub spec fn Ledger.follows(self, earlier: Ledger) -> Bool {
   @period == earlier.period

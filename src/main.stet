@@ -69,6 +69,13 @@ fn run(options: Options) -> Exit {
       and (last explain returned explained and not explained.needs_person())
   }
 
+  // Nor does it pass before it's over, or while a record in it is waiting for its other side.
+  claim if succeeds and result is :explained {
+    last explain(_, span, began) returned explained
+      and began >= span.month.end
+      and explained.books.is_answered()
+  }
+
   local = tzdata.load(options.zone) else fail stop(:bad_usage, "--zone isn't a known time zone")
   dates = period.of_month(options.month, local, options.margin, options.lag)
     else fail stop(:bad_usage, "the month's margins are outside the calendar")
