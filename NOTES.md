@@ -4,9 +4,6 @@
   late it is, so a sale on 2 December that's paid on 7 January exits with 0. The same goes for a
   refund that's sent weeks before the shop records it, which a stray refund can look like. They
   could have a line of their own, but a shop that sells on credit would then never exit with 0.
-- **Who follows up what was too recent?** A report on the day after the month counts an unpaid order
-  from its last days as lag, and next month's leaves it to its own month. It's only called unpaid if
-  the month is run again. Next month's report could list what's still open in its margin.
 - **Should a payment in another currency be shown?** It's left out without a word, even if it names
   an order, which then shows as unpaid. It could be listed beside that order, outside the totals.
 
@@ -17,6 +14,7 @@
 4. No order is called unpaid if the payment listing was cut short.
 5. A payment that names an order goes to that order, whatever else its amount and time would fit.
 6. Each service's token goes to that service alone, and nothing is changed at either.
+7. A month never exits with 0 while a record in it is still waiting for its other side.
 
 ## Other rules that a user would notice
 - Each side counts a record in the month of its own timestamp.

@@ -69,6 +69,8 @@ pub fn lines(books: Ledger, questions: [Cluster], evidence: Evidence) -> List<Li
     }
   }
 
+  claim books.is_answered() or any line in result { line.reason.is_unsettled() }
+
   by_reason(all_items(books, questions, evidence))
 }
 
@@ -86,6 +88,8 @@ fn all_items(books: Ledger, questions: [Cluster], evidence: Evidence) -> List<It
       }
     }
   }
+
+  claim books.is_answered() or any item in result { item.reason.is_unsettled() }
 
   asked_movements = Set.of(questions.flat_map(question => question.movements))
   items = link_items(books)
@@ -118,6 +122,7 @@ fn entry_items(books: Ledger, questions: [Cluster], evidence: Evidence) -> List<
   }
 
   claim every item in result { item.is_backed(books) }
+  claim every item in result { item.reason.is_unsettled() }
   claim result.size == books.entries.size
   claim every at, item in result {
     item.source == :entry(at)
@@ -145,6 +150,11 @@ fn movement_items(books: Ledger, asked: Set<Size>, evidence: Evidence) -> List<I
   }
 
   claim every item in result { item.is_backed(books) }
+  claim every movement in books.movements {
+    if movement.payment.kind is not :fee and movement.open_in(books.period.month) != 0 {
+      any item in result { item.cents != 0 and item.reason.is_unsettled() }
+    }
+  }
 
   month = books.period.month
   var items = List<Item>()

@@ -41,6 +41,7 @@ table Exit     | code: u8 {
   bad_usage    | 2
   cut_short    | 3
   no_report    | 4
+  not_final    | 5
 }
 
 type Stop { exit: Exit, message: Text }
@@ -92,12 +93,24 @@ fn run(options: Options) -> Exit {
   if currency is some(code) { listings.keep_currency(code) }
   outcome = explain(listings, dates, read_at)
 
-  text = heading(options, currency, warnings, read_at < dates.window.end)
+  run_again = if outcome.is_final {
+    none
+  } else {
+    local.format("%F %H:%M", dates.month.end + dates.lag)
+  }
+
+  text = heading(options, currency, warnings, read_at < dates.window.end, run_again)
     + report.sections(outcome, local)
   io.write_stdout(text) catch e { fail stop(:no_report, "the report was lost: {e}") }
 
   if not warnings.is_empty() { fail stop(:cut_short, warnings.join("; ")) }
-  if outcome.needs_person() { :needs_person } else { :explained }
+  if outcome.needs_person() {
+    :needs_person
+  } else if outcome.is_final {
+    :explained
+  } else {
+    :not_final
+  }
 }
 
 fn explain(listings: Listings, dates: Period, read_at: Moment) -> Reconciliation {
@@ -123,7 +136,13 @@ fn choose_currency(listed: [Text], chosen: Text?, is_whole: Bool) -> Text? {
   fail stop(:bad_usage, "choose one of the listed currencies with --currency: {listed.join(", ")}")
 }
 
-fn heading(options: Options, currency: Text?, warnings: [Text], is_early: Bool) -> Text {
+fn heading(
+  options: Options,
+  currency: Text?,
+  warnings: [Text],
+  is_early: Bool,
+  run_again: Text?,
+) -> Text {
   unit = currency.map(code => ", in {code}") else ""
   margin = options.margin.with_noun("day", "days")
   lag = options.lag.with_noun("day", "days")
@@ -135,6 +154,7 @@ fn heading(options: Options, currency: Text?, warnings: [Text], is_early: Bool) 
     lines.push("The time that's read isn't over yet, so more records may come.")
   }
 
+  if run_again is some(when) { lines.push("NOT FINAL: run this month again after {when}.") }
   for warning in warnings { lines.push("WARNING: {warning}") }
   if not warnings.is_empty() {
     lines.push(

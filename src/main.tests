@@ -227,7 +227,7 @@ test "an order from yesterday is only lag, and the report says it's early" {
   with_services(() => {
     Peers.add(order("D", day(59), 900))
     run = run_command("2027-02")
-    expect run.exit_code == 0 and run.stdout.contains("more records may come")
+    expect run.exit_code == 5 and run.stdout.contains("more records may come")
     expect bridge_of(run).has("Too recent to be at the processor yet (1) -9.00")
   })
 }
@@ -382,8 +382,11 @@ test "a wrong argument or setting is refused" {
 
 // ## November 2026, which none of the records above are in
 
+// The clock only moves by whole milliseconds, and mustn't stop just short.
+fn set_clock(to: Moment) { move_clock(Duration.from_ms(to.ms() - Clock.now().ms())) }
+
 fn november(options: Str = "", read_at: Moment = day(7)) -> CommandResult {
-  move_clock(read_at - Clock.now())
+  set_clock(read_at)
   run_command("2026-11 {options}")
 }
 
@@ -514,7 +517,7 @@ test "a month that isn't over isn't final, and only an exit code of 0 changes fo
 // New York's clocks go back on 1 November.
 test "the time to run a month again is its end plus the lag, whose days are 24 hours" {
   with_services(() => {
-    move_clock(on("10-20 12:00") - Clock.now())
+    set_clock(on("10-20 12:00"))
     run = run_command("2026-10 --zone America/New_York --lag 2")
     expect run.stdout.contains("\nNOT FINAL: run this month again after 2026-11-02 23:00.\n")
   })

@@ -36,6 +36,11 @@ pub table Reason        | category: Category | title: Str {
   payment_unconfirmed   | :unconfirmed       | "Payments with no match so far"
 }
 
+pub fn Reason.is_too_recent(self) -> Bool { self is :awaiting_processor | :awaiting_shop }
+
+// A line for this reason keeps a month from passing as explained.
+pub spec fn Reason.is_unsettled(self) -> Bool { @is_too_recent() or @category.needs_person }
+
 // How far the listings can be relied on to show that something is missing.
 pub data Evidence {
   is_complete: Bool,  // both were read to their ends

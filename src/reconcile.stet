@@ -7,7 +7,12 @@ import ./reasons { Evidence }
 import ./records { Order, Payment }
 import ./references
 
-pub data Reconciliation { books: Ledger, questions: List<Cluster>, lines: List<Line> }
+pub data Reconciliation {
+  books: Ledger,
+  questions: List<Cluster>,
+  lines: List<Line>,
+  is_final: Bool,  // the month is over, and nothing in it is too recent to judge
+}
 
 pub fn run(
   period: Period,
@@ -38,6 +43,13 @@ pub fn run(
         entry.is_sale_of(order) and identical(result.books.orders[entry.order], order)
       }
     }
+  }
+
+  // A final report leaves nothing waiting for its other side, unless a person is told.
+  claim if result.is_final {
+    evidence.read_at >= period.month.end
+      and (result.books.is_answered()
+        or any line in result.lines { line.reason.category.needs_person })
   }
 
   // Nothing is called unpaid, or any other kind of mismatch, on the word of a partial listing.
@@ -71,7 +83,9 @@ pub fn run(
   )
   questions = match_all(edit books, evidence)
   lines = bridge.lines(books, questions, evidence)
-  Reconciliation { books, questions, lines }
+  is_final =
+    evidence.read_at >= period.month.end and not lines.any(line => line.reason.is_too_recent())
+  Reconciliation { books, questions, lines, is_final }
 }
 
 // A partial listing may lack a match that's just as good, so then only references count. Refunds

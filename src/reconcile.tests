@@ -206,6 +206,22 @@ test "the matches, the questions and every line of the bridge agree with the mod
   }
 }
 
+test "a report is final unless its month or a record's lag isn't over, and always after both" (
+  seed: u64,
+) {
+  for month in months.draw(seed, 20) {
+    end = month.period.month.end
+    for read_at in [end - 1ms, end, end + month.period.lag / 2, end + month.period.lag] {
+      timed = Month { ..month, evidence: Evidence { ..month.evidence, read_at } }
+      is_waiting =
+        model.reconciled(timed).differences.any(((why, _)) => why.title.starts_with("Too recent"))
+      is_final = reconciled(timed).is_final
+      expect is_final == (read_at >= end and not is_waiting)
+      expect is_final or read_at < end + month.period.lag
+    }
+  }
+}
+
 test "the random months reach every line of the bridge, and ties of each kind and rank" {
   models = months.draw(1, 5000).map(month => model.reconciled(month))
   for reason in Reason.all {
