@@ -522,3 +522,44 @@ test "the time to run a month again is its end plus the lag, whose days are 24 h
     expect run.stdout.contains("\nNOT FINAL: run this month again after 2026-11-02 23:00.\n")
   })
 }
+
+fn in_currency(code: Str, take payment: Payment) -> Payment {
+  Payment { ..payment, currency: code }
+}
+
+fn add_order_paid_in_euros() {
+  Peers.add(order("A", on("11-10 12:00"), 1000))
+  Peers.add_payment(charge("a", on("11-10 12:00"), 1000, "A"))
+  Peers.add(order("B", on("11-11 12:00"), 2000))
+  Peers.add_payment(in_currency("EUR", charge("b", on("11-11 12:00"), 1850, "B")))
+}
+
+test "an order that a charge in another currency names goes to a person" {
+  with_services(() => {
+    add_order_paid_in_euros()
+    run = november("--currency USD")
+    expect run.exit_code == 1
+      and bridge_of(run) == [
+        "Shop's sales less refunds 30.00",
+        "For a person to settle",
+        "Sales and refunds with an undecided match (1) -20.00",
+        "Processor's charges less refunds and fees 10.00",
+      ]
+    expect section_of(run, "FOR A PERSON TO SETTLE") == [
+      "Which of these belong together, if any?",
+      "shop sale 2026-11-11 12:00 20.00 order B",
+      "charge 2026-11-11 12:00 18.50 b, in EUR, with reference B",
+    ]
+  })
+}
+
+test "such an order is unconfirmed if a listing is cut short" {
+  with_services(() => {
+    add_order_paid_in_euros()
+    Peers.add_payment(charge("unread", on("11-12 12:00"), 500))
+    Peers.break_from("processor", 2)
+    run = november("--currency USD")
+    expect run.exit_code == 3 and section_of(run, "FOR A PERSON TO SETTLE") == ["none"]
+    expect bridge_of(run).has("Sales and refunds with no match so far (1) -20.00")
+  })
+}
