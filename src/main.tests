@@ -1,10 +1,12 @@
 // These tests run the real main against two fake services, on a simulated network and clock. Each
 // begins on 2027-03-01.
 import json
+import random
 import server/scenarios {
   CommandResult, FakeResponse, PeerRequest, Peers, move_clock, peer_address, run_command, set_peer,
 }
-import ./records { Order, Payment }
+import ./months
+import ./records { Kind, Order, Payment }
 import ./samples { charge, day, on, order, refund }
 
 with scenarios
@@ -561,5 +563,63 @@ test "such an order is unconfirmed if a listing is cut short" {
     run = november("--currency USD")
     expect run.exit_code == 3 and section_of(run, "FOR A PERSON TO SETTLE") == ["none"]
     expect bridge_of(run).has("Sales and refunds with no match so far (1) -20.00")
+  })
+}
+
+// ## Any month, with payments in another currency added
+
+fn is_owed_on(row: Str, payment: Payment) -> Bool {
+  label = match payment.kind {
+    :charge => "shop sale "
+    :refund => "shop refund "
+    :fee => return false
+  }
+
+  id = payment.order_id() else return false
+  row.starts_with(label) and row.contains("order {id}")
+}
+
+fn shop_rows(run: CommandResult, title: Str) -> List<Text> {
+  section_of(run, title).filter(row => row.starts_with("shop ") and row.contains(" 2027-01-"))
+}
+
+test "another currency only moves what its payments name from a mismatch to a question" (
+  seed: u64,
+) {
+  with_services(() => {
+    month = months.draw(seed, 1)[0]
+    for sale in month.orders { Peers.add(sale) }
+    for payment in month.payments { Peers.add_payment(payment) }
+    before = run_command("2027-01 --currency USD")
+
+    var rng = random.new(seed)
+    foreign = List.filled_by(6, number => {
+      reference = ["o0", "o1", " o2 ", "o3", ""][rng.below(5)]
+      drawn = charge("x{number}", day(rng.below(45) - 6), rng.below(6), reference, fee: 1)
+      Payment { ..drawn, kind: Kind.all[rng.below(3)], currency: "eur" }
+    })
+
+    for payment in foreign { Peers.add_payment(payment) }
+    after = run_command("2027-01 --currency USD")
+    expect after.exit_code == before.exit_code
+    expect bridge_of(after).first() == bridge_of(before).first()
+    expect bridge_of(after).last() == bridge_of(before).last()
+    for title in ["MATCHED", "ACROSS THE MONTH'S EDGES", "LEFT OVER AT THE PROCESSOR"] {
+      expect section_of(after, title) == section_of(before, title)
+    }
+
+    (left, asked) = ("LEFT OVER AT THE SHOP", "FOR A PERSON TO SETTLE")
+    named = shop_rows(before, left).filter(row => foreign.any(payment => is_owed_on(row, payment)))
+    expect shop_rows(after, left) == shop_rows(before, left).filter(row => not named.has(row))
+    expect shop_rows(after, asked).sorted() == (shop_rows(before, asked) + named).sorted()
+
+    // Each question shows just the payments that name something in it, once.
+    for question in section_of(after, asked).split_where(row => row.starts_with("Which")) {
+      for payment in foreign {
+        is_named = question.any(row => is_owed_on(row, payment))
+        expect question.count(row => row.contains("{payment.id}, in EUR"))
+          == if is_named { 1 } else { 0 }
+      }
+    }
   })
 }
