@@ -4,8 +4,9 @@
   late it is, so a sale on 2 December that's paid on 7 January exits with 0. The same goes for a
   refund that's sent weeks before the shop records it, which a stray refund can look like. They
   could have a line of their own, but a shop that sells on credit would then never exit with 0.
-- **Should a payment in another currency be shown?** It's left out without a word, even if it names
-  an order, which then shows as unpaid. It could be listed beside that order, outside the totals.
+- **Should a refund in another currency follow its charge?** It only counts for an order that its own
+  reference names. If it has none, the shop's refund shows as one that the processor didn't send,
+  even when the charge that it reverses names the order.
 
 ## Rules that must always hold
 1. Each payment belongs to at most one order, and no cent of it is counted twice.
@@ -15,6 +16,7 @@
 5. A payment that names an order goes to that order, whatever else its amount and time would fit.
 6. Each service's token goes to that service alone, and nothing is changed at either.
 7. A month never exits with 0 while a record in it is still waiting for its other side.
+8. No order is called unpaid because its charge names it in another currency.
 
 ## Other rules that a user would notice
 - Each side counts a record in the month of its own timestamp.
@@ -44,6 +46,8 @@
 - If an order has a refund from outside the margins, its other refunds take nothing that was sent
   more than the lag early, or late and after the margin. A wider `--margin` explains those.
 - A payment of 0.00 that has a fee and no order is listed with the processor's leftovers.
+- A payment in another currency is shown in each question that has a sale or a refund that it names.
+  It doesn't bring a sale or a refund from a margin into this month's report.
 - What lies wholly in a margin is left to its own month's report.
 - A `--currency` that no listed record has is refused, unless neither service lists anything or a
   listing is cut short.

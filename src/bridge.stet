@@ -44,6 +44,13 @@ pub spec fn overdue_category(questions: [Cluster], entry: Size) -> Category {
   if questions.any(question => question.entries.has(entry)) { :to_settle } else { :mismatch }
 }
 
+// Only what's still open, and isn't in a question, can be called missing.
+pub spec fn may_be_missing(books: Ledger, questions: [Cluster], entry: Size) -> Bool {
+  entry < books.entries.size
+    and books.entries[entry].open > 0
+    and every question in questions { not question.entries.has(entry) }
+}
+
 pub spec fn reports(lines: [Line], source: Source, category: Category) -> Bool {
   any line in lines {
     line.reason.category == category and any item in line.items { item.source == source }
@@ -69,6 +76,10 @@ pub fn lines(books: Ledger, questions: [Cluster], evidence: Evidence) -> List<Li
     }
   }
 
+  claim every at in 0..books.entries.size {
+    if reports(result, :entry(at), :mismatch) { may_be_missing(books, questions, at) }
+  }
+
   claim books.is_answered() or any line in result { line.reason.is_unsettled() }
 
   by_reason(all_items(books, questions, evidence))
@@ -86,6 +97,12 @@ fn all_items(books: Ledger, questions: [Cluster], evidence: Evidence) -> List<It
       any item in result {
         item.source == :entry(at) and item.reason.category == overdue_category(questions, at)
       }
+    }
+  }
+
+  claim every item in result {
+    if item.source is :entry(at) and item.reason.category is :mismatch {
+      may_be_missing(books, questions, at)
     }
   }
 
@@ -123,6 +140,12 @@ fn entry_items(books: Ledger, questions: [Cluster], evidence: Evidence) -> List<
 
   claim every item in result { item.is_backed(books) }
   claim every item in result { item.reason.is_unsettled() }
+  claim every at, item in result {
+    if item.reason.category is :mismatch {
+      every question in questions { not question.entries.has(at) }
+    }
+  }
+
   claim result.size == books.entries.size
   claim every at, item in result {
     item.source == :entry(at)
@@ -149,7 +172,7 @@ fn movement_items(books: Ledger, asked: Set<Size>, evidence: Evidence) -> List<I
     if item.reason.category is :mismatch { evidence.is_complete }
   }
 
-  claim every item in result { item.is_backed(books) }
+  claim every item in result { item.is_backed(books) and item.source is :movement(_) }
   claim every movement in books.movements {
     if movement.payment.kind is not :fee and movement.open_in(books.period.month) != 0 {
       any item in result { item.cents != 0 and item.reason.is_unsettled() }

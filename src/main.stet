@@ -13,7 +13,7 @@ import ./period { Days, Period }
 import ./reasons { Evidence }
 import ./reconcile { Reconciliation }
 import ./report
-import ./services { Listings }
+import ./services { LeftOut, Listings }
 
 // Both services are only ever read.
 claim never uses network except [web.Client.get_json]
@@ -72,7 +72,7 @@ fn run(options: Options) -> Exit {
 
   // Nor does it pass before it's over, or while a record in it is waiting for its other side.
   claim if succeeds and result is :explained {
-    last explain(_, span, began) returned explained
+    last explain(_, _, span, began) returned explained
       and began >= span.month.end
       and explained.books.is_answered()
   }
@@ -90,8 +90,8 @@ fn run(options: Options) -> Exit {
   }
 
   currency = choose_currency(listings.currencies(), options.currency, warnings.is_empty())
-  if currency is some(code) { listings.keep_currency(code) }
-  outcome = explain(listings, dates, read_at)
+  left_out = if currency is some(code) { listings.keep_currency(code) } else { LeftOut {} }
+  outcome = explain(listings, left_out, dates, read_at)
 
   run_again = if outcome.is_final {
     none
@@ -113,7 +113,12 @@ fn run(options: Options) -> Exit {
   }
 }
 
-fn explain(listings: Listings, dates: Period, read_at: Moment) -> Reconciliation {
+fn explain(
+  listings: Listings,
+  left_out: LeftOut,
+  dates: Period,
+  read_at: Moment,
+) -> Reconciliation {
   claim if listings.payments.cut_short is not none or listings.orders.cut_short is not none {
     every line in result.lines {
       line.reason is not :unpaid and line.reason.category is not :mismatch
@@ -121,7 +126,9 @@ fn explain(listings: Listings, dates: Period, read_at: Moment) -> Reconciliation
   }
 
   evidence = Evidence { is_complete: listings.warnings().is_empty(), read_at }
-  reconcile.run(dates, listings.orders.records, listings.payments.records, evidence)
+  reconcile.run(
+    dates, listings.orders.records, listings.payments.records, evidence, left_out.payments,
+  )
 }
 
 // Returns none if there are no records. A mistyped code is refused, since it would leave nothing,

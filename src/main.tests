@@ -332,9 +332,11 @@ test "a currency that's only on a page that wasn't read isn't called a wrong opt
 test "a payment in another currency pays for nothing, even if it names an order" {
   with_services(() => {
     Peers.add(order("D", day(20), 900))
-    Peers.add_payment(Payment { ..charge("d", day(20), 900, each("D", "")), currency: "EUR" })
+    (reference, line) =
+      each(("D", "Sales and refunds with an undecided match"), ("", "Unpaid orders"))
+    Peers.add_payment(Payment { ..charge("d", day(20), 900, reference), currency: "EUR" })
     expect run_command("2027-01").exit_code == 2
-    expect bridge_of(run_command("2027-01 --currency USD")).has("Unpaid orders (1) -9.00")
+    expect bridge_of(run_command("2027-01 --currency USD")).has("{line} (1) -9.00")
   })
 }
 

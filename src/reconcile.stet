@@ -1,6 +1,7 @@
 // The whole reconciliation, from the two listings to the bridge.
 import ./amounts { Cluster }
 import ./bridge { Line }
+import ./foreign { Foreign }
 import ./ledger { Ledger, net_receipts, net_sales }
 import ./period { Period }
 import ./reasons { Evidence }
@@ -10,6 +11,7 @@ import ./references
 pub data Reconciliation {
   books: Ledger,
   questions: List<Cluster>,
+  foreign: Foreign,
   lines: List<Line>,
   is_final: Bool,  // the month is over, and nothing in it is too recent to judge
 }
@@ -19,6 +21,7 @@ pub fn run(
   orders: [Order],
   payments: [Payment],
   evidence: Evidence,
+  in_other_currencies: [Payment] = [],
 ) -> Reconciliation {
   claim result.books.shop_total == orders.sum(order => net_sales(order, period.month))
   claim result.books.processor_total == payments.sum(payment => net_receipts(payment, period.month))
@@ -52,6 +55,15 @@ pub fn run(
         or any line in result.lines { line.reason.category.needs_person })
   }
 
+  // Nothing is called unpaid or unsent if a payment in another currency names its order.
+  claim every payment in in_other_currencies {
+    every at, entry in result.books.entries {
+      if foreign.is_for(payment, entry, result.books.orders) {
+        not bridge.reports(result.lines, :entry(at), :mismatch)
+      }
+    }
+  }
+
   // Nothing is called unpaid, or any other kind of mismatch, on the word of a partial listing.
   claim if not evidence.is_complete {
     every line in result.lines {
@@ -81,11 +93,14 @@ pub fn run(
     orders.sorted_by(order => (order.placed_at, order.id[..])),
     payments.sorted_by(payment => (payment.created_at, payment.id[..])),
   )
-  questions = match_all(edit books, evidence)
+  var questions = match_all(edit books, evidence)
+  others = Foreign(in_other_currencies, books.orders)
+  if evidence.is_complete { others.ask(books, edit questions) }
+
   lines = bridge.lines(books, questions, evidence)
   is_final =
     evidence.read_at >= period.month.end and not lines.any(line => line.reason.is_too_recent())
-  Reconciliation { books, questions, lines, is_final }
+  Reconciliation { books, questions, foreign: others, lines, is_final }
 }
 
 // A partial listing may lack a match that's just as good, so then only references count. Refunds

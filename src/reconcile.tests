@@ -12,9 +12,11 @@ import ./stories { Story }
 fn long_after() -> Evidence { Evidence { is_complete: true, read_at: day(60) } }
 
 fn bridged(orders: [Order], payments: [Payment], evidence: Evidence = long_after()) -> Text {
-  run(january(), orders, payments, evidence).lines
-    .map(line => "{line.reason.name} {line.cents}")
-    .join(", ")
+  summary(run(january(), orders, payments, evidence))
+}
+
+fn summary(outcome: Reconciliation) -> Text {
+  outcome.lines.map(line => "{line.reason.name} {line.cents}").join(", ")
 }
 
 test "a split payment with a partial refund leaves only its fees" {
@@ -124,6 +126,39 @@ test "with a partial listing, a refund isn't matched by amount and time either" 
   expect bridged(orders, payments) == ""
   expect bridged(orders, payments, Evidence { ..long_after(), is_complete: false })
     == "entry_unconfirmed 300, payment_unconfirmed -300"
+}
+
+// ## With payments in another currency
+
+fn with_foreign(
+  orders: [Order],
+  payments: [Payment],
+  others: [Payment],
+  read_at: Moment = day(60),
+) -> Text {
+  in_euros = others.map(payment => Payment { ..payment, currency: "EUR" })
+  summary(run(january(), orders, payments, Evidence { is_complete: true, read_at }, in_euros))
+}
+
+test "only what a named sale still owes after matching goes to a person, however recent it is" {
+  (orders, named) = ([order("A", day(5), 1000)], [charge("x", day(5), 900, "A")])
+  expect with_foreign(orders, [], named, day(each(6, 60))) == "entry_in_question -1000"
+  expect with_foreign(orders, [charge("p", day(5), 400, "A")], named) == "entry_in_question -600"
+  expect with_foreign(orders, [charge("p", day(5), 1000)], named) == ""
+}
+
+test "a charge in another currency speaks for the sale, and a refund for the refunds" {
+  orders = [order("A", day(5), 1000, [(day(6), 100), (day(20), 200)])]
+  expect with_foreign(orders, [], [charge("x", day(5), 900, "A")])
+    == "refund_not_sent 300, entry_in_question -1000"
+  expect with_foreign(orders, [], [refund("x", day(6), 90, "A")])
+    == "unpaid -1000, entry_in_question 300"
+}
+
+test "a payment in another currency names the order whose id is exactly its reference" {
+  orders = [order("A", day(5), 1000), order("A ", day(5), 700)]
+  expect with_foreign(orders, [], [charge("x", day(5), 900, "A ")])
+    == "unpaid -1000, entry_in_question -700"
 }
 
 // ## Any small month

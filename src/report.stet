@@ -5,6 +5,7 @@ import ./bridge { Item, Line }
 import ./ledger { Basis, Entry, Ledger, Movement }
 import ./reasons { Category }
 import ./reconcile { Reconciliation }
+import ./records { Payment }
 
 type Money = Decimal(2)
 
@@ -106,6 +107,10 @@ fn Page.questions(self, outcome: Reconciliation) -> List<Text> {
       var block = "  Which of these belong together, if any?\n"
       for at in question.entries { block.add(@open_entry_row(at)) }
       for at in question.movements { block.add(@open_movement_row(at)) }
+      for payment in outcome.foreign.payments_for(@books, question) {
+        block.add(@foreign_row(payment))
+      }
+
       block
     })
 }
@@ -150,6 +155,11 @@ fn Page.open_entry_row(self, at: Size) -> Text {
 fn Page.open_movement_row(self, at: Size) -> Text {
   movement = @books.movements[at]
   @movement_row(movement, movement.open, part_note(movement.open, movement.payment.amount_cents))
+}
+
+fn Page.foreign_row(self, payment: Payment) -> Text {
+  cents = payment.amount_cents
+  @movement_row(Movement { payment, open: cents }, cents, ", in {payment.currency.upper_ascii()}")
 }
 
 fn unmatched_note(open: Int) -> Text {

@@ -8,6 +8,9 @@ import ./records { Order, Payment }
 pub type Services { shop: web.Client, processor: web.Client }
 pub data Listings { orders: Listing<Order>, payments: Listing<Payment> }
 
+// The records in other currencies than the report's.
+pub data LeftOut { payments: List<Payment> = [] }
+
 pub fn from_env() -> Services {
   Services {
     shop: patient(web.from_env(url: "SHOP_URL", bearer: "SHOP_TOKEN")),
@@ -56,7 +59,13 @@ pub fn Listings.currencies(self) -> List<Text> {
   Set.of(codes).keys().sorted()
 }
 
-pub fn Listings.keep_currency(edit self, code: Str) {
+// Takes out the records that are in any other currency, and returns them.
+pub fn Listings.keep_currency(edit self, code: Str) -> LeftOut {
+  left_out = LeftOut {
+    payments: @payments.records.filter(payment => not payment.currency.equals_no_case_ascii(code)),
+  }
+
   @orders.records.retain(order => order.currency.equals_no_case_ascii(code))
   @payments.records.retain(payment => payment.currency.equals_no_case_ascii(code))
+  left_out
 }
