@@ -48,6 +48,7 @@
 - A payment of 0.00 that has a fee and no order is listed with the processor's leftovers.
 - A payment in another currency is shown in each question that has a sale or a refund that it names.
   It doesn't bring a sale or a refund from a margin into this month's report.
+- The heading's count of payments that were left out takes in charges, refunds and account fees.
 - What lies wholly in a margin is left to its own month's report.
 - A `--currency` that no listed record has is refused, unless neither service lists anything or a
   listing is cut short.

@@ -99,8 +99,14 @@ fn run(options: Options) -> Exit {
     local.format("%F %H:%M", dates.month.end + dates.lag)
   }
 
-  text = heading(options, currency, warnings, read_at < dates.window.end, run_again)
-    + report.sections(outcome, local)
+  text = heading(
+    options,
+    currency,
+    left_out.sentences(dates.month),
+    warnings,
+    read_at < dates.window.end,
+    run_again,
+  ) + report.sections(outcome, local)
   io.write_stdout(text) catch e { fail stop(:no_report, "the report was lost: {e}") }
 
   if not warnings.is_empty() { fail stop(:cut_short, warnings.join("; ")) }
@@ -146,6 +152,7 @@ fn choose_currency(listed: [Text], chosen: Text?, is_whole: Bool) -> Text? {
 fn heading(
   options: Options,
   currency: Text?,
+  left_out: [Text],
   warnings: [Text],
   is_early: Bool,
   run_again: Text?,
@@ -157,6 +164,7 @@ fn heading(
     "Orders against payments for {options.month} ({options.zone}){unit}",
     "Read with a margin of {margin}, allowing a lag of {lag}.",
   ]
+  lines.extend(left_out)
   if is_early {
     lines.push("The time that's read isn't over yet, so more records may come.")
   }

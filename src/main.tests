@@ -542,6 +542,7 @@ test "an order that a charge in another currency names goes to a person" {
   with_services(() => {
     add_order_paid_in_euros()
     run = november("--currency USD")
+    expect run.stdout.contains("\nLeft out: 0 orders and 1 payment in EUR.\n")
     expect run.exit_code == 1
       and bridge_of(run) == [
         "Shop's sales less refunds 30.00",
@@ -565,6 +566,39 @@ test "such an order is unconfirmed if a listing is cut short" {
     run = november("--currency USD")
     expect run.exit_code == 3 and section_of(run, "FOR A PERSON TO SETTLE") == ["none"]
     expect bridge_of(run).has("Sales and refunds with no match so far (1) -20.00")
+  })
+}
+
+test "the heading counts what each other currency has in the month, in alphabetical order" {
+  with_services(() => {
+    add_paid_order()
+    for (id, code, at) in [
+      ("G", "GBP", "11-01 00:00"),
+      ("E", "eur", "11-05 12:00"),
+      ("F", "EUR", "11-30 23:59"),
+    ] {
+      Peers.add(Order { ..order(id, on(at), 500), currency: code })
+    }
+
+    Peers.add(Order {
+      ..order("J", on("10-31 23:59"), 500, [(on("11-02 12:00"), 500)]),
+      currency: "JPY",
+    })
+
+    Peers.add_payment(in_currency("JPY", charge("j", on("12-01 00:00"), 500)))
+    Peers.add_payment(in_currency("Eur", charge("e", on("11-05 12:00"), 500, "E")))
+    Peers.add_payment(in_currency("EUR", refund("f", on("11-06 12:00"), 500, "E")))
+    Peers.add_payment(in_currency("CHF\nWARNING", Payment {
+      ..charge("c", on("11-07 12:00"), 5),
+      kind: :fee,
+    }))
+
+    run = november("--currency USD")
+    counted = run.stdout.lines().filter(line => line.starts_with("Left out"))
+    expect run.exit_code == 0 and counted.size == 3 and not run.stdout.contains("\nWARNING")
+    expect counted[0].starts_with("Left out: 0 orders and 1 payment in CHF")
+    expect counted[1] == "Left out: 2 orders and 2 payments in EUR."
+    expect counted[2] == "Left out: 1 order and 0 payments in GBP."
   })
 }
 
