@@ -602,6 +602,51 @@ test "the heading counts what each other currency has in the month, in alphabeti
   })
 }
 
+fn add_late_charges(extra_delay: Duration) {
+  Peers.add(order("A", on("11-01 12:00"), 1000))
+  Peers.add_payment(charge("a", on("12-04 12:00"), 1000, "A"))
+  Peers.add(order("B", on("11-30 12:00"), 8000))
+  Peers.add_payment(charge("b", on("12-03 12:00") + extra_delay, 8000, "B"))
+}
+
+test "a match that's beyond the lag has its own heading, and needs no person" {
+  with_services(() => {
+    add_late_charges(0s)
+    run = november()
+    expect run.exit_code == 0
+      and bridge_of(run) == [
+        "Shop's sales less refunds 90.00",
+        "Ordinary lag",
+        "Sold this month, paid after it (1) -80.00",
+        "Matched, but beyond the lag",
+        "Sold this month, paid after it (1) -10.00",
+        "Processor's charges less refunds and fees 0.00",
+      ]
+    expect section_of(run, "ACROSS THE MONTH'S EDGES") == [
+      "Ordinary lag: Sold this month, paid after it",
+      "shop sale 2026-11-30 12:00 80.00 order B",
+      "charge 2026-12-03 12:00 80.00 b, for B by reference",
+      "Matched, but beyond the lag: Sold this month, paid after it",
+      "shop sale 2026-11-01 12:00 10.00 order A",
+      "charge 2026-12-04 12:00 10.00 a, for A by reference",
+    ]
+  })
+}
+
+test "one second more than the lag is beyond it" {
+  with_services(() => {
+    add_late_charges(1s)
+    run = november()
+    expect run.exit_code == 0
+      and bridge_of(run) == [
+        "Shop's sales less refunds 90.00",
+        "Matched, but beyond the lag",
+        "Sold this month, paid after it (2) -90.00",
+        "Processor's charges less refunds and fees 0.00",
+      ]
+  })
+}
+
 // ## Any month, with payments in another currency added
 
 fn is_owed_on(row: Str, payment: Payment) -> Bool {
