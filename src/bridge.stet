@@ -29,6 +29,14 @@ pub spec fn Item.is_backed(self, books: Ledger) -> Bool {
   }
 }
 
+// A match is called ordinary lag just when its two sides are within the lag of each other.
+pub spec fn Item.is_timed(self, books: Ledger) -> Bool {
+  :link(at) = @source else return true
+  link = books.links.get(at) else return false
+  lag = books.period.lag
+  (@reason.category is :lag) == (link.booked_at - lag <= link.moved_at <= link.booked_at + lag)
+}
+
 pub spec fn Line.is_sum_of_items(self) -> Bool {
   @cents == @items.sum(item => item.cents) and every item in @items { item.reason == @reason }
 }
@@ -67,6 +75,10 @@ pub fn lines(books: Ledger, questions: [Cluster], evidence: Evidence) -> List<Li
   claim result.all_distinct(line => line.reason)
   claim every line in result {
     line.is_sum_of_items() and every item in line.items { item.is_backed(books) }
+  }
+
+  claim every line in result {
+    every item in line.items { item.is_timed(books) }
   }
 
   // What's overdue in complete listings is never passed off as lag, or left out.

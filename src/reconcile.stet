@@ -32,6 +32,10 @@ pub fn run(
     line.is_sum_of_items() and every item in line.items { item.is_backed(result.books) }
   }
 
+  claim every line in result.lines {
+    every item in line.items { item.is_timed(result.books) }
+  }
+
   // An unpaid order in complete listings is a mismatch, unless a person is asked about it.
   claim every at, entry in result.books.entries {
     if evidence.is_complete and bridge.is_overdue(entry, period, evidence) {
