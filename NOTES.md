@@ -1,9 +1,5 @@
 # Notes
 ## Open questions about the spec
-- **Should a late payment need a person?** One that names its order counts as ordinary lag however
-  late it is, so a sale on 2 December that's paid on 7 January exits with 0. The same goes for a
-  refund that's sent weeks before the shop records it, which a stray refund can look like. They
-  could have a line of their own, but a shop that sells on credit would then never exit with 0.
 - **Should a refund in another currency follow its charge?** It only counts for an order that its own
   reference names. If it has none, the shop's refund shows as one that the processor didn't send,
   even when the charge that it reverses names the order.

@@ -118,6 +118,7 @@ fn all_items(books: Ledger, questions: [Cluster], evidence: Evidence) -> List<It
     }
   }
 
+  claim every item in result { item.is_timed(books) }
   claim books.is_answered() or any item in result { item.reason.is_unsettled() }
 
   asked_movements = Set.of(questions.flat_map(question => question.movements))
@@ -131,13 +132,15 @@ fn link_items(books: Ledger) -> List<Item> {
   claim result.sum(item => item.cents)
     == books.links.sum(link => link.moved_in(books.period.month))
       - books.links.sum(link => link.booked_in(books.period.month))
-  claim every item in result { item.reason.category is :lag and item.is_backed(books) }
+  claim every item in result {
+    item.reason.category is :lag | :beyond_lag and item.is_backed(books) and item.is_timed(books)
+  }
 
   month = books.period.month
   var items = List<Item>()
   for at, link in books.links {
     cents = link.moved_in(month) - link.booked_in(month)
-    items.push(Item { reason: reasons.for_link(link, month), source: :link(at), cents })
+    items.push(Item { reason: reasons.for_link(link, books.period), source: :link(at), cents })
   }
 
   items

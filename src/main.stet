@@ -64,7 +64,7 @@ fn run(options: Options) -> Exit {
       and (listed.is_whole() or every line in shown.lines { line.reason.category is not :mismatch })
   }
 
-  // The month only passes as explained if both listings are whole, and it's all fees and lag.
+  // The month only passes as explained if both listings are whole, and no line needs a person.
   claim if succeeds and result is :explained {
     (last services.Services.read returned listed and listed.is_whole())
       and (last explain returned explained and not explained.needs_person())

@@ -124,7 +124,7 @@ fn Model.set_off(edit self, booked: Int, moved: Int) {
   kind = @booked[booked].kind
   (booked_at, moved_at) = (@booked[booked].at, @moved[moved].payment.created_at)
   month = @month.period.month
-  reason: Reason = if moved_at < month.start {
+  var reason: Reason = if moved_at < month.start {
     if kind is :charge { :paid_earlier } else { :refund_sent_earlier }
   } else if moved_at >= month.end {
     if kind is :charge { :paid_later } else { :refund_sent_later }
@@ -134,7 +134,13 @@ fn Model.set_off(edit self, booked: Int, moved: Int) {
     if kind is :charge { :sold_later } else { :refund_issued_later }
   }
 
+  if @apart(booked, moved) > @month.period.lag { reason = beyond_lag(reason.title) }
   @differences.push((reason, @worth(kind, moved_at, cents) - @worth(kind, booked_at, cents)))
+}
+
+fn beyond_lag(title: Str) -> Reason {
+  Reason.all.first_where(reason => reason.category is :beyond_lag and reason.title == title)
+    else panic("both headings have the same titles")
 }
 
 fn Model.worth(self, kind: Kind, at: Moment, cents: Int) -> Int {

@@ -131,7 +131,7 @@ fn match_all(edit books: Ledger, evidence: Evidence) -> List<Cluster> {
 }
 
 pub fn Reconciliation.needs_person(self) -> Bool {
-  claim result == any line in @lines { line.reason.category is not :fees | :lag }
+  claim result == any line in @lines { line.reason.category is not :fees | :lag | :beyond_lag }
 
   @lines.any(line => line.reason.category.needs_person)
 }

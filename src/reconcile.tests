@@ -50,6 +50,20 @@ test "so are the two sides of a refund" {
   expect refunded(32, 31) == "refund_issued_later -300"
 }
 
+test "two sides that are further apart than the lag are beyond it, late or early" {
+  expect refunded(1, -2) == "refund_sent_earlier 300"
+  expect refunded(1, -3) == "far_refund_sent_earlier 300"
+  expect refunded(28, 32) == "far_refund_sent_later 300"
+  expect refunded(0, 4) == "far_refund_issued_earlier -300"
+  expect refunded(35, 31) == "far_refund_issued_later -300"
+  expect refunded(2, 30) == ""
+}
+
+test "each part of a payment is within the lag or beyond it by its own time" {
+  parts = [charge("p", day(32), 400, "A"), charge("q", day(35), 600, "A")]
+  expect bridged([order("A", day(31), 1000)], parts) == "paid_later -400, far_paid_later -600"
+}
+
 test "what lies wholly in a margin belongs to another month" {
   expect bridged([order("A", day(0), 1000)], [charge("p", day(33), 700, fee: 9)]) == ""
   expect bridged([order("A", day(0), 1000)], [charge("p", day(33), 1000, "A")]) == ""
@@ -75,7 +89,7 @@ test "a second charge for last month's order isn't passed off as lag" {
 test "a late payment that's read beyond the margin still pays its order" {
   orders = [order("A", day(5), 1000, [(day(9), 300)])]
   expect bridged(orders, [charge("p", day(40), 1000, "A"), refund("r", day(40), 300, "A")])
-    == "paid_later -1000, refund_sent_later 300"
+    == "far_paid_later -1000, far_refund_sent_later 300"
 }
 
 test "a record beyond the margin doesn't cover for one in the month, if its own may be unread" {

@@ -151,6 +151,12 @@ fn printed_for(reason: Reason, rows: [Row]) -> List<Int> {
     .map(row => row.effect)
 }
 
+fn rows_under(category: Category, bridge_rows: [Text]) -> List<Text> {
+  start = bridge_rows.find_where(row => row == category.title) else return []
+  rest = bridge_rows[start + 1..]
+  copy rest[..rest.find_where(row => Category.all.any(next => next.title == row)) else rest.size]
+}
+
 test "each line of the bridge is the count and the sum of records that the report prints" (
   seed: u64,
 ) {
@@ -166,7 +172,9 @@ test "each line of the bridge is the count and the sum of records that the repor
     for reason in Reason.all {
       amounts = printed_for(reason, rows)
       expected = "{reason.title} ({amounts.size}) {money(amounts.sum())}"
-      expect bridge_rows.filter(row => row.starts_with("{reason.title} (")).join("\n")
+      expect rows_under(reason.category, bridge_rows)
+          .filter(row => row.starts_with("{reason.title} ("))
+          .join("\n")
         == if amounts.is_empty() { "" } else { expected }
       total += amounts.sum()
     }
