@@ -647,6 +647,24 @@ test "one second more than the lag is beyond it" {
   })
 }
 
+test "a refund that's sent early is set against its order's only refund" {
+  with_services(() => {
+    Peers.add(order("A", on("11-01 12:00"), 1000, [(on("11-20 12:00"), 1000)]))
+    Peers.add_payment(charge("a", on("11-01 12:00"), 1000, "A"))
+    Peers.add_payment(refund("r", on("11-05 12:00"), 1000, "A"))
+    run = november()
+    expect section_of(run, "MATCHED") == [
+      "shop sale 2026-11-01 12:00 10.00 order A",
+      "shop refund 2026-11-20 12:00 10.00 order A",
+      "charge 2026-11-01 12:00 10.00 a, for A by reference",
+      "refund 2026-11-05 12:00 10.00 r, for A by reference",
+    ]
+    expect run.exit_code == 0
+      and bridge_of(run)
+        == ["Shop's sales less refunds 0.00", "Processor's charges less refunds and fees 0.00"]
+  })
+}
+
 // ## Any month, with payments in another currency added
 
 fn is_owed_on(row: Str, payment: Payment) -> Bool {

@@ -40,6 +40,14 @@ pub fn is_in_reach(books: Ledger, entry: Size, movement: Size) -> Bool {
     result
   }
 
+  // Nor is a refund too early, if all of its order's refunds lie within the month and its margins.
+  claim if books.period.margins.has(books.entries[entry].at)
+      and (every refund in books.orders[books.entries[entry].order].refunds {
+        books.period.margins.has(refund.issued_at)
+      }) {
+    result
+  }
+
   dates = books.period
   booked = books.entries[entry]
   moved_at = books.movements[movement].payment.created_at
