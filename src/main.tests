@@ -665,6 +665,22 @@ test "a refund that's sent early is set against its order's only refund" {
   })
 }
 
+// The margin ends on 8 December, and the time that's read on 14 December.
+test "more records may come until all the time that's read is over" {
+  with_services(() => {
+    (when, may_come) = each(
+      ("12-10 12:00", true),
+      ("12-13 23:59", true),
+      ("12-14 00:00", false),
+      ("12-15 12:00", false),
+    )
+    add_paid_order()
+    run = november(read_at: on(when))
+    expect run.stdout.contains("more records may come") == may_come
+    expect run.exit_code == 0 and not run.stdout.contains("NOT FINAL")
+  })
+}
+
 // ## Any month, with payments in another currency added
 
 fn is_owed_on(row: Str, payment: Payment) -> Bool {
