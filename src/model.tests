@@ -233,10 +233,18 @@ fn Model.explain_leftovers(edit self) {
 
 fn Model.is_recent(self, at: Moment) -> Bool { @month.evidence.read_at - at <= @month.period.lag }
 
+pub fn Model.is_asked(self, at: Int) -> Bool {
+  booked = @booked[at]
+  is_named =
+    @month.foreign.any(other => other.kind == booked.kind and other.reference == booked.order)
+  @undecided.any(way => way.booked == at)
+    or (is_named and booked.open > 0 and @month.evidence.is_complete)
+}
+
 fn Model.why_booked(self, at: Int) -> Reason {
   booked = @booked[at]
   if not @month.evidence.is_complete { return :entry_unconfirmed }
-  if @undecided.any(way => way.booked == at) { return :entry_in_question }
+  if @is_asked(at) { return :entry_in_question }
   if @is_recent(booked.at) { return :awaiting_processor }
   if booked.kind is :refund { return :refund_not_sent }
   if booked.open < booked.cents { :underpaid } else { :unpaid }

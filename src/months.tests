@@ -5,7 +5,13 @@ import ./reasons { Evidence }
 import ./records { Kind, Order, Payment }
 import ./samples { charge, day, january, order }
 
-pub data Month { period: Period, orders: List<Order>, payments: List<Payment>, evidence: Evidence }
+pub data Month {
+  period: Period,
+  orders: List<Order>,
+  payments: List<Payment>,
+  evidence: Evidence,
+  foreign: List<Payment> = [],  // payments in another currency
+}
 
 // The gaps between these lie on both sides of each band's edge, and of each lag's.
 const minutes = [0, 0, 0, 10, 11, 60, 71, 1440, 1500, 2880, 4320, 4400]
@@ -56,6 +62,11 @@ fn draw_one(edit rng: Rng) -> Month {
   var payments = List<Payment>()
   for number in 0..rng.below(9) { payments.push(payment(edit rng, "p{number}", around)) }
 
+  var foreign = List<Payment>()
+  for number in 0..rng.below(3) {
+    foreign.push(Payment { ..payment(edit rng, "f{number}", around), currency: "EUR" })
+  }
+
   Month {
     period: Period { ..january(), lag: 24h * rng.below(4) },
     orders,
@@ -64,6 +75,7 @@ fn draw_one(edit rng: Rng) -> Month {
       is_complete: rng.below(6) > 0,
       read_at: pick(edit rng, [day(60), day(60), around + 72h]),
     },
+    foreign,
   }
 }
 

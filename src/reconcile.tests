@@ -225,7 +225,7 @@ test "a payment goes to the order that it names, in whatever order the services 
 // ## Against the plain model
 
 fn reconciled(month: Month) -> Reconciliation {
-  run(month.period, month.orders, month.payments, month.evidence)
+  run(month.period, month.orders, month.payments, month.evidence, month.foreign)
 }
 
 test "the matches, the questions and every line of the bridge agree with the model" (seed: u64) {
@@ -238,7 +238,7 @@ test "the matches, the questions and every line of the bridge agree with the mod
       == plain.moved.map(moved => moved.order)
 
     expect outcome.questions.flat_map(question => question.entries.map(at => Int(at))).sorted()
-      == Set.of(plain.undecided.map(way => way.booked)).keys().sorted()
+      == List.filled_by(plain.booked.size, at => Int(at)).filter(at => plain.is_asked(at))
     expect outcome.questions.flat_map(question => question.movements.map(at => Int(at))).sorted()
       == Set.of(plain.undecided.flat_map(way => way.moved)).keys().sorted()
     for way in plain.undecided {

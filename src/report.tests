@@ -104,7 +104,7 @@ fn cents_in(word: Str) -> Int {
   word.replace(".", "").replace(",", "").to_int() else panic("{word} should be an amount")
 }
 
-// Returns the rows that are dated in January.
+// Returns the rows that are dated in January, and aren't marked as in another currency.
 fn rows_of(text: Str) -> List<Row> {
   var rows = List<Row>(), section = "", heading = ""
   for line in text.lines() {
@@ -117,7 +117,7 @@ fn rows_of(text: Str) -> List<Row> {
     } else {
       is_shop = line.starts_with("    shop ")
       words = line.trim().trim_prefix("shop ").words().list()
-      if not words[1].starts_with("2027-01") { continue }
+      if not words[1].starts_with("2027-01") or line.contains(", in EUR") { continue }
       cents = if words[0] is "sale" | "charge" { cents_in(words[3]) } else { -cents_in(words[3]) }
       fee = words[4..].find("fee").map(at => cents_in(words[at + 5])) else 0
       id = words[4].trim_suffix(",")
@@ -161,7 +161,8 @@ test "each line of the bridge is the count and the sum of records that the repor
   seed: u64,
 ) {
   for month in months.draw(seed, 20) {
-    outcome = reconcile.run(month.period, month.orders, month.payments, month.evidence)
+    outcome =
+      reconcile.run(month.period, month.orders, month.payments, month.evidence, month.foreign)
     text = sections(outcome, Zone.new_utc())
     rows = rows_of(text)
     (_, some(ending)) = text.cut_text("\nBRIDGE\n") else panic("every report has a bridge")
