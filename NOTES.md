@@ -1,18 +1,28 @@
 # Notes
 ## Open questions about the spec
-- **Should a refund in another currency follow its charge?** It only counts for an order that its own
-  reference names. If it has none, the shop's refund shows as one that the processor didn't send,
-  even when the charge that it reverses names the order.
+- **Should a row for another currency keep a month from closing?** As the ticket words it, it isn't
+  applied, so the run exits with 1. A shop with decisions in two currencies for one month then needs
+  a file for each currency.
+- **Should `match` or `stray` take a payment in another currency out of a question?** Such a row isn't
+  applied, and changes nothing. The order that the payment names stays in its question, as rule 8
+  asks, until its sale or its refunds are accepted.
+- **Can something be accepted within the lag, if a payment in another currency names its order?** It
+  can't: it counts as too recent, though the bridge has it under "For a person to settle".
 
 ## Rules that must always hold
 1. Each payment belongs to at most one order, and no cent of it is counted twice.
 2. The bridge leads from the shop's total to the processor's, to the cent, with no balancing line.
 3. Two equally good matches are left for a person to settle.
 4. No order is called unpaid if the payment listing was cut short.
-5. A payment that names an order goes to that order, whatever else its amount and time would fit.
+5. A payment that names an order goes to that order, whatever else its amount and time would fit,
+   unless a person has decided otherwise.
 6. Each service's token goes to that service alone, and nothing is changed at either.
-7. A month never exits with 0 while a record in it is still waiting for its other side.
+7. A month never exits with 0 while a record in it is still waiting for its other side. What a person
+   has accepted isn't waiting.
 8. No order is called unpaid because its charge names it in another currency.
+9. A payment that a person has decided on never goes to any other order.
+10. Nothing is accepted but the exact amount that a person wrote, and only once.
+11. No decision changes either total, and the decisions file is only ever read.
 
 ## Other rules that a user would notice
 - Each side counts a record in the month of its own timestamp.
@@ -42,9 +52,19 @@
 - If an order has a refund from outside the margins, its other refunds take nothing that was sent
   more than the lag early, or late and after the margin. A wider `--margin` explains those.
 - A payment of 0.00 that has a fee and no order is listed with the processor's leftovers.
-- A payment in another currency is shown in each question that has a sale or a refund that it names.
-  It doesn't bring a sale or a refund from a margin into this month's report.
+- A payment in another currency is shown in each question that has a sale or a refund that it counts
+  for. It doesn't bring a sale or a refund from a margin into this month's report.
+- A refund in another currency that has no reference counts for no order if its charge went to none.
 - The heading's count of payments that were left out takes in charges, refunds and account fees.
 - What lies wholly in a margin is left to its own month's report.
 - A `--currency` that no listed record has is refused, unless neither service lists anything or a
   listing is cut short.
+- The decisions file is UTF-8, and is checked whole, in every month's rows, before a service is asked.
+  Every line at fault is named, up to the first that isn't CSV. Of two rows that clash, it's the later.
+- A row's line number is that of the line where it begins, since a note can take several.
+- A row with nothing but commas and spaces is empty, and a note with nothing but spaces is no note.
+- An amount is digits, with or without a point and one or two more. It has no sign and no commas.
+- A stray payment is too recent to judge, or to accept, until the lag has passed.
+- A charge beyond its order's total can be accepted at once, since it's a mismatch at once.
+- A refund doesn't follow a charge that's stray, or whose `match` names no listed order.
+- Another month's `match` or `stray` is shown if its payment is listed in any currency.
