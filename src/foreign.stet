@@ -1,48 +1,73 @@
 // Payments in another currency. They pay for nothing and count in no total, but whatever is still
-// owed on an order that one of them names goes to a person.
+// owed on an order that one of them counts for goes to a person.
 import ./amounts { Cluster }
 import ./ledger { Entry, Ledger }
 import ./records { Kind, Order, Payment }
 
-// The payments that have a reference, by the id that it stands for and their kind.
+// The payments that count for an order, by its id and their kind.
 pub data Foreign { by_key: Map<(Text, Kind), List<Payment>> }
 
 // Of two orders whose ids differ only in spaces, a reference is for the one that it equals.
-pub spec fn is_for(payment: Payment, entry: Entry, orders: [Order]) -> Bool {
-  entry.order < orders.size
-    and payment.kind == entry.kind
-    and payment.names(orders[entry.order])
-    and (payment.reference == orders[entry.order].id
-      or every other in orders { payment.reference != other.id })
+spec fn refers_to(payment: Payment, order: Order, orders: [Order]) -> Bool {
+  payment.names(order)
+    and (payment.reference == order.id or every other in orders { payment.reference != other.id })
+}
+
+spec fn follows(refund: Payment, charge: Payment) -> Bool {
+  refund.kind is :refund
+    and not refund.has_reference()
+    and charge.kind is :charge
+    and refund.charge == charge.id
+}
+
+// A payment counts for the order that it names. A refund that names none counts for the order that
+// its charge went to or, if that's left out too, for the one that its charge names.
+pub spec fn is_for(payment: Payment, entry: Entry, books: Ledger, left_out: [Payment]) -> Bool {
+  order = books.orders.get(entry.order) else return false
+  payment.kind == entry.kind
+    and (refers_to(payment, order, books.orders)
+      or (any charge in books.movements {
+        follows(payment, charge.payment) and charge.owner?.order == entry.order
+      })
+      or any charge in left_out {
+        follows(payment, charge) and refers_to(charge, order, books.orders)
+      })
 }
 
 pub spec fn Foreign.has_any_for(self, entry: Entry, orders: [Order]) -> Bool {
   entry.order < orders.size and @by_key.has((orders[entry.order].id, entry.kind))
 }
 
-pub fn Foreign.new(payments: [Payment], orders: [Order]) -> Foreign {
+// The books have to be matched by now, since refunds follow their charges.
+pub fn Foreign.new(payments: [Payment], books: Ledger) -> Foreign {
   claim every payment in payments {
     every entry: Entry {
-      if is_for(payment, entry, orders) { result.has_any_for(entry, orders) }
+      if is_for(payment, entry, books, payments) { result.has_any_for(entry, books.orders) }
     }
   }
 
   var by_key = Map<(Text, Kind), List<Payment>>()
   if payments.is_empty() { return Foreign { by_key } }
 
-  ids = Set.of(orders.map(order => order.id))
-  sorted = payments.sorted_by(payment => (payment.created_at, payment.id[..]))
-  for done, payment in sorted {
-    invariant every earlier in sorted[..done] {
-      every entry: Entry {
-        if is_for(earlier, entry, orders) { by_key.has((orders[entry.order].id, entry.kind)) }
-      }
-    }
-
+  ids = Set.of(books.orders.map(order => order.id))
+  unnamed = payments
+    .filter(payment => payment.kind is :refund and payment.order_id() is none)
+    .group_by(refund => refund.charge else "")
+  for payment in payments {
     reference = payment.reference else continue
     trimmed = payment.order_id() else continue
     id: Text = if ids.has(reference) { reference } else { trimmed }
     by_key.get_or_insert((id, payment.kind), []).push(payment)
+    if payment.kind is :charge and unnamed.get(payment.id) is some(refunds) {
+      by_key.get_or_insert((id, :refund), []).extend(refunds)
+    }
+  }
+
+  for movement in books.movements {
+    owner = movement.owner else continue
+    if movement.payment.kind is :charge and unnamed.get(movement.payment.id) is some(refunds) {
+      by_key.get_or_insert((books.orders[owner.order].id, :refund), []).extend(refunds)
+    }
   }
 
   Foreign { by_key }
@@ -71,7 +96,8 @@ pub fn Foreign.ask(self, books: Ledger, edit questions: List<Cluster>) {
 pub fn Foreign.payments_for(self, books: Ledger, question: Cluster) -> List<Payment> {
   var found = List<Payment>()
   for key in Set.of(question.entries.map(at => key_of(books, at))) {
-    if @by_key.get(key) is some(payments) { found.extend(payments) }
+    payments = @by_key.get(key) else continue
+    found.append(payments.sorted_by(payment => (payment.created_at, payment.id[..])))
   }
 
   found

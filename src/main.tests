@@ -558,6 +558,28 @@ test "an order that a charge in another currency names goes to a person" {
   })
 }
 
+fn add_order_refunded_in_euros() {
+  Peers.add(order("B", on("11-11 12:00"), 2000, [(on("11-12 12:00"), 2000)]))
+  Peers.add_payment(in_currency("EUR", charge("b", on("11-11 12:00"), 1850, "B")))
+  Peers.add_payment(in_currency("EUR", refund("r", on("11-12 12:00"), 1850, of: "b")))
+}
+
+test "a refund in another currency is shown with the refund of its charge's order" {
+  with_services(() => {
+    add_order_refunded_in_euros()
+    run = november("--currency USD")
+    expect run.exit_code == 1 and not run.stdout.contains("Mismatches")
+    expect section_of(run, "FOR A PERSON TO SETTLE") == [
+      "Which of these belong together, if any?",
+      "shop sale 2026-11-11 12:00 20.00 order B",
+      "charge 2026-11-11 12:00 18.50 b, in EUR, with reference B",
+      "Which of these belong together, if any?",
+      "shop refund 2026-11-12 12:00 20.00 order B",
+      "refund 2026-11-12 12:00 18.50 r, in EUR, reverses b",
+    ]
+  })
+}
+
 test "such an order is unconfirmed if a listing is cut short" {
   with_services(() => {
     add_order_paid_in_euros()

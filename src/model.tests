@@ -233,10 +233,17 @@ fn Model.explain_leftovers(edit self) {
 
 fn Model.is_recent(self, at: Moment) -> Bool { @month.evidence.read_at - at <= @month.period.lag }
 
+fn Model.counts_for(self, foreign: Payment) -> Text? {
+  if foreign.reference is not none or foreign.kind is not :refund { return foreign.reference }
+  if @charge_of(foreign) is some(kept) { return kept.order }
+  charge = try @month.foreign.first_where(other => foreign.charge == other.id)
+  if charge.kind is :charge { charge.reference } else { none }
+}
+
 pub fn Model.is_asked(self, at: Int) -> Bool {
   booked = @booked[at]
   is_named =
-    @month.foreign.any(other => other.kind == booked.kind and other.reference == booked.order)
+    @month.foreign.any(other => other.kind == booked.kind and @counts_for(other) == booked.order)
   @undecided.any(way => way.booked == at)
     or (is_named and booked.open > 0 and @month.evidence.is_complete)
 }

@@ -63,8 +63,10 @@ fn draw_one(edit rng: Rng) -> Month {
   for number in 0..rng.below(9) { payments.push(payment(edit rng, "p{number}", around)) }
 
   var foreign = List<Payment>()
-  for number in 0..rng.below(3) {
-    foreign.push(Payment { ..payment(edit rng, "f{number}", around), currency: "EUR" })
+  for number in 0..rng.below(4) {
+    var drawn = Payment { ..payment(edit rng, "f{number}", around), currency: "EUR" }
+    if drawn.kind is :refund and rng.below(3) == 0 { drawn.charge = "f{rng.below(2)}" }
+    foreign.push(drawn)
   }
 
   Month {

@@ -59,10 +59,10 @@ pub fn run(
         or any line in result.lines { line.reason.category.needs_person })
   }
 
-  // Nothing is called unpaid or unsent if a payment in another currency names its order.
+  // Nothing is called unpaid or unsent if a payment in another currency counts for its order.
   claim every payment in in_other_currencies {
     every at, entry in result.books.entries {
-      if foreign.is_for(payment, entry, result.books.orders) {
+      if foreign.is_for(payment, entry, result.books, in_other_currencies) {
         not bridge.reports(result.lines, :entry(at), :mismatch)
       }
     }
@@ -98,7 +98,7 @@ pub fn run(
     payments.sorted_by(payment => (payment.created_at, payment.id[..])),
   )
   var questions = match_all(edit books, evidence)
-  others = Foreign(in_other_currencies, books.orders)
+  others = Foreign(in_other_currencies, books)
   if evidence.is_complete { others.ask(books, edit questions) }
 
   lines = bridge.lines(books, questions, evidence)

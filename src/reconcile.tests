@@ -175,6 +175,26 @@ test "a payment in another currency names the order whose id is exactly its refe
     == "unpaid -1000, entry_in_question -700"
 }
 
+test "a refund in another currency follows its charge, unless it names an order itself" {
+  orders = [order("A", day(5), 1000, [(day(9), 300)])]
+  kept = [charge("p", day(5), 1000, each("A", ""))]
+  expect with_foreign(orders, kept, [refund("r", day(9), 270, each("", " "), of: "p")])
+    == "entry_in_question 300"
+  expect with_foreign(orders, kept, [refund("r", day(9), 270, "Z", of: "p")])
+    == "refund_not_sent 300"
+  expect with_foreign(orders, kept, [refund("r", day(9), 270, of: "unlisted")])
+    == "refund_not_sent 300"
+}
+
+test "if its charge is left out too, a refund counts for the order that the charge names" {
+  orders = [order("A", day(5), 1000, [(day(9), 300)])]
+  back = refund("r", day(9), 270, of: "x")
+  expect with_foreign(orders, [], [back, charge("x", day(5), 900, each("A", " A "))])
+    == "entry_in_question -700"
+  expect with_foreign(orders, [], [back, charge("x", day(5), 1000)])
+    == "unpaid -1000, refund_not_sent 300"
+}
+
 // ## Any small month
 
 // These are outside the window, in each margin, and in the month.
