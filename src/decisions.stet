@@ -1,0 +1,135 @@
+// What a person has decided, as the rows of a CSV file that's kept for all months.
+import csv
+import time { YearMonth }
+
+const header: List<Text> = ["month", "action", "order", "payment", "amount", "note"]
+
+// An action that accepts something has an amount and a note. The others say whose a payment is.
+pub table Action | word: Str        | has_order: Bool | has_payment: Bool | accepts: Bool {
+  match_payment  | "match"          | true            | true              | false
+  stray          | "stray"          | false           | true              | false
+  accept_sale    | "accept-sale"    | true            | false             | true
+  accept_refund  | "accept-refund"  | true            | false             | true
+  accept_payment | "accept-payment" | false           | true              | true
+}
+
+// A column that the action doesn't fill is empty here too, or 0.
+pub data Decision {
+  line: Size,
+  month: YearMonth,
+  action: Action,
+  order: Text = "",
+  payment: Text = "",
+  cents: Int = 0,
+  note: Text = "",
+}
+
+pub data Fault { line: Size, why: Text }
+pub data BadFile { faults: List<Fault> }
+
+type Money = Decimal(2)
+
+// What a row decides, which no other row may.
+type Subject = owner_of(payment: Text) | leftover(YearMonth, Action, id: Text)
+
+fn Decision.subject(self) -> Subject {
+  if not @action.accepts { return :owner_of(@payment) }
+  :leftover(@month, @action, if @action.has_order { @order } else { @payment })
+}
+
+// Returns the rows in the file's order, or fails with every line that's at fault.
+pub fn parse(file: [u8]) -> List<Decision> {
+  text = file.utf8() else fail BadFile { faults: encoding_faults(file) }
+  var reader = csv.reader(text, ',')
+  var rows = List<Decision>(), faults = List<Fault>(), first_lines = Map<Subject, Size>()
+  if not (next_row(edit reader, edit faults) and reader.row == header) {
+    fail BadFile {
+      faults: [Fault { line: reader.line, why: "the header has to be {header.join(",")}" }],
+    }
+  }
+
+  while next_row(edit reader, edit faults) {
+    row = parse_row(reader.line, reader.row) catch fault {
+      faults.push(fault)
+      continue
+    }
+
+    if first_lines.get(row.subject()) is some(first) {
+      done = if row.action.accepts {
+        "accepts this for {row.month}"
+      } else {
+        "decides this payment"
+      }
+
+      faults.push(Fault { line: row.line, why: "line {first} already {done}" })
+    } else {
+      first_lines[row.subject()] = row.line
+      rows.push(row)
+    }
+  }
+
+  if not faults.is_empty() { fail BadFile { faults } }
+  rows
+}
+
+fn encoding_faults(file: [u8]) -> List<Fault> {
+  var faults = List<Fault>()
+  for at, line in file.split('\n').list() {
+    if line.utf8() is none {
+      faults.push(Fault { line: at + 1, why: "it has to be saved as UTF-8" })
+    }
+  }
+
+  faults
+}
+
+// Skips empty rows, which a spreadsheet saves with their commas. Stops at what isn't CSV, since it
+// can't be told where the next row begins.
+fn next_row(edit reader: csv.Reader, edit faults: List<Fault>) -> Bool {
+  loop {
+    has_row = reader.next() catch e {
+      faults.push(Fault { line: e.line, why: "{e.kind.message()}" })
+      return false
+    }
+
+    if not has_row or not reader.row.all(cell => cell.is_blank()) { return has_row }
+  }
+}
+
+fn parse_row(line: Size, cells: [Text]) -> Decision {
+  [month_cell, word, order, payment, amount, note] = cells
+    else fail Fault { line, why: "a row needs {header.size} columns, and this has {cells.size}" }
+  month = YearMonth.parse(month_cell)
+    else fail Fault { line, why: "the month has to be written like 2026-11" }
+  action = Action.all.first_where(known => known.word == word) else {
+    words = Action.all.map(known => known.word).join(", ")
+    fail Fault { line, why: "the action has to be one of {words}" }
+  }
+
+  for (column, is_filled, is_wanted) in [
+    ("order", order != "", action.has_order),
+    ("payment", payment != "", action.has_payment),
+    ("amount", amount != "", action.accepts),
+  ] {
+    if is_filled == is_wanted { continue }
+    fail Fault { line, why: "{word} {if is_wanted { "needs its" } else { "takes no" }} {column}" }
+  }
+
+  row = Decision { line, month, action, order, payment, note }
+  if not action.accepts { return row }
+  if note.is_blank() { fail Fault { line, why: "{word} needs a note" } }
+  cents = parse_cents(amount)
+    else fail Fault { line, why: "the amount has to be above 0, and written like 1200 or 12.50" }
+  Decision { ..row, cents }
+}
+
+// Money.read alone would also take a sign, an exponent and a third decimal that's 0.
+fn parse_cents(amount: Str) -> Int? {
+  (whole, decimals) = amount.cut('.')
+  if not is_digits(whole) { return none }
+  if decimals is some(digits) and not (is_digits(digits) and digits.size <= 2) { return none }
+  cents = (try Money.read(amount)).units
+  if cents > 0 { cents } else { none }
+}
+
+fn is_digits(text: Str) -> Bool { text != "" and text.bytes.all(byte => byte.is_digit()) }
