@@ -14,7 +14,7 @@ import ./records { Cents, Kind, Payment }
 // Positions in a ledger of entries and movements that could belong together.
 pub data Cluster { entries: List<Size> = [], movements: List<Size> = [] }
 
-// A payment that has no order yet.
+// A payment that has no order yet, and that no person has ruled on.
 data Loose { movement: Size, at: Moment, cents: Cents }
 
 // An entry that's open.
@@ -31,7 +31,7 @@ pub spec fn is_open(books: Ledger, kind: Kind, at: Size) -> Bool {
 pub spec fn is_loose(books: Ledger, kind: Kind, at: Size) -> Bool {
   at < books.movements.size
     and books.movements[at].payment.kind == kind
-    and books.movements[at].owner is none
+    and books.movements[at].is_undecided()
 }
 
 // A payment with no order is exactly what's still owed on an entry.
@@ -293,7 +293,7 @@ fn loose_payments(books: Ledger, kind: Kind) -> List<Loose> {
 
   var found = List<Loose>()
   for at, movement in books.movements {
-    if movement.payment.kind == kind and movement.owner is none and movement.open > 0 {
+    if movement.payment.kind == kind and movement.is_undecided() and movement.open > 0 {
       found.push(Loose { movement: at, at: movement.payment.created_at, cents: movement.open })
     }
   }
@@ -378,7 +378,7 @@ fn open_clusters(joined: UnionFind, books: Ledger, kind: Kind) -> Map<Size, Clus
       }
     }
 
-    if movement.payment.kind != kind or movement.owner is not none { continue }
+    if movement.payment.kind != kind or not movement.is_undecided() { continue }
     edit cluster = clusters.get(roots[node_of(at, books)]) else continue
     cluster.movements.push(at)
   }

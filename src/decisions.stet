@@ -29,6 +29,9 @@ pub data BadFile { faults: List<Fault> }
 
 type Money = Decimal(2)
 
+// Whose a payment is, by a person's word. The order need not be listed.
+pub type Ruling = given_to(order: Text) | stray
+
 // What a row decides, which no other row may.
 type Subject = owner_of(payment: Text) | leftover(YearMonth, Action, id: Text)
 
@@ -37,8 +40,36 @@ fn Decision.subject(self) -> Subject {
   :leftover(@month, @action, if @action.has_order { @order } else { @payment })
 }
 
+// No two rows say whose the same payment is, or accept the same thing for one month.
+pub spec fn are_distinct(rows: [Decision]) -> Bool { rows.all_distinct(row => row.subject()) }
+
+pub fn Decision.ruling(self) -> Ruling {
+  if @action is :stray { :stray } else { :given_to(@order) }
+}
+
+// Returns what the rows of every month say, by the payment's id.
+pub fn rulings(rows: [Decision]) -> Map<Text, Ruling> {
+  proved require are_distinct(rows)
+  claim every row in rows {
+    row.action.accepts or result.get(row.payment) == row.ruling()
+  }
+
+  claim every id, _ in result {
+    any row in rows { not row.action.accepts and row.payment == id }
+  }
+
+  var found = Map<Text, Ruling>()
+  for row in rows {
+    if not row.action.accepts { found[row.payment] = row.ruling() }
+  }
+
+  found
+}
+
 // Returns the rows in the file's order, or fails with every line that's at fault.
 pub fn parse(file: [u8]) -> List<Decision> {
+  claim if succeeds { are_distinct(result) }
+
   text = file.utf8() else fail BadFile { faults: encoding_faults(file) }
   var reader = csv.reader(text, ',')
   var rows = List<Decision>(), faults = List<Fault>(), first_lines = Map<Subject, Size>()

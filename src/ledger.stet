@@ -1,5 +1,6 @@
 // Both sides' records, and which money at the processor answers which at the shop. The matching
 // modules decide what to join, but can only do it through `assign` and `link`.
+import ./decisions { Ruling }
 import ./period { Period, Span }
 import ./records { Cents, Kind, Order, Payment, signed }
 
@@ -7,10 +8,10 @@ import ./records { Cents, Kind, Order, Payment, signed }
 pub data Entry { order: Size, kind: Kind, at: Moment, cents: Cents, open: Cents }
 
 // A record at the processor. `open` is the part that answers no entry yet.
-pub data Movement { payment: Payment, open: Cents, owner: Owner? = none }
+pub data Movement { payment: Payment, open: Cents, owner: Owner? = none, ruling: Ruling? = none }
 
 pub data Owner { order: Size, basis: Basis }
-pub type Basis = reference | its_charge | amount_and_time
+pub type Basis = decision | reference | its_charge | amount_and_time
 
 // Says that some of a movement answers some of an entry.
 pub data Link {
@@ -39,9 +40,9 @@ pub type Ledger {
       and owner.order == @entries[link.entry].order
   }
 
-  // A payment with a reference never belongs to an order that it doesn't name.
+  // A payment with a ruling or a reference never belongs to an order that it isn't meant for.
   claim every movement in @movements {
-    if movement.owner is some(owner) { may_own(@orders, owner, movement.payment) }
+    if movement.owner is some(owner) { may_own(@orders, owner, movement) }
   }
   claim every entry in @entries { entry.order < @orders.size }
 
@@ -64,11 +65,25 @@ pub type Ledger {
 
   claim every method { @follows(old self) }
 
-pub spec fn may_own(orders: [Order], owner: Owner, payment: Payment) -> Bool {
+pub spec fn may_own(orders: [Order], owner: Owner, movement: Movement) -> Bool {
   owner.order < orders.size
-    and payment.kind is not :fee
-    and (not payment.has_reference() or payment.names(orders[owner.order]))
+    and movement.payment.kind is not :fee
+    and (not movement.is_spoken_for() or movement.is_meant_for(orders[owner.order]))
 }
+
+pub spec fn Movement.is_spoken_for(self) -> Bool { @ruling is not none or @payment.has_reference() }
+
+// A person's ruling outranks the payment's own reference.
+pub spec fn Movement.is_meant_for(self, order: Order) -> Bool {
+  if @ruling is some(ruling) {
+    ruling is :given_to(id) and id == order.id
+  } else {
+    @payment.names(order)
+  }
+}
+
+// Whether it may still follow a charge, be matched by amount and time, or be in a question.
+pub fn Movement.is_undecided(self) -> Bool { @owner is none and @ruling is none }
 
 // Whether any payment was matched by amount and time.
 pub spec fn Ledger.has_guesses(self) -> Bool {
@@ -99,6 +114,7 @@ pub spec fn Ledger.follows(self, earlier: Ledger) -> Bool {
     })
     and (every at, movement in @movements {
       identical(movement.payment, earlier.movements[at].payment)
+        and movement.ruling == earlier.movements[at].ruling
         and movement.open <= earlier.movements[at].open
         and (earlier.movements[at].owner is none or movement.owner == earlier.movements[at].owner)
     })
@@ -145,12 +161,20 @@ pub spec fn net_receipts(payment: Payment, month: Span) -> Int {
 
 // Starts with nothing matched. Whatever happened outside the window is left out, such as the sale
 // of an old order that's listed for its refund, because the other side of it wasn't read.
-pub fn Ledger.new(period: Period, take orders: List<Order>, payments: [Payment]) -> Ledger {
+pub fn Ledger.new(
+  period: Period,
+  take orders: List<Order>,
+  payments: [Payment],
+  rulings: Map<Text, Ruling> = Map(),
+) -> Ledger {
   claim result.shop_total == (old orders).sum(order => net_sales(order, period.month))
   claim result.processor_total == payments.sum(payment => net_receipts(payment, period.month))
   claim result.period == period and identical(result.orders, old orders)
   claim has_sales(result.entries, result.orders, period.month)
-  claim every movement in result.movements { movement.owner is none }
+  claim every movement in result.movements {
+    movement.owner is none and movement.ruling == rulings.get(movement.payment.id)
+  }
+
   claim every payment in payments {
     if period.window.has(payment.created_at) {
       any movement in result.movements { identical(movement.payment, payment) }
@@ -160,7 +184,11 @@ pub fn Ledger.new(period: Period, take orders: List<Order>, payments: [Payment])
   entries = entries_of(orders, period)
   movements = payments
     .filter(payment => period.window.has(payment.created_at))
-    .map(payment => Movement { payment, open: payment.amount_cents })
+    .map(payment => Movement {
+      payment,
+      open: payment.amount_cents,
+      ruling: rulings.get(payment.id),
+    })
 
   month = period.month
   shop_total = entries.sum(entry => entry.open_in(month))
@@ -202,7 +230,7 @@ fn open_entry(order: Size, kind: Kind, at: Moment, cents: Cents) -> Entry {
 // Gives a movement to an order, for good.
 pub fn Ledger.assign(edit self, movement: Size, owner: Owner) {
   proved require movement < @movements.size and @movements[movement].owner is none
-  proved require may_own(@orders, owner, @movements[movement].payment)
+  proved require may_own(@orders, owner, @movements[movement])
 
   @movements[movement].owner = owner
 }

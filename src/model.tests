@@ -1,5 +1,6 @@
 // A slow, plain reconciliation that's written from README.md and NOTES.md. It calls none of the
 // real code, and must stay that way, or one slip would change both.
+import ./decisions { Decision }
 import ./months { Month }
 import ./period { Span }
 import ./reasons { Reason }
@@ -64,12 +65,20 @@ fn Model.follow_names(edit self, kind: Kind) {
   for at in 0..@moved.size {
     payment = @moved[at].payment
     if payment.kind != kind { continue }
-    if payment.reference is some(name) {
+    if @row_on(payment) is some(row) {
+      if @month.orders.any(sale => sale.id == row.order) { @moved[at].order = row.order }
+    } else if payment.reference is some(name) {
       if @month.orders.any(sale => sale.id == name) { @moved[at].order = name }
     } else if kind is :refund {
       @moved[at].order = @charge_of(payment)?.order
     }
   }
+}
+
+fn Model.row_on(self, payment: Payment) -> Decision? {
+  @month.decided.first_where(
+    row => row.action is :match_payment | :stray and row.payment == payment.id
+  )
 }
 
 fn Model.charge_of(self, refund: Payment) -> Moved? {
@@ -191,6 +200,7 @@ fn Model.every_way(self, kind: Kind) -> List<Way> {
   var choices: List<List<Int>> = [[]]
   for at, moved in @moved {
     if moved.payment.kind != kind or moved.order is not none or moved.open == 0 { continue }
+    if @row_on(moved.payment) is not none { continue }
     choices.append(choices.filter(chosen => chosen.size < 3).map(chosen => chosen + [at]))
   }
 

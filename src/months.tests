@@ -1,5 +1,7 @@
 // Small random months, crowded with equal amounts and close times so that ties are common.
 import random { Rng }
+import time
+import ./decisions { Decision }
 import ./period { Period }
 import ./reasons { Evidence }
 import ./records { Kind, Order, Payment }
@@ -11,6 +13,7 @@ pub data Month {
   payments: List<Payment>,
   evidence: Evidence,
   foreign: List<Payment> = [],  // payments in another currency
+  decided: List<Decision> = [],
 }
 
 // The gaps between these lie on both sides of each band's edge, and of each lag's.
@@ -21,6 +24,37 @@ pub fn draw(seed: u64, count: Size) -> List<Month> {
   var rng = random.new(seed), months = List<Month>()
   for _ in 0..count { months.push(draw_one(edit rng)) }
   months
+}
+
+// The same kind of months, with a person's decisions. Some rows are for another month, and some
+// name a record that isn't there or is in another currency.
+pub fn draw_decided(seed: u64, count: Size) -> List<Month> {
+  var rng = random.new(~seed), months = draw(seed, count)
+  for edit month in months {
+    for payment in (month.payments + month.foreign).map(listed => "{listed.id}") + ["gone"] {
+      if rng.below(4) > 0 { continue }
+      row = Decision {
+        line: month.decided.size + 2,
+        month: row_month(edit rng),
+        action: :stray,
+        payment,
+      }
+
+      month.decided.push(
+        if rng.below(3) == 0 {
+          row
+        } else {
+          Decision { ..row, action: :match_payment, order: "o{rng.below(4)}" }
+        }
+      )
+    }
+  }
+
+  months
+}
+
+fn row_month(edit rng: Rng) -> time.YearMonth {
+  time.YearMonth { year: 2027, month: pick(edit rng, [1, 1, 1, 2]) }
 }
 
 // Months of sales that are paid whole or in two parts, at once or later, with no references. So

@@ -1,6 +1,7 @@
 // The whole reconciliation, from the two listings to the bridge.
 import ./amounts { Cluster }
 import ./bridge { Line }
+import ./decisions { Decision }
 import ./foreign { Foreign }
 import ./ledger { Ledger, net_receipts, net_sales }
 import ./period { Period }
@@ -22,7 +23,9 @@ pub fn run(
   payments: [Payment],
   evidence: Evidence,
   in_other_currencies: [Payment] = [],
+  decided: [Decision] = [],
 ) -> Reconciliation {
+  proved require decisions.are_distinct(decided)
   claim result.books.shop_total == orders.sum(order => net_sales(order, period.month))
   claim result.books.processor_total == payments.sum(payment => net_receipts(payment, period.month))
   claim result.books.shop_total + result.lines.sum(line => line.cents)
@@ -80,7 +83,8 @@ pub fn run(
     not result.books.has_guesses() and result.questions.is_empty()
   }
 
-  // Every payment in the month or a margin is in the books, and goes to any order that it names.
+  // Every payment in the month or a margin is in the books, and goes to any order that it's meant
+  // for.
   claim every payment in payments {
     if period.window.has(payment.created_at) {
       any movement in result.books.movements { identical(movement.payment, payment) }
@@ -91,11 +95,32 @@ pub fn run(
   claim references.uses_named(result.books, :charge)
     and references.uses_named(result.books, :refund)
 
+  // A payment that a person has decided on goes to no other order, and is in no question.
+  claim every row in decided {
+    every at, movement in result.books.movements {
+      if not row.action.accepts and row.payment == movement.payment.id {
+        movement.ruling == row.ruling()
+          and (if movement.owner is some(owner) {
+            row.action is :match_payment and result.books.orders[owner.order].id == row.order
+          })
+          and every question in result.questions { not question.movements.has(at) }
+      }
+    }
+  }
+
+  // Nothing else takes a payment from the order that it names.
+  claim every movement in result.books.movements {
+    movement.ruling is none or any row in decided {
+      not row.action.accepts and row.payment == movement.payment.id
+    }
+  }
+
   // Sorting keeps the order in which the services list things out of the report.
   var books = Ledger(
     period,
     orders.sorted_by(order => (order.placed_at, order.id[..])),
     payments.sorted_by(payment => (payment.created_at, payment.id[..])),
+    decisions.rulings(decided),
   )
   var questions = match_all(edit books, evidence)
   others = Foreign(in_other_currencies, books)
@@ -107,8 +132,8 @@ pub fn run(
   Reconciliation { books, questions, foreign: others, lines, is_final }
 }
 
-// A partial listing may lack a match that's just as good, so then only references count. Refunds
-// come after charges, since they follow them.
+// A partial listing may lack a match that's just as good, so then only rulings and references
+// count. Refunds come after charges, since they follow them.
 fn match_all(edit books: Ledger, evidence: Evidence) -> List<Cluster> {
   proved require every movement in books.movements { movement.owner is none }
   claim books.follows(old books)

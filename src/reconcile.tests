@@ -6,7 +6,7 @@ import ./months { Month }
 import ./period { Days }
 import ./reasons { Reason }
 import ./records { Kind }
-import ./samples { charge, day, january, order, refund }
+import ./samples { charge, day, decided, january, order, refund }
 import ./stories { Story }
 
 fn long_after() -> Evidence { Evidence { is_complete: true, read_at: day(60) } }
@@ -195,6 +195,61 @@ test "if its charge is left out too, a refund counts for the order that the char
     == "unpaid -1000, refund_not_sent 300"
 }
 
+// ## With a person's decisions
+
+fn with_rows(
+  orders: [Order],
+  payments: [Payment],
+  rows: [Str],
+  evidence: Evidence = long_after(),
+) -> Text {
+  summary(run(january(), orders, payments, evidence, decided: decided(rows)))
+}
+
+test "a match holds however late the payment is, and whatever it names" {
+  orders = [order("A", day(5), 1000), order("B", day(20), 900)]
+  payments = [charge("p", day(20), 900, each("", "A", "B", "Z"))]
+  expect with_rows(orders, payments, ["match,A,p,,"]) == "unpaid -900, underpaid -100"
+}
+
+test "a match holds when a listing is cut short" {
+  evidence = Evidence { ..long_after(), is_complete: false }
+  expect with_rows(
+    [order("A", day(5), 1000)],
+    [charge("p", day(5), 1000)],
+    ["match,A,p,,"],
+    evidence,
+  ) == ""
+}
+
+test "a payment that's stray, or given to an order that isn't listed, is left over" {
+  row = each("stray,,p,,", "match,Z,p,,", "match,A ,p,,")
+  payments = [charge("p", day(5), 1000, each("", "A", "Y"))]
+  expect with_rows([order("A", day(5), 1000)], payments, [row])
+    == "unpaid -1000, charge_without_sale 1000"
+}
+
+test "a stray payment isn't taken as a part, and doesn't spoil another's match" {
+  orders = [order("A", day(5), 1000)]
+  expect with_rows(orders, [charge("p", day(5), 400), charge("q", day(5), 600)], ["stray,,p,,"])
+    == "unpaid -1000, charge_without_sale 1000"
+  expect with_rows(orders, [charge("p", day(5), 1000), charge("q", day(5), 1000)], ["stray,,p,,"])
+    == "charge_without_sale 1000"
+}
+
+test "a refund that's decided on doesn't follow its charge" {
+  orders =
+    ["A", "B"].map(id => order(id, day(5), 1000, [(day(9), if id == "A" { 300 } else { 200 })]))
+  payments = [
+    charge("p", day(5), 1000, "A"),
+    charge("q", day(5), 1000, "B"),
+    refund("r", day(9), 200, of: "p"),
+  ]
+  expect with_rows(orders, payments, ["match,B,r,,"]) == "refund_not_sent 300"
+  expect with_rows(orders, payments, [each("stray,,r,,", "match,Z,r,,")])
+    == "refund_not_sent 500, refund_not_issued -200"
+}
+
 // ## Any small month
 
 // These are outside the window, in each margin, and in the month.
@@ -245,11 +300,13 @@ test "a payment goes to the order that it names, in whatever order the services 
 // ## Against the plain model
 
 fn reconciled(month: Month) -> Reconciliation {
-  run(month.period, month.orders, month.payments, month.evidence, month.foreign)
+  run(month.period, month.orders, month.payments, month.evidence, month.foreign, month.decided)
 }
 
 test "the matches, the questions and every line of the bridge agree with the model" (seed: u64) {
-  for month in months.draw(seed, 50) + months.draw_splits(seed, 20) {
+  for month in months.draw(seed, 50)
+      + months.draw_splits(seed, 20)
+      + months.draw_decided(seed, 50) {
     outcome = reconciled(month)
     books = outcome.books
     plain = model.reconciled(month)

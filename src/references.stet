@@ -1,23 +1,24 @@
-// Matches the payments that say whose they are, however late they came and whatever their amounts.
+// Matches the payments whose order is known, from a person's ruling or from what they say
+// themselves, however late they came and whatever their amounts.
 import ./ledger { Ledger, Movement, Owner }
 import ./period
 import ./records { Kind, Order }
 
-// A charge or a refund that names a listed order has an order. The ledger sees to it that it's the
-// one that's named.
+// A charge or a refund that's meant for a listed order has an order. The ledger sees to it that
+// it's that one.
 pub spec fn is_placed(movement: Movement, orders: [Order]) -> Bool {
   movement.payment.kind is :fee
     or movement.owner is not none
-    or every order in orders { not movement.payment.names(order) }
+    or every order in orders { not movement.is_meant_for(order) }
 }
 
-// Nothing of this kind is still owed while a payment in reach that names its order has something
-// left.
+// Nothing of this kind is still owed while a payment in reach that's meant for its order has
+// something left.
 pub spec fn uses_named(books: Ledger, kind: Kind) -> Bool {
   every entry in 0..books.entries.size {
     every at, movement in books.movements {
       if movement.payment.kind == kind
-          and movement.payment.has_reference()
+          and movement.is_spoken_for()
           and books.can_link(entry, at)
           and is_in_reach(books, entry, at) {
         books.is_used_up(entry, at)
@@ -60,7 +61,7 @@ pub fn is_in_reach(books: Ledger, entry: Size, movement: Size) -> Bool {
     or books.orders[booked.order].refunds.all(refund => dates.margins.has(refund.issued_at))
 }
 
-// Gives each charge and refund to the order that it names.
+// Gives each charge and refund to the order that a person gave it to, or else that it names.
 pub fn assign_named(edit books: Ledger) {
   proved require every movement in books.movements { movement.owner is none }
   claim books.follows(old books) and not books.has_guesses()
@@ -75,6 +76,14 @@ pub fn assign_named(edit books: Ledger) {
 
     payment = books.movements[at].payment
     if payment.kind is :fee { continue }
+    if books.movements[at].ruling is some(ruling) {
+      if ruling is :given_to(id) and order_by_id.get(id) is some(order) {
+        books.assign(at, Owner { order, basis: :decision })
+      }
+
+      continue
+    }
+
     reference = payment.reference else continue
     trimmed = payment.order_id() else continue
     order = (order_by_id.get(reference) else order_by_id.get(trimmed)) else continue
@@ -107,7 +116,7 @@ pub fn assign_refunds_by_charge(edit books: Ledger) {
 
   for at in 0..books.movements.size {
     movement = books.movements[at]
-    if movement.payment.kind is not :refund or movement.owner is not none { continue }
+    if movement.payment.kind is not :refund or not movement.is_undecided() { continue }
     if movement.payment.order_id() is not none { continue }
     charge = movement.payment.charge else continue
     order = order_by_charge.get(charge) else continue

@@ -190,6 +190,7 @@ fn Page.movement_row(self, movement: Movement, cents: Int, note: Str) -> Text {
 }
 
 table describe(basis: Basis) -> Str {
+  :decision        => "by decision"
   :reference       => "by reference"
   :its_charge      => "by its charge"
   :amount_and_time => "by amount and time"

@@ -1,6 +1,7 @@
 // Short ways to write records for January 2027, for the tests of every module.
 import time
 import zone
+import ./decisions { Decision }
 import ./period { Period }
 import ./records { Cents, Order, Payment, Refund }
 
@@ -43,4 +44,13 @@ pub fn refund(
 // Returns a moment of 2026 in UTC, from a text such as "11-10 12:30".
 pub fn on(text: Str) -> Moment {
   time.parse("2026-{text.replace(" ", "T")}:00Z") else panic("{text} should be a day and a time")
+}
+
+pub const decisions_header = "month,action,order,payment,amount,note\n"
+
+// Returns rows for January, from texts such as "match,A,p,,".
+pub fn decided(rows: [Str]) -> List<Decision> {
+  decisions.parse(decisions_header + rows.map(row => "2027-01,{row}\n").join("")) catch _ {
+    panic("the rows should be well formed")
+  }
 }
