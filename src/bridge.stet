@@ -1,7 +1,7 @@
 // The lines that lead from the shop's total to the processor's. Each is added up from the records
 // that cause it, and none is worked out as a remainder.
 import ./amounts { Cluster }
-import ./ledger { Entry, Ledger }
+import ./ledger { Accepted, Entry, Ledger }
 import ./period { Period }
 import ./reasons { Category, Evidence, Reason }
 
@@ -48,7 +48,8 @@ pub spec fn is_overdue(entry: Entry, period: Period, evidence: Evidence) -> Bool
     and evidence.read_at > entry.at + period.lag
 }
 
-pub spec fn overdue_category(questions: [Cluster], entry: Size) -> Category {
+pub spec fn overdue_category(questions: [Cluster], accepted: Accepted, entry: Size) -> Category {
+  if accepted.entries.has(entry) { return :accepted }
   if questions.any(question => question.entries.has(entry)) { :to_settle } else { :mismatch }
 }
 
@@ -65,7 +66,12 @@ pub spec fn reports(lines: [Line], source: Source, category: Category) -> Bool {
   }
 }
 
-pub fn lines(books: Ledger, questions: [Cluster], evidence: Evidence) -> List<Line> {
+pub fn lines(
+  books: Ledger,
+  questions: [Cluster],
+  accepted: Accepted,
+  evidence: Evidence,
+) -> List<Line> {
   claim books.shop_total + result.sum(line => line.cents) == books.processor_total
   claim every line in result {
     if line.reason.category is :mismatch { evidence.is_complete }
@@ -84,7 +90,7 @@ pub fn lines(books: Ledger, questions: [Cluster], evidence: Evidence) -> List<Li
   // What's overdue in complete listings is never passed off as lag, or left out.
   claim every at, entry in books.entries {
     if evidence.is_complete and is_overdue(entry, books.period, evidence) {
-      reports(result, :entry(at), overdue_category(questions, at))
+      reports(result, :entry(at), overdue_category(questions, accepted, at))
     }
   }
 
@@ -92,13 +98,18 @@ pub fn lines(books: Ledger, questions: [Cluster], evidence: Evidence) -> List<Li
     if reports(result, :entry(at), :mismatch) { may_be_missing(books, questions, at) }
   }
 
-  claim books.is_answered() or any line in result { line.reason.is_unsettled() }
+  claim books.is_answered(accepted) or any line in result { line.reason.is_unsettled() }
 
-  by_reason(all_items(books, questions, evidence))
+  by_reason(all_items(books, questions, accepted, evidence))
 }
 
 // Returns an item for each record or link that makes the totals differ.
-fn all_items(books: Ledger, questions: [Cluster], evidence: Evidence) -> List<Item> {
+fn all_items(
+  books: Ledger,
+  questions: [Cluster],
+  accepted: Accepted,
+  evidence: Evidence,
+) -> List<Item> {
   claim books.shop_total + result.sum(item => item.cents) == books.processor_total
   claim every item in result {
     item.is_backed(books) and if item.reason.category is :mismatch { evidence.is_complete }
@@ -107,7 +118,8 @@ fn all_items(books: Ledger, questions: [Cluster], evidence: Evidence) -> List<It
   claim every at, entry in books.entries {
     if evidence.is_complete and is_overdue(entry, books.period, evidence) {
       any item in result {
-        item.source == :entry(at) and item.reason.category == overdue_category(questions, at)
+        item.source == :entry(at)
+          and item.reason.category == overdue_category(questions, accepted, at)
       }
     }
   }
@@ -119,12 +131,12 @@ fn all_items(books: Ledger, questions: [Cluster], evidence: Evidence) -> List<It
   }
 
   claim every item in result { item.is_timed(books) }
-  claim books.is_answered() or any item in result { item.reason.is_unsettled() }
+  claim books.is_answered(accepted) or any item in result { item.reason.is_unsettled() }
 
   asked_movements = Set.of(questions.flat_map(question => question.movements))
   items = link_items(books)
-    + entry_items(books, questions, evidence)
-    + movement_items(books, asked_movements, evidence)
+    + entry_items(books, questions, accepted, evidence)
+    + movement_items(books, asked_movements, accepted, evidence)
   items.filter(item => item.cents != 0)
 }
 
@@ -146,7 +158,12 @@ fn link_items(books: Ledger) -> List<Item> {
   items
 }
 
-fn entry_items(books: Ledger, questions: [Cluster], evidence: Evidence) -> List<Item> {
+fn entry_items(
+  books: Ledger,
+  questions: [Cluster],
+  accepted: Accepted,
+  evidence: Evidence,
+) -> List<Item> {
   claim result.sum(item => item.cents)
     == -books.entries.sum(entry => entry.open_in(books.period.month))
   claim every item in result {
@@ -154,7 +171,7 @@ fn entry_items(books: Ledger, questions: [Cluster], evidence: Evidence) -> List<
   }
 
   claim every item in result { item.is_backed(books) }
-  claim every item in result { item.reason.is_unsettled() }
+  claim every at, item in result { accepted.entries.has(at) or item.reason.is_unsettled() }
   claim every at, item in result {
     if item.reason.category is :mismatch {
       every question in questions { not question.entries.has(at) }
@@ -165,21 +182,31 @@ fn entry_items(books: Ledger, questions: [Cluster], evidence: Evidence) -> List<
   claim every at, item in result {
     item.source == :entry(at)
       and if evidence.is_complete and is_overdue(books.entries[at], books.period, evidence) {
-        item.reason.category == overdue_category(questions, at)
+        item.reason.category == overdue_category(questions, accepted, at)
       }
   }
 
   asked = Set.of(questions.flat_map(question => question.entries))
   var items = List<Item>()
   for at, entry in books.entries {
-    reason = reasons.for_entry(entry, asked.has(at), books.period, evidence)
+    reason: Reason = if accepted.entries.has(at) {
+      :entry_accepted
+    } else {
+      reasons.for_entry(entry, asked.has(at), books.period, evidence)
+    }
+
     items.push(Item { reason, source: :entry(at), cents: -entry.open_in(books.period.month) })
   }
 
   items
 }
 
-fn movement_items(books: Ledger, asked: Set<Size>, evidence: Evidence) -> List<Item> {
+fn movement_items(
+  books: Ledger,
+  asked: Set<Size>,
+  accepted: Accepted,
+  evidence: Evidence,
+) -> List<Item> {
   claim result.sum(item => item.cents) == books.movements.sum(
     movement => movement.open_in(books.period.month) - movement.fee_in(books.period.month)
   )
@@ -188,8 +215,10 @@ fn movement_items(books: Ledger, asked: Set<Size>, evidence: Evidence) -> List<I
   }
 
   claim every item in result { item.is_backed(books) and item.source is :movement(_) }
-  claim every movement in books.movements {
-    if movement.payment.kind is not :fee and movement.open_in(books.period.month) != 0 {
+  claim every at, movement in books.movements {
+    if movement.payment.kind is not :fee
+        and not accepted.movements.has(at)
+        and movement.open_in(books.period.month) != 0 {
       any item in result { item.cents != 0 and item.reason.is_unsettled() }
     }
   }
@@ -197,8 +226,12 @@ fn movement_items(books: Ledger, asked: Set<Size>, evidence: Evidence) -> List<I
   month = books.period.month
   var items = List<Item>()
   for at, movement in books.movements {
-    sold_at = movement.owner.map(owner => books.orders[owner.order].placed_at)
-    reason = reasons.for_movement(movement, sold_at, asked.has(at), books.period, evidence)
+    reason: Reason = if accepted.movements.has(at) {
+      :payment_accepted
+    } else {
+      reasons.for_movement(movement, books.sold_at(movement), asked.has(at), books.period, evidence)
+    }
+
     items.push(Item { reason, source: :movement(at), cents: movement.open_in(month) })
     items.push(Item {
       reason: :payment_fees,

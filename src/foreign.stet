@@ -1,7 +1,7 @@
 // Payments in another currency. They pay for nothing and count in no total, but whatever is still
 // owed on an order that one of them counts for goes to a person.
 import ./amounts { Cluster }
-import ./ledger { Entry, Ledger }
+import ./ledger { Accepted, Entry, Ledger }
 import ./records { Kind, Order, Payment }
 
 // The payments that count for an order, by its id and their kind.
@@ -73,10 +73,11 @@ pub fn Foreign.new(payments: [Payment], books: Ledger) -> Foreign {
   Foreign { by_key }
 }
 
-// Adds a question for each order's sale, or its refunds, that are named, still open and in none.
-pub fn Foreign.ask(self, books: Ledger, edit questions: List<Cluster>) {
+// Adds a question for each order's sale, or its refunds, that are named, still open, not accepted
+// and in none.
+pub fn Foreign.ask(self, books: Ledger, accepted: Accepted, edit questions: List<Cluster>) {
   claim every at, entry in books.entries {
-    if entry.open > 0 and @has_any_for(entry, books.orders) {
+    if entry.open > 0 and not accepted.entries.has(at) and @has_any_for(entry, books.orders) {
       any question in questions { question.entries.has(at) }
     }
   }
@@ -84,7 +85,7 @@ pub fn Foreign.ask(self, books: Ledger, edit questions: List<Cluster>) {
   asked = Set.of(questions.flat_map(question => question.entries))
   var added = Map<(Text, Kind), Cluster>()
   for at, entry in books.entries {
-    if entry.open == 0 or asked.has(at) { continue }
+    if entry.open == 0 or accepted.entries.has(at) or asked.has(at) { continue }
     key = key_of(books, at)
     if @by_key.has(key) { added.get_or_insert(key, Cluster {}).entries.push(at) }
   }

@@ -23,6 +23,9 @@ pub data Link {
   moved_at: Moment,
 }
 
+// The entries and movements whose open part a person has accepted as it is.
+pub data Accepted { entries: Set<Size> = Set(), movements: Set<Size> = Set() }
+
 pub type Ledger {
   pub readonly period: Period,
   pub readonly orders: List<Order>,
@@ -92,11 +95,14 @@ pub spec fn Ledger.has_guesses(self) -> Bool {
   }
 }
 
-// Every sale, refund and payment in the month has its other side, to the cent.
-pub spec fn Ledger.is_answered(self) -> Bool {
-  (every entry in @entries { entry.open == 0 or not @period.month.has(entry.at) })
-    and every movement in @movements {
+// Every sale, refund and payment in the month has its other side, to the cent, or is accepted.
+pub spec fn Ledger.is_answered(self, accepted: Accepted) -> Bool {
+  (every at, entry in @entries {
+    entry.open == 0 or accepted.entries.has(at) or not @period.month.has(entry.at)
+  })
+    and every at, movement in @movements {
       movement.open == 0
+        or accepted.movements.has(at)
         or movement.payment.kind is :fee
         or not @period.month.has(movement.payment.created_at)
     }
@@ -225,6 +231,11 @@ fn entries_of_order(at: Size, order: Order, period: Period) -> List<Entry> {
 
 fn open_entry(order: Size, kind: Kind, at: Moment, cents: Cents) -> Entry {
   Entry { order, kind, at, cents, open: cents }
+}
+
+// Returns when a movement's order was placed, if it has one.
+pub fn Ledger.sold_at(self, movement: Movement) -> Moment? {
+  movement.owner.map(owner => @orders[owner.order].placed_at)
 }
 
 // Gives a movement to an order, for good.

@@ -74,7 +74,7 @@ fn run(options: Options) -> Exit {
   claim if succeeds and result is :explained {
     last explain(_, _, span, began) returned explained
       and began >= span.month.end
-      and explained.books.is_answered()
+      and explained.books.is_answered(explained.review.accepted)
   }
 
   local = tzdata.load(options.zone) else fail stop(:bad_usage, "--zone isn't a known time zone")

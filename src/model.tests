@@ -18,6 +18,9 @@ pub data Model {
   booked: List<Booked> = [],
   moved: List<Moved> = [],
   undecided: List<Way> = [],
+  accepted_booked: List<Int> = [],
+  accepted_moved: List<Int> = [],
+  verdicts: List<(Int, Bool)> = [],  // a row's line, and whether it's applied
   differences: List<(Reason, Int)> = [],
 }
 
@@ -30,6 +33,7 @@ pub fn reconciled(month: Month) -> Model {
     if month.evidence.is_complete { model.match_amounts(kind) }
   }
 
+  for row in month.decided { model.judge(row) }
   model.explain_leftovers()
   model.differences.retain(((_, cents)) => cents != 0)
   model
@@ -229,6 +233,37 @@ fn Model.doubts(self, way: Way) -> Bool {
   })
 }
 
+fn Model.judge(edit self, row: Decision) {
+  if row.month != @month.period.name or row.action is :match_payment | :stray { return }
+  @verdicts.push((row.line, @accept(row)))
+}
+
+fn Model.accept(edit self, row: Decision) -> Bool {
+  month = @month.period.month
+  if row.action is :accept_payment {
+    at = @moved.find_where(moved => moved.payment.id == row.payment) else return false
+    is_exact = within(month, @moved[at].payment.created_at) and @moved[at].open == row.cents
+    if not is_exact or @why_moved(at).category is not :mismatch { return false }
+    @accepted_moved.push(at)
+    return true
+  }
+
+  kind: Kind = if row.action is :accept_sale { :charge } else { :refund }
+  left = List.filled_by(@booked.size, at => Int(at)).filter(at => {
+    booked = @booked[at]
+    booked.order == row.order
+      and booked.kind == kind
+      and within(month, booked.at)
+      and booked.open > 0
+  })
+
+  is_held = left.any(at => @is_recent(@booked[at].at) or @undecided.any(way => way.booked == at))
+  if is_held or not @month.evidence.is_complete { return false }
+  if left.sum(at => @booked[at].open) != row.cents { return false }
+  @accepted_booked.append(left)
+  true
+}
+
 fn Model.explain_leftovers(edit self) {
   for at, booked in @booked {
     @differences.push((@why_booked(at), -@worth(booked.kind, booked.at, booked.open)))
@@ -251,6 +286,7 @@ fn Model.counts_for(self, foreign: Payment) -> Text? {
 }
 
 pub fn Model.is_asked(self, at: Int) -> Bool {
+  if @accepted_booked.has(at) { return false }
   booked = @booked[at]
   is_named =
     @month.foreign.any(other => other.kind == booked.kind and @counts_for(other) == booked.order)
@@ -260,6 +296,7 @@ pub fn Model.is_asked(self, at: Int) -> Bool {
 
 fn Model.why_booked(self, at: Int) -> Reason {
   booked = @booked[at]
+  if @accepted_booked.has(at) { return :entry_accepted }
   if not @month.evidence.is_complete { return :entry_unconfirmed }
   if @is_asked(at) { return :entry_in_question }
   if @is_recent(booked.at) { return :awaiting_processor }
@@ -270,6 +307,7 @@ fn Model.why_booked(self, at: Int) -> Reason {
 fn Model.why_moved(self, at: Int) -> Reason {
   moved = @moved[at]
   kind = moved.payment.kind
+  if @accepted_moved.has(at) { return :payment_accepted }
   if kind is :fee { return :account_fees }
   if not @month.evidence.is_complete { return :payment_unconfirmed }
   if @undecided.any(way => way.moved.has(at)) { return :payment_in_question }

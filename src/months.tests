@@ -1,7 +1,7 @@
 // Small random months, crowded with equal amounts and close times so that ties are common.
 import random { Rng }
 import time
-import ./decisions { Decision }
+import ./decisions { Action, Decision }
 import ./period { Period }
 import ./reasons { Evidence }
 import ./records { Kind, Order, Payment }
@@ -31,7 +31,8 @@ pub fn draw(seed: u64, count: Size) -> List<Month> {
 pub fn draw_decided(seed: u64, count: Size) -> List<Month> {
   var rng = random.new(~seed), months = draw(seed, count)
   for edit month in months {
-    for payment in (month.payments + month.foreign).map(listed => "{listed.id}") + ["gone"] {
+    payment_ids = (month.payments + month.foreign).map(listed => "{listed.id}") + ["gone"]
+    for payment in payment_ids {
       if rng.below(4) > 0 { continue }
       row = Decision {
         line: month.decided.size + 2,
@@ -48,9 +49,28 @@ pub fn draw_decided(seed: u64, count: Size) -> List<Month> {
         }
       )
     }
+
+    for sale in month.orders.map(listed => "{listed.id}") + ["gone"] {
+      for action in [Action.accept_sale, :accept_refund] {
+        if rng.below(2) == 0 {
+          month.decided.push(Decision { ..accepting(edit rng, month, action), order: sale })
+        }
+      }
+    }
+
+    for payment in payment_ids {
+      if rng.below(2) == 0 {
+        month.decided.push(Decision { ..accepting(edit rng, month, :accept_payment), payment })
+      }
+    }
   }
 
   months
+}
+
+fn accepting(edit rng: Rng, month: Month, action: Action) -> Decision {
+  line = month.decided.size + 2
+  Decision { line, month: row_month(edit rng), action, cents: 1 + rng.below(4), note: "Why" }
 }
 
 fn row_month(edit rng: Rng) -> time.YearMonth {

@@ -15,6 +15,7 @@ pub fn Span.counted(self, moment: Moment, cents: Int) -> Int {
 }
 
 pub data Period {
+  name: time.YearMonth,
   month: Span,
   margins: Span,  // the month with its margins
   window: Span,   // all that's read, which goes twice the lag beyond the margins
@@ -59,7 +60,7 @@ pub fn of_month(month: time.YearMonth, local: Zone, margin: Days, lag: Days) -> 
   }
 
   window = Span { start: margins.start - 48h * lag, end: margins.end + 48h * lag }
-  Period { month: span, margins, window, lag: 24h * lag }
+  Period { name: month, month: span, margins, window, lag: 24h * lag }
 }
 
 pub fn gap(a: Moment, b: Moment) -> Duration {

@@ -6,6 +6,7 @@ pub table Category | title: Str                               | needs_person: Bo
   fees             | "Fees"                                   | false
   lag              | "Ordinary lag"                           | false
   beyond_lag       | "Matched, but beyond the lag"            | false
+  accepted         | "Accepted by a person"                   | false
   mismatch         | "Mismatches"                             | true
   to_settle        | "For a person to settle"                 | true
   unconfirmed      | "Unconfirmed, as a listing is cut short" | true
@@ -33,6 +34,8 @@ pub table Reason            | category: Category | title: Str {
   far_refund_sent_later     | :beyond_lag        | "Refund issued this month, sent after it"
   far_refund_issued_earlier | :beyond_lag        | "Refund sent this month, issued before it"
   far_refund_issued_later   | :beyond_lag        | "Refund sent this month, issued after it"
+  entry_accepted            | :accepted          | "Sales and refunds"
+  payment_accepted          | :accepted          | "Payments"
   unpaid                    | :mismatch          | "Unpaid orders"
   underpaid                 | :mismatch          | "Orders paid only in part"
   refund_not_sent           | :mismatch          | "Refunds that the processor didn't send"

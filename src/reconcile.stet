@@ -8,11 +8,13 @@ import ./period { Period }
 import ./reasons { Evidence }
 import ./records { Order, Payment }
 import ./references
+import ./verdicts { Review }
 
 pub data Reconciliation {
   books: Ledger,
   questions: List<Cluster>,
   foreign: Foreign,
+  review: Review,
   lines: List<Line>,
   is_final: Bool,  // the month is over, and nothing in it is too recent to judge
 }
@@ -39,10 +41,15 @@ pub fn run(
     every item in line.items { item.is_timed(result.books) }
   }
 
-  // An unpaid order in complete listings is a mismatch, unless a person is asked about it.
+  // An unpaid order in complete listings is a mismatch, unless a person is asked about it or has
+  // accepted it.
   claim every at, entry in result.books.entries {
     if evidence.is_complete and bridge.is_overdue(entry, period, evidence) {
-      bridge.reports(result.lines, :entry(at), bridge.overdue_category(result.questions, at))
+      bridge.reports(
+        result.lines,
+        :entry(at),
+        bridge.overdue_category(result.questions, result.review.accepted, at),
+      )
     }
   }
 
@@ -58,7 +65,7 @@ pub fn run(
   // A final report leaves nothing waiting for its other side, unless a person is told.
   claim if result.is_final {
     evidence.read_at >= period.month.end
-      and (result.books.is_answered()
+      and (result.books.is_answered(result.review.accepted)
         or any line in result.lines { line.reason.category.needs_person })
   }
 
@@ -123,13 +130,14 @@ pub fn run(
     decisions.rulings(decided),
   )
   var questions = match_all(edit books, evidence)
+  review = verdicts.review(books, questions, evidence, decided)
   others = Foreign(in_other_currencies, books)
-  if evidence.is_complete { others.ask(books, edit questions) }
+  if evidence.is_complete { others.ask(books, review.accepted, edit questions) }
 
-  lines = bridge.lines(books, questions, evidence)
+  lines = bridge.lines(books, questions, review.accepted, evidence)
   is_final =
     evidence.read_at >= period.month.end and not lines.any(line => line.reason.is_too_recent())
-  Reconciliation { books, questions, foreign: others, lines, is_final }
+  Reconciliation { books, questions, foreign: others, review, lines, is_final }
 }
 
 // A partial listing may lack a match that's just as good, so then only rulings and references
@@ -156,7 +164,9 @@ fn match_all(edit books: Ledger, evidence: Evidence) -> List<Cluster> {
 }
 
 pub fn Reconciliation.needs_person(self) -> Bool {
-  claim result == any line in @lines { line.reason.category is not :fees | :lag | :beyond_lag }
+  claim result == any line in @lines {
+    line.reason.category is not :fees | :lag | :beyond_lag | :accepted
+  }
 
   @lines.any(line => line.reason.category.needs_person)
 }

@@ -318,6 +318,8 @@ test "the matches, the questions and every line of the bridge agree with the mod
       == List.filled_by(plain.booked.size, at => Int(at)).filter(at => plain.is_asked(at))
     expect outcome.questions.flat_map(question => question.movements.map(at => Int(at))).sorted()
       == Set.of(plain.undecided.flat_map(way => way.moved)).keys().sorted()
+    expect outcome.review.verdicts.map(verdict => (Int(verdict.row.line), verdict.refusal is none))
+      == plain.verdicts
     for way in plain.undecided {
       expect outcome.questions.any(question => {
         question.entries.has(way.booked) and way.moved.all(at => question.movements.has(at))
@@ -329,6 +331,29 @@ test "the matches, the questions and every line of the bridge agree with the mod
       expected = plain.differences.filter(((why, _)) => why == reason)
       expect items.map(item => item.cents).sorted() == expected.map(((_, cents)) => cents).sorted()
     }
+  }
+}
+
+test "no decision changes a total, and accepting changes no match" (seed: u64) {
+  for month in months.draw_decided(seed, 50) {
+    books = reconciled(month).books
+    undecided = reconciled(Month { ..month, decided: [] }).books
+    expect books.shop_total == undecided.shop_total
+      and books.processor_total == undecided.processor_total
+
+    rulings = month.decided.filter(row => not row.action.accepts)
+    unaccepted = reconciled(Month { ..month, decided: rulings }).books
+    expect books.movements == unaccepted.movements and books.links == unaccepted.links
+  }
+}
+
+test "the accepted lines come to just the amounts of the rows that are applied" (seed: u64) {
+  for month in months.draw_decided(seed, 50) {
+    outcome = reconciled(month)
+    applied = outcome.review.verdicts.filter(verdict => verdict.refusal is none)
+    items =
+      outcome.lines.filter(line => line.reason.category is :accepted).flat_map(line => line.items)
+    expect items.sum(item => item.cents.abs()) == applied.sum(verdict => verdict.row.cents)
   }
 }
 
@@ -350,8 +375,10 @@ test "a report is final unless its month or a record's lag isn't over, and alway
 
 test "the random months reach every line of the bridge, and ties of each kind and rank" {
   models = months.draw(1, 5000).map(month => model.reconciled(month))
+  decided_models = months.draw_decided(1, 200).map(month => model.reconciled(month))
   for reason in Reason.all {
-    expect models.any(plain => plain.differences.any(((why, _)) => why == reason))
+    drawn = if reason.category is :accepted { decided_models } else { models }
+    expect drawn.any(plain => plain.differences.any(((why, _)) => why == reason))
   }
 
   for kind in [Kind.charge, :refund] {

@@ -160,9 +160,10 @@ fn rows_under(category: Category, bridge_rows: [Text]) -> List<Text> {
 test "each line of the bridge is the count and the sum of records that the report prints" (
   seed: u64,
 ) {
-  for month in months.draw(seed, 20) {
-    outcome =
-      reconcile.run(month.period, month.orders, month.payments, month.evidence, month.foreign)
+  for month in months.draw(seed, 20) + months.draw_decided(seed, 20) {
+    outcome = reconcile.run(
+      month.period, month.orders, month.payments, month.evidence, month.foreign, month.decided,
+    )
     text = sections(outcome, Zone.new_utc())
     rows = rows_of(text)
     (_, some(ending)) = text.cut_text("\nBRIDGE\n") else panic("every report has a bridge")
