@@ -234,8 +234,17 @@ fn Model.doubts(self, way: Way) -> Bool {
 }
 
 fn Model.judge(edit self, row: Decision) {
-  if row.month != @month.period.name or row.action is :match_payment | :stray { return }
-  @verdicts.push((row.line, @accept(row)))
+  is_this_month = row.month == @month.period.name
+  if row.action is not :match_payment | :stray {
+    if is_this_month { @verdicts.push((row.line, @accept(row))) }
+    return
+  }
+
+  named = @moved.filter(moved => moved.payment.id == row.payment)
+  if is_this_month or named.size > 0 or @month.foreign.any(other => other.id == row.payment) {
+    has_order = row.action is :stray or @month.orders.any(sale => sale.id == row.order)
+    @verdicts.push((row.line, has_order and named.any(moved => moved.payment.kind is not :fee)))
+  }
 }
 
 fn Model.accept(edit self, row: Decision) -> Bool {

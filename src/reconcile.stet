@@ -130,7 +130,7 @@ pub fn run(
     decisions.rulings(decided),
   )
   var questions = match_all(edit books, evidence)
-  review = verdicts.review(books, questions, evidence, decided)
+  review = verdicts.review(books, questions, evidence, in_other_currencies, decided)
   others = Foreign(in_other_currencies, books)
   if evidence.is_complete { others.ask(books, review.accepted, edit questions) }
 
@@ -164,9 +164,16 @@ fn match_all(edit books: Ledger, evidence: Evidence) -> List<Cluster> {
 }
 
 pub fn Reconciliation.needs_person(self) -> Bool {
-  claim result == any line in @lines {
-    line.reason.category is not :fees | :lag | :beyond_lag | :accepted
-  }
+  claim result
+    == ((any line in @lines {
+      line.reason.category is not :fees | :lag | :beyond_lag | :accepted
+    })
+      or any verdict in @review.verdicts {
+        verdict.row.month == @books.period.name and verdict.refusal is not none
+      })
 
   @lines.any(line => line.reason.category.needs_person)
+    or @review.verdicts.any(
+      verdict => verdict.row.month == @books.period.name and verdict.refusal is not none
+    )
 }

@@ -6,6 +6,7 @@ import ./ledger { Basis, Entry, Ledger, Movement }
 import ./reasons { Category }
 import ./reconcile { Reconciliation }
 import ./records { Payment }
+import ./verdicts { Refusal, Verdict }
 
 type Money = Decimal(2)
 
@@ -13,9 +14,9 @@ const amount_width = 15
 const title_width = 62
 
 // Returns every section of the report, with times as they were in `local`.
-pub fn sections(outcome: Reconciliation, local: Zone) -> Text {
+pub fn sections(outcome: Reconciliation, local: Zone, has_decisions: Bool = false) -> Text {
   page = Page { books: outcome.books, local }
-  [
+  var texts: List<Text> = [
     section("MATCHED", page.groups()),
     section("ACROSS THE MONTH'S EDGES", page.details(outcome.lines, is_crossing)),
     section("LEFT OVER AT THE SHOP", page.details(outcome.lines, is_shop_leftover)),
@@ -24,8 +25,13 @@ pub fn sections(outcome: Reconciliation, local: Zone) -> Text {
       page.details(outcome.lines, item => is_processor_leftover(item, outcome.books)),
     ),
     section("FOR A PERSON TO SETTLE", page.questions(outcome)),
-    section("BRIDGE", [bridge_table(outcome)]),
-  ].join("\n")
+  ]
+  if has_decisions {
+    texts.push(section("DECISIONS", verdict_blocks(outcome.review.verdicts)))
+  }
+
+  texts.push(section("BRIDGE", [bridge_table(outcome)]))
+  texts.join("\n")
 }
 
 fn section(title: Str, blocks: [Text]) -> Text {
@@ -47,6 +53,35 @@ fn is_processor_leftover(item: Item, books: Ledger) -> Bool {
   // A fee is shown on its payment's row, but a payment with no amount and no order has no other.
   movement = books.movements[at]
   movement.payment.amount_cents == 0 and movement.owner is none
+}
+
+fn verdict_blocks(verdicts: [Verdict]) -> List<Text> {
+  if verdicts.is_empty() { [] } else { [verdicts.map(verdict => verdict_row(verdict)).join("")] }
+}
+
+// The file's own text comes last and is cleaned, so that it can't pass for a verdict or a row.
+fn verdict_row(verdict: Verdict) -> Text {
+  row = verdict.row
+  var about = "{row.month} {row.action.word}"
+  if row.action.has_order { about.add(", order {row.order}") }
+  if row.action.has_payment { about.add(", payment {row.payment}") }
+  if row.action.accepts { about.add(", {money(row.cents)}") }
+  if not row.note.is_blank() { about.add(", note: {row.note}") }
+  said = verdict.refusal.map(refusal => "NOT APPLIED ({explain(refusal)})") else "applied"
+  "    line {row.line}  {said}  {printf.replace_control_chars(about)}\n"
+}
+
+fn explain(refusal: Refusal) -> Text {
+  match refusal {
+    :no_order => "the order isn't listed in the report's currency"
+    :no_payment => "the payment isn't listed in the report's currency"
+    :account_fee => "the payment is an account fee"
+    :nothing_left => "nothing is left over on it in this month"
+    :unconfirmed => "it's unconfirmed, as a listing is cut short"
+    :in_question => "it's in a question that match or stray has to settle first"
+    :too_recent => "it's too recent to judge until the lag has passed"
+    :other_amount(left) => "what's left over is {money(left)}"
+  }
 }
 
 fn bridge_table(outcome: Reconciliation) -> Text {

@@ -1,7 +1,7 @@
 import ./months
 import ./reasons { Evidence, Reason }
 import ./records { Kind, Order, Payment }
-import ./samples { charge, day, january, order, refund }
+import ./samples { charge, day, decided, january, order, refund }
 
 fn shown(orders: [Order], payments: [Payment]) -> Text {
   evidence = Evidence { is_complete: true, read_at: day(60) }
@@ -91,6 +91,53 @@ test "a payment that's nothing but a fee is listed" {
 test "a service's text can't add a row or reach the terminal" {
   text = shown([order("A\nBRIDGE\u{1b}[2J", day(5), 100)], [])
   expect text.lines().count(line => line.starts_with("BRIDGE")) == 1 and not text.contains("\u{1b}")
+}
+
+test "a row is shown with its line, its verdict and its contents, and can't add a row" {
+  rows = decided([
+    "match,A,p,,Customer's receipt",
+    "stray,,q,,",
+    "accept-sale,B,,1200.5,\"Cash\nBRIDGE\"",
+    "accept-payment,,q,4,Stall",
+  ])
+  orders = [order("A", day(5), 1000), order("B", day(5), 120_050)]
+  payments = [charge("p", day(5), 1000), charge("q", day(5), 450)]
+  evidence = Evidence { is_complete: true, read_at: day(60) }
+  outcome = reconcile.run(january(), orders, payments, evidence, decided: rows)
+  expect sections(outcome, Zone.new_utc(), has_decisions: true) == """
+    MATCHED
+        shop sale    2027-01-05 12:00           10.00  order A
+          charge     2027-01-05 12:00           10.00  p, for A by decision
+
+    ACROSS THE MONTH'S EDGES
+      none
+
+    LEFT OVER AT THE SHOP
+      Accepted by a person: Sales and refunds
+        shop sale    2027-01-05 12:00        1,200.50  order B
+
+    LEFT OVER AT THE PROCESSOR
+      Mismatches: Charges with no sale in the month or its margins
+          charge     2027-01-05 12:00            4.50  q
+
+    FOR A PERSON TO SETTLE
+      none
+
+    DECISIONS
+        line 2  applied  2027-01 match, order A, payment p, note: Customer's receipt
+        line 3  applied  2027-01 stray, payment q
+        line 4  applied  2027-01 accept-sale, order B, 1,200.50, note: Cash\u{fffd}BRIDGE
+        line 6  NOT APPLIED (what's left over is 4.50)  2027-01 accept-payment, payment q, 4.00, note: Stall
+
+    BRIDGE
+      Shop's sales less refunds                                             1,210.50
+      Accepted by a person
+        Sales and refunds (1)                                              -1,200.50
+      Mismatches
+        Charges with no sale in the month or its margins (1)                    4.50
+      Processor's charges less refunds and fees                                14.50
+
+    """
 }
 
 expect money(-5) == "-0.05" and money(-123_456_789) == "-1,234,567.89" and money(0) == "0.00"

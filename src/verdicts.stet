@@ -4,7 +4,7 @@ import ./amounts { Cluster }
 import ./decisions { Decision }
 import ./ledger { Accepted, Entry, Ledger }
 import ./reasons { Evidence, Reason }
-import ./records { Kind }
+import ./records { Kind, Payment }
 
 // Why a row isn't applied.
 pub type Refusal =
@@ -20,15 +20,24 @@ pub type Refusal =
 pub data Verdict { row: Decision, refusal: Refusal? }
 pub data Review { verdicts: List<Verdict> = [], accepted: Accepted = Accepted {} }
 
-// Judges this month's rows. `ties` are the questions that the matching left, without those that
-// only a payment in another currency raises, since those don't stand in a row's way.
-pub fn review(books: Ledger, ties: [Cluster], evidence: Evidence, rows: [Decision]) -> Review {
+// Judges this month's rows, and other months' rulings on payments that are listed in any currency.
+// `ties` are the questions that the matching left, without those that only a payment in another
+// currency raises, since those don't stand in a row's way.
+pub fn review(
+  books: Ledger,
+  ties: [Cluster],
+  evidence: Evidence,
+  left_out: [Payment],
+  rows: [Decision],
+) -> Review {
   if rows.is_empty() { return Review {} }
 
   leftovers = Leftovers(books, ties, evidence)
+  left_out_ids = Set.of(left_out.map(payment => "{payment.id}"))
   var verdicts = List<Verdict>(), accepted = Accepted {}
   for row in rows {
-    if row.month != books.period.name or not row.action.accepts { continue }
+    is_listed = leftovers.movement_by_id.has(row.payment) or left_out_ids.has(row.payment)
+    if row.month != books.period.name and (row.action.accepts or not is_listed) { continue }
     refusal = leftovers.unlisted(row) else leftovers.accept(row, edit accepted)
     verdicts.push(Verdict { row, refusal })
   }

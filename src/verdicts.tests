@@ -82,3 +82,24 @@ test "an account fee, or what isn't listed in the currency, isn't accepted" {
   rows: [Str] = ["accept-payment,,f,5,Why", "accept-payment,,x,5,Why", "accept-sale,Z,,5,Why"]
   expect judged([], payments, rows) == "account_fee, no_payment, no_order; account_fees -500"
 }
+
+test "a match or a stray is applied if what it names is listed, and is no account fee" {
+  orders = [order("A", day(5), 1000)]
+  payments = [charge("p", day(5), 1000), Payment { ..charge("f", day(5), 500), kind: :fee }]
+  (row, verdict) = each(
+    ("match,A,p,,", "applied"),
+    ("stray,,p,,", "applied"),
+    ("match,Z,p,,", "no_order"),
+    ("match,A,P,,", "no_payment"),
+    ("stray,,p ,,", "no_payment"),
+    ("match,A,f,,", "account_fee"),
+    ("stray,,f,,", "account_fee"),
+  )
+  expect judged(orders, payments, [row]).starts_with("{verdict};")
+}
+
+test "a row on a payment in another currency changes nothing, and its order isn't called unpaid" {
+  row = each("match,A,x,,", "stray,,x,,")
+  expect judged([order("A", day(5), 1000)], [in_euros(charge("x", day(5), 900, "A"))], [row])
+    == "no_payment; entry_in_question -1000"
+}
