@@ -9,6 +9,7 @@ import system
 import time
 import tzdata
 import web
+import ./decisions { Decision }
 import ./period { Days, Period }
 import ./reasons { Evidence }
 import ./reconcile { Reconciliation }
@@ -18,6 +19,9 @@ import ./services { LeftOut, Listings }
 // Both services are only ever read.
 claim never uses network except [web.Client.get_json]
 
+// So is the decisions file.
+claim never uses files except [files.read]
+
 // Explains why a shop's sales for a month differ from what its payment processor reports.
 data Options {
   month: time.YearMonth,  // such as 2027-01
@@ -25,6 +29,7 @@ data Options {
   lag: Days = 3,          // how long one side may ordinarily take to follow the other
   margin: Days = 7,       // how far to look for a match on either side of the month
   currency: Text?,        // leave out records in any other currency
+  decisions: cli.File?,   // a CSV file of your matches, stray payments and accepted leftovers
 } where margin >= 2 * lag, "--margin has to be at least twice --lag, or a tie could go unseen"
 
 Options is cli.Cli {
@@ -32,7 +37,8 @@ Options is cli.Cli {
   zone as "--zone NAME",
   lag as "--lag DAYS",
   margin as "--margin DAYS",
-  currency as "--currency CODE"
+  currency as "--currency CODE",
+  decisions as "--decisions FILE"
 }
 
 table Exit     | code: u8 {
@@ -59,12 +65,13 @@ fn main() -> u8 {
 
 fn run(options: Options) -> Exit {
   // The report on a listing that was cut short calls nothing unpaid.
-  claim before report.sections(shown, _) {
+  claim before report.sections(shown, _, _) {
     last services.Services.read returned listed
       and (listed.is_whole() or every line in shown.lines { line.reason.category is not :mismatch })
   }
 
-  // The month only passes as explained if both listings are whole, and no line needs a person.
+  // The month only passes as explained if both listings are whole, and no line or row needs a
+  // person.
   claim if succeeds and result is :explained {
     (last services.Services.read returned listed and listed.is_whole())
       and (last explain returned explained and not explained.needs_person())
@@ -72,7 +79,7 @@ fn run(options: Options) -> Exit {
 
   // Nor does it pass before it's over, or while a record in it is waiting for its other side.
   claim if succeeds and result is :explained {
-    last explain(_, _, span, began) returned explained
+    last explain(_, _, span, began, _) returned explained
       and began >= span.month.end
       and explained.books.is_answered(explained.review.accepted)
   }
@@ -81,6 +88,7 @@ fn run(options: Options) -> Exit {
   dates = period.of_month(options.month, local, options.margin, options.lag)
     else fail stop(:bad_usage, "the month's margins are outside the calendar")
   apis = services.from_env() catch e { fail stop(:bad_usage, "{e}") }
+  decided: List<Decision> = if options.decisions is some(file) { read_decisions(file) } else { [] }
 
   read_at = Clock.now()
   var listings = apis.read(dates.window)
@@ -91,7 +99,7 @@ fn run(options: Options) -> Exit {
 
   currency = choose_currency(listings.currencies(), options.currency, warnings.is_empty())
   left_out = if currency is some(code) { listings.keep_currency(code) } else { LeftOut {} }
-  outcome = explain(listings, left_out, dates, read_at)
+  outcome = explain(listings, left_out, dates, read_at, decided)
 
   run_again = if outcome.is_final {
     none
@@ -106,7 +114,7 @@ fn run(options: Options) -> Exit {
     warnings,
     read_at < dates.window.end,
     run_again,
-  ) + report.sections(outcome, local)
+  ) + report.sections(outcome, local, has_decisions: options.decisions is not none)
   io.write_stdout(text) catch e { fail stop(:no_report, "the report was lost: {e}") }
 
   if not warnings.is_empty() { fail stop(:cut_short, warnings.join("; ")) }
@@ -119,12 +127,30 @@ fn run(options: Options) -> Exit {
   }
 }
 
+fn read_decisions(file: cli.File) -> List<Decision> {
+  claim if succeeds { decisions.are_distinct(result) }
+
+  contents = io.read(file.path()) catch e {
+    fail stop(:bad_usage, "the decisions can't be read: {e}")
+  }
+
+  decisions.parse(contents) catch e {
+    for fault in e.faults {
+      Log.line("reconcile: line {fault.line}: {system.unquoted_line(fault.why)}")
+    }
+
+    fail stop(:bad_usage, "{file} is refused, so there's no report")
+  }
+}
+
 fn explain(
   listings: Listings,
   left_out: LeftOut,
   dates: Period,
   read_at: Moment,
+  decided: [Decision],
 ) -> Reconciliation {
+  proved require decisions.are_distinct(decided)
   claim if listings.payments.cut_short is not none or listings.orders.cut_short is not none {
     every line in result.lines {
       line.reason is not :unpaid and line.reason.category is not :mismatch
@@ -133,7 +159,7 @@ fn explain(
 
   evidence = Evidence { is_complete: listings.warnings().is_empty(), read_at }
   reconcile.run(
-    dates, listings.orders.records, listings.payments.records, evidence, left_out.payments,
+    dates, listings.orders.records, listings.payments.records, evidence, left_out.payments, decided,
   )
 }
 
