@@ -63,10 +63,19 @@ pub spec fn asks(questions: [Cluster], entry: Size, movement: Size) -> Bool {
   }
 }
 
+// No payment that a person has ruled on is in a question.
+pub spec fn spares_rulings(questions: [Cluster], books: Ledger) -> Bool {
+  every question in questions {
+    every at in question.movements {
+      at < books.movements.size and books.movements[at].ruling is none
+    }
+  }
+}
+
 // Matches entries and movements of one kind, and returns the clusters that it couldn't decide.
 pub fn match_loose(edit books: Ledger, kind: Kind) -> List<Cluster> {
   proved require kind is not :fee
-  claim books.follows(old books)
+  claim books.follows(old books) and spares_rulings(result, books)
 
   // Nothing can beat a tie at checkout, so it's always left for a person.
   claim every tie: Tie {

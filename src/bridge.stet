@@ -37,6 +37,15 @@ pub spec fn Item.is_timed(self, books: Ledger) -> Bool {
   (@reason.category is :lag) == (link.booked_at - lag <= link.moved_at <= link.booked_at + lag)
 }
 
+// An item is called accepted just when it's the open part of something that a person has accepted.
+pub spec fn Item.is_accepted_as(self, accepted: Accepted) -> Bool {
+  (@reason.category is :accepted) == match @source {
+    :link(_) => false
+    :entry(at) => accepted.entries.has(at)
+    :movement(at) => accepted.movements.has(at) and @reason is not :payment_fees
+  }
+}
+
 pub spec fn Line.is_sum_of_items(self) -> Bool {
   @cents == @items.sum(item => item.cents) and every item in @items { item.reason == @reason }
 }
@@ -84,7 +93,7 @@ pub fn lines(
   }
 
   claim every line in result {
-    every item in line.items { item.is_timed(books) }
+    every item in line.items { item.is_timed(books) and item.is_accepted_as(accepted) }
   }
 
   // What's overdue in complete listings is never passed off as lag, or left out.
@@ -130,7 +139,7 @@ fn all_items(
     }
   }
 
-  claim every item in result { item.is_timed(books) }
+  claim every item in result { item.is_timed(books) and item.is_accepted_as(accepted) }
   claim books.is_answered(accepted) or any item in result { item.reason.is_unsettled() }
 
   asked_movements = Set.of(questions.flat_map(question => question.movements))
@@ -147,6 +156,8 @@ fn link_items(books: Ledger) -> List<Item> {
   claim every item in result {
     item.reason.category is :lag | :beyond_lag and item.is_backed(books) and item.is_timed(books)
   }
+
+  claim every item in result { item.source is :link(_) }
 
   month = books.period.month
   var items = List<Item>()
@@ -170,7 +181,7 @@ fn entry_items(
     if item.reason.category is :mismatch { evidence.is_complete }
   }
 
-  claim every item in result { item.is_backed(books) }
+  claim every item in result { item.is_backed(books) and item.is_accepted_as(accepted) }
   claim every at, item in result { accepted.entries.has(at) or item.reason.is_unsettled() }
   claim every at, item in result {
     if item.reason.category is :mismatch {
@@ -215,6 +226,7 @@ fn movement_items(
   }
 
   claim every item in result { item.is_backed(books) and item.source is :movement(_) }
+  claim every item in result { item.is_accepted_as(accepted) }
   claim every at, movement in books.movements {
     if movement.payment.kind is not :fee
         and not accepted.movements.has(at)

@@ -80,6 +80,8 @@ pub fn parse(file: [u8]) -> List<Decision> {
   }
 
   while next_row(edit reader, edit faults) {
+    invariant are_distinct(rows) and every kept in rows { first_lines.has(kept.subject()) }
+
     row = parse_row(reader.line, reader.row) catch fault {
       faults.push(fault)
       continue

@@ -38,6 +38,25 @@ pub spec fn Foreign.has_any_for(self, entry: Entry, orders: [Order]) -> Bool {
   entry.order < orders.size and @by_key.has((orders[entry.order].id, entry.kind))
 }
 
+// Each of these payments is filed under the order that it names, and so are its `refunds`.
+spec fn has_named(
+  by_key: Map<(Text, Kind), List<Payment>>,
+  payments: [Payment],
+  orders: [Order],
+  refunds: Map<Str, List<Payment>>,
+) -> Bool {
+  every payment in payments {
+    every order in orders {
+      if refers_to(payment, order, orders) {
+        by_key.has((order.id, payment.kind))
+          and if payment.kind is :charge and refunds.has(payment.id) {
+            by_key.has((order.id, :refund))
+          }
+      }
+    }
+  }
+}
+
 // The books have to be matched by now, since refunds follow their charges.
 pub fn Foreign.new(payments: [Payment], books: Ledger) -> Foreign {
   claim every payment in payments {
@@ -53,7 +72,15 @@ pub fn Foreign.new(payments: [Payment], books: Ledger) -> Foreign {
   unnamed = payments
     .filter(payment => payment.kind is :refund and payment.order_id() is none)
     .group_by(refund => refund.charge else "")
-  for payment in payments {
+  prove every refund in payments {
+    every charge: Payment {
+      if follows(refund, charge) { unnamed.has(charge.id) }
+    }
+  }
+
+  for done, payment in payments {
+    invariant has_named(by_key, payments[..done], books.orders, unnamed)
+
     reference = payment.reference else continue
     trimmed = payment.order_id() else continue
     id: Text = if ids.has(reference) { reference } else { trimmed }
@@ -63,7 +90,16 @@ pub fn Foreign.new(payments: [Payment], books: Ledger) -> Foreign {
     }
   }
 
-  for movement in books.movements {
+  for done, movement in books.movements {
+    invariant has_named(by_key, payments, books.orders, unnamed)
+    invariant every charge in books.movements[..done] {
+      if charge.payment.kind is :charge
+          and unnamed.has(charge.payment.id)
+          and charge.owner is some(owner) {
+        by_key.has((books.orders[owner.order].id, :refund))
+      }
+    }
+
     owner = movement.owner else continue
     if movement.payment.kind is :charge and unnamed.get(movement.payment.id) is some(refunds) {
       by_key.get_or_insert((books.orders[owner.order].id, :refund), []).extend(refunds)
@@ -82,9 +118,30 @@ pub fn Foreign.ask(self, books: Ledger, accepted: Accepted, edit questions: List
     }
   }
 
+  // The questions that are added have nothing that's accepted, and none of the books' payments.
+  claim every question in questions {
+    (old questions).has(question)
+      or (question.movements.is_empty()
+        and every at in question.entries { not accepted.entries.has(at) })
+  }
+
   asked = Set.of(questions.flat_map(question => question.entries))
   var added = Map<(Text, Kind), Cluster>()
   for at, entry in books.entries {
+    invariant every _, question in added {
+      question.movements.is_empty()
+        and every member in question.entries { not accepted.entries.has(member) }
+    }
+
+    invariant every done, earlier in books.entries[..at] {
+      if earlier.open > 0
+          and not accepted.entries.has(done)
+          and not asked.has(done)
+          and @has_any_for(earlier, books.orders) {
+        added.get(key_of(books, done)) is some(question) and question.entries.has(done)
+      }
+    }
+
     if entry.open == 0 or accepted.entries.has(at) or asked.has(at) { continue }
     key = key_of(books, at)
     if @by_key.has(key) { added.get_or_insert(key, Cluster {}).entries.push(at) }

@@ -115,11 +115,30 @@ pub fn run(
     }
   }
 
+  // A charge or a refund that a person has given to a listed order does go to it.
+  claim every row in decided {
+    every movement in result.books.movements {
+      if row.action is :match_payment
+          and row.payment == movement.payment.id
+          and movement.payment.kind is not :fee
+          and any order in orders { order.id == row.order } {
+        movement.owner is not none
+      }
+    }
+  }
+
   // Nothing else takes a payment from the order that it names.
   claim every movement in result.books.movements {
     movement.ruling is none or any row in decided {
       not row.action.accepts and row.payment == movement.payment.id
     }
+  }
+
+  // What's on an accepted line is just what a row asks for, and it's on no other line.
+  claim verdicts.is_as_written(result.review.accepted, result.books, decided)
+  claim verdicts.is_past_doubt(result.review.accepted, result.books, result.questions, evidence)
+  claim every line in result.lines {
+    every item in line.items { item.is_accepted_as(result.review.accepted) }
   }
 
   // Sorting keeps the order in which the services list things out of the report.
@@ -148,6 +167,7 @@ fn match_all(edit books: Ledger, evidence: Evidence) -> List<Cluster> {
   claim every movement in books.movements { references.is_placed(movement, books.orders) }
   claim references.uses_named(books, :charge) and references.uses_named(books, :refund)
   claim if not evidence.is_complete { not books.has_guesses() and result.is_empty() }
+  claim amounts.spares_rulings(result, books)
   claim books.shop_total == old books.shop_total
     and books.processor_total == old books.processor_total
 

@@ -2,7 +2,7 @@
 // here, so accepting something can't change a match or a total.
 import ./amounts { Cluster }
 import ./decisions { Decision }
-import ./ledger { Accepted, Entry, Ledger }
+import ./ledger { Accepted, Entry, Ledger, Movement }
 import ./reasons { Evidence, Reason }
 import ./records { Kind, Payment }
 
@@ -20,6 +20,73 @@ pub type Refusal =
 pub data Verdict { row: Decision, refusal: Refusal? }
 pub data Review { verdicts: List<Verdict> = [], accepted: Accepted = Accepted {} }
 
+// The entry is the sale or one of the refunds that a row asks to accept, in the row's own month.
+spec fn covers(row: Decision, books: Ledger, entry: Entry) -> Bool {
+  row.month == books.period.name
+    and books.period.month.has(entry.at)
+    and (row.action, entry.kind) is (:accept_sale, :charge) | (:accept_refund, :refund)
+    and entry.order < books.orders.size
+    and books.orders[entry.order].id == row.order
+}
+
+// All that's left over on a row's sale or refunds is accepted, and comes to just its amount.
+spec fn is_met(row: Decision, books: Ledger, accepted: Set<Size>) -> Bool {
+  row.cents == books.entries.sum(entry => if covers(row, books, entry) { entry.open } else { 0 })
+    and every at, entry in books.entries {
+      if covers(row, books, entry) and entry.open > 0 { accepted.has(at) }
+    }
+}
+
+spec fn is_for_payment(row: Decision, books: Ledger, movement: Movement) -> Bool {
+  row.month == books.period.name
+    and books.period.month.has(movement.payment.created_at)
+    and row.action is :accept_payment
+    and row.payment == movement.payment.id
+    and row.cents == movement.open
+}
+
+// Nothing is accepted but the exact amount that a row has for it.
+pub spec fn is_as_written(accepted: Accepted, books: Ledger, rows: [Decision]) -> Bool {
+  (every at, entry in books.entries {
+    if accepted.entries.has(at) {
+      any row in rows {
+        covers(row, books, entry) and is_met(row, books, accepted.entries)
+      }
+    }
+  })
+    and every at, movement in books.movements {
+      if accepted.movements.has(at) {
+        any row in rows { is_for_payment(row, books, movement) }
+      }
+    }
+}
+
+// Nothing is accepted that's unconfirmed, in a question or too recent, and nor is an account fee.
+// A charge that has an order is never too recent.
+pub spec fn is_past_doubt(
+  accepted: Accepted,
+  books: Ledger,
+  questions: [Cluster],
+  evidence: Evidence,
+) -> Bool {
+  (every at, entry in books.entries {
+    if accepted.entries.has(at) {
+      evidence.is_complete
+        and evidence.read_at > entry.at + books.period.lag
+        and every question in questions { not question.entries.has(at) }
+    }
+  })
+    and every at, movement in books.movements {
+      if accepted.movements.has(at) {
+        evidence.is_complete
+          and movement.payment.kind is not :fee
+          and (evidence.read_at > movement.payment.created_at + books.period.lag
+            or (movement.payment.kind is :charge and movement.owner is not none))
+          and every question in questions { not question.movements.has(at) }
+      }
+    }
+}
+
 // Judges this month's rows, and other months' rulings on payments that are listed in any currency.
 // `ties` are the questions that the matching left, without those that only a payment in another
 // currency raises, since those don't stand in a row's way.
@@ -30,12 +97,25 @@ pub fn review(
   left_out: [Payment],
   rows: [Decision],
 ) -> Review {
+  claim is_as_written(result.accepted, books, rows)
+  claim is_past_doubt(result.accepted, books, ties, evidence)
+
+  // Each of this month's rows gets a verdict.
+  claim every row in rows {
+    if row.month == books.period.name {
+      any verdict in result.verdicts { verdict.row == row }
+    }
+  }
+
   if rows.is_empty() { return Review {} }
 
   leftovers = Leftovers(books, ties, evidence)
   left_out_ids = Set.of(left_out.map(payment => "{payment.id}"))
   var verdicts = List<Verdict>(), accepted = Accepted {}
   for row in rows {
+    invariant is_as_written(accepted, books, rows)
+      and is_past_doubt(accepted, books, ties, evidence)
+
     is_listed = leftovers.movement_by_id.has(row.payment) or left_out_ids.has(row.payment)
     if row.month != books.period.name and (row.action.accepts or not is_listed) { continue }
     refusal = leftovers.unlisted(row) else leftovers.accept(row, edit accepted)
@@ -55,6 +135,39 @@ type Leftovers {
   tied_entries: Set<Size>,
   tied_movements: Set<Size>,
 }
+  claim every id, at in @movement_by_id {
+    at < @books.movements.size and @books.movements[at].payment.id == id
+  }
+  claim are_open_entries(@open_entries, @books, @books.entries.size)
+
+spec fn is_left(books: Ledger, entry: Entry, key: (Text, Kind)) -> Bool {
+  entry.open > 0
+    and books.period.month.has(entry.at)
+    and entry.order < books.orders.size
+    and books.orders[entry.order].id == key.0
+    and entry.kind == key.1
+}
+
+spec fn open_of(books: Ledger, at: Size) -> Int {
+  if at < books.entries.size { books.entries[at].open } else { 0 }
+}
+
+// `found` has just what's left among the first `count` entries, each once.
+spec fn are_open_entries(found: Map<(Text, Kind), List<Size>>, books: Ledger, count: Size) -> Bool {
+  count <= books.entries.size and every key: (Text, Kind) {
+    listed: [Size] = found.get(key) else []
+    (every at in listed { at < count and is_left(books, books.entries[at], key) })
+      and (every at in 0..count {
+        if is_left(books, books.entries[at], key) { listed.has(at) }
+      })
+      and listed.sum(at => open_of(books, at))
+        == books.entries[..count].sum(entry => if is_left(books, entry, key) {
+          entry.open
+        } else {
+          0
+        })
+  }
+}
 
 fn Leftovers.new(books: Ledger, ties: [Cluster], evidence: Evidence) -> Leftovers {
   var movement_by_id = Map<Text, Size>()
@@ -73,8 +186,12 @@ fn Leftovers.new(books: Ledger, ties: [Cluster], evidence: Evidence) -> Leftover
 
 // Returns the month's open entries, by their order's id and their kind.
 fn open_entries(books: Ledger) -> Map<(Text, Kind), List<Size>> {
+  claim are_open_entries(result, books, books.entries.size)
+
   var found = Map<(Text, Kind), List<Size>>()
   for at, entry in books.entries {
+    invariant are_open_entries(found, books, at)
+
     if entry.open > 0 and books.period.month.has(entry.at) {
       found.get_or_insert((books.orders[entry.order].id, entry.kind), []).push(at)
     }
@@ -91,6 +208,8 @@ fn Leftovers.unlisted(self, row: Decision) -> Refusal? {
 }
 
 fn Leftovers.accept(self, row: Decision, edit accepted: Accepted) -> Refusal? {
+  proved require row.month == @books.period.name or not row.action.accepts
+
   match row.action {
     :match_payment | :stray => none
     :accept_sale => @accept_entries(row, :charge, edit accepted)
@@ -100,6 +219,20 @@ fn Leftovers.accept(self, row: Decision, edit accepted: Accepted) -> Refusal? {
 }
 
 fn Leftovers.accept_entries(self, row: Decision, kind: Kind, edit accepted: Accepted) -> Refusal? {
+  proved require row.month == @books.period.name
+  proved require (row.action, kind) is (:accept_sale, :charge) | (:accept_refund, :refund)
+  claim accepted.movements == old accepted.movements
+  claim every at in old accepted.entries { accepted.entries.has(at) }
+  claim every at, entry in @books.entries {
+    if accepted.entries.has(at) and not (old accepted.entries).has(at) {
+      covers(row, @books, entry)
+        and is_met(row, @books, accepted.entries)
+        and @evidence.is_complete
+        and @evidence.read_at > entry.at + @books.period.lag
+        and not @tied_entries.has(at)
+    }
+  }
+
   open = @open_entries.get((row.order, kind)) else return :nothing_left
   for at in open {
     reason = reasons.for_entry(@books.entries[at], @tied_entries.has(at), @books.period, @evidence)
