@@ -74,9 +74,11 @@ pub fn parse(file: [u8]) -> List<Decision> {
   var reader = csv.reader(text, ',')
   var rows = List<Decision>(), faults = List<Fault>(), first_lines = Map<Subject, Size>()
   if not (next_row(edit reader, edit faults) and reader.row == header) {
-    fail BadFile {
-      faults: [Fault { line: reader.line, why: "the header has to be {header.join(",")}" }],
+    if faults.is_empty() {
+      faults.push(Fault { line: reader.line, why: "the header has to be {header.join(",")}" })
     }
+
+    fail BadFile { faults }
   }
 
   while next_row(edit reader, edit faults) {

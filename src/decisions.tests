@@ -62,6 +62,12 @@ test "a file needs just this header" {
   expect lines_at_fault(wrong) == [1]
 }
 
+test "a header that's right isn't blamed for its line ending" {
+  expect parse(top.replace("\n", "\r") + "2026-11,stray,,x,,\r") fails BadFile {
+    faults: [Fault { line: 1, why: "{csv.ErrorKind.bare_cr.message()}" }],
+  }
+}
+
 test "a malformed row is refused" {
   row = each(
     "2026-11,mach,A,x,,",
