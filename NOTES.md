@@ -67,4 +67,5 @@
 - A stray payment is too recent to judge, or to accept, until the lag has passed.
 - A charge beyond its order's total can be accepted at once, since it's a mismatch at once.
 - A refund doesn't follow a charge that's stray, or whose `match` names no listed order.
+- What's accepted for another month can still be shown from a margin, in a question of this month's.
 - Another month's `match` or `stray` is shown if its payment is listed in any currency.
