@@ -1,21 +1,20 @@
 # Notes
 ## Open questions about the spec
-- **Should a row for another currency keep a month from closing?** As the ticket words it, it isn't
-  applied, so the run exits with 1. A shop with decisions in two currencies for one month then needs
-  a file for each currency.
-- **Should `match` or `stray` take a payment in another currency out of a question?** Such a row isn't
-  applied, and changes nothing. The order that the payment names stays in its question, as rule 8
-  asks, until its sale or its refunds are accepted.
-- **Can something be accepted within the lag, if a payment in another currency names its order?** It
-  can't: it counts as too recent, though the bridge has it under "For a person to settle".
+- **What should a reference with several orders' ids do, such as `Orders 1002, 1003`?** By the ticket's
+  words it names each, but a payment has one order at most (rule 1), and neither is the better match
+  (rule 3). So it goes to none, and a person is asked. If it really paid for both, that takes a `match`
+  to one, and accepting what's then left over on the payment and on the other sale.
+- **Is an order in another currency "listed", when a reference is read?** It's taken to be. So a
+  reference that's exactly its id names no other order by a word (rule 13), and one with its id and
+  another order's names both.
 
 ## Rules that must always hold
 1. Each payment belongs to at most one order, and no cent of it is counted twice.
 2. The bridge leads from the shop's total to the processor's, to the cent, with no balancing line.
 3. Two equally good matches are left for a person to settle.
 4. No order is called unpaid if the payment listing was cut short.
-5. A payment that names an order goes to that order, whatever else its amount and time would fit,
-   unless a person has decided otherwise.
+5. A payment that names an order, and no other, goes to that order, whatever else its amount and time
+   would fit, unless a person has decided otherwise.
 6. Each service's token goes to that service alone, and nothing is changed at either.
 7. A month never exits with 0 while a record in it is still waiting for its other side. What a person
    has accepted isn't waiting.
@@ -23,6 +22,9 @@
 9. A payment that a person has decided on never goes to any other order.
 10. Nothing is accepted but the exact amount that a person wrote, and only once.
 11. No decision changes either total, and the decisions file is only ever read.
+12. Part of a word never names an order.
+13. A reference that's exactly an order's id names that order.
+14. How a reference is worded changes neither total.
 
 ## Other rules that a user would notice
 - Each side counts a record in the month of its own timestamp.
@@ -32,7 +34,13 @@
 - A listing is cut short if a page fails or can't be understood, if its cursors are missing or go in
   a circle, if 100 pages in a row have nothing new, if it lists one id with two different contents,
   or if it ends short of its own `total_count`. An exact repeat is dropped.
-- A reference has to equal an order's id, as it is or else without the spaces around it.
+- In a reference, tabs, line breaks and form feeds count as spaces. A no-break space doesn't.
+- A reference that has one order's id twice names just that order.
+- A payment that names several orders is in one question with whatever their sales, or for a refund
+  their refunds, still lack, whatever the amounts and times. Nothing in that question is matched by
+  amount and time. If they lack nothing, it's treated as if it named no listed order.
+- A payment in another currency that names several orders counts for each, and so does a refund that
+  follows it.
 - A payment whose reference names no listed order is never matched. If its whole amount and its
   time fit, a person is asked.
 - A refund's own reference wins over its charge's order, even if it names no listed order.
