@@ -246,7 +246,7 @@ fn join_parts(edit joined: UnionFind, books: Ledger, kind: Kind, reach: Duration
   claim keeps_joins(joined, old joined, books)
 
   unnamed = loose_payments(books, kind)
-    .filter(loose => books.movements[loose.movement].payment.order_id() is none)
+    .filter(loose => books.movements[loose.movement].payment.trimmed_reference() is none)
 
   // Entries that are within reach of each other share one sort.
   var batches = Map<Int, List<Size>>()
@@ -555,7 +555,7 @@ fn Doubts.new(books: Ledger) -> Doubts {
 // A loose refund's charge can only be this order's if it's from before the margin, and the order
 // wasn't paid in full since then.
 fn Doubts.apply(self, payment: Payment, order: Size) -> Bool {
-  if payment.order_id() is not none { return true }
+  if payment.trimmed_reference() is not none { return true }
   if payment.kind is not :refund { return false }
   charge = payment.charge else return false
   @listed_charges.has(charge) or @paid_orders.has(order)

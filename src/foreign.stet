@@ -70,7 +70,7 @@ pub fn Foreign.new(payments: [Payment], books: Ledger) -> Foreign {
 
   ids = Set.of(books.orders.map(order => order.id))
   unnamed = payments
-    .filter(payment => payment.kind is :refund and payment.order_id() is none)
+    .filter(payment => payment.kind is :refund and payment.trimmed_reference() is none)
     .group_by(refund => refund.charge else "")
   prove every refund in payments {
     every charge: Payment {
@@ -82,7 +82,7 @@ pub fn Foreign.new(payments: [Payment], books: Ledger) -> Foreign {
     invariant has_named(by_key, payments[..done], books.orders, unnamed)
 
     reference = payment.reference else continue
-    trimmed = payment.order_id() else continue
+    trimmed = payment.trimmed_reference() else continue
     id: Text = if ids.has(reference) { reference } else { trimmed }
     by_key.get_or_insert((id, payment.kind), []).push(payment)
     if payment.kind is :charge and unnamed.get(payment.id) is some(refunds) {

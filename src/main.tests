@@ -987,7 +987,7 @@ fn is_owed_on(row: Str, payment: Payment) -> Bool {
     :fee => return false
   }
 
-  id = payment.order_id() else return false
+  id = payment.trimmed_reference() else return false
   row.starts_with(label) and row.contains("order {id}")
 }
 

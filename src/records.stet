@@ -48,7 +48,7 @@ pub fn signed(kind: Kind, cents: Int) -> Int {
 }
 
 // Some services send a blank text for a reference that they don't have.
-pub fn Payment.order_id(self) -> Str? {
+pub fn Payment.trimmed_reference(self) -> Str? {
   claim (result is not none) == @has_reference()
 
   id = (try @reference).trim()

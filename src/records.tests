@@ -16,6 +16,6 @@ test "a payment with an unknown kind or an impossible amount is refused" {
 }
 
 test "a blank reference is no reference" {
-  expect charge("p", day(5), 900, " A ").order_id() == "A"
-  expect charge("p", day(5), 900, each("", "  ")).order_id() is none
+  expect charge("p", day(5), 900, " A ").trimmed_reference() == "A"
+  expect charge("p", day(5), 900, each("", "  ")).trimmed_reference() is none
 }

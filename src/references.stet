@@ -85,7 +85,7 @@ pub fn assign_named(edit books: Ledger) {
     }
 
     reference = payment.reference else continue
-    trimmed = payment.order_id() else continue
+    trimmed = payment.trimmed_reference() else continue
     order = (order_by_id.get(reference) else order_by_id.get(trimmed)) else continue
     books.assign(at, Owner { order, basis: :reference })
   }
@@ -117,7 +117,7 @@ pub fn assign_refunds_by_charge(edit books: Ledger) {
   for at in 0..books.movements.size {
     movement = books.movements[at]
     if movement.payment.kind is not :refund or not movement.is_undecided() { continue }
-    if movement.payment.order_id() is not none { continue }
+    if movement.payment.trimmed_reference() is not none { continue }
     charge = movement.payment.charge else continue
     order = order_by_charge.get(charge) else continue
     books.assign(at, Owner { order, basis: :its_charge })

@@ -217,7 +217,7 @@ fn Page.movement_row(self, movement: Movement, cents: Int, note: Str) -> Text {
   if payment.charge is some(charge) { about.add(", reverses {charge}") }
   if movement.owner is some(owner) {
     about.add(", for {@books.orders[owner.order].id} {describe(owner.basis)}")
-  } else if payment.order_id() is some(id) {
+  } else if payment.trimmed_reference() is some(id) {
     about.add(", with reference {id}")
   }
 
