@@ -7,12 +7,6 @@ import ./records { Kind, Order, Payment }
 // The payments that count for an order, by its id and their kind.
 pub data Foreign { by_key: Map<(Text, Kind), List<Payment>> }
 
-// Of two orders whose ids differ only in spaces, a reference is for the one that it equals.
-spec fn refers_to(payment: Payment, order: Order, orders: [Order]) -> Bool {
-  payment.names(order)
-    and (payment.reference == order.id or every other in orders { payment.reference != other.id })
-}
-
 spec fn follows(refund: Payment, charge: Payment) -> Bool {
   refund.kind is :refund
     and not refund.has_reference()
@@ -20,17 +14,17 @@ spec fn follows(refund: Payment, charge: Payment) -> Bool {
     and refund.charge == charge.id
 }
 
-// A payment counts for the order that it names. A refund that names none counts for the order that
-// its charge went to or, if that's left out too, for the one that its charge names.
+// A payment counts for each order that it names. A refund with no reference counts for the order
+// that its charge went to or, if that's left out too, for each that its charge names.
 pub spec fn is_for(payment: Payment, entry: Entry, books: Ledger, left_out: [Payment]) -> Bool {
   order = books.orders.get(entry.order) else return false
   payment.kind == entry.kind
-    and (refers_to(payment, order, books.orders)
+    and (payment.names(order.id, books.listed_ids)
       or (any charge in books.movements {
         follows(payment, charge.payment) and charge.owner?.order == entry.order
       })
       or any charge in left_out {
-        follows(payment, charge) and refers_to(charge, order, books.orders)
+        follows(payment, charge) and charge.names(order.id, books.listed_ids)
       })
 }
 
@@ -38,20 +32,18 @@ pub spec fn Foreign.has_any_for(self, entry: Entry, orders: [Order]) -> Bool {
   entry.order < orders.size and @by_key.has((orders[entry.order].id, entry.kind))
 }
 
-// Each of these payments is filed under the order that it names, and so are its `refunds`.
+// Each of these payments is filed under each order that it names, and so are its `refunds`.
 spec fn has_named(
   by_key: Map<(Text, Kind), List<Payment>>,
   payments: [Payment],
-  orders: [Order],
+  listed_ids: Set<Text>,
   refunds: Map<Str, List<Payment>>,
 ) -> Bool {
   every payment in payments {
-    every order in orders {
-      if refers_to(payment, order, orders) {
-        by_key.has((order.id, payment.kind))
-          and if payment.kind is :charge and refunds.has(payment.id) {
-            by_key.has((order.id, :refund))
-          }
+    every id in listed_ids {
+      if payment.names(id, listed_ids) {
+        by_key.has((id, payment.kind))
+          and if payment.kind is :charge and refunds.has(payment.id) { by_key.has((id, :refund)) }
       }
     }
   }
@@ -68,7 +60,6 @@ pub fn Foreign.new(payments: [Payment], books: Ledger) -> Foreign {
   var by_key = Map<(Text, Kind), List<Payment>>()
   if payments.is_empty() { return Foreign { by_key } }
 
-  ids = Set.of(books.orders.map(order => order.id))
   unnamed = payments
     .filter(payment => payment.kind is :refund and payment.trimmed_reference() is none)
     .group_by(refund => refund.charge else "")
@@ -79,19 +70,18 @@ pub fn Foreign.new(payments: [Payment], books: Ledger) -> Foreign {
   }
 
   for done, payment in payments {
-    invariant has_named(by_key, payments[..done], books.orders, unnamed)
+    invariant has_named(by_key, payments[..done], books.listed_ids, unnamed)
 
-    reference = payment.reference else continue
-    trimmed = payment.trimmed_reference() else continue
-    id: Text = if ids.has(reference) { reference } else { trimmed }
-    by_key.get_or_insert((id, payment.kind), []).push(payment)
-    if payment.kind is :charge and unnamed.get(payment.id) is some(refunds) {
-      by_key.get_or_insert((id, :refund), []).extend(refunds)
+    for id in payment.named_ids(books.listed_ids) {
+      by_key.get_or_insert((id, payment.kind), []).push(payment)
+      if payment.kind is :charge and unnamed.get(payment.id) is some(refunds) {
+        by_key.get_or_insert((id, :refund), []).extend(refunds)
+      }
     }
   }
 
   for done, movement in books.movements {
-    invariant has_named(by_key, payments, books.orders, unnamed)
+    invariant has_named(by_key, payments, books.listed_ids, unnamed)
     invariant every charge in books.movements[..done] {
       if charge.payment.kind is :charge
           and unnamed.has(charge.payment.id)
@@ -152,13 +142,15 @@ pub fn Foreign.ask(self, books: Ledger, accepted: Accepted, edit questions: List
 
 // Returns the payments to show with a question, each once.
 pub fn Foreign.payments_for(self, books: Ledger, question: Cluster) -> List<Payment> {
-  var found = List<Payment>()
+  var found = Map<Text, Payment>()
   for key in Set.of(question.entries.map(at => key_of(books, at))) {
     payments = @by_key.get(key) else continue
-    found.append(payments.sorted_by(payment => (payment.created_at, payment.id[..])))
+    for payment in payments.sorted_by(listed => (listed.created_at, listed.id[..])) {
+      found[payment.id] = payment
+    }
   }
 
-  found
+  found.values()
 }
 
 fn key_of(books: Ledger, entry: Size) -> (Text, Kind) {

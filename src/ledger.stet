@@ -29,6 +29,7 @@ pub data Accepted { entries: Set<Size> = Set(), movements: Set<Size> = Set() }
 pub type Ledger {
   pub readonly period: Period,
   pub readonly orders: List<Order>,
+  pub readonly listed_ids: Set<Text>,  // the ids that a reference can name
   pub readonly entries: List<Entry>,
   pub readonly movements: List<Movement>,
   pub readonly links: List<Link>,
@@ -45,7 +46,7 @@ pub type Ledger {
 
   // A payment with a ruling or a reference never belongs to an order that it isn't meant for.
   claim every movement in @movements {
-    if movement.owner is some(owner) { may_own(@orders, owner, movement) }
+    if movement.owner is some(owner) { may_own(@orders, @listed_ids, owner, movement) }
   }
   claim every entry in @entries { entry.order < @orders.size }
 
@@ -68,20 +69,26 @@ pub type Ledger {
 
   claim every method { @follows(old self) }
 
-pub spec fn may_own(orders: [Order], owner: Owner, movement: Movement) -> Bool {
+pub spec fn may_own(
+  orders: [Order],
+  listed_ids: Set<Text>,
+  owner: Owner,
+  movement: Movement,
+) -> Bool {
   owner.order < orders.size
     and movement.payment.kind is not :fee
-    and (not movement.is_spoken_for() or movement.is_meant_for(orders[owner.order]))
+    and (not movement.is_spoken_for() or movement.is_meant_for(orders[owner.order], listed_ids))
 }
 
 pub spec fn Movement.is_spoken_for(self) -> Bool { @ruling is not none or @payment.has_reference() }
 
-// A person's ruling outranks the payment's own reference.
-pub spec fn Movement.is_meant_for(self, order: Order) -> Bool {
+// A person's ruling outranks the payment's own reference. One that names several orders is meant
+// for none of them, since no match is better than the others.
+pub spec fn Movement.is_meant_for(self, order: Order, listed_ids: Set<Text>) -> Bool {
   if @ruling is some(ruling) {
     ruling is :given_to(id) and id == order.id
   } else {
-    @payment.names(order)
+    @payment.names_only(order.id, listed_ids)
   }
 }
 
@@ -112,6 +119,7 @@ pub spec fn Ledger.is_answered(self, accepted: Accepted) -> Bool {
 pub spec fn Ledger.follows(self, earlier: Ledger) -> Bool {
   @period == earlier.period
     and identical(@orders, earlier.orders)
+    and identical(@listed_ids, earlier.listed_ids)
     and @entries.size == earlier.entries.size
     and @movements.size == earlier.movements.size
     and (every at, entry in @entries {
@@ -176,6 +184,10 @@ pub fn Ledger.new(
   claim result.shop_total == (old orders).sum(order => net_sales(order, period.month))
   claim result.processor_total == payments.sum(payment => net_receipts(payment, period.month))
   claim result.period == period and identical(result.orders, old orders)
+  claim every id: Text {
+    result.listed_ids.has(id) == any order in old orders { order.id == id }
+  }
+
   claim has_sales(result.entries, result.orders, period.month)
   claim every movement in result.movements {
     movement.owner is none and movement.ruling == rulings.get(movement.payment.id)
@@ -187,6 +199,7 @@ pub fn Ledger.new(
     }
   }
 
+  listed_ids = Set.of(orders.map(order => "{order.id}"))
   entries = entries_of(orders, period)
   movements = payments
     .filter(payment => period.window.has(payment.created_at))
@@ -199,7 +212,7 @@ pub fn Ledger.new(
   month = period.month
   shop_total = entries.sum(entry => entry.open_in(month))
   processor_total = movements.sum(movement => movement.open_in(month) - movement.fee_in(month))
-  Ledger { period, orders, entries, movements, links: [], shop_total, processor_total }
+  Ledger { period, orders, listed_ids, entries, movements, links: [], shop_total, processor_total }
 }
 
 fn entries_of(orders: [Order], period: Period) -> List<Entry> {
@@ -241,7 +254,7 @@ pub fn Ledger.sold_at(self, movement: Movement) -> Moment? {
 // Gives a movement to an order, for good.
 pub fn Ledger.assign(edit self, movement: Size, owner: Owner) {
   proved require movement < @movements.size and @movements[movement].owner is none
-  proved require may_own(@orders, owner, @movements[movement])
+  proved require may_own(@orders, @listed_ids, owner, @movements[movement])
 
   @movements[movement].owner = owner
 }

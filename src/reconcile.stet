@@ -98,9 +98,17 @@ pub fn run(
     }
   }
 
-  claim every movement in result.books.movements { references.is_placed(movement, orders) }
+  claim every movement in result.books.movements {
+    references.is_placed(movement, orders, result.books.listed_ids)
+  }
+
   claim references.uses_named(result.books, :charge)
     and references.uses_named(result.books, :refund)
+
+  // A reference is read against the ids of just the orders that are listed.
+  claim every id: Text {
+    result.books.listed_ids.has(id) == any order in orders { order.id == id }
+  }
 
   // A payment that a person has decided on goes to no other order, and is in no question.
   claim every row in decided {
@@ -164,7 +172,10 @@ pub fn run(
 fn match_all(edit books: Ledger, evidence: Evidence) -> List<Cluster> {
   proved require every movement in books.movements { movement.owner is none }
   claim books.follows(old books)
-  claim every movement in books.movements { references.is_placed(movement, books.orders) }
+  claim every movement in books.movements {
+    references.is_placed(movement, books.orders, books.listed_ids)
+  }
+
   claim references.uses_named(books, :charge) and references.uses_named(books, :refund)
   claim if not evidence.is_complete { not books.has_guesses() and result.is_empty() }
   claim amounts.spares_rulings(result, books)

@@ -195,6 +195,15 @@ test "if its charge is left out too, a refund counts for the order that the char
     == "unpaid -1000, refund_not_sent 300"
 }
 
+test "a payment in another currency counts for each order among its words, as its refund does" {
+  orders = [order("A", day(5), 1000, [(day(9), 300)]), order("B", day(5), 700, [(day(9), 200)])]
+  back = refund("r", day(9), 270, of: "x")
+  expect with_foreign(orders, [], [back, charge("x", day(5), 900, "Order #A")])
+    == "unpaid -700, refund_not_sent 200, entry_in_question -700"
+  expect with_foreign(orders, [], [back, charge("x", day(5), 900, "Orders A, B")])
+    == "entry_in_question -1200"
+}
+
 // ## With a person's decisions
 
 fn with_rows(

@@ -32,7 +32,7 @@ pub data Payment {
   amount_cents: Cents,
   fee_cents: Fee = 0,
   currency: Text,
-  reference: Text? = none,  // the id of an order
+  reference: Text? = none,  // the id of an order, alone or among other words
   charge: Text? = none,     // on a refund, the id of the charge that it reverses
 }
 
@@ -59,6 +59,38 @@ pub spec fn Payment.has_reference(self) -> Bool {
   @reference is some(text) and not text.trim().is_empty()
 }
 
-pub spec fn Payment.names(self, order: Order) -> Bool {
-  @has_reference() and @reference is some(text) and (text == order.id or text.trim() == order.id)
+const separators = ascii_set(" \t\n\r\u{c},#")
+const marks = ascii_set(".:;()")
+
+// Some of the words may be empty, which no id is.
+fn words_of(reference: Str) -> List<Str> {
+  reference.split_in(separators).map(part => part.trim_chars(marks))
+}
+
+// A reference that's a listed order's id, as it is or else without the spaces around it, names that
+// order. Any other names each listed order whose id is one of its words.
+pub spec fn Payment.names(self, id: Str, listed_ids: Set<Text>) -> Bool {
+  text = @reference else return false
+  if not @has_reference() or not listed_ids.has(id) { return false }
+  if listed_ids.has(text) { return id == text }
+  if listed_ids.has(text.trim()) { return id == text.trim() }
+  words_of(text).has(id)
+}
+
+pub spec fn Payment.names_only(self, id: Str, listed_ids: Set<Text>) -> Bool {
+  @names(id, listed_ids) and every other in listed_ids {
+    if @names(other, listed_ids) { other == id }
+  }
+}
+
+// Returns the id of each order that its reference names, once.
+pub fn Payment.named_ids(self, listed_ids: Set<Text>) -> List<Str> {
+  claim every id: Text { result.has(id) == @names(id, listed_ids) }
+  claim result.all_distinct(id => id)
+
+  reference = @reference else return []
+  trimmed = @trimmed_reference() else return []
+  if listed_ids.has(reference) { return [reference] }
+  if listed_ids.has(trimmed) { return [trimmed] }
+  Set.of(words_of(reference).filter(word => listed_ids.has(word))).keys()
 }

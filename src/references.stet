@@ -6,10 +6,10 @@ import ./records { Kind, Order }
 
 // A charge or a refund that's meant for a listed order has an order. The ledger sees to it that
 // it's that one.
-pub spec fn is_placed(movement: Movement, orders: [Order]) -> Bool {
+pub spec fn is_placed(movement: Movement, orders: [Order], listed_ids: Set<Text>) -> Bool {
   movement.payment.kind is :fee
     or movement.owner is not none
-    or every order in orders { not movement.is_meant_for(order) }
+    or every order in orders { not movement.is_meant_for(order, listed_ids) }
 }
 
 // Nothing of this kind is still owed while a payment in reach that's meant for its order has
@@ -61,17 +61,21 @@ pub fn is_in_reach(books: Ledger, entry: Size, movement: Size) -> Bool {
     or books.orders[booked.order].refunds.all(refund => dates.margins.has(refund.issued_at))
 }
 
-// Gives each charge and refund to the order that a person gave it to, or else that it names.
+// Gives each charge and refund to the order that a person gave it to, or else to the only one
+// that it names.
 pub fn assign_named(edit books: Ledger) {
   proved require every movement in books.movements { movement.owner is none }
   claim books.follows(old books) and not books.has_guesses()
-  claim every movement in books.movements { is_placed(movement, books.orders) }
+  claim every movement in books.movements { is_placed(movement, books.orders, books.listed_ids) }
 
   order_by_id = positions_by_id(books.orders)
 
   for at in 0..books.movements.size {
     invariant not books.has_guesses()
-    invariant every done in 0..at { is_placed(books.movements[done], books.orders) }
+    invariant every done in 0..at {
+      is_placed(books.movements[done], books.orders, books.listed_ids)
+    }
+
     invariant every later in at..books.movements.size { books.movements[later].owner is none }
 
     payment = books.movements[at].payment
@@ -84,9 +88,8 @@ pub fn assign_named(edit books: Ledger) {
       continue
     }
 
-    reference = payment.reference else continue
-    trimmed = payment.trimmed_reference() else continue
-    order = (order_by_id.get(reference) else order_by_id.get(trimmed)) else continue
+    [only] = payment.named_ids(books.listed_ids) else continue
+    order = order_by_id.get(only) else continue
     books.assign(at, Owner { order, basis: :reference })
   }
 }
@@ -100,7 +103,7 @@ fn positions_by_id(orders: [Order]) -> Map<Text, Size> {
   positions
 }
 
-// Gives each refund that names no order to the order of the charge that it reverses.
+// Gives each refund that has no reference to the order of the charge that it reverses.
 pub fn assign_refunds_by_charge(edit books: Ledger) {
   claim books.follows(old books)
   claim if books.has_guesses() { (old books).has_guesses() }

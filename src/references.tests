@@ -63,6 +63,27 @@ test "a reference that's exactly an order's id names it, even with spaces around
     == [0, 1, 0, 2, -1]
 }
 
+test "a word of a reference gives a charge or a refund its order, and an account fee none" {
+  orders = [order("A", day(1), 1000), order("B", day(1), 1000)]
+  payments = [
+    charge("p", day(1), 1000, "Order #A"),
+    refund("r", day(2), 100, of: "p"),
+    refund("s", day(2), 100, "Refund for B.", of: "p"),
+    Payment { ..charge("f", day(1), 1000, "Order #A"), kind: :fee },
+  ]
+  expect owners(matched(orders, payments)) == "A A B -"
+}
+
+test "a payment that names two orders goes to neither, even by its charge" {
+  orders = [order("A", day(1), 1000), order("B", day(1), 700)]
+  payments = [
+    charge("p", day(1), 1000, "A"),
+    charge("q", day(1), 700, "A, B"),
+    refund("r", day(2), 100, "A, B", of: "p"),
+  ]
+  expect owners(matched(orders, payments)) == "A - -"
+}
+
 test "an account fee or an unknown reference has no order" {
   fee = Payment { ..charge("f", day(1), 1000, "A"), kind: :fee }
   books = matched([order("A", day(1), 1000)], [fee, charge("p", day(1), 1000, "Z")])

@@ -82,6 +82,14 @@ test "a question is shown if either of its sides is in the month" {
   }
 }
 
+test "a payment in another currency is shown once in a question, though it names two of its orders" {
+  orders = [order("A", day(5), 900), order("B", day(5), 900)]
+  in_euros = Payment { ..charge("x", day(5), 800, "Orders A, B"), currency: "EUR" }
+  evidence = Evidence { is_complete: true, read_at: day(60) }
+  outcome = reconcile.run(january(), orders, [charge("p", day(5), 900)], evidence, [in_euros])
+  expect sections(outcome, Zone.new_utc()).count("x, in EUR, with reference Orders A, B\n") == 1
+}
+
 test "a payment that's nothing but a fee is listed" {
   kind = each(Kind.all)
   text = shown([], [Payment { ..charge("f", day(5), 0, fee: 1000), kind }])
