@@ -83,6 +83,12 @@ pub spec fn Payment.names_only(self, id: Str, listed_ids: Set<Text>) -> Bool {
   }
 }
 
+// Returns the whole reference, unless it's just this id.
+pub fn Payment.wording_around(self, id: Str) -> Str? {
+  reference = try @reference
+  if reference == id or reference.trim() == id { none } else { reference }
+}
+
 // Returns the id of each order that its reference names, once.
 pub fn Payment.named_ids(self, listed_ids: Set<Text>) -> List<Str> {
   claim every id: Text { result.has(id) == @names(id, listed_ids) }

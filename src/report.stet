@@ -216,7 +216,11 @@ fn Page.movement_row(self, movement: Movement, cents: Int, note: Str) -> Text {
   if payment.fee_cents != 0 { about.add(", fee {money(payment.fee_cents)}") }
   if payment.charge is some(charge) { about.add(", reverses {charge}") }
   if movement.owner is some(owner) {
-    about.add(", for {@books.orders[owner.order].id} {describe(owner.basis)}")
+    id = @books.orders[owner.order].id
+    about.add(", for {id} {describe(owner.basis)}")
+    if owner.basis is :reference and payment.wording_around(id) is some(wording) {
+      about.add(" \"{wording}\"")
+    }
   } else if payment.trimmed_reference() is some(id) {
     about.add(", with reference {id}")
   }

@@ -101,6 +101,17 @@ test "a service's text can't add a row or reach the terminal" {
   expect text.lines().count(line => line.starts_with("BRIDGE")) == 1 and not text.contains("\u{1b}")
 }
 
+test "a longer reference is shown whole, and can't add a row" {
+  (reference, ending) = each(
+    (" A ", ""),
+    (" Order #A ", ` " Order #A "`),
+    (`"Mugs" for A`, ` ""Mugs" for A"`),
+    ("A\nBRIDGE", " \"A\u{fffd}BRIDGE\""),
+  )
+  text = shown([order("A", day(5), 100)], [charge("p", day(5), 100, reference)])
+  expect text.contains("p, for A by reference{ending}\n")
+}
+
 test "a row is shown with its line, its verdict and its contents, and can't add a row" {
   rows = decided([
     "match,A,p,,Customer's receipt",
