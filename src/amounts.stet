@@ -63,6 +63,17 @@ pub spec fn asks(questions: [Cluster], entry: Size, movement: Size) -> Bool {
   }
 }
 
+// A payment with no order names one that still lacks something of its kind.
+pub spec fn may_be_for(books: Ledger, kind: Kind, entry: Size, movement: Size) -> Bool {
+  is_open(books, kind, entry)
+    and is_loose(books, kind, movement)
+    and books.movements[movement].open > 0
+    and books.movements[movement].payment.names(
+      books.orders[books.entries[entry].order].id,
+      books.listed_ids,
+    )
+}
+
 // No payment that a person has ruled on is in a question.
 pub spec fn spares_rulings(questions: [Cluster], books: Ledger) -> Bool {
   every question in questions {
@@ -91,13 +102,20 @@ pub fn match_loose(edit books: Ledger, kind: Kind) -> List<Cluster> {
     }
   }
 
+  // A payment that names several orders is asked about with what each of them lacks.
+  claim every entry in 0..books.entries.size {
+    every movement in 0..books.movements.size {
+      if may_be_for(books, kind, entry, movement) { asks(result, entry, movement) }
+    }
+  }
+
   // What was paid at checkout comes first, even in parts. Further off, payments add up by chance
   // more often than one has the right amount by chance, so every whole match comes before any in
   // parts.
   doubts = Doubts(books)
   lag = books.period.lag
   checkout = min(10m, lag)
-  var at_checkout = UnionFind.new()
+  var at_checkout = join_named(books, kind)
   play(edit books, edit at_checkout, kind, :whole(checkout), doubts)
   play(edit books, edit at_checkout, kind, :in_parts(checkout), doubts)
 
@@ -114,6 +132,28 @@ pub fn match_loose(edit books: Ledger, kind: Kind) -> List<Cluster> {
   }
 
   open_clusters(joined, books, kind).values()
+}
+
+// Joins each payment that names several orders to their open entries. That comes before any round,
+// so that no match by amount and time can settle which of them it's for.
+fn join_named(books: Ledger, kind: Kind) -> UnionFind {
+  claim joins_all_named(result, books, kind)
+
+  var naming = Map<Str, List<Loose>>()
+  for loose in loose_payments(books, kind) {
+    for id in books.movements[loose.movement].payment.named_ids(books.listed_ids) {
+      naming.get_or_insert(id, []).push(loose)
+    }
+  }
+
+  var joined = UnionFind.new()
+  for at, entry in books.entries {
+    if entry.kind != kind or entry.open == 0 { continue }
+    payments = naming.get(books.orders[entry.order].id) else continue
+    join(edit joined, books, at, payments)
+  }
+
+  joined
 }
 
 // Plays the later rounds for whole payments, and returns all that's then joined.
@@ -551,7 +591,7 @@ fn Doubts.new(books: Ledger) -> Doubts {
   }
 }
 
-// A loose payment's reference names no listed order, so it's either mistyped or for an older one.
+// A loose payment's reference names several orders, or else it's mistyped or for an older one.
 // A loose refund's charge can only be this order's if it's from before the margin, and the order
 // wasn't paid in full since then.
 fn Doubts.apply(self, payment: Payment, order: Size) -> Bool {

@@ -37,6 +37,32 @@ test "a payment that names an order isn't taken by a closer one" {
   expect outcome(orders, [charge("p", day(5), 1000, "A")]) == ""
 }
 
+test "a payment that names two orders is in a question with both, whatever its amount and time" {
+  orders = [order("A", day(5), 1000), order("B", day(12), 700)]
+  paid = charge("p", day(each(5, 12, 25)), each(1, 700, 1000, 1700), "Orders A, B")
+  expect outcome(orders, [paid]) == "A B?p"
+}
+
+test "no other payment settles which of two named orders is meant" {
+  orders = [order("A", day(5), 1000), order("B", day(12), 700)]
+  both = charge("p", day(25), 700, "A, B")
+  expect outcome(orders, [both, charge("q", day(5), 1000)]) == "A B?p q"
+  expect outcome(orders, [both, charge("q", day(5), 1000, "A")]) == "B?p"
+}
+
+test "a payment that names two orders raises no question if they lack nothing, or it's 0.00" {
+  orders = [order("A", day(5), 1000), order("B", day(5), 700)]
+  paid = [charge("a", day(5), 1000, "A"), charge("b", day(5), 700, "B")]
+  expect outcome(orders, paid + [charge("p", day(5), 700, "A, B")]) == ""
+  expect outcome(orders, [charge("p", day(5), 0, "A, B"), charge("q", day(5), 700)]) == "B=q"
+}
+
+test "a refund that names two orders is in a question with their refunds, and not their sales" {
+  orders = [order("A", day(5), 1000, [(day(6), 300)]), order("B", day(5), 700)]
+  payments = [refund("r", day(20), 100, "A, B")]
+  expect outcome(orders, payments, :refund) == "A?r" and outcome(orders, payments) == ""
+}
+
 test "the rest of a partly paid order is matched by amount" {
   payments = [charge("p", day(5), 400, "A"), charge("q", day(6), 600)]
   expect outcome([order("A", day(5), 1000)], payments) == "A=q"

@@ -1104,6 +1104,25 @@ test "an id with a # sign is named by a reference that equals it" {
   })
 }
 
+test "a charge that names two orders is left for a person, and a decision settles it" {
+  with_services(() => {
+    add_sale_of_ten()
+    add_sale_of_ten("1003", "11-12 12:00")
+    add_charge_of_ten("a", "11-20 12:00", "Orders 1002, 1003")
+    before = november()
+    expect before.exit_code == 1 and not before.stdout.contains("Mismatches")
+    expect questions_of(before) == [
+      "Which of these belong together, if any?",
+      "shop sale 2026-11-10 12:00 10.00 order 1002",
+      "shop sale 2026-11-12 12:00 10.00 order 1003",
+      "charge 2026-11-20 12:00 10.00 a, with reference Orders 1002, 1003",
+    ]
+
+    run = deciding(["match,1003,a,,", "accept-sale,1002,,10,Cash"])
+    expect run.exit_code == 0 and run.stdout.contains("a, for 1003 by decision\n")
+  })
+}
+
 // ## Any month, with payments in another currency added
 
 fn is_owed_on(row: Str, payment: Payment) -> Bool {

@@ -40,6 +40,14 @@ spec fn joins_all_fits(joined: UnionFind, books: Ledger, kind: Kind, reach: Dura
   }
 }
 
+spec fn joins_all_named(joined: UnionFind, books: Ledger, kind: Kind) -> Bool {
+  every entry in 0..books.entries.size {
+    every movement in 0..books.movements.size {
+      if may_be_for(books, kind, entry, movement) { are_joined(joined, books, entry, movement) }
+    }
+  }
+}
+
 spec fn joins_near(
   joined: UnionFind,
   books: Ledger,
