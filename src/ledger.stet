@@ -29,7 +29,7 @@ pub data Accepted { entries: Set<Size> = Set(), movements: Set<Size> = Set() }
 pub type Ledger {
   pub readonly period: Period,
   pub readonly orders: List<Order>,
-  pub readonly listed_ids: Set<Text>,  // the ids that a reference can name
+  pub readonly listed_ids: Set<Text>,  // of the orders in any currency
   pub readonly entries: List<Entry>,
   pub readonly movements: List<Movement>,
   pub readonly links: List<Link>,
@@ -180,12 +180,15 @@ pub fn Ledger.new(
   take orders: List<Order>,
   payments: [Payment],
   rulings: Map<Text, Ruling> = Map(),
+  left_out_orders: [Order] = [],
 ) -> Ledger {
   claim result.shop_total == (old orders).sum(order => net_sales(order, period.month))
   claim result.processor_total == payments.sum(payment => net_receipts(payment, period.month))
   claim result.period == period and identical(result.orders, old orders)
   claim every id: Text {
-    result.listed_ids.has(id) == any order in old orders { order.id == id }
+    result.listed_ids.has(id)
+      == ((any order in old orders { order.id == id })
+        or any order in left_out_orders { order.id == id })
   }
 
   claim has_sales(result.entries, result.orders, period.month)
@@ -199,7 +202,10 @@ pub fn Ledger.new(
     }
   }
 
-  listed_ids = Set.of(orders.map(order => "{order.id}"))
+  var listed_ids = Set<Text>()
+  for order in orders { listed_ids.add(order.id) }
+  for order in left_out_orders { listed_ids.add(order.id) }
+
   entries = entries_of(orders, period)
   movements = payments
     .filter(payment => period.window.has(payment.created_at))

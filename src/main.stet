@@ -160,6 +160,7 @@ fn explain(
   evidence = Evidence { is_complete: listings.warnings().is_empty(), read_at }
   reconcile.run(
     dates, listings.orders.records, listings.payments.records, evidence, left_out.payments, decided,
+    left_out.orders,
   )
 }
 

@@ -1123,6 +1123,33 @@ test "a charge that names two orders is left for a person, and a decision settle
   })
 }
 
+fn add_order_in_euros(id: Str) {
+  Peers.add(Order { ..order(id, on("11-10 12:00"), 1000), currency: "EUR" })
+}
+
+test "a reference that's the id of an order in another currency names no other by a word" {
+  with_services(() => {
+    add_sale_of_ten()
+    add_order_in_euros("#1002")
+    add_charge_of_ten("a", "11-20 12:00", "#1002")
+    run = november("--currency USD")
+    expect run.exit_code == 1 and bridge_of(run) == bridge("10.00", unpaid_and_stray, "10.00")
+  })
+}
+
+test "a charge that names orders in two currencies is left for a person" {
+  with_services(() => {
+    add_sale_of_ten()
+    add_order_in_euros("1003")
+    add_charge_of_ten("a", "11-20 12:00", "Orders 1002, 1003")
+    for code in ["USD", "EUR"] {
+      run = november("--currency {code}")
+      expect run.exit_code == 1 and questions_of(run).size == 3
+      expect questions_of(run)[2].ends_with("with reference Orders 1002, 1003")
+    }
+  })
+}
+
 // ## Any month, with payments in another currency added
 
 fn is_owed_on(row: Str, payment: Payment) -> Bool {

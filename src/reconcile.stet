@@ -26,6 +26,7 @@ pub fn run(
   evidence: Evidence,
   in_other_currencies: [Payment] = [],
   decided: [Decision] = [],
+  left_out_orders: [Order] = [],
 ) -> Reconciliation {
   proved require decisions.are_distinct(decided)
   claim result.books.shop_total == orders.sum(order => net_sales(order, period.month))
@@ -105,9 +106,11 @@ pub fn run(
   claim references.uses_named(result.books, :charge)
     and references.uses_named(result.books, :refund)
 
-  // A reference is read against the ids of just the orders that are listed.
+  // A reference is read against the ids of just the orders that are listed, in any currency.
   claim every id: Text {
-    result.books.listed_ids.has(id) == any order in orders { order.id == id }
+    result.books.listed_ids.has(id)
+      == ((any order in orders { order.id == id })
+        or any order in left_out_orders { order.id == id })
   }
 
   // A payment that a person has decided on goes to no other order, and is in no question.
@@ -155,6 +158,7 @@ pub fn run(
     orders.sorted_by(order => (order.placed_at, order.id[..])),
     payments.sorted_by(payment => (payment.created_at, payment.id[..])),
     decisions.rulings(decided),
+    left_out_orders,
   )
   var questions = match_all(edit books, evidence)
   review = verdicts.review(books, questions, evidence, in_other_currencies, decided)
