@@ -10,7 +10,8 @@ import ./records { Kind, Payment }
 pub data Booked { order: Text, kind: Kind, at: Moment, cents: Int, open: Int }
 pub data Moved { payment: Payment, open: Int, order: Text? = none }
 
-// One way to pay all that's open of something booked. A lower rank is a better match.
+// One way to pay all that's open of something booked. A lower rank is a better match. A payment
+// that names several orders is a way for each, with rank -1, whatever its amount and time.
 pub data Way { booked: Int, moved: List<Int>, rank: Int }
 
 pub data Model {
@@ -71,12 +72,40 @@ fn Model.follow_names(edit self, kind: Kind) {
     if payment.kind != kind { continue }
     if @row_on(payment) is some(row) {
       if @month.orders.any(sale => sale.id == row.order) { @moved[at].order = row.order }
-    } else if payment.reference is some(name) {
-      if @month.orders.any(sale => sale.id == name) { @moved[at].order = name }
+    } else if payment.reference is not none {
+      if @named_by(payment) is [name] and @month.orders.any(sale => sale.id == name) {
+        @moved[at].order = name
+      }
     } else if kind is :refund {
       @moved[at].order = @charge_of(payment)?.order
     }
   }
+}
+
+fn Model.named_by(self, payment: Payment) -> List<Text> {
+  reference = payment.reference else return []
+  ids = (@month.orders + @month.foreign_orders).map(sale => "{sale.id}")
+  for whole in [reference[..], reference.trim()] {
+    if ids.any(id => id == whole) { return [whole] }
+  }
+
+  ids.filter(id => words_in(reference).has(id))
+}
+
+fn words_in(reference: Str) -> List<Text> {
+  var words: List<List<Char>> = [[]]
+  for c in reference.chars {
+    if c is ' ' | '\t' | ',' | '#' { words.push([]) } else { words[words.size - 1].push(c) }
+  }
+
+  for edit word in words {
+    for _ in 0..2 {
+      while word.last() is some('.' | ':' | ';' | '(' | ')') { _ = word.pop() }
+      word.reverse()
+    }
+  }
+
+  words.map(word => word.map(c => "{c}").join(""))
 }
 
 fn Model.row_on(self, payment: Payment) -> Decision? {
@@ -211,6 +240,11 @@ fn Model.every_way(self, kind: Kind) -> List<Way> {
   var ways = List<Way>()
   for at, booked in @booked {
     for chosen in choices[1..] {
+      if booked.kind == kind and booked.open > 0 and chosen is [only] {
+        is_named = @named_by(@moved[only].payment).has(booked.order)
+        if is_named { ways.push(Way { booked: at, moved: chosen, rank: -1 }) }
+      }
+
       if booked.kind != kind or chosen.sum(m => @moved[m].open) != booked.open { continue }
       if chosen.size > 1 and chosen.any(m => @moved[m].payment.reference is not none) { continue }
       furthest = chosen.map(m => @apart(at, m)).max() else panic("one was chosen")
@@ -287,18 +321,21 @@ fn Model.explain_leftovers(edit self) {
 
 fn Model.is_recent(self, at: Moment) -> Bool { @month.evidence.read_at - at <= @month.period.lag }
 
-fn Model.counts_for(self, foreign: Payment) -> Text? {
-  if foreign.reference is not none or foreign.kind is not :refund { return foreign.reference }
-  if @charge_of(foreign) is some(kept) { return kept.order }
-  charge = try @month.foreign.first_where(other => foreign.charge == other.id)
-  if charge.kind is :charge { charge.reference } else { none }
+fn Model.counts_for(self, foreign: Payment) -> List<Text> {
+  if foreign.reference is not none or foreign.kind is not :refund { return @named_by(foreign) }
+  if @charge_of(foreign) is some(kept) {
+    return if kept.order is some(id) { [id] } else { [] }
+  }
+
+  charge = @month.foreign.first_where(other => foreign.charge == other.id) else return []
+  if charge.kind is :charge { @named_by(charge) } else { [] }
 }
 
 pub fn Model.is_asked(self, at: Int) -> Bool {
   if @accepted_booked.has(at) { return false }
   booked = @booked[at]
   is_named =
-    @month.foreign.any(other => other.kind == booked.kind and @counts_for(other) == booked.order)
+    @month.foreign.any(other => other.kind == booked.kind and @counts_for(other).has(booked.order))
   @undecided.any(way => way.booked == at)
     or (is_named and booked.open > 0 and @month.evidence.is_complete)
 }

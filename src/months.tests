@@ -14,6 +14,7 @@ pub data Month {
   evidence: Evidence,
   foreign: List<Payment> = [],  // payments in another currency
   decided: List<Decision> = [],
+  foreign_orders: List<Order> = [],
 }
 
 // The gaps between these lie on both sides of each band's edge, and of each lag's.
@@ -66,6 +67,30 @@ pub fn draw_decided(seed: u64, count: Size) -> List<Month> {
   }
 
   months
+}
+
+const pieces: List<Text> = ["o0", "o1", "o2", "o3", "o0", "o1", "o2", "O1", "o10", "Order"]
+const joints: List<Text> = [" ", " ", ",", " #", "#", "\t", ". ", " (", "): ", "; ", "-", ".", ""]
+
+// The same months with decisions, in which half the payments have a reference of a few pieces. It
+// may name one order or several, have an id in part of a word, or be the id of an order in euros.
+pub fn draw_worded(seed: u64, count: Size) -> List<Month> {
+  var rng = random.new(seed ^ 1), months = draw_decided(seed, count)
+  for edit month in months {
+    for edit listed in month.payments { reword(edit rng, edit listed) }
+    for edit listed in month.foreign { reword(edit rng, edit listed) }
+    id = pick(edit rng, ["#o0", "o1.", "o10", "other"])
+    month.foreign_orders.push(Order { ..order(id, day(10), 1), currency: "EUR" })
+  }
+
+  months
+}
+
+fn reword(edit rng: Rng, edit listed: Payment) {
+  if rng.below(2) == 0 { return }
+  var text = "{pick(edit rng, ["", "", "#", " ", "("])}{pick(edit rng, pieces)}"
+  for _ in 0..rng.below(3) { text.add("{pick(edit rng, joints)}{pick(edit rng, pieces)}") }
+  listed.reference = "{text}{pick(edit rng, ["", "", ".", " ", ")."])}"
 }
 
 fn accepting(edit rng: Rng, month: Month, action: Action) -> Decision {

@@ -309,13 +309,17 @@ test "a payment goes to the order that it names, in whatever order the services 
 // ## Against the plain model
 
 fn reconciled(month: Month) -> Reconciliation {
-  run(month.period, month.orders, month.payments, month.evidence, month.foreign, month.decided)
+  run(
+    month.period, month.orders, month.payments, month.evidence, month.foreign, month.decided,
+    month.foreign_orders,
+  )
 }
 
 test "the matches, the questions and every line of the bridge agree with the model" (seed: u64) {
   for month in months.draw(seed, 50)
       + months.draw_splits(seed, 20)
-      + months.draw_decided(seed, 50) {
+      + months.draw_decided(seed, 50)
+      + months.draw_worded(seed, 50) {
     outcome = reconciled(month)
     books = outcome.books
     plain = model.reconciled(month)
@@ -353,6 +357,43 @@ test "no decision changes a total, and accepting changes no match" (seed: u64) {
     rulings = month.decided.filter(row => not row.action.accepts)
     unaccepted = reconciled(Month { ..month, decided: rulings }).books
     expect books.movements == unaccepted.movements and books.links == unaccepted.links
+  }
+}
+
+fn with_wording(payments: [Payment]) -> List<Payment> {
+  payments.map(payment => {
+    Payment { ..payment, reference: payment.reference.map(id => "Thanks (order #{id}).") }
+  })
+}
+
+test "an id among other words counts as if the reference were just that id" (seed: u64) {
+  for month in months.draw_decided(seed, 50) {
+    worded = Month {
+      ..month,
+      payments: with_wording(month.payments),
+      foreign: with_wording(month.foreign),
+    }
+
+    (plain, outcome) = (reconciled(month), reconciled(worded))
+    expect outcome.lines == plain.lines and outcome.questions == plain.questions
+    expect outcome.books.links == plain.books.links and outcome.review == plain.review
+  }
+}
+
+test "no wording changes a total" (seed: u64) {
+  worded = months.draw_worded(seed, 20)
+  for at, month in months.draw_decided(seed, 20) {
+    (plain, books) = (reconciled(month).books, reconciled(worded[at]).books)
+    expect books.shop_total == plain.shop_total and books.processor_total == plain.processor_total
+  }
+}
+
+test "the worded months have charges and refunds that name several orders" {
+  models = months.draw_worded(1, 500).map(month => model.reconciled(month))
+  for kind in [Kind.charge, :refund] {
+    expect models.any(plain => {
+      plain.undecided.count(way => way.rank == -1 and plain.booked[way.booked].kind == kind) > 1
+    })
   }
 }
 

@@ -226,9 +226,12 @@ fn rows_under(category: Category, bridge_rows: [Text]) -> List<Text> {
 test "each line of the bridge is the count and the sum of records that the report prints" (
   seed: u64,
 ) {
-  for month in months.draw(seed, 20) + months.draw_decided(seed, 20) {
+  for month in months.draw(seed, 20)
+      + months.draw_decided(seed, 20)
+      + months.draw_worded(seed, 20) {
     outcome = reconcile.run(
       month.period, month.orders, month.payments, month.evidence, month.foreign, month.decided,
+      month.foreign_orders,
     )
     text = sections(outcome, Zone.new_utc())
     rows = rows_of(text)
