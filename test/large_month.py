@@ -1,6 +1,7 @@
 #!/usr/bin/env python3
 # Runs the built program over a real socket on a large month whose true matches are known.
-# The arguments are the number of orders, and the share of charges that have a reference.
+# The arguments are the number of orders, the share of charges that have a reference, and the share
+# of orders whose references have words around the id.
 import os
 import random
 import re
@@ -14,6 +15,7 @@ from services import order, payment, serve
 
 count = int(sys.argv[1]) if len(sys.argv) > 1 else 100_000
 named_share = float(sys.argv[2]) if len(sys.argv) > 2 else 0.95
+worded_share = float(sys.argv[3]) if len(sys.argv) > 3 else 0.5
 rng = random.Random(1)
 orders, payments = [], []
 for n in range(count):
@@ -21,8 +23,9 @@ for n in range(count):
     refunds = [(day + rng.uniform(0.1, 1), cents // 3)] if rng.random() < 0.05 else []
     orders.append(order(f"o{n}", day, cents, refunds))
     first = rng.randrange(1, cents)
+    wording = f"Thanks (order #o{n})." if n < worded_share * count else f"o{n}"
     for part, amount in enumerate([first, cents - first] if rng.random() < 0.05 else [cents]):
-        reference = f"o{n}" if rng.random() < named_share else None
+        reference = wording if rng.random() < named_share else None
         at = day + rng.uniform(0, 0.003)
         payments.append(payment(f"o{n}.{part}", "charge", at, amount, fee_cents=amount // 30, reference=reference))
     for at, amount in refunds:
