@@ -121,7 +121,7 @@ pub fn match_loose(edit books: Ledger, kind: Kind) -> List<Cluster> {
 
   var joined = match_late_wholes(edit books, at_checkout, kind, doubts)
   for reach in later_reaches(lag) {
-    invariant joins_all_fits(joined, books, kind, lag)
+    invariant joins_all_fits(joined, books, kind, lag) and joins_all_named(joined, books, kind)
     invariant every tie: Tie {
       if tie.stands(old books, kind, checkout) {
         tie.stands(books, kind, checkout) and tie.is_joined(joined, books)
@@ -139,21 +139,42 @@ pub fn match_loose(edit books: Ledger, kind: Kind) -> List<Cluster> {
 fn join_named(books: Ledger, kind: Kind) -> UnionFind {
   claim joins_all_named(result, books, kind)
 
-  var naming = Map<Str, List<Loose>>()
-  for loose in loose_payments(books, kind) {
-    for id in books.movements[loose.movement].payment.named_ids(books.listed_ids) {
-      naming.get_or_insert(id, []).push(loose)
-    }
-  }
-
+  by_id = by_named_id(loose_payments(books, kind), books)
   var joined = UnionFind.new()
   for at, entry in books.entries {
+    invariant every done in 0..at {
+      every movement in 0..books.movements.size {
+        if may_be_for(books, kind, done, movement) { are_joined(joined, books, done, movement) }
+      }
+    }
+
     if entry.kind != kind or entry.open == 0 { continue }
-    payments = naming.get(books.orders[entry.order].id) else continue
+    payments = by_id.get(books.orders[entry.order].id) else continue
     join(edit joined, books, at, payments)
   }
 
   joined
+}
+
+fn by_named_id(payments: [Loose], books: Ledger) -> Map<Text, List<Loose>> {
+  claim has_all_named(result, payments, books)
+
+  var by_id = Map<Text, List<Loose>>()
+  for done, loose in payments {
+    invariant has_all_named(by_id, payments[..done], books)
+
+    ids = books.movements[loose.movement].payment.named_ids(books.listed_ids)
+    for filed_count, id in ids {
+      invariant has_all_named(by_id, payments[..done], books)
+      invariant every filed in ids[..filed_count] {
+        by_id.get(filed) is some(group) and group.has(loose)
+      }
+
+      by_id.get_or_insert(id, []).push(loose)
+    }
+  }
+
+  by_id
 }
 
 // Plays the later rounds for whole payments, and returns all that's then joined.
@@ -388,7 +409,9 @@ fn open_clusters(joined: UnionFind, books: Ledger, kind: Kind) -> Map<Size, Clus
   claim every root, cluster in result { has_whole_set(cluster, root, joined, books, kind) }
   claim every entry in 0..books.entries.size {
     every movement in 0..books.movements.size {
-      if has_amount(books, kind, entry, movement) and are_joined(joined, books, entry, movement) {
+      if is_open(books, kind, entry)
+          and is_loose(books, kind, movement)
+          and are_joined(joined, books, entry, movement) {
         result.has(entry_root(joined, entry))
       }
     }

@@ -32,7 +32,18 @@ pub spec fn Foreign.has_any_for(self, entry: Entry, orders: [Order]) -> Bool {
   entry.order < orders.size and @by_key.has((orders[entry.order].id, entry.kind))
 }
 
-// Each of these payments is filed under each order that it names, and so are its `refunds`.
+// A payment is filed under this order, and so are its `refunds`.
+spec fn has_filed(
+  by_key: Map<(Text, Kind), List<Payment>>,
+  payment: Payment,
+  id: Str,
+  refunds: Map<Str, List<Payment>>,
+) -> Bool {
+  by_key.has((id, payment.kind))
+    and if payment.kind is :charge and refunds.has(payment.id) { by_key.has((id, :refund)) }
+}
+
+// Each of these payments is filed under each order that it names.
 spec fn has_named(
   by_key: Map<(Text, Kind), List<Payment>>,
   payments: [Payment],
@@ -41,10 +52,7 @@ spec fn has_named(
 ) -> Bool {
   every payment in payments {
     every id in listed_ids {
-      if payment.names(id, listed_ids) {
-        by_key.has((id, payment.kind))
-          and if payment.kind is :charge and refunds.has(payment.id) { by_key.has((id, :refund)) }
-      }
+      if payment.names(id, listed_ids) { has_filed(by_key, payment, id, refunds) }
     }
   }
 }
@@ -72,7 +80,11 @@ pub fn Foreign.new(payments: [Payment], books: Ledger) -> Foreign {
   for done, payment in payments {
     invariant has_named(by_key, payments[..done], books.listed_ids, unnamed)
 
-    for id in payment.named_ids(books.listed_ids) {
+    ids = payment.named_ids(books.listed_ids)
+    for filed_count, id in ids {
+      invariant has_named(by_key, payments[..done], books.listed_ids, unnamed)
+      invariant every filed in ids[..filed_count] { has_filed(by_key, payment, filed, unnamed) }
+
       by_key.get_or_insert((id, payment.kind), []).push(payment)
       if payment.kind is :charge and unnamed.get(payment.id) is some(refunds) {
         by_key.get_or_insert((id, :refund), []).extend(refunds)

@@ -113,6 +113,18 @@ pub fn run(
         or any order in left_out_orders { order.id == id })
   }
 
+  // No word takes a payment from the order whose id is its whole reference.
+  claim every movement in result.books.movements {
+    every order in orders {
+      if movement.payment.reference == order.id
+          and movement.payment.has_reference()
+          and movement.payment.kind is not :fee
+          and movement.ruling is none {
+        movement.owner is some(owner) and result.books.orders[owner.order].id == order.id
+      }
+    }
+  }
+
   // A payment that a person has decided on goes to no other order, and is in no question.
   claim every row in decided {
     every at, movement in result.books.movements {

@@ -48,6 +48,17 @@ spec fn joins_all_named(joined: UnionFind, books: Ledger, kind: Kind) -> Bool {
   }
 }
 
+spec fn has_all_named(by_id: Map<Text, List<Loose>>, payments: [Loose], books: Ledger) -> Bool {
+  every loose in payments {
+    every id in books.listed_ids {
+      if loose.movement < books.movements.size
+          and books.movements[loose.movement].payment.names(id, books.listed_ids) {
+        by_id.get(id) is some(group) and group.has(loose)
+      }
+    }
+  }
+}
+
 spec fn joins_near(
   joined: UnionFind,
   books: Ledger,
