@@ -1150,6 +1150,57 @@ test "a charge that names orders in two currencies is left for a person" {
   })
 }
 
+// ## November and December together
+
+// Runs both months with these rows, each of which begins with its month.
+fn both_months(rows: [Str] = [], options: Str = "") -> (CommandResult, CommandResult) {
+  write_file("decisions.csv", decisions_header + rows.map(row => "{row}\n").join(""))
+  flags = "--decisions decisions.csv {options}"
+  (november(flags), run_command("2026-12 {flags}"))
+}
+
+fn exit_codes(rows: [Str] = []) -> List<Int> {
+  (first, next) = both_months(rows)
+  [first.exit_code, next.exit_code]
+}
+
+const charged_twice: List<Text> = ["Mismatches", "Charged more than the order (1) 10.00"]
+
+test "a charge at checkout with no reference, and another with one weeks later, are a mismatch" {
+  with_services(() => {
+    Peers.clear()
+    add_sale_of_ten(at: "11-28 12:00")
+    Peers.add_payment(charge("a", on("11-28 12:01"), 1000))
+    add_charge_of_ten("b", "12-20 12:00", "Order #1002")
+    (first, next) = both_months()
+    expect first.exit_code == 0 and next.exit_code == 1
+    expect bridge_of(next) == bridge("0.00", charged_twice, "10.00")
+    expect section_of(next, "MATCHED") == [
+      "shop sale 2026-11-28 12:00 10.00 order 1002",
+      "charge 2026-11-28 12:01 10.00 a, for 1002 by amount and time",
+      `charge 2026-12-20 12:00 10.00 b, 10.00 unmatched, for 1002 by reference "Order #1002"`,
+    ]
+    expect both_months(options: "--margin 31").1.exit_code == 1
+
+    decision = "2026-11,match,1002,a,,"
+    expect bridge_of(both_months([decision]).1) == bridge("0.00", charged_twice, "10.00")
+    expect exit_codes([decision, "2026-12,accept-payment,,b,10.00,Sent back by hand"]) == [0, 0]
+  })
+}
+
+test "a late charge that's the only one is matched in both months" {
+  with_services(() => {
+    Peers.clear()
+    add_sale_of_ten(at: "11-28 12:00")
+    add_charge_of_ten("b", "12-06 12:00", "Order #1002")
+    (first, next) = both_months()
+    for run in [first, next] {
+      expect run.exit_code == 0 and bridge_of(run).has("Matched, but beyond the lag")
+      expect run.stdout.contains("b, for 1002 by reference")
+    }
+  })
+}
+
 // ## Any month, with payments in another currency added
 
 fn is_owed_on(row: Str, payment: Payment) -> Bool {
