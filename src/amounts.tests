@@ -6,7 +6,7 @@ import ./samples { charge, day, january, order, refund }
 fn outcome(orders: List<Order>, payments: List<Payment>, kind: Kind = :charge) -> Text {
   var books = Ledger(january(), orders, payments)
   references.assign_named(edit books)
-  references.link_assigned(edit books, :charge)
+  expect references.link_assigned(edit books, :charge).is_empty()
   questions = match_loose(edit books, kind)
 
   var parts = List<Text>()

@@ -30,8 +30,13 @@ pub fn reconciled(month: Month) -> Model {
   model.read_window()
   for kind in [Kind.charge, :refund] {
     model.follow_names(kind)
-    model.set_off_owned(kind)
-    if month.evidence.is_complete { model.match_amounts(kind) }
+    last = model.set_off_owned(kind)
+    if month.evidence.is_complete and last.size > 0 { _ = model.match_amounts(kind) }
+    for (booked, moved) in last { model.set_off(booked, moved) }
+    if month.evidence.is_complete {
+      possible = model.match_amounts(kind)
+      model.undecided.append(possible)
+    }
   }
 
   for row in month.decided { model.judge(row) }
@@ -126,8 +131,9 @@ fn Model.apart(self, booked: Int, moved: Int) -> Duration {
 }
 
 // Within an order, what's inside the lag goes first, with equal refunds ahead of the rest. Then
-// comes what's late, and then what's early. The closest goes first in each.
-fn Model.set_off_owned(edit self, kind: Kind) {
+// comes what's late, and then what's early. The closest goes first in each. It returns the pairs
+// that wait for amount and time.
+fn Model.set_off_owned(edit self, kind: Kind) -> List<(Int, Int)> {
   var pairs = List<(List<Bool>, Duration, Int, Int)>()
   for m, moved in @moved {
     for b, booked in @booked {
@@ -141,7 +147,20 @@ fn Model.set_off_owned(edit self, kind: Kind) {
     }
   }
 
-  for (_, _, m, b) in pairs.sorted() { @set_off(b, m) }
+  var last = List<(Int, Int)>()
+  for (_, _, m, b) in pairs.sorted() {
+    if @booked[b].open == 0 or @moved[m].open == 0 { continue }
+    waits = @is_very_late(@booked[b], @moved[m]) or last.any(((_, waiting)) => waiting == m)
+    if waits { last.push((b, m)) } else { @set_off(b, m) }
+  }
+
+  last
+}
+
+// The months are all January's, and their windows begin in December.
+fn Model.is_very_late(self, booked: Booked, moved: Moved) -> Bool {
+  (start, lag) = (@month.period.month.start, @month.period.lag)
+  booked.at < start + lag and moved.payment.created_at >= start + lag * 4
 }
 
 fn Model.may_have_other_side(self, booked: Booked, moved: Moved) -> Bool {
@@ -194,7 +213,7 @@ fn Model.worth(self, kind: Kind, at: Moment, cents: Int) -> Int {
 //
 // A part is smaller than its split. So if small amounts go first, it's known by a split's turn
 // whether the others got a better match.
-fn Model.match_amounts(edit self, kind: Kind) {
+fn Model.match_amounts(edit self, kind: Kind) -> List<Way> {
   var possible = @every_way(kind)
   @settle(edit possible, 0)
   for cents in Set.of(@booked.map(booked => booked.open)).keys().sorted() {
@@ -202,7 +221,7 @@ fn Model.match_amounts(edit self, kind: Kind) {
   }
 
   for rank in 5..=7 { @settle(edit possible, rank) }
-  @undecided.append(possible)
+  possible
 }
 
 fn Model.settle(edit self, edit possible: List<Way>, rank: Int, only: Int? = none) {

@@ -126,6 +126,60 @@ pub fn draw_splits(seed: u64, count: Size) -> List<Month> {
   months
 }
 
+// Months of a few orders whose records lie days apart, from before the window to after it. Most
+// payments come near a sale or a refund, and the rest at any time.
+pub fn draw_spread(seed: u64, count: Size) -> List<Month> {
+  var rng = random.new(seed), months = List<Month>()
+  for _ in 0..count {
+    around = pick(edit rng, [-16, -8, -2, 26, 34])
+    var orders = List<Order>(), payments = List<Payment>()
+    for number in 0..1 + rng.below(3) {
+      id = "o{number}"
+      refunds = List.filled_by(rng.below(4), _ => {
+        (day(pick(edit rng, [around, around, 5]) + rng.below(10)), 1 + rng.below(2))
+      })
+
+      sale = order(id, day(around + rng.below(6)), 1 + rng.below(3), refunds)
+      orders.push(sale)
+      for at, (due, cents) in [(sale.placed_at, Int(sale.total_cents))] + refunds {
+        for _ in 0..pick(edit rng, [0, 1, 1, 1, 2]) {
+          when = if rng.below(3) == 0 {
+            day(rng.below(60) - 14)
+          } else {
+            due + 24h * (rng.below(7) - 3)
+          }
+
+          reference = pick(edit rng, ["", "", id, id, "Order {id}"])
+          var paid = charge("p{payments.size}", when, cents)
+          if reference != "" { paid.reference = reference }
+          if at > 0 {
+            paid.kind = :refund
+            paid.charge = "p{rng.below(payments.size + 1)}"
+          }
+
+          payments.push(paid)
+        }
+      }
+    }
+
+    evidence = Evidence { is_complete: rng.below(10) > 0, read_at: day(60) }
+    var month = Month { period: january(), orders, payments: payments.first_items(12), evidence }
+    if rng.below(3) == 0 {
+      month.decided.push(Decision {
+        line: 2,
+        month: row_month(edit rng),
+        action: :match_payment,
+        order: "o0",
+        payment: "p{rng.below(4)}",
+      })
+    }
+
+    months.push(month)
+  }
+
+  months
+}
+
 fn draw_one(edit rng: Rng) -> Month {
   dates = january()
   edges = [dates.month.start, dates.month.end, dates.margins.start, dates.window.start]

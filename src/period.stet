@@ -9,6 +9,8 @@ pub data Span { start: Moment, end: Moment }
 
 pub fn Span.has(self, moment: Moment) -> Bool { @start <= moment < @end }
 
+fn Span.overlaps(self, other: Span) -> Bool { @start < other.end and other.start < @end }
+
 // Returns `cents` if they moved during this span, and otherwise nothing.
 pub fn Span.counted(self, moment: Moment, cents: Int) -> Int {
   if @has(moment) { cents } else { 0 }
@@ -17,10 +19,14 @@ pub fn Span.counted(self, moment: Moment, cents: Int) -> Int {
 pub data Period {
   name: time.YearMonth,
   month: Span,
-  margins: Span,  // the month with its margins
-  window: Span,   // all that's read, which goes twice the lag beyond the margins
-  lag: Duration,  // how long one side may ordinarily take to follow the other
+  margins: Span,           // the month with its margins
+  window: Span,            // all that's read, which goes twice the lag beyond the margins
+  lag: Duration,           // how long one side may ordinarily take to follow the other
+  neighbors: List<Reach>,  // of each other month that the window takes in, even in part
 } where window.start <= margins.start <= month.start and month.end <= margins.end <= window.end
+
+// What some month's report reads, with the same options.
+pub data Reach { month: Span, margins: Span, window: Span }
 
 // Returns none if a margin would leave the calendar.
 pub fn of_month(month: time.YearMonth, local: Zone, margin: Days, lag: Days) -> Period? {
@@ -49,6 +55,23 @@ pub fn of_month(month: time.YearMonth, local: Zone, margin: Days, lag: Days) -> 
       and dates.window.end >= dates.margins.end + 24h * lag
   }
 
+  own = try reach_of(month, local, margin, lag)
+  months = (own.window.end - own.month.end).ms() / (24h * 28).ms() + 1
+  neighbors = List
+    .filled_by(2 * months + 1, at => at - months)
+    .filter_map(offset => reach_of(try month.plus_months(offset), local, margin, lag))
+    .filter(other => other.month != own.month and other.month.overlaps(own.window))
+  Period {
+    name: month,
+    month: own.month,
+    margins: own.margins,
+    window: own.window,
+    lag: 24h * lag,
+    neighbors,
+  }
+}
+
+fn reach_of(month: time.YearMonth, local: Zone, margin: Days, lag: Days) -> Reach? {
   first = month.first_day()
   next = try month.last_day().plus_days(1)
   span = Span { start: local.start_of_day(first), end: local.start_of_day(next) }
@@ -60,7 +83,14 @@ pub fn of_month(month: time.YearMonth, local: Zone, margin: Days, lag: Days) -> 
   }
 
   window = Span { start: margins.start - 48h * lag, end: margins.end + 48h * lag }
-  Period { name: month, month: span, margins, window, lag: 24h * lag }
+  Reach { month: span, margins, window }
+}
+
+// Whether `at` is in an earlier month, whose report may stop reading before `later`. With any
+// margin, a report reads at least four times the lag beyond its month.
+pub fn Period.may_have_missed(self, at: Moment, later: Moment) -> Bool {
+  at < @month.start
+    and @neighbors.any(other => other.month.has(at) and later >= other.month.end + @lag * 4)
 }
 
 pub fn gap(a: Moment, b: Moment) -> Duration {

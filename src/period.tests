@@ -30,3 +30,18 @@ test "a change of clocks doesn't make a margin shorter than twice the lag" {
 test "a month at the end of the calendar is refused" {
   expect of_month(time.YearMonth { year: 9999, month: 12 }, Zone.new_utc(), 7, 3) is none
 }
+
+test "a month knows what each month in its window reads" {
+  (margin, numbers) = each((7, "5 7"), (26, "4 5 7 8"), (60, "3 4 5 7 8 9"))
+  reaches = List.filled_by(12, at => {
+    of_month(time.YearMonth { year: 2027, month: at + 1 }, Zone.new_utc(), margin, 3)
+      else panic("in range")
+  })
+
+  neighbors = reaches[5].neighbors
+  expect neighbors.map(other => "{time.date(other.month.start).month}").join(" ") == numbers
+  for other in neighbors {
+    own = reaches[time.date(other.month.start).month - 1]
+    expect other == Reach { month: own.month, margins: own.margins, window: own.window }
+  }
+}

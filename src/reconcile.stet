@@ -6,7 +6,7 @@ import ./foreign { Foreign }
 import ./ledger { Ledger, net_receipts, net_sales }
 import ./period { Period }
 import ./reasons { Evidence }
-import ./records { Order, Payment }
+import ./records { Kind, Order, Payment }
 import ./references
 import ./verdicts { Review }
 
@@ -103,8 +103,8 @@ pub fn run(
     references.is_placed(movement, orders, result.books.listed_ids)
   }
 
-  claim references.uses_named(result.books, :charge)
-    and references.uses_named(result.books, :refund)
+  claim references.uses_named(result.books, :charge, [])
+    and references.uses_named(result.books, :refund, [])
 
   // A reference is read against the ids of just the orders that are listed, in any currency.
   claim every id: Text {
@@ -192,22 +192,31 @@ fn match_all(edit books: Ledger, evidence: Evidence) -> List<Cluster> {
     references.is_placed(movement, books.orders, books.listed_ids)
   }
 
-  claim references.uses_named(books, :charge) and references.uses_named(books, :refund)
+  claim references.uses_named(books, :charge, []) and references.uses_named(books, :refund, [])
   claim if not evidence.is_complete { not books.has_guesses() and result.is_empty() }
   claim amounts.spares_rulings(result, books)
   claim books.shop_total == old books.shop_total
     and books.processor_total == old books.processor_total
 
-  var questions = List<Cluster>()
   references.assign_named(edit books)
-  references.link_assigned(edit books, :charge)
-  if evidence.is_complete { questions.append(amounts.match_loose(edit books, :charge)) }
-
+  on_charges = match_kind(edit books, :charge, evidence)
   references.assign_refunds_by_charge(edit books)
-  references.link_assigned(edit books, :refund)
-  if evidence.is_complete { questions.append(amounts.match_loose(edit books, :refund)) }
+  on_charges + match_kind(edit books, :refund, evidence)
+}
 
-  questions
+// Matches what an earlier month's report could, before the payments that it may not have read.
+fn match_kind(edit books: Ledger, kind: Kind, evidence: Evidence) -> List<Cluster> {
+  proved require kind is not :fee
+  claim books.follows(old books) and references.uses_named(books, kind, [])
+  claim amounts.spares_rulings(result, books)
+  claim if not evidence.is_complete {
+    result.is_empty() and if books.has_guesses() { (old books).has_guesses() }
+  }
+
+  last = references.link_assigned(edit books, kind)
+  if evidence.is_complete and not last.is_empty() { _ = amounts.match_loose(edit books, kind) }
+  references.link_last(edit books, last)
+  if evidence.is_complete { amounts.match_loose(edit books, kind) } else { [] }
 }
 
 pub fn Reconciliation.needs_person(self) -> Bool {

@@ -106,6 +106,23 @@ test "a refund that never went out isn't covered by last month's, which went out
   expect lines.contains("refund_not_sent 300")
 }
 
+// December's report reads up to day 13 at least.
+test "a payment that last month's report may not have read comes after amount and time" {
+  orders = [order("A", day(-2), 1000)]
+  at_checkout = charge("p", day(-2), 1000)
+  expect bridged(orders, [at_checkout, charge("q", day(12), 1000, "A")]) == "far_sold_earlier 1000"
+  expect bridged(orders, [at_checkout, charge("q", day(13), 1000, "A")]) == "overcharged 1000"
+}
+
+test "such a payment still pays what's owed, and settles a tie" {
+  (sale, late) = (order("A", day(0), 1000), charge("q", day(20), 1000, "A"))
+  expect bridged([sale], [late]) == "far_sold_earlier 1000"
+  expect bridged([sale, order("B", day(0), 1000)], [charge("p", day(1), 1000), late])
+    == "sold_earlier 1000, far_sold_earlier 1000"
+  expect bridged([sale], [charge("p", day(1), 400), Payment { ..late, amount_cents: 600 }])
+    == "sold_earlier 400, far_sold_earlier 600"
+}
+
 test "a leftover only becomes a mismatch once the lag has passed" {
   orders = [order("A", day(31), 1000)]
   payments = [charge("p", day(31), 700)]
@@ -318,6 +335,7 @@ fn reconciled(month: Month) -> Reconciliation {
 test "the matches, the questions and every line of the bridge agree with the model" (seed: u64) {
   for month in months.draw(seed, 50)
       + months.draw_splits(seed, 20)
+      + months.draw_spread(seed, 50)
       + months.draw_decided(seed, 50)
       + months.draw_worded(seed, 50) {
     outcome = reconciled(month)

@@ -13,15 +13,15 @@ pub spec fn is_placed(movement: Movement, orders: [Order], listed_ids: Set<Text>
 }
 
 // Nothing of this kind is still owed while a payment in reach that's meant for its order has
-// something left.
-pub spec fn uses_named(books: Ledger, kind: Kind) -> Bool {
+// something left, unless the two are still `waiting` to be linked.
+pub spec fn uses_named(books: Ledger, kind: Kind, waiting: [(Size, Size)]) -> Bool {
   every entry in 0..books.entries.size {
     every at, movement in books.movements {
       if movement.payment.kind == kind
           and movement.is_spoken_for()
           and books.can_link(entry, at)
           and is_in_reach(books, entry, at) {
-        books.is_used_up(entry, at)
+        books.is_used_up(entry, at) or waiting.has((entry, at))
       }
     }
   }
@@ -127,21 +127,51 @@ pub fn assign_refunds_by_charge(edit books: Ledger) {
   }
 }
 
-// Sets each order's payments of this kind against its entries, until one side runs out.
-pub fn link_assigned(edit books: Ledger, kind: Kind) {
+// Sets each order's payments of this kind against its entries, until one side runs out. It leaves
+// out the payments that come last, and returns their pairs for `link_last`.
+pub fn link_assigned(edit books: Ledger, kind: Kind) -> List<(Size, Size)> {
   claim books.follows(old books)
   claim if books.has_guesses() { (old books).has_guesses() }
-  claim uses_named(books, kind)
+  claim uses_named(books, kind, result)
+  claim every pair in result { books.can_link(pair.0, pair.1) }
 
   var pairs = linkable_pairs(books, kind)
   pairs.retain(((entry, movement)) => is_in_reach(books, entry, movement))
   pairs.sort_by(((entry, movement)) => rank(books, entry, movement))
 
+  var last_pairs = List<(Size, Size)>(), last_movements = Set<Size>()
   for done, (entry, movement) in pairs {
-    invariant every pair in pairs[..done] { books.is_used_up(pair.0, pair.1) }
+    invariant every pair in pairs[..done] {
+      books.is_used_up(pair.0, pair.1) or last_pairs.has(pair)
+    }
 
-    books.link(entry, movement)
+    if books.entries[entry].open == 0 or books.movements[movement].open == 0 { continue }
+    if last_movements.has(movement) or comes_last(books, entry, movement) {
+      last_movements.add(movement)
+      last_pairs.push((entry, movement))
+    } else {
+      books.link(entry, movement)
+    }
   }
+
+  last_pairs
+}
+
+// An earlier month's report may have answered the entry with another payment, never having read
+// this one. That payment has to get the entry here too, or neither report would have one left over.
+fn comes_last(books: Ledger, entry: Size, movement: Size) -> Bool {
+  dates = books.period
+  moved_at = books.movements[movement].payment.created_at
+  dates.may_have_missed(books.entries[entry].at - dates.lag, moved_at)
+}
+
+pub fn link_last(edit books: Ledger, pairs: [(Size, Size)]) {
+  proved require every pair in pairs { books.can_link(pair.0, pair.1) }
+  claim books.follows(old books)
+  claim if books.has_guesses() { (old books).has_guesses() }
+  claim every pair in pairs { books.is_used_up(pair.0, pair.1) }
+
+  for (entry, movement) in pairs { books.link(entry, movement) }
 }
 
 // From best to worst. A refund of the right amount is best, so that one that never went out isn't

@@ -5,8 +5,11 @@ fn matched(orders: List<Order>, payments: List<Payment>) -> Ledger {
   var books = Ledger(january(), orders, payments)
   assign_named(edit books)
   assign_refunds_by_charge(edit books)
-  link_assigned(edit books, :charge)
-  link_assigned(edit books, :refund)
+  for kind in [Kind.charge, :refund] {
+    last = link_assigned(edit books, kind)
+    link_last(edit books, last)
+  }
+
   books
 }
 
