@@ -1201,6 +1201,68 @@ test "a late charge that's the only one is matched in both months" {
   })
 }
 
+fn add_refunds_of_five(sent: [(Str, Str)]) {
+  Peers.clear()
+  issued = [(on("11-13 12:00"), 500), (on("11-27 12:00"), 500)]
+  Peers.add(order("1002", on("11-03 12:00"), 5000, issued))
+  Peers.add_payment(charge("a", on("11-03 12:00"), 5000, "1002"))
+  for (id, at) in sent { Peers.add_payment(refund(id, on("{at} 12:00"), 500, "1002")) }
+}
+
+test "a refund that's two weeks early for one at the month's end is left for a person" {
+  with_services(() => {
+    add_refunds_of_five([("r1", "11-13"), ("r2", "11-13"), ("r3", "12-18")])
+    (first, next) = both_months()
+    expect first.exit_code == 1
+      and questions_of(first) == [
+        "Which of these belong together, if any?",
+        "shop refund 2026-11-27 12:00 5.00 order 1002",
+        "refund 2026-11-13 12:00 5.00 r2, for 1002 by reference",
+      ]
+    expect bridge_of(first) == bridge(
+      "40.00",
+      [
+        "For a person to settle",
+        "Sales and refunds with an undecided match (1) 5.00",
+        "Payments with an undecided match (1) -5.00",
+      ],
+      "40.00",
+    )
+    expect bridge_of(next) == bridge(
+      "0.00",
+      ["Matched, but beyond the lag", "Refund sent this month, issued before it (1) -5.00"],
+      "-5.00",
+    )
+
+    expect exit_codes(["2026-11,match,1002,r2,,"]) == [0, 0]
+    expect exit_codes([
+      "2026-11,stray,,r2,,",
+      "2026-11,accept-payment,,r2,5,Sent twice",
+      "2026-11,accept-refund,1002,,5,Sent on 18 December",
+    ]) == [0, 0]
+  })
+}
+
+test "a refund that's only late needs no person" {
+  with_services(() => {
+    add_refunds_of_five([("r1", "11-13"), ("r3", "12-05")])
+    expect exit_codes() == [0, 0]
+  })
+}
+
+// December's report reads back to 18 November.
+test "an early charge is left for a person, and a second is a mismatch if its month reads both" {
+  with_services(() => {
+    (at, december_code) = each(("11-15 12:00", 0), ("11-20 12:00", 1))
+    Peers.clear()
+    add_sale_of_ten(at: "11-28 12:00")
+    add_charge_of_ten("a", at, "1002")
+    add_charge_of_ten("b", "12-20 12:00", "1002")
+    expect exit_codes() == [1, december_code]
+    expect exit_codes(["2026-11,match,1002,a,,"]) == [0, december_code]
+  })
+}
+
 // ## Any month, with payments in another currency added
 
 fn is_owed_on(row: Str, payment: Payment) -> Bool {
