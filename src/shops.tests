@@ -7,7 +7,7 @@ import ./decisions { Decision }
 import ./period { Days }
 import ./reasons { Evidence }
 import ./reconcile { Reconciliation }
-import ./records { Kind, Order, Payment }
+import ./records { Kind, Order, Payment, Refund }
 import ./samples { charge, day, order }
 
 data Shop {
@@ -78,7 +78,7 @@ fn Shop.report(self, month: YearMonth) -> Reconciliation {
 }
 
 fn Shop.reports(self) -> List<Reconciliation> {
-  YearMonth { year: 2026, month: 11 }.through(YearMonth { year: 2027, month: 3 })
+  YearMonth { year: 2026, month: 8 }.through(YearMonth { year: 2027, month: 6 })
     .map(month => @report(month))
 }
 
@@ -97,5 +97,64 @@ test "a second payment is reported in some month, though the first had no refere
 
     shop.pay(kind, between(edit rng, 4, 60), 1 + rng.below(4), "o0")
     expect shop.needs_person()
+  }
+}
+
+// One order with up to four refunds, which are often close together and near a month's edge. Every
+// payment has its id. `off_time` in four of them come at any time, and the rest within the lag.
+fn one_order(edit rng: Rng, off_time: Int) -> Shop {
+  var shop = empty_shop(edit rng)
+  var at = between(edit rng, -25, 10), cents = 1 + rng.below(3)
+  var sale = order("A", at - 24h * rng.below(3) * 20, 5)
+  var due: List<(Kind, Moment, Int)> = [(:charge, sale.placed_at, 5)]
+  for _ in 0..rng.below(5) {
+    at += 1h * if rng.below(4) == 0 { rng.below(25 * 24) } else { rng.below(48 * shop.lag + 1) }
+    if rng.below(4) == 0 { cents = 1 + rng.below(3) }
+    sale.refunds.push(Refund { issued_at: at, amount_cents: cents })
+    due.push((:refund, at, cents))
+  }
+
+  shop.orders.push(sale)
+  for (kind, when, owed) in due {
+    if rng.below(4) < off_time {
+      shop.pay(kind, when + 1h * (rng.below(50 * 24) - 25 * 24), owed, "A")
+    } else {
+      shop.pay_on_time(edit rng, kind, when, owed, "A")
+    }
+  }
+
+  shop
+}
+
+// Repeats one of the payments, within the lag of it or at any time.
+fn Shop.repeat_one(edit self, edit rng: Rng) {
+  first = @payments[rng.below(@payments.size)]
+  hours = if rng.below(2) == 0 { 48 * @lag } else { 40 * 24 }
+  at = first.created_at + 1h * (rng.below(2 * hours + 1) - hours)
+  @pay(first.kind, at, first.amount_cents, first.reference)
+}
+
+test "a payment too many is reported in some month, however early or late the others are" (
+  seed: u64,
+) {
+  var rng = random.new(seed)
+  for _ in 0..400 {
+    var shop = one_order(edit rng, off_time: rng.below(3))
+    shop.repeat_one(edit rng)
+    expect shop.needs_person()
+  }
+}
+
+test "payments that name one order, and come once and within the lag, raise no question" (
+  seed: u64,
+) {
+  var rng = random.new(seed)
+  for _ in 0..200 {
+    var shop = one_order(edit rng, off_time: 0)
+    for edit payment in shop.payments {
+      if rng.below(2) == 0 { payment.reference = "Order #A" }
+    }
+
+    for report in shop.reports() { expect report.questions.is_empty() }
   }
 }
