@@ -1,5 +1,8 @@
 # Notes
 ## Open questions about the spec
+- **Which gives way when rules 15 and 16 clash?** They do for a long run of refunds on one order, with
+  a payment before each and one more after the last, all within the lag. If no report reads both ends,
+  each sees just what a shop with no fault could show. Rule 16 is kept, and README.md names the gap.
 - **What should a reference with several orders' ids do, such as `Orders 1002, 1003`?** By the ticket's
   words it names each, but a payment has one order at most (rule 1), and neither is the better match
   (rule 3). So it goes to none, and a person is asked. If it really paid for both, that takes a `match`
@@ -25,6 +28,9 @@
 12. Part of a word never names an order.
 13. A reference that's exactly an order's id names that order.
 14. How a reference is worded changes neither total.
+15. When every payment's reference is its order's id, a charge or a refund that the processor made
+    once too often makes some month exit with 1, until a person decides on it.
+16. Payments that each name one order, and come once and within the lag, raise no question.
 
 ## Other rules that a user would notice
 - Each side counts a record in the month of its own timestamp.
@@ -61,6 +67,11 @@
   or a refund that the shop dates out there only takes payments within the lag.
 - If an order has a refund from outside the margins, its other refunds take nothing that was sent
   more than the lag early, or late and after the margin. A wider `--margin` explains those.
+- An early payment is only asked about in its own month. All of it is then in the question, even a
+  part that was within the lag, and so is all that its sale or refund lacks.
+- Refunds that are close together aren't asked about if one of the order's is left over in this month,
+  or if none is left over and the shop issued them all within the margins.
+- A payment that's in a question for being early keeps its order, so it's also under MATCHED.
 - A payment of 0.00 that has a fee and no order is listed with the processor's leftovers.
 - A payment in another currency is shown in each question that has a sale or a refund that it counts
   for. It doesn't bring a sale or a refund from a margin into this month's report.

@@ -1,5 +1,5 @@
 // Both sides' records, and which money at the processor answers which at the shop. The matching
-// modules decide what to join, but can only do it through `assign` and `link`.
+// modules decide what to join, but can only do it through `assign`, `link` and `take_back`.
 import ./decisions { Ruling }
 import ./period { Period, Span }
 import ./records { Cents, Kind, Order, Payment, signed }
@@ -295,4 +295,20 @@ pub fn Ledger.link(edit self, entry: Size, movement: Size) {
     booked_at: @entries[entry].at,
     moved_at: @movements[movement].payment.created_at,
   })
+}
+
+// Opens again all that these movements answer.
+pub fn Ledger.take_back(edit self, movements: Set<Size>) {
+  for at in 0..@links.size {
+    if movements.has(@links[at].movement) { @empty_link(at) }
+  }
+
+  @links.retain(link => link.cents > 0)
+}
+
+fn Ledger.empty_link(edit self, at: Size) {
+  link = @links[at]
+  @entries[link.entry].open += link.cents
+  @movements[link.movement].open += link.cents
+  @links[at].cents = 0
 }

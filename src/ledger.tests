@@ -29,3 +29,17 @@ test "a link takes no more than either side has open" {
   expect ledger.links.map(link => link.cents) == [600, 400]
   expect ledger.entries[0].open == 0 and ledger.movements.map(movement => movement.open) == [0, 200]
 }
+
+test "taking a payment back opens just what it answered" {
+  payments = [charge("p", day(1), 600), charge("q", day(2), 600)]
+  var ledger = Ledger(january(), [order("A", day(1), 1000)], payments)
+  for movement in 0..2 {
+    ledger.assign(movement, Owner { order: 0, basis: :reference })
+    ledger.link(0, movement)
+  }
+
+  ledger.take_back(Set.of([Size(0)]))
+  expect ledger.links.map(link => link.cents) == [400]
+  expect ledger.entries[0].open == 600
+    and ledger.movements.map(movement => movement.open) == [600, 200]
+}

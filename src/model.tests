@@ -11,13 +11,17 @@ pub data Booked { order: Text, kind: Kind, at: Moment, cents: Int, open: Int }
 pub data Moved { payment: Payment, open: Int, order: Text? = none }
 
 // One way to pay all that's open of something booked. A lower rank is a better match. A payment
-// that names several orders is a way for each, with rank -1, whatever its amount and time.
+// that names several orders is a way for each, with rank -1, whatever its amount and time. A match
+// that's taken back is a way with rank -2.
 pub data Way { booked: Int, moved: List<Int>, rank: Int }
+
+data SetOff { booked: Int, moved: Int, cents: Int }
 
 pub data Model {
   month: Month,
   booked: List<Booked> = [],
   moved: List<Moved> = [],
+  set_offs: List<SetOff> = [],
   undecided: List<Way> = [],
   accepted_booked: List<Int> = [],
   accepted_moved: List<Int> = [],
@@ -39,7 +43,10 @@ pub fn reconciled(month: Month) -> Model {
     }
   }
 
+  if month.evidence.is_complete { model.take_back_doubtful() }
+
   for row in month.decided { model.judge(row) }
+  for part in copy model.set_offs { model.explain_set_off(part.booked, part.moved, part.cents) }
   model.explain_leftovers()
   model.differences.retain(((_, cents)) => cents != 0)
   model
@@ -181,7 +188,10 @@ fn Model.set_off(edit self, booked: Int, moved: Int) {
   cents = min(@booked[booked].open, @moved[moved].open)
   @booked[booked].open -= cents
   @moved[moved].open -= cents
+  if cents > 0 { @set_offs.push(SetOff { booked, moved, cents }) }
+}
 
+fn Model.explain_set_off(edit self, booked: Int, moved: Int, cents: Int) {
   kind = @booked[booked].kind
   (booked_at, moved_at) = (@booked[booked].at, @moved[moved].payment.created_at)
   month = @month.period.month
@@ -284,6 +294,55 @@ fn Model.doubts(self, way: Way) -> Bool {
     payment.reference is not none
       or (payment.charge is not none and (is_paid or @charge_of(payment) is not none))
   })
+}
+
+fn Model.take_back_doubtful(edit self) {
+  doubted = @set_offs
+    .filter(part => @row_on(@moved[part.moved].payment) is none and @is_doubtful(part))
+    .map(part => part.moved)
+  for part in @set_offs.filter(part => doubted.has(part.moved)) {
+    @booked[part.booked].open += part.cents
+    @moved[part.moved].open += part.cents
+    @undecided.push(Way { booked: part.booked, moved: [part.moved], rank: -2 })
+  }
+
+  @set_offs.retain(part => not doubted.has(part.moved))
+}
+
+// The month is January, with a margin of 7 days and 13 that are read on either side.
+fn Model.is_read_with(self, at: Moment, other: Moment) -> Bool {
+  month = @month.period.month
+  if at < month.start { return other < month.start + 24h * 13 }
+  at < month.end or other >= month.end - 24h * 13
+}
+
+fn Model.is_doubtful(self, part: SetOff) -> Bool {
+  (booked, paid_at) = (@booked[part.booked], @moved[part.moved].payment.created_at)
+  (month, lag) = (@month.period.month, @month.period.lag)
+  if not within(month, paid_at) { return false }
+  is_early = booked.at - paid_at > lag and booked.at >= month.end - 24h * 7
+  if booked.kind is :charge { return is_early }
+
+  issued = @month.orders.filter(sale => sale.id == booked.order).flat_map(sale => sale.refunds)
+  sent = @moved.filter(moved => moved.order == booked.order and moved.payment.kind is :refund)
+  times = sent.map(moved => moved.payment.created_at)
+
+  // They can all be on time just if no stretch of time has more than was issued around it.
+  is_off_time = times.any(from => times.any(to => {
+    sent
+        .filter(moved => from <= moved.payment.created_at <= to)
+        .sum(moved => Int(moved.payment.amount_cents))
+      > issued
+        .filter(back => from - lag <= back.issued_at <= to + lag)
+        .sum(back => Int(back.amount_cents))
+  }))
+
+  left = sent.filter(moved => moved.open > 0)
+  is_close = times.any(at => issued.count(back => at - lag <= back.issued_at <= at + lag) >= 2)
+    and times.any(at => times.any(other => not @is_read_with(at, other)))
+    and not left.any(moved => within(month, moved.payment.created_at))
+    and (left.size > 0 or issued.any(back => not within(@month.period.margins, back.issued_at)))
+  is_off_time and (is_early or is_close)
 }
 
 fn Model.judge(edit self, row: Decision) {

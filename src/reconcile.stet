@@ -2,6 +2,7 @@
 import ./amounts { Cluster }
 import ./bridge { Line }
 import ./decisions { Decision }
+import ./edges
 import ./foreign { Foreign }
 import ./ledger { Ledger, net_receipts, net_sales }
 import ./period { Period }
@@ -173,6 +174,8 @@ pub fn run(
     left_out_orders,
   )
   var questions = match_all(edit books, evidence)
+  if evidence.is_complete { edges.ask(edit books, edit questions) }
+
   review = verdicts.review(books, questions, evidence, in_other_currencies, decided)
   others = Foreign(in_other_currencies, books)
   if evidence.is_complete { others.ask(books, review.accepted, edit questions) }

@@ -55,7 +55,11 @@ test "two sides that are further apart than the lag are beyond it, late or early
   expect refunded(1, -3) == "far_refund_sent_earlier 300"
   expect refunded(28, 32) == "far_refund_sent_later 300"
   expect refunded(0, 4) == "far_refund_issued_earlier -300"
-  expect refunded(35, 31) == "far_refund_issued_later -300"
+  expect with_rows(
+    [order("A", day(-40), 1000, [(day(35), 300)])],
+    [refund("r", day(31), 300, "A")],
+    ["match,A,r,,"],
+  ) == "far_refund_issued_later -300"
   expect refunded(2, 30) == ""
 }
 
@@ -157,6 +161,44 @@ test "with a partial listing, a refund isn't matched by amount and time either" 
   expect bridged(orders, payments) == ""
   expect bridged(orders, payments, Evidence { ..long_after(), is_complete: false })
     == "entry_unconfirmed 300, payment_unconfirmed -300"
+}
+
+// ## What another month's report could contradict
+
+// February's margin begins on day 25.
+test "a payment that's more than the lag early is a question if next month could use its sale" {
+  (sold, paid, lines) = each(
+    (day(25) - 12h - 1ms, day(5), ""),
+    (day(25) - 12h, day(5), "entry_in_question -1000, payment_in_question 1000"),
+    (day(28), day(25), ""),
+    (day(28), day(25) - 1ms, "entry_in_question -1000, payment_in_question 1000"),
+    (day(35), day(31), "payment_in_question 1000"),
+  )
+  expect bridged([order("A", sold, 1000)], [charge("p", paid, 1000, "A")]) == lines
+}
+
+fn refunds_on(issued: [Int], sent: [Int]) -> Text {
+  sale = order("A", day(-40), 5000, issued.map(number => (day(number), 300)))
+  bridged([sale], sent.map(number => refund("r{number}", day(number), 300, "A")))
+}
+
+test "refunds that could all be within the lag aren't called early, though the closest go first" {
+  expect refunds_on([25, 28], [23, 26]) == ""
+  expect refunds_on([25, 28], [21, 26]) == "entry_in_question 300, payment_in_question -300"
+}
+
+// December's report reads up to day 13, and February's from day 19.
+test "refunds that are close together are a question if no other report would show the extra one" {
+  expect refunds_on([-30, -6, -3], [-8, -5, 18]) == "payment_in_question -300"
+  expect refunds_on([-10, -5], [-8, 18]) == "payment_in_question -300"
+  expect refunds_on([19, 24, 30], [18, 21, 27, 33])
+    == "entry_in_question 900, payment_in_question -900"
+}
+
+test "they aren't if one is only late, or if the extra one's own report has it left over" {
+  expect refunds_on([-6, -3], [-5, 18]) == "far_refund_issued_earlier -300"
+  expect refunds_on([28, 30], [29, 30, 33]) == ""
+  expect refunds_on([-2, 1], [-1, 1, 18]) == "refund_not_issued -300"
 }
 
 // ## With payments in another currency
@@ -443,9 +485,13 @@ test "a report is final unless its month or a record's lag isn't over, and alway
 
 test "the random months reach every line of the bridge, and ties of each kind and rank" {
   models = months.draw(1, 5000).map(month => model.reconciled(month))
-  decided_models = months.draw_decided(1, 200).map(month => model.reconciled(month))
+  decided_models = (months.draw_decided(1, 200) + months.draw_spread(1, 2000)).map(
+    month => model.reconciled(month)
+  )
   for reason in Reason.all {
-    drawn = if reason.category is :accepted { decided_models } else { models }
+    takes_decision =
+      reason.category is :accepted or reason is :far_sold_later | :far_refund_issued_later
+    drawn = if takes_decision { decided_models } else { models }
     expect drawn.any(plain => plain.differences.any(((why, _)) => why == reason))
   }
 

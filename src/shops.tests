@@ -158,3 +158,34 @@ test "payments that name one order, and come once and within the lag, raise no q
     for report in shop.reports() { expect report.questions.is_empty() }
   }
 }
+
+// Gives each payment that's in a question to its order, until there's no question.
+fn Shop.settle(edit self, order_of: fn(Payment) -> Text) {
+  loop {
+    asked = @reports().flat_map(report => {
+      report.questions
+        .flat_map(question => question.movements)
+        .map(at => report.books.movements[at].payment)
+    })
+
+    payment = asked.first() else return
+    expect not @decided.any(row => row.payment == payment.id)
+    @decided.push(Decision {
+      line: @decided.size + 2,
+      month: time.YearMonth { year: 2027, month: 1 },
+      action: :match_payment,
+      order: order_of(payment),
+      payment: payment.id,
+    })
+  }
+}
+
+test "decisions close every question about an early or an extra payment" (seed: u64) {
+  var rng = random.new(seed)
+  for _ in 0..50 {
+    var shop = one_order(edit rng, off_time: rng.below(3))
+    if rng.below(2) == 0 { shop.repeat_one(edit rng) }
+    shop.settle(_ => "A")
+    for report in shop.reports() { expect report.questions.is_empty() }
+  }
+}

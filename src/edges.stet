@@ -1,0 +1,129 @@
+// Each month's report reads its own stretch of time, and matches it afresh. This takes back the
+// matches that could be wrong for what lies beyond that time, and leaves them for a person.
+import graph { UnionFind }
+import ./amounts { Cluster }
+import ./ledger { Ledger, Link, Movement }
+import ./period { Period, gap }
+import ./records { Order }
+
+pub fn ask(edit books: Ledger, edit questions: List<Cluster>) {
+  var doubted = maybe_sent_twice(books)
+  doubted.retain(at => books.movements[at].ruling is none)
+  if doubted.is_empty() { return }
+
+  raised = books.links
+    .filter(link => doubted.has(link.movement))
+    .map(link => Cluster { entries: [link.entry], movements: [link.movement] })
+  books.take_back(doubted)
+  questions = merged(questions + raised, books)
+}
+
+// Returns this month's payments that answer something which another month's report could answer
+// with a payment of its own.
+fn maybe_sent_twice(books: Ledger) -> Set<Size> {
+  dates = books.period
+
+  // The closest pair goes first, so a refund can be matched early though none need be.
+  var on_time = Set<Size>(), in_doubt = Set<Size>()
+  for order, sent in among_several_refunds(books) {
+    if could_be_on_time(books.orders[order], sent, dates.lag) {
+      on_time.add(order)
+    } else if could_be_read_otherwise(books.orders[order], sent, dates) {
+      in_doubt.add(order)
+    }
+  }
+
+  doubtful = books.links.filter(link => {
+    order = books.entries[link.entry].order
+    if not dates.month.has(link.moved_at) { return false }
+    if link.kind is :refund and on_time.has(order) { return false }
+    is_early_at_edge(link, dates) or (link.kind is :refund and in_doubt.has(order))
+  })
+
+  Set.of(doubtful.map(link => link.movement))
+}
+
+// A later month's report can set a late payment against anything in its margins.
+fn is_early_at_edge(link: Link, dates: Period) -> Bool {
+  link.moved_at < link.booked_at - dates.lag
+    and dates.neighbors.any(
+      other => other.month.start >= dates.month.end and other.margins.has(link.booked_at)
+    )
+}
+
+// Returns what the processor sent back for each order that has several refunds.
+fn among_several_refunds(books: Ledger) -> Map<Size, List<Movement>> {
+  var by_order = Map<Size, List<Movement>>()
+  for movement in books.movements {
+    if movement.payment.kind is :refund
+        and movement.owner is some(owner)
+        and books.orders[owner.order].refunds.size > 1 {
+      by_order.get_or_insert(owner.order, []).push(movement)
+    }
+  }
+
+  by_order
+}
+
+// Whether all that was sent could answer refunds within the lag. If it can at all, it can in the
+// order of time.
+fn could_be_on_time(order: Order, sent: [Movement], lag: Duration) -> Bool {
+  var owed = order.refunds.sorted_by(refund => refund.issued_at)
+  for movement in sent.sorted_by(moved => moved.payment.created_at) {
+    var left = movement.payment.amount_cents
+    for edit refund in owed {
+      if gap(refund.issued_at, movement.payment.created_at) > lag { continue }
+      cents = min(left, refund.amount_cents)
+      refund.amount_cents -= cents
+      left -= cents
+    }
+
+    if left > 0 { return false }
+  }
+
+  true
+}
+
+// If a payment is within the lag of two refunds, which one it answers depends on the others that
+// are read. So two reports that read different ones can each leave the extra one to the other.
+fn could_be_read_otherwise(order: Order, sent: [Movement], dates: Period) -> Bool {
+  times = sent.map(moved => moved.payment.created_at)
+  is_shared =
+    times.any(at => order.refunds.count(refund => gap(refund.issued_at, at) <= dates.lag) > 1)
+  is_read_in_part = dates.neighbors.any(
+    other => times.any(at => other.month.has(at)) and not times.all(at => other.window.has(at))
+  )
+
+  // What's left over in this month is reported anyway. If nothing is left over at all, only a
+  // refund outside the margins can have had a payment that wasn't read.
+  left_over = sent.filter(moved => moved.open > 0)
+  may_go_unreported = if left_over.is_empty() {
+    order.refunds.any(refund => not dates.margins.has(refund.issued_at))
+  } else {
+    not left_over.any(moved => dates.month.has(moved.payment.created_at))
+  }
+
+  is_shared and is_read_in_part and may_go_unreported
+}
+
+// Makes one question of all that share an entry or a movement.
+fn merged(questions: [Cluster], books: Ledger) -> List<Cluster> {
+  var joined = UnionFind.new()
+  for question in questions {
+    first = question.entries[0]
+    for at in question.entries { _ = joined.union(first, at) }
+    for at in question.movements { _ = joined.union(first, books.entries.size + at) }
+  }
+
+  var by_root = Map<Size, Cluster>()
+  for question in questions {
+    edit whole = by_root.get_or_insert(joined.find(question.entries[0]), Cluster {})
+    whole.entries.extend(question.entries)
+    whole.movements.extend(question.movements)
+  }
+
+  by_root.values().map(whole => Cluster {
+    entries: Set.of(whole.entries).keys().sorted(),
+    movements: Set.of(whole.movements).keys().sorted(),
+  })
+}
