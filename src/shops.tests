@@ -189,3 +189,16 @@ test "decisions close every question about an early or an extra payment" (seed: 
     for report in shop.reports() { expect report.questions.is_empty() }
   }
 }
+
+// Without the last payment, December's report gives p2 to o1. With it, o0 lacks less, o1 can have
+// p0, and p2 would be left over where only December's report shows it.
+test "a second payment is reported if it would pass the leftover along to another order" {
+  var shop = Shop { lag: 3, margin: 7 }
+  for at in [day(4) - 4h, day(2) + 10h] { _ = shop.book(:refund, at, 2) }
+  shop.pay(:refund, day(4) - 4h, 2)
+  shop.pay(:refund, day(3), 1)
+  shop.pay(:refund, day(0) - 9h, 1)
+  expect not shop.needs_person()
+  shop.pay(:refund, day(30), 1, "o0")
+  expect shop.needs_person()
+}
