@@ -57,8 +57,9 @@
   wants doesn't stand. Its own split at checkout is a better match, if that stands.
 - An order's own payments are set against it in this order: a refund of the right amount within the
   lag, anything else within the lag, what's late, and what's early. The closest goes first in each.
-- A payment that waits for amount and time, because it's very late, also waits for its order's early
-  payments. A sale or a refund within the lag of a month's start counts as the month before's for that.
+- A late payment is "very late" if an earlier month's report reads its sale or refund, and stops
+  before the payment. It comes after its order's early payments, and after any match by amount and
+  time that has a payment from before this month.
 - A charge beyond its order's total is a mismatch at once, however recent it is.
 - A charge for an order from before the margin is a mismatch, since the order's other payments
   may not have been read. A wider `--margin` explains it.

@@ -1180,7 +1180,7 @@ test "a charge at checkout with no reference, and another with one weeks later, 
       "charge 2026-11-28 12:01 10.00 a, for 1002 by amount and time",
       `charge 2026-12-20 12:00 10.00 b, 10.00 unmatched, for 1002 by reference "Order #1002"`,
     ]
-    expect both_months(options: "--margin 31").1.exit_code == 1
+    expect both_months(options: "--margin 31").0.exit_code == 1
 
     decision = "2026-11,match,1002,a,,"
     expect bridge_of(both_months([decision]).1) == bridge("0.00", charged_twice, "10.00")

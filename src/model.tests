@@ -35,7 +35,7 @@ pub fn reconciled(month: Month) -> Model {
   for kind in [Kind.charge, :refund] {
     model.follow_names(kind)
     last = model.set_off_owned(kind)
-    if month.evidence.is_complete and last.size > 0 { _ = model.match_amounts(kind) }
+    if month.evidence.is_complete and last.size > 0 { model.match_before_month(kind) }
     for (booked, moved) in last { model.set_off(booked, moved) }
     if month.evidence.is_complete {
       possible = model.match_amounts(kind)
@@ -164,10 +164,25 @@ fn Model.set_off_owned(edit self, kind: Kind) -> List<(Int, Int)> {
   last
 }
 
-// The months are all January's, and their windows begin in December.
 fn Model.is_very_late(self, booked: Booked, moved: Moved) -> Bool {
-  (start, lag) = (@month.period.month.start, @month.period.lag)
-  booked.at < start + lag and moved.payment.created_at >= start + lag * 4
+  (paid_at, december) = (moved.payment.created_at, @month.period.month.start - 1ms)
+  paid_at - booked.at > @month.period.lag
+    and @is_read_with(december, booked.at)
+    and not @is_read_with(december, paid_at)
+}
+
+fn Model.match_before_month(edit self, kind: Kind) {
+  var trial = copy self
+  _ = trial.match_amounts(kind)
+  found = trial.set_offs[@set_offs.size..]
+  for part in found {
+    paid_times = found
+      .filter(other => other.booked == part.booked)
+      .map(other => @moved[other.moved].payment.created_at)
+    if paid_times.all(at => at >= @month.period.month.start) { continue }
+    @moved[part.moved].order = @booked[part.booked].order
+    @set_off(part.booked, part.moved)
+  }
 }
 
 fn Model.may_have_other_side(self, booked: Booked, moved: Moved) -> Bool {

@@ -86,11 +86,14 @@ fn reach_of(month: time.YearMonth, local: Zone, margin: Days, lag: Days) -> Reac
   Reach { month: span, margins, window }
 }
 
-// Whether `at` is in an earlier month, whose report may stop reading before `later`. With any
-// margin, a report reads at least four times the lag beyond its month.
-pub fn Period.may_have_missed(self, at: Moment, later: Moment) -> Bool {
-  at < @month.start
-    and @neighbors.any(other => other.month.has(at) and later >= other.month.end + @lag * 4)
+// Returns the neighbors that come before the month, oldest first.
+pub fn Period.earlier_months(self) -> List<Reach> {
+  @neighbors.filter(other => other.month.end <= @month.start)
+}
+
+// Whether an earlier month's report reads one moment, and stops before a later one.
+pub fn Period.stopped_between(self, from: Moment, to: Moment) -> Bool {
+  @neighbors.any(other => other.month.end <= @month.start and from < other.window.end <= to)
 }
 
 pub fn gap(a: Moment, b: Moment) -> Duration {

@@ -217,7 +217,7 @@ fn match_kind(edit books: Ledger, kind: Kind, evidence: Evidence) -> List<Cluste
   }
 
   last = references.link_assigned(edit books, kind)
-  if evidence.is_complete and not last.is_empty() { _ = amounts.match_loose(edit books, kind) }
+  if evidence.is_complete { edges.match_as_earlier(edit books, kind, last) }
   references.link_last(edit books, last)
   if evidence.is_complete { amounts.match_loose(edit books, kind) } else { [] }
 }

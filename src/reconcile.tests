@@ -110,12 +110,18 @@ test "a refund that never went out isn't covered by last month's, which went out
   expect lines.contains("refund_not_sent 300")
 }
 
-// December's report reads up to day 13 at least.
-test "a payment that last month's report may not have read comes after amount and time" {
+// December's report reads up to day 13.
+test "a payment that last month's report didn't read comes after amount and time" {
   orders = [order("A", day(-2), 1000)]
   at_checkout = charge("p", day(-2), 1000)
-  expect bridged(orders, [at_checkout, charge("q", day(12), 1000, "A")]) == "far_sold_earlier 1000"
-  expect bridged(orders, [at_checkout, charge("q", day(13), 1000, "A")]) == "overcharged 1000"
+  expect bridged(orders, [at_checkout, charge("q", day(13) + 12h - 1ms, 1000, "A")])
+    == "far_sold_earlier 1000"
+  expect bridged(orders, [at_checkout, charge("q", day(13) + 12h, 1000, "A")]) == "overcharged 1000"
+}
+
+test "it doesn't lose its order to one of this month's payments" {
+  orders = [order("A", day(5), 1000), order("B", day(3), 1000)]
+  expect bridged(orders, [charge("p", day(5), 1000), charge("q", day(20), 1000, "A")]) == ""
 }
 
 test "such a payment still pays what's owed, and settles a tie" {

@@ -158,11 +158,10 @@ pub fn link_assigned(edit books: Ledger, kind: Kind) -> List<(Size, Size)> {
 }
 
 // An earlier month's report may have answered the entry with another payment, never having read
-// this one. That payment has to get the entry here too, or neither report would have one left over.
+// this one.
 fn comes_last(books: Ledger, entry: Size, movement: Size) -> Bool {
-  dates = books.period
-  moved_at = books.movements[movement].payment.created_at
-  dates.may_have_missed(books.entries[entry].at - dates.lag, moved_at)
+  (booked_at, moved_at) = (books.entries[entry].at, books.movements[movement].payment.created_at)
+  moved_at > booked_at + books.period.lag and books.period.stopped_between(booked_at, moved_at)
 }
 
 pub fn link_last(edit books: Ledger, pairs: [(Size, Size)]) {

@@ -202,3 +202,22 @@ test "a second payment is reported if it would pass the leftover along to anothe
   shop.pay(:refund, day(30), 1, "o0")
   expect shop.needs_person()
 }
+
+test "a second payment that last month's report does read is matched the same way in both" {
+  var shop = Shop { lag: 3, margin: 41 }
+  for (at, cents) in [(day(0) + 4h, 4), (day(-2) - 6h, 2)] { _ = shop.book(:refund, at, cents) }
+  for (at, cents) in [(day(2) - 10h, 2), (day(0) - 6h, 2), (day(0) - 3h, 1), (day(-3) - 9h, 1)] {
+    shop.pay(:refund, at, cents)
+  }
+
+  shop.pay(:refund, day(16), 2, "o0")
+  expect shop.needs_person()
+}
+
+test "a second payment is reported if only some of the earlier months' reports read it" {
+  var shop = Shop { lag: 2, margin: 39 }
+  _ = shop.book(:charge, day(0) + 4h, 2)
+  for at in [day(0) + 4h, day(2)] { shop.pay(:charge, at, 1) }
+  shop.pay(:charge, day(42), 1, "o0")
+  expect shop.needs_person()
+}
