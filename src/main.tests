@@ -1263,6 +1263,29 @@ test "an early charge is left for a person, and a second is a mismatch if its mo
   })
 }
 
+test "a charge that names two orders, of which each month lists one, is left for a person" {
+  with_services(() => {
+    Peers.clear()
+    add_sale_of_ten()
+    add_sale_of_ten("1003", "12-15 12:00")
+    add_charge_of_ten("a", "12-13 12:00", "Orders 1002, 1003")
+    (first, next) = both_months()
+    expect first.exit_code == 1 and next.exit_code == 0
+    expect questions_of(first) == [
+      "Which of these belong together, if any?",
+      "shop sale 2026-11-10 12:00 10.00 order 1002",
+      `charge 2026-12-13 12:00 10.00 a, for 1002 by reference "Orders 1002, 1003"`,
+    ]
+
+    (unpaid, paid) = both_months(["2026-12,match,1003,a,,"])
+    expect unpaid.exit_code == 1 and paid.exit_code == 0
+    expect bridge_of(unpaid) == bridge("10.00", ["Mismatches", "Unpaid orders (1) -10.00"], "0.00")
+
+    (settled, without) = both_months(["2026-11,match,1002,a,,"])
+    expect settled.exit_code == 0 and bridge_of(without).has("Unpaid orders (1) -10.00")
+  })
+}
+
 // ## Any month, with payments in another currency added
 
 fn is_owed_on(row: Str, payment: Payment) -> Bool {
