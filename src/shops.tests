@@ -221,3 +221,35 @@ test "a second payment is reported if only some of the earlier months' reports r
   shop.pay(:charge, day(42), 1, "o0")
   expect shop.needs_person()
 }
+
+// Returns the orders that a report sets a payment against, where either side is in its month.
+fn paid_by(report: Reconciliation, payment: Str) -> List<Text> {
+  books = report.books
+  books.links
+    .filter(link => books.movements[link.movement].payment.id == payment)
+    .filter(link => books.period.month.has(link.booked_at) or books.period.month.has(link.moved_at))
+    .map(link => "{books.orders[books.entries[link.entry].order].id}")
+}
+
+test "no payment with a reference pays for two orders, unless its own month asks about it" (
+  seed: u64,
+) {
+  var rng = random.new(seed)
+  for _ in 0..200 {
+    var shop = empty_shop(edit rng)
+    kind = any_kind(edit rng)
+    ids = List.filled_by(2 + rng.below(2), _ => shop.book(kind, between(edit rng, -35, 65), 2))
+    paid_at = between(edit rng, -20, 50)
+    shop.pay(kind, paid_at, 2, "Orders {ids.join(", ")}")
+    reports = shop.reports()
+    is_asked = reports.any(report => {
+      report.books.period.month.has(paid_at)
+        and report.lines.any(line => line.reason is :payment_in_question)
+    })
+
+    expect is_asked or Set.of(reports.flat_map(report => paid_by(report, "p0"))).size <= 1
+
+    shop.settle(_ => "o0")
+    for report in shop.reports() { expect report.questions.is_empty() }
+  }
+}
