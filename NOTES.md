@@ -3,13 +3,9 @@
 - **Which gives way when rules 15 and 16 clash?** They do for a long run of refunds on one order, with
   a payment before each and one more after the last, all within the lag. If no report reads both ends,
   each sees just what a shop with no fault could show. Rule 16 is kept, and README.md names the gap.
-- **What should a reference with several orders' ids do, such as `Orders 1002, 1003`?** By the ticket's
-  words it names each, but a payment has one order at most (rule 1), and neither is the better match
-  (rule 3). So it goes to none, and a person is asked. If it really paid for both, that takes a `match`
-  to one, and accepting what's then left over on the payment and on the other sale.
-- **Is an order in another currency "listed", when a reference is read?** It's taken to be. So a
-  reference that's exactly its id names no other order by a word (rule 13), and one with its id and
-  another order's names both.
+- **And when rules 13 and 17 clash?** They do if one order's id is a word of another's, as with `1002`
+  and `#1002`, and a month lists only the first. An exact reference raises no question, so it can pay
+  for both. README.md names that gap too.
 
 ## Rules that must always hold
 1. Each payment belongs to at most one order, and no cent of it is counted twice.
@@ -31,6 +27,7 @@
 15. When every payment's reference is its order's id, a charge or a refund that the processor made
     once too often makes some month exit with 1, until a person decides on it.
 16. Payments that each name one order, and come once and within the lag, raise no question.
+17. No payment with a reference pays for two orders while every month exits with 0.
 
 ## Other rules that a user would notice
 - Each side counts a record in the month of its own timestamp.
@@ -41,6 +38,10 @@
   a circle, if 100 pages in a row have nothing new, if it lists one id with two different contents,
   or if it ends short of its own `total_count`. An exact repeat is dropped.
 - In a reference, tabs, line breaks and form feeds count as spaces. A no-break space doesn't.
+- An order in another currency counts as listed when a reference is read. So a reference that's exactly
+  its id names no other order by a word, and one with its id and another order's names both.
+- A payment that really paid for several orders takes a `match` to one, and accepting what's then left
+  over on the payment and on the other sales.
 - A reference that has one order's id twice names just that order.
 - A payment that names several orders is in one question with whatever their sales, or for a refund
   their refunds, still lack, whatever the amounts and times. Nothing in that question is matched by
@@ -72,7 +73,8 @@
   part that was within the lag, and so is all that its sale or refund lacks.
 - Refunds that are close together aren't asked about if one of the order's is left over in this month,
   or if none is left over and the shop issued them all within the margins.
-- A payment that's in a question for being early keeps its order, so it's also under MATCHED.
+- A payment that's in a question for being early, or for its longer reference, keeps its order in
+  that report, so it's also under MATCHED.
 - A payment of 0.00 that has a fee and no order is listed with the processor's leftovers.
 - A payment in another currency is shown in each question that has a sale or a refund that it counts
   for. It doesn't bring a sale or a refund from a margin into this month's report.

@@ -3,7 +3,7 @@
 import graph { UnionFind }
 import ./amounts { Cluster }
 import ./ledger { Ledger, Link, Movement }
-import ./period { Period, gap }
+import ./period { Period, Span, gap }
 import ./records { Kind, Order }
 import ./references
 
@@ -44,6 +44,10 @@ fn match_before(edit books: Ledger, kind: Kind, end: Moment) {
 // Takes back the matches that could be wrong for what wasn't read, and adds their questions.
 pub fn ask(edit books: Ledger, edit questions: List<Cluster>) {
   var doubted = maybe_sent_twice(books)
+  for link in books.links {
+    if may_pay_another(link, books) { doubted.add(link.movement) }
+  }
+
   doubted.retain(at => books.movements[at].ruling is none)
   if doubted.is_empty() { return }
 
@@ -140,6 +144,23 @@ fn could_be_read_otherwise(order: Order, sent: [Movement], dates: Period) -> Boo
   }
 
   is_shared and is_read_in_part and may_go_unreported
+}
+
+// The payment's own month doesn't list the order, so it may find another's id among the words.
+fn may_pay_another(link: Link, books: Ledger) -> Bool {
+  dates = books.period
+  if not dates.month.has(link.booked_at) or dates.month.has(link.moved_at) { return false }
+  order = books.orders[books.entries[link.entry].order]
+  payment = books.movements[link.movement].payment
+  payment.trimmed_reference() is not none
+    and payment.wording_around(order.id) is not none
+    and dates.neighbors.any(
+      other => other.month.has(link.moved_at) and not is_listed(order, other.window)
+    )
+}
+
+fn is_listed(order: Order, window: Span) -> Bool {
+  window.has(order.placed_at) or order.refunds.any(refund => window.has(refund.issued_at))
 }
 
 // Makes one question of all that share an entry or a movement.

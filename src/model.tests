@@ -327,14 +327,33 @@ fn Model.take_back_doubtful(edit self) {
 // The month is January, with a margin of 7 days and 13 that are read on either side.
 fn Model.is_read_with(self, at: Moment, other: Moment) -> Bool {
   month = @month.period.month
-  if at < month.start { return other < month.start + 24h * 13 }
-  at < month.end or other >= month.end - 24h * 13
+  (first_day, end_day) = if at < month.start {
+    (-31, 0)
+  } else if at < month.end {
+    (0, 31)
+  } else {
+    (31, 59)
+  }
+
+  month.start + 24h * (first_day - 13) <= other < month.start + 24h * (end_day + 13)
+}
+
+// The payment has a longer reference, and its own month doesn't list the order.
+fn Model.is_unlisted_there(self, part: SetOff) -> Bool {
+  payment = @moved[part.moved].payment
+  sale = @month.orders.first_where(listed => listed.id == @booked[part.booked].order)
+    else panic("what's booked has an order")
+  times = [sale.placed_at] + sale.refunds.map(back => back.issued_at)
+  payment.reference is some(text)
+    and text != sale.id
+    and text.trim() != sale.id
+    and not times.any(at => @is_read_with(payment.created_at, at))
 }
 
 fn Model.is_doubtful(self, part: SetOff) -> Bool {
   (booked, paid_at) = (@booked[part.booked], @moved[part.moved].payment.created_at)
   (month, lag) = (@month.period.month, @month.period.lag)
-  if not within(month, paid_at) { return false }
+  if not within(month, paid_at) { return within(month, booked.at) and @is_unlisted_there(part) }
   is_early = booked.at - paid_at > lag and booked.at >= month.end - 24h * 7
   if booked.kind is :charge { return is_early }
 

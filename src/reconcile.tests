@@ -207,6 +207,24 @@ test "they aren't if one is only late, or if the extra one's own report has it l
   expect refunds_on([-2, 1], [-1, 1, 18]) == "refund_not_issued -300"
 }
 
+test "a longer reference is a question if the payment's own month doesn't list the order" {
+  (sold, paid, reference, lines) = each(
+    (18, 33, "Order A", "entry_in_question -1000"),
+    (19, 33, "Order A", "far_paid_later -1000"),
+    (14, -2, "#A", "entry_in_question -1000"),
+    (13, -2, "#A", "far_paid_earlier -1000"),
+    (18, 33, "A", "far_paid_later -1000"),
+    (18, 33, " A ", "far_paid_later -1000"),
+    (1, 31, "Order A", ""),
+  )
+  expect bridged([order("A", day(sold), 1000)], [charge("p", day(paid), 1000, reference)]) == lines
+}
+
+test "it's no question if that month lists the order for one of its refunds" {
+  sale = order("A", day(5), 1000, [(day(40), 300)])
+  expect bridged([sale], [charge("p", day(33), 1000, "Order A")]) == "far_paid_later -1000"
+}
+
 // ## With payments in another currency
 
 fn with_foreign(
