@@ -1286,6 +1286,42 @@ test "a charge that names two orders, of which each month lists one, is left for
   })
 }
 
+// ## November, with a refund for an order from just before the time that's read
+
+fn add_old_refund(sold: Str, charged: Str) {
+  Peers.add(order("A", on(sold), 1000, [(on("11-10 12:00"), 1000)]))
+  Peers.add_payment(charge("a", on(charged), 1000))
+  Peers.add_payment(refund("r", on("11-10 12:01"), 1000, of: "a"))
+}
+
+test "a refund isn't called unsent because its charge fits a later order too" {
+  with_services(() => {
+    if each(true, false) {
+      add_old_refund("10-18 12:00", "10-19 08:00")
+      add_sale_of_ten("B", "10-21 12:00")
+      Peers.add_payment(charge("b1", on("10-21 12:30"), 400))
+      Peers.add_payment(charge("b2", on("10-21 12:31"), 600))
+      expect november("--margin 8").exit_code == 0
+    } else {
+      add_old_refund("10-18 23:58", "10-19 00:01")
+      add_sale_of_ten("B", "10-19 00:03")
+    }
+
+    run = november()
+    expect run.exit_code == 1 and section_of(run, "MATCHED") == ["none"]
+    expect not run.stdout.contains("Mismatches")
+    expect questions_of(run) == [
+      "Which of these belong together, if any?",
+      "shop refund 2026-11-10 12:00 10.00 order A",
+      "refund 2026-11-10 12:01 10.00 r, reverses a",
+    ]
+
+    expect deciding(["match,A,{each("a", "r")},,"]).exit_code == 0
+    expect bridge_of(deciding(["match,B,a,,"]))
+      .has("Refunds that the processor didn't send (1) 10.00")
+  })
+}
+
 // ## Any month, with payments in another currency added
 
 fn is_owed_on(row: Str, payment: Payment) -> Bool {
