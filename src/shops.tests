@@ -8,7 +8,7 @@ import ./period { Days }
 import ./reasons { Evidence }
 import ./reconcile { Reconciliation }
 import ./records { Kind, Order, Payment, Refund }
-import ./samples { charge, day, order }
+import ./samples { charge, day, order, refund }
 
 data Shop {
   lag: Days,
@@ -251,5 +251,31 @@ test "no payment with a reference pays for two orders, unless its own month asks
 
     shop.settle(_ => "o0")
     for report in shop.reports() { expect report.questions.is_empty() }
+  }
+}
+
+test "a refund that was sent is no mismatch, wherever its order lies at the window's start" (
+  seed: u64,
+) {
+  var rng = random.new(seed)
+  for _ in 0..200 {
+    var shop = empty_shop(edit rng)
+    january = YearMonth { year: 2027, month: 1 }
+    start = shop.report(january).books.period.window.start
+    for number in 0..2 + rng.below(3) {
+      sold_at = start + 1h * (rng.below(72 * shop.lag + 1) - 48 * shop.lag - 1)
+      var sale = order("o{number}", sold_at, 2 + rng.below(3))
+      shop.pay_on_time(edit rng, :charge, sold_at, sale.total_cents)
+      if rng.below(3) > 0 {
+        reversed = copy shop.payments[shop.payments.size - 1]
+        (at, cents) = (day(5 + 4 * rng.below(4)), 1 + rng.below(reversed.amount_cents))
+        sale.refunds.push(Refund { issued_at: at, amount_cents: cents })
+        shop.payments.push(refund("r{number}", at, cents, of: reversed.id))
+      }
+
+      shop.orders.push(sale)
+    }
+
+    expect shop.report(january).lines.all(line => line.reason.category is not :mismatch)
   }
 }
