@@ -73,8 +73,11 @@
   part that was within the lag, and so is all that its sale or refund lacks.
 - Refunds that are close together aren't asked about if one of the order's is left over in this month,
   or if none is left over and the shop issued them all within the margins.
-- A payment that's in a question for being early, or for its longer reference, keeps its order in
-  that report, so it's also under MATCHED.
+- A payment that's taken back for a question keeps the order that it names, so it's also under MATCHED.
+  Any payment with no order that fits what it had answered joins the question.
+- The refund of an old charge "suits" its order if all of it answers refunds within the lag, and those
+  lack nothing. If it doesn't, it's only taken from that order while another old order lacks a refund.
+  Only refunds within the month and its margins count for that question, on either side.
 - A payment of 0.00 that has a fee and no order is listed with the processor's leftovers.
 - A payment in another currency is shown in each question that has a sale or a refund that it counts
   for. It doesn't bring a sale or a refund from a margin into this month's report.

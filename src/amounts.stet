@@ -134,6 +134,23 @@ pub fn match_loose(edit books: Ledger, kind: Kind) -> List<Cluster> {
   open_clusters(joined, books, kind).values()
 }
 
+// Returns the clusters of what could still belong together as a whole, and matches none of them.
+pub fn suggestions(books: Ledger, kind: Kind) -> List<Cluster> {
+  claim spares_rulings(result, books)
+  claim every entry in 0..books.entries.size {
+    every movement in 0..books.movements.size {
+      if fits(books, kind, entry, movement, books.period.lag)
+          or may_be_for(books, kind, entry, movement) {
+        asks(result, entry, movement)
+      }
+    }
+  }
+
+  var joined = join_named(books, kind)
+  join_whole(edit joined, books, kind, books.period.lag)
+  open_clusters(joined, books, kind).values()
+}
+
 // Joins each payment that names several orders to their open entries. That comes before any round,
 // so that no match by amount and time can settle which of them it's for.
 fn join_named(books: Ledger, kind: Kind) -> UnionFind {

@@ -92,6 +92,13 @@ pub spec fn Movement.is_meant_for(self, order: Order, listed_ids: Set<Text>) -> 
   }
 }
 
+// Whether neither a ruling nor a reference says whose it is.
+pub fn Movement.is_anonymous(self) -> Bool {
+  claim result == not @is_spoken_for()
+
+  @ruling is none and @payment.trimmed_reference() is none
+}
+
 // Whether it may still follow a charge, be matched by amount and time, or be in a question.
 pub fn Movement.is_undecided(self) -> Bool { @owner is none and @ruling is none }
 
@@ -297,13 +304,17 @@ pub fn Ledger.link(edit self, entry: Size, movement: Size) {
   })
 }
 
-// Opens again all that these movements answer.
+// Opens again all that these movements answer. Each keeps its order only if a ruling or its
+// reference gave it that.
 pub fn Ledger.take_back(edit self, movements: Set<Size>) {
   for at in 0..@links.size {
     if movements.has(@links[at].movement) { @empty_link(at) }
   }
 
   @links.retain(link => link.cents > 0)
+  for at in movements {
+    if @movements[at].is_anonymous() { @movements[at].owner = none }
+  }
 }
 
 fn Ledger.empty_link(edit self, at: Size) {

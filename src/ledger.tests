@@ -40,6 +40,7 @@ test "taking a payment back opens just what it answered" {
 
   ledger.take_back(Set.of([Size(0)]))
   expect ledger.links.map(link => link.cents) == [400]
+  expect ledger.movements.map(movement => movement.owner is none) == [true, false]
   expect ledger.entries[0].open == 600
     and ledger.movements.map(movement => movement.open) == [600, 200]
 }

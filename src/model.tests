@@ -313,8 +313,10 @@ fn Model.doubts(self, way: Way) -> Bool {
 
 fn Model.take_back_doubtful(edit self) {
   doubted = @set_offs
-    .filter(part => @row_on(@moved[part.moved].payment) is none and @is_doubtful(part))
-    .map(part => part.moved)
+      .filter(part => @row_on(@moved[part.moved].payment) is none and @is_doubtful(part))
+      .map(part => part.moved)
+    + @wrongly_followed()
+  asked_before = copy @undecided
   for part in @set_offs.filter(part => doubted.has(part.moved)) {
     @booked[part.booked].open += part.cents
     @moved[part.moved].open += part.cents
@@ -322,6 +324,81 @@ fn Model.take_back_doubtful(edit self) {
   }
 
   @set_offs.retain(part => not doubted.has(part.moved))
+  for at in doubted {
+    if @moved[at].payment.reference is none { @moved[at].order = none }
+  }
+
+  if doubted.size > 0 {
+    @undecided.append(
+      (@every_way(:charge) + @every_way(:refund)).filter(way => way.moved.size == 1)
+    )
+  }
+
+  lacking = positions(@booked.size).filter(at => @is_old_and_lacking(@booked[at]))
+  spare = positions(@moved.size).filter(at => {
+    back = @moved[at].payment
+    is_unread = back.kind is :refund
+      and back.reference is none
+      and @row_on(back) is none
+      and within(@month.period.margins, back.created_at)
+      and back.charge is not none
+      and @charge_of(back) is none
+    (is_unread or @old_charge_of(at) is not none)
+      and @moved[at].order is none
+      and @moved[at].open > 0
+  })
+
+  new_lacking = lacking.filter(at => not asked_before.any(way => way.booked == at))
+  new_spare = spare.filter(at => not asked_before.any(way => way.moved.has(at)))
+  if spare.is_empty() or new_lacking.size + new_spare.size == 0 { return }
+  for at in if new_lacking.is_empty() { lacking } else { new_lacking } {
+    moved = if new_spare.is_empty() { spare } else { new_spare }
+    @undecided.push(Way { booked: at, moved, rank: -2 })
+  }
+}
+
+fn positions(count: Size) -> List<Int> { List.filled_by(count, at => Int(at)) }
+
+fn Model.old_charge_of(self, refund: Int) -> Int? {
+  back = @moved[refund].payment
+  if not within(@month.period.margins, back.created_at) { return none }
+  at = try @moved.find_where(
+    moved => moved.payment.kind is :charge and back.charge == moved.payment.id
+  )
+  paid = @moved[at].payment
+  is_bare = [back, paid].all(payment => payment.reference is none and @row_on(payment) is none)
+  if back.kind is :refund and is_bare and paid.created_at < @month.period.margins.start {
+    at
+  } else {
+    none
+  }
+}
+
+fn Model.is_old_and_lacking(self, booked: Booked) -> Bool {
+  dates = @month.period
+  booked.kind is :refund
+    and booked.open > 0
+    and within(dates.margins, booked.at)
+    and @month.orders.any(sale => {
+      sale.id == booked.order
+        and dates.window.start - dates.lag <= sale.placed_at < dates.margins.start + dates.lag
+    })
+}
+
+fn Model.wrongly_followed(self) -> List<Int> {
+  all = positions(@moved.size)
+  charges = all.filter_map(at => {
+    id = try @moved[at].order
+    suits = @moved[at].open == 0 and @set_offs.all(part => {
+      part.moved != at
+        or (@apart(part.booked, at) <= @month.period.lag and @booked[part.booked].open == 0)
+    })
+
+    has_rival = @booked.any(booked => booked.order != id and @is_old_and_lacking(booked))
+    if has_rival and not suits { @old_charge_of(at) } else { none }
+  })
+
+  charges + all.filter(at => @old_charge_of(at) is some(charge) and charges.has(charge))
 }
 
 // The month is January, with a margin of 7 days and 13 that are read on either side.

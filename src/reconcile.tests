@@ -225,6 +225,55 @@ test "it's no question if that month lists the order for one of its refunds" {
   expect bridged([sale], [charge("p", day(33), 1000, "Order A")]) == "far_paid_later -1000"
 }
 
+// The time that's read begins on day -12, and the margin on day -6.
+fn with_old_charge(sold: Int, sent: Int, rival_refunds: [(Moment, Int)] = []) -> Text {
+  orders = [
+    order("A", day(sold), 1000, [(day(10), 300)]),
+    order("B", day(-10), 1000, rival_refunds),
+  ]
+  bridged(orders, [charge("p", day(-12), 1000), refund("r", day(sent), 300, of: "p")])
+}
+
+test "the refund of a charge from before the margin is a question, however late it was sent" {
+  expect with_old_charge(each(-15, -13), each(10, 20))
+    == "entry_in_question 300, payment_in_question -300"
+  expect with_old_charge(-13, 10, [(day(20), 300)])
+    == "entry_in_question 600, payment_in_question -300"
+}
+
+test "a refund is still called unsent if its order is too old for that charge, or another suits" {
+  expect with_old_charge(-16, 10) == "refund_not_sent 300, refund_not_issued -300"
+  expect with_old_charge(-13, 20, [(day(20), 300)]) == "refund_not_sent 300"
+}
+
+test "a refund from beyond the margins, whose other side may be unread, raises no such question" {
+  (issued, sent, lines) = each((10, -12, "refund_not_sent 300"), (44, 10, "refund_not_issued -300"))
+  sale = order("A", day(-13), 1000, [(day(issued), 300)])
+  expect bridged([sale], [refund("r", day(sent), 300, of: "unread")]) == lines
+}
+
+test "a refund that's crowded out by ones that followed the wrong charges is in the question too" {
+  orders = [
+    order("A", day(-13), 600, [(day(10), 100)]),
+    order("B", day(-13), 700, [(day(10), 200)]),
+    order("C", day(-11), 300, [(day(10), 300)]),
+  ]
+  payments = [
+    charge("a", day(-12), 100),
+    charge("b", day(-12), 200),
+    refund("r", day(10), 100, of: "a"),
+    refund("s", day(10), 200, of: "b"),
+    refund("t", day(10), 300, of: "unread"),
+  ]
+  expect bridged(orders, payments) == "entry_in_question 300, payment_in_question -300"
+}
+
+test "a payment that fits what's taken back is in the question too" {
+  payments = [charge("p", day(5), 1000, "A"), charge("q", day(28), 1000)]
+  expect bridged([order("A", day(28), 1000)], payments)
+    == "entry_in_question -1000, payment_in_question 2000"
+}
+
 // ## With payments in another currency
 
 fn with_foreign(
