@@ -1322,6 +1322,74 @@ test "a refund isn't called unsent because its charge fits a later order too" {
   })
 }
 
+// ## November, in currencies with other decimals
+
+fn add_sale_in(code: Str) {
+  Peers.add(Order { ..order("1002", on("11-10 12:00"), 5000), currency: code })
+}
+
+test "an amount is shown with its currency's decimals" {
+  with_services(() => {
+    (code, sold, nothing) =
+      each(("JPY", "5,000", "0"), ("KWD", "5.000", "0.000"), ("USD", "50.00", "0.00"))
+    add_sale_in(code)
+    run = november()
+    expect section_of(run, "LEFT OVER AT THE SHOP")[1]
+      == "shop sale 2026-11-10 12:00 {sold} order 1002"
+    expect bridge_of(run) == bridge(sold, ["Mismatches", "Unpaid orders (1) -{sold}"], nothing)
+  })
+}
+
+test "a decision's amount is in the units that the report shows, and is never rounded" {
+  with_services(() => {
+    left = "NOT APPLIED (what's left over is 5,000)"
+    (code, written, exit_code, verdict, shown) = each(
+      ("JPY", "5000", 0, "applied", "5,000"),
+      ("JPY", "5000.00", 0, "applied", "5,000"),
+      ("JPY", "50.00", 1, left, "50"),
+      ("JPY", "5000.4", 1, left, "5,000.40"),
+      ("KWD", "5", 0, "applied", "5.000"),
+      ("KWD", "50.00", 1, "NOT APPLIED (what's left over is 5.000)", "50.000"),
+    )
+    add_sale_in(code)
+    run = deciding(["accept-sale,1002,,{written},Cash"])
+    expect run.exit_code == exit_code
+      and verdicts_of(run)
+        == ["line 2 {verdict} 2026-11 accept-sale, order 1002, {shown}, note: Cash"]
+  })
+}
+
+test "a third decimal is refused unless --currency names a currency that has three" {
+  with_services(() => {
+    add_sale_in("KWD")
+    row = "accept-sale,1002,,5.000,Cash"
+    expect deciding([row], "--currency {each("KWD", "kwd")}").exit_code == 0
+    run = deciding([row], each("", "--currency USD", "--currency JPY"))
+    expect run.exit_code == 2 and run.stdout == "" and run.stderr.contains("line 2: ")
+  })
+}
+
+test "a payment in another currency is shown with that one's decimals" {
+  with_services(() => {
+    add_sale_of_ten()
+    Peers.add_payment(in_currency("JPY", charge("a", on("11-10 12:00"), 1500, "1002")))
+    run = november("--currency USD")
+    expect run.exit_code == 1
+      and questions_of(run) == [
+        "Which of these belong together, if any?",
+        "shop sale 2026-11-10 12:00 10.00 order 1002",
+        "charge 2026-11-10 12:00 1,500 a, in JPY, with reference 1002",
+      ]
+  })
+}
+
+test "a month with no records has the decimals of --currency" {
+  with_services(() => {
+    expect bridge_of(november("--currency JPY")) == bridge("0", [], "0")
+    expect bridge_of(november()) == bridge("0.00", [], "0.00")
+  })
+}
+
 // ## Any month, with payments in another currency added
 
 fn is_owed_on(row: Str, payment: Payment) -> Bool {
