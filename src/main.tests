@@ -1447,3 +1447,66 @@ test "another currency only moves what its payments name from a mismatch to a qu
     }
   })
 }
+
+// ## Any month, in any currency
+
+const no_decimals = "BIF CLP DJF GNF ISK JPY KMF KRW PYG RWF UGX VND VUV XAF XOF XPF"
+const three_decimals = "BHD IQD JOD KWD LYD OMR TND"
+
+// Writes a count of a currency's smallest unit, as a decisions file has it.
+fn written_in(code: Str, count: Int) -> Text {
+  if no_decimals.contains(code) { return "{count}" }
+  places = if three_decimals.contains(code) { 3 } else { 2 }
+  digits = count.abs().zero_pad(places + 1)
+  point = digits.size - places
+  "{if count < 0 { "-" } else { "" }}{digits[..point]}.{digits[point..]}"
+}
+
+// Returns a row's words, with each figure that has two decimals as it should be in this currency.
+fn converted(row: Str, code: Str) -> List<Text> {
+  row.words().map(word => {
+    figure = word.trim_chars(ascii_set(",)"))
+    (_, some(decimals)) = figure.cut('.') else return "{word}"
+    count = figure.replace(".", "").to_int() else return "{word}"
+    if decimals.size == 2 { word.replace(figure, written_in(code, count)) } else { "{word}" }
+  })
+}
+
+fn Fakes.load(edit self, month: months.Month, code: Str, foreign_code: Str) {
+  @orders = month.orders.map(sale => Order { ..sale, currency: code })
+  @payments = month.payments.map(payment => in_currency(code, payment))
+    + month.foreign.map(payment => in_currency(foreign_code, payment))
+}
+
+fn run_in(month: months.Month, code: Str, foreign_code: Str) -> CommandResult {
+  Peers.load(month, code.lower_ascii(), foreign_code.lower_ascii())
+  Peers.add(Order { ..order("unpaid", day(20), 789), currency: code })
+  rows = month.decided.map(row => {
+    amount = if row.action.accepts { written_in(code, row.cents) } else { "" }
+    "{row.month},{row.action.word},{row.order},{row.payment},{amount},Why\n"
+  })
+
+  write_file("decisions.csv", decisions_header + rows.join(""))
+  run_command("2027-01 --currency {code} --decisions decisions.csv")
+}
+
+test "a month's currency changes nothing but the decimals of every figure, each by its own" (
+  seed: u64,
+) {
+  with_services(() => {
+    codes = "{no_decimals} {three_decimals} CAD GBP HUF".words().list()
+    var rng = random.new(seed)
+    at = rng.below(codes.size)
+    (code, other) = (codes[at], codes[(at + 1 + rng.below(codes.size - 1)) % codes.size])
+    month = months.draw_decided(seed, 1)[0]
+    (plain, run) = (run_in(month, "USD", "EUR"), run_in(month, code, other))
+    expect run.exit_code == plain.exit_code
+
+    expected = plain.stdout.lines().map(row => {
+      renamed = row.replace("in USD", "in {code}").replace("in EUR", "in {other}")
+      converted(renamed, if row.contains("in EUR") { other } else { code }).join(" ")
+    })
+
+    expect run.stdout.lines().map(row => row.words().list().join(" ")) == expected
+  })
+}
