@@ -90,7 +90,10 @@
   Every line at fault is named, up to the first that isn't CSV. Of two rows that clash, it's the later.
 - A row's line number is that of the line where it begins, since a note can take several.
 - A row with nothing but commas and spaces is empty, and a note with nothing but spaces is no note.
-- An amount is digits, with or without a point and one or two more. It has no sign and no commas.
+- An amount is digits, with or without a point and its decimals. It has no sign and no commas.
+- An amount is never rounded. In yen, `5000.00` is 5,000, and `5000.40` is shown as written and isn't
+  applied.
+- A month with no records has the decimals of `--currency`, or else two.
 - A stray payment is too recent to judge, or to accept, until the lag has passed.
 - A charge beyond its order's total can be accepted at once, since it's a mismatch at once.
 - A refund doesn't follow a charge that's stray, or whose `match` names no listed order.

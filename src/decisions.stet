@@ -1,6 +1,7 @@
 // What a person has decided, as the rows of a CSV file that's kept for all months.
 import csv
 import time { YearMonth }
+import ./money { Amount, Unit }
 
 const header: List<Text> = ["month", "action", "order", "payment", "amount", "note"]
 
@@ -20,14 +21,12 @@ pub data Decision {
   action: Action,
   order: Text = "",
   payment: Text = "",
-  cents: Int = 0,
+  amount: Amount = Amount {},
   note: Text = "",
 }
 
 pub data Fault { line: Size, why: Text }
 pub data BadFile { faults: List<Fault> }
-
-type Money = Decimal(2)
 
 // Whose a payment is, by a person's word. The order need not be listed.
 pub type Ruling = given_to(order: Text) | stray
@@ -66,8 +65,9 @@ pub fn rulings(rows: [Decision]) -> Map<Text, Ruling> {
   found
 }
 
-// Returns the rows in the file's order, or fails with every line that's at fault.
-pub fn parse(file: [u8]) -> List<Decision> {
+// Returns the rows in the file's order, or fails with every line that's at fault. An amount may
+// have two decimals, or as many as `unit` has.
+pub fn parse(file: [u8], unit: Unit = :hundredth) -> List<Decision> {
   claim if succeeds { are_distinct(result) }
 
   text = file.utf8() else fail BadFile { faults: encoding_faults(file) }
@@ -84,7 +84,7 @@ pub fn parse(file: [u8]) -> List<Decision> {
   while next_row(edit reader, edit faults) {
     invariant are_distinct(rows) and every kept in rows { first_lines.has(kept.subject()) }
 
-    row = parse_row(reader.line, reader.row) catch fault {
+    row = parse_row(reader.line, reader.row, unit) catch fault {
       faults.push(fault)
       continue
     }
@@ -131,7 +131,7 @@ fn next_row(edit reader: csv.Reader, edit faults: List<Fault>) -> Bool {
   }
 }
 
-fn parse_row(line: Size, cells: [Text]) -> Decision {
+fn parse_row(line: Size, cells: [Text], unit: Unit) -> Decision {
   [month_cell, word, order, payment, amount, note] = cells
     else fail Fault { line, why: "a row needs {header.size} columns, and this has {cells.size}" }
   month = YearMonth.parse(month_cell)
@@ -153,18 +153,14 @@ fn parse_row(line: Size, cells: [Text]) -> Decision {
   row = Decision { line, month, action, order, payment, note }
   if not action.accepts { return row }
   if note.is_blank() { fail Fault { line, why: "{word} needs a note" } }
-  cents = parse_cents(amount)
-    else fail Fault { line, why: "the amount has to be above 0, and written like 1200 or 12.50" }
-  Decision { ..row, cents }
-}
+  written = Amount.parse(amount) else Amount {}
+  if written == Amount {} {
+    fail Fault { line, why: "the amount has to be above 0, and written like 1200 or 12.50" }
+  }
 
-// Money.read alone would also take a sign, an exponent and a third decimal that's 0.
-fn parse_cents(amount: Str) -> Int? {
-  (whole, decimals) = amount.cut('.')
-  if not is_digits(whole) { return none }
-  if decimals is some(digits) and not (is_digits(digits) and digits.size <= 2) { return none }
-  cents = (try Money.read(amount)).units
-  if cents > 0 { cents } else { none }
-}
+  if amount.cut('.').1 is some(decimals) and decimals.size > max(unit.places, 2) {
+    fail Fault { line, why: "a third decimal needs a --currency that has three" }
+  }
 
-fn is_digits(text: Str) -> Bool { text != "" and text.bytes.all(byte => byte.is_digit()) }
+  Decision { ..row, amount: written }
+}

@@ -1,3 +1,5 @@
+import ./samples { amount_of, cents_of }
+
 const top = "month,action,order,payment,amount,note\n"
 const november = YearMonth { year: 2026, month: 11 }
 
@@ -18,7 +20,7 @@ test "each action fills its own columns" {
   )
   expect rows.all(row => row.month == november)
   expect rows.map(
-    row => "{row.line}|{row.action.name}|{row.order}|{row.payment}|{row.cents}|{row.note}"
+    row => "{row.line}|{row.action.name}|{row.order}|{row.payment}|{cents_of(row)}|{row.note}"
   )
     == [
       "2|match_payment|1002|ch_7|0|Customer's receipt",
@@ -123,8 +125,23 @@ test "an amount is positive, with two decimals at most" {
 
 test "an amount is read to the cent" (whole: u32, part: u8) {
   cents = Int(whole) * 100 + part % 100
-  expect parse_cents("{whole}.{Int(part % 100).zero_pad(2)}")
-    == if cents > 0 { cents } else { none }
+  file = "{top}2026-11,accept-sale,A,,{whole}.{Int(part % 100).zero_pad(2)},Why"
+  if cents > 0 {
+    expect parse(file)[0].amount == amount_of(cents)
+  } else {
+    expect lines_at_fault(file) == [2]
+  }
+}
+
+test "a third decimal is only read for a currency that has three, and a fourth never" {
+  (unit, amount) = (each(Unit.all), each("5.00", "5.000", "5.125", "5.0000", "0.000"))
+  is_read = amount == "5.00" or (unit is :thousandth and amount is "5.000" | "5.125")
+  file = "{top}2026-11,accept-sale,A,,{amount},Why"
+  if is_read {
+    expect parse(file, unit)[0].amount.format(:thousandth) == amount.pad_end(5, '0')
+  } else {
+    expect parse(file, unit) fails BadFile { .. }
+  }
 }
 
 test "a payment is only decided once, in all months together" {

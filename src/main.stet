@@ -10,6 +10,7 @@ import time
 import tzdata
 import web
 import ./decisions { Decision }
+import ./money { Unit }
 import ./period { Days, Period }
 import ./reasons { Evidence }
 import ./reconcile { Reconciliation }
@@ -79,7 +80,7 @@ fn run(options: Options) -> Exit {
 
   // Nor does it pass before it's over, or while a record in it is waiting for its other side.
   claim if succeeds and result is :explained {
-    last explain(_, _, span, began, _) returned explained
+    last explain(_, _, span, began, _, _) returned explained
       and began >= span.month.end
       and explained.books.is_answered(explained.review.accepted)
   }
@@ -88,7 +89,12 @@ fn run(options: Options) -> Exit {
   dates = period.of_month(options.month, local, options.margin, options.lag)
     else fail stop(:bad_usage, "the month's margins are outside the calendar")
   apis = services.from_env() catch e { fail stop(:bad_usage, "{e}") }
-  decided: List<Decision> = if options.decisions is some(file) { read_decisions(file) } else { [] }
+  chosen_unit = money.unit_of(options.currency else "")
+  decided: List<Decision> = if options.decisions is some(file) {
+    read_decisions(file, chosen_unit)
+  } else {
+    []
+  }
 
   read_at = Clock.now()
   var listings = apis.read(dates.window)
@@ -99,7 +105,8 @@ fn run(options: Options) -> Exit {
 
   currency = choose_currency(listings.currencies(), options.currency, warnings.is_empty())
   left_out = if currency is some(code) { listings.keep_currency(code) } else { LeftOut {} }
-  outcome = explain(listings, left_out, dates, read_at, decided)
+  unit = if currency is some(code) { money.unit_of(code) } else { chosen_unit }
+  outcome = explain(listings, left_out, dates, read_at, decided, unit)
 
   run_again = if outcome.is_final {
     none
@@ -127,14 +134,14 @@ fn run(options: Options) -> Exit {
   }
 }
 
-fn read_decisions(file: cli.File) -> List<Decision> {
+fn read_decisions(file: cli.File, unit: Unit) -> List<Decision> {
   claim if succeeds { decisions.are_distinct(result) }
 
   contents = io.read(file.path()) catch e {
     fail stop(:bad_usage, "the decisions can't be read: {e}")
   }
 
-  decisions.parse(contents) catch e {
+  decisions.parse(contents, unit) catch e {
     for fault in e.faults {
       Log.line("reconcile: line {fault.line}: {system.unquoted_line(fault.why)}")
     }
@@ -149,6 +156,7 @@ fn explain(
   dates: Period,
   read_at: Moment,
   decided: [Decision],
+  unit: Unit,
 ) -> Reconciliation {
   proved require decisions.are_distinct(decided)
   claim if listings.payments.cut_short is not none or listings.orders.cut_short is not none {
@@ -160,7 +168,7 @@ fn explain(
   evidence = Evidence { is_complete: listings.warnings().is_empty(), read_at }
   reconcile.run(
     dates, listings.orders.records, listings.payments.records, evidence, left_out.payments, decided,
-    left_out.orders,
+    left_out.orders, unit,
   )
 }
 

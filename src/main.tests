@@ -8,7 +8,7 @@ import server/scenarios {
 }
 import ./months
 import ./records { Kind, Order, Payment }
-import ./samples { charge, day, decisions_header, on, order, refund }
+import ./samples { cents_of, charge, day, decisions_header, on, order, refund }
 
 with scenarios
 
@@ -1482,7 +1482,7 @@ fn run_in(month: months.Month, code: Str, foreign_code: Str) -> CommandResult {
   Peers.load(month, code.lower_ascii(), foreign_code.lower_ascii())
   Peers.add(Order { ..order("unpaid", day(20), 789), currency: code })
   rows = month.decided.map(row => {
-    amount = if row.action.accepts { written_in(code, row.cents) } else { "" }
+    amount = if row.action.accepts { written_in(code, cents_of(row)) } else { "" }
     "{row.month},{row.action.word},{row.order},{row.payment},{amount},Why\n"
   })
 

@@ -5,6 +5,7 @@ import ./months { Month }
 import ./period { Span }
 import ./reasons { Reason }
 import ./records { Kind, Payment }
+import ./samples { cents_of }
 
 // A sale or a refund at the shop, and a record at the processor.
 pub data Booked { order: Text, kind: Kind, at: Moment, cents: Int, open: Int }
@@ -474,7 +475,7 @@ fn Model.accept(edit self, row: Decision) -> Bool {
   month = @month.period.month
   if row.action is :accept_payment {
     at = @moved.find_where(moved => moved.payment.id == row.payment) else return false
-    is_exact = within(month, @moved[at].payment.created_at) and @moved[at].open == row.cents
+    is_exact = within(month, @moved[at].payment.created_at) and @moved[at].open == cents_of(row)
     if not is_exact or @why_moved(at).category is not :mismatch { return false }
     @accepted_moved.push(at)
     return true
@@ -491,7 +492,7 @@ fn Model.accept(edit self, row: Decision) -> Bool {
 
   is_held = left.any(at => @is_recent(@booked[at].at) or @undecided.any(way => way.booked == at))
   if is_held or not @month.evidence.is_complete { return false }
-  if left.sum(at => @booked[at].open) != row.cents { return false }
+  if left.sum(at => @booked[at].open) != cents_of(row) { return false }
   @accepted_booked.append(left)
   true
 }

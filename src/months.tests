@@ -5,7 +5,7 @@ import ./decisions { Action, Decision }
 import ./period { Period }
 import ./reasons { Evidence }
 import ./records { Kind, Order, Payment }
-import ./samples { charge, day, january, order }
+import ./samples { amount_of, charge, day, january, order }
 
 pub data Month {
   period: Period,
@@ -95,7 +95,13 @@ fn reword(edit rng: Rng, edit listed: Payment) {
 
 fn accepting(edit rng: Rng, month: Month, action: Action) -> Decision {
   line = month.decided.size + 2
-  Decision { line, month: row_month(edit rng), action, cents: 1 + rng.below(4), note: "Why" }
+  Decision {
+    line,
+    month: row_month(edit rng),
+    action,
+    amount: amount_of(1 + rng.below(4)),
+    note: "Why",
+  }
 }
 
 fn row_month(edit rng: Rng) -> time.YearMonth {

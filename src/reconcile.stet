@@ -5,6 +5,7 @@ import ./decisions { Decision }
 import ./edges
 import ./foreign { Foreign }
 import ./ledger { Ledger, net_receipts, net_sales }
+import ./money { Unit }
 import ./period { Period }
 import ./reasons { Evidence }
 import ./records { Kind, Order, Payment }
@@ -13,6 +14,7 @@ import ./verdicts { Review }
 
 pub data Reconciliation {
   books: Ledger,
+  unit: Unit,  // of the books' currency
   questions: List<Cluster>,
   foreign: Foreign,
   review: Review,
@@ -28,6 +30,7 @@ pub fn run(
   in_other_currencies: [Payment] = [],
   decided: [Decision] = [],
   left_out_orders: [Order] = [],
+  unit: Unit = :hundredth,
 ) -> Reconciliation {
   proved require decisions.are_distinct(decided)
   claim result.books.shop_total == orders.sum(order => net_sales(order, period.month))
@@ -159,7 +162,7 @@ pub fn run(
   }
 
   // What's on an accepted line is just what a row asks for, and it's on no other line.
-  claim verdicts.is_as_written(result.review.accepted, result.books, decided)
+  claim verdicts.is_as_written(result.review.accepted, result.books, decided, unit)
   claim verdicts.is_past_doubt(result.review.accepted, result.books, result.questions, evidence)
   claim every line in result.lines {
     every item in line.items { item.is_accepted_as(result.review.accepted) }
@@ -176,14 +179,14 @@ pub fn run(
   var questions = match_all(edit books, evidence)
   if evidence.is_complete { edges.ask(edit books, edit questions) }
 
-  review = verdicts.review(books, questions, evidence, in_other_currencies, decided)
+  review = verdicts.review(books, questions, evidence, in_other_currencies, decided, unit)
   others = Foreign(in_other_currencies, books)
   if evidence.is_complete { others.ask(books, review.accepted, edit questions) }
 
   lines = bridge.lines(books, questions, review.accepted, evidence)
   is_final =
     evidence.read_at >= period.month.end and not lines.any(line => line.reason.is_too_recent())
-  Reconciliation { books, questions, foreign: others, review, lines, is_final }
+  Reconciliation { books, unit, questions, foreign: others, review, lines, is_final }
 }
 
 // A partial listing may lack a match that's just as good, so then only rulings and references

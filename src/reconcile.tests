@@ -6,7 +6,7 @@ import ./months { Month }
 import ./period { Days }
 import ./reasons { Reason }
 import ./records { Kind }
-import ./samples { charge, day, decided, january, order, refund }
+import ./samples { cents_of, charge, day, decided, january, order, refund }
 import ./stories { Story }
 
 fn long_after() -> Evidence { Evidence { is_complete: true, read_at: day(60) } }
@@ -536,7 +536,7 @@ test "the accepted lines come to just the amounts of the rows that are applied" 
     applied = outcome.review.verdicts.filter(verdict => verdict.refusal is none)
     items =
       outcome.lines.filter(line => line.reason.category is :accepted).flat_map(line => line.items)
-    expect items.sum(item => item.cents.abs()) == applied.sum(verdict => verdict.row.cents)
+    expect items.sum(item => item.cents.abs()) == applied.sum(verdict => cents_of(verdict.row))
   }
 }
 

@@ -1,7 +1,8 @@
 // What the shop and the processor list, as they send it.
 import json { Json }
 
-// The limit is a billion in whole units, which keeps any sum that fits in memory inside an Int.
+// A cent is the currency's smallest unit. The limit keeps any sum that fits in memory inside an
+// Int.
 const max_cents = 100_000_000_000
 
 pub type Cents = Int where 0 <= it <= max_cents

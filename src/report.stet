@@ -3,19 +3,18 @@ import printf
 import zone { Zone }
 import ./bridge { Item, Line }
 import ./ledger { Basis, Entry, Ledger, Movement }
+import ./money { Unit }
 import ./reasons { Category }
 import ./reconcile { Reconciliation }
 import ./records { Payment }
 import ./verdicts { Refusal, Verdict }
-
-type Money = Decimal(2)
 
 const amount_width = 15
 const title_width = 62
 
 // Returns every section of the report, with times as they were in `local`.
 pub fn sections(outcome: Reconciliation, local: Zone, has_decisions: Bool = false) -> Text {
-  page = Page { books: outcome.books, local }
+  page = Page { books: outcome.books, local, unit: outcome.unit }
   var texts: List<Text> = [
     section("MATCHED", page.groups()),
     section("ACROSS THE MONTH'S EDGES", page.details(outcome.lines, is_crossing)),
@@ -27,7 +26,7 @@ pub fn sections(outcome: Reconciliation, local: Zone, has_decisions: Bool = fals
     section("FOR A PERSON TO SETTLE", page.questions(outcome)),
   ]
   if has_decisions {
-    texts.push(section("DECISIONS", verdict_blocks(outcome.review.verdicts)))
+    texts.push(section("DECISIONS", verdict_blocks(outcome.review.verdicts, outcome.unit)))
   }
 
   texts.push(section("BRIDGE", [bridge_table(outcome)]))
@@ -37,8 +36,6 @@ pub fn sections(outcome: Reconciliation, local: Zone, has_decisions: Bool = fals
 fn section(title: Str, blocks: [Text]) -> Text {
   if blocks.is_empty() { "{title}\n  none\n" } else { "{title}\n{blocks.join("\n")}" }
 }
-
-fn money(cents: Int) -> Text { Money.units(cents).text().with_commas() }
 
 fn is_crossing(item: Item) -> Bool { item.source is :link(_) }
 
@@ -55,23 +52,27 @@ fn is_processor_leftover(item: Item, books: Ledger) -> Bool {
   movement.payment.amount_cents == 0 and movement.owner is none
 }
 
-fn verdict_blocks(verdicts: [Verdict]) -> List<Text> {
-  if verdicts.is_empty() { [] } else { [verdicts.map(verdict => verdict_row(verdict)).join("")] }
+fn verdict_blocks(verdicts: [Verdict], unit: Unit) -> List<Text> {
+  if verdicts.is_empty() {
+    []
+  } else {
+    [verdicts.map(verdict => verdict_row(verdict, unit)).join("")]
+  }
 }
 
 // The file's own text comes last and is cleaned, so that it can't pass for a verdict or a row.
-fn verdict_row(verdict: Verdict) -> Text {
+fn verdict_row(verdict: Verdict, unit: Unit) -> Text {
   row = verdict.row
   var about = "{row.month} {row.action.word}"
   if row.action.has_order { about.add(", order {row.order}") }
   if row.action.has_payment { about.add(", payment {row.payment}") }
-  if row.action.accepts { about.add(", {money(row.cents)}") }
+  if row.action.accepts { about.add(", {row.amount.format(unit)}") }
   if not row.note.is_blank() { about.add(", note: {row.note}") }
-  said = verdict.refusal.map(refusal => "NOT APPLIED ({explain(refusal)})") else "applied"
+  said = verdict.refusal.map(refusal => "NOT APPLIED ({explain(refusal, unit)})") else "applied"
   "    line {row.line}  {said}  {printf.replace_control_chars(about)}\n"
 }
 
-fn explain(refusal: Refusal) -> Text {
+fn explain(refusal: Refusal, unit: Unit) -> Text {
   match refusal {
     :no_order => "the order isn't listed in the report's currency"
     :no_payment => "the payment isn't listed in the report's currency"
@@ -80,28 +81,30 @@ fn explain(refusal: Refusal) -> Text {
     :unconfirmed => "it's unconfirmed, as a listing is cut short"
     :in_question => "it's in a question that match or stray has to settle first"
     :too_recent => "it's too recent to judge until the lag has passed"
-    :other_amount(left) => "what's left over is {money(left)}"
+    :other_amount(left) => "what's left over is {unit.format(left)}"
   }
 }
 
 fn bridge_table(outcome: Reconciliation) -> Text {
-  var text = bridge_row("Shop's sales less refunds", outcome.books.shop_total)
+  unit = outcome.unit
+  var text = bridge_row("Shop's sales less refunds", outcome.books.shop_total, unit)
   for category in Category.all {
     lines = outcome.lines.filter(line => line.reason.category == category)
     if not lines.is_empty() { text.add("  {category.title}\n") }
     for line in lines {
-      text.add(bridge_row("  {line.reason.title} ({line.items.size})", line.cents))
+      text.add(bridge_row("  {line.reason.title} ({line.items.size})", line.cents, unit))
     }
   }
 
-  text + bridge_row("Processor's charges less refunds and fees", outcome.books.processor_total)
+  text
+    + bridge_row("Processor's charges less refunds and fees", outcome.books.processor_total, unit)
 }
 
-fn bridge_row(title: Str, cents: Int) -> Text {
-  "  {title.pad_end(title_width)} {money(cents).pad_start(amount_width)}\n"
+fn bridge_row(title: Str, cents: Int, unit: Unit) -> Text {
+  "  {title.pad_end(title_width)} {unit.format(cents).pad_start(amount_width)}\n"
 }
 
-type Page { books: read Ledger, local: read Zone }
+type Page { books: read Ledger, local: read Zone, unit: Unit }
 
 // Returns a block for each order that has a payment, unless all of it lies in the margins.
 fn Page.groups(self) -> List<Text> {
@@ -119,13 +122,13 @@ fn Page.groups(self) -> List<Text> {
     var block = ""
     for at in entries[order] {
       entry = @books.entries[at]
-      block.add(@entry_row(entry, entry.cents, unmatched_note(entry.open)))
+      block.add(@entry_row(entry, entry.cents, @unmatched_note(entry.open)))
     }
 
     for at in owned {
       movement = @books.movements[at]
       block.add(
-        @movement_row(movement, movement.payment.amount_cents, unmatched_note(movement.open))
+        @movement_row(movement, movement.payment.amount_cents, @unmatched_note(movement.open))
       )
     }
 
@@ -176,33 +179,38 @@ fn Page.item_rows(self, item: Item) -> Text {
       link = @books.links[at]
       entry = @books.entries[link.entry]
       movement = @books.movements[link.movement]
-      @entry_row(entry, link.cents, part_note(link.cents, entry.cents))
-        + @movement_row(movement, link.cents, part_note(link.cents, movement.payment.amount_cents))
+      @entry_row(entry, link.cents, @part_note(link.cents, entry.cents))
+        + @movement_row(movement, link.cents, @part_note(link.cents, movement.payment.amount_cents))
     }
   }
 }
 
 fn Page.open_entry_row(self, at: Size) -> Text {
   entry = @books.entries[at]
-  @entry_row(entry, entry.open, part_note(entry.open, entry.cents))
+  @entry_row(entry, entry.open, @part_note(entry.open, entry.cents))
 }
 
 fn Page.open_movement_row(self, at: Size) -> Text {
   movement = @books.movements[at]
-  @movement_row(movement, movement.open, part_note(movement.open, movement.payment.amount_cents))
+  @movement_row(movement, movement.open, @part_note(movement.open, movement.payment.amount_cents))
 }
 
 fn Page.foreign_row(self, payment: Payment) -> Text {
   cents = payment.amount_cents
-  @movement_row(Movement { payment, open: cents }, cents, ", in {payment.currency.upper_ascii()}")
+  page = Page { ..self, unit: money.unit_of(payment.currency) }
+  page.movement_row(
+    Movement { payment, open: cents },
+    cents,
+    ", in {payment.currency.upper_ascii()}",
+  )
 }
 
-fn unmatched_note(open: Int) -> Text {
-  if open == 0 { "" } else { ", {money(open)} unmatched" }
+fn Page.unmatched_note(self, open: Int) -> Text {
+  if open == 0 { "" } else { ", {@unit.format(open)} unmatched" }
 }
 
-fn part_note(part: Int, whole: Int) -> Text {
-  if part == whole { "" } else { ", out of {money(whole)}" }
+fn Page.part_note(self, part: Int, whole: Int) -> Text {
+  if part == whole { "" } else { ", out of {@unit.format(whole)}" }
 }
 
 fn Page.entry_row(self, entry: Entry, cents: Int, note: Str) -> Text {
@@ -213,7 +221,7 @@ fn Page.entry_row(self, entry: Entry, cents: Int, note: Str) -> Text {
 fn Page.movement_row(self, movement: Movement, cents: Int, note: Str) -> Text {
   payment = movement.payment
   var about = "{payment.id}{note}"
-  if payment.fee_cents != 0 { about.add(", fee {money(payment.fee_cents)}") }
+  if payment.fee_cents != 0 { about.add(", fee {@unit.format(payment.fee_cents)}") }
   if payment.charge is some(charge) { about.add(", reverses {charge}") }
   if movement.owner is some(owner) {
     id = @books.orders[owner.order].id
@@ -238,6 +246,6 @@ table describe(basis: Basis) -> Str {
 // The services' own text comes last and is cleaned, so that it can't pass for a figure or a row.
 fn Page.row(self, label: Str, at: Moment, cents: Int, about: Str) -> Text {
   when = @local.format("%F %H:%M", at)
-  amount = money(cents).pad_start(amount_width)
+  amount = @unit.format(cents).pad_start(amount_width)
   "    {label.pad_end(11)}  {when} {amount}  {printf.replace_control_chars(about)}\n"
 }

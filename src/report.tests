@@ -159,7 +159,9 @@ test "a row is shown with its line, its verdict and its contents, and can't add 
     """
 }
 
-expect money(-5) == "-0.05" and money(-123_456_789) == "-1,234,567.89" and money(0) == "0.00"
+fn dollars(cents: Int) -> Text { Unit.hundredth.format(cents) }
+
+expect dollars(-5) == "-0.05" and dollars(-123_456_789) == "-1,234,567.89" and dollars(0) == "0.00"
 
 // ## Adding up the printed report again, as a bookkeeper would
 
@@ -242,7 +244,7 @@ test "each line of the bridge is the count and the sum of records that the repor
     expect total == outcome.books.shop_total
     for reason in Reason.all {
       amounts = printed_for(reason, rows)
-      expected = "{reason.title} ({amounts.size}) {money(amounts.sum())}"
+      expected = "{reason.title} ({amounts.size}) {dollars(amounts.sum())}"
       expect rows_under(reason.category, bridge_rows)
           .filter(row => row.starts_with("{reason.title} ("))
           .join("\n")
@@ -250,6 +252,6 @@ test "each line of the bridge is the count and the sum of records that the repor
       total += amounts.sum()
     }
 
-    expect bridge_rows.last() == "Processor's charges less refunds and fees {money(total)}"
+    expect bridge_rows.last() == "Processor's charges less refunds and fees {dollars(total)}"
   }
 }

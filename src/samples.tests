@@ -2,6 +2,7 @@
 import time
 import zone
 import ./decisions { Decision }
+import ./money { Amount }
 import ./period { Period }
 import ./records { Cents, Order, Payment, Refund }
 
@@ -54,3 +55,10 @@ pub fn decided(rows: [Str]) -> List<Decision> {
     panic("the rows should be well formed")
   }
 }
+
+// These are for a row's amount in dollars.
+pub fn amount_of(cents: Int) -> Amount {
+  Amount { whole: cents / 100, thousandths: cents % 100 * 10 }
+}
+
+pub fn cents_of(row: Decision) -> Int { row.amount.whole * 100 + row.amount.thousandths / 10 }

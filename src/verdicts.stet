@@ -3,6 +3,7 @@
 import ./amounts { Cluster }
 import ./decisions { Decision }
 import ./ledger { Accepted, Entry, Ledger, Movement }
+import ./money { Unit }
 import ./reasons { Evidence, Reason }
 import ./records { Kind, Payment }
 
@@ -30,33 +31,36 @@ spec fn covers(row: Decision, books: Ledger, entry: Entry) -> Bool {
 }
 
 // All that's left over on a row's sale or refunds is accepted, and comes to just its amount.
-spec fn is_met(row: Decision, books: Ledger, accepted: Set<Size>) -> Bool {
-  row.cents == books.entries.sum(entry => if covers(row, books, entry) { entry.open } else { 0 })
+spec fn is_met(row: Decision, books: Ledger, accepted: Set<Size>, unit: Unit) -> Bool {
+  row.amount.comes_to(
+    books.entries.sum(entry => if covers(row, books, entry) { entry.open } else { 0 }),
+    unit,
+  )
     and every at, entry in books.entries {
       if covers(row, books, entry) and entry.open > 0 { accepted.has(at) }
     }
 }
 
-spec fn is_for_payment(row: Decision, books: Ledger, movement: Movement) -> Bool {
+spec fn is_for_payment(row: Decision, books: Ledger, movement: Movement, unit: Unit) -> Bool {
   row.month == books.period.name
     and books.period.month.has(movement.payment.created_at)
     and row.action is :accept_payment
     and row.payment == movement.payment.id
-    and row.cents == movement.open
+    and row.amount.comes_to(movement.open, unit)
 }
 
 // Nothing is accepted but the exact amount that a row has for it.
-pub spec fn is_as_written(accepted: Accepted, books: Ledger, rows: [Decision]) -> Bool {
+pub spec fn is_as_written(accepted: Accepted, books: Ledger, rows: [Decision], unit: Unit) -> Bool {
   (every at, entry in books.entries {
     if accepted.entries.has(at) {
       any row in rows {
-        covers(row, books, entry) and is_met(row, books, accepted.entries)
+        covers(row, books, entry) and is_met(row, books, accepted.entries, unit)
       }
     }
   })
     and every at, movement in books.movements {
       if accepted.movements.has(at) {
-        any row in rows { is_for_payment(row, books, movement) }
+        any row in rows { is_for_payment(row, books, movement, unit) }
       }
     }
 }
@@ -96,8 +100,9 @@ pub fn review(
   evidence: Evidence,
   left_out: [Payment],
   rows: [Decision],
+  unit: Unit,
 ) -> Review {
-  claim is_as_written(result.accepted, books, rows)
+  claim is_as_written(result.accepted, books, rows, unit)
   claim is_past_doubt(result.accepted, books, ties, evidence)
 
   // Each of this month's rows gets a verdict.
@@ -109,11 +114,11 @@ pub fn review(
 
   if rows.is_empty() { return Review {} }
 
-  leftovers = Leftovers(books, ties, evidence)
+  leftovers = Leftovers(books, ties, evidence, unit)
   left_out_ids = Set.of(left_out.map(payment => "{payment.id}"))
   var verdicts = List<Verdict>(), accepted = Accepted {}
   for row in rows {
-    invariant is_as_written(accepted, books, rows)
+    invariant is_as_written(accepted, books, rows, unit)
       and is_past_doubt(accepted, books, ties, evidence)
 
     is_listed = leftovers.movement_by_id.has(row.payment) or left_out_ids.has(row.payment)
@@ -129,6 +134,7 @@ pub fn review(
 type Leftovers {
   books: read Ledger,
   evidence: Evidence,
+  unit: Unit,
   order_ids: Set<Text>,
   movement_by_id: Map<Text, Size>,
   open_entries: Map<(Text, Kind), List<Size>>,
@@ -169,13 +175,14 @@ spec fn are_open_entries(found: Map<(Text, Kind), List<Size>>, books: Ledger, co
   }
 }
 
-fn Leftovers.new(books: Ledger, ties: [Cluster], evidence: Evidence) -> Leftovers {
+fn Leftovers.new(books: Ledger, ties: [Cluster], evidence: Evidence, unit: Unit) -> Leftovers {
   var movement_by_id = Map<Text, Size>()
   for at, movement in books.movements { movement_by_id[movement.payment.id] = at }
 
   Leftovers {
     books,
     evidence,
+    unit,
     order_ids: Set.of(books.orders.map(order => "{order.id}")),
     movement_by_id,
     open_entries: open_entries(books),
@@ -226,7 +233,7 @@ fn Leftovers.accept_entries(self, row: Decision, kind: Kind, edit accepted: Acce
   claim every at, entry in @books.entries {
     if accepted.entries.has(at) and not (old accepted.entries).has(at) {
       covers(row, @books, entry)
-        and is_met(row, @books, accepted.entries)
+        and is_met(row, @books, accepted.entries, @unit)
         and @evidence.is_complete
         and @evidence.read_at > entry.at + @books.period.lag
         and not @tied_entries.has(at)
@@ -240,7 +247,7 @@ fn Leftovers.accept_entries(self, row: Decision, kind: Kind, edit accepted: Acce
   }
 
   left = open.sum(at => Int(@books.entries[at].open))
-  if left != row.cents { return :other_amount(left) }
+  if not row.amount.equals(left, @unit) { return :other_amount(left) }
   accepted.entries.extend(open)
   none
 }
@@ -257,7 +264,7 @@ fn Leftovers.accept_movement(self, row: Decision, edit accepted: Accepted) -> Re
     @evidence,
   )
   if reason.category is not :mismatch { return obstacle(reason) }
-  if movement.open != row.cents { return :other_amount(movement.open) }
+  if not row.amount.equals(movement.open, @unit) { return :other_amount(movement.open) }
   accepted.movements.add(at)
   none
 }
