@@ -43,24 +43,58 @@ fn match_before(edit books: Ledger, kind: Kind, end: Moment) {
 
 // Takes back the matches that could be wrong for what wasn't read, and adds their questions.
 pub fn ask(edit books: Ledger, edit questions: List<Cluster>) {
-  var doubted = maybe_sent_twice(books)
-  for link in books.links {
-    if may_pay_another(link, books) { doubted.add(link.movement) }
-  }
+  proved require amounts.spares_rulings(questions, books)
+  claim books.keeps_records(old books) and amounts.spares_rulings(questions, books)
 
-  doubted.extend(maybe_misplaced(books))
+  // Whatever it opens again is in a question, and nothing leaves one.
+  claim asks_about_changes(questions, books, old books)
+  claim every question in old questions { is_within_one(question, questions) }
+
+  var doubted = maybe_sent_twice(books)
+  doubted.extend(maybe_for_two_orders(books) + maybe_misplaced(books))
   doubted.retain(at => books.movements[at].ruling is none)
 
-  var raised = books.links
-    .filter(link => doubted.has(link.movement))
-    .map(link => Cluster { entries: [link.entry], movements: [link.movement] })
-  if not doubted.is_empty() {
-    books.take_back(doubted)
-    raised.append(amounts.suggestions(books, :charge) + amounts.suggestions(books, :refund))
+  var raised = reopen(edit books, doubted)
+  if about_old_charges(books, questions) is some(question) { raised.push(question) }
+  prove asks_about_changes(raised, books, old books)
+  if raised.is_empty() { return }
+
+  all = questions + raised
+  prove asks_about_changes(all, books, old books)
+  questions = merged(all, books)
+}
+
+spec fn asks_about_changes(questions: [Cluster], books: Ledger, earlier: Ledger) -> Bool {
+  books.keeps_records(earlier)
+    and (every at, entry in books.entries {
+      entry.open == earlier.entries[at].open
+        or any question in questions { question.entries.has(at) }
+    })
+    and every at, movement in books.movements {
+      movement.open == earlier.movements[at].open
+        or any question in questions { question.movements.has(at) }
+    }
+}
+
+// Returns a question for each match that it takes back, and for whatever then fits.
+fn reopen(edit books: Ledger, doubted: Set<Size>) -> List<Cluster> {
+  proved require every link in books.links {
+    if doubted.has(link.movement) { books.movements[link.movement].ruling is none }
   }
 
-  if about_old_charges(books, questions) is some(question) { raised.push(question) }
-  if not raised.is_empty() { questions = merged(questions + raised, books) }
+  claim asks_about_changes(result, books, old books) and amounts.spares_rulings(result, books)
+
+  if doubted.is_empty() { return [] }
+  taken = books.links
+    .filter(link => doubted.has(link.movement))
+    .map(link => Cluster { entries: [link.entry], movements: [link.movement] })
+  prove every link in books.links {
+    if doubted.has(link.movement) { amounts.asks(taken, link.entry, link.movement) }
+  }
+
+  books.take_back(doubted)
+  prove asks_about_changes(taken, books, old books)
+  taken + amounts.suggestions(books, :charge) + amounts.suggestions(books, :refund)
 }
 
 // Returns this month's payments that answer something which another month's report could answer
@@ -149,6 +183,10 @@ fn could_be_read_otherwise(order: Order, sent: [Movement], dates: Period) -> Boo
   }
 
   is_shared and is_read_in_part and may_go_unreported
+}
+
+fn maybe_for_two_orders(books: Ledger) -> List<Size> {
+  books.links.filter(link => may_pay_another(link, books)).map(link => link.movement)
 }
 
 // The payment's own month doesn't list the order, so it may find another's id among the words.
@@ -245,6 +283,12 @@ fn maybe_misplaced(books: Ledger) -> List<Size> {
 // Asks about the refunds of old charges that have no order, together with what old orders lack.
 // Those that are in `questions` are left to them, unless the rest would have nothing to go with.
 fn about_old_charges(books: Ledger, questions: [Cluster]) -> Cluster? {
+  claim if result is some(question) {
+    every at in question.movements {
+      at < books.movements.size and books.movements[at].ruling is none
+    }
+  }
+
   lacking = old_unsent(books)
   if lacking.is_empty() { return none }
   spare = old_reversals(books)
@@ -262,8 +306,20 @@ fn about_old_charges(books: Ledger, questions: [Cluster]) -> Cluster? {
   }
 }
 
+spec fn is_within_one(part: Cluster, questions: [Cluster]) -> Bool {
+  any whole in questions { is_within(part, whole) }
+}
+
+spec fn is_within(part: Cluster, whole: Cluster) -> Bool {
+  (every at in part.entries { whole.entries.has(at) })
+    and every at in part.movements { whole.movements.has(at) }
+}
+
 // Makes one question of all that share an entry or a movement.
 fn merged(questions: [Cluster], books: Ledger) -> List<Cluster> {
+  claim every question in questions { is_within_one(question, result) }
+  claim if amounts.spares_rulings(questions, books) { amounts.spares_rulings(result, books) }
+
   var joined = UnionFind.new()
   for question in questions {
     first = question.entries[0]
@@ -271,15 +327,18 @@ fn merged(questions: [Cluster], books: Ledger) -> List<Cluster> {
     for at in question.movements { _ = joined.union(first, books.entries.size + at) }
   }
 
-  var by_root = Map<Size, Cluster>()
-  for question in questions {
-    edit whole = by_root.get_or_insert(joined.find(question.entries[0]), Cluster {})
-    whole.entries.extend(question.entries)
-    whole.movements.extend(question.movements)
+  roots = joined.labels(books.entries.size)
+  questions.group_by(question => roots[question.entries[0]]).values().map(parts => combined(parts))
+}
+
+fn combined(parts: [Cluster]) -> Cluster {
+  claim every part in parts { is_within(part, result) }
+  claim every at in result.movements {
+    any part in parts { part.movements.has(at) }
   }
 
-  by_root.values().map(whole => Cluster {
-    entries: Set.of(whole.entries).keys().sorted(),
-    movements: Set.of(whole.movements).keys().sorted(),
-  })
+  Cluster {
+    entries: Set.of(parts.flat_map(part => part.entries)).keys().sorted(),
+    movements: Set.of(parts.flat_map(part => part.movements)).keys().sorted(),
+  }
 }

@@ -120,6 +120,8 @@ pub fn Foreign.ask(self, books: Ledger, accepted: Accepted, edit questions: List
     }
   }
 
+  claim every question in old questions { questions.has(question) }
+
   // The questions that are added have nothing that's accepted, and none of the books' payments.
   claim every question in questions {
     (old questions).has(question)

@@ -44,6 +44,16 @@ pub type Ledger {
       and owner.order == @entries[link.entry].order
   }
 
+  // A link has the kind and the times of its two sides.
+  claim every link in @links {
+    link.entry < @entries.size
+      and link.movement < @movements.size
+      and link.kind == @entries[link.entry].kind
+      and link.kind == @movements[link.movement].payment.kind
+      and link.booked_at == @entries[link.entry].at
+      and link.moved_at == @movements[link.movement].payment.created_at
+  }
+
   // A payment with a ruling or a reference never belongs to an order that it isn't meant for.
   claim every movement in @movements {
     if movement.owner is some(owner) { may_own(@orders, @listed_ids, owner, movement) }
@@ -67,7 +77,7 @@ pub type Ledger {
     == @links.sum(link => link.moved_in(@period.month))
       + @movements.sum(movement => movement.open_in(@period.month) - movement.fee_in(@period.month))
 
-  claim every method { @follows(old self) }
+  claim every method { @keeps_records(old self) }
 
 pub spec fn may_own(
   orders: [Order],
@@ -122,21 +132,31 @@ pub spec fn Ledger.is_answered(self, accepted: Accepted) -> Bool {
     }
 }
 
-// Matching only ever adds to a ledger. No record changes, and no payment is taken from its order.
-pub spec fn Ledger.follows(self, earlier: Ledger) -> Bool {
+// No record changes, and no payment is taken from the order that a ruling or its reference gave it.
+pub spec fn Ledger.keeps_records(self, earlier: Ledger) -> Bool {
   @period == earlier.period
     and identical(@orders, earlier.orders)
     and identical(@listed_ids, earlier.listed_ids)
+    and @shop_total == earlier.shop_total
+    and @processor_total == earlier.processor_total
     and @entries.size == earlier.entries.size
     and @movements.size == earlier.movements.size
-    and (every at, entry in @entries {
-      entry == Entry { ..earlier.entries[at], open: entry.open }
-        and entry.open <= earlier.entries[at].open
-    })
+    and (every at, entry in @entries { entry == Entry { ..earlier.entries[at], open: entry.open } })
     and (every at, movement in @movements {
       identical(movement.payment, earlier.movements[at].payment)
         and movement.ruling == earlier.movements[at].ruling
-        and movement.open <= earlier.movements[at].open
+        and (earlier.movements[at].owner is none
+          or not movement.is_spoken_for()
+          or movement.owner == earlier.movements[at].owner)
+    })
+}
+
+// Matching only ever adds to a ledger. Nothing is opened again, or taken from its order.
+pub spec fn Ledger.follows(self, earlier: Ledger) -> Bool {
+  @keeps_records(earlier)
+    and (every at, entry in @entries { entry.open <= earlier.entries[at].open })
+    and (every at, movement in @movements {
+      movement.open <= earlier.movements[at].open
         and (earlier.movements[at].owner is none or movement.owner == earlier.movements[at].owner)
     })
 }
@@ -268,6 +288,7 @@ pub fn Ledger.sold_at(self, movement: Movement) -> Moment? {
 pub fn Ledger.assign(edit self, movement: Size, owner: Owner) {
   proved require movement < @movements.size and @movements[movement].owner is none
   proved require may_own(@orders, @listed_ids, owner, @movements[movement])
+  claim @follows(old self)
 
   @movements[movement].owner = owner
 }
@@ -287,7 +308,7 @@ pub spec fn Ledger.is_used_up(self, entry: Int, movement: Int) -> Bool {
 // Sets as much as it can of a movement against an entry of the order that owns it.
 pub fn Ledger.link(edit self, entry: Size, movement: Size) {
   proved require @can_link(entry, movement)
-  claim @is_used_up(entry, movement)
+  claim @follows(old self) and @is_used_up(entry, movement)
 
   cents = min(@entries[entry].open, @movements[movement].open)
   if cents == 0 { return }
@@ -307,13 +328,31 @@ pub fn Ledger.link(edit self, entry: Size, movement: Size) {
 // Opens again all that these movements answer. Each keeps its order only if a ruling or its
 // reference gave it that.
 pub fn Ledger.take_back(edit self, movements: Set<Size>) {
+  claim every link in @links { not movements.has(link.movement) }
+  claim every at, movement in @movements {
+    movement.open == (old @movements)[at].open
+      or any link in old @links { movements.has(link.movement) and link.movement == at }
+  }
+
+  claim every at, entry in @entries {
+    entry.open == (old @entries)[at].open
+      or any link in old @links { movements.has(link.movement) and link.entry == at }
+  }
+
   for at in 0..@links.size {
+    invariant @links.size == (old @links).size and every done, link in @links {
+      link == Link { ..(old @links)[done], cents: link.cents }
+        and if done < at and movements.has(link.movement) { link.cents == 0 }
+    }
+
     if movements.has(@links[at].movement) { @empty_link(at) }
   }
 
   @links.retain(link => link.cents > 0)
   for at in movements {
-    if @movements[at].is_anonymous() { @movements[at].owner = none }
+    invariant every link in @links { not movements.has(link.movement) }
+
+    if @movements[at].is_anonymous() { @disown(at) }
   }
 }
 
@@ -322,4 +361,11 @@ fn Ledger.empty_link(edit self, at: Size) {
   @entries[link.entry].open += link.cents
   @movements[link.movement].open += link.cents
   @links[at].cents = 0
+}
+
+fn Ledger.disown(edit self, at: Size) {
+  require at < @movements.size
+  proved require not @movements[at].is_spoken_for() and every link in @links { link.movement != at }
+
+  @movements[at].owner = none
 }

@@ -44,7 +44,11 @@ pub fn Amount.parse(text: Str) -> Amount? {
 fn is_digits(text: Str) -> Bool { text != "" and text.bytes.all(byte => byte.is_digit()) }
 
 pub spec fn Amount.comes_to(self, count: Int, unit: Unit) -> Bool {
-  (@whole * 1000 + @thousandths) * unit.per_whole == count * 1000
+  @whole * 1000 + @thousandths == match unit {
+    :whole => count * 1000
+    :hundredth => count * 10
+    :thousandth => count
+  }
 }
 
 pub fn Amount.equals(self, count: Int, unit: Unit) -> Bool {

@@ -107,8 +107,16 @@ pub fn run(
     references.is_placed(movement, orders, result.books.listed_ids)
   }
 
-  claim references.uses_named(result.books, :charge, [])
-    and references.uses_named(result.books, :refund, [])
+  // It's set against what that order is owed until one side runs out, unless a person is asked.
+  claim every entry in 0..result.books.entries.size {
+    every at in 0..result.books.movements.size {
+      if references.is_due(result.books, entry, at) {
+        result.books.is_used_up(entry, at) or any question in result.questions {
+          question.entries.has(entry) or question.movements.has(at)
+        }
+      }
+    }
+  }
 
   // A reference is read against the ids of just the orders that are listed, in any currency.
   claim every id: Text {
@@ -213,6 +221,10 @@ fn match_all(edit books: Ledger, evidence: Evidence) -> List<Cluster> {
 // Matches what an earlier month's report could, before the payments that it may not have read.
 fn match_kind(edit books: Ledger, kind: Kind, evidence: Evidence) -> List<Cluster> {
   proved require kind is not :fee
+  proved require every movement in books.movements {
+    references.is_placed(movement, books.orders, books.listed_ids)
+  }
+
   claim books.follows(old books) and references.uses_named(books, kind, [])
   claim amounts.spares_rulings(result, books)
   claim if not evidence.is_complete {
@@ -221,7 +233,9 @@ fn match_kind(edit books: Ledger, kind: Kind, evidence: Evidence) -> List<Cluste
 
   last = references.link_assigned(edit books, kind)
   if evidence.is_complete { edges.match_as_earlier(edit books, kind, last) }
+  prove references.uses_named(books, kind, last)
   references.link_last(edit books, last)
+  prove references.uses_named(books, kind, [])
   if evidence.is_complete { amounts.match_loose(edit books, kind) } else { [] }
 }
 

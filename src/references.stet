@@ -17,14 +17,17 @@ pub spec fn is_placed(movement: Movement, orders: [Order], listed_ids: Set<Text>
 pub spec fn uses_named(books: Ledger, kind: Kind, waiting: [(Size, Size)]) -> Bool {
   every entry in 0..books.entries.size {
     every at, movement in books.movements {
-      if movement.payment.kind == kind
-          and movement.is_spoken_for()
-          and books.can_link(entry, at)
-          and is_in_reach(books, entry, at) {
+      if movement.payment.kind == kind and is_due(books, entry, at) {
         books.is_used_up(entry, at) or waiting.has((entry, at))
       }
     }
   }
+}
+
+pub spec fn is_due(books: Ledger, entry: Size, movement: Size) -> Bool {
+  books.can_link(entry, movement)
+    and books.movements[movement].is_spoken_for()
+    and is_in_reach(books, entry, movement)
 }
 
 // Two records that are further apart than the lag only answer each other if neither could belong

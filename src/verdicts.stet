@@ -123,7 +123,20 @@ pub fn review(
 
     is_listed = leftovers.movement_by_id.has(row.payment) or left_out_ids.has(row.payment)
     if row.month != books.period.name and (row.action.accepts or not is_listed) { continue }
+    spec before = accepted
     refusal = leftovers.unlisted(row) else leftovers.accept(row, edit accepted)
+    prove every at in before.entries { accepted.entries.has(at) }
+    prove every other in rows {
+      if is_met(other, books, before.entries, unit) { is_met(other, books, accepted.entries, unit) }
+    }
+
+    prove every at, entry in books.entries {
+      if accepted.entries.has(at) and not before.entries.has(at) {
+        covers(row, books, entry) and is_met(row, books, accepted.entries, unit)
+      }
+    }
+
+    prove is_as_written(accepted, books, rows, unit)
     verdicts.push(Verdict { row, refusal })
   }
 
@@ -176,6 +189,8 @@ spec fn are_open_entries(found: Map<(Text, Kind), List<Size>>, books: Ledger, co
 }
 
 fn Leftovers.new(books: Ledger, ties: [Cluster], evidence: Evidence, unit: Unit) -> Leftovers {
+  claim result.unit == unit
+
   var movement_by_id = Map<Text, Size>()
   for at, movement in books.movements { movement_by_id[movement.payment.id] = at }
 
@@ -253,6 +268,19 @@ fn Leftovers.accept_entries(self, row: Decision, kind: Kind, edit accepted: Acce
 }
 
 fn Leftovers.accept_movement(self, row: Decision, edit accepted: Accepted) -> Refusal? {
+  proved require row.month == @books.period.name and row.action is :accept_payment
+  claim accepted.entries == old accepted.entries
+  claim every at, movement in @books.movements {
+    if accepted.movements.has(at) and not (old accepted.movements).has(at) {
+      is_for_payment(row, @books, movement, @unit)
+        and @evidence.is_complete
+        and movement.payment.kind is not :fee
+        and (@evidence.read_at > movement.payment.created_at + @books.period.lag
+          or (movement.payment.kind is :charge and movement.owner is not none))
+        and not @tied_movements.has(at)
+    }
+  }
+
   at = @movement_by_id.get(row.payment) else return :no_payment
   movement = @books.movements[at]
   if movement.open_in(@books.period.month) == 0 { return :nothing_left }
