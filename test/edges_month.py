@@ -1,0 +1,56 @@
+#!/usr/bin/env python3
+# Runs the built program on a large month in which many records reach into the months beside it, and
+# checks that just the faults and doubts that were planted are reported. The argument is the number
+# of orders.
+import os
+import re
+import subprocess
+import sys
+import time
+
+sys.dont_write_bytecode = True
+sys.path.insert(0, os.path.join(os.path.dirname(os.path.abspath(__file__)), "..", "demo"))
+from services import order, payment, serve
+
+count = int(sys.argv[1]) if len(sys.argv) > 1 else 100_000
+planted = count // 100
+orders, payments = [], []
+for n in range(count - 5 * planted):
+    day = 1 + 30 * n / count
+    orders.append(order(f"o{n}", day, 1999))
+    payments.append(payment(f"c{n}", "charge", day, 1999, reference=f"o{n}"))
+
+# Each planted order has an amount of its own, and no two of them add up to a third.
+for n in range(planted):
+    cents, shift = 10_000_000 + 4 * n, n / planted
+    orders.append(order(f"twice{n}", -2 + shift, cents))
+    payments.append(payment(f"first{n}", "charge", -2 + shift, cents))
+    payments.append(payment(f"second{n}", "charge", 20, cents, reference=f"twice{n}"))
+
+    orders.append(order(f"prepaid{n}", 28 + shift, cents + 1))
+    payments.append(payment(f"early{n}", "charge", 10, cents + 1, reference=f"prepaid{n}"))
+
+    orders.append(order(f"named{n}", 5 + shift, cents + 2))
+    payments.append(payment(f"worded{n}", "charge", 33, cents + 2, reference=f"Order #named{n}"))
+
+    orders.append(order(f"old{n}", -13 + shift, cents + 3, [(10 + shift, cents + 3)]))
+    orders.append(order(f"rival{n}", -10 + shift, cents + 3))
+    payments.append(payment(f"edge{n}", "charge", -12 + shift, cents + 3))
+    payments.append(payment(f"back{n}", "refund", 10 + shift, cents + 3, charge=f"edge{n}"))
+
+server = serve(int(os.environ["PORT"]), orders, payments, page_size=500)
+url = f"http://127.0.0.1:{server.server_port}"
+settings = {"SHOP_URL": url, "SHOP_TOKEN": "shop", "PROCESSOR_URL": url, "PROCESSOR_TOKEN": "processor"}
+began = time.time()
+run = subprocess.run([os.environ["PROGRAM"], "2026-12"], env={**os.environ, **settings}, capture_output=True, text=True)
+print(f"{count} orders took {time.time() - began:.1f} s")
+assert run.returncode == 1 and run.stderr == "", (run.returncode, run.stderr)
+
+bridge = run.stdout.split("\nBRIDGE\n")[1]
+print(bridge)
+lines = {title: int(size) for title, size in re.findall(r"^    (.*) \((\d+)\) ", bridge, re.M)}
+assert lines == {
+    "Charged more than the order": planted,
+    "Sales and refunds with an undecided match": 3 * planted,
+    "Payments with an undecided match": 2 * planted,
+}, lines
