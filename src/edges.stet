@@ -103,20 +103,22 @@ fn maybe_sent_twice(books: Ledger) -> Set<Size> {
   dates = books.period
 
   // The closest pair goes first, so a refund can be matched early though none need be.
-  var on_time = Set<Size>(), in_doubt = Set<Size>()
+  var on_time = Set<Size>(), shared_by_order = Map<Size, List<Moment>>()
   for order, sent in among_several_refunds(books) {
     if could_be_on_time(books.orders[order], sent, dates.lag) {
       on_time.add(order)
-    } else if could_be_read_otherwise(books.orders[order], sent, dates) {
-      in_doubt.add(order)
+    } else if may_go_unreported(books.orders[order], sent, dates) {
+      shared_by_order[order] = shared_times(books.orders[order], sent, dates.lag)
     }
   }
 
   doubtful = books.links.filter(link => {
-    order = books.entries[link.entry].order
     if not dates.month.has(link.moved_at) { return false }
-    if link.kind is :refund and on_time.has(order) { return false }
-    is_early_at_edge(link, dates) or (link.kind is :refund and in_doubt.has(order))
+    if link.kind is :charge { return is_early_at_edge(link, dates) }
+    order = books.entries[link.entry].order
+    is_contested = shared_by_order.get(order) is some(times)
+      and times.any(at => gap(at, link.booked_at) <= dates.lag)
+    is_contested or (is_early_at_edge(link, dates) and not on_time.has(order))
   })
 
   Set.of(doubtful.map(link => link.movement))
@@ -163,28 +165,33 @@ fn could_be_on_time(order: Order, sent: [Movement], lag: Duration) -> Bool {
   true
 }
 
-// If a payment is within the lag of two refunds, which one it answers depends on the others that
-// are read. So two reports that read different ones can each leave the extra one to the other.
-fn could_be_read_otherwise(order: Order, sent: [Movement], dates: Period) -> Bool {
+// Returns the time of each payment that's within the lag of two refunds. Which one it answers
+// depends on the others that are read, so two reports can each leave an extra payment to the other.
+fn shared_times(order: Order, sent: [Movement], lag: Duration) -> List<Moment> {
+  sent
+    .map(moved => moved.payment.created_at)
+    .filter(at => order.refunds.count(refund => gap(refund.issued_at, at) <= lag) > 1)
+}
+
+// Whether an extra one of these payments could be left over in no month's own report.
+fn may_go_unreported(order: Order, sent: [Movement], dates: Period) -> Bool {
   times = sent.map(moved => moved.payment.created_at)
-  is_shared =
-    times.any(at => order.refunds.count(refund => gap(refund.issued_at, at) <= dates.lag) > 1)
   is_read_in_part = dates.neighbors.any(
     other => times.any(at => other.month.has(at)) and not times.all(at => other.window.has(at))
   )
+  if not is_read_in_part { return false }
 
-  // What's left over in this month is reported anyway. If nothing is left over at all, only a
-  // refund outside the margins can have had a payment that wasn't read.
+  // If nothing is left over, only a refund outside the margins can have had one that wasn't read.
   left_over = sent.filter(moved => moved.open > 0)
-  may_go_unreported = if left_over.is_empty() {
+  if left_over.is_empty() {
     order.refunds.any(refund => not dates.margins.has(refund.issued_at))
   } else {
     not left_over.any(moved => dates.month.has(moved.payment.created_at))
   }
-
-  is_shared and is_read_in_part and may_go_unreported
 }
 
+// Returns the other months' payments that answer something in this one, and may pay for another
+// order in their own.
 fn maybe_for_two_orders(books: Ledger) -> List<Size> {
   books.links.filter(link => may_pay_another(link, books)).map(link => link.movement)
 }

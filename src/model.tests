@@ -450,7 +450,8 @@ fn Model.is_doubtful(self, part: SetOff) -> Bool {
   }))
 
   left = sent.filter(moved => moved.open > 0)
-  is_close = times.any(at => issued.count(back => at - lag <= back.issued_at <= at + lag) >= 2)
+  near = times.filter(at => at - lag <= booked.at <= at + lag)
+  is_close = near.any(at => issued.count(back => at - lag <= back.issued_at <= at + lag) >= 2)
     and times.any(at => times.any(other => not @is_read_with(at, other)))
     and not left.any(moved => within(month, moved.payment.created_at))
     and (left.size > 0 or issued.any(back => not within(@month.period.margins, back.issued_at)))

@@ -203,6 +203,7 @@ test "refunds that are close together are a question if no other report would sh
 
 test "they aren't if one is only late, or if the extra one's own report has it left over" {
   expect refunds_on([-6, -3], [-5, 18]) == "far_refund_issued_earlier -300"
+  expect refunds_on([-11, -10, 3], [-11, -10, 20]) == ""
   expect refunds_on([28, 30], [29, 30, 33]) == ""
   expect refunds_on([-2, 1], [-1, 1, 18]) == "refund_not_issued -300"
 }

@@ -279,3 +279,26 @@ test "a refund that was sent is no mismatch, wherever its order lies at the wind
     expect shop.report(january).lines.all(line => line.reason.category is not :mismatch)
   }
 }
+
+test "a refund too many is reported in some month, in a run of them across a month's edge" (
+  seed: u64,
+) {
+  var rng = random.new(seed)
+  for _ in 0..200 {
+    var shop = Shop { lag: 3, margin: 7 }
+    var sale = order("A", day(-200), 0), at = between(edit rng, -16, 8)
+    if rng.below(2) == 0 {
+      sale.refunds.push(Refund { issued_at: between(edit rng, -30, 30), amount_cents: 1 })
+    }
+
+    for _ in 0..2 + rng.below(2) {
+      sale.refunds.push(Refund { issued_at: at, amount_cents: 1 })
+      at += 1h * (48 + rng.below(96))
+    }
+
+    for back in sale.refunds { shop.pay_on_time(edit rng, :refund, back.issued_at, 1, "A") }
+    shop.orders.push(sale)
+    shop.repeat_one(edit rng)
+    expect shop.needs_person()
+  }
+}
