@@ -13,7 +13,8 @@
 3. Two equally good matches are left for a person to settle.
 4. No order is called unpaid if the payment listing was cut short.
 5. A payment that names an order, and no other, goes to that order, whatever else its amount and time
-   would fit, unless a person has decided otherwise.
+   would fit, unless a person has decided otherwise. It may still be in a question (README.md,
+   "Between two months").
 6. Each service's token goes to that service alone, and nothing is changed at either.
 7. A month never exits with 0 while a record in it is still waiting for its other side. What a person
    has accepted isn't waiting.

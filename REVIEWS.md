@@ -1,4 +1,7 @@
 # Reviews
+Each review is of the commit that it names. Since then, the first one's bugs 1 to 3 and the second
+one's bug 2 have been fixed, as have a charge long before its sale and the decimals of other currencies.
+
 ## 2027-01-07, at c11a3be
 I ran the built program against stand-in services. Cases use the default options and USD with no
 fees, are in 2026, are at 12:00 unless they say otherwise, and were read on 7 January 2027.
