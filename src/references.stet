@@ -157,6 +157,12 @@ pub fn link_assigned(edit books: Ledger, kind: Kind) -> List<(Size, Size)> {
     }
   }
 
+  prove every entry in 0..books.entries.size {
+    every at, movement in books.movements {
+      if movement.payment.kind == kind and is_due(books, entry, at) { pairs.has((entry, at)) }
+    }
+  }
+
   last_pairs
 }
 
