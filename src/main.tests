@@ -12,13 +12,13 @@ import ./samples { cents_of, charge, day, decisions_header, on, order, refund }
 
 with scenarios
 
-// `broken` has a service and the position from which its pages fail. `first_replies` are what the
-// processor says before it lists anything.
+// `broken` has a service and the position from which its pages fail. `first_replies` are what each
+// service says before it lists anything.
 shared type Fakes {
   orders: List<Order> = [],
   payments: List<Payment> = [],
   broken: (Text, Int)? = none,
-  first_replies: List<FakeResponse> = [],
+  first_replies: Map<Text, List<FakeResponse>> = Map(),
 }
 
 Fakes is Peers {
@@ -31,7 +31,7 @@ Fakes is Peers {
     expect request.header("authorization") == "Bearer {request.peer}-token"
     expect request.route == ["GET", if request.peer == "shop" { "orders" } else { "payments" }]
 
-    if request.peer == "processor" and @first_replies.pop() is some(reply) { return reply }
+    if @first_replies.get_or_insert(request.peer, []).pop() is some(reply) { return reply }
 
     window = period.Span { start: moment_at(request, "from"), end: moment_at(request, "to") }
     items = if request.peer == "shop" {
@@ -85,8 +85,11 @@ with Peers = paid_month()
 
 fn Fakes.add(edit self, take sale: Order) { @orders.push(sale) }
 fn Fakes.add_payment(edit self, take payment: Payment) { @payments.push(payment) }
-fn Fakes.reply_first(edit self, take reply: FakeResponse) { @first_replies.push(reply) }
 fn Fakes.break_from(edit self, peer: Str, position: Int) { @broken = (peer, position) }
+
+fn Fakes.reply_first(edit self, peer: Str, take reply: FakeResponse) {
+  @first_replies.get_or_insert(peer, []).push(reply)
+}
 
 fn with_services(story: fn()) {
   variables: [Str] = [
@@ -238,7 +241,11 @@ test "an order from yesterday is only lag, and the report says it's early" {
 test "an order isn't called unpaid because its lag ran out during the reading" {
   with_services(() => {
     Peers.add(order("D", Clock.now() - 72h + 10s, 900))
-    Peers.reply_first(FakeResponse { body: `{"items": [], "has_more": false}`, delay_ms: 20_000 })
+    Peers.reply_first("processor", FakeResponse {
+      body: `{"items": [], "has_more": false}`,
+      delay_ms: 20_000,
+    })
+
     expect bridge_of(run_command("2027-02")).has("Too recent to be at the processor yet (1) -9.00")
   })
 }
@@ -247,7 +254,7 @@ test "a page is given up on after five failures, and no sooner" {
   with_services(() => {
     status = each(429, 500, 502, 503, 504)
     (failures, exit_code) = each((4, 0), (5, 4))
-    for _ in 0..failures { Peers.reply_first(FakeResponse { status }) }
+    for _ in 0..failures { Peers.reply_first("processor", FakeResponse { status }) }
     expect run_command("2027-01").exit_code == exit_code
   })
 }
@@ -255,7 +262,11 @@ test "a page is given up on after five failures, and no sooner" {
 test "a redirect doesn't take a token to anyone else" {
   with_services(() => {
     elsewhere = "{peer_address(each("stranger", "shop"))}/payments"
-    Peers.reply_first(FakeResponse { status: each(302, 307), headers: [("location", elsewhere)] })
+    Peers.reply_first("processor", FakeResponse {
+      status: each(302, 307),
+      headers: [("location", elsewhere)],
+    })
+
     expect run_command("2027-01").exit_code == 4
   })
 }
@@ -1508,5 +1519,137 @@ test "a month's currency changes nothing but the decimals of every figure, each 
     })
 
     expect run.stdout.lines().map(row => row.words().list().join(" ")) == expected
+  })
+}
+
+// ## What tidying has to keep
+
+fn page_with(record: Str, has_more: Bool = false) -> FakeResponse {
+  page = json.object().raw_list("items", [record]).put("has_more", has_more).put("next_cursor", "1")
+  FakeResponse { body: page.finish() }
+}
+
+fn fail_after(peer: Str, record: Str) {
+  Peers.reply_first(peer, page_with(record, has_more: true))
+  Peers.break_from(peer, 1)
+}
+
+fn early_charge() -> Payment { charge("a", on("11-15 12:00"), 1000, "1002") }
+
+fn add_early_charge(sold: Str = "11-28 12:00") {
+  add_sale_of_ten(at: sold)
+  Peers.add_payment(early_charge())
+}
+
+const early_question: List<Text> = [
+  "Which of these belong together, if any?",
+  "shop sale 2026-11-28 12:00 10.00 order 1002",
+  "charge 2026-11-15 12:00 10.00 a, for 1002 by reference",
+]
+
+test "neither an early charge nor its sale is accepted while they're in a question" {
+  with_services(() => {
+    add_early_charge()
+    run = deciding(["accept-sale,1002,,10.00,Cash", "accept-payment,,a,10.00,Stall"])
+    refused = "NOT APPLIED (it's in a question that match or stray has to settle first)"
+    expect verdicts_of(run) == [
+      "line 2 {refused} 2026-11 accept-sale, order 1002, 10.00, note: Cash",
+      "line 3 {refused} 2026-11 accept-payment, payment a, 10.00, note: Stall",
+    ]
+    expect run.exit_code == 1 and questions_of(run) == early_question
+  })
+}
+
+test "a charge in another currency joins the question about an early one" {
+  with_services(() => {
+    add_early_charge()
+    Peers.add_payment(in_currency("JPY", charge("e", on("11-28 12:00"), 1500, "1002")))
+    run = november("--currency USD")
+    expect run.exit_code == 1
+      and run.stdout.contains("\nLeft out: 0 orders and 1 payment in JPY.\n")
+    expect questions_of(run)
+      == early_question + ["charge 2026-11-28 12:00 1,500 e, in JPY, with reference 1002"]
+  })
+}
+
+test "an early charge stays matched if a listing is cut short" {
+  with_services(() => {
+    add_sale_of_ten(at: "11-28 12:00")
+    fail_after("processor", json.encode(early_charge()))
+    run = november()
+    expect run.exit_code == 3 and questions_of(run) == ["none"]
+    expect section_of(run, "MATCHED") == [
+      "shop sale 2026-11-28 12:00 10.00 order 1002",
+      "charge 2026-11-15 12:00 10.00 a, for 1002 by reference",
+    ]
+    expect bridge_of(run) == bridge("10.00", [], "10.00")
+  })
+}
+
+test "the time zone decides whether an early charge's sale is in the month's last days" {
+  with_services(() => {
+    add_early_charge(sold: "11-24 03:00")
+    (in_utc, in_new_york) = (november(), november("--zone America/New_York"))
+    expect in_utc.exit_code == 1
+      and questions_of(in_utc) == early_question.map(row => row.replace("28 12:00", "24 03:00"))
+    expect in_new_york.exit_code == 0 and questions_of(in_new_york) == ["none"]
+  })
+}
+
+test "a part, a fee and a refund in dinars all have three decimals" {
+  with_services(() => {
+    sale = order("1002", on("11-10 12:00"), 1_234_567, [(on("11-12 12:00"), 5)])
+    Peers.add(Order { ..sale, currency: "KWD" })
+    Peers.add_payment(in_currency("KWD", charge("a", sale.placed_at, 1_234_000, "1002", fee: 7)))
+    run = november()
+    expect run.exit_code == 1
+      and section_of(run, "LEFT OVER AT THE SHOP")
+        .has("shop sale 2026-11-10 12:00 0.567 order 1002, out of 1,234.567")
+    expect bridge_of(run) == bridge(
+      "1,234.562",
+      [
+        "Fees",
+        "Fees on payments (1) -0.007",
+        "Mismatches",
+        "Orders paid only in part (1) -0.567",
+        "Refunds that the processor didn't send (1) 0.005",
+      ],
+      "1,233.993",
+    )
+  })
+}
+
+test "a month with no records names no currency, even with --currency" {
+  with_services(() => {
+    run = november("--currency jpy")
+    expect run.stdout.starts_with("Orders against payments for 2026-11 (UTC)\n")
+    expect run.exit_code == 0 and bridge_of(run) == bridge("0", [], "0")
+  })
+}
+
+test "a partial report is in the chosen currency, though nothing that was read is" {
+  with_services(() => {
+    fail_after("shop", json.encode(order("1002", on("11-10 12:00"), 1000)))
+    run = november("--currency kwd")
+    expect run.stdout.starts_with("Orders against payments for 2026-11 (UTC), in KWD\n")
+    expect run.stdout.contains("\nLeft out: 1 order and 0 payments in USD.\n")
+    expect run.exit_code == 3 and bridge_of(run) == bridge("0.000", [], "0.000")
+  })
+}
+
+test "null refunds are read as none, but a null fee spoils its page" {
+  with_services(() => {
+    sale = order("1002", on("11-10 12:00"), 1000)
+    paid = charge("a", sale.placed_at, 1000, "1002")
+    Peers.add(sale)
+    Peers.add_payment(paid)
+    (peer, record, exit_code) = each(
+      ("shop", json.encode(sale).replace(`"refunds":[]`, `"refunds":null`), 0),
+      ("processor", json.encode(paid).replace(`"fee_cents":0`, `"fee_cents":null`), 4),
+    )
+    expect record.contains(`"refunds":null`) or record.contains(`"fee_cents":null`)
+    Peers.reply_first(peer, page_with(record))
+    run = november()
+    expect run.exit_code == exit_code and (run.stdout == "") == (exit_code == 4)
   })
 }
