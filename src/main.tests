@@ -8,7 +8,10 @@ import server/scenarios {
 }
 import ./months
 import ./records { Kind, Order, Payment }
-import ./samples { cents_of, charge, day, decisions_header, on, order, refund }
+import ./samples {
+  cents_of, charge, day, decisions_header, in_currency, listed_orders, listed_payments, on, order,
+  refund,
+}
 
 with scenarios
 
@@ -35,15 +38,9 @@ Fakes is Peers {
 
     window = period.Span { start: moment_at(request, "from"), end: moment_at(request, "to") }
     items = if request.peer == "shop" {
-      @orders
-        .filter(
-          sale => window.has(sale.placed_at) or sale.refunds.any(back => window.has(back.issued_at))
-        )
-        .map(sale => json.encode(sale))
+      listed_orders(@orders, window).map(sale => json.encode(sale))
     } else {
-      @payments
-        .filter(payment => window.has(payment.created_at))
-        .map(payment => json.encode(payment))
+      listed_payments(@payments, window).map(payment => json.encode(payment))
     }
 
     first = (request.query.get("cursor") else "0").to_int() else panic("the cursor is ours")
@@ -537,10 +534,6 @@ test "the time to run a month again is its end plus the lag, whose days are 24 h
     run = run_command("2026-10 --zone America/New_York --lag 2")
     expect run.stdout.contains("\nNOT FINAL: run this month again after 2026-11-02 23:00.\n")
   })
-}
-
-fn in_currency(code: Str, take payment: Payment) -> Payment {
-  Payment { ..payment, currency: code }
 }
 
 fn add_order_paid_in_euros() {

@@ -3,20 +3,20 @@ import time
 import zone { Zone }
 import ./model
 import ./months { Month }
+import ./outcomes { cut_short, long_after, read_at, reconciled, summary }
 import ./period { Days }
 import ./reasons { Reason }
 import ./records { Kind }
-import ./samples { cents_of, charge, day, decided, january, order, refund }
+import ./samples { cents_of, charge, day, in_euros, listed_orders, listed_payments, order, refund }
 import ./stories { Story }
 
-fn long_after() -> Evidence { Evidence { is_complete: true, read_at: day(60) } }
-
-fn bridged(orders: [Order], payments: [Payment], evidence: Evidence = long_after()) -> Text {
-  summary(run(january(), orders, payments, evidence))
-}
-
-fn summary(outcome: Reconciliation) -> Text {
-  outcome.lines.map(line => "{line.reason.name} {line.cents}").join(", ")
+fn bridged(
+  orders: [Order],
+  payments: [Payment],
+  rows: [Str] = [],
+  evidence: Evidence = long_after(),
+) -> Text {
+  summary(reconciled(orders, payments, rows, evidence))
 }
 
 test "a split payment with a partial refund leaves only its fees" {
@@ -55,7 +55,7 @@ test "two sides that are further apart than the lag are beyond it, late or early
   expect refunded(1, -3) == "far_refund_sent_earlier 300"
   expect refunded(28, 32) == "far_refund_sent_later 300"
   expect refunded(0, 4) == "far_refund_issued_earlier -300"
-  expect with_rows(
+  expect bridged(
     [order("A", day(-40), 1000, [(day(35), 300)])],
     [refund("r", day(31), 300, "A")],
     ["match,A,r,,"],
@@ -136,9 +136,9 @@ test "such a payment still pays what's owed, and settles a tie" {
 test "a leftover only becomes a mismatch once the lag has passed" {
   orders = [order("A", day(31), 1000)]
   payments = [charge("p", day(31), 700)]
-  expect bridged(orders, payments, Evidence { is_complete: true, read_at: day(34) })
+  expect bridged(orders, payments, evidence: read_at(day(34)))
     == "awaiting_processor -1000, awaiting_shop 700"
-  expect bridged(orders, payments, Evidence { is_complete: true, read_at: day(34) + 1ms })
+  expect bridged(orders, payments, evidence: read_at(day(34) + 1ms))
     == "unpaid -1000, charge_without_sale 700"
 }
 
@@ -157,7 +157,7 @@ test "a refund whose reference and charge disagree is left for a person" {
 test "with a partial listing, only references match and the rest is unconfirmed" {
   orders = [order("A", day(5), 1000), order("B", day(5), 700), order("C", day(5), 500)]
   payments = [charge("p", day(5), 1000, "A"), charge("q", day(5), 700)]
-  expect bridged(orders, payments, Evidence { ..long_after(), is_complete: false })
+  expect bridged(orders, payments, evidence: cut_short())
     == "entry_unconfirmed -1200, payment_unconfirmed 700"
 }
 
@@ -165,7 +165,7 @@ test "with a partial listing, a refund isn't matched by amount and time either" 
   orders = [order("A", day(-40), 1000, [(day(5), 300)])]
   payments = [refund("r", day(5), 300)]
   expect bridged(orders, payments) == ""
-  expect bridged(orders, payments, Evidence { ..long_after(), is_complete: false })
+  expect bridged(orders, payments, evidence: cut_short())
     == "entry_unconfirmed 300, payment_unconfirmed -300"
 }
 
@@ -277,105 +277,81 @@ test "a payment that fits what's taken back is in the question too" {
 
 // ## With payments in another currency
 
-fn with_foreign(
-  orders: [Order],
-  payments: [Payment],
-  others: [Payment],
-  read_at: Moment = day(60),
-) -> Text {
-  in_euros = others.map(payment => Payment { ..payment, currency: "EUR" })
-  summary(run(january(), orders, payments, Evidence { is_complete: true, read_at }, in_euros))
-}
-
 test "only what a named sale still owes after matching goes to a person, however recent it is" {
-  (orders, named) = ([order("A", day(5), 1000)], [charge("x", day(5), 900, "A")])
-  expect with_foreign(orders, [], named, day(each(6, 60))) == "entry_in_question -1000"
-  expect with_foreign(orders, [charge("p", day(5), 400, "A")], named) == "entry_in_question -600"
-  expect with_foreign(orders, [charge("p", day(5), 1000)], named) == ""
+  (orders, named) = ([order("A", day(5), 1000)], in_euros(charge("x", day(5), 900, "A")))
+  expect bridged(orders, [named], evidence: read_at(day(each(6, 60)))) == "entry_in_question -1000"
+  expect bridged(orders, [charge("p", day(5), 400, "A"), named]) == "entry_in_question -600"
+  expect bridged(orders, [charge("p", day(5), 1000), named]) == ""
 }
 
 test "a charge in another currency speaks for the sale, and a refund for the refunds" {
   orders = [order("A", day(5), 1000, [(day(6), 100), (day(20), 200)])]
-  expect with_foreign(orders, [], [charge("x", day(5), 900, "A")])
+  expect bridged(orders, [in_euros(charge("x", day(5), 900, "A"))])
     == "refund_not_sent 300, entry_in_question -1000"
-  expect with_foreign(orders, [], [refund("x", day(6), 90, "A")])
+  expect bridged(orders, [in_euros(refund("x", day(6), 90, "A"))])
     == "unpaid -1000, entry_in_question 300"
 }
 
 test "a payment in another currency names the order whose id is exactly its reference" {
   orders = [order("A", day(5), 1000), order("A ", day(5), 700)]
-  expect with_foreign(orders, [], [charge("x", day(5), 900, "A ")])
+  expect bridged(orders, [in_euros(charge("x", day(5), 900, "A "))])
     == "unpaid -1000, entry_in_question -700"
 }
 
 test "a refund in another currency follows its charge, unless it names an order itself" {
   orders = [order("A", day(5), 1000, [(day(9), 300)])]
-  kept = [charge("p", day(5), 1000, each("A", ""))]
-  expect with_foreign(orders, kept, [refund("r", day(9), 270, each("", " "), of: "p")])
+  kept = charge("p", day(5), 1000, each("A", ""))
+  expect bridged(orders, [kept, in_euros(refund("r", day(9), 270, each("", " "), of: "p"))])
     == "entry_in_question 300"
-  expect with_foreign(orders, kept, [refund("r", day(9), 270, "Z", of: "p")])
+  expect bridged(orders, [kept, in_euros(refund("r", day(9), 270, "Z", of: "p"))])
     == "refund_not_sent 300"
-  expect with_foreign(orders, kept, [refund("r", day(9), 270, of: "unlisted")])
+  expect bridged(orders, [kept, in_euros(refund("r", day(9), 270, of: "unlisted"))])
     == "refund_not_sent 300"
 }
 
 test "if its charge is left out too, a refund counts for the order that the charge names" {
   orders = [order("A", day(5), 1000, [(day(9), 300)])]
-  back = refund("r", day(9), 270, of: "x")
-  expect with_foreign(orders, [], [back, charge("x", day(5), 900, each("A", " A "))])
+  back = in_euros(refund("r", day(9), 270, of: "x"))
+  expect bridged(orders, [back, in_euros(charge("x", day(5), 900, each("A", " A ")))])
     == "entry_in_question -700"
-  expect with_foreign(orders, [], [back, charge("x", day(5), 1000)])
+  expect bridged(orders, [back, in_euros(charge("x", day(5), 1000))])
     == "unpaid -1000, refund_not_sent 300"
 }
 
 test "a payment in another currency counts for each order among its words, as its refund does" {
   orders = [order("A", day(5), 1000, [(day(9), 300)]), order("B", day(5), 700, [(day(9), 200)])]
-  back = refund("r", day(9), 270, of: "x")
-  expect with_foreign(orders, [], [back, charge("x", day(5), 900, "Order #A")])
+  back = in_euros(refund("r", day(9), 270, of: "x"))
+  expect bridged(orders, [back, in_euros(charge("x", day(5), 900, "Order #A"))])
     == "unpaid -700, refund_not_sent 200, entry_in_question -700"
-  expect with_foreign(orders, [], [back, charge("x", day(5), 900, "Orders A, B")])
+  expect bridged(orders, [back, in_euros(charge("x", day(5), 900, "Orders A, B"))])
     == "entry_in_question -1200"
 }
 
 // ## With a person's decisions
 
-fn with_rows(
-  orders: [Order],
-  payments: [Payment],
-  rows: [Str],
-  evidence: Evidence = long_after(),
-) -> Text {
-  summary(run(january(), orders, payments, evidence, decided: decided(rows)))
-}
-
 test "a match holds however late the payment is, and whatever it names" {
   orders = [order("A", day(5), 1000), order("B", day(20), 900)]
   payments = [charge("p", day(20), 900, each("", "A", "B", "Z"))]
-  expect with_rows(orders, payments, ["match,A,p,,"]) == "unpaid -900, underpaid -100"
+  expect bridged(orders, payments, ["match,A,p,,"]) == "unpaid -900, underpaid -100"
 }
 
 test "a match holds when a listing is cut short" {
-  evidence = Evidence { ..long_after(), is_complete: false }
-  expect with_rows(
-    [order("A", day(5), 1000)],
-    [charge("p", day(5), 1000)],
-    ["match,A,p,,"],
-    evidence,
-  ) == ""
+  (orders, payments) = ([order("A", day(5), 1000)], [charge("p", day(5), 1000)])
+  expect bridged(orders, payments, ["match,A,p,,"], cut_short()) == ""
 }
 
 test "a payment that's stray, or given to an order that isn't listed, is left over" {
   row = each("stray,,p,,", "match,Z,p,,", "match,A ,p,,")
   payments = [charge("p", day(5), 1000, each("", "A", "Y"))]
-  expect with_rows([order("A", day(5), 1000)], payments, [row])
+  expect bridged([order("A", day(5), 1000)], payments, [row])
     == "unpaid -1000, charge_without_sale 1000"
 }
 
 test "a stray payment isn't taken as a part, and doesn't spoil another's match" {
   orders = [order("A", day(5), 1000)]
-  expect with_rows(orders, [charge("p", day(5), 400), charge("q", day(5), 600)], ["stray,,p,,"])
+  expect bridged(orders, [charge("p", day(5), 400), charge("q", day(5), 600)], ["stray,,p,,"])
     == "unpaid -1000, charge_without_sale 1000"
-  expect with_rows(orders, [charge("p", day(5), 1000), charge("q", day(5), 1000)], ["stray,,p,,"])
+  expect bridged(orders, [charge("p", day(5), 1000), charge("q", day(5), 1000)], ["stray,,p,,"])
     == "charge_without_sale 1000"
 }
 
@@ -387,8 +363,8 @@ test "a refund that's decided on doesn't follow its charge" {
     charge("q", day(5), 1000, "B"),
     refund("r", day(9), 200, of: "p"),
   ]
-  expect with_rows(orders, payments, ["match,B,r,,"]) == "refund_not_sent 300"
-  expect with_rows(orders, payments, [each("stray,,r,,", "match,Z,r,,")])
+  expect bridged(orders, payments, ["match,B,r,,"]) == "refund_not_sent 300"
+  expect bridged(orders, payments, [each("stray,,r,,", "match,Z,r,,")])
     == "refund_not_sent 500, refund_not_issued -200"
 }
 
@@ -428,8 +404,8 @@ test "a payment goes to the order that it names, in whatever order the services 
   orders = orders_of(drawn_orders)
   payments = payments_of(drawn_payments)
   evidence = Evidence { ..long_after(), is_complete }
-  outcome = run(january(), orders, payments, evidence)
-  expect outcome.lines == run(january(), orders.reversed(), payments.reversed(), evidence).lines
+  outcome = reconciled(orders, payments, [], evidence)
+  expect outcome.lines == reconciled(orders.reversed(), payments.reversed(), [], evidence).lines
 
   for movement in outcome.books.movements {
     named =
@@ -441,7 +417,7 @@ test "a payment goes to the order that it names, in whatever order the services 
 
 // ## Against the plain model
 
-fn reconciled(month: Month) -> Reconciliation {
+fn run_on(month: Month) -> Reconciliation {
   run(
     month.period, month.orders, month.payments, month.evidence, month.foreign, month.decided,
     month.foreign_orders,
@@ -454,7 +430,7 @@ test "the matches, the questions and every line of the bridge agree with the mod
       + months.draw_spread(seed, 50)
       + months.draw_decided(seed, 50)
       + months.draw_worded(seed, 50) {
-    outcome = reconciled(month)
+    outcome = run_on(month)
     books = outcome.books
     plain = model.reconciled(month)
     expect books.entries.map(entry => Int(entry.open)) == plain.booked.map(booked => booked.open)
@@ -483,13 +459,13 @@ test "the matches, the questions and every line of the bridge agree with the mod
 
 test "no decision changes a total, and accepting changes no match" (seed: u64) {
   for month in months.draw_decided(seed, 50) {
-    books = reconciled(month).books
-    undecided = reconciled(Month { ..month, decided: [] }).books
+    books = run_on(month).books
+    undecided = run_on(Month { ..month, decided: [] }).books
     expect books.shop_total == undecided.shop_total
       and books.processor_total == undecided.processor_total
 
     rulings = month.decided.filter(row => not row.action.accepts)
-    unaccepted = reconciled(Month { ..month, decided: rulings }).books
+    unaccepted = run_on(Month { ..month, decided: rulings }).books
     expect books.movements == unaccepted.movements and books.links == unaccepted.links
   }
 }
@@ -508,7 +484,7 @@ test "an id among other words counts as if the reference were just that id" (see
       foreign: with_wording(month.foreign),
     }
 
-    (plain, outcome) = (reconciled(month), reconciled(worded))
+    (plain, outcome) = (run_on(month), run_on(worded))
     expect outcome.lines == plain.lines and outcome.questions == plain.questions
     expect outcome.books.links == plain.books.links and outcome.review == plain.review
   }
@@ -517,7 +493,7 @@ test "an id among other words counts as if the reference were just that id" (see
 test "no wording changes a total" (seed: u64) {
   worded = months.draw_worded(seed, 20)
   for at, month in months.draw_decided(seed, 20) {
-    (plain, books) = (reconciled(month).books, reconciled(worded[at]).books)
+    (plain, books) = (run_on(month).books, run_on(worded[at]).books)
     expect books.shop_total == plain.shop_total and books.processor_total == plain.processor_total
   }
 }
@@ -533,7 +509,7 @@ test "the worded months have charges and refunds that name several orders" {
 
 test "the accepted lines come to just the amounts of the rows that are applied" (seed: u64) {
   for month in months.draw_decided(seed, 50) {
-    outcome = reconciled(month)
+    outcome = run_on(month)
     applied = outcome.review.verdicts.filter(verdict => verdict.refusal is none)
     items =
       outcome.lines.filter(line => line.reason.category is :accepted).flat_map(line => line.items)
@@ -550,7 +526,7 @@ test "a report is final unless its month or a record's lag isn't over, and alway
       timed = Month { ..month, evidence: Evidence { ..month.evidence, read_at } }
       is_waiting =
         model.reconciled(timed).differences.any(((why, _)) => why.title.starts_with("Too recent"))
-      is_final = reconciled(timed).is_final
+      is_final = run_on(timed).is_final
       expect is_final == (read_at >= end and not is_waiting)
       expect is_final or read_at < end + month.period.lag
     }
@@ -598,7 +574,7 @@ test "if amounts differ and each is paid whole within the lag, none is missed or
       payments.push(Payment { ..charge(id, at + delay + 1m * rng.below(5), cents), kind })
     }
 
-    outcome = run(january(), orders, payments, long_after())
+    outcome = reconciled(orders, payments)
     for line in outcome.lines { expect line.reason.category is :to_settle }
     for movement in outcome.books.movements {
       if movement.owner is some(owner) {
@@ -613,8 +589,9 @@ fn flagged(story: Story, margin: Days, lag: Days) -> List<Line> {
   [(2026, 12), (2027, 1), (2027, 2)].flat_map(((year, month)) => {
     dates = period.of_month(time.YearMonth { year, month }, Zone.new_utc(), margin, lag)
       else panic("the month is in range")
-    (orders, payments) = story.listed(dates.window)
-    lines = run(dates, orders, payments, Evidence { is_complete: true, read_at: day(99) }).lines
+    orders = listed_orders([story.sale], dates.window)
+    payments = listed_payments(story.payments, dates.window)
+    lines = run(dates, orders, payments, read_at(day(99))).lines
     lines.filter(line => line.reason.category.needs_person)
   })
 }

@@ -1,11 +1,11 @@
 import ./months
-import ./reasons { Evidence, Reason }
+import ./outcomes { reconciled }
+import ./reasons { Reason }
 import ./records { Kind, Order, Payment }
-import ./samples { charge, day, decided, january, order, refund }
+import ./samples { charge, day, in_euros, order, refund }
 
 fn shown(orders: [Order], payments: [Payment]) -> Text {
-  evidence = Evidence { is_complete: true, read_at: day(60) }
-  sections(reconcile.run(january(), orders, payments, evidence), Zone.new_utc())
+  sections(reconciled(orders, payments), Zone.new_utc())
 }
 
 test "a month with something in every section" {
@@ -84,10 +84,8 @@ test "a question is shown if either of its sides is in the month" {
 
 test "a payment in another currency is shown once in a question, though it names two of its orders" {
   orders = [order("A", day(5), 900), order("B", day(5), 900)]
-  in_euros = Payment { ..charge("x", day(5), 800, "Orders A, B"), currency: "EUR" }
-  evidence = Evidence { is_complete: true, read_at: day(60) }
-  outcome = reconcile.run(january(), orders, [charge("p", day(5), 900)], evidence, [in_euros])
-  expect sections(outcome, Zone.new_utc()).count("x, in EUR, with reference Orders A, B\n") == 1
+  payments = [charge("p", day(5), 900), in_euros(charge("x", day(5), 800, "Orders A, B"))]
+  expect shown(orders, payments).count("x, in EUR, with reference Orders A, B\n") == 1
 }
 
 test "a payment that's nothing but a fee is listed" {
@@ -113,16 +111,15 @@ test "a longer reference is shown whole, and can't add a row" {
 }
 
 test "a row is shown with its line, its verdict and its contents, and can't add a row" {
-  rows = decided([
+  rows: [Str] = [
     "match,A,p,,Customer's receipt",
     "stray,,q,,",
     "accept-sale,B,,1200.5,\"Cash\nBRIDGE\"",
     "accept-payment,,q,4,Stall",
-  ])
+  ]
   orders = [order("A", day(5), 1000), order("B", day(5), 120_050)]
   payments = [charge("p", day(5), 1000), charge("q", day(5), 450)]
-  evidence = Evidence { is_complete: true, read_at: day(60) }
-  outcome = reconcile.run(january(), orders, payments, evidence, decided: rows)
+  outcome = reconciled(orders, payments, rows)
   expect sections(outcome, Zone.new_utc(), has_decisions: true) == """
     MATCHED
         shop sale    2027-01-05 12:00           10.00  order A

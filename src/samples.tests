@@ -3,7 +3,7 @@ import time
 import zone
 import ./decisions { Decision }
 import ./money { Amount }
-import ./period { Period }
+import ./period { Period, Span }
 import ./records { Cents, Order, Payment, Refund }
 
 // January in UTC, with a margin of a week and a lag of three days.
@@ -40,6 +40,23 @@ pub fn refund(
   of: Str? = none,
 ) -> Payment {
   Payment { ..charge(id, at, cents, reference), kind: :refund, charge: of }
+}
+
+pub fn in_currency(code: Str, take payment: Payment) -> Payment {
+  Payment { ..payment, currency: code }
+}
+
+pub fn in_euros(take payment: Payment) -> Payment { in_currency("EUR", payment) }
+
+// These return what each service would list for a span of time.
+pub fn listed_orders(orders: [Order], span: Span) -> List<Order> {
+  orders.filter(
+    sale => span.has(sale.placed_at) or sale.refunds.any(back => span.has(back.issued_at))
+  )
+}
+
+pub fn listed_payments(payments: [Payment], span: Span) -> List<Payment> {
+  payments.filter(payment => span.has(payment.created_at))
 }
 
 // Returns a moment of 2026 in UTC, from a text such as "11-10 12:30".

@@ -8,7 +8,7 @@ import ./period { Days }
 import ./reasons { Evidence }
 import ./reconcile { Reconciliation }
 import ./records { Kind, Order, Payment, Refund }
-import ./samples { charge, day, order, refund }
+import ./samples { charge, day, listed_orders, listed_payments, order, refund }
 
 data Shop {
   lag: Days,
@@ -65,13 +65,10 @@ fn Shop.pay_on_time(
 // Each report gets just what the services would list for it.
 fn Shop.report(self, month: YearMonth) -> Reconciliation {
   dates = period.of_month(month, Zone.new_utc(), @margin, @lag) else panic("the month is in range")
-  window = dates.window
   reconcile.run(
     dates,
-    @orders.filter(
-      sale => window.has(sale.placed_at) or sale.refunds.any(back => window.has(back.issued_at))
-    ),
-    @payments.filter(payment => window.has(payment.created_at)),
+    listed_orders(@orders, dates.window),
+    listed_payments(@payments, dates.window),
     Evidence { is_complete: true, read_at: day(200) },
     decided: @decided,
   )

@@ -1,6 +1,5 @@
 // The life of one order, drawn with the truth known, to be read by the reports of several months.
 import random { Rng }
-import ./period { Span }
 import ./records { Kind, Order, Payment, Refund, signed }
 import ./samples { charge, day, january, order }
 
@@ -58,10 +57,4 @@ fn Story.pay(edit self, edit rng: Rng, kind: Kind, due: Moment, cents: Int, lag:
 
 fn Story.add(edit self, kind: Kind, at: Moment, cents: Int) {
   @payments.push(Payment { ..charge("p{@payments.size}", at, cents, "A"), kind })
-}
-
-// Returns what the two services would list.
-pub fn Story.listed(self, span: Span) -> (List<Order>, List<Payment>) {
-  is_listed = span.has(@sale.placed_at) or @sale.refunds.any(back => span.has(back.issued_at))
-  (if is_listed { [@sale] } else { [] }, @payments.filter(payment => span.has(payment.created_at)))
 }

@@ -1,22 +1,18 @@
+import ./outcomes { cut_short, long_after, read_at, reconciled, summary }
 import ./records { Order, Payment }
-import ./reconcile
-import ./samples { charge, day, decided, january, order, refund }
+import ./samples { charge, day, in_euros, order, refund }
 
-// Returns each row's verdict, and then the bridge's lines. Payments in EUR are left out.
+// Returns each row's verdict, and then the bridge's lines.
 fn judged(
   orders: [Order],
   payments: [Payment],
   rows: [Str],
-  evidence: Evidence = Evidence { is_complete: true, read_at: day(60) },
+  evidence: Evidence = long_after(),
 ) -> Text {
-  kept = payments.filter(payment => payment.currency == "USD")
-  left_out = payments.filter(payment => payment.currency != "USD")
-  outcome = reconcile.run(january(), orders, kept, evidence, left_out, decided(rows))
+  outcome = reconciled(orders, payments, rows, evidence)
   said = outcome.review.verdicts.map(verdict => verdict.refusal.map(why => "{why}") else "applied")
-  "{said.join(", ")}; {outcome.lines.map(line => "{line.reason.name} {line.cents}").join(", ")}"
+  "{said.join(", ")}; {summary(outcome)}"
 }
-
-fn in_euros(take payment: Payment) -> Payment { Payment { ..payment, currency: "EUR" } }
 
 test "only just what's left of a sale is accepted" {
   (orders, part) = ([order("A", day(5), 3000)], [charge("p", day(5), 1000, "A")])
@@ -34,7 +30,7 @@ test "an order's refunds in the month are accepted together, or not at all" {
   expect judged(orders, [], ["accept-refund,A,,5,Credit"])
     == "other_amount(1250); refund_not_sent 1250"
 
-  early = Evidence { is_complete: true, read_at: day(33) }
+  early = read_at(day(33))
   expect judged(orders, [], ["accept-refund,A,,{each("5", "12.5")},Credit"], early)
     == "too_recent; awaiting_processor 750, refund_not_sent 500"
 }
@@ -59,12 +55,9 @@ test "nothing that's tied, too recent or unconfirmed is accepted" {
   expect judged(orders, payments, rows).starts_with("in_question, in_question;")
 
   settled = rows + ["stray,,p,,"]
-  expect judged(orders, payments, settled, Evidence { is_complete: true, read_at: day(34) })
-    .starts_with("too_recent, too_recent")
-  expect judged(orders, payments, settled, Evidence { is_complete: false, read_at: day(60) })
-    .starts_with("unconfirmed, unconfirmed")
-  expect judged(orders, payments, settled, Evidence { is_complete: true, read_at: day(34) + 1ms })
-    .starts_with("applied, applied")
+  expect judged(orders, payments, settled, read_at(day(34))).starts_with("too_recent, too_recent")
+  expect judged(orders, payments, settled, cut_short()).starts_with("unconfirmed, unconfirmed")
+  expect judged(orders, payments, settled, read_at(day(34) + 1ms)).starts_with("applied, applied")
 }
 
 test "what's only in a question for a payment in another currency is accepted" {
