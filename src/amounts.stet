@@ -1,18 +1,16 @@
 // Matches what references didn't, by amount and time.
 //
 // It searches in rounds, from the best kind of match to the worst. A round joins each entry to
-// every payment that could answer it, which makes clusters. A cluster is matched only if there's
-// just one way to read it. Any other cluster stays joined, so that a later round can't hand one of
-// its members to a worse match, and it ends up as a question for a person.
+// every payment that could answer it, and all that's joined makes one question. If that has just
+// one answer, it's matched. Any other stays joined, so that a later round can't hand one of its
+// members to a worse match, and is left for a person.
 part proofs/amounts
 
 import graph { UnionFind }
 import ./ledger { Entry, Ledger, Owner }
 import ./parts
+import ./questions { Question, asks, node_of, spares_rulings }
 import ./records { Cents, Kind, Payment }
-
-// Positions in a ledger of entries and movements that could belong together.
-pub data Cluster { entries: List<Size> = [], movements: List<Size> = [] }
 
 // A payment that has no order yet, and that no person has ruled on.
 data Loose { movement: Size, at: Moment, cents: Cents }
@@ -57,12 +55,6 @@ pub spec fn Tie.stands(self, books: Ledger, kind: Kind, reach: Duration) -> Bool
     and fits(books, kind, @rival_entry, @rival_movement, reach)
 }
 
-pub spec fn asks(questions: [Cluster], entry: Size, movement: Size) -> Bool {
-  any question in questions {
-    question.entries.has(entry) and question.movements.has(movement)
-  }
-}
-
 // A payment with no order names one that still lacks something of its kind.
 pub spec fn may_be_for(books: Ledger, kind: Kind, entry: Size, movement: Size) -> Bool {
   is_open(books, kind, entry)
@@ -74,17 +66,8 @@ pub spec fn may_be_for(books: Ledger, kind: Kind, entry: Size, movement: Size) -
     )
 }
 
-// No payment that a person has ruled on is in a question.
-pub spec fn spares_rulings(questions: [Cluster], books: Ledger) -> Bool {
-  every question in questions {
-    every at in question.movements {
-      at < books.movements.size and books.movements[at].ruling is none
-    }
-  }
-}
-
-// Matches entries and movements of one kind, and returns the clusters that it couldn't decide.
-pub fn match_loose(edit books: Ledger, kind: Kind) -> List<Cluster> {
+// Matches entries and movements of one kind, and returns the questions that it couldn't answer.
+pub fn match_loose(edit books: Ledger, kind: Kind) -> List<Question> {
   proved require kind is not :fee
   claim books.follows(old books) and spares_rulings(result, books)
 
@@ -131,11 +114,11 @@ pub fn match_loose(edit books: Ledger, kind: Kind) -> List<Cluster> {
     play(edit books, edit joined, kind, :in_parts(reach), doubts)
   }
 
-  open_clusters(joined, books, kind).values()
+  open_questions(joined, books, kind).values()
 }
 
-// Returns the clusters of what could still belong together as a whole, and matches none of them.
-pub fn suggestions(books: Ledger, kind: Kind) -> List<Cluster> {
+// Returns the questions about what could still belong together as a whole, and matches nothing.
+pub fn ask_about_loose(books: Ledger, kind: Kind) -> List<Question> {
   claim spares_rulings(result, books)
   claim every entry in 0..books.entries.size {
     every movement in 0..books.movements.size {
@@ -148,7 +131,7 @@ pub fn suggestions(books: Ledger, kind: Kind) -> List<Cluster> {
 
   var joined = join_named(books, kind)
   join_whole(edit joined, books, kind, books.period.lag)
-  open_clusters(joined, books, kind).values()
+  open_questions(joined, books, kind).values()
 }
 
 // Joins each payment that names several orders to their open entries. That comes before any round,
@@ -407,23 +390,20 @@ fn near(by_time: [Loose], entry: Entry, reach: Duration) -> [Loose] {
   by_time[first..end]
 }
 
-// Entries and movements share one UnionFind, in which the entries come first.
-fn node_of(movement: Size, books: Ledger) -> Size { books.entries.size + movement }
-
 // Returns the open entries and loose movements of each set that has both, by the set's root.
-fn open_clusters(joined: UnionFind, books: Ledger, kind: Kind) -> Map<Size, Cluster> {
-  claim every root, cluster in result {
-    every at in cluster.entries { is_open(books, kind, at) and entry_root(joined, at) == root }
+fn open_questions(joined: UnionFind, books: Ledger, kind: Kind) -> Map<Size, Question> {
+  claim every root, question in result {
+    every at in question.entries { is_open(books, kind, at) and entry_root(joined, at) == root }
   }
 
-  claim every root, cluster in result {
-    every at in cluster.movements {
+  claim every root, question in result {
+    every at in question.movements {
       is_loose(books, kind, at) and movement_root(joined, books, at) == root
     }
   }
 
-  claim every _, cluster in result { cluster.movements.all_distinct(at => at) }
-  claim every root, cluster in result { has_whole_set(cluster, root, joined, books, kind) }
+  claim every _, question in result { question.movements.all_distinct(at => at) }
+  claim every root, question in result { has_whole_set(question, root, joined, books, kind) }
   claim every entry in 0..books.entries.size {
     every movement in 0..books.movements.size {
       if is_open(books, kind, entry)
@@ -435,45 +415,45 @@ fn open_clusters(joined: UnionFind, books: Ledger, kind: Kind) -> Map<Size, Clus
   }
 
   roots = joined.labels(books.entries.size + books.movements.size)
-  var clusters = Map<Size, Cluster>()
+  var questions = Map<Size, Question>()
   for at, entry in books.entries {
-    invariant every _, cluster in clusters { cluster.movements.is_empty() }
+    invariant every _, question in questions { question.movements.is_empty() }
     invariant every done in 0..at {
       if is_open(books, kind, done) {
-        clusters.get(roots[done]) is some(cluster) and cluster.entries.has(done)
+        questions.get(roots[done]) is some(question) and question.entries.has(done)
       }
     }
 
     if entry.kind == kind and entry.open > 0 {
-      clusters.get_or_insert(roots[at], Cluster {}).entries.push(at)
+      questions.get_or_insert(roots[at], Question {}).entries.push(at)
     }
   }
 
   for at, movement in books.movements {
-    invariant every _, cluster in clusters {
-      every done in cluster.movements { done < at }
+    invariant every _, question in questions {
+      every done in question.movements { done < at }
     }
 
     invariant every entry in 0..books.entries.size {
       if is_open(books, kind, entry) {
-        clusters.get(roots[entry]) is some(cluster) and cluster.entries.has(entry)
+        questions.get(roots[entry]) is some(question) and question.entries.has(entry)
       }
     }
 
     invariant every done in 0..at {
       if is_loose(books, kind, done)
-          and clusters.get(roots[books.entries.size + done]) is some(cluster) {
-        cluster.movements.has(done)
+          and questions.get(roots[books.entries.size + done]) is some(question) {
+        question.movements.has(done)
       }
     }
 
     if movement.payment.kind != kind or not movement.is_undecided() { continue }
-    edit cluster = clusters.get(roots[node_of(at, books)]) else continue
-    cluster.movements.push(at)
+    edit question = questions.get(roots[node_of(at, books)]) else continue
+    question.movements.push(at)
   }
 
-  clusters.retain((_, cluster) => not cluster.movements.is_empty())
-  clusters
+  questions.retain((_, question) => not question.movements.is_empty())
+  questions
 }
 
 fn accept_certain(edit books: Ledger, joined: UnionFind, kind: Kind, doubts: Doubts) {
@@ -483,34 +463,34 @@ fn accept_certain(edit books: Ledger, joined: UnionFind, kind: Kind, doubts: Dou
     if tie.is_joined(joined, books) { tie.is_kept(books, old books, kind) }
   }
 
-  var certain = open_clusters(joined, books, kind)
-  certain.retain((_, cluster) => is_certain(cluster, books, doubts))
+  var certain = open_questions(joined, books, kind)
+  certain.retain((_, question) => is_certain(question, books, doubts))
   certain = smallest_first(certain, books)
-  prove every root, cluster in certain {
-    every at in cluster.entries { is_open(books, kind, at) and entry_root(joined, at) == root }
+  prove every root, question in certain {
+    every at in question.entries { is_open(books, kind, at) and entry_root(joined, at) == root }
   }
 
-  prove every root, cluster in certain {
-    every at in cluster.movements {
+  prove every root, question in certain {
+    every at in question.movements {
       is_loose(books, kind, at)
         and movement_root(joined, books, at) == root
         and not books.movements[at].payment.has_reference()
     }
   }
 
-  prove every _, cluster in certain { is_exact(cluster, books) }
+  prove every _, question in certain { is_exact(question, books) }
   prove every tie: Tie {
     if tie.is_joined(joined, books) and tie.has_amounts(books, kind) {
       not certain.has(entry_root(joined, tie.entry))
     }
   } by {
-    if certain.get(entry_root(joined, tie.entry)) is some(cluster) {
-      no_tie_is_exact(cluster, books, kind, tie)
+    if certain.get(entry_root(joined, tie.entry)) is some(question) {
+      no_tie_is_exact(question, books, kind, tie)
     }
   }
 
   owed = owed_by_amount(books, kind)
-  for _, cluster in certain {
+  for _, question in certain {
     invariant only_closes(books, old books) and has_all_open(owed, books, kind)
     invariant every at in 0..books.movements.size {
       if _rest.has(movement_root(joined, books, at))
@@ -525,23 +505,23 @@ fn accept_certain(edit books: Ledger, joined: UnionFind, kind: Kind, doubts: Dou
       }
     }
 
-    is_split = cluster.movements.size != 1
-    if is_split and cluster.movements.any(at => is_wanted(books, owed, at)) { continue }
+    is_split = question.movements.size != 1
+    if is_split and question.movements.any(at => is_wanted(books, owed, at)) { continue }
 
-    prove every at in cluster.movements { open_of(books, at) == open_of(old books, at) }
-    proof sum_same(cluster.movements, at => open_of(books, at), at => open_of(old books, at))
-    accept(edit books, cluster)
+    prove every at in question.movements { open_of(books, at) == open_of(old books, at) }
+    proof sum_same(question.movements, at => open_of(books, at), at => open_of(old books, at))
+    accept(edit books, question)
   }
 }
 
 // An entry that wants a part of a split is smaller than the split. So in this order, one pass
 // settles a whole chain of splits that wait for each other.
-fn smallest_first(clusters: Map<Size, Cluster>, books: Ledger) -> Map<Size, Cluster> {
-  claim every root, cluster in result {
-    clusters.get(root) is some(same) and identical(same, cluster)
+fn smallest_first(questions: Map<Size, Question>, books: Ledger) -> Map<Size, Question> {
+  claim every root, question in result {
+    questions.get(root) is some(same) and identical(same, question)
   }
 
-  sorted = clusters.entry_list().sorted_by(found => books.entries[found.value.entries[0]].open)
+  sorted = questions.entry_list().sorted_by(found => books.entries[found.value.entries[0]].open)
   Map.of(sorted, found => (found.key, found.value))
 }
 
@@ -576,42 +556,42 @@ fn is_wanted(books: Ledger, by_amount: [Owed], movement: Size) -> Bool {
 
 // Amounts are positive, so if there were a second way to pay the entry, the payments would add up
 // to more than it.
-fn is_certain(cluster: Cluster, books: Ledger, doubts: Doubts) -> Bool {
-  claim if result { is_exact(cluster, books) }
+fn is_certain(question: Question, books: Ledger, doubts: Doubts) -> Bool {
+  claim if result { is_exact(question, books) }
 
-  [only] = cluster.entries else return false
+  [only] = question.entries else return false
   entry = books.entries[only]
-  cluster.movements.sum(at => books.movements[at].open) == entry.open
-    and not cluster.movements.any(at => doubts.apply(books.movements[at].payment, entry.order))
+  question.movements.sum(at => books.movements[at].open) == entry.open
+    and not question.movements.any(at => doubts.apply(books.movements[at].payment, entry.order))
 }
 
-fn accept(edit books: Ledger, cluster: Cluster) {
-  proved require is_exact(cluster, books)
-  proved require books.entries[cluster.entries[0]].kind is not :fee
-  proved require cluster.movements.all_distinct(at => at)
-  proved require every at in cluster.movements {
-    is_loose(books, books.entries[cluster.entries[0]].kind, at)
+fn accept(edit books: Ledger, question: Question) {
+  proved require is_exact(question, books)
+  proved require books.entries[question.entries[0]].kind is not :fee
+  proved require question.movements.all_distinct(at => at)
+  proved require every at in question.movements {
+    is_loose(books, books.entries[question.entries[0]].kind, at)
       and not books.movements[at].payment.has_reference()
   }
 
   // No payment is taken as a part while it's exactly what's still owed on something within the lag.
-  proved require robs_nobody(cluster, books, books.entries[cluster.entries[0]].kind)
+  proved require robs_nobody(question, books, books.entries[question.entries[0]].kind)
 
   claim only_closes(books, old books)
   claim every at, entry in books.entries {
-    at == cluster.entries[0] or entry == (old books).entries[at]
+    at == question.entries[0] or entry == (old books).entries[at]
   }
 
   claim every at, movement in books.movements {
-    cluster.movements.has(at) or identical(movement, (old books).movements[at])
+    question.movements.has(at) or identical(movement, (old books).movements[at])
   }
 
-  entry = cluster.entries[0]
+  entry = question.entries[0]
   owner = Owner { order: books.entries[entry].order, basis: :amount_and_time }
-  for done, movement in cluster.movements {
-    invariant books.entries[entry].open == total_open(old books, cluster.movements[done..])
+  for done, movement in question.movements {
+    invariant books.entries[entry].open == total_open(old books, question.movements[done..])
     invariant every at, other in books.movements {
-      cluster.movements[..done].has(at) or identical(other, (old books).movements[at])
+      question.movements[..done].has(at) or identical(other, (old books).movements[at])
     }
 
     books.assign(movement, owner)

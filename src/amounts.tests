@@ -95,7 +95,7 @@ test "a worse match doesn't settle a tie, and joins the question" {
   expect outcome(orders, payments) == "A B C?p q"
 }
 
-test "a payment with an unknown reference is only suggested" {
+test "a payment with an unknown reference is only asked about" {
   expect outcome([order("A", day(5), 1000)], [charge("p", day(5), 1000, "a")]) == "A?p"
 }
 
@@ -104,7 +104,7 @@ test "a refund of a charge from before the margin is matched by amount" {
   expect outcome(orders, [refund("r", day(6), 300, of: "old")], :refund) == "A=r"
 }
 
-test "a refund of a charge that isn't the order's is only suggested" {
+test "a refund of a charge that isn't the order's is only asked about" {
   orders = [order("A", day(1), 1000, [(day(5), 300)])]
   reversal = refund("r", day(6), 300, of: "other")
   expect outcome(orders, [reversal, charge("p", day(1), 1000, "A")], :refund) == "A?r"

@@ -1,8 +1,8 @@
 // The lines that lead from the shop's total to the processor's. Each is added up from the records
 // that cause it, and none is worked out as a remainder.
-import ./amounts { Cluster }
 import ./ledger { Accepted, Entry, Ledger }
 import ./period { Period }
+import ./questions { Asked, Question }
 import ./reasons { Category, Evidence, Reason }
 
 // A position in one of the ledger's lists.
@@ -57,13 +57,17 @@ pub spec fn is_overdue(entry: Entry, period: Period, evidence: Evidence) -> Bool
     and evidence.read_at > entry.at + period.lag
 }
 
-pub spec fn overdue_category(questions: [Cluster], accepted: Accepted, entry: Size) -> Category {
-  if accepted.entries.has(entry) { return :accepted }
-  if questions.any(question => question.entries.has(entry)) { :to_settle } else { :mismatch }
+pub spec fn overdue_category(questions: [Question], accepted: Accepted, entry: Size) -> Category {
+  is_in_question = questions.any(question => question.entries.has(entry))
+  leftover_category(accepted.entries.has(entry), is_in_question)
+}
+
+spec fn leftover_category(is_accepted: Bool, is_in_question: Bool) -> Category {
+  if is_accepted { :accepted } else if is_in_question { :to_settle } else { :mismatch }
 }
 
 // Only what's still open, and isn't in a question, can be called missing.
-pub spec fn may_be_missing(books: Ledger, questions: [Cluster], entry: Size) -> Bool {
+pub spec fn may_be_missing(books: Ledger, questions: [Question], entry: Size) -> Bool {
   entry < books.entries.size
     and books.entries[entry].open > 0
     and every question in questions { not question.entries.has(entry) }
@@ -77,7 +81,7 @@ pub spec fn reports(lines: [Line], source: Source, category: Category) -> Bool {
 
 pub fn lines(
   books: Ledger,
-  questions: [Cluster],
+  questions: [Question],
   accepted: Accepted,
   evidence: Evidence,
 ) -> List<Line> {
@@ -115,7 +119,7 @@ pub fn lines(
 // Returns an item for each record or link that makes the totals differ.
 fn all_items(
   books: Ledger,
-  questions: [Cluster],
+  questions: [Question],
   accepted: Accepted,
   evidence: Evidence,
 ) -> List<Item> {
@@ -142,10 +146,10 @@ fn all_items(
   claim every item in result { item.is_timed(books) and item.is_accepted_as(accepted) }
   claim books.is_answered(accepted) or any item in result { item.reason.is_unsettled() }
 
-  asked_movements = Set.of(questions.flat_map(question => question.movements))
+  asked = Asked(questions)
   items = link_items(books)
-    + entry_items(books, questions, accepted, evidence)
-    + movement_items(books, asked_movements, accepted, evidence)
+    + entry_items(books, asked, accepted, evidence)
+    + movement_items(books, asked, accepted, evidence)
   items.filter(item => item.cents != 0)
 }
 
@@ -169,12 +173,7 @@ fn link_items(books: Ledger) -> List<Item> {
   items
 }
 
-fn entry_items(
-  books: Ledger,
-  questions: [Cluster],
-  accepted: Accepted,
-  evidence: Evidence,
-) -> List<Item> {
+fn entry_items(books: Ledger, asked: Asked, accepted: Accepted, evidence: Evidence) -> List<Item> {
   claim result.sum(item => item.cents)
     == -books.entries.sum(entry => entry.open_in(books.period.month))
   claim every item in result {
@@ -184,26 +183,23 @@ fn entry_items(
   claim every item in result { item.is_backed(books) and item.is_accepted_as(accepted) }
   claim every at, item in result { accepted.entries.has(at) or item.reason.is_unsettled() }
   claim every at, item in result {
-    if item.reason.category is :mismatch {
-      every question in questions { not question.entries.has(at) }
-    }
+    if item.reason.category is :mismatch { not asked.entries.has(at) }
   }
 
   claim result.size == books.entries.size
   claim every at, item in result {
     item.source == :entry(at)
       and if evidence.is_complete and is_overdue(books.entries[at], books.period, evidence) {
-        item.reason.category == overdue_category(questions, accepted, at)
+        item.reason.category == leftover_category(accepted.entries.has(at), asked.entries.has(at))
       }
   }
 
-  asked = Set.of(questions.flat_map(question => question.entries))
   var items = List<Item>()
   for at, entry in books.entries {
     reason: Reason = if accepted.entries.has(at) {
       :entry_accepted
     } else {
-      reasons.for_entry(entry, asked.has(at), books.period, evidence)
+      reasons.for_entry(entry, asked.entries.has(at), books.period, evidence)
     }
 
     items.push(Item { reason, source: :entry(at), cents: -entry.open_in(books.period.month) })
@@ -214,7 +210,7 @@ fn entry_items(
 
 fn movement_items(
   books: Ledger,
-  asked: Set<Size>,
+  asked: Asked,
   accepted: Accepted,
   evidence: Evidence,
 ) -> List<Item> {
@@ -241,7 +237,13 @@ fn movement_items(
     reason: Reason = if accepted.movements.has(at) {
       :payment_accepted
     } else {
-      reasons.for_movement(movement, books.sold_at(movement), asked.has(at), books.period, evidence)
+      reasons.for_movement(
+        movement,
+        books.sold_at(movement),
+        asked.movements.has(at),
+        books.period,
+        evidence,
+      )
     }
 
     items.push(Item { reason, source: :movement(at), cents: movement.open_in(month) })

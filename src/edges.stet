@@ -1,9 +1,9 @@
 // Each month's report reads its own stretch of time, and matches it afresh. This keeps a fault from
 // slipping between two reports that would match the same records differently.
-import graph { UnionFind }
-import ./amounts { Cluster }
+import ./amounts
 import ./ledger { Ledger, Link, Movement }
 import ./period { Period, Span, gap }
+import ./questions { Asked, Question, asks, is_within_one, merged, spares_rulings }
 import ./records { Kind, Order }
 import ./references
 
@@ -42,9 +42,9 @@ fn match_before(edit books: Ledger, kind: Kind, end: Moment) {
 }
 
 // Takes back the matches that could be wrong for what wasn't read, and adds their questions.
-pub fn ask(edit books: Ledger, edit questions: List<Cluster>) {
-  proved require amounts.spares_rulings(questions, books)
-  claim books.keeps_records(old books) and amounts.spares_rulings(questions, books)
+pub fn ask(edit books: Ledger, edit questions: List<Question>) {
+  proved require spares_rulings(questions, books)
+  claim books.keeps_records(old books) and spares_rulings(questions, books)
 
   // Whatever it opens again is in a question, and nothing leaves one.
   claim asks_about_changes(questions, books, old books)
@@ -64,7 +64,7 @@ pub fn ask(edit books: Ledger, edit questions: List<Cluster>) {
   questions = merged(all, books)
 }
 
-spec fn asks_about_changes(questions: [Cluster], books: Ledger, earlier: Ledger) -> Bool {
+spec fn asks_about_changes(questions: [Question], books: Ledger, earlier: Ledger) -> Bool {
   books.keeps_records(earlier)
     and (every at, entry in books.entries {
       entry.open == earlier.entries[at].open
@@ -77,24 +77,24 @@ spec fn asks_about_changes(questions: [Cluster], books: Ledger, earlier: Ledger)
 }
 
 // Returns a question for each match that it takes back, and for whatever then fits.
-fn reopen(edit books: Ledger, doubted: Set<Size>) -> List<Cluster> {
+fn reopen(edit books: Ledger, doubted: Set<Size>) -> List<Question> {
   proved require every link in books.links {
     if doubted.has(link.movement) { books.movements[link.movement].ruling is none }
   }
 
-  claim asks_about_changes(result, books, old books) and amounts.spares_rulings(result, books)
+  claim asks_about_changes(result, books, old books) and spares_rulings(result, books)
 
   if doubted.is_empty() { return [] }
   taken = books.links
     .filter(link => doubted.has(link.movement))
-    .map(link => Cluster { entries: [link.entry], movements: [link.movement] })
+    .map(link => Question { entries: [link.entry], movements: [link.movement] })
   prove every link in books.links {
-    if doubted.has(link.movement) { amounts.asks(taken, link.entry, link.movement) }
+    if doubted.has(link.movement) { asks(taken, link.entry, link.movement) }
   }
 
   books.take_back(doubted)
   prove asks_about_changes(taken, books, old books)
-  taken + amounts.suggestions(books, :charge) + amounts.suggestions(books, :refund)
+  taken + amounts.ask_about_loose(books, :charge) + amounts.ask_about_loose(books, :refund)
 }
 
 // Returns this month's payments that answer something which another month's report could answer
@@ -289,7 +289,7 @@ fn maybe_misplaced(books: Ledger) -> List<Size> {
 
 // Asks about the refunds of old charges that have no order, together with what old orders lack.
 // Those that are in `questions` are left to them, unless the rest would have nothing to go with.
-fn about_old_charges(books: Ledger, questions: [Cluster]) -> Cluster? {
+fn about_old_charges(books: Ledger, questions: [Question]) -> Question? {
   claim if result is some(question) {
     every at in question.movements {
       at < books.movements.size and books.movements[at].ruling is none
@@ -302,50 +302,12 @@ fn about_old_charges(books: Ledger, questions: [Cluster]) -> Cluster? {
     .map(reversal => reversal.refund)
     .filter(at => books.movements[at].is_undecided() and books.movements[at].open > 0)
 
-  asked_entries = Set.of(questions.flat_map(question => question.entries))
-  asked_movements = Set.of(questions.flat_map(question => question.movements))
-  entries = lacking.filter(at => not asked_entries.has(at))
-  movements = spare.filter(at => not asked_movements.has(at))
+  asked = Asked(questions)
+  entries = lacking.filter(at => not asked.entries.has(at))
+  movements = spare.filter(at => not asked.movements.has(at))
   if spare.is_empty() or (entries.is_empty() and movements.is_empty()) { return none }
-  Cluster {
+  Question {
     entries: if entries.is_empty() { lacking } else { entries },
     movements: if movements.is_empty() { spare } else { movements },
-  }
-}
-
-spec fn is_within_one(part: Cluster, questions: [Cluster]) -> Bool {
-  any whole in questions { is_within(part, whole) }
-}
-
-spec fn is_within(part: Cluster, whole: Cluster) -> Bool {
-  (every at in part.entries { whole.entries.has(at) })
-    and every at in part.movements { whole.movements.has(at) }
-}
-
-// Makes one question of all that share an entry or a movement.
-fn merged(questions: [Cluster], books: Ledger) -> List<Cluster> {
-  claim every question in questions { is_within_one(question, result) }
-  claim if amounts.spares_rulings(questions, books) { amounts.spares_rulings(result, books) }
-
-  var joined = UnionFind.new()
-  for question in questions {
-    first = question.entries[0]
-    for at in question.entries { _ = joined.union(first, at) }
-    for at in question.movements { _ = joined.union(first, books.entries.size + at) }
-  }
-
-  roots = joined.labels(books.entries.size)
-  questions.group_by(question => roots[question.entries[0]]).values().map(parts => combined(parts))
-}
-
-fn combined(parts: [Cluster]) -> Cluster {
-  claim every part in parts { is_within(part, result) }
-  claim every at in result.movements {
-    any part in parts { part.movements.has(at) }
-  }
-
-  Cluster {
-    entries: Set.of(parts.flat_map(part => part.entries)).keys().sorted(),
-    movements: Set.of(parts.flat_map(part => part.movements)).keys().sorted(),
   }
 }

@@ -1,7 +1,7 @@
 // Payments in another currency. They pay for nothing and count in no total, but whatever is still
 // owed on an order that one of them counts for goes to a person.
-import ./amounts { Cluster }
 import ./ledger { Accepted, Entry, Ledger }
+import ./questions { Asked, Question }
 import ./records { Kind, Order, Payment }
 
 // The payments that count for an order, by its id and their kind.
@@ -113,7 +113,7 @@ pub fn Foreign.new(payments: [Payment], books: Ledger) -> Foreign {
 
 // Adds a question for each order's sale, or its refunds, that are named, still open, not accepted
 // and in none.
-pub fn Foreign.ask(self, books: Ledger, accepted: Accepted, edit questions: List<Cluster>) {
+pub fn Foreign.ask(self, books: Ledger, accepted: Accepted, edit questions: List<Question>) {
   claim every at, entry in books.entries {
     if entry.open > 0 and not accepted.entries.has(at) and @has_any_for(entry, books.orders) {
       any question in questions { question.entries.has(at) }
@@ -129,8 +129,8 @@ pub fn Foreign.ask(self, books: Ledger, accepted: Accepted, edit questions: List
         and every at in question.entries { not accepted.entries.has(at) })
   }
 
-  asked = Set.of(questions.flat_map(question => question.entries))
-  var added = Map<(Text, Kind), Cluster>()
+  asked = Asked(questions)
+  var added = Map<(Text, Kind), Question>()
   for at, entry in books.entries {
     invariant every _, question in added {
       question.movements.is_empty()
@@ -140,22 +140,22 @@ pub fn Foreign.ask(self, books: Ledger, accepted: Accepted, edit questions: List
     invariant every done, earlier in books.entries[..at] {
       if earlier.open > 0
           and not accepted.entries.has(done)
-          and not asked.has(done)
+          and not asked.entries.has(done)
           and @has_any_for(earlier, books.orders) {
         added.get(key_of(books, done)) is some(question) and question.entries.has(done)
       }
     }
 
-    if entry.open == 0 or accepted.entries.has(at) or asked.has(at) { continue }
+    if entry.open == 0 or accepted.entries.has(at) or asked.entries.has(at) { continue }
     key = key_of(books, at)
-    if @by_key.has(key) { added.get_or_insert(key, Cluster {}).entries.push(at) }
+    if @by_key.has(key) { added.get_or_insert(key, Question {}).entries.push(at) }
   }
 
   questions.append(added.values())
 }
 
 // Returns the payments to show with a question, each once.
-pub fn Foreign.payments_for(self, books: Ledger, question: Cluster) -> List<Payment> {
+pub fn Foreign.payments_for(self, books: Ledger, question: Question) -> List<Payment> {
   var found = Map<Text, Payment>()
   for key in Set.of(question.entries.map(at => key_of(books, at))) {
     payments = @by_key.get(key) else continue

@@ -1,5 +1,5 @@
 // The whole reconciliation, from the two listings to the bridge.
-import ./amounts { Cluster }
+import ./amounts
 import ./bridge { Line }
 import ./decisions { Decision }
 import ./edges
@@ -7,6 +7,7 @@ import ./foreign { Foreign }
 import ./ledger { Ledger, net_receipts, net_sales }
 import ./money { Unit }
 import ./period { Period }
+import ./questions { Question, spares_rulings }
 import ./reasons { Evidence }
 import ./records { Kind, Order, Payment }
 import ./references
@@ -15,7 +16,7 @@ import ./verdicts { Review }
 pub data Reconciliation {
   books: Ledger,
   unit: Unit,  // of the books' currency
-  questions: List<Cluster>,
+  questions: List<Question>,
   foreign: Foreign,
   review: Review,
   lines: List<Line>,
@@ -199,7 +200,7 @@ pub fn run(
 
 // A partial listing may lack a match that's just as good, so then only rulings and references
 // count. Refunds come after charges, since they follow them.
-fn match_all(edit books: Ledger, evidence: Evidence) -> List<Cluster> {
+fn match_all(edit books: Ledger, evidence: Evidence) -> List<Question> {
   proved require every movement in books.movements { movement.owner is none }
   claim books.follows(old books)
   claim every movement in books.movements {
@@ -208,7 +209,7 @@ fn match_all(edit books: Ledger, evidence: Evidence) -> List<Cluster> {
 
   claim references.uses_named(books, :charge, []) and references.uses_named(books, :refund, [])
   claim if not evidence.is_complete { not books.has_guesses() and result.is_empty() }
-  claim amounts.spares_rulings(result, books)
+  claim spares_rulings(result, books)
   claim books.shop_total == old books.shop_total
     and books.processor_total == old books.processor_total
 
@@ -219,14 +220,14 @@ fn match_all(edit books: Ledger, evidence: Evidence) -> List<Cluster> {
 }
 
 // Matches what an earlier month's report could, before the payments that it may not have read.
-fn match_kind(edit books: Ledger, kind: Kind, evidence: Evidence) -> List<Cluster> {
+fn match_kind(edit books: Ledger, kind: Kind, evidence: Evidence) -> List<Question> {
   proved require kind is not :fee
   proved require every movement in books.movements {
     references.is_placed(movement, books.orders, books.listed_ids)
   }
 
   claim books.follows(old books) and references.uses_named(books, kind, [])
-  claim amounts.spares_rulings(result, books)
+  claim spares_rulings(result, books)
   claim if not evidence.is_complete {
     result.is_empty() and if books.has_guesses() { (old books).has_guesses() }
   }

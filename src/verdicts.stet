@@ -1,9 +1,9 @@
 // What becomes of each of a person's decisions, once the matching is done. The books are only read
 // here, so accepting something can't change a match or a total.
-import ./amounts { Cluster }
 import ./decisions { Decision }
 import ./ledger { Accepted, Entry, Ledger, Movement }
 import ./money { Unit }
+import ./questions { Asked, Question }
 import ./reasons { Evidence, Reason }
 import ./records { Kind, Payment }
 
@@ -70,7 +70,7 @@ pub spec fn is_as_written(accepted: Accepted, books: Ledger, rows: [Decision], u
 pub spec fn is_past_doubt(
   accepted: Accepted,
   books: Ledger,
-  questions: [Cluster],
+  questions: [Question],
   evidence: Evidence,
 ) -> Bool {
   (every at, entry in books.entries {
@@ -92,18 +92,18 @@ pub spec fn is_past_doubt(
 }
 
 // Judges this month's rows, and other months' rulings on payments that are listed in any currency.
-// `ties` are the questions that the matching left, without those that only a payment in another
-// currency raises, since those don't stand in a row's way.
+// `questions` are those that the matching left. The ones that only a payment in another currency
+// raises are added later, since they don't stand in a row's way.
 pub fn review(
   books: Ledger,
-  ties: [Cluster],
+  questions: [Question],
   evidence: Evidence,
   left_out: [Payment],
   rows: [Decision],
   unit: Unit,
 ) -> Review {
   claim is_as_written(result.accepted, books, rows, unit)
-  claim is_past_doubt(result.accepted, books, ties, evidence)
+  claim is_past_doubt(result.accepted, books, questions, evidence)
 
   // Each of this month's rows gets a verdict.
   claim every row in rows {
@@ -114,12 +114,12 @@ pub fn review(
 
   if rows.is_empty() { return Review {} }
 
-  leftovers = Leftovers(books, ties, evidence, unit)
+  leftovers = Leftovers(books, questions, evidence, unit)
   left_out_ids = Set.of(left_out.map(payment => "{payment.id}"))
   var verdicts = List<Verdict>(), accepted = Accepted {}
   for row in rows {
     invariant is_as_written(accepted, books, rows, unit)
-      and is_past_doubt(accepted, books, ties, evidence)
+      and is_past_doubt(accepted, books, questions, evidence)
 
     is_listed = leftovers.movement_by_id.has(row.payment) or left_out_ids.has(row.payment)
     if row.month != books.period.name and (row.action.accepts or not is_listed) { continue }
@@ -151,8 +151,7 @@ type Leftovers {
   order_ids: Set<Text>,
   movement_by_id: Map<Text, Size>,
   open_entries: Map<(Text, Kind), List<Size>>,
-  tied_entries: Set<Size>,
-  tied_movements: Set<Size>,
+  asked: Asked,
 }
   claim every id, at in @movement_by_id {
     at < @books.movements.size and @books.movements[at].payment.id == id
@@ -188,7 +187,12 @@ spec fn are_open_entries(found: Map<(Text, Kind), List<Size>>, books: Ledger, co
   }
 }
 
-fn Leftovers.new(books: Ledger, ties: [Cluster], evidence: Evidence, unit: Unit) -> Leftovers {
+fn Leftovers.new(
+  books: Ledger,
+  questions: [Question],
+  evidence: Evidence,
+  unit: Unit,
+) -> Leftovers {
   claim result.unit == unit
 
   var movement_by_id = Map<Text, Size>()
@@ -201,8 +205,7 @@ fn Leftovers.new(books: Ledger, ties: [Cluster], evidence: Evidence, unit: Unit)
     order_ids: Set.of(books.orders.map(order => "{order.id}")),
     movement_by_id,
     open_entries: open_entries(books),
-    tied_entries: Set.of(ties.flat_map(tie => tie.entries)),
-    tied_movements: Set.of(ties.flat_map(tie => tie.movements)),
+    asked: Asked(questions),
   }
 }
 
@@ -251,13 +254,13 @@ fn Leftovers.accept_entries(self, row: Decision, kind: Kind, edit accepted: Acce
         and is_met(row, @books, accepted.entries, @unit)
         and @evidence.is_complete
         and @evidence.read_at > entry.at + @books.period.lag
-        and not @tied_entries.has(at)
+        and not @asked.entries.has(at)
     }
   }
 
   open = @open_entries.get((row.order, kind)) else return :nothing_left
   for at in open {
-    reason = reasons.for_entry(@books.entries[at], @tied_entries.has(at), @books.period, @evidence)
+    reason = reasons.for_entry(@books.entries[at], @asked.entries.has(at), @books.period, @evidence)
     if reason.category is not :mismatch { return obstacle(reason) }
   }
 
@@ -277,7 +280,7 @@ fn Leftovers.accept_movement(self, row: Decision, edit accepted: Accepted) -> Re
         and movement.payment.kind is not :fee
         and (@evidence.read_at > movement.payment.created_at + @books.period.lag
           or (movement.payment.kind is :charge and movement.owner is not none))
-        and not @tied_movements.has(at)
+        and not @asked.movements.has(at)
     }
   }
 
@@ -287,7 +290,7 @@ fn Leftovers.accept_movement(self, row: Decision, edit accepted: Accepted) -> Re
   reason = reasons.for_movement(
     movement,
     @books.sold_at(movement),
-    @tied_movements.has(at),
+    @asked.movements.has(at),
     @books.period,
     @evidence,
   )

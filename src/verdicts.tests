@@ -48,7 +48,7 @@ test "a row only accepts what's in its own month" {
     == "nothing_left, nothing_left; "
 }
 
-test "nothing that's tied, too recent or unconfirmed is accepted" {
+test "nothing that's in a question, too recent or unconfirmed is accepted" {
   orders = [order("A", day(31), 1000), order("B", day(31), 1000)]
   rows: [Str] = ["accept-sale,A,,10,Cash", "accept-payment,,p,10,Stall"]
   payments = [charge("p", day(31), 1000), in_euros(charge("x", day(31), 900, each("", "A")))]

@@ -97,20 +97,20 @@ spec fn Tie.is_joined(self, joined: UnionFind, books: Ledger) -> Bool {
     and are_joined(joined, books, @rival_entry, @rival_movement)
 }
 
-// The cluster has every open entry and loose movement in the set with this root.
+// The question has every open entry and loose movement in the set with this root.
 spec fn has_whole_set(
-  cluster: Cluster,
+  question: Question,
   root: Int,
   joined: UnionFind,
   books: Ledger,
   kind: Kind,
 ) -> Bool {
   (every at in 0..books.entries.size {
-    if is_open(books, kind, at) and entry_root(joined, at) == root { cluster.entries.has(at) }
+    if is_open(books, kind, at) and entry_root(joined, at) == root { question.entries.has(at) }
   })
     and every at in 0..books.movements.size {
       if is_loose(books, kind, at) and movement_root(joined, books, at) == root {
-        cluster.movements.has(at)
+        question.movements.has(at)
       }
     }
 }
@@ -123,19 +123,19 @@ spec fn total_open(books: Ledger, movements: [Size]) -> Int {
   movements.sum(at => open_of(books, at))
 }
 
-// The cluster has one entry, and its payments add up to what's owed on that.
-spec fn is_exact(cluster: Cluster, books: Ledger) -> Bool {
-  cluster.entries.size == 1
-    and cluster.entries[0] < books.entries.size
-    and total_open(books, cluster.movements) == books.entries[cluster.entries[0]].open
+// The question has one entry, and its payments add up to what's owed on that.
+spec fn is_exact(question: Question, books: Ledger) -> Bool {
+  question.entries.size == 1
+    and question.entries[0] < books.entries.size
+    and total_open(books, question.movements) == books.entries[question.entries[0]].open
 }
 
 spec fn is_spare(books: Ledger, kind: Kind, movement: Size) -> Bool {
   every entry in 0..books.entries.size { not fits(books, kind, entry, movement, books.period.lag) }
 }
 
-spec fn robs_nobody(cluster: Cluster, books: Ledger, kind: Kind) -> Bool {
-  cluster.movements.size == 1 or every at in cluster.movements { is_spare(books, kind, at) }
+spec fn robs_nobody(question: Question, books: Ledger, kind: Kind) -> Bool {
+  question.movements.size == 1 or every at in question.movements { is_spare(books, kind, at) }
 }
 
 spec fn is_by_amount(owed: [Owed]) -> Bool {
@@ -155,9 +155,9 @@ spec fn has_all_open(owed: [Owed], books: Ledger, kind: Kind) -> Bool {
 }
 
 // A tie has two entries, or two payments that add up to twice what's owed.
-proof fn no_tie_is_exact(cluster: Cluster, books: Ledger, kind: Kind, tie: Tie) {
+proof fn no_tie_is_exact(question: Question, books: Ledger, kind: Kind, tie: Tie) {
   require tie.has_amounts(books, kind)
-  require cluster.entries.has(tie.entry) and cluster.entries.has(tie.rival_entry)
-  require cluster.movements.has(tie.movement) and cluster.movements.has(tie.rival_movement)
-  claim not is_exact(cluster, books)
+  require question.entries.has(tie.entry) and question.entries.has(tie.rival_entry)
+  require question.movements.has(tie.movement) and question.movements.has(tie.rival_movement)
+  claim not is_exact(question, books)
 }
