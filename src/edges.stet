@@ -2,8 +2,9 @@
 // slipping between two reports that would match the same records differently.
 import ./amounts
 import ./ledger { Ledger, Link, Movement }
+import ./old_charges
 import ./period { Period, Span, gap }
-import ./questions { Asked, Question, asks, is_within_one, merged, spares_rulings }
+import ./questions { Question, asks, is_within_one, merged, spares_rulings }
 import ./records { Kind, Order }
 import ./references
 
@@ -51,11 +52,11 @@ pub fn ask(edit books: Ledger, edit questions: List<Question>) {
   claim every question in old questions { is_within_one(question, questions) }
 
   var doubted = maybe_sent_twice(books)
-  doubted.extend(maybe_for_two_orders(books) + maybe_misplaced(books))
+  doubted.extend(maybe_for_two_orders(books) + old_charges.misplaced(books))
   doubted.retain(at => books.movements[at].ruling is none)
 
   var raised = reopen(edit books, doubted)
-  if about_old_charges(books, questions) is some(question) { raised.push(question) }
+  if old_charges.question(books, questions) is some(question) { raised.push(question) }
   prove asks_about_changes(raised, books, old books)
   if raised.is_empty() { return }
 
@@ -211,103 +212,4 @@ fn may_pay_another(link: Link, books: Ledger) -> Bool {
 
 fn is_listed(order: Order, window: Span) -> Bool {
   window.has(order.placed_at) or order.refunds.any(refund => window.has(refund.issued_at))
-}
-
-// A refund within the margins that has no reference or ruling, and the charge that it reverses if
-// that was read.
-data Reversal { refund: Size, charge: Size? }
-
-// Returns those whose charge wasn't read, or is from before the margins and has no reference or
-// ruling either. Amount and time can't be trusted there, since what came just before wasn't read.
-fn old_reversals(books: Ledger) -> List<Reversal> {
-  var charges = Map<Str, Size>()
-  for at, movement in books.movements {
-    if movement.payment.kind is :charge { charges[movement.payment.id] = at }
-  }
-
-  var found = List<Reversal>()
-  for refund, movement in books.movements {
-    if movement.payment.kind is not :refund or not movement.is_anonymous() { continue }
-    if not books.period.margins.has(movement.payment.created_at) { continue }
-    id = movement.payment.charge else continue
-    charge = charges.get(id)
-    if charge is some(at) {
-      paid = books.movements[at]
-      if not paid.is_anonymous() or paid.payment.created_at >= books.period.margins.start {
-        continue
-      }
-    }
-
-    found.push(Reversal { refund, charge })
-  }
-
-  found
-}
-
-// Returns the open refunds, within the margins, of the orders that could have a charge which was
-// read before the margins.
-fn old_unsent(books: Ledger) -> List<Size> {
-  dates = books.period
-  around = Span { start: dates.window.start - dates.lag, end: dates.margins.start + dates.lag }
-  var found = List<Size>()
-  for at, entry in books.entries {
-    if entry.kind is :refund
-        and entry.open > 0
-        and dates.margins.has(entry.at)
-        and around.has(books.orders[entry.order].placed_at) {
-      found.push(at)
-    }
-  }
-
-  found
-}
-
-// Returns each old charge with a refund that doesn't suit its order, while another order lacks one,
-// and all the refunds that followed it there.
-fn maybe_misplaced(books: Ledger) -> List<Size> {
-  lacking = Set.of(old_unsent(books).map(at => books.entries[at].order))
-  if lacking.is_empty() { return [] }
-
-  var unsuited = Set<Size>()
-  for link in books.links {
-    is_far = gap(link.booked_at, link.moved_at) > books.period.lag
-    if is_far or books.entries[link.entry].open > 0 { unsuited.add(link.movement) }
-  }
-
-  reversals = old_reversals(books)
-  var charges = Set<Size>()
-  for reversal in reversals {
-    charge = reversal.charge else continue
-    owner = books.movements[charge].owner else continue
-    suits = books.movements[reversal.refund].open == 0 and not unsuited.has(reversal.refund)
-    if not suits and lacking.any(order => order != owner.order) { charges.add(charge) }
-  }
-
-  followers = reversals.filter(reversal => reversal.charge is some(at) and charges.has(at))
-  charges.keys() + followers.map(reversal => reversal.refund)
-}
-
-// Asks about the refunds of old charges that have no order, together with what old orders lack.
-// Those that are in `questions` are left to them, unless the rest would have nothing to go with.
-fn about_old_charges(books: Ledger, questions: [Question]) -> Question? {
-  claim if result is some(question) {
-    every at in question.movements {
-      at < books.movements.size and books.movements[at].ruling is none
-    }
-  }
-
-  lacking = old_unsent(books)
-  if lacking.is_empty() { return none }
-  spare = old_reversals(books)
-    .map(reversal => reversal.refund)
-    .filter(at => books.movements[at].is_undecided() and books.movements[at].open > 0)
-
-  asked = Asked(questions)
-  entries = lacking.filter(at => not asked.entries.has(at))
-  movements = spare.filter(at => not asked.movements.has(at))
-  if spare.is_empty() or (entries.is_empty() and movements.is_empty()) { return none }
-  Question {
-    entries: if entries.is_empty() { lacking } else { entries },
-    movements: if movements.is_empty() { spare } else { movements },
-  }
 }
