@@ -1,5 +1,6 @@
 // Each month's report reads its own stretch of time, and matches it afresh. This keeps a fault from
-// slipping between two reports that would match the same records differently.
+// slipping between two reports that would match the same records differently. Each rule has the
+// name that it has in README.md's "Between two months".
 import ./amounts
 import ./ledger { Ledger, Link, Movement }
 import ./old_charges
@@ -51,8 +52,13 @@ pub fn ask(edit books: Ledger, edit questions: List<Question>) {
   claim asks_about_changes(questions, books, old books)
   claim every question in old questions { is_within_one(question, questions) }
 
-  var doubted = maybe_sent_twice(books)
-  doubted.extend(maybe_for_two_orders(books) + old_charges.misplaced(books))
+  refunded = Refunded(books)
+  var doubted = Set.of(early_payments(books, refunded.on_time))
+  doubted.extend(close_refunds(books, refunded.off_time))
+  doubted.extend(longer_references(books))
+  doubted.extend(old_charges.misplaced(books))
+
+  // A person's decision closes any of these questions.
   doubted.retain(at => books.movements[at].ruling is none)
 
   var raised = reopen(edit books, doubted)
@@ -98,72 +104,46 @@ fn reopen(edit books: Ledger, doubted: Set<Size>) -> List<Question> {
   taken + amounts.ask_about_loose(books, :charge) + amounts.ask_about_loose(books, :refund)
 }
 
-// Returns this month's payments that answer something which another month's report could answer
-// with a payment of its own.
-fn maybe_sent_twice(books: Ledger) -> Set<Size> {
-  dates = books.period
+// ## Early payments
 
-  // The closest pair goes first, so a refund can be matched early though none need be.
-  var on_time = Set<Size>(), shared_by_order = Map<Size, List<Moment>>()
-  for order, sent in among_several_refunds(books) {
-    if could_be_on_time(books.orders[order], sent, dates.lag) {
-      on_time.add(order)
-    } else if may_go_unreported(books.orders[order], sent, dates) {
+// Returns this month's payments that came more than the lag before something in a later month's
+// margins, since that month's report could set a late payment against it too.
+fn early_payments(books: Ledger, on_time_orders: Set<Size>) -> List<Size> {
+  dates = books.period
+  early = books.links.filter(link => {
+    dates.month.has(link.moved_at)
+      and link.moved_at < link.booked_at - dates.lag
+      and dates.neighbors.any(
+        other => other.month.start >= dates.month.end and other.margins.has(link.booked_at)
+      )
+  })
+
+  early
+    .filter(link => link.kind is :charge or not on_time_orders.has(books.entries[link.entry].order))
+    .map(link => link.movement)
+}
+
+// ## Close refunds
+
+// Returns this month's payments for refunds that are so close together that one payment is within
+// the lag of two, if an extra one of the order's could go unreported.
+fn close_refunds(books: Ledger, sent_by_order: Map<Size, List<Movement>>) -> List<Size> {
+  dates = books.period
+  var shared_by_order = Map<Size, List<Moment>>()
+  for order, sent in sent_by_order {
+    if may_go_unreported(books.orders[order], sent, dates) {
       shared_by_order[order] = shared_times(books.orders[order], sent, dates.lag)
     }
   }
 
-  doubtful = books.links.filter(link => {
-    if not dates.month.has(link.moved_at) { return false }
-    if link.kind is :charge { return is_early_at_edge(link, dates) }
-    order = books.entries[link.entry].order
-    is_contested = shared_by_order.get(order) is some(times)
+  close = books.links.filter(link => {
+    link.kind is :refund
+      and dates.month.has(link.moved_at)
+      and shared_by_order.get(books.entries[link.entry].order) is some(times)
       and times.any(at => gap(at, link.booked_at) <= dates.lag)
-    is_contested or (is_early_at_edge(link, dates) and not on_time.has(order))
   })
 
-  Set.of(doubtful.map(link => link.movement))
-}
-
-// A later month's report can set a late payment against anything in its margins.
-fn is_early_at_edge(link: Link, dates: Period) -> Bool {
-  link.moved_at < link.booked_at - dates.lag
-    and dates.neighbors.any(
-      other => other.month.start >= dates.month.end and other.margins.has(link.booked_at)
-    )
-}
-
-// Returns what the processor sent back for each order that has several refunds.
-fn among_several_refunds(books: Ledger) -> Map<Size, List<Movement>> {
-  var by_order = Map<Size, List<Movement>>()
-  for movement in books.movements {
-    if movement.payment.kind is :refund
-        and movement.owner is some(owner)
-        and books.orders[owner.order].refunds.size > 1 {
-      by_order.get_or_insert(owner.order, []).push(movement)
-    }
-  }
-
-  by_order
-}
-
-// Whether all that was sent could answer refunds within the lag. If it can at all, it can in the
-// order of time.
-fn could_be_on_time(order: Order, sent: [Movement], lag: Duration) -> Bool {
-  var owed = order.refunds.sorted_by(refund => refund.issued_at)
-  for movement in sent.sorted_by(moved => moved.payment.created_at) {
-    var left = movement.payment.amount_cents
-    for edit refund in owed {
-      if gap(refund.issued_at, movement.payment.created_at) > lag { continue }
-      cents = min(left, refund.amount_cents)
-      refund.amount_cents -= cents
-      left -= cents
-    }
-
-    if left > 0 { return false }
-  }
-
-  true
+  close.map(link => link.movement)
 }
 
 // Returns the time of each payment that's within the lag of two refunds. Which one it answers
@@ -191,9 +171,58 @@ fn may_go_unreported(order: Order, sent: [Movement], dates: Period) -> Bool {
   }
 }
 
+// ## The exception to both: refunds that could all be within the lag
+
+// The orders that have several refunds. The closest pair goes first, so one of those can be matched
+// early though none need be.
+data Refunded {
+  on_time: Set<Size>,                   // the exception holds for these
+  off_time: Map<Size, List<Movement>>,  // the others, with what the processor sent back for each
+}
+
+fn Refunded.new(books: Ledger) -> Refunded {
+  var sent_by_order = Map<Size, List<Movement>>()
+  for movement in books.movements {
+    if movement.payment.kind is :refund
+        and movement.owner is some(owner)
+        and books.orders[owner.order].refunds.size > 1 {
+      sent_by_order.get_or_insert(owner.order, []).push(movement)
+    }
+  }
+
+  var on_time = Set<Size>()
+  for order, sent in sent_by_order {
+    if could_be_on_time(books.orders[order], sent, books.period.lag) { on_time.add(order) }
+  }
+
+  sent_by_order.retain((order, _) => not on_time.has(order))
+  Refunded { on_time, off_time: sent_by_order }
+}
+
+// Whether all that was sent could answer refunds within the lag. If it can at all, it can in the
+// order of time.
+fn could_be_on_time(order: Order, sent: [Movement], lag: Duration) -> Bool {
+  var owed = order.refunds.sorted_by(refund => refund.issued_at)
+  for movement in sent.sorted_by(moved => moved.payment.created_at) {
+    var left = movement.payment.amount_cents
+    for edit refund in owed {
+      if gap(refund.issued_at, movement.payment.created_at) > lag { continue }
+      cents = min(left, refund.amount_cents)
+      refund.amount_cents -= cents
+      left -= cents
+    }
+
+    if left > 0 { return false }
+  }
+
+  true
+}
+
+// ## Longer references
+
 // Returns the other months' payments that answer something in this one, and may pay for another
 // order in their own.
-fn maybe_for_two_orders(books: Ledger) -> List<Size> {
+fn longer_references(books: Ledger) -> List<Size> {
   books.links.filter(link => may_pay_another(link, books)).map(link => link.movement)
 }
 
