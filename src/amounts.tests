@@ -1,12 +1,13 @@
 import ./records { Order }
 import ./references
 import ./samples { charge, day, january, order, refund }
+import ./very_late
 
 // Describes each match as "A=p" and each question as "A B?p q".
 fn outcome(orders: List<Order>, payments: List<Payment>, kind: Kind = :charge) -> Text {
   var books = Ledger(january(), orders, payments)
   references.assign_named(edit books)
-  expect references.link_assigned(edit books, :charge).is_empty()
+  very_late.link_owned(edit books, :charge)
   questions = match_loose(edit books, kind)
 
   var parts = List<Text>()

@@ -6,42 +6,7 @@ import ./ledger { Ledger, Link, Movement }
 import ./old_charges
 import ./period { Period, Span, gap }
 import ./questions { Question, asks, is_within_one, merged, spares_rulings }
-import ./records { Kind, Order }
-import ./references
-
-// Matches each earlier month's payments as its own report did, without those of the `last` pairs
-// that it never read. If one of those displaced a payment, neither report would show that.
-pub fn match_as_earlier(edit books: Ledger, kind: Kind, last: [(Size, Size)]) {
-  proved require kind is not :fee
-  proved require every pair in last { books.can_link(pair.0, pair.1) }
-  claim books.follows(old books)
-
-  for earlier in books.period.earlier_months() {
-    were_read = last.filter(pair => books.movements[pair.1].payment.created_at < earlier.window.end)
-    if were_read.size == last.size { return }
-    references.link_last(edit books, were_read)
-    match_before(edit books, kind, earlier.month.end)
-  }
-}
-
-// Makes just those matches by amount and time that have a payment from before `end`.
-fn match_before(edit books: Ledger, kind: Kind, end: Moment) {
-  proved require kind is not :fee
-  claim books.follows(old books)
-
-  var trial = copy books
-  _ = amounts.match_loose(edit trial, kind)
-  guesses = trial.links.filter(link => books.movements[link.movement].owner is none)
-  kept = Set.of(guesses.filter(link => link.moved_at < end).map(link => link.entry))
-  for link in guesses {
-    if kept.has(link.entry)
-        and books.movements[link.movement].owner is none
-        and trial.movements[link.movement].owner is some(owner) {
-      books.assign(link.movement, owner)
-      books.link(link.entry, link.movement)
-    }
-  }
-}
+import ./records { Order }
 
 // Takes back the matches that could be wrong for what wasn't read, and adds their questions.
 pub fn ask(edit books: Ledger, edit questions: List<Question>) {

@@ -12,6 +12,7 @@ import ./reasons { Evidence }
 import ./records { Kind, Order, Payment }
 import ./references
 import ./verdicts { Review }
+import ./very_late
 
 pub data Reconciliation {
   books: Ledger,
@@ -207,7 +208,7 @@ fn match_all(edit books: Ledger, evidence: Evidence) -> List<Question> {
     references.is_placed(movement, books.orders, books.listed_ids)
   }
 
-  claim references.uses_named(books, :charge, []) and references.uses_named(books, :refund, [])
+  claim references.uses_named(books, :charge) and references.uses_named(books, :refund)
   claim if not evidence.is_complete { not books.has_guesses() and result.is_empty() }
   claim spares_rulings(result, books)
   claim books.shop_total == old books.shop_total
@@ -219,24 +220,23 @@ fn match_all(edit books: Ledger, evidence: Evidence) -> List<Question> {
   on_charges + match_kind(edit books, :refund, evidence)
 }
 
-// Matches what an earlier month's report could, before the payments that it may not have read.
+// Sets payments against the orders that they belong to, and then matches the rest by amount and
+// time.
 fn match_kind(edit books: Ledger, kind: Kind, evidence: Evidence) -> List<Question> {
   proved require kind is not :fee
   proved require every movement in books.movements {
     references.is_placed(movement, books.orders, books.listed_ids)
   }
 
-  claim books.follows(old books) and references.uses_named(books, kind, [])
+  claim books.follows(old books) and references.uses_named(books, kind)
   claim spares_rulings(result, books)
   claim if not evidence.is_complete {
     result.is_empty() and if books.has_guesses() { (old books).has_guesses() }
   }
 
-  last = references.link_assigned(edit books, kind)
-  if evidence.is_complete { edges.match_as_earlier(edit books, kind, last) }
-  prove references.uses_named(books, kind, last)
-  references.link_last(edit books, last)
-  prove references.uses_named(books, kind, [])
+  pairs = references.ranked_pairs(books, kind)
+  very_late.link_in_turn(edit books, kind, pairs, evidence)
+  prove references.uses_named(books, kind)
   if evidence.is_complete { amounts.match_loose(edit books, kind) } else { [] }
 }
 

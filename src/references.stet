@@ -4,6 +4,9 @@ import ./ledger { Ledger, Movement, Owner }
 import ./period
 import ./records { Kind, Order }
 
+// The positions of an entry and a movement.
+pub type Pair = (Size, Size)
+
 // A charge or a refund that's meant for a listed order has an order. The ledger sees to it that
 // it's that one.
 pub spec fn is_placed(movement: Movement, orders: [Order], listed_ids: Set<Text>) -> Bool {
@@ -13,13 +16,11 @@ pub spec fn is_placed(movement: Movement, orders: [Order], listed_ids: Set<Text>
 }
 
 // Nothing of this kind is still owed while a payment in reach that's meant for its order has
-// something left, unless the two are still `waiting` to be linked.
-pub spec fn uses_named(books: Ledger, kind: Kind, waiting: [(Size, Size)]) -> Bool {
+// something left.
+pub spec fn uses_named(books: Ledger, kind: Kind) -> Bool {
   every entry in 0..books.entries.size {
     every at, movement in books.movements {
-      if movement.payment.kind == kind and is_due(books, entry, at) {
-        books.is_used_up(entry, at) or waiting.has((entry, at))
-      }
+      if movement.payment.kind == kind and is_due(books, entry, at) { books.is_used_up(entry, at) }
     }
   }
 }
@@ -130,56 +131,19 @@ pub fn assign_refunds_by_charge(edit books: Ledger) {
   }
 }
 
-// Sets each order's payments of this kind against its entries, until one side runs out. It leaves
-// out the payments that come last, and returns their pairs for `link_last`.
-pub fn link_assigned(edit books: Ledger, kind: Kind) -> List<(Size, Size)> {
-  claim books.follows(old books)
-  claim if books.has_guesses() { (old books).has_guesses() }
-  claim uses_named(books, kind, result)
+// Returns each order's payments of this kind with the entries that they may answer, best first.
+pub fn ranked_pairs(books: Ledger, kind: Kind) -> List<Pair> {
   claim every pair in result { books.can_link(pair.0, pair.1) }
+  claim every entry in 0..books.entries.size {
+    every at, movement in books.movements {
+      if movement.payment.kind == kind and is_due(books, entry, at) { result.has((entry, at)) }
+    }
+  }
 
   var pairs = linkable_pairs(books, kind)
   pairs.retain(((entry, movement)) => is_in_reach(books, entry, movement))
   pairs.sort_by(((entry, movement)) => rank(books, entry, movement))
-
-  var last_pairs = List<(Size, Size)>(), last_movements = Set<Size>()
-  for done, (entry, movement) in pairs {
-    invariant every pair in pairs[..done] {
-      books.is_used_up(pair.0, pair.1) or last_pairs.has(pair)
-    }
-
-    if books.entries[entry].open == 0 or books.movements[movement].open == 0 { continue }
-    if last_movements.has(movement) or comes_last(books, entry, movement) {
-      last_movements.add(movement)
-      last_pairs.push((entry, movement))
-    } else {
-      books.link(entry, movement)
-    }
-  }
-
-  prove every entry in 0..books.entries.size {
-    every at, movement in books.movements {
-      if movement.payment.kind == kind and is_due(books, entry, at) { pairs.has((entry, at)) }
-    }
-  }
-
-  last_pairs
-}
-
-// An earlier month's report may have answered the entry with another payment, never having read
-// this one.
-fn comes_last(books: Ledger, entry: Size, movement: Size) -> Bool {
-  (booked_at, moved_at) = (books.entries[entry].at, books.movements[movement].payment.created_at)
-  moved_at > booked_at + books.period.lag and books.period.stopped_between(booked_at, moved_at)
-}
-
-pub fn link_last(edit books: Ledger, pairs: [(Size, Size)]) {
-  proved require every pair in pairs { books.can_link(pair.0, pair.1) }
-  claim books.follows(old books)
-  claim if books.has_guesses() { (old books).has_guesses() }
-  claim every pair in pairs { books.is_used_up(pair.0, pair.1) }
-
-  for (entry, movement) in pairs { books.link(entry, movement) }
+  pairs
 }
 
 // From best to worst. A refund of the right amount is best, so that one that never went out isn't
@@ -203,7 +167,7 @@ fn rank(books: Ledger, entry: Size, movement: Size) -> (Int, Duration) {
 }
 
 // Pairs each entry of this kind with each such movement that its order owns.
-fn linkable_pairs(books: Ledger, kind: Kind) -> List<(Size, Size)> {
+fn linkable_pairs(books: Ledger, kind: Kind) -> List<Pair> {
   claim every pair in result { books.can_link(pair.0, pair.1) }
   claim every entry in 0..books.entries.size {
     every at, movement in books.movements {
@@ -228,7 +192,7 @@ fn linkable_pairs(books: Ledger, kind: Kind) -> List<(Size, Size)> {
     if entry.kind == kind { entries_by_order[entry.order].push(at) }
   }
 
-  var pairs = List<(Size, Size)>()
+  var pairs = List<Pair>()
   for at, movement in books.movements {
     invariant every entry in 0..books.entries.size {
       every done in 0..at {

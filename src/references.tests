@@ -1,13 +1,15 @@
+import ./outcomes { cut_short }
 import ./records { Order, Payment }
 import ./samples { charge, day, january, order, refund }
+import ./very_late
 
+// With a partial listing, nothing is matched by amount and time.
 fn matched(orders: List<Order>, payments: List<Payment>) -> Ledger {
   var books = Ledger(january(), orders, payments)
   assign_named(edit books)
   assign_refunds_by_charge(edit books)
   for kind in [Kind.charge, :refund] {
-    last = link_assigned(edit books, kind)
-    link_last(edit books, last)
+    very_late.link_in_turn(edit books, kind, ranked_pairs(books, kind), cut_short())
   }
 
   books
