@@ -14,7 +14,7 @@ pub data Line { reason: Reason, items: List<Item>, cents: Int }
 
 // An item's figure is what its own record puts in one side's total and not in the other's.
 pub spec fn Item.is_backed(self, books: Ledger) -> Bool {
-  month = books.period.month
+  month = books.period.own.month
   match @source {
     :link(at) => at < books.links.size
       and @cents == books.links[at].moved_in(month) - books.links[at].booked_in(month)
@@ -53,7 +53,7 @@ pub spec fn Line.is_sum_of_items(self) -> Bool {
 // Some of a sale or a refund in the month has no payment, and the lag has passed.
 pub spec fn is_overdue(entry: Entry, period: Period, evidence: Evidence) -> Bool {
   entry.open > 0
-    and period.month.start <= entry.at < period.month.end
+    and period.own.month.start <= entry.at < period.own.month.end
     and evidence.read_at > entry.at + period.lag
 }
 
@@ -155,15 +155,15 @@ fn all_items(
 
 fn link_items(books: Ledger) -> List<Item> {
   claim result.sum(item => item.cents)
-    == books.links.sum(link => link.moved_in(books.period.month))
-      - books.links.sum(link => link.booked_in(books.period.month))
+    == books.links.sum(link => link.moved_in(books.period.own.month))
+      - books.links.sum(link => link.booked_in(books.period.own.month))
   claim every item in result {
     item.reason.category is :lag | :beyond_lag and item.is_backed(books) and item.is_timed(books)
   }
 
   claim every item in result { item.source is :link(_) }
 
-  month = books.period.month
+  month = books.period.own.month
   var items = List<Item>()
   for at, link in books.links {
     cents = link.moved_in(month) - link.booked_in(month)
@@ -175,7 +175,7 @@ fn link_items(books: Ledger) -> List<Item> {
 
 fn entry_items(books: Ledger, asked: Asked, accepted: Accepted, evidence: Evidence) -> List<Item> {
   claim result.sum(item => item.cents)
-    == -books.entries.sum(entry => entry.open_in(books.period.month))
+    == -books.entries.sum(entry => entry.open_in(books.period.own.month))
   claim every item in result {
     if item.reason.category is :mismatch { evidence.is_complete }
   }
@@ -202,7 +202,7 @@ fn entry_items(books: Ledger, asked: Asked, accepted: Accepted, evidence: Eviden
       reasons.for_entry(entry, asked.entries.has(at), books.period, evidence)
     }
 
-    items.push(Item { reason, source: :entry(at), cents: -entry.open_in(books.period.month) })
+    items.push(Item { reason, source: :entry(at), cents: -entry.open_in(books.period.own.month) })
   }
 
   items
@@ -215,7 +215,7 @@ fn movement_items(
   evidence: Evidence,
 ) -> List<Item> {
   claim result.sum(item => item.cents) == books.movements.sum(
-    movement => movement.open_in(books.period.month) - movement.fee_in(books.period.month)
+    movement => movement.open_in(books.period.own.month) - movement.fee_in(books.period.own.month)
   )
   claim every item in result {
     if item.reason.category is :mismatch { evidence.is_complete }
@@ -226,12 +226,12 @@ fn movement_items(
   claim every at, movement in books.movements {
     if movement.payment.kind is not :fee
         and not accepted.movements.has(at)
-        and movement.open_in(books.period.month) != 0 {
+        and movement.open_in(books.period.own.month) != 0 {
       any item in result { item.cents != 0 and item.reason.is_unsettled() }
     }
   }
 
-  month = books.period.month
+  month = books.period.own.month
   var items = List<Item>()
   for at, movement in books.movements {
     reason: Reason = if accepted.movements.has(at) {

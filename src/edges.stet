@@ -76,11 +76,9 @@ fn reopen(edit books: Ledger, doubted: Set<Size>) -> List<Question> {
 fn early_payments(books: Ledger, on_time_orders: Set<Size>) -> List<Size> {
   dates = books.period
   early = books.links.filter(link => {
-    dates.month.has(link.moved_at)
+    dates.own.month.has(link.moved_at)
       and link.moved_at < link.booked_at - dates.lag
-      and dates.neighbors.any(
-        other => other.month.start >= dates.month.end and other.margins.has(link.booked_at)
-      )
+      and dates.later_months().any(later => later.margins.has(link.booked_at))
   })
 
   early
@@ -103,7 +101,7 @@ fn close_refunds(books: Ledger, sent_by_order: Map<Size, List<Movement>>) -> Lis
 
   close = books.links.filter(link => {
     link.kind is :refund
-      and dates.month.has(link.moved_at)
+      and dates.own.month.has(link.moved_at)
       and shared_by_order.get(books.entries[link.entry].order) is some(times)
       and times.any(at => gap(at, link.booked_at) <= dates.lag)
   })
@@ -130,9 +128,9 @@ fn may_go_unreported(order: Order, sent: [Movement], dates: Period) -> Bool {
   // If nothing is left over, only a refund outside the margins can have had one that wasn't read.
   left_over = sent.filter(moved => moved.open > 0)
   if left_over.is_empty() {
-    order.refunds.any(refund => not dates.margins.has(refund.issued_at))
+    order.refunds.any(refund => not dates.own.margins.has(refund.issued_at))
   } else {
-    not left_over.any(moved => dates.month.has(moved.payment.created_at))
+    not left_over.any(moved => dates.own.month.has(moved.payment.created_at))
   }
 }
 
@@ -194,7 +192,7 @@ fn longer_references(books: Ledger) -> List<Size> {
 // The payment's own month doesn't list the order, so it may find another's id among the words.
 fn may_pay_another(link: Link, books: Ledger) -> Bool {
   dates = books.period
-  if not dates.month.has(link.booked_at) or dates.month.has(link.moved_at) { return false }
+  if not dates.own.month.has(link.booked_at) or dates.own.month.has(link.moved_at) { return false }
   order = books.orders[books.entries[link.entry].order]
   payment = books.movements[link.movement].payment
   payment.trimmed_reference() is not none

@@ -71,11 +71,12 @@ pub type Ledger {
 
   // So each total is made of what's linked and what's open, which is what the bridge relies on.
   claim @shop_total
-    == @links.sum(link => link.booked_in(@period.month))
-      + @entries.sum(entry => entry.open_in(@period.month))
+    == @links.sum(link => link.booked_in(@period.own.month))
+      + @entries.sum(entry => entry.open_in(@period.own.month))
   claim @processor_total
-    == @links.sum(link => link.moved_in(@period.month))
-      + @movements.sum(movement => movement.open_in(@period.month) - movement.fee_in(@period.month))
+    == @links.sum(link => link.moved_in(@period.own.month)) + @movements.sum(
+      movement => movement.open_in(@period.own.month) - movement.fee_in(@period.own.month)
+    )
 
   claim every method { @keeps_records(old self) }
 
@@ -122,13 +123,13 @@ pub spec fn Ledger.has_guesses(self) -> Bool {
 // Every sale, refund and payment in the month has its other side, to the cent, or is accepted.
 pub spec fn Ledger.is_answered(self, accepted: Accepted) -> Bool {
   (every at, entry in @entries {
-    entry.open == 0 or accepted.entries.has(at) or not @period.month.has(entry.at)
+    entry.open == 0 or accepted.entries.has(at) or not @period.own.month.has(entry.at)
   })
     and every at, movement in @movements {
       movement.open == 0
         or accepted.movements.has(at)
         or movement.payment.kind is :fee
-        or not @period.month.has(movement.payment.created_at)
+        or not @period.own.month.has(movement.payment.created_at)
     }
 }
 
@@ -209,8 +210,8 @@ pub fn Ledger.new(
   rulings: Map<Text, Ruling> = Map(),
   left_out_orders: [Order] = [],
 ) -> Ledger {
-  claim result.shop_total == (old orders).sum(order => net_sales(order, period.month))
-  claim result.processor_total == payments.sum(payment => net_receipts(payment, period.month))
+  claim result.shop_total == (old orders).sum(order => net_sales(order, period.own.month))
+  claim result.processor_total == payments.sum(payment => net_receipts(payment, period.own.month))
   claim result.period == period and identical(result.orders, old orders)
   claim every id: Text {
     result.listed_ids.has(id)
@@ -218,13 +219,13 @@ pub fn Ledger.new(
         or any order in left_out_orders { order.id == id })
   }
 
-  claim has_sales(result.entries, result.orders, period.month)
+  claim has_sales(result.entries, result.orders, period.own.month)
   claim every movement in result.movements {
     movement.owner is none and movement.ruling == rulings.get(movement.payment.id)
   }
 
   claim every payment in payments {
-    if period.window.has(payment.created_at) {
+    if period.own.window.has(payment.created_at) {
       any movement in result.movements { identical(movement.payment, payment) }
     }
   }
@@ -235,14 +236,14 @@ pub fn Ledger.new(
 
   entries = entries_of(orders, period)
   movements = payments
-    .filter(payment => period.window.has(payment.created_at))
+    .filter(payment => period.own.window.has(payment.created_at))
     .map(payment => Movement {
       payment,
       open: payment.amount_cents,
       ruling: rulings.get(payment.id),
     })
 
-  month = period.month
+  month = period.own.month
   shop_total = entries.sum(entry => entry.open_in(month))
   processor_total = movements.sum(movement => movement.open_in(month) - movement.fee_in(month))
   Ledger { period, orders, listed_ids, entries, movements, links: [], shop_total, processor_total }
@@ -250,9 +251,9 @@ pub fn Ledger.new(
 
 fn entries_of(orders: [Order], period: Period) -> List<Entry> {
   claim every entry in result { entry.open == entry.cents and entry.order < orders.size }
-  claim has_sales(result, orders, period.month)
-  claim result.sum(entry => entry.open_in(period.month))
-    == orders.sum(order => net_sales(order, period.month))
+  claim has_sales(result, orders, period.own.month)
+  claim result.sum(entry => entry.open_in(period.own.month))
+    == orders.sum(order => net_sales(order, period.own.month))
 
   var entries = List<Entry>()
   for at, order in orders { entries.append(entries_of_order(at, order, period)) }
@@ -261,18 +262,18 @@ fn entries_of(orders: [Order], period: Period) -> List<Entry> {
 
 fn entries_of_order(at: Size, order: Order, period: Period) -> List<Entry> {
   claim every entry in result { entry.open == entry.cents and entry.order == at }
-  claim if period.month.has(order.placed_at) {
+  claim if period.own.month.has(order.placed_at) {
     any entry in result { entry.is_sale_of(order) }
   }
 
-  claim result.sum(entry => entry.open_in(period.month)) == net_sales(order, period.month)
+  claim result.sum(entry => entry.open_in(period.own.month)) == net_sales(order, period.own.month)
 
   var entries = order.refunds.map(refund => {
     open_entry(at, :refund, refund.issued_at, refund.amount_cents)
   })
 
   entries.insert(0, open_entry(at, :charge, order.placed_at, order.total_cents))
-  entries.filter(entry => period.window.has(entry.at))
+  entries.filter(entry => period.own.window.has(entry.at))
 }
 
 fn open_entry(order: Size, kind: Kind, at: Moment, cents: Cents) -> Entry {

@@ -17,7 +17,7 @@ fn page(ids: [Str], next_cursor: Str? = none, total_count: Size? = none) -> web.
 fn read_from(edit http: web.FakeHttp) -> Listing<Thing> {
   api = web.Client { site: web.site("https://shop.example/v1") }
   with Http = edit http {
-    read<Thing>(api, "/things", january().window, thing => thing.id)
+    read<Thing>(api, "/things", january().own.window, thing => thing.id)
   }
 }
 

@@ -81,7 +81,7 @@ fn run(options: Options) -> Exit {
   // Nor does it pass before it's over, or while a record in it is waiting for its other side.
   claim if succeeds and result is :explained {
     last explain(_, _, span, began, _, _) returned explained
-      and began >= span.month.end
+      and began >= span.own.month.end
       and explained.books.is_answered(explained.review.accepted)
   }
 
@@ -97,7 +97,7 @@ fn run(options: Options) -> Exit {
   }
 
   read_at = Clock.now()
-  var listings = apis.read(dates.window)
+  var listings = apis.read(dates.own.window)
   warnings = listings.warnings()
   if listings.orders.page_count == 0 or listings.payments.page_count == 0 {
     fail stop(:no_report, warnings.join("; "))
@@ -111,15 +111,15 @@ fn run(options: Options) -> Exit {
   run_again = if outcome.is_final {
     none
   } else {
-    local.format("%F %H:%M", dates.month.end + dates.lag)
+    local.format("%F %H:%M", dates.own.month.end + dates.lag)
   }
 
   text = heading(
     options,
     currency,
-    left_out.sentences(dates.month),
+    left_out.sentences(dates.own.month),
     warnings,
-    read_at < dates.window.end,
+    read_at < dates.own.window.end,
     run_again,
   ) + report.sections(outcome, local, has_decisions: options.decisions is not none)
   io.write_stdout(text) catch e { fail stop(:no_report, "the report was lost: {e}") }

@@ -71,7 +71,7 @@ fn Model.read_window(edit self) {
     }
   }
 
-  window = @month.period.window
+  window = @month.period.own.window
   @booked.retain(booked => within(window, booked.at))
   @moved = @month.payments
     .filter(payment => within(window, payment.created_at))
@@ -166,7 +166,7 @@ fn Model.set_off_owned(edit self, kind: Kind) -> List<(Int, Int)> {
 }
 
 fn Model.is_very_late(self, booked: Booked, moved: Moved) -> Bool {
-  (paid_at, december) = (moved.payment.created_at, @month.period.month.start - 1ms)
+  (paid_at, december) = (moved.payment.created_at, @month.period.own.month.start - 1ms)
   paid_at - booked.at > @month.period.lag
     and @is_read_with(december, booked.at)
     and not @is_read_with(december, paid_at)
@@ -180,14 +180,14 @@ fn Model.match_before_month(edit self, kind: Kind) {
     paid_times = found
       .filter(other => other.booked == part.booked)
       .map(other => @moved[other.moved].payment.created_at)
-    if paid_times.all(at => at >= @month.period.month.start) { continue }
+    if paid_times.all(at => at >= @month.period.own.month.start) { continue }
     @moved[part.moved].order = @booked[part.booked].order
     @set_off(part.booked, part.moved)
   }
 }
 
 fn Model.may_have_other_side(self, booked: Booked, moved: Moved) -> Bool {
-  margins = @month.period.margins
+  margins = @month.period.own.margins
   if not within(margins, booked.at) { return true }
 
   sent_at = moved.payment.created_at
@@ -210,7 +210,7 @@ fn Model.set_off(edit self, booked: Int, moved: Int) {
 fn Model.explain_set_off(edit self, booked: Int, moved: Int, cents: Int) {
   kind = @booked[booked].kind
   (booked_at, moved_at) = (@booked[booked].at, @moved[moved].payment.created_at)
-  month = @month.period.month
+  month = @month.period.own.month
   var reason: Reason = if moved_at < month.start {
     if kind is :charge { :paid_earlier } else { :refund_sent_earlier }
   } else if moved_at >= month.end {
@@ -231,7 +231,7 @@ fn beyond_lag(title: Str) -> Reason {
 }
 
 fn Model.worth(self, kind: Kind, at: Moment, cents: Int) -> Int {
-  if not within(@month.period.month, at) { 0 } else if kind is :charge { cents } else { -cents }
+  if not within(@month.period.own.month, at) { 0 } else if kind is :charge { cents } else { -cents }
 }
 
 // A way is matched exactly when no rival that's still possible is as good, nothing casts doubt, and
@@ -341,7 +341,7 @@ fn Model.take_back_doubtful(edit self) {
     is_unread = back.kind is :refund
       and back.reference is none
       and @row_on(back) is none
-      and within(@month.period.margins, back.created_at)
+      and within(@month.period.own.margins, back.created_at)
       and back.charge is not none
       and @charge_of(back) is none
     (is_unread or @old_charge_of(at) is not none)
@@ -362,13 +362,13 @@ fn positions(count: Size) -> List<Int> { List.filled_by(count, at => Int(at)) }
 
 fn Model.old_charge_of(self, refund: Int) -> Int? {
   back = @moved[refund].payment
-  if not within(@month.period.margins, back.created_at) { return none }
+  if not within(@month.period.own.margins, back.created_at) { return none }
   at = try @moved.find_where(
     moved => moved.payment.kind is :charge and back.charge == moved.payment.id
   )
   paid = @moved[at].payment
   is_bare = [back, paid].all(payment => payment.reference is none and @row_on(payment) is none)
-  if back.kind is :refund and is_bare and paid.created_at < @month.period.margins.start {
+  if back.kind is :refund and is_bare and paid.created_at < @month.period.own.margins.start {
     at
   } else {
     none
@@ -379,10 +379,12 @@ fn Model.is_old_and_lacking(self, booked: Booked) -> Bool {
   dates = @month.period
   booked.kind is :refund
     and booked.open > 0
-    and within(dates.margins, booked.at)
+    and within(dates.own.margins, booked.at)
     and @month.orders.any(sale => {
       sale.id == booked.order
-        and dates.window.start - dates.lag <= sale.placed_at < dates.margins.start + dates.lag
+        and dates.own.window.start - dates.lag
+          <= sale.placed_at
+          < dates.own.margins.start + dates.lag
     })
 }
 
@@ -404,7 +406,7 @@ fn Model.wrongly_followed(self) -> List<Int> {
 
 // The month is January, with a margin of 7 days and 13 that are read on either side.
 fn Model.is_read_with(self, at: Moment, other: Moment) -> Bool {
-  month = @month.period.month
+  month = @month.period.own.month
   (first_day, end_day) = if at < month.start {
     (-31, 0)
   } else if at < month.end {
@@ -430,7 +432,7 @@ fn Model.is_unlisted_there(self, part: SetOff) -> Bool {
 
 fn Model.is_doubtful(self, part: SetOff) -> Bool {
   (booked, paid_at) = (@booked[part.booked], @moved[part.moved].payment.created_at)
-  (month, lag) = (@month.period.month, @month.period.lag)
+  (month, lag) = (@month.period.own.month, @month.period.lag)
   if not within(month, paid_at) { return within(month, booked.at) and @is_unlisted_there(part) }
   is_early = booked.at - paid_at > lag and booked.at >= month.end - 24h * 7
   if booked.kind is :charge { return is_early }
@@ -454,7 +456,7 @@ fn Model.is_doubtful(self, part: SetOff) -> Bool {
   is_close = near.any(at => issued.count(back => at - lag <= back.issued_at <= at + lag) >= 2)
     and times.any(at => times.any(other => not @is_read_with(at, other)))
     and not left.any(moved => within(month, moved.payment.created_at))
-    and (left.size > 0 or issued.any(back => not within(@month.period.margins, back.issued_at)))
+    and (left.size > 0 or issued.any(back => not within(@month.period.own.margins, back.issued_at)))
   is_off_time and (is_early or is_close)
 }
 
@@ -473,7 +475,7 @@ fn Model.judge(edit self, row: Decision) {
 }
 
 fn Model.accept(edit self, row: Decision) -> Bool {
-  month = @month.period.month
+  month = @month.period.own.month
   if row.action is :accept_payment {
     at = @moved.find_where(moved => moved.payment.id == row.payment) else return false
     is_exact = within(month, @moved[at].payment.created_at) and @moved[at].open == cents_of(row)
@@ -550,7 +552,9 @@ fn Model.why_moved(self, at: Int) -> Reason {
   if @undecided.any(way => way.moved.has(at)) { return :payment_in_question }
   if kind is :charge and moved.order is not none {
     has_sale = @booked.any(sale => {
-      moved.order == sale.order and sale.kind is :charge and within(@month.period.margins, sale.at)
+      moved.order == sale.order
+        and sale.kind is :charge
+        and within(@month.period.own.margins, sale.at)
     })
 
     return if has_sale { :overcharged } else { :charge_without_sale }

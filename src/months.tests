@@ -188,7 +188,12 @@ pub fn draw_spread(seed: u64, count: Size) -> List<Month> {
 
 fn draw_one(edit rng: Rng) -> Month {
   dates = january()
-  edges = [dates.month.start, dates.month.end, dates.margins.start, dates.window.start]
+  edges = [
+    dates.own.month.start,
+    dates.own.month.end,
+    dates.own.margins.start,
+    dates.own.window.start,
+  ]
   around = pick(edit rng, edges.map(edge => edge - 1h) + [day(10)])
 
   var orders = List<Order>()

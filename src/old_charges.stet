@@ -63,13 +63,13 @@ pub fn question(books: Ledger, earlier: [Question]) -> Question? {
 // ## The rule's terms
 
 fn is_old_charge(charge: Movement, dates: Period) -> Bool {
-  charge.is_anonymous() and charge.payment.created_at < dates.margins.start
+  charge.is_anonymous() and charge.payment.created_at < dates.own.margins.start
 }
 
 // An old order was sold within the lag of what's read before the margin.
 fn is_of_old_order(entry: Entry, books: Ledger) -> Bool {
   dates = books.period
-  Span { start: dates.window.start - dates.lag, end: dates.margins.start + dates.lag }.has(
+  Span { start: dates.own.window.start - dates.lag, end: dates.own.margins.start + dates.lag }.has(
     books.orders[entry.order].placed_at
   )
 }
@@ -80,7 +80,7 @@ fn lacked_refunds(books: Ledger) -> List<Size> {
   for at, entry in books.entries {
     if entry.kind is :refund
         and entry.open > 0
-        and books.period.margins.has(entry.at)
+        and books.period.own.margins.has(entry.at)
         and is_of_old_order(entry, books) {
       found.push(at)
     }
@@ -99,7 +99,7 @@ fn old_refunds(books: Ledger) -> List<OldRefund> {
   var found = List<OldRefund>()
   for refund, movement in books.movements {
     if movement.payment.kind is not :refund or not movement.is_anonymous() { continue }
-    if not books.period.margins.has(movement.payment.created_at) { continue }
+    if not books.period.own.margins.has(movement.payment.created_at) { continue }
     id = movement.payment.charge else continue
     charge = charges.get(id)
     if charge is some(at) and not is_old_charge(books.movements[at], books.period) { continue }

@@ -63,8 +63,11 @@ pub data Evidence {
 pub fn for_link(link: Link, period: Period) -> Reason {
   claim result.category is :lag | :beyond_lag
 
-  (ordinary, far) =
-    crossing(link.kind is :refund, period.month.has(link.booked_at), link.booked_at < link.moved_at)
+  (ordinary, far) = crossing(
+    link.kind is :refund,
+    period.own.month.has(link.booked_at),
+    link.booked_at < link.moved_at,
+  )
   if gap(link.booked_at, link.moved_at) <= period.lag { ordinary } else { far }
 }
 
@@ -116,7 +119,7 @@ pub fn for_movement(
 
   // The shop has the order already, so waiting won't explain this charge.
   if kind is :charge and sold_at is some(moment) {
-    return if period.margins.has(moment) { :overcharged } else { :charge_without_sale }
+    return if period.own.margins.has(moment) { :overcharged } else { :charge_without_sale }
   }
 
   if evidence.read_at <= movement.payment.created_at + period.lag { return :awaiting_shop }

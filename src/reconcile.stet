@@ -35,8 +35,9 @@ pub fn run(
   unit: Unit = :hundredth,
 ) -> Reconciliation {
   proved require decisions.are_distinct(decided)
-  claim result.books.shop_total == orders.sum(order => net_sales(order, period.month))
-  claim result.books.processor_total == payments.sum(payment => net_receipts(payment, period.month))
+  claim result.books.shop_total == orders.sum(order => net_sales(order, period.own.month))
+  claim result.books.processor_total
+    == payments.sum(payment => net_receipts(payment, period.own.month))
   claim result.books.shop_total + result.lines.sum(line => line.cents)
     == result.books.processor_total
 
@@ -62,7 +63,7 @@ pub fn run(
 
   // Each of the month's sales is such an entry.
   claim every order in orders {
-    if period.month.has(order.placed_at) {
+    if period.own.month.has(order.placed_at) {
       any entry in result.books.entries {
         entry.is_sale_of(order) and identical(result.books.orders[entry.order], order)
       }
@@ -71,7 +72,7 @@ pub fn run(
 
   // A final report leaves nothing waiting for its other side, unless a person is told.
   claim if result.is_final {
-    evidence.read_at >= period.month.end
+    evidence.read_at >= period.own.month.end
       and (result.books.is_answered(result.review.accepted)
         or any line in result.lines { line.reason.category.needs_person })
   }
@@ -100,7 +101,7 @@ pub fn run(
   // Every payment in the month or a margin is in the books, and goes to any order that it's meant
   // for.
   claim every payment in payments {
-    if period.window.has(payment.created_at) {
+    if period.own.window.has(payment.created_at) {
       any movement in result.books.movements { identical(movement.payment, payment) }
     }
   }
@@ -195,7 +196,7 @@ pub fn run(
 
   lines = bridge.lines(books, questions, review.accepted, evidence)
   is_final =
-    evidence.read_at >= period.month.end and not lines.any(line => line.reason.is_too_recent())
+    evidence.read_at >= period.own.month.end and not lines.any(line => line.reason.is_too_recent())
   Reconciliation { books, unit, questions, foreign: others, review, lines, is_final }
 }
 

@@ -521,7 +521,7 @@ test "a report is final unless its month or a record's lag isn't over, and alway
   seed: u64,
 ) {
   for month in months.draw(seed, 20) {
-    end = month.period.month.end
+    end = month.period.own.month.end
     for read_at in [end - 1ms, end, end + month.period.lag / 2, end + month.period.lag] {
       timed = Month { ..month, evidence: Evidence { ..month.evidence, read_at } }
       is_waiting =
@@ -589,8 +589,8 @@ fn flagged(story: Story, margin: Days, lag: Days) -> List<Line> {
   [(2026, 12), (2027, 1), (2027, 2)].flat_map(((year, month)) => {
     dates = period.of_month(time.YearMonth { year, month }, Zone.new_utc(), margin, lag)
       else panic("the month is in range")
-    orders = listed_orders([story.sale], dates.window)
-    payments = listed_payments(story.payments, dates.window)
+    orders = listed_orders([story.sale], dates.own.window)
+    payments = listed_payments(story.payments, dates.own.window)
     lines = run(dates, orders, payments, read_at(day(99))).lines
     lines.filter(line => line.reason.category.needs_person)
   })

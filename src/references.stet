@@ -37,8 +37,8 @@ pub fn is_in_reach(books: Ledger, entry: Size, movement: Size) -> Bool {
   require entry < books.entries.size and movement < books.movements.size
 
   // In the month and its margins, no delay is too long, and no charge is too early.
-  claim if books.period.margins.has(books.entries[entry].at)
-      and books.period.margins.has(books.movements[movement].payment.created_at)
+  claim if books.period.own.margins.has(books.entries[entry].at)
+      and books.period.own.margins.has(books.movements[movement].payment.created_at)
       and (books.entries[entry].kind is :charge
         or books.entries[entry].at - books.period.lag
           <= books.movements[movement].payment.created_at) {
@@ -46,9 +46,9 @@ pub fn is_in_reach(books: Ledger, entry: Size, movement: Size) -> Bool {
   }
 
   // Nor is a refund too early, if all of its order's refunds lie within the month and its margins.
-  claim if books.period.margins.has(books.entries[entry].at)
+  claim if books.period.own.margins.has(books.entries[entry].at)
       and (every refund in books.orders[books.entries[entry].order].refunds {
-        books.period.margins.has(refund.issued_at)
+        books.period.own.margins.has(refund.issued_at)
       }) {
     result
   }
@@ -57,12 +57,12 @@ pub fn is_in_reach(books: Ledger, entry: Size, movement: Size) -> Bool {
   booked = books.entries[entry]
   moved_at = books.movements[movement].payment.created_at
   if period.gap(booked.at, moved_at) <= dates.lag { return true }
-  if not dates.margins.has(booked.at) { return false }
+  if not dates.own.margins.has(booked.at) { return false }
 
   // Only a refund can be for something else of its order's.
   booked.kind is :charge
-    or booked.at < moved_at < dates.margins.end
-    or books.orders[booked.order].refunds.all(refund => dates.margins.has(refund.issued_at))
+    or booked.at < moved_at < dates.own.margins.end
+    or books.orders[booked.order].refunds.all(refund => dates.own.margins.has(refund.issued_at))
 }
 
 // Gives each charge and refund to the order that a person gave it to, or else to the only one

@@ -154,7 +154,7 @@ fn Page.questions(self, outcome: Reconciliation) -> List<Text> {
 }
 
 fn Page.touches_month(self, entries: [Size], movements: [Size]) -> Bool {
-  month = @books.period.month
+  month = @books.period.own.month
   entries.any(at => month.has(@books.entries[at].at))
     or movements.any(at => month.has(@books.movements[at].payment.created_at))
 }

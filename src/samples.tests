@@ -13,7 +13,7 @@ pub fn january() -> Period {
 }
 
 // Returns noon on this day of January. Day 0 is the last of December, and 32 the first of February.
-pub fn day(number: Int) -> Moment { january().month.start + 24h * (number - 1) + 12h }
+pub fn day(number: Int) -> Moment { january().own.month.start + 24h * (number - 1) + 12h }
 
 pub fn order(id: Str, at: Moment, cents: Cents, refunds: [(Moment, Int)] = []) -> Order {
   issued = refunds.map(((issued_at, amount_cents)) => Refund { issued_at, amount_cents })

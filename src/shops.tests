@@ -67,8 +67,8 @@ fn Shop.report(self, month: YearMonth) -> Reconciliation {
   dates = period.of_month(month, Zone.new_utc(), @margin, @lag) else panic("the month is in range")
   reconcile.run(
     dates,
-    listed_orders(@orders, dates.window),
-    listed_payments(@payments, dates.window),
+    listed_orders(@orders, dates.own.window),
+    listed_payments(@payments, dates.own.window),
     Evidence { is_complete: true, read_at: day(200) },
     decided: @decided,
   )
@@ -224,7 +224,10 @@ fn paid_by(report: Reconciliation, payment: Str) -> List<Text> {
   books = report.books
   books.links
     .filter(link => books.movements[link.movement].payment.id == payment)
-    .filter(link => books.period.month.has(link.booked_at) or books.period.month.has(link.moved_at))
+    .filter(
+      link => books.period.own.month.has(link.booked_at)
+        or books.period.own.month.has(link.moved_at)
+    )
     .map(link => "{books.orders[books.entries[link.entry].order].id}")
 }
 
@@ -240,7 +243,7 @@ test "no payment with a reference pays for two orders, unless its own month asks
     shop.pay(kind, paid_at, 2, "Orders {ids.join(", ")}")
     reports = shop.reports()
     is_asked = reports.any(report => {
-      report.books.period.month.has(paid_at)
+      report.books.period.own.month.has(paid_at)
         and report.lines.any(line => line.reason is :payment_in_question)
     })
 
@@ -258,7 +261,7 @@ test "a refund that was sent is no mismatch, wherever its order lies at the wind
   for _ in 0..200 {
     var shop = empty_shop(edit rng)
     january = YearMonth { year: 2027, month: 1 }
-    start = shop.report(january).books.period.window.start
+    start = shop.report(january).books.period.own.window.start
     for number in 0..2 + rng.below(3) {
       sold_at = start + 1h * (rng.below(72 * shop.lag + 1) - 48 * shop.lag - 1)
       var sale = order("o{number}", sold_at, 2 + rng.below(3))

@@ -32,7 +32,7 @@ pub fn draw(edit rng: Rng, lag: Duration, is_slow: Bool = false) -> Story {
   if story.fault == 0 and not is_slow and rng.below(4) > 0 {
     kind: Kind = if rng.below(2) == 0 { :charge } else { :refund }
     cents = 1 + rng.below(4)
-    story.add(kind, january().month.start + 1h * rng.below(31 * 24), cents)
+    story.add(kind, january().own.month.start + 1h * rng.below(31 * 24), cents)
     story.fault = signed(kind, cents)
   }
 
@@ -40,7 +40,7 @@ pub fn draw(edit rng: Rng, lag: Duration, is_slow: Bool = false) -> Story {
 }
 
 fn Story.pay(edit self, edit rng: Rng, kind: Kind, due: Moment, cents: Int, lag: Duration) {
-  if @fault == 0 and january().month.has(due) and rng.below(4) == 0 {
+  if @fault == 0 and january().own.month.has(due) and rng.below(4) == 0 {
     @fault = -signed(kind, cents)
     return
   }

@@ -24,7 +24,7 @@ pub data Review { verdicts: List<Verdict> = [], accepted: Accepted = Accepted {}
 // The entry is the sale or one of the refunds that a row asks to accept, in the row's own month.
 spec fn covers(row: Decision, books: Ledger, entry: Entry) -> Bool {
   row.month == books.period.name
-    and books.period.month.has(entry.at)
+    and books.period.own.month.has(entry.at)
     and (row.action, entry.kind) is (:accept_sale, :charge) | (:accept_refund, :refund)
     and entry.order < books.orders.size
     and books.orders[entry.order].id == row.order
@@ -43,7 +43,7 @@ spec fn is_met(row: Decision, books: Ledger, accepted: Set<Size>, unit: Unit) ->
 
 spec fn is_for_payment(row: Decision, books: Ledger, movement: Movement, unit: Unit) -> Bool {
   row.month == books.period.name
-    and books.period.month.has(movement.payment.created_at)
+    and books.period.own.month.has(movement.payment.created_at)
     and row.action is :accept_payment
     and row.payment == movement.payment.id
     and row.amount.comes_to(movement.open, unit)
@@ -160,7 +160,7 @@ type Leftovers {
 
 spec fn is_left(books: Ledger, entry: Entry, key: (Text, Kind)) -> Bool {
   entry.open > 0
-    and books.period.month.has(entry.at)
+    and books.period.own.month.has(entry.at)
     and entry.order < books.orders.size
     and books.orders[entry.order].id == key.0
     and entry.kind == key.1
@@ -217,7 +217,7 @@ fn open_entries(books: Ledger) -> Map<(Text, Kind), List<Size>> {
   for at, entry in books.entries {
     invariant are_open_entries(found, books, at)
 
-    if entry.open > 0 and books.period.month.has(entry.at) {
+    if entry.open > 0 and books.period.own.month.has(entry.at) {
       found.get_or_insert((books.orders[entry.order].id, entry.kind), []).push(at)
     }
   }
@@ -286,7 +286,7 @@ fn Leftovers.accept_movement(self, row: Decision, edit accepted: Accepted) -> Re
 
   at = @movement_by_id.get(row.payment) else return :no_payment
   movement = @books.movements[at]
-  if movement.open_in(@books.period.month) == 0 { return :nothing_left }
+  if movement.open_in(@books.period.own.month) == 0 { return :nothing_left }
   reason = reasons.for_movement(
     movement,
     @books.sold_at(movement),

@@ -11,7 +11,8 @@ import ./references { Pair }
 // It came beyond the lag, and an earlier month's report reads the entry but stops before it.
 fn is_very_late(books: Ledger, entry: Size, movement: Size) -> Bool {
   (booked_at, moved_at) = (books.entries[entry].at, books.movements[movement].payment.created_at)
-  moved_at > booked_at + books.period.lag and books.period.stopped_between(booked_at, moved_at)
+  moved_at > booked_at + books.period.lag
+    and books.period.earlier_months().any(earlier => booked_at < earlier.window.end <= moved_at)
 }
 
 // Links the pairs in their order, except that the very late ones come last.
@@ -60,7 +61,7 @@ fn match_as_earlier(edit books: Ledger, kind: Kind, very_late: [Pair]) {
   proved require every pair in very_late { books.can_link(pair.0, pair.1) }
   claim books.follows(old books)
 
-  for earlier in books.period.earlier_months() {
+  for earlier in copy books.period.earlier_months() {
     were_read =
       very_late.filter(pair => books.movements[pair.1].payment.created_at < earlier.window.end)
     if were_read.size == very_late.size { return }
