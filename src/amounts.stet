@@ -39,20 +39,26 @@ pub spec fn has_amount(books: Ledger, kind: Kind, entry: Size, movement: Size) -
     and books.movements[movement].open == books.entries[entry].open
 }
 
-pub spec fn fits(books: Ledger, kind: Kind, entry: Size, movement: Size, reach: Duration) -> Bool {
+pub spec fn fits(
+  books: Ledger,
+  kind: Kind,
+  entry: Size,
+  movement: Size,
+  max_gap: Duration,
+) -> Bool {
   has_amount(books, kind, entry, movement)
-    and books.entries[entry].at - reach
+    and books.entries[entry].at - max_gap
       <= books.movements[movement].payment.created_at
-      <= books.entries[entry].at + reach
+      <= books.entries[entry].at + max_gap
 }
 
 // Two matches that want the same entry or the same payment. Only claims use it.
 pub data Tie { entry: Size, movement: Size, rival_entry: Size, rival_movement: Size }
 
-pub spec fn Tie.stands(self, books: Ledger, kind: Kind, reach: Duration) -> Bool {
+pub spec fn Tie.stands(self, books: Ledger, kind: Kind, max_gap: Duration) -> Bool {
   (@entry == @rival_entry) != (@movement == @rival_movement)
-    and fits(books, kind, @entry, @movement, reach)
-    and fits(books, kind, @rival_entry, @rival_movement, reach)
+    and fits(books, kind, @entry, @movement, max_gap)
+    and fits(books, kind, @rival_entry, @rival_movement, max_gap)
 }
 
 // A payment with no order names one that still lacks something of its kind.
@@ -103,7 +109,7 @@ pub fn match_loose(edit books: Ledger, kind: Kind) -> List<Question> {
   play(edit books, edit at_checkout, kind, :in_parts(checkout), doubts)
 
   var joined = match_late_wholes(edit books, at_checkout, kind, doubts)
-  for reach in later_reaches(lag) {
+  for max_gap in later_gaps(lag) {
     invariant joins_all_fits(joined, books, kind, lag) and joins_all_named(joined, books, kind)
     invariant every tie: Tie {
       if tie.stands(old books, kind, checkout) {
@@ -111,7 +117,7 @@ pub fn match_loose(edit books: Ledger, kind: Kind) -> List<Question> {
       }
     }
 
-    play(edit books, edit joined, kind, :in_parts(reach), doubts)
+    play(edit books, edit joined, kind, :in_parts(max_gap), doubts)
   }
 
   open_questions(joined, books, kind).values()
@@ -196,7 +202,7 @@ fn match_late_wholes(
   }
 
   lag = books.period.lag
-  reaches = later_reaches(lag)
+  gaps = later_gaps(lag)
   loop {
     invariant only_closes(books, old books)
     invariant every tie: Tie {
@@ -204,14 +210,14 @@ fn match_late_wholes(
     }
 
     var joined = copy at_checkout
-    for done, reach in reaches {
+    for done, max_gap in gaps {
       invariant only_closes(books, old books) and keeps_joins(joined, at_checkout, books)
-      invariant if reaches[..done].has(lag) { joins_all_fits(joined, books, kind, lag) }
+      invariant if gaps[..done].has(lag) { joins_all_fits(joined, books, kind, lag) }
       invariant every tie: Tie {
         if tie.is_joined(at_checkout, books) { tie.is_kept(books, old books, kind) }
       }
 
-      play(edit books, edit joined, kind, :whole(reach), doubts)
+      play(edit books, edit joined, kind, :whole(max_gap), doubts)
     }
 
     link_count = books.links.size
@@ -223,7 +229,7 @@ fn match_late_wholes(
 fn play(edit books: Ledger, edit joined: UnionFind, kind: Kind, round: Round, doubts: Doubts) {
   proved require kind is not :fee
   claim only_closes(books, old books) and keeps_joins(joined, old joined, books)
-  claim if round is :whole(reach) { joins_all_fits(joined, old books, kind, reach) }
+  claim if round is :whole(max_gap) { joins_all_fits(joined, old books, kind, max_gap) }
 
   // No round settles a tie between whole payments that it or an earlier round found.
   claim every tie: Tie {
@@ -231,22 +237,22 @@ fn play(edit books: Ledger, edit joined: UnionFind, kind: Kind, round: Round, do
   }
 
   match round {
-    :whole(reach) => join_whole(edit joined, books, kind, reach)
-    :in_parts(reach) => join_parts(edit joined, books, kind, reach)
+    :whole(max_gap) => join_whole(edit joined, books, kind, max_gap)
+    :in_parts(max_gap) => join_parts(edit joined, books, kind, max_gap)
   }
 
   accept_certain(edit books, joined, kind, doubts)
 }
 
-fn later_reaches(lag: Duration) -> List<Duration> {
-  claim result.has(lag) and every reach in result { reach <= lag }
+fn later_gaps(lag: Duration) -> List<Duration> {
+  claim result.has(lag) and every max_gap in result { max_gap <= lag }
 
-  [1h, 24h].filter(reach => reach < lag) + [lag]
+  [1h, 24h].filter(max_gap => max_gap < lag) + [lag]
 }
 
-// Joins each open entry to the loose payments within reach that have exactly its open amount.
-fn join_whole(edit joined: UnionFind, books: Ledger, kind: Kind, reach: Duration) {
-  claim keeps_joins(joined, old joined, books) and joins_all_fits(joined, books, kind, reach)
+// Joins each open entry to the loose payments within `max_gap` that have exactly its open amount.
+fn join_whole(edit joined: UnionFind, books: Ledger, kind: Kind, max_gap: Duration) {
+  claim keeps_joins(joined, old joined, books) and joins_all_fits(joined, books, kind, max_gap)
 
   by_amount = loose_payments(books, kind).group_by(loose => loose.cents)
   prove every _, group in by_amount { is_by_time(group) }
@@ -262,67 +268,69 @@ fn join_whole(edit joined: UnionFind, books: Ledger, kind: Kind, reach: Duration
     invariant every cents, done in latest {
       done < at
         and by_amount.get(cents) is some(group)
-        and joins_near(joined, books, done, group, reach)
+        and joins_near(joined, books, done, group, max_gap)
     }
 
     invariant every done in 0..at {
       every movement in 0..books.movements.size {
-        if fits(books, kind, done, movement, reach) { are_joined(joined, books, done, movement) }
+        if fits(books, kind, done, movement, max_gap) { are_joined(joined, books, done, movement) }
       }
     }
 
     if entry.kind != kind { continue }
     equal = by_amount.get(entry.open) else continue
-    join_near(edit joined, books, at, equal, reach, latest.get(entry.open))
+    join_near(edit joined, books, at, equal, max_gap, latest.get(entry.open))
     latest[entry.open] = at
   }
 }
 
-// The payments that are also within reach of `previous` are in one set already, so one of them can
-// stand for the rest. Otherwise a shop with one price would take quadratic time.
+// The payments that are also within `max_gap` of `previous` are in one set already, so one of them
+// can stand for the rest. Otherwise a shop with one price would take quadratic time.
 fn join_near(
   edit joined: UnionFind,
   books: Ledger,
   entry: Size,
   by_time: [Loose],
-  reach: Duration,
+  max_gap: Duration,
   previous: Size?,
 ) {
   proved require entry < books.entries.size and is_by_time(by_time)
-  proved require if previous is some(at) { joins_near(joined, books, at, by_time, reach) }
-  claim keeps_joins(joined, old joined, books) and joins_near(joined, books, entry, by_time, reach)
+  proved require if previous is some(at) { joins_near(joined, books, at, by_time, max_gap) }
+  claim keeps_joins(joined, old joined, books)
+    and joins_near(joined, books, entry, by_time, max_gap)
 
-  nearby = near(by_time, books.entries[entry], reach)
+  nearby = near(by_time, books.entries[entry], max_gap)
   var shared_count = 0
   if previous is some(at) and books.entries[at].at <= books.entries[entry].at {
-    shared_count = nearby.partition_point(loose => loose.at <= books.entries[at].at + reach)
+    shared_count = nearby.partition_point(loose => loose.at <= books.entries[at].at + max_gap)
   }
 
   join(edit joined, books, entry, nearby[max(shared_count - 1, 0)..])
 }
 
-// Joins each open entry to the loose payments within reach that could be one of its parts. Payments
-// with an unknown reference are left out, or another shop's on the same account would fit anything.
-fn join_parts(edit joined: UnionFind, books: Ledger, kind: Kind, reach: Duration) {
+// Joins each open entry to the loose payments within `max_gap` that could be one of its parts.
+// Payments with an unknown reference are left out, or another shop's on the same account would fit
+// anything.
+fn join_parts(edit joined: UnionFind, books: Ledger, kind: Kind, max_gap: Duration) {
   claim keeps_joins(joined, old joined, books)
 
   unnamed = loose_payments(books, kind)
     .filter(loose => books.movements[loose.movement].payment.trimmed_reference() is none)
 
-  // Entries that are within reach of each other share one sort.
+  // Entries that are within `max_gap` of each other share one sort.
   var batches = Map<Int, List<Size>>()
   for at, entry in books.entries {
     if entry.kind != kind or entry.open == 0 { continue }
-    batches.get_or_insert(entry.at.ms().floor_div(reach.ms() + 1), []).push(at)
+    batches.get_or_insert(entry.at.ms().floor_div(max_gap.ms() + 1), []).push(at)
   }
 
   for _, batch in batches {
     by_amount =
-      near(unnamed, books.entries[batch[0]], reach * 2 + 1ms).sorted_by(loose => loose.cents)
+      near(unnamed, books.entries[batch[0]], max_gap * 2 + 1ms).sorted_by(loose => loose.cents)
     for at in batch {
       entry = books.entries[at]
       smaller = by_amount[..by_amount.partition_point(loose => loose.cents < entry.open)]
-      (from, to) = (entry.at - reach, entry.at + reach)
+      (from, to) = (entry.at - max_gap, entry.at + max_gap)
       join_usable(edit joined, books, at, smaller.filter(loose => from <= loose.at <= to))
     }
   }
@@ -372,21 +380,21 @@ fn loose_payments(books: Ledger, kind: Kind) -> List<Loose> {
   found
 }
 
-fn near(by_time: [Loose], entry: Entry, reach: Duration) -> [Loose] {
+fn near(by_time: [Loose], entry: Entry, max_gap: Duration) -> [Loose] {
   claim if is_by_time(by_time) {
     every loose in by_time {
-      if entry.at - reach <= loose.at <= entry.at + reach { result.has(loose) }
+      if entry.at - max_gap <= loose.at <= entry.at + max_gap { result.has(loose) }
     }
   }
 
   claim if is_by_time(by_time) {
     is_by_time(result) and every loose in result {
-      by_time.has(loose) and entry.at - reach <= loose.at <= entry.at + reach
+      by_time.has(loose) and entry.at - max_gap <= loose.at <= entry.at + max_gap
     }
   }
 
-  first = by_time.partition_point(loose => loose.at < entry.at - reach)
-  end = by_time.partition_point(loose => loose.at <= entry.at + reach)
+  first = by_time.partition_point(loose => loose.at < entry.at - max_gap)
+  end = by_time.partition_point(loose => loose.at <= entry.at + max_gap)
   by_time[first..end]
 }
 

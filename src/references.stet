@@ -15,8 +15,8 @@ pub spec fn is_placed(movement: Movement, orders: [Order], listed_ids: Set<Text>
     or every order in orders { not movement.is_meant_for(order, listed_ids) }
 }
 
-// Nothing of this kind is still owed while a payment in reach that's meant for its order has
-// something left.
+// Nothing of this kind is still owed while a payment that's meant for its order, and may answer it,
+// has something left.
 pub spec fn uses_named(books: Ledger, kind: Kind) -> Bool {
   every entry in 0..books.entries.size {
     every at, movement in books.movements {
@@ -28,12 +28,12 @@ pub spec fn uses_named(books: Ledger, kind: Kind) -> Bool {
 pub spec fn is_due(books: Ledger, entry: Size, movement: Size) -> Bool {
   books.can_link(entry, movement)
     and books.movements[movement].is_spoken_for()
-    and is_in_reach(books, entry, movement)
+    and may_answer(books, entry, movement)
 }
 
 // Two records that are further apart than the lag only answer each other if neither could belong
 // to something beyond the margins. Otherwise one that's already settled could be used again.
-pub fn is_in_reach(books: Ledger, entry: Size, movement: Size) -> Bool {
+pub fn may_answer(books: Ledger, entry: Size, movement: Size) -> Bool {
   require entry < books.entries.size and movement < books.movements.size
 
   // In the month and its margins, no delay is too long, and no charge is too early.
@@ -141,7 +141,7 @@ pub fn ranked_pairs(books: Ledger, kind: Kind) -> List<Pair> {
   }
 
   var pairs = linkable_pairs(books, kind)
-  pairs.retain(((entry, movement)) => is_in_reach(books, entry, movement))
+  pairs.retain(((entry, movement)) => may_answer(books, entry, movement))
   pairs.sort_by(((entry, movement)) => rank(books, entry, movement))
   pairs
 }

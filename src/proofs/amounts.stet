@@ -32,10 +32,10 @@ spec fn keeps_joins(joined: UnionFind, earlier: UnionFind, books: Ledger) -> Boo
   }
 }
 
-spec fn joins_all_fits(joined: UnionFind, books: Ledger, kind: Kind, reach: Duration) -> Bool {
+spec fn joins_all_fits(joined: UnionFind, books: Ledger, kind: Kind, max_gap: Duration) -> Bool {
   every entry in 0..books.entries.size {
     every movement in 0..books.movements.size {
-      if fits(books, kind, entry, movement, reach) { are_joined(joined, books, entry, movement) }
+      if fits(books, kind, entry, movement, max_gap) { are_joined(joined, books, entry, movement) }
     }
   }
 }
@@ -64,10 +64,10 @@ spec fn joins_near(
   books: Ledger,
   entry: Size,
   payments: [Loose],
-  reach: Duration,
+  max_gap: Duration,
 ) -> Bool {
   entry < books.entries.size and every loose in payments {
-    if books.entries[entry].at - reach <= loose.at <= books.entries[entry].at + reach {
+    if books.entries[entry].at - max_gap <= loose.at <= books.entries[entry].at + max_gap {
       are_joined(joined, books, entry, loose.movement)
     }
   }
