@@ -110,7 +110,8 @@ pub fn Movement.is_anonymous(self) -> Bool {
   @ruling is none and @payment.trimmed_reference() is none
 }
 
-// Whether it may still follow a charge, be matched by amount and time, or be in a question.
+// Whether it has no order and no ruling, so it may still follow a charge or be matched by amount
+// and time.
 pub fn Movement.is_undecided(self) -> Bool { @owner is none and @ruling is none }
 
 // Whether any payment was matched by amount and time.
@@ -152,7 +153,7 @@ pub spec fn Ledger.keeps_records(self, earlier: Ledger) -> Bool {
     })
 }
 
-// Matching only ever adds to a ledger. Nothing is opened again, or taken from its order.
+// Nothing is opened again, or taken from its order. Only `take_back` does either.
 pub spec fn Ledger.follows(self, earlier: Ledger) -> Bool {
   @keeps_records(earlier)
     and (every at, entry in @entries { entry.open <= earlier.entries[at].open })
@@ -285,7 +286,7 @@ pub fn Ledger.sold_at(self, movement: Movement) -> Moment? {
   movement.owner.map(owner => @orders[owner.order].placed_at)
 }
 
-// Gives a movement to an order, for good.
+// Gives a movement to an order. Only `take_back` can undo that, and only for an anonymous one.
 pub fn Ledger.assign(edit self, movement: Size, owner: Owner) {
   proved require movement < @movements.size and @movements[movement].owner is none
   proved require may_own(@orders, @listed_ids, owner, @movements[movement])

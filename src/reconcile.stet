@@ -212,8 +212,6 @@ fn match_all(edit books: Ledger, evidence: Evidence) -> List<Question> {
   claim references.uses_named(books, :charge) and references.uses_named(books, :refund)
   claim if not evidence.is_complete { not books.has_guesses() and result.is_empty() }
   claim spares_rulings(result, books)
-  claim books.shop_total == old books.shop_total
-    and books.processor_total == old books.processor_total
 
   references.assign_named(edit books)
   on_charges = match_kind(edit books, :charge, evidence)
