@@ -1,11 +1,11 @@
 import ./records { Order }
 import ./references
-import ./samples { charge, day, january, order, refund }
+import ./samples { charge, day, january_books, order, refund }
 import ./very_late
 
 // Describes each match as "A=p" and each question as "A B?p q".
 fn outcome(orders: List<Order>, payments: List<Payment>, kind: Kind = :charge) -> Text {
-  var books = Ledger(january(), orders, payments)
+  var books = january_books(orders, payments)
   references.assign_named(edit books)
   very_late.link_owned(edit books, :charge)
   questions = match_loose(edit books, kind)
@@ -252,8 +252,7 @@ test "a way is matched exactly when no rival that's still possible is as good" (
     possible.retain(way => not winners.any(winner => clash(way, winner)))
   }
 
-  var books = Ledger(
-    january(),
+  var books = january_books(
     orders.map(drawn => order("o", day(5) + 1m * minutes[drawn.slot], drawn.cents)),
     payments.map(drawn => charge("p", day(5) + 1m * minutes[drawn.slot], drawn.cents)),
   )

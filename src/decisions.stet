@@ -67,7 +67,7 @@ pub fn rulings(rows: [Decision]) -> Map<Text, Ruling> {
 
 // Returns the rows in the file's order, or fails with every line that's at fault. An amount may
 // have two decimals, or as many as `unit` has.
-pub fn parse(file: [u8], unit: Unit = :hundredth) -> List<Decision> {
+pub fn parse(file: [u8], unit: Unit) -> List<Decision> {
   claim if succeeds { are_distinct(result) }
 
   text = file.utf8() else fail BadFile { faults: encoding_faults(file) }

@@ -3,13 +3,15 @@ import ./samples { amount_of, cents_of }
 const top = "month,action,order,payment,amount,note\n"
 const november = YearMonth { year: 2026, month: 11 }
 
+fn in_dollars(file: [u8]) -> List<Decision> { parse(file, :hundredth) }
+
 fn lines_at_fault(file: [u8]) -> List<Int> {
-  _ = parse(file) catch e { return e.faults.map(fault => Int(fault.line)) }
+  _ = in_dollars(file) catch e { return e.faults.map(fault => Int(fault.line)) }
   []
 }
 
 test "each action fills its own columns" {
-  rows = parse(
+  rows = in_dollars(
     top + """
       2026-11,match,1002,ch_7,,Customer's receipt
       2026-11,stray,,ch_8,,
@@ -41,17 +43,17 @@ test "a file is read as a spreadsheet saves it, and a row has the line on which 
     " ,",
     `"2026-11","stray","","z","",""`,
   ]
-  expect parse(lines.join("\r\n") + each("", "\r\n")).map(row => "{row.line} {row.note}")
+  expect in_dollars(lines.join("\r\n") + each("", "\r\n")).map(row => "{row.line} {row.note}")
     == [`2 Cash, at the "Elm" stall`, "5 One\nand two", "8 "]
 }
 
 test "ids are taken exactly as written" {
-  rows = parse("{top}2026-11,match, 007 ,x,,\n2026-11,stray,,X,,\n2026-11,stray,,x ,,")
+  rows = in_dollars("{top}2026-11,match, 007 ,x,,\n2026-11,stray,,X,,\n2026-11,stray,,x ,,")
   expect rows[0].order == " 007 " and rows.map(row => row.payment) == ["x", "X", "x "]
 }
 
 test "a file needs just this header" {
-  expect parse(top).is_empty()
+  expect in_dollars(top).is_empty()
   wrong = each(
     "",
     "2026-11,stray,,x,,\n",
@@ -65,7 +67,7 @@ test "a file needs just this header" {
 }
 
 test "a header that's right isn't blamed for its line ending" {
-  expect parse(top.replace("\n", "\r") + "2026-11,stray,,x,,\r") fails BadFile {
+  expect in_dollars(top.replace("\n", "\r") + "2026-11,stray,,x,,\r") fails BadFile {
     faults: [Fault { line: 1, why: "{csv.ErrorKind.bare_cr.message()}" }],
   }
 }
@@ -127,7 +129,7 @@ test "an amount is read to the cent" (whole: u32, part: u8) {
   cents = Int(whole) * 100 + part % 100
   file = "{top}2026-11,accept-sale,A,,{whole}.{Int(part % 100).zero_pad(2)},Why"
   if cents > 0 {
-    expect parse(file)[0].amount == amount_of(cents)
+    expect in_dollars(file)[0].amount == amount_of(cents)
   } else {
     expect lines_at_fault(file) == [2]
   }
@@ -163,7 +165,7 @@ test "every line at fault is named" {
 }
 
 test "any file is either read or refused with a line" (start: Bool, rest: List<u8>) {
-  _ = parse(concat([if start { top } else { "" }, rest])) catch e {
+  _ = in_dollars(concat([if start { top } else { "" }, rest])) catch e {
     expect not e.faults.is_empty()
     return
   }

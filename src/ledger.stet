@@ -2,7 +2,7 @@
 // modules decide what to join, but can only do it through `assign`, `link` and `take_back`.
 import ./decisions { Ruling }
 import ./period { Period, Span }
-import ./records { Cents, Kind, Order, Payment, signed }
+import ./records { Cents, Kind, LeftOut, Order, Payment, signed }
 
 // A sale or a refund in the shop's books. `open` is the part that no payment answers yet.
 pub data Entry { order: Size, kind: Kind, at: Moment, cents: Cents, open: Cents }
@@ -208,8 +208,8 @@ pub fn Ledger.new(
   period: Period,
   take orders: List<Order>,
   payments: [Payment],
-  rulings: Map<Text, Ruling> = Map(),
-  left_out_orders: [Order] = [],
+  rulings: Map<Text, Ruling>,
+  left_out: LeftOut,
 ) -> Ledger {
   claim result.shop_total == (old orders).sum(order => net_sales(order, period.own.month))
   claim result.processor_total == payments.sum(payment => net_receipts(payment, period.own.month))
@@ -217,7 +217,7 @@ pub fn Ledger.new(
   claim every id: Text {
     result.listed_ids.has(id)
       == ((any order in old orders { order.id == id })
-        or any order in left_out_orders { order.id == id })
+        or any order in left_out.orders { order.id == id })
   }
 
   claim has_sales(result.entries, result.orders, period.own.month)
@@ -233,7 +233,7 @@ pub fn Ledger.new(
 
   var listed_ids = Set<Text>()
   for order in orders { listed_ids.add(order.id) }
-  for order in left_out_orders { listed_ids.add(order.id) }
+  for order in left_out.orders { listed_ids.add(order.id) }
 
   entries = entries_of(orders, period)
   movements = payments

@@ -11,11 +11,13 @@ import tzdata
 import web
 import ./decisions { Decision }
 import ./money { Unit }
+import ./other_currencies
 import ./period { Days, Period }
 import ./reasons { Evidence }
-import ./reconcile { Reconciliation }
+import ./reconcile { Input, Reconciliation }
+import ./records { LeftOut }
 import ./report
-import ./services { LeftOut, Listings }
+import ./services { Listings }
 
 // Both services are only ever read.
 claim never uses network except [web.Client.get_json]
@@ -117,7 +119,7 @@ fn run(options: Options) -> Exit {
   text = heading(
     options,
     currency,
-    left_out.sentences(dates.own.month),
+    other_currencies.sentences(left_out, dates.own.month),
     warnings,
     read_at < dates.own.window.end,
     run_again,
@@ -166,10 +168,8 @@ fn explain(
   }
 
   evidence = Evidence { is_complete: listings.warnings().is_empty(), read_at }
-  reconcile.run(
-    dates, listings.orders.records, listings.payments.records, evidence, left_out.payments, decided,
-    left_out.orders, unit,
-  )
+  (orders, payments) = (listings.orders.records, listings.payments.records)
+  reconcile.run(Input { period: dates, unit, orders, payments, left_out, decided, evidence })
 }
 
 // Returns none if there are no records. A mistyped code is refused, since it would leave nothing,

@@ -1421,13 +1421,13 @@ test "another currency only moves what its payments name from a mismatch to a qu
     before = run_command("2027-01 --currency USD")
 
     var rng = random.new(seed)
-    foreign = List.filled_by(6, number => {
+    left_out = List.filled_by(6, number => {
       reference = ["o0", "o1", " o2 ", "o3", ""][rng.below(5)]
       drawn = charge("x{number}", day(rng.below(45) - 6), rng.below(6), reference, fee: 1)
       Payment { ..drawn, kind: Kind.all[rng.below(3)], currency: "eur" }
     })
 
-    for payment in foreign { Peers.add_payment(payment) }
+    for payment in left_out { Peers.add_payment(payment) }
     after = run_command("2027-01 --currency USD")
     expect after.exit_code == before.exit_code
     expect bridge_of(after).first() == bridge_of(before).first()
@@ -1437,13 +1437,13 @@ test "another currency only moves what its payments name from a mismatch to a qu
     }
 
     (left, asked) = ("LEFT OVER AT THE SHOP", "FOR A PERSON TO SETTLE")
-    named = shop_rows(before, left).filter(row => foreign.any(payment => is_owed_on(row, payment)))
+    named = shop_rows(before, left).filter(row => left_out.any(payment => is_owed_on(row, payment)))
     expect shop_rows(after, left) == shop_rows(before, left).filter(row => not named.has(row))
     expect shop_rows(after, asked).sorted() == (shop_rows(before, asked) + named).sorted()
 
     // Each question shows just the payments that name something in it, once.
     for question in section_of(after, asked).split_where(row => row.starts_with("Which")) {
-      for payment in foreign {
+      for payment in left_out {
         is_named = question.any(row => is_owed_on(row, payment))
         expect question.count(row => row.contains("{payment.id}, in EUR"))
           == if is_named { 1 } else { 0 }
@@ -1476,14 +1476,14 @@ fn converted(row: Str, code: Str) -> List<Text> {
   })
 }
 
-fn Fakes.load(edit self, month: months.Month, code: Str, foreign_code: Str) {
+fn Fakes.load(edit self, month: Input, code: Str, left_out_code: Str) {
   @orders = month.orders.map(sale => Order { ..sale, currency: code })
   @payments = month.payments.map(payment => in_currency(code, payment))
-    + month.foreign.map(payment => in_currency(foreign_code, payment))
+    + month.left_out.payments.map(payment => in_currency(left_out_code, payment))
 }
 
-fn run_in(month: months.Month, code: Str, foreign_code: Str) -> CommandResult {
-  Peers.load(month, code.lower_ascii(), foreign_code.lower_ascii())
+fn run_in(month: Input, code: Str, left_out_code: Str) -> CommandResult {
+  Peers.load(month, code.lower_ascii(), left_out_code.lower_ascii())
   Peers.add(Order { ..order("unpaid", day(20), 789), currency: code })
   rows = month.decided.map(row => {
     amount = if row.action.accepts { written_in(code, cents_of(row)) } else { "" }

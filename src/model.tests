@@ -1,9 +1,9 @@
 // A slow, plain reconciliation that's written from README.md and NOTES.md. It calls none of the
 // real code, and must stay that way, or one slip would change both.
 import ./decisions { Decision }
-import ./months { Month }
 import ./period { Span }
 import ./reasons { Reason }
+import ./reconcile { Input }
 import ./records { Kind, Payment }
 import ./samples { cents_of }
 
@@ -19,7 +19,7 @@ pub data Way { booked: Int, moved: List<Int>, rank: Int }
 data SetOff { booked: Int, moved: Int, cents: Int }
 
 pub data Model {
-  month: Month,
+  month: Input,
   booked: List<Booked> = [],
   moved: List<Moved> = [],
   set_offs: List<SetOff> = [],
@@ -30,7 +30,7 @@ pub data Model {
   differences: List<(Reason, Int)> = [],
 }
 
-pub fn reconciled(month: Month) -> Model {
+pub fn reconciled(month: Input) -> Model {
   var model = Model { month }
   model.read_window()
   for kind in [Kind.charge, :refund] {
@@ -97,7 +97,7 @@ fn Model.follow_names(edit self, kind: Kind) {
 
 fn Model.named_by(self, payment: Payment) -> List<Text> {
   reference = payment.reference else return []
-  ids = (@month.orders + @month.foreign_orders).map(sale => "{sale.id}")
+  ids = (@month.orders + @month.left_out.orders).map(sale => "{sale.id}")
   for whole in [reference[..], reference.trim()] {
     if ids.any(id => id == whole) { return [whole] }
   }
@@ -468,7 +468,9 @@ fn Model.judge(edit self, row: Decision) {
   }
 
   named = @moved.filter(moved => moved.payment.id == row.payment)
-  if is_this_month or named.size > 0 or @month.foreign.any(other => other.id == row.payment) {
+  if is_this_month
+      or named.size > 0
+      or @month.left_out.payments.any(other => other.id == row.payment) {
     has_order = row.action is :stray or @month.orders.any(sale => sale.id == row.order)
     @verdicts.push((row.line, has_order and named.any(moved => moved.payment.kind is not :fee)))
   }
@@ -514,21 +516,22 @@ fn Model.explain_leftovers(edit self) {
 
 fn Model.is_recent(self, at: Moment) -> Bool { @month.evidence.read_at - at <= @month.period.lag }
 
-fn Model.counts_for(self, foreign: Payment) -> List<Text> {
-  if foreign.reference is not none or foreign.kind is not :refund { return @named_by(foreign) }
-  if @charge_of(foreign) is some(kept) {
+fn Model.counts_for(self, left_out: Payment) -> List<Text> {
+  if left_out.reference is not none or left_out.kind is not :refund { return @named_by(left_out) }
+  if @charge_of(left_out) is some(kept) {
     return if kept.order is some(id) { [id] } else { [] }
   }
 
-  charge = @month.foreign.first_where(other => foreign.charge == other.id) else return []
+  charge = @month.left_out.payments.first_where(other => left_out.charge == other.id) else return []
   if charge.kind is :charge { @named_by(charge) } else { [] }
 }
 
 pub fn Model.is_asked(self, at: Int) -> Bool {
   if @accepted_booked.has(at) { return false }
   booked = @booked[at]
-  is_named =
-    @month.foreign.any(other => other.kind == booked.kind and @counts_for(other).has(booked.order))
+  is_named = @month.left_out.payments.any(
+    other => other.kind == booked.kind and @counts_for(other).has(booked.order)
+  )
   @undecided.any(way => way.booked == at)
     or (is_named and booked.open > 0 and @month.evidence.is_complete)
 }

@@ -4,35 +4,26 @@ import time
 import ./decisions { Action, Decision }
 import ./period { Period }
 import ./reasons { Evidence }
+import ./reconcile { Input }
 import ./records { Kind, Order, Payment }
-import ./samples { amount_of, charge, day, january, order }
-
-pub data Month {
-  period: Period,
-  orders: List<Order>,
-  payments: List<Payment>,
-  evidence: Evidence,
-  foreign: List<Payment> = [],  // payments in another currency
-  decided: List<Decision> = [],
-  foreign_orders: List<Order> = [],
-}
+import ./samples { amount_of, charge, day, dollar_input, in_euros, january, order }
 
 // The gaps between these lie on both sides of each band's edge, and of each lag's.
 const minutes = [0, 0, 0, 10, 11, 60, 71, 1440, 1500, 2880, 4320, 4400]
 
 // Orders are named o0, o1 and so on, and payments p0, p1 and so on. Both come in no order of time.
-pub fn draw(seed: u64, count: Size) -> List<Month> {
-  var rng = random.new(seed), months = List<Month>()
+pub fn draw(seed: u64, count: Size) -> List<Input> {
+  var rng = random.new(seed), months = List<Input>()
   for _ in 0..count { months.push(draw_one(edit rng)) }
   months
 }
 
 // The same kind of months, with a person's decisions. Some rows are for another month, and some
 // name a record that isn't there or is in another currency.
-pub fn draw_decided(seed: u64, count: Size) -> List<Month> {
+pub fn draw_decided(seed: u64, count: Size) -> List<Input> {
   var rng = random.new(~seed), months = draw(seed, count)
   for edit month in months {
-    payment_ids = (month.payments + month.foreign).map(listed => "{listed.id}") + ["gone"]
+    payment_ids = (month.payments + month.left_out.payments).map(listed => "{listed.id}") + ["gone"]
     for payment in payment_ids {
       if rng.below(4) > 0 { continue }
       row = Decision {
@@ -74,13 +65,13 @@ const joints: List<Text> = [" ", " ", ",", " #", "#", "\t", ". ", " (", "): ", "
 
 // The same months with decisions, in which half the payments have a reference of a few pieces. It
 // may name one order or several, have an id in part of a word, or be the id of an order in euros.
-pub fn draw_worded(seed: u64, count: Size) -> List<Month> {
+pub fn draw_worded(seed: u64, count: Size) -> List<Input> {
   var rng = random.new(seed ^ 1), months = draw_decided(seed, count)
   for edit month in months {
     for edit listed in month.payments { reword(edit rng, edit listed) }
-    for edit listed in month.foreign { reword(edit rng, edit listed) }
+    for edit listed in month.left_out.payments { reword(edit rng, edit listed) }
     id = pick(edit rng, ["#o0", "o1.", "o10", "other"])
-    month.foreign_orders.push(Order { ..order(id, day(10), 1), currency: "EUR" })
+    month.left_out.orders.push(Order { ..order(id, day(10), 1), currency: "EUR" })
   }
 
   months
@@ -93,7 +84,7 @@ fn reword(edit rng: Rng, edit listed: Payment) {
   listed.reference = "{text}{pick(edit rng, ["", "", ".", " ", ")."])}"
 }
 
-fn accepting(edit rng: Rng, month: Month, action: Action) -> Decision {
+fn accepting(edit rng: Rng, month: Input, action: Action) -> Decision {
   line = month.decided.size + 2
   Decision {
     line,
@@ -110,8 +101,8 @@ fn row_month(edit rng: Rng) -> time.YearMonth {
 
 // Months of sales that are paid whole or in two parts, at once or later, with no references. So
 // many splits at checkout have a part that another sale wants, and some wait for each other.
-pub fn draw_splits(seed: u64, count: Size) -> List<Month> {
-  var rng = random.new(seed), months = List<Month>()
+pub fn draw_splits(seed: u64, count: Size) -> List<Input> {
+  var rng = random.new(seed), months = List<Input>()
   for _ in 0..count {
     var orders = List<Order>(), payments = List<Payment>()
     for number in 0..2 + rng.below(5) {
@@ -126,7 +117,7 @@ pub fn draw_splits(seed: u64, count: Size) -> List<Month> {
     }
 
     evidence = Evidence { is_complete: true, read_at: day(60) }
-    months.push(Month { period: january(), orders, payments, evidence })
+    months.push(dollar_input(january(), orders, payments, evidence))
   }
 
   months
@@ -134,8 +125,8 @@ pub fn draw_splits(seed: u64, count: Size) -> List<Month> {
 
 // Months of a few orders whose records lie days apart, from before the window to after it. Most
 // payments come near a sale or a refund, and the rest at any time.
-pub fn draw_spread(seed: u64, count: Size) -> List<Month> {
-  var rng = random.new(seed), months = List<Month>()
+pub fn draw_spread(seed: u64, count: Size) -> List<Input> {
+  var rng = random.new(seed), months = List<Input>()
   for _ in 0..count {
     around = pick(edit rng, [-16, -8, -2, 26, 34])
     var orders = List<Order>(), payments = List<Payment>()
@@ -169,7 +160,7 @@ pub fn draw_spread(seed: u64, count: Size) -> List<Month> {
     }
 
     evidence = Evidence { is_complete: rng.below(10) > 0, read_at: day(60) }
-    var month = Month { period: january(), orders, payments: payments.first_items(12), evidence }
+    var month = dollar_input(january(), orders, payments.first_items(12), evidence)
     if rng.below(3) == 0 {
       month.decided.push(Decision {
         line: 2,
@@ -186,7 +177,7 @@ pub fn draw_spread(seed: u64, count: Size) -> List<Month> {
   months
 }
 
-fn draw_one(edit rng: Rng) -> Month {
+fn draw_one(edit rng: Rng) -> Input {
   dates = january()
   edges = [
     dates.own.month.start,
@@ -206,23 +197,19 @@ fn draw_one(edit rng: Rng) -> Month {
   var payments = List<Payment>()
   for number in 0..rng.below(9) { payments.push(payment(edit rng, "p{number}", around)) }
 
-  var foreign = List<Payment>()
   for number in 0..rng.below(4) {
-    var drawn = Payment { ..payment(edit rng, "f{number}", around), currency: "EUR" }
+    var drawn = in_euros(payment(edit rng, "f{number}", around))
     if drawn.kind is :refund and rng.below(3) == 0 { drawn.charge = "f{rng.below(2)}" }
-    foreign.push(drawn)
+    payments.push(drawn)
   }
 
-  Month {
-    period: Period { ..january(), lag: 24h * rng.below(4) },
-    orders,
-    payments,
-    evidence: Evidence {
-      is_complete: rng.below(6) > 0,
-      read_at: pick(edit rng, [day(60), day(60), around + 72h]),
-    },
-    foreign,
+  lag = 24h * rng.below(4)
+  evidence = Evidence {
+    is_complete: rng.below(6) > 0,
+    read_at: pick(edit rng, [day(60), day(60), around + 72h]),
   }
+
+  dollar_input(Period { ..dates, lag }, orders, payments, evidence)
 }
 
 // Some references and charges name a record that isn't there.

@@ -1,8 +1,8 @@
 // The whole reconciliation of January, from a few records, for the tests of every module.
 import ./reasons { Evidence }
-import ./reconcile { Reconciliation }
+import ./reconcile { Input, Reconciliation }
 import ./records { Order, Payment }
-import ./samples { day, decided, january }
+import ./samples { day, decided, dollar_input, january }
 
 pub fn read_at(moment: Moment) -> Evidence { Evidence { is_complete: true, read_at: moment } }
 pub fn long_after() -> Evidence { read_at(day(60)) }
@@ -15,9 +15,10 @@ pub fn reconciled(
   rows: [Str] = [],
   evidence: Evidence = long_after(),
 ) -> Reconciliation {
-  kept = payments.filter(payment => payment.currency == "USD")
-  left_out = payments.filter(payment => payment.currency != "USD")
-  reconcile.run(january(), orders, kept, evidence, left_out, decided(rows))
+  reconcile.run(Input {
+    ..dollar_input(january(), orders, payments, evidence),
+    decided: decided(rows),
+  })
 }
 
 // Returns the bridge's lines, as in "unpaid -1000, overcharged 1".

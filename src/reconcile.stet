@@ -3,41 +3,44 @@ import ./amounts
 import ./bridge { Line }
 import ./decisions { Decision }
 import ./edges
-import ./foreign { Foreign }
 import ./ledger { Ledger, net_receipts, net_sales }
 import ./money { Unit }
+import ./other_currencies { LeftOutByOrder }
 import ./period { Period }
 import ./questions { Question, spares_rulings }
 import ./reasons { Evidence }
-import ./records { Kind, Order, Payment }
+import ./records { Kind, LeftOut, Order, Payment }
 import ./references
 import ./verdicts { Review }
 import ./very_late
+
+// All that a month is reconciled from.
+pub data Input {
+  period: Period,
+  unit: Unit,
+  orders: List<Order>,      // in the report's currency
+  payments: List<Payment>,  // likewise
+  left_out: LeftOut,
+  decided: List<Decision>,
+  evidence: Evidence,
+}
 
 pub data Reconciliation {
   books: Ledger,
   unit: Unit,  // of the books' currency
   questions: List<Question>,
-  foreign: Foreign,
+  left_out_by_order: LeftOutByOrder,
   review: Review,
   lines: List<Line>,
   is_final: Bool,  // the month is over, and nothing in it is too recent to judge
 }
 
-pub fn run(
-  period: Period,
-  orders: [Order],
-  payments: [Payment],
-  evidence: Evidence,
-  in_other_currencies: [Payment] = [],
-  decided: [Decision] = [],
-  left_out_orders: [Order] = [],
-  unit: Unit = :hundredth,
-) -> Reconciliation {
-  proved require decisions.are_distinct(decided)
-  claim result.books.shop_total == orders.sum(order => net_sales(order, period.own.month))
+pub fn run(input: Input) -> Reconciliation {
+  proved require decisions.are_distinct(input.decided)
+  claim result.books.shop_total
+    == input.orders.sum(order => net_sales(order, input.period.own.month))
   claim result.books.processor_total
-    == payments.sum(payment => net_receipts(payment, period.own.month))
+    == input.payments.sum(payment => net_receipts(payment, input.period.own.month))
   claim result.books.shop_total + result.lines.sum(line => line.cents)
     == result.books.processor_total
 
@@ -52,7 +55,7 @@ pub fn run(
   // An unpaid order in complete listings is a mismatch, unless a person is asked about it or has
   // accepted it.
   claim every at, entry in result.books.entries {
-    if evidence.is_complete and bridge.is_overdue(entry, period, evidence) {
+    if input.evidence.is_complete and bridge.is_overdue(entry, input.period, input.evidence) {
       bridge.reports(
         result.lines,
         :entry(at),
@@ -62,8 +65,8 @@ pub fn run(
   }
 
   // Each of the month's sales is such an entry.
-  claim every order in orders {
-    if period.own.month.has(order.placed_at) {
+  claim every order in input.orders {
+    if input.period.own.month.has(order.placed_at) {
       any entry in result.books.entries {
         entry.is_sale_of(order) and identical(result.books.orders[entry.order], order)
       }
@@ -72,42 +75,42 @@ pub fn run(
 
   // A final report leaves nothing waiting for its other side, unless a person is told.
   claim if result.is_final {
-    evidence.read_at >= period.own.month.end
+    input.evidence.read_at >= input.period.own.month.end
       and (result.books.is_answered(result.review.accepted)
         or any line in result.lines { line.reason.category.needs_person })
   }
 
   // Nothing is called unpaid or unsent if a payment in another currency counts for its order.
-  claim every payment in in_other_currencies {
+  claim every payment in input.left_out.payments {
     every at, entry in result.books.entries {
-      if foreign.is_for(payment, entry, result.books, in_other_currencies) {
+      if other_currencies.is_for(payment, entry, result.books, input.left_out) {
         not bridge.reports(result.lines, :entry(at), :mismatch)
       }
     }
   }
 
   // Nothing is called unpaid, or any other kind of mismatch, on the word of a partial listing.
-  claim if not evidence.is_complete {
+  claim if not input.evidence.is_complete {
     every line in result.lines {
       line.reason is not :unpaid and line.reason.category is not :mismatch
     }
   }
 
   // Nor is anything matched by amount and time, since an equal match may not have been read.
-  claim if not evidence.is_complete {
+  claim if not input.evidence.is_complete {
     not result.books.has_guesses() and result.questions.is_empty()
   }
 
   // Every payment in the month or a margin is in the books, and goes to any order that it's meant
   // for.
-  claim every payment in payments {
-    if period.own.window.has(payment.created_at) {
+  claim every payment in input.payments {
+    if input.period.own.window.has(payment.created_at) {
       any movement in result.books.movements { identical(movement.payment, payment) }
     }
   }
 
   claim every movement in result.books.movements {
-    references.is_placed(movement, orders, result.books.listed_ids)
+    references.is_placed(movement, input.orders, result.books.listed_ids)
   }
 
   // It's set against what that order is owed until one side runs out, unless a person is asked.
@@ -124,13 +127,13 @@ pub fn run(
   // A reference is read against the ids of just the orders that are listed, in any currency.
   claim every id: Text {
     result.books.listed_ids.has(id)
-      == ((any order in orders { order.id == id })
-        or any order in left_out_orders { order.id == id })
+      == ((any order in input.orders { order.id == id })
+        or any order in input.left_out.orders { order.id == id })
   }
 
   // No word takes a payment from the order whose id is its whole reference.
   claim every movement in result.books.movements {
-    every order in orders {
+    every order in input.orders {
       if movement.payment.reference == order.id
           and movement.payment.has_reference()
           and movement.payment.kind is not :fee
@@ -141,7 +144,7 @@ pub fn run(
   }
 
   // A payment that a person has decided on goes to no other order, and is in no question.
-  claim every row in decided {
+  claim every row in input.decided {
     every at, movement in result.books.movements {
       if not row.action.accepts and row.payment == movement.payment.id {
         movement.ruling == row.ruling()
@@ -154,12 +157,12 @@ pub fn run(
   }
 
   // A charge or a refund that a person has given to a listed order does go to it.
-  claim every row in decided {
+  claim every row in input.decided {
     every movement in result.books.movements {
       if row.action is :match_payment
           and row.payment == movement.payment.id
           and movement.payment.kind is not :fee
-          and any order in orders { order.id == row.order } {
+          and any order in input.orders { order.id == row.order } {
         movement.owner is not none
       }
     }
@@ -167,17 +170,21 @@ pub fn run(
 
   // Nothing else takes a payment from the order that it names.
   claim every movement in result.books.movements {
-    movement.ruling is none or any row in decided {
+    movement.ruling is none or any row in input.decided {
       not row.action.accepts and row.payment == movement.payment.id
     }
   }
 
   // What's on an accepted line is just what a row asks for, and it's on no other line.
-  claim verdicts.is_as_written(result.review.accepted, result.books, decided, unit)
-  claim verdicts.is_past_doubt(result.review.accepted, result.books, result.questions, evidence)
+  claim verdicts.is_as_written(result.review.accepted, result.books, input.decided, input.unit)
+  claim verdicts.is_past_doubt(
+    result.review.accepted, result.books, result.questions, input.evidence,
+  )
   claim every line in result.lines {
     every item in line.items { item.is_accepted_as(result.review.accepted) }
   }
+
+  Input { period, unit, orders, payments, left_out, decided, evidence } = input
 
   // Sorting keeps the order in which the services list things out of the report.
   var books = Ledger(
@@ -185,19 +192,21 @@ pub fn run(
     orders.sorted_by(order => (order.placed_at, order.id[..])),
     payments.sorted_by(payment => (payment.created_at, payment.id[..])),
     decisions.rulings(decided),
-    left_out_orders,
+    left_out,
   )
   var questions = match_all(edit books, evidence)
   if evidence.is_complete { edges.ask(edit books, edit questions) }
 
-  review = verdicts.review(books, questions, evidence, in_other_currencies, decided, unit)
-  others = Foreign(in_other_currencies, books)
-  if evidence.is_complete { others.ask(books, review.accepted, edit questions) }
+  review = verdicts.review(books, questions, evidence, left_out, decided, unit)
+  left_out_by_order = LeftOutByOrder(left_out, books)
+  if evidence.is_complete {
+    left_out_by_order.ask(books, review.accepted, edit questions)
+  }
 
   lines = bridge.lines(books, questions, review.accepted, evidence)
   is_final =
     evidence.read_at >= period.own.month.end and not lines.any(line => line.reason.is_too_recent())
-  Reconciliation { books, unit, questions, foreign: others, review, lines, is_final }
+  Reconciliation { books, unit, questions, left_out_by_order, review, lines, is_final }
 }
 
 // A partial listing may lack a match that's just as good, so then only rulings and references

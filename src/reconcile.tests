@@ -2,12 +2,14 @@ import random
 import time
 import zone { Zone }
 import ./model
-import ./months { Month }
+import ./months
 import ./outcomes { cut_short, long_after, read_at, reconciled, summary }
 import ./period { Days }
 import ./reasons { Reason }
 import ./records { Kind }
-import ./samples { cents_of, charge, day, in_euros, listed_orders, listed_payments, order, refund }
+import ./samples {
+  cents_of, charge, day, dollar_input, in_euros, listed_orders, listed_payments, order, refund,
+}
 import ./stories { Story }
 
 fn bridged(
@@ -417,20 +419,13 @@ test "a payment goes to the order that it names, in whatever order the services 
 
 // ## Against the plain model
 
-fn run_on(month: Month) -> Reconciliation {
-  run(
-    month.period, month.orders, month.payments, month.evidence, month.foreign, month.decided,
-    month.foreign_orders,
-  )
-}
-
 test "the matches, the questions and every line of the bridge agree with the model" (seed: u64) {
   for month in months.draw(seed, 50)
       + months.draw_splits(seed, 20)
       + months.draw_spread(seed, 50)
       + months.draw_decided(seed, 50)
       + months.draw_worded(seed, 50) {
-    outcome = run_on(month)
+    outcome = run(month)
     books = outcome.books
     plain = model.reconciled(month)
     expect books.entries.map(entry => Int(entry.open)) == plain.booked.map(booked => booked.open)
@@ -459,13 +454,13 @@ test "the matches, the questions and every line of the bridge agree with the mod
 
 test "no decision changes a total, and accepting changes no match" (seed: u64) {
   for month in months.draw_decided(seed, 50) {
-    books = run_on(month).books
-    undecided = run_on(Month { ..month, decided: [] }).books
+    books = run(month).books
+    undecided = run(Input { ..month, decided: [] }).books
     expect books.shop_total == undecided.shop_total
       and books.processor_total == undecided.processor_total
 
     rulings = month.decided.filter(row => not row.action.accepts)
-    unaccepted = run_on(Month { ..month, decided: rulings }).books
+    unaccepted = run(Input { ..month, decided: rulings }).books
     expect books.movements == unaccepted.movements and books.links == unaccepted.links
   }
 }
@@ -478,13 +473,13 @@ fn with_wording(payments: [Payment]) -> List<Payment> {
 
 test "an id among other words counts as if the reference were just that id" (seed: u64) {
   for month in months.draw_decided(seed, 50) {
-    worded = Month {
+    worded = Input {
       ..month,
       payments: with_wording(month.payments),
-      foreign: with_wording(month.foreign),
+      left_out: LeftOut { ..month.left_out, payments: with_wording(month.left_out.payments) },
     }
 
-    (plain, outcome) = (run_on(month), run_on(worded))
+    (plain, outcome) = (run(month), run(worded))
     expect outcome.lines == plain.lines and outcome.questions == plain.questions
     expect outcome.books.links == plain.books.links and outcome.review == plain.review
   }
@@ -493,7 +488,7 @@ test "an id among other words counts as if the reference were just that id" (see
 test "no wording changes a total" (seed: u64) {
   worded = months.draw_worded(seed, 20)
   for at, month in months.draw_decided(seed, 20) {
-    (plain, books) = (run_on(month).books, run_on(worded[at]).books)
+    (plain, books) = (run(month).books, run(worded[at]).books)
     expect books.shop_total == plain.shop_total and books.processor_total == plain.processor_total
   }
 }
@@ -509,7 +504,7 @@ test "the worded months have charges and refunds that name several orders" {
 
 test "the accepted lines come to just the amounts of the rows that are applied" (seed: u64) {
   for month in months.draw_decided(seed, 50) {
-    outcome = run_on(month)
+    outcome = run(month)
     applied = outcome.review.verdicts.filter(verdict => verdict.refusal is none)
     items =
       outcome.lines.filter(line => line.reason.category is :accepted).flat_map(line => line.items)
@@ -523,10 +518,10 @@ test "a report is final unless its month or a record's lag isn't over, and alway
   for month in months.draw(seed, 20) {
     end = month.period.own.month.end
     for read_at in [end - 1ms, end, end + month.period.lag / 2, end + month.period.lag] {
-      timed = Month { ..month, evidence: Evidence { ..month.evidence, read_at } }
+      timed = Input { ..month, evidence: Evidence { ..month.evidence, read_at } }
       is_waiting =
         model.reconciled(timed).differences.any(((why, _)) => why.title.starts_with("Too recent"))
-      is_final = run_on(timed).is_final
+      is_final = run(timed).is_final
       expect is_final == (read_at >= end and not is_waiting)
       expect is_final or read_at < end + month.period.lag
     }
@@ -591,7 +586,7 @@ fn flagged(story: Story, margin: Days, lag: Days) -> List<Line> {
       else panic("the month is in range")
     orders = listed_orders([story.sale], dates.own.window)
     payments = listed_payments(story.payments, dates.own.window)
-    lines = run(dates, orders, payments, read_at(day(99))).lines
+    lines = run(dollar_input(dates, orders, payments, read_at(day(99)))).lines
     lines.filter(line => line.reason.category.needs_person)
   })
 }

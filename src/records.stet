@@ -40,6 +40,9 @@ pub data Payment {
 pub Order is Json
 pub Payment is Json
 
+// The records in other currencies than the report's.
+pub data LeftOut { orders: List<Order> = [], payments: List<Payment> = [] }
+
 // Returns what an amount of this kind adds to a total.
 pub fn signed(kind: Kind, cents: Int) -> Int {
   match kind {

@@ -1,11 +1,11 @@
 import ./outcomes { cut_short }
 import ./records { Order, Payment }
-import ./samples { charge, day, january, order, refund }
+import ./samples { charge, day, january_books, order, refund }
 import ./very_late
 
 // With a partial listing, nothing is matched by amount and time.
 fn matched(orders: List<Order>, payments: List<Payment>) -> Ledger {
-  var books = Ledger(january(), orders, payments)
+  var books = january_books(orders, payments)
   assign_named(edit books)
   assign_refunds_by_charge(edit books)
   for kind in [Kind.charge, :refund] {

@@ -145,8 +145,8 @@ fn Page.questions(self, outcome: Reconciliation) -> List<Text> {
       var block = "  Which of these belong together, if any?\n"
       for at in question.entries { block.add(@open_entry_row(at)) }
       for at in question.movements { block.add(@open_movement_row(at)) }
-      for payment in outcome.foreign.payments_for(@books, question) {
-        block.add(@foreign_row(payment))
+      for payment in outcome.left_out_by_order.payments_for(@books, question) {
+        block.add(@left_out_row(payment))
       }
 
       block
@@ -195,7 +195,7 @@ fn Page.open_movement_row(self, at: Size) -> Text {
   @movement_row(movement, movement.open, @part_note(movement.open, movement.payment.amount_cents))
 }
 
-fn Page.foreign_row(self, payment: Payment) -> Text {
+fn Page.left_out_row(self, payment: Payment) -> Text {
   cents = payment.amount_cents
   page = Page { ..self, unit: money.unit_of(payment.currency) }
   page.movement_row(

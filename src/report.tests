@@ -228,10 +228,7 @@ test "each line of the bridge is the count and the sum of records that the repor
   for month in months.draw(seed, 20)
       + months.draw_decided(seed, 20)
       + months.draw_worded(seed, 20) {
-    outcome = reconcile.run(
-      month.period, month.orders, month.payments, month.evidence, month.foreign, month.decided,
-      month.foreign_orders,
-    )
+    outcome = reconcile.run(month)
     text = sections(outcome, Zone.new_utc())
     rows = rows_of(text)
     (_, some(ending)) = text.cut_text("\nBRIDGE\n") else panic("every report has a bridge")

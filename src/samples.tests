@@ -2,9 +2,12 @@
 import time
 import zone
 import ./decisions { Decision }
+import ./ledger { Ledger }
 import ./money { Amount }
 import ./period { Period, Span }
-import ./records { Cents, Order, Payment, Refund }
+import ./reasons { Evidence }
+import ./reconcile { Input }
+import ./records { Cents, LeftOut, Order, Payment, Refund }
 
 // January in UTC, with a margin of a week and a lag of three days.
 pub fn january() -> Period {
@@ -48,6 +51,28 @@ pub fn in_currency(code: Str, take payment: Payment) -> Payment {
 
 pub fn in_euros(take payment: Payment) -> Payment { in_currency("EUR", payment) }
 
+// Payments in any other currency are left out, and nothing is decided.
+pub fn dollar_input(
+  period: Period,
+  orders: [Order],
+  payments: [Payment],
+  evidence: Evidence,
+) -> Input {
+  Input {
+    period,
+    unit: :hundredth,
+    orders,
+    payments: payments.filter(payment => payment.currency == "USD"),
+    left_out: LeftOut { payments: payments.filter(payment => payment.currency != "USD") },
+    decided: [],
+    evidence,
+  }
+}
+
+pub fn january_books(orders: [Order], payments: [Payment]) -> Ledger {
+  Ledger(january(), orders, payments, Map(), LeftOut {})
+}
+
 // These return what each service would list for a span of time.
 pub fn listed_orders(orders: [Order], span: Span) -> List<Order> {
   orders.filter(
@@ -68,9 +93,8 @@ pub const decisions_header = "month,action,order,payment,amount,note\n"
 
 // Returns rows for January, from texts such as "match,A,p,,".
 pub fn decided(rows: [Str]) -> List<Decision> {
-  decisions.parse(decisions_header + rows.map(row => "2027-01,{row}\n").join("")) catch _ {
-    panic("the rows should be well formed")
-  }
+  file = decisions_header + rows.map(row => "2027-01,{row}\n").join("")
+  decisions.parse(file, :hundredth) catch _ { panic("the rows should be well formed") }
 }
 
 // These are for a row's amount in dollars.

@@ -3,13 +3,10 @@ import tasks
 import web
 import ./listing { Listing }
 import ./period { Span }
-import ./records { Order, Payment }
+import ./records { LeftOut, Order, Payment }
 
 pub type Services { shop: web.Client, processor: web.Client }
 pub data Listings { orders: Listing<Order>, payments: Listing<Payment> }
-
-// The records in other currencies than the report's.
-pub data LeftOut { orders: List<Order> = [], payments: List<Payment> = [] }
 
 pub fn from_env() -> Services {
   Services {
@@ -69,22 +66,4 @@ pub fn Listings.keep_currency(edit self, code: Str) -> LeftOut {
   @orders.records.retain(order => order.currency.equals_no_case_ascii(code))
   @payments.records.retain(payment => payment.currency.equals_no_case_ascii(code))
   left_out
-}
-
-// Returns a sentence for each currency with an order placed or a payment made in the month.
-pub fn LeftOut.sentences(self, month: Span) -> List<Text> {
-  var orders = Map<Text, Int>(), payments = Map<Text, Int>()
-  for order in @orders {
-    if month.has(order.placed_at) { orders.increment(order.currency.upper_ascii()) }
-  }
-
-  for payment in @payments {
-    if month.has(payment.created_at) { payments.increment(payment.currency.upper_ascii()) }
-  }
-
-  Set.of(orders.keys() + payments.keys()).keys().sorted().map(code => {
-    placed = (orders.get(code) else 0).with_noun("order")
-    made = (payments.get(code) else 0).with_noun("payment")
-    "Left out: {placed} and {made} in {code}."
-  })
 }

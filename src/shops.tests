@@ -4,11 +4,11 @@ import random { Rng }
 import time { YearMonth }
 import zone { Zone }
 import ./decisions { Decision }
+import ./outcomes { read_at }
 import ./period { Days }
-import ./reasons { Evidence }
-import ./reconcile { Reconciliation }
+import ./reconcile { Input, Reconciliation }
 import ./records { Kind, Order, Payment, Refund }
-import ./samples { charge, day, listed_orders, listed_payments, order, refund }
+import ./samples { charge, day, dollar_input, listed_orders, listed_payments, order, refund }
 
 data Shop {
   lag: Days,
@@ -65,13 +65,10 @@ fn Shop.pay_on_time(
 // Each report gets just what the services would list for it.
 fn Shop.report(self, month: YearMonth) -> Reconciliation {
   dates = period.of_month(month, Zone.new_utc(), @margin, @lag) else panic("the month is in range")
-  reconcile.run(
-    dates,
-    listed_orders(@orders, dates.own.window),
-    listed_payments(@payments, dates.own.window),
-    Evidence { is_complete: true, read_at: day(200) },
-    decided: @decided,
-  )
+  orders = listed_orders(@orders, dates.own.window)
+  payments = listed_payments(@payments, dates.own.window)
+  input = dollar_input(dates, orders, payments, read_at(day(200)))
+  reconcile.run(Input { ..input, decided: @decided })
 }
 
 fn Shop.reports(self) -> List<Reconciliation> {

@@ -5,7 +5,7 @@ import ./ledger { Accepted, Entry, Ledger, Movement }
 import ./money { Unit }
 import ./questions { Asked, Question }
 import ./reasons { Evidence, Reason }
-import ./records { Kind, Payment }
+import ./records { Kind, LeftOut }
 
 // Why a row isn't applied.
 pub type Refusal =
@@ -98,7 +98,7 @@ pub fn review(
   books: Ledger,
   questions: [Question],
   evidence: Evidence,
-  left_out: [Payment],
+  left_out: LeftOut,
   rows: [Decision],
   unit: Unit,
 ) -> Review {
@@ -115,7 +115,7 @@ pub fn review(
   if rows.is_empty() { return Review {} }
 
   leftovers = Leftovers(books, questions, evidence, unit)
-  left_out_ids = Set.of(left_out.map(payment => "{payment.id}"))
+  left_out_ids = Set.of(left_out.payments.map(payment => "{payment.id}"))
   var verdicts = List<Verdict>(), accepted = Accepted {}
   for row in rows {
     invariant is_as_written(accepted, books, rows, unit)

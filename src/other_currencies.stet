@@ -1,11 +1,12 @@
 // Payments in another currency. They pay for nothing and count in no total, but whatever is still
 // owed on an order that one of them counts for goes to a person.
 import ./ledger { Accepted, Entry, Ledger }
+import ./period { Span }
 import ./questions { Asked, Question }
-import ./records { Kind, Order, Payment }
+import ./records { Kind, LeftOut, Order, Payment }
 
-// The payments that count for an order, by its id and their kind.
-pub data Foreign { by_key: Map<(Text, Kind), List<Payment>> }
+// The left-out payments that count for an order, by its id and their kind.
+pub data LeftOutByOrder { by_key: Map<(Text, Kind), List<Payment>> }
 
 spec fn follows(refund: Payment, charge: Payment) -> Bool {
   refund.kind is :refund
@@ -16,19 +17,19 @@ spec fn follows(refund: Payment, charge: Payment) -> Bool {
 
 // A payment counts for each order that it names. A refund with no reference counts for the order
 // that its charge went to or, if that's left out too, for each that its charge names.
-pub spec fn is_for(payment: Payment, entry: Entry, books: Ledger, left_out: [Payment]) -> Bool {
+pub spec fn is_for(payment: Payment, entry: Entry, books: Ledger, left_out: LeftOut) -> Bool {
   order = books.orders.get(entry.order) else return false
   payment.kind == entry.kind
     and (payment.names(order.id, books.listed_ids)
       or (any charge in books.movements {
         follows(payment, charge.payment) and charge.owner?.order == entry.order
       })
-      or any charge in left_out {
+      or any charge in left_out.payments {
         follows(payment, charge) and charge.names(order.id, books.listed_ids)
       })
 }
 
-pub spec fn Foreign.has_any_for(self, entry: Entry, orders: [Order]) -> Bool {
+pub spec fn LeftOutByOrder.has_any_for(self, entry: Entry, orders: [Order]) -> Bool {
   entry.order < orders.size and @by_key.has((orders[entry.order].id, entry.kind))
 }
 
@@ -58,15 +59,16 @@ spec fn has_named(
 }
 
 // The books have to be matched by now, since refunds follow their charges.
-pub fn Foreign.new(payments: [Payment], books: Ledger) -> Foreign {
-  claim every payment in payments {
+pub fn LeftOutByOrder.new(left_out: LeftOut, books: Ledger) -> LeftOutByOrder {
+  claim every payment in left_out.payments {
     every entry: Entry {
-      if is_for(payment, entry, books, payments) { result.has_any_for(entry, books.orders) }
+      if is_for(payment, entry, books, left_out) { result.has_any_for(entry, books.orders) }
     }
   }
 
+  payments = left_out.payments
   var by_key = Map<(Text, Kind), List<Payment>>()
-  if payments.is_empty() { return Foreign { by_key } }
+  if payments.is_empty() { return LeftOutByOrder { by_key } }
 
   unnamed = payments
     .filter(payment => payment.kind is :refund and payment.trimmed_reference() is none)
@@ -108,12 +110,12 @@ pub fn Foreign.new(payments: [Payment], books: Ledger) -> Foreign {
     }
   }
 
-  Foreign { by_key }
+  LeftOutByOrder { by_key }
 }
 
 // Adds a question for each order's sale, or its refunds, that are named, still open, not accepted
 // and in none.
-pub fn Foreign.ask(self, books: Ledger, accepted: Accepted, edit questions: List<Question>) {
+pub fn LeftOutByOrder.ask(self, books: Ledger, accepted: Accepted, edit questions: List<Question>) {
   claim every at, entry in books.entries {
     if entry.open > 0 and not accepted.entries.has(at) and @has_any_for(entry, books.orders) {
       any question in questions { question.entries.has(at) }
@@ -155,7 +157,7 @@ pub fn Foreign.ask(self, books: Ledger, accepted: Accepted, edit questions: List
 }
 
 // Returns the payments to show with a question, each once.
-pub fn Foreign.payments_for(self, books: Ledger, question: Question) -> List<Payment> {
+pub fn LeftOutByOrder.payments_for(self, books: Ledger, question: Question) -> List<Payment> {
   var found = Map<Text, Payment>()
   for key in Set.of(question.entries.map(at => key_of(books, at))) {
     payments = @by_key.get(key) else continue
@@ -169,4 +171,22 @@ pub fn Foreign.payments_for(self, books: Ledger, question: Question) -> List<Pay
 
 fn key_of(books: Ledger, entry: Size) -> (Text, Kind) {
   (books.orders[books.entries[entry].order].id, books.entries[entry].kind)
+}
+
+// Returns a sentence for each currency with an order placed or a payment made in the month.
+pub fn sentences(left_out: LeftOut, month: Span) -> List<Text> {
+  var orders = Map<Text, Int>(), payments = Map<Text, Int>()
+  for order in left_out.orders {
+    if month.has(order.placed_at) { orders.increment(order.currency.upper_ascii()) }
+  }
+
+  for payment in left_out.payments {
+    if month.has(payment.created_at) { payments.increment(payment.currency.upper_ascii()) }
+  }
+
+  Set.of(orders.keys() + payments.keys()).keys().sorted().map(code => {
+    placed = (orders.get(code) else 0).with_noun("order")
+    made = (payments.get(code) else 0).with_noun("payment")
+    "Left out: {placed} and {made} in {code}."
+  })
 }
