@@ -4,20 +4,18 @@
 // their tokens.
 import cli
 import io
-import printf
 import system
 import time
 import tzdata
 import web
 import ./decisions { Decision }
-import ./money { Unit }
-import ./other_currencies
+import ./money { Currency }
 import ./period { Days, Period }
 import ./reasons { Evidence }
 import ./reconcile { Input, Reconciliation }
 import ./records { LeftOut }
 import ./report
-import ./services { Listings }
+import ./services { Listings, Services }
 
 // Both services are only ever read.
 claim never uses network except [web.Client.get_json]
@@ -57,6 +55,9 @@ type Stop { exit: Exit, message: Text }
 
 fn stop(exit: Exit, message: Str) -> Stop { Stop { exit, message } }
 
+// What the options and the settings come to, once they're known to be good.
+data Setup { period: Period, apis: Services, decided: List<Decision>, settings: report.Settings }
+
 fn main() -> u8 {
   options = cli.read<Options>("reconcile") catch e { return cli.report(e) }
   exit = run(options) catch e {
@@ -68,82 +69,61 @@ fn main() -> u8 {
 
 fn run(options: Options) -> Exit {
   // The report on a listing that was cut short calls nothing unpaid.
-  claim before report.sections(shown, _, _) {
-    last services.Services.read returned listed
-      and (listed.is_whole() or every line in shown.lines { line.reason.category is not :mismatch })
+  claim before report.whole(shown, _, _, _) {
+    last Services.read returned listed
+      and (listed.is_whole() or every line in shown.lines {
+        line.reason is not :unpaid and line.reason.category is not :mismatch
+      })
   }
 
   // The month only passes as explained if both listings are whole, and no line or row needs a
   // person.
   claim if succeeds and result is :explained {
-    (last services.Services.read returned listed and listed.is_whole())
-      and (last explain returned explained and not explained.needs_person())
+    (last Services.read returned listed and listed.is_whole())
+      and (last reconcile.run returned explained and not explained.needs_person())
   }
 
   // Nor does it pass before it's over, or while a record in it is waiting for its other side.
   claim if succeeds and result is :explained {
-    last explain(_, _, span, began, _, _) returned explained
-      and began >= span.own.month.end
+    last reconcile.run(given) returned explained
+      and given.evidence.read_at >= given.period.own.month.end
       and explained.books.is_answered(explained.review.accepted)
   }
 
-  local = tzdata.load(options.zone) else fail stop(:bad_usage, "--zone isn't a known time zone")
-  dates = period.of_month(options.month, local, options.margin, options.lag)
-    else fail stop(:bad_usage, "the month's margins are outside the calendar")
-  apis = services.from_env() catch e { fail stop(:bad_usage, "{e}") }
-  chosen_unit = money.unit_of(options.currency else "")
-  decided: List<Decision> = if options.decisions is some(file) {
-    read_decisions(file, chosen_unit)
-  } else {
-    []
-  }
-
-  read_at = Clock.now()
-  var listings = apis.read(dates.own.window)
+  setup = set_up(options)
+  listings = read_listings(setup)
   warnings = listings.warnings()
-  if listings.orders.page_count == 0 or listings.payments.page_count == 0 {
-    fail stop(:no_report, warnings.join("; "))
-  }
-
-  currency = choose_currency(listings.currencies(), options.currency, warnings.is_empty())
-  left_out = if currency is some(code) { listings.keep_currency(code) } else { LeftOut {} }
-  unit = if currency is some(code) { money.unit_of(code) } else { chosen_unit }
-  outcome = explain(listings, left_out, dates, read_at, decided, unit)
-
-  run_again = if outcome.is_final {
-    none
-  } else {
-    local.format("%F %H:%M", dates.own.month.end + dates.lag)
-  }
-
-  text = heading(
-    options,
-    currency,
-    other_currencies.sentences(left_out, dates.own.month),
-    warnings,
-    read_at < dates.own.window.end,
-    run_again,
-  ) + report.sections(outcome, local, has_decisions: options.decisions is not none)
-  io.write_stdout(text) catch e { fail stop(:no_report, "the report was lost: {e}") }
-
-  if not warnings.is_empty() { fail stop(:cut_short, warnings.join("; ")) }
-  if outcome.needs_person() {
-    :needs_person
-  } else if outcome.is_final {
-    :explained
-  } else {
-    :not_final
-  }
+  currency = choose_currency(listings, options.currency)
+  input = input_of(listings, currency, setup.period, take setup.decided)
+  outcome = reconcile.run(input)
+  print(report.whole(outcome, input, warnings, setup.settings))
+  exit_for(outcome, warnings)
 }
 
-fn read_decisions(file: cli.File, unit: Unit) -> List<Decision> {
+fn set_up(options: Options) -> Setup {
+  claim if succeeds { decisions.are_distinct(result.decided) }
+
+  Options { month, zone, lag, margin, .. } = options
+  local = tzdata.load(zone) else fail stop(:bad_usage, "--zone isn't a known time zone")
+  dates = period.of_month(month, local, margin, lag)
+    else fail stop(:bad_usage, "the month's margins are outside the calendar")
+  apis = services.from_env() catch e { fail stop(:bad_usage, "{e}") }
+  decided = read_decisions(options)
+  has_decisions = options.decisions is not none
+  settings = report.Settings { zone, local, margin, lag, has_decisions }
+  Setup { period: dates, apis, decided, settings }
+}
+
+// The file is checked before a service is asked, so only --currency can allow it a third decimal.
+fn read_decisions(options: Options) -> List<Decision> {
   claim if succeeds { decisions.are_distinct(result) }
 
+  file = options.decisions else return []
   contents = io.read(file.path()) catch e {
     fail stop(:bad_usage, "the decisions can't be read: {e}")
   }
 
-  decisions.parse(contents, unit) catch e {
+  decisions.parse(contents, money.unit_of(options.currency else "")) catch e {
     for fault in e.faults {
       Log.line("reconcile: line {fault.line}: {system.unquoted_line(fault.why)}")
     }
@@ -152,29 +132,24 @@ fn read_decisions(file: cli.File, unit: Unit) -> List<Decision> {
   }
 }
 
-fn explain(
-  listings: Listings,
-  left_out: LeftOut,
-  dates: Period,
-  read_at: Moment,
-  decided: [Decision],
-  unit: Unit,
-) -> Reconciliation {
-  proved require decisions.are_distinct(decided)
-  claim if listings.payments.cut_short is not none or listings.orders.cut_short is not none {
-    every line in result.lines {
-      line.reason is not :unpaid and line.reason.category is not :mismatch
-    }
+fn read_listings(setup: Setup) -> Listings {
+  listings = setup.apis.read(setup.period.own.window)
+  if listings.orders.page_count == 0 or listings.payments.page_count == 0 {
+    fail stop(:no_report, listings.warnings().join("; "))
   }
 
-  evidence = Evidence { is_complete: listings.warnings().is_empty(), read_at }
-  (orders, payments) = (listings.orders.records, listings.payments.records)
-  reconcile.run(Input { period: dates, unit, orders, payments, left_out, decided, evidence })
+  listings
+}
+
+// A month with no records still has the decimals of --currency.
+fn choose_currency(listings: Listings, chosen: Text?) -> Currency {
+  code = choose_code(listings.currencies(), chosen, listings.warnings().is_empty())
+  Currency { code, unit: money.unit_of(code else chosen else "") }
 }
 
 // Returns none if there are no records. A mistyped code is refused, since it would leave nothing,
 // and nothing reconciles perfectly. But only whole listings can show that a code is mistyped.
-fn choose_currency(listed: [Text], chosen: Text?, is_whole: Bool) -> Text? {
+fn choose_code(listed: [Text], chosen: Text?, is_whole: Bool) -> Text? {
   if listed.is_empty() { return none }
   if chosen is some(code) and (listed.has(code.upper_ascii()) or not is_whole) {
     return code.upper_ascii()
@@ -184,33 +159,34 @@ fn choose_currency(listed: [Text], chosen: Text?, is_whole: Bool) -> Text? {
   fail stop(:bad_usage, "choose one of the listed currencies with --currency: {listed.join(", ")}")
 }
 
-fn heading(
-  options: Options,
-  currency: Text?,
-  left_out: [Text],
-  warnings: [Text],
-  is_early: Bool,
-  run_again: Text?,
-) -> Text {
-  unit = currency.map(code => ", in {code}") else ""
-  margin = options.margin.with_noun("day", "days")
-  lag = options.lag.with_noun("day", "days")
-  var lines: List<Text> = [
-    "Orders against payments for {options.month} ({options.zone}){unit}",
-    "Read with a margin of {margin}, allowing a lag of {lag}.",
-  ]
-  lines.extend(left_out)
-  if is_early {
-    lines.push("The time that's read isn't over yet, so more records may come.")
-  }
+fn input_of(
+  take listings: Listings,
+  currency: Currency,
+  dates: Period,
+  take decided: List<Decision>,
+) -> Input {
+  claim result.evidence.is_complete == (old listings).is_whole()
 
-  if run_again is some(when) { lines.push("NOT FINAL: run this month again after {when}.") }
-  for warning in warnings { lines.push("WARNING: {warning}") }
-  if not warnings.is_empty() {
-    lines.push(
-      "The totals are partial, only references are matched, and nothing is called missing."
-    )
+  evidence = Evidence { is_complete: listings.warnings().is_empty(), read_at: listings.read_at }
+  left_out = if currency.code is some(code) { listings.keep_currency(code) } else { LeftOut {} }
+  Input {
+    period: dates,
+    currency,
+    orders: take listings.orders.records,
+    payments: take listings.payments.records,
+    left_out,
+    decided,
+    evidence,
   }
+}
 
-  lines.map(line => "{printf.replace_control_chars(line)}\n").join("") + "\n"
+fn print(text: Str) {
+  io.write_stdout(text) catch e { fail stop(:no_report, "the report was lost: {e}") }
+}
+
+// A partial report ends with its warnings on standard error too.
+fn exit_for(outcome: Reconciliation, warnings: [Text]) -> Exit {
+  if not warnings.is_empty() { fail stop(:cut_short, warnings.join("; ")) }
+  if outcome.needs_person() { return :needs_person }
+  if outcome.is_final { :explained } else { :not_final }
 }

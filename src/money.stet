@@ -16,6 +16,9 @@ pub fn unit_of(currency: Str) -> Unit {
   }
 }
 
+// A report's currency. It has no code if neither service lists anything.
+pub data Currency { code: Text?, unit: Unit }
+
 type Hundredths = Decimal(2)
 type Thousandths = Decimal(3)
 

@@ -4,7 +4,7 @@ import ./bridge { Line }
 import ./decisions { Decision }
 import ./edges
 import ./ledger { Ledger, net_receipts, net_sales }
-import ./money { Unit }
+import ./money { Currency, Unit }
 import ./other_currencies { LeftOutByOrder }
 import ./period { Period }
 import ./questions { Question, spares_rulings }
@@ -17,8 +17,8 @@ import ./very_late
 // All that a month is reconciled from.
 pub data Input {
   period: Period,
-  unit: Unit,
-  orders: List<Order>,      // in the report's currency
+  currency: Currency,
+  orders: List<Order>,      // in that currency
   payments: List<Payment>,  // likewise
   left_out: LeftOut,
   decided: List<Decision>,
@@ -176,7 +176,9 @@ pub fn run(input: Input) -> Reconciliation {
   }
 
   // What's on an accepted line is just what a row asks for, and it's on no other line.
-  claim verdicts.is_as_written(result.review.accepted, result.books, input.decided, input.unit)
+  claim verdicts.is_as_written(
+    result.review.accepted, result.books, input.decided, input.currency.unit,
+  )
   claim verdicts.is_past_doubt(
     result.review.accepted, result.books, result.questions, input.evidence,
   )
@@ -184,7 +186,7 @@ pub fn run(input: Input) -> Reconciliation {
     every item in line.items { item.is_accepted_as(result.review.accepted) }
   }
 
-  Input { period, unit, orders, payments, left_out, decided, evidence } = input
+  Input { period, currency, orders, payments, left_out, decided, evidence } = input
 
   // Sorting keeps the order in which the services list things out of the report.
   var books = Ledger(
@@ -197,7 +199,7 @@ pub fn run(input: Input) -> Reconciliation {
   var questions = match_all(edit books, evidence)
   if evidence.is_complete { edges.ask(edit books, edit questions) }
 
-  review = verdicts.review(books, questions, evidence, left_out, decided, unit)
+  review = verdicts.review(books, questions, evidence, left_out, decided, currency.unit)
   left_out_by_order = LeftOutByOrder(left_out, books)
   if evidence.is_complete {
     left_out_by_order.ask(books, review.accepted, edit questions)
@@ -206,7 +208,15 @@ pub fn run(input: Input) -> Reconciliation {
   lines = bridge.lines(books, questions, review.accepted, evidence)
   is_final =
     evidence.read_at >= period.own.month.end and not lines.any(line => line.reason.is_too_recent())
-  Reconciliation { books, unit, questions, left_out_by_order, review, lines, is_final }
+  Reconciliation {
+    books,
+    unit: currency.unit,
+    questions,
+    left_out_by_order,
+    review,
+    lines,
+    is_final,
+  }
 }
 
 // A partial listing may lack a match that's just as good, so then only rulings and references

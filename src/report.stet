@@ -4,16 +4,75 @@ import zone { Zone }
 import ./bridge { Item, Line }
 import ./ledger { Basis, Entry, Ledger, Movement }
 import ./money { Unit }
+import ./other_currencies
+import ./period { Days }
 import ./reasons { Category }
-import ./reconcile { Reconciliation }
+import ./reconcile { Input, Reconciliation }
 import ./records { Payment }
 import ./verdicts { Refusal, Verdict }
 
 const amount_width = 15
 const title_width = 62
 
+// What a report shows of the options that it was run with.
+pub data Settings {
+  zone: Text,  // as it was typed
+  local: Zone,
+  margin: Days,
+  lag: Days,
+  has_decisions: Bool,
+}
+
+// `warnings` has a sentence for each listing that was cut short.
+pub fn whole(outcome: Reconciliation, input: Input, warnings: [Text], settings: Settings) -> Text {
+  lines = scope_lines(input, settings) + caution_lines(outcome, input, warnings, settings.local)
+  heading = lines.map(line => "{printf.replace_control_chars(line)}\n").join("")
+  heading + "\n" + sections(outcome, settings.local, settings.has_decisions)
+}
+
+// The heading begins with what the report covers.
+fn scope_lines(input: Input, settings: Settings) -> List<Text> {
+  in_currency = input.currency.code.map(code => ", in {code}") else ""
+  margin = settings.margin.with_noun("day", "days")
+  lag = settings.lag.with_noun("day", "days")
+  var lines: List<Text> = [
+    "Orders against payments for {input.period.name} ({settings.zone}){in_currency}",
+    "Read with a margin of {margin}, allowing a lag of {lag}.",
+  ]
+  lines.append(other_currencies.sentences(input.left_out, input.period.own.month))
+  lines
+}
+
+// It goes on with any reason not to rely on the report yet.
+fn caution_lines(
+  outcome: Reconciliation,
+  input: Input,
+  warnings: [Text],
+  local: Zone,
+) -> List<Text> {
+  dates = input.period
+  var lines = List<Text>()
+  if input.evidence.read_at < dates.own.window.end {
+    lines.push("The time that's read isn't over yet, so more records may come.")
+  }
+
+  if not outcome.is_final {
+    when = local.format("%F %H:%M", dates.own.month.end + dates.lag)
+    lines.push("NOT FINAL: run this month again after {when}.")
+  }
+
+  for warning in warnings { lines.push("WARNING: {warning}") }
+  if not warnings.is_empty() {
+    lines.push(
+      "The totals are partial, only references are matched, and nothing is called missing."
+    )
+  }
+
+  lines
+}
+
 // Returns every section of the report, with times as they were in `local`.
-pub fn sections(outcome: Reconciliation, local: Zone, has_decisions: Bool = false) -> Text {
+fn sections(outcome: Reconciliation, local: Zone, has_decisions: Bool) -> Text {
   page = Page { books: outcome.books, local, unit: outcome.unit }
   var texts: List<Text> = [
     section("MATCHED", page.groups()),

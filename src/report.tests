@@ -5,7 +5,7 @@ import ./records { Kind, Order, Payment }
 import ./samples { charge, day, in_euros, order, refund }
 
 fn shown(orders: [Order], payments: [Payment]) -> Text {
-  sections(reconciled(orders, payments), Zone.new_utc())
+  sections(reconciled(orders, payments), Zone.new_utc(), has_decisions: false)
 }
 
 test "a month with something in every section" {
@@ -229,7 +229,7 @@ test "each line of the bridge is the count and the sum of records that the repor
       + months.draw_decided(seed, 20)
       + months.draw_worded(seed, 20) {
     outcome = reconcile.run(month)
-    text = sections(outcome, Zone.new_utc())
+    text = sections(outcome, Zone.new_utc(), has_decisions: false)
     rows = rows_of(text)
     (_, some(ending)) = text.cut_text("\nBRIDGE\n") else panic("every report has a bridge")
     bridge_rows = ending.lines().map(line => line.words().list().join(" "))

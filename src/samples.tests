@@ -3,7 +3,7 @@ import time
 import zone
 import ./decisions { Decision }
 import ./ledger { Ledger }
-import ./money { Amount }
+import ./money { Amount, Currency }
 import ./period { Period, Span }
 import ./reasons { Evidence }
 import ./reconcile { Input }
@@ -60,7 +60,7 @@ pub fn dollar_input(
 ) -> Input {
   Input {
     period,
-    unit: :hundredth,
+    currency: Currency { code: "USD", unit: :hundredth },
     orders,
     payments: payments.filter(payment => payment.currency == "USD"),
     left_out: LeftOut { payments: payments.filter(payment => payment.currency != "USD") },

@@ -6,7 +6,12 @@ import ./period { Span }
 import ./records { LeftOut, Order, Payment }
 
 pub type Services { shop: web.Client, processor: web.Client }
-pub data Listings { orders: Listing<Order>, payments: Listing<Payment> }
+
+pub data Listings {
+  orders: Listing<Order>,
+  payments: Listing<Payment>,
+  read_at: Moment,  // when the reading began
+}
 
 pub fn from_env() -> Services {
   Services {
@@ -28,11 +33,12 @@ fn patient(take api: web.Client) -> web.Client {
 }
 
 pub fn Services.read(self, window: Span) -> Listings {
+  read_at = Clock.now()
   (orders, payments) = tasks.all(
     () => listing.read<Order>(@shop, "/orders", window, order => order.id),
     () => listing.read<Payment>(@processor, "/payments", window, payment => payment.id),
   )
-  Listings { orders, payments }
+  Listings { orders, payments, read_at }
 }
 
 pub spec fn Listings.is_whole(self) -> Bool {
