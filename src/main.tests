@@ -9,7 +9,7 @@ import server/scenarios {
 import ./months
 import ./records { Kind, Order, Payment }
 import ./samples {
-  cents_of, charge, day, decisions_header, in_currency, listed_orders, listed_payments, on, order,
+  cents_of, charge, day, decisions_file, in_currency, listed_orders, listed_payments, on, order,
   refund,
 }
 
@@ -60,25 +60,19 @@ fn moment_at(request: PeerRequest, name: Str) -> Moment {
   time.parse(request.query.get(name) else "") else panic("{name} should be a time")
 }
 
-// Every order here is paid, and it takes both margins to see that.
-fn paid_month() -> Fakes {
-  Fakes {
-    orders: [
-      order("A", day(0), 1000),
-      order("B", day(5), 2000, [(day(9), 500)]),
-      order("C", day(31) + 11h, 4000),
-    ],
-    payments: [
-      charge("a", day(1), 1000, "A", fee: 30),
-      charge("b1", day(5), 1200),
-      charge("b2", day(5), 800),
-      refund("b3", day(10), 500, of: "b1"),
-      charge("c", day(32) - 11h, 4000, "C"),
-    ],
-  }
-}
+with Peers = Fakes {}
 
-with Peers = paid_month()
+// Every order here is paid, and it takes both margins to see that.
+fn add_paid_january() {
+  Peers.add(order("A", day(0), 1000))
+  Peers.add(order("B", day(5), 2000, [(day(9), 500)]))
+  Peers.add(order("C", day(31) + 11h, 4000))
+  Peers.add_payment(charge("a", day(1), 1000, "A", fee: 30))
+  Peers.add_payment(charge("b1", day(5), 1200))
+  Peers.add_payment(charge("b2", day(5), 800))
+  Peers.add_payment(refund("b3", day(10), 500, of: "b1"))
+  Peers.add_payment(charge("c", day(32) - 11h, 4000, "C"))
+}
 
 fn Fakes.add(edit self, take sale: Order) { @orders.push(sale) }
 fn Fakes.add_payment(edit self, take payment: Payment) { @payments.push(payment) }
@@ -120,6 +114,7 @@ const paid_bridge: List<Text> = [
 
 test "fees and lag explain a month" {
   with_services(() => {
+    add_paid_january()
     run = run_command("2027-01")
     expect run.exit_code == 0 and run.stderr == "" and bridge_of(run) == paid_bridge
     expect run.stdout.starts_with("""
@@ -133,6 +128,7 @@ test "fees and lag explain a month" {
 
 test "the time zone decides which month a record is in" {
   with_services(() => {
+    add_paid_january()
     run = run_command("2027-01 --zone America/New_York")
     expect bridge_of(run).last() == "Processor's charges less refunds and fees 64.70"
     expect run.stdout.contains("2027-01-31 20:00           40.00  c, for C by reference")
@@ -141,6 +137,7 @@ test "the time zone decides which month a record is in" {
 
 test "a wider margin explains a charge for an older order" {
   with_services(() => {
+    add_paid_january()
     Peers.add(order("D", day(-10), 900))
     Peers.add_payment(charge("d", day(2), 900, "D"))
     expect run_command("2027-01 --margin 10").exit_code == 1
@@ -150,6 +147,7 @@ test "a wider margin explains a charge for an older order" {
 
 test "last month's order, paid in parts and then charged again, is a mismatch" {
   with_services(() => {
+    add_paid_january()
     Peers.add(order("D", day(-2), 900))
     Peers.add_payment(charge("d1", day(-2), 400, "D"))
     Peers.add_payment(charge("d2", day(-2), 500, "D"))
@@ -162,6 +160,7 @@ test "last month's order, paid in parts and then charged again, is a mismatch" {
 // The default margin begins on day -6.
 test "an order that was paid just before the margin, and then charged again, is a mismatch" {
   with_services(() => {
+    add_paid_january()
     Peers.add(order("D", day(-6), 900))
     Peers.add_payment(charge("d", day(-7), 900, "D"))
     Peers.add_payment(charge("again", day(5), 900, "D"))
@@ -172,6 +171,7 @@ test "an order that was paid just before the margin, and then charged again, is 
 
 test "a refund that never went out isn't covered by one that was issued before the margin" {
   with_services(() => {
+    add_paid_january()
     Peers.add(order("D", day(-20), 900, [(day(-7), 300), (day(20), 300)]))
     Peers.add_payment(refund("d", day(-6), 300, "D"))
     run = run_command("2027-01")
@@ -182,6 +182,7 @@ test "a refund that never went out isn't covered by one that was issued before t
 
 test "an unpaid order needs a person" {
   with_services(() => {
+    add_paid_january()
     Peers.add(order("D", day(20), 900))
     run = run_command("2027-01")
     expect run.exit_code == 1 and bridge_of(run).has("Unpaid orders (1) -9.00")
@@ -190,6 +191,7 @@ test "an unpaid order needs a person" {
 
 test "a tie needs a person, even if it's the only trouble and its lines cancel out" {
   with_services(() => {
+    add_paid_january()
     for id in ["D", "E"] {
       Peers.add(order(id, day(20), 900))
       Peers.add_payment(charge("for {id}", day(20), 900))
@@ -204,6 +206,7 @@ test "a tie needs a person, even if it's the only trouble and its lines cancel o
 // Either d1 and d2 paid D, or d2 and e paid E. Each step is just the lag.
 test "a tie between parts is seen, however far into the margin it reaches" {
   with_services(() => {
+    add_paid_january()
     (first, step) = each((day(1), -72h), (day(31), 72h))
     Peers.add_payment(charge("d1", first, 610))
     Peers.add(order("D", first + step, 910))
@@ -217,6 +220,7 @@ test "a tie between parts is seen, however far into the margin it reaches" {
 
 test "with no lag, only a payment at the very time of an order is matched by amount" {
   with_services(() => {
+    add_paid_january()
     delay = each(0ms, 1ms, 10m, 1h, 24h)
     Peers.add(order("D", day(20), 900))
     Peers.add_payment(charge("d", day(20) + delay, 900))
@@ -228,6 +232,7 @@ test "with no lag, only a payment at the very time of an order is matched by amo
 
 test "an order from yesterday is only lag, and the report says it's early" {
   with_services(() => {
+    add_paid_january()
     Peers.add(order("D", day(59), 900))
     run = run_command("2027-02")
     expect run.exit_code == 5 and run.stdout.contains("more records may come")
@@ -237,6 +242,7 @@ test "an order from yesterday is only lag, and the report says it's early" {
 
 test "an order isn't called unpaid because its lag ran out during the reading" {
   with_services(() => {
+    add_paid_january()
     Peers.add(order("D", Clock.now() - 72h + 10s, 900))
     Peers.reply_first("processor", FakeResponse {
       body: `{"items": [], "has_more": false}`,
@@ -249,6 +255,7 @@ test "an order isn't called unpaid because its lag ran out during the reading" {
 
 test "a page is given up on after five failures, and no sooner" {
   with_services(() => {
+    add_paid_january()
     status = each(429, 500, 502, 503, 504)
     (failures, exit_code) = each((4, 0), (5, 4))
     for _ in 0..failures { Peers.reply_first("processor", FakeResponse { status }) }
@@ -258,6 +265,7 @@ test "a page is given up on after five failures, and no sooner" {
 
 test "a redirect doesn't take a token to anyone else" {
   with_services(() => {
+    add_paid_january()
     elsewhere = "{peer_address(each("stranger", "shop"))}/payments"
     Peers.reply_first("processor", FakeResponse {
       status: each(302, 307),
@@ -270,6 +278,7 @@ test "a redirect doesn't take a token to anyone else" {
 
 test "when either listing is cut short, the report says so and has no mismatch" {
   with_services(() => {
+    add_paid_january()
     (peer, noun) = each(("processor", "payment"), ("shop", "order"))
     Peers.break_from(peer, 2)
     run = run_command("2027-01 --zone America/New_York")
@@ -281,6 +290,7 @@ test "when either listing is cut short, the report says so and has no mismatch" 
 
 test "a command that works on whole listings says that one was cut short, wherever that happens" {
   with_services(() => {
+    add_paid_january()
     Peers.add(Order { ..order("D", day(20), 900), currency: each("USD", "EUR") })
     Peers.add_payment(Payment { ..charge("d", day(20), 900), currency: each("USD", "GBP") })
     command = "2027-01 {each("", "--currency usd", "--currency EUR", "--currency GBP")}"
@@ -296,6 +306,7 @@ test "a command that works on whole listings says that one was cut short, wherev
 
 test "there's no report if a service gives nothing" {
   with_services(() => {
+    add_paid_january()
     set_peer(each("shop", "processor"), each(:status(401), :down, :stall))
     run = run_command("2027-01")
     expect run.exit_code == 4
@@ -307,6 +318,7 @@ test "there's no report if a service gives nothing" {
 
 test "whatever fails, the report is either right or says that it's partial" {
   with_services(() => {
+    add_paid_january()
     set_peer("processor", :flaky(each(0, 60)))
     run = simulate(() => run_command("2027-01"))
     expect not run.stdout.contains("Unpaid") and not run.stdout.contains("Mismatches")
@@ -321,6 +333,7 @@ test "whatever fails, the report is either right or says that it's partial" {
 
 test "two currencies are never added up" {
   with_services(() => {
+    add_paid_january()
     Peers.add(Order { ..order("D", day(20), 900), currency: "eur" })
     refused = run_command(each("2027-01", "2027-01 --currency USE"))
     expect refused.exit_code == 2 and refused.stderr.contains("--currency: EUR, USD")
@@ -330,6 +343,7 @@ test "two currencies are never added up" {
 
 test "a currency that's only on a page that wasn't read isn't called a wrong option" {
   with_services(() => {
+    add_paid_january()
     Peers.add(Order { ..order("D", day(20), 900), currency: "EUR" })
     Peers.break_from("shop", 2)
     run = run_command("2027-01 --currency EUR")
@@ -340,6 +354,7 @@ test "a currency that's only on a page that wasn't read isn't called a wrong opt
 
 test "a payment in another currency pays for nothing, even if it names an order" {
   with_services(() => {
+    add_paid_january()
     Peers.add(order("D", day(20), 900))
     (reference, line) =
       each(("D", "Sales and refunds with an undecided match"), ("", "Unpaid orders"))
@@ -351,6 +366,7 @@ test "a payment in another currency pays for nothing, even if it names an order"
 
 test "a currency in small letters is the same currency" {
   with_services(() => {
+    add_paid_january()
     Peers.add(Order { ..order("D", day(20), 900), currency: "usd" })
     Peers.add_payment(Payment { ..charge("d", day(20), 900), currency: "Usd" })
     run = run_command("2027-01")
@@ -393,7 +409,7 @@ test "a wrong argument or setting is refused" {
   })
 }
 
-// ## November 2026, which none of the records above are in
+// ## November 2026
 
 // The clock only moves by whole milliseconds, and mustn't stop just short.
 fn set_clock(to: Moment) { move_clock(Duration.from_ms(to.ms() - Clock.now().ms())) }
@@ -710,13 +726,17 @@ test "more records may come until all the time that's read is over" {
 
 // ## November, with a person's decisions
 
-// Runs November with these rows, which are for November too.
-fn deciding(rows: [Str], options: Str = "", read_at: Moment = day(7)) -> CommandResult {
-  write_file("decisions.csv", decisions_header + rows.map(row => "2026-11,{row}\n").join(""))
-  november("--decisions decisions.csv {options}", read_at)
+// Writes the decisions file, from rows that begin with their months, and returns its option.
+fn decisions_option(rows: [Text]) -> Text {
+  write_file("decisions.csv", decisions_file(rows))
+  "--decisions decisions.csv"
 }
 
-fn december() -> CommandResult { run_command("2026-12 --decisions decisions.csv") }
+// Runs November with these rows, which are for November too.
+fn deciding(rows: [Str], options: Str = "", read_at: Moment = day(7)) -> CommandResult {
+  november("{decisions_option(rows.map(row => "2026-11,{row}"))} {options}", read_at)
+}
+
 fn verdicts_of(run: CommandResult) -> List<Text> { section_of(run, "DECISIONS") }
 fn questions_of(run: CommandResult) -> List<Text> { section_of(run, "FOR A PERSON TO SETTLE") }
 
@@ -725,9 +745,6 @@ fn bridge(shop: Str, lines: List<Text>, processor: Str) -> List<Text> {
     + lines
     + ["Processor's charges less refunds and fees {processor}"]
 }
-
-// December's report would otherwise have the records that every test starts with.
-fn Fakes.clear(edit self) { self = Fakes {} }
 
 fn add_tie(refunds: [(Moment, Int)] = []) {
   Peers.add(order("A", on("11-10 12:00"), 1000, refunds))
@@ -778,12 +795,11 @@ test "a refund follows a charge that was matched by decision" {
 
 test "a match holds in the next month's run too" {
   with_services(() => {
-    Peers.clear()
     Peers.add(order("A", on("11-30 23:55"), 1000))
     Peers.add(order("B", on("12-01 00:02"), 1000))
     Peers.add_payment(charge("a", on("12-01 00:03"), 1000))
     Peers.add_payment(charge("b", on("12-01 00:04"), 1000))
-    (first, next) = (deciding(["match,A,a,,"]), december())
+    (first, next) = both_months(["2026-11,match,A,a,,"])
     expect bridge_of(first)
       == bridge("10.00", ["Ordinary lag", "Sold this month, paid after it (1) -10.00"], "0.00")
     expect bridge_of(next)
@@ -905,11 +921,10 @@ test "a cash sale isn't accepted while it's too recent" {
 
 test "refunds are only accepted in the row's own month" {
   with_services(() => {
-    Peers.clear()
     refunds = [(on("11-12 12:00"), 500), (on("11-20 12:00"), 750), (on("12-02 12:00"), 1250)]
     Peers.add(order("A", on("11-10 12:00"), 5000, refunds))
     Peers.add_payment(charge("a", on("11-10 12:00"), 5000, "A"))
-    (first, next) = (deciding(["accept-refund,A,,12.5,Store credit"]), december())
+    (first, next) = both_months(["2026-11,accept-refund,A,,12.5,Store credit"])
     expect first.exit_code == 0
       and bridge_of(first)
         == bridge("37.50", ["Accepted by a person", "Sales and refunds (2) 12.50"], "50.00")
@@ -936,9 +951,11 @@ test "another month's row is only shown if its payment is listed, and never need
   with_services(() => {
     add_paid_order()
     Peers.add_payment(charge("p", on("10-30 12:00"), 700))
-    rows = "2026-10,stray,,gone,,\n2026-10,accept-payment,,p,7,Stall\n2026-10,match,Z,p,,\n"
-    write_file("decisions.csv", decisions_header + rows)
-    run = november("--decisions decisions.csv")
+    run = november(decisions_option([
+      "2026-10,stray,,gone,,",
+      "2026-10,accept-payment,,p,7,Stall",
+      "2026-10,match,Z,p,,",
+    ]))
     expect run.exit_code == 0
       and verdicts_of(run) == [
         "line 4 NOT APPLIED (the order isn't listed in the report's currency) 2026-10 match, order Z, payment p",
@@ -955,8 +972,7 @@ test "a bad file is refused with its line, and there's no report" {
       ("2026-11,stray,A,x,,", 2),
       ("2026-11,mach,A,x,,", 2),
     )
-    write_file("decisions.csv", decisions_header + rows)
-    run = november("--decisions decisions.csv")
+    run = november(decisions_option([rows]))
     expect run.exit_code == 2
       and run.stdout == ""
       and run.stderr.contains("reconcile: line {line}: ")
@@ -973,7 +989,7 @@ test "so is a file that can't be read" {
 test "a spreadsheet's file is read, and its note is shown as it was typed" {
   with_services(() => {
     Peers.add(order("A", on("11-10 12:00"), 3000))
-    rows = decisions_header + `2026-11,accept-sale,A,,30,"Cash, at the ""Elm"" stall"` + "\n"
+    rows = decisions_file([`2026-11,accept-sale,A,,30,"Cash, at the ""Elm"" stall"`])
     write_file("decisions.csv", "\u{feff}" + rows.replace("\n", "\r\n"))
     run = november("--decisions decisions.csv")
     expect run.exit_code == 0
@@ -1157,13 +1173,12 @@ test "a charge that names orders in two currencies is left for a person" {
 // ## November and December together
 
 // Runs both months with these rows, each of which begins with its month.
-fn both_months(rows: [Str] = [], options: Str = "") -> (CommandResult, CommandResult) {
-  write_file("decisions.csv", decisions_header + rows.map(row => "{row}\n").join(""))
-  flags = "--decisions decisions.csv {options}"
+fn both_months(rows: [Text] = [], options: Str = "") -> (CommandResult, CommandResult) {
+  flags = "{decisions_option(rows)} {options}"
   (november(flags), run_command("2026-12 {flags}"))
 }
 
-fn exit_codes(rows: [Str] = []) -> List<Int> {
+fn exit_codes(rows: [Text] = []) -> List<Int> {
   (first, next) = both_months(rows)
   [first.exit_code, next.exit_code]
 }
@@ -1172,7 +1187,6 @@ const charged_twice: List<Text> = ["Mismatches", "Charged more than the order (1
 
 test "a charge at checkout with no reference, and another with one weeks later, are a mismatch" {
   with_services(() => {
-    Peers.clear()
     add_sale_of_ten(at: "11-28 12:00")
     Peers.add_payment(charge("a", on("11-28 12:01"), 1000))
     add_charge_of_ten("b", "12-20 12:00", "Order #1002")
@@ -1194,7 +1208,6 @@ test "a charge at checkout with no reference, and another with one weeks later, 
 
 test "a late charge that's the only one is matched in both months" {
   with_services(() => {
-    Peers.clear()
     add_sale_of_ten(at: "11-28 12:00")
     add_charge_of_ten("b", "12-06 12:00", "Order #1002")
     (first, next) = both_months()
@@ -1206,7 +1219,6 @@ test "a late charge that's the only one is matched in both months" {
 }
 
 fn add_refunds_of_five(sent: [(Str, Str)]) {
-  Peers.clear()
   issued = [(on("11-13 12:00"), 500), (on("11-27 12:00"), 500)]
   Peers.add(order("1002", on("11-03 12:00"), 5000, issued))
   Peers.add_payment(charge("a", on("11-03 12:00"), 5000, "1002"))
@@ -1258,7 +1270,6 @@ test "a refund that's only late needs no person" {
 test "an early charge is left for a person, and a second is a mismatch if its month reads both" {
   with_services(() => {
     (at, december_code) = each(("11-15 12:00", 0), ("11-20 12:00", 1))
-    Peers.clear()
     add_sale_of_ten(at: "11-28 12:00")
     add_charge_of_ten("a", at, "1002")
     add_charge_of_ten("b", "12-20 12:00", "1002")
@@ -1269,7 +1280,6 @@ test "an early charge is left for a person, and a second is a mismatch if its mo
 
 test "a charge that names two orders, of which each month lists one, is left for a person" {
   with_services(() => {
-    Peers.clear()
     add_sale_of_ten()
     add_sale_of_ten("1003", "12-15 12:00")
     add_charge_of_ten("a", "12-13 12:00", "Orders 1002, 1003")
@@ -1415,6 +1425,7 @@ test "another currency only moves what its payments name from a mismatch to a qu
   seed: u64,
 ) {
   with_services(() => {
+    add_paid_january()
     month = months.draw(seed, 1)[0]
     for sale in month.orders { Peers.add(sale) }
     for payment in month.payments { Peers.add_payment(payment) }
@@ -1487,11 +1498,10 @@ fn run_in(month: Input, code: Str, left_out_code: Str) -> CommandResult {
   Peers.add(Order { ..order("unpaid", day(20), 789), currency: code })
   rows = month.decided.map(row => {
     amount = if row.action.accepts { written_in(code, cents_of(row)) } else { "" }
-    "{row.month},{row.action.word},{row.order},{row.payment},{amount},Why\n"
+    "{row.month},{row.action.word},{row.order},{row.payment},{amount},Why"
   })
 
-  write_file("decisions.csv", decisions_header + rows.join(""))
-  run_command("2027-01 --currency {code} --decisions decisions.csv")
+  run_command("2027-01 --currency {code} {decisions_option(rows)}")
 }
 
 test "a month's currency changes nothing but the decimals of every figure, each by its own" (

@@ -89,11 +89,13 @@ pub fn on(text: Str) -> Moment {
   time.parse("2026-{text.replace(" ", "T")}:00Z") else panic("{text} should be a day and a time")
 }
 
-pub const decisions_header = "month,action,order,payment,amount,note\n"
+pub fn decisions_file(rows: [Text]) -> Text {
+  "month,action,order,payment,amount,note\n" + rows.map(row => "{row}\n").join("")
+}
 
 // Returns rows for January, from texts such as "match,A,p,,".
 pub fn decided(rows: [Str]) -> List<Decision> {
-  file = decisions_header + rows.map(row => "2027-01,{row}\n").join("")
+  file = decisions_file(rows.map(row => "2027-01,{row}"))
   decisions.parse(file, :hundredth) catch _ { panic("the rows should be well formed") }
 }
 
