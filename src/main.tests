@@ -1,88 +1,25 @@
-// These tests run the real main against two fake services, on a simulated network and clock. Each
-// begins on 2027-03-01.
+// The ways to run the real main against two fake services, on a simulated network and clock that
+// begins on 2027-03-01. The tests in command/ use them, and have a file for each subject.
 import json
 import random
 import server/scenarios {
-  CommandResult, FakeResponse, PeerRequest, Peers, move_clock, peer_address, run_command, set_peer,
-  write_file,
+  CommandResult, FakeResponse, Peers, move_clock, peer_address, run_command, set_peer, write_file,
+}
+import ./command/fakes {
+  Fakes, add_charge_of_ten, add_order_refunded_in_euros, add_paid_january, add_paid_order,
+  add_sale_of_ten, fail_after, page_with, paid_bridge,
+}
+import ./command/printed {
+  bridge, bridge_of, questions_of, run_again, section_of, unpaid_and_stray, verdicts_of,
 }
 import ./months
 import ./records { Kind, Order, Payment }
-import ./samples {
-  cents_of, charge, day, decisions_file, in_currency, listed_orders, listed_payments, on, order,
-  refund,
-}
+import ./samples { cents_of, charge, day, decisions_file, in_currency, on, order, refund }
 
 with scenarios
+with Peers = Fakes()
 
-// `broken` has a service and the position from which its pages fail. `first_replies` are what each
-// service says before it lists anything.
-shared type Fakes {
-  orders: List<Order> = [],
-  payments: List<Payment> = [],
-  broken: (Text, Int)? = none,
-  first_replies: Map<Text, List<FakeResponse>> = Map(),
-}
-
-Fakes is Peers {
-  fn respond(edit self, request: PeerRequest) -> FakeResponse {
-    if request.peer == "stranger" {
-      expect request.header("authorization") is none
-      return FakeResponse { status: 404 }
-    }
-
-    expect request.header("authorization") == "Bearer {request.peer}-token"
-    expect request.route == ["GET", if request.peer == "shop" { "orders" } else { "payments" }]
-
-    if @first_replies.get_or_insert(request.peer, []).pop() is some(reply) { return reply }
-
-    window = period.Span { start: moment_at(request, "from"), end: moment_at(request, "to") }
-    items = if request.peer == "shop" {
-      listed_orders(@orders, window).map(sale => json.encode(sale))
-    } else {
-      listed_payments(@payments, window).map(payment => json.encode(payment))
-    }
-
-    first = (request.query.get("cursor") else "0").to_int() else panic("the cursor is ours")
-    if @broken is some((peer, from)) and peer == request.peer and first >= from {
-      return FakeResponse { status: 500 }
-    }
-
-    page = json.object()
-      .raw_list("items", items[first..].first_items(2))
-      .put("has_more", first + 2 < items.size)
-      .put("next_cursor", "{first + 2}")
-    FakeResponse { body: page.finish() }
-  }
-}
-
-fn moment_at(request: PeerRequest, name: Str) -> Moment {
-  time.parse(request.query.get(name) else "") else panic("{name} should be a time")
-}
-
-with Peers = Fakes {}
-
-// Every order here is paid, and it takes both margins to see that.
-fn add_paid_january() {
-  Peers.add(order("A", day(0), 1000))
-  Peers.add(order("B", day(5), 2000, [(day(9), 500)]))
-  Peers.add(order("C", day(31) + 11h, 4000))
-  Peers.add_payment(charge("a", day(1), 1000, "A", fee: 30))
-  Peers.add_payment(charge("b1", day(5), 1200))
-  Peers.add_payment(charge("b2", day(5), 800))
-  Peers.add_payment(refund("b3", day(10), 500, of: "b1"))
-  Peers.add_payment(charge("c", day(32) - 11h, 4000, "C"))
-}
-
-fn Fakes.add(edit self, take sale: Order) { @orders.push(sale) }
-fn Fakes.add_payment(edit self, take payment: Payment) { @payments.push(payment) }
-fn Fakes.break_from(edit self, peer: Str, position: Int) { @broken = (peer, position) }
-
-fn Fakes.reply_first(edit self, peer: Str, take reply: FakeResponse) {
-  @first_replies.get_or_insert(peer, []).push(reply)
-}
-
-fn with_services(story: fn()) {
+pub fn with_services(story: fn()) {
   variables: [Str] = [
     "SHOP_URL={peer_address("shop")}",
     "SHOP_TOKEN=shop-token",
@@ -92,25 +29,30 @@ fn with_services(story: fn()) {
   scenarios.run(main, autostart: false, settings: variables, story)
 }
 
-// Returns the rows of one section, without their padding.
-fn section_of(run: CommandResult, title: Str) -> List<Text> {
-  (_, some(rest)) = run.stdout.cut_text("\n{title}\n") else return []
-  rows = rest.lines().filter(row => row != "")
-  end = rows.find_where(row => not row.starts_with(" ")) else rows.size
-  rows[..end].map(row => row.words().list().join(" "))
+// The clock only moves by whole milliseconds, and mustn't stop just short.
+pub fn set_clock(to: Moment) { move_clock(Duration.from_ms(to.ms() - Clock.now().ms())) }
+
+pub fn november(options: Str = "", read_at: Moment = day(7)) -> CommandResult {
+  set_clock(read_at)
+  run_command("2026-11 {options}")
 }
 
-fn bridge_of(run: CommandResult) -> List<Text> { section_of(run, "BRIDGE") }
+// Writes the decisions file, from rows that begin with their months, and returns its option.
+pub fn decisions_option(rows: [Text]) -> Text {
+  write_file("decisions.csv", decisions_file(rows))
+  "--decisions decisions.csv"
+}
 
-const paid_bridge: List<Text> = [
-  "Shop's sales less refunds 55.00",
-  "Fees",
-  "Fees on payments (1) -0.30",
-  "Ordinary lag",
-  "Sold this month, paid after it (1) -40.00",
-  "Paid this month, sold before it (1) 10.00",
-  "Processor's charges less refunds and fees 24.70",
-]
+// Runs November with these rows, which are for November too.
+pub fn deciding(rows: [Str], options: Str = "", read_at: Moment = day(7)) -> CommandResult {
+  november("{decisions_option(rows.map(row => "2026-11,{row}"))} {options}", read_at)
+}
+
+// Runs both months with these rows, each of which begins with its month.
+pub fn both_months(rows: [Text] = [], options: Str = "") -> (CommandResult, CommandResult) {
+  flags = "{decisions_option(rows)} {options}"
+  (november(flags), run_command("2026-12 {flags}"))
+}
 
 test "fees and lag explain a month" {
   with_services(() => {
@@ -409,16 +351,6 @@ test "a wrong argument or setting is refused" {
   })
 }
 
-// ## November 2026
-
-// The clock only moves by whole milliseconds, and mustn't stop just short.
-fn set_clock(to: Moment) { move_clock(Duration.from_ms(to.ms() - Clock.now().ms())) }
-
-fn november(options: Str = "", read_at: Moment = day(7)) -> CommandResult {
-  set_clock(read_at)
-  run_command("2026-11 {options}")
-}
-
 fn add_split_order() {
   Peers.add(order("C", on("11-10 12:30"), 3000))
   Peers.add_payment(charge("p", on("11-10 12:30"), 1000))
@@ -496,8 +428,6 @@ test "a split stands if the sale that has a part's amount is beyond the lag" {
   })
 }
 
-const run_again = "\nNOT FINAL: run this month again after 2026-12-04 00:00.\n"
-
 test "a month isn't final while an order from its last days is too recent to judge" {
   with_services(() => {
     Peers.add(order("A", on("11-30 12:00"), 1000))
@@ -518,11 +448,6 @@ test "a month is final as soon as it's over, if nothing in it is waiting" {
     run = november(read_at: on(each("12-01 00:00", "12-01 09:00")))
     expect run.exit_code == 0 and not run.stdout.contains("NOT FINAL")
   })
-}
-
-fn add_paid_order() {
-  Peers.add(order("A", on("11-10 12:00"), 1000))
-  Peers.add_payment(charge("a", on("11-10 12:00"), 1000))
 }
 
 test "a month that isn't over isn't final, and only an exit code of 0 changes for that" {
@@ -577,12 +502,6 @@ test "an order that a charge in another currency names goes to a person" {
       "charge 2026-11-11 12:00 18.50 b, in EUR, with reference B",
     ]
   })
-}
-
-fn add_order_refunded_in_euros() {
-  Peers.add(order("B", on("11-11 12:00"), 2000, [(on("11-12 12:00"), 2000)]))
-  Peers.add_payment(in_currency("EUR", charge("b", on("11-11 12:00"), 1850, "B")))
-  Peers.add_payment(in_currency("EUR", refund("r", on("11-12 12:00"), 1850, of: "b")))
 }
 
 test "a refund in another currency is shown with the refund of its charge's order" {
@@ -724,28 +643,6 @@ test "more records may come until all the time that's read is over" {
   })
 }
 
-// ## November, with a person's decisions
-
-// Writes the decisions file, from rows that begin with their months, and returns its option.
-fn decisions_option(rows: [Text]) -> Text {
-  write_file("decisions.csv", decisions_file(rows))
-  "--decisions decisions.csv"
-}
-
-// Runs November with these rows, which are for November too.
-fn deciding(rows: [Str], options: Str = "", read_at: Moment = day(7)) -> CommandResult {
-  november("{decisions_option(rows.map(row => "2026-11,{row}"))} {options}", read_at)
-}
-
-fn verdicts_of(run: CommandResult) -> List<Text> { section_of(run, "DECISIONS") }
-fn questions_of(run: CommandResult) -> List<Text> { section_of(run, "FOR A PERSON TO SETTLE") }
-
-fn bridge(shop: Str, lines: List<Text>, processor: Str) -> List<Text> {
-  ["Shop's sales less refunds {shop}"]
-    + lines
-    + ["Processor's charges less refunds and fees {processor}"]
-}
-
 fn add_tie(refunds: [(Moment, Int)] = []) {
   Peers.add(order("A", on("11-10 12:00"), 1000, refunds))
   Peers.add(order("B", on("11-10 12:05"), 1000))
@@ -810,12 +707,6 @@ test "a match holds in the next month's run too" {
     }
   })
 }
-
-const unpaid_and_stray: List<Text> = [
-  "Mismatches",
-  "Unpaid orders (1) -10.00",
-  "Charges with no sale in the month or its margins (1) 10.00",
-]
 
 test "a match outranks a reference, even if its order isn't listed" {
   with_services(() => {
@@ -998,14 +889,6 @@ test "a spreadsheet's file is read, and its note is shown as it was typed" {
   })
 }
 
-// ## November, with longer references
-
-fn add_sale_of_ten(id: Str = "1002", at: Str = "11-10 12:00") { Peers.add(order(id, on(at), 1000)) }
-
-fn add_charge_of_ten(id: Str, at: Str, reference: Str) {
-  Peers.add_payment(charge(id, on(at), 1000, reference))
-}
-
 test "a word of a reference names an order, and the row shows the whole reference" {
   with_services(() => {
     reference =
@@ -1170,14 +1053,6 @@ test "a charge that names orders in two currencies is left for a person" {
   })
 }
 
-// ## November and December together
-
-// Runs both months with these rows, each of which begins with its month.
-fn both_months(rows: [Text] = [], options: Str = "") -> (CommandResult, CommandResult) {
-  flags = "{decisions_option(rows)} {options}"
-  (november(flags), run_command("2026-12 {flags}"))
-}
-
 fn exit_codes(rows: [Text] = []) -> List<Int> {
   (first, next) = both_months(rows)
   [first.exit_code, next.exit_code]
@@ -1300,8 +1175,6 @@ test "a charge that names two orders, of which each month lists one, is left for
   })
 }
 
-// ## November, with a refund for an order from just before the time that's read
-
 fn add_old_refund(sold: Str, charged: Str) {
   Peers.add(order("A", on(sold), 1000, [(on("11-10 12:00"), 1000)]))
   Peers.add_payment(charge("a", on(charged), 1000))
@@ -1335,8 +1208,6 @@ test "a refund isn't called unsent because its charge fits a later order too" {
       .has("Refunds that the processor didn't send (1) 10.00")
   })
 }
-
-// ## November, in currencies with other decimals
 
 fn add_sale_in(code: Str) {
   Peers.add(Order { ..order("1002", on("11-10 12:00"), 5000), currency: code })
@@ -1404,8 +1275,6 @@ test "a month with no records has the decimals of --currency" {
   })
 }
 
-// ## Any month, with payments in another currency added
-
 fn is_owed_on(row: Str, payment: Payment) -> Bool {
   label = match payment.kind {
     :charge => "shop sale "
@@ -1463,8 +1332,6 @@ test "another currency only moves what its payments name from a mismatch to a qu
   })
 }
 
-// ## Any month, in any currency
-
 const no_decimals = "BIF CLP DJF GNF ISK JPY KMF KRW PYG RWF UGX VND VUV XAF XOF XPF"
 const three_decimals = "BHD IQD JOD KWD LYD OMR TND"
 
@@ -1485,12 +1352,6 @@ fn converted(row: Str, code: Str) -> List<Text> {
     count = figure.replace(".", "").to_int() else return "{word}"
     if decimals.size == 2 { word.replace(figure, written_in(code, count)) } else { "{word}" }
   })
-}
-
-fn Fakes.load(edit self, month: Input, code: Str, left_out_code: Str) {
-  @orders = month.orders.map(sale => Order { ..sale, currency: code })
-  @payments = month.payments.map(payment => in_currency(code, payment))
-    + month.left_out.payments.map(payment => in_currency(left_out_code, payment))
 }
 
 fn run_in(month: Input, code: Str, left_out_code: Str) -> CommandResult {
@@ -1523,18 +1384,6 @@ test "a month's currency changes nothing but the decimals of every figure, each 
 
     expect run.stdout.lines().map(row => row.words().list().join(" ")) == expected
   })
-}
-
-// ## What tidying has to keep
-
-fn page_with(record: Str, has_more: Bool = false) -> FakeResponse {
-  page = json.object().raw_list("items", [record]).put("has_more", has_more).put("next_cursor", "1")
-  FakeResponse { body: page.finish() }
-}
-
-fn fail_after(peer: Str, record: Str) {
-  Peers.reply_first(peer, page_with(record, has_more: true))
-  Peers.break_from(peer, 1)
 }
 
 fn early_charge() -> Payment { charge("a", on("11-15 12:00"), 1000, "1002") }
