@@ -2,12 +2,10 @@
 // begins on 2027-03-01. The tests in command/ use them, and have a file for each subject.
 import json
 import random
-import server/scenarios {
-  CommandResult, FakeResponse, Peers, move_clock, peer_address, run_command, set_peer, write_file,
-}
+import server/scenarios { CommandResult, Peers, move_clock, peer_address, run_command, write_file }
 import ./command/fakes {
   Fakes, add_charge_of_ten, add_order_refunded_in_euros, add_paid_january, add_paid_order,
-  add_sale_of_ten, fail_after, page_with, paid_bridge,
+  add_sale_of_ten, fail_after, paid_bridge,
 }
 import ./command/printed {
   bridge, bridge_of, questions_of, run_again, section_of, unpaid_and_stray, verdicts_of,
@@ -54,225 +52,6 @@ pub fn both_months(rows: [Text] = [], options: Str = "") -> (CommandResult, Comm
   (november(flags), run_command("2026-12 {flags}"))
 }
 
-test "fees and lag explain a month" {
-  with_services(() => {
-    add_paid_january()
-    run = run_command("2027-01")
-    expect run.exit_code == 0 and run.stderr == "" and bridge_of(run) == paid_bridge
-    expect run.stdout.starts_with("""
-      Orders against payments for 2027-01 (UTC), in USD
-      Read with a margin of 7 days, allowing a lag of 3 days.
-
-      MATCHED
-      """)
-  })
-}
-
-test "the time zone decides which month a record is in" {
-  with_services(() => {
-    add_paid_january()
-    run = run_command("2027-01 --zone America/New_York")
-    expect bridge_of(run).last() == "Processor's charges less refunds and fees 64.70"
-    expect run.stdout.contains("2027-01-31 20:00           40.00  c, for C by reference")
-  })
-}
-
-test "a wider margin explains a charge for an older order" {
-  with_services(() => {
-    add_paid_january()
-    Peers.add(order("D", day(-10), 900))
-    Peers.add_payment(charge("d", day(2), 900, "D"))
-    expect run_command("2027-01 --margin 10").exit_code == 1
-    expect run_command("2027-01 --margin 11").exit_code == 0
-  })
-}
-
-test "last month's order, paid in parts and then charged again, is a mismatch" {
-  with_services(() => {
-    add_paid_january()
-    Peers.add(order("D", day(-2), 900))
-    Peers.add_payment(charge("d1", day(-2), 400, "D"))
-    Peers.add_payment(charge("d2", day(-2), 500, "D"))
-    Peers.add_payment(charge("again", day(each(1, 20)), 900, "D"))
-    run = run_command("2027-01")
-    expect run.exit_code == 1 and bridge_of(run).has("Charged more than the order (1) 9.00")
-  })
-}
-
-// The default margin begins on day -6.
-test "an order that was paid just before the margin, and then charged again, is a mismatch" {
-  with_services(() => {
-    add_paid_january()
-    Peers.add(order("D", day(-6), 900))
-    Peers.add_payment(charge("d", day(-7), 900, "D"))
-    Peers.add_payment(charge("again", day(5), 900, "D"))
-    run = run_command("2027-01")
-    expect run.exit_code == 1 and bridge_of(run).has("Charged more than the order (1) 9.00")
-  })
-}
-
-test "a refund that never went out isn't covered by one that was issued before the margin" {
-  with_services(() => {
-    add_paid_january()
-    Peers.add(order("D", day(-20), 900, [(day(-7), 300), (day(20), 300)]))
-    Peers.add_payment(refund("d", day(-6), 300, "D"))
-    run = run_command("2027-01")
-    expect run.exit_code == 1
-      and bridge_of(run).has("Refunds that the processor didn't send (1) 3.00")
-  })
-}
-
-test "an unpaid order needs a person" {
-  with_services(() => {
-    add_paid_january()
-    Peers.add(order("D", day(20), 900))
-    run = run_command("2027-01")
-    expect run.exit_code == 1 and bridge_of(run).has("Unpaid orders (1) -9.00")
-  })
-}
-
-test "a tie needs a person, even if it's the only trouble and its lines cancel out" {
-  with_services(() => {
-    add_paid_january()
-    for id in ["D", "E"] {
-      Peers.add(order(id, day(20), 900))
-      Peers.add_payment(charge("for {id}", day(20), 900))
-    }
-
-    run = run_command("2027-01")
-    expect run.exit_code == 1 and not run.stdout.contains("Mismatches")
-    expect bridge_of(run).has("Payments with an undecided match (2) 18.00")
-  })
-}
-
-// Either d1 and d2 paid D, or d2 and e paid E. Each step is just the lag.
-test "a tie between parts is seen, however far into the margin it reaches" {
-  with_services(() => {
-    add_paid_january()
-    (first, step) = each((day(1), -72h), (day(31), 72h))
-    Peers.add_payment(charge("d1", first, 610))
-    Peers.add(order("D", first + step, 910))
-    Peers.add_payment(charge("d2", first + step * 2, 300))
-    Peers.add(order("E", first + step * 3, 750))
-    Peers.add_payment(charge("e", first + step * 4, 450))
-    run = run_command("2027-01")
-    expect run.exit_code == 1 and bridge_of(run).has("Payments with an undecided match (1) 6.10")
-  })
-}
-
-test "with no lag, only a payment at the very time of an order is matched by amount" {
-  with_services(() => {
-    add_paid_january()
-    delay = each(0ms, 1ms, 10m, 1h, 24h)
-    Peers.add(order("D", day(20), 900))
-    Peers.add_payment(charge("d", day(20) + delay, 900))
-    run = run_command("2027-01 --lag 0")
-    expect run.stdout.contains("d, for D by amount and time") == (delay == 0ms)
-    expect bridge_of(run).has("Unpaid orders (1) -9.00") == (delay != 0ms)
-  })
-}
-
-test "an order from yesterday is only lag, and the report says it's early" {
-  with_services(() => {
-    add_paid_january()
-    Peers.add(order("D", day(59), 900))
-    run = run_command("2027-02")
-    expect run.exit_code == 5 and run.stdout.contains("more records may come")
-    expect bridge_of(run).has("Too recent to be at the processor yet (1) -9.00")
-  })
-}
-
-test "an order isn't called unpaid because its lag ran out during the reading" {
-  with_services(() => {
-    add_paid_january()
-    Peers.add(order("D", Clock.now() - 72h + 10s, 900))
-    Peers.reply_first("processor", FakeResponse {
-      body: `{"items": [], "has_more": false}`,
-      delay_ms: 20_000,
-    })
-
-    expect bridge_of(run_command("2027-02")).has("Too recent to be at the processor yet (1) -9.00")
-  })
-}
-
-test "a page is given up on after five failures, and no sooner" {
-  with_services(() => {
-    add_paid_january()
-    status = each(429, 500, 502, 503, 504)
-    (failures, exit_code) = each((4, 0), (5, 4))
-    for _ in 0..failures { Peers.reply_first("processor", FakeResponse { status }) }
-    expect run_command("2027-01").exit_code == exit_code
-  })
-}
-
-test "a redirect doesn't take a token to anyone else" {
-  with_services(() => {
-    add_paid_january()
-    elsewhere = "{peer_address(each("stranger", "shop"))}/payments"
-    Peers.reply_first("processor", FakeResponse {
-      status: each(302, 307),
-      headers: [("location", elsewhere)],
-    })
-
-    expect run_command("2027-01").exit_code == 4
-  })
-}
-
-test "when either listing is cut short, the report says so and has no mismatch" {
-  with_services(() => {
-    add_paid_january()
-    (peer, noun) = each(("processor", "payment"), ("shop", "order"))
-    Peers.break_from(peer, 2)
-    run = run_command("2027-01 --zone America/New_York")
-    expect run.exit_code == 3 and run.stderr.contains("the {noun} listing was cut short: page 2")
-    expect run.stdout.contains("WARNING: the {noun} listing was cut short")
-    expect run.stdout.contains("Unconfirmed") and not run.stdout.contains("Mismatches")
-  })
-}
-
-test "a command that works on whole listings says that one was cut short, wherever that happens" {
-  with_services(() => {
-    add_paid_january()
-    Peers.add(Order { ..order("D", day(20), 900), currency: each("USD", "EUR") })
-    Peers.add_payment(Payment { ..charge("d", day(20), 900), currency: each("USD", "GBP") })
-    command = "2027-01 {each("", "--currency usd", "--currency EUR", "--currency GBP")}"
-    if run_command(command).exit_code == 2 { return }
-
-    (peer, position) =
-      each(("shop", 0), ("shop", 2), ("processor", 0), ("processor", 2), ("processor", 4))
-    Peers.break_from(peer, position)
-    run = run_command(command)
-    expect run.exit_code == (if position == 0 { 4 } else { 3 }) and run.stderr.contains("cut short")
-  })
-}
-
-test "there's no report if a service gives nothing" {
-  with_services(() => {
-    add_paid_january()
-    set_peer(each("shop", "processor"), each(:status(401), :down, :stall))
-    run = run_command("2027-01")
-    expect run.exit_code == 4
-      and run.stdout == ""
-      and run.stderr.contains("page 1 couldn't be read")
-    expect not run.stderr.contains("-token")
-  })
-}
-
-test "whatever fails, the report is either right or says that it's partial" {
-  with_services(() => {
-    add_paid_january()
-    set_peer("processor", :flaky(each(0, 60)))
-    run = simulate(() => run_command("2027-01"))
-    expect not run.stdout.contains("Unpaid") and not run.stdout.contains("Mismatches")
-    match run.exit_code {
-      0 => expect bridge_of(run) == paid_bridge
-      3 => expect run.stdout.contains("WARNING")
-      4 => expect run.stdout == ""
-      else => expect run.exit_code is 137 | 143  // The simulation killed it, or sent SIGTERM.
-    }
-  })
-}
-
 test "two currencies are never added up" {
   with_services(() => {
     add_paid_january()
@@ -316,16 +95,6 @@ test "a currency in small letters is the same currency" {
   })
 }
 
-test "a service's text can't add a line to the heading" {
-  with_services(() => {
-    Peers.add(Order { ..order("D", day(-100), 900), currency: "USD\nWARNING\u{1b}[2J" })
-    run = run_command("2026-09")
-    expect run.exit_code == 1
-      and not run.stdout.contains("\nWARNING")
-      and not run.stdout.contains("\u{1b}")
-  })
-}
-
 test "a month with no records is explained" {
   with_services(() => {
     run = run_command(each("2020-06", "2020-06 --currency EUR"))
@@ -348,132 +117,6 @@ test "a wrong argument or setting is refused" {
       )
     )
     expect run.exit_code == 2 and run.stdout == "" and run.stderr != ""
-  })
-}
-
-fn add_split_order() {
-  Peers.add(order("C", on("11-10 12:30"), 3000))
-  Peers.add_payment(charge("p", on("11-10 12:30"), 1000))
-  Peers.add_payment(charge("q", on("11-10 12:31"), 2000))
-}
-
-test "an order doesn't take two other orders' charges as its parts" {
-  with_services(() => {
-    add_split_order()
-    Peers.add(order("A", on("11-10 12:00"), 1000))
-    Peers.add(order("B", on("11-10 12:01"), 2000))
-    Peers.add_payment(charge("r", on("11-10 13:00"), 3000))
-    run = november()
-    expect run.exit_code == 1 and section_of(run, "MATCHED") == ["none"]
-    expect section_of(run, "FOR A PERSON TO SETTLE") == [
-      "Which of these belong together, if any?",
-      "shop sale 2026-11-10 12:00 10.00 order A",
-      "shop sale 2026-11-10 12:01 20.00 order B",
-      "shop sale 2026-11-10 12:30 30.00 order C",
-      "charge 2026-11-10 12:30 10.00 p",
-      "charge 2026-11-10 12:31 20.00 q",
-      "charge 2026-11-10 13:00 30.00 r",
-    ]
-    expect bridge_of(run) == [
-      "Shop's sales less refunds 60.00",
-      "For a person to settle",
-      "Sales and refunds with an undecided match (3) -60.00",
-      "Payments with an undecided match (3) 60.00",
-      "Processor's charges less refunds and fees 60.00",
-    ]
-  })
-}
-
-const split_rows: List<Text> = [
-  "shop sale 2026-11-10 12:30 30.00 order C",
-  "charge 2026-11-10 12:30 10.00 p, for C by amount and time",
-  "charge 2026-11-10 12:31 20.00 q, for C by amount and time",
-]
-
-test "a split stands if the sale that wants a part of it gets a better match" {
-  with_services(() => {
-    add_split_order()
-    Peers.add(order("A", on("11-08 12:00"), 1000))
-    Peers.add_payment(charge("a", on("11-08 12:30"), 1000))
-    run = november()
-    matched = section_of(run, "MATCHED")
-    expect run.exit_code == 0 and matched[2..] == split_rows
-    expect matched[1] == "charge 2026-11-08 12:30 10.00 a, for A by amount and time"
-  })
-}
-
-test "a split is a question if a sale with no other match wants a part of it" {
-  with_services(() => {
-    add_split_order()
-    Peers.add(order("A", on("11-08 12:00"), 1000))
-    run = november()
-    expect run.exit_code == 1
-      and section_of(run, "FOR A PERSON TO SETTLE") == [
-        "Which of these belong together, if any?",
-        "shop sale 2026-11-08 12:00 10.00 order A",
-        "shop sale 2026-11-10 12:30 30.00 order C",
-        "charge 2026-11-10 12:30 10.00 p",
-        "charge 2026-11-10 12:31 20.00 q",
-      ]
-  })
-}
-
-test "a split stands if the sale that has a part's amount is beyond the lag" {
-  with_services(() => {
-    add_split_order()
-    Peers.add(order("A", on("11-06 12:00"), 1000))
-    run = november()
-    expect run.exit_code == 1 and section_of(run, "MATCHED") == split_rows
-    expect bridge_of(run).has("Unpaid orders (1) -10.00")
-  })
-}
-
-test "a month isn't final while an order from its last days is too recent to judge" {
-  with_services(() => {
-    Peers.add(order("A", on("11-30 12:00"), 1000))
-    early = november(read_at: on("12-01 09:00"))
-    expect bridge_of(early).has("Too recent to be at the processor yet (1) -10.00")
-    expect early.exit_code == 5 and early.stdout.contains(run_again) and early.stderr == ""
-
-    again = november(read_at: on("12-04 00:01"))
-    expect bridge_of(again).has("Unpaid orders (1) -10.00")
-    expect again.exit_code == 1 and not again.stdout.contains("NOT FINAL")
-  })
-}
-
-test "a month is final as soon as it's over, if nothing in it is waiting" {
-  with_services(() => {
-    Peers.add(order("A", on("11-30 12:00"), 1000))
-    Peers.add_payment(charge("a", on("11-30 12:00"), 1000))
-    run = november(read_at: on(each("12-01 00:00", "12-01 09:00")))
-    expect run.exit_code == 0 and not run.stdout.contains("NOT FINAL")
-  })
-}
-
-test "a month that isn't over isn't final, and only an exit code of 0 changes for that" {
-  with_services(() => {
-    read_at = on(each("11-20 12:00", "12-01 04:59"))
-    add_paid_order()
-    paid = november("--zone America/New_York", read_at)
-    expect paid.exit_code == 5 and paid.stdout.contains(run_again)
-
-    Peers.add(order("B", on("11-02 12:00"), 2000))
-    unpaid = november("--zone America/New_York", read_at)
-    expect unpaid.exit_code == 1 and unpaid.stdout.contains(run_again)
-
-    Peers.add(order("C", on("11-03 12:00"), 3000))
-    Peers.break_from("shop", 2)
-    partial = november("--zone America/New_York", read_at)
-    expect partial.exit_code == 3 and partial.stdout.contains(run_again)
-  })
-}
-
-// New York's clocks go back on 1 November.
-test "the time to run a month again is its end plus the lag, whose days are 24 hours" {
-  with_services(() => {
-    set_clock(on("10-20 12:00"))
-    run = run_command("2026-10 --zone America/New_York --lag 2")
-    expect run.stdout.contains("\nNOT FINAL: run this month again after 2026-11-02 23:00.\n")
   })
 }
 
@@ -561,85 +204,6 @@ test "the heading counts what each other currency has in the month, in alphabeti
     expect counted[0].starts_with("Left out: 0 orders and 1 payment in CHF")
     expect counted[1] == "Left out: 2 orders and 2 payments in EUR."
     expect counted[2] == "Left out: 1 order and 0 payments in GBP."
-  })
-}
-
-fn add_late_charges(extra_delay: Duration) {
-  Peers.add(order("A", on("11-01 12:00"), 1000))
-  Peers.add_payment(charge("a", on("12-04 12:00"), 1000, "A"))
-  Peers.add(order("B", on("11-30 12:00"), 8000))
-  Peers.add_payment(charge("b", on("12-03 12:00") + extra_delay, 8000, "B"))
-}
-
-test "a match that's beyond the lag has its own heading, and needs no person" {
-  with_services(() => {
-    add_late_charges(0s)
-    run = november()
-    expect run.exit_code == 0
-      and bridge_of(run) == [
-        "Shop's sales less refunds 90.00",
-        "Ordinary lag",
-        "Sold this month, paid after it (1) -80.00",
-        "Matched, but beyond the lag",
-        "Sold this month, paid after it (1) -10.00",
-        "Processor's charges less refunds and fees 0.00",
-      ]
-    expect section_of(run, "ACROSS THE MONTH'S EDGES") == [
-      "Ordinary lag: Sold this month, paid after it",
-      "shop sale 2026-11-30 12:00 80.00 order B",
-      "charge 2026-12-03 12:00 80.00 b, for B by reference",
-      "Matched, but beyond the lag: Sold this month, paid after it",
-      "shop sale 2026-11-01 12:00 10.00 order A",
-      "charge 2026-12-04 12:00 10.00 a, for A by reference",
-    ]
-  })
-}
-
-test "one second more than the lag is beyond it" {
-  with_services(() => {
-    add_late_charges(1s)
-    run = november()
-    expect run.exit_code == 0
-      and bridge_of(run) == [
-        "Shop's sales less refunds 90.00",
-        "Matched, but beyond the lag",
-        "Sold this month, paid after it (2) -90.00",
-        "Processor's charges less refunds and fees 0.00",
-      ]
-  })
-}
-
-test "a refund that's sent early is set against its order's only refund" {
-  with_services(() => {
-    Peers.add(order("A", on("11-01 12:00"), 1000, [(on("11-20 12:00"), 1000)]))
-    Peers.add_payment(charge("a", on("11-01 12:00"), 1000, "A"))
-    Peers.add_payment(refund("r", on("11-05 12:00"), 1000, "A"))
-    run = november()
-    expect section_of(run, "MATCHED") == [
-      "shop sale 2026-11-01 12:00 10.00 order A",
-      "shop refund 2026-11-20 12:00 10.00 order A",
-      "charge 2026-11-01 12:00 10.00 a, for A by reference",
-      "refund 2026-11-05 12:00 10.00 r, for A by reference",
-    ]
-    expect run.exit_code == 0
-      and bridge_of(run)
-        == ["Shop's sales less refunds 0.00", "Processor's charges less refunds and fees 0.00"]
-  })
-}
-
-// The margin ends on 8 December, and the time that's read on 14 December.
-test "more records may come until all the time that's read is over" {
-  with_services(() => {
-    (when, may_come) = each(
-      ("12-10 12:00", true),
-      ("12-13 23:59", true),
-      ("12-14 00:00", false),
-      ("12-15 12:00", false),
-    )
-    add_paid_order()
-    run = november(read_at: on(when))
-    expect run.stdout.contains("more records may come") == may_come
-    expect run.exit_code == 0 and not run.stdout.contains("NOT FINAL")
   })
 }
 
@@ -1486,22 +1050,5 @@ test "a partial report is in the chosen currency, though nothing that was read i
     expect run.stdout.starts_with("Orders against payments for 2026-11 (UTC), in KWD\n")
     expect run.stdout.contains("\nLeft out: 1 order and 0 payments in USD.\n")
     expect run.exit_code == 3 and bridge_of(run) == bridge("0.000", [], "0.000")
-  })
-}
-
-test "null refunds are read as none, but a null fee spoils its page" {
-  with_services(() => {
-    sale = order("1002", on("11-10 12:00"), 1000)
-    paid = charge("a", sale.placed_at, 1000, "1002")
-    Peers.add(sale)
-    Peers.add_payment(paid)
-    (peer, record, exit_code) = each(
-      ("shop", json.encode(sale).replace(`"refunds":[]`, `"refunds":null`), 0),
-      ("processor", json.encode(paid).replace(`"fee_cents":0`, `"fee_cents":null`), 4),
-    )
-    expect record.contains(`"refunds":null`) or record.contains(`"fee_cents":null`)
-    Peers.reply_first(peer, page_with(record))
-    run = november()
-    expect run.exit_code == exit_code and (run.stdout == "") == (exit_code == 4)
   })
 }
