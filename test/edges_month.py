@@ -2,15 +2,10 @@
 # Runs the built program on a large month in which many records reach into the months beside it, and
 # checks that just the faults and doubts that were planted are reported. The argument is the number
 # of orders.
-import os
-import re
-import subprocess
 import sys
-import time
 
 sys.dont_write_bytecode = True
-sys.path.insert(0, os.path.join(os.path.dirname(os.path.abspath(__file__)), "..", "demo"))
-from services import order, payment, serve
+from harness import order, payment, serving
 
 count = int(sys.argv[1]) if len(sys.argv) > 1 else 100_000
 planted = count // 100
@@ -38,19 +33,12 @@ for n in range(planted):
     payments.append(payment(f"edge{n}", "charge", -12 + shift, cents + 3))
     payments.append(payment(f"back{n}", "refund", 10 + shift, cents + 3, charge=f"edge{n}"))
 
-server = serve(int(os.environ["PORT"]), orders, payments, page_size=500)
-url = f"http://127.0.0.1:{server.server_port}"
-settings = {"SHOP_URL": url, "SHOP_TOKEN": "shop", "PROCESSOR_URL": url, "PROCESSOR_TOKEN": "processor"}
-began = time.time()
-run = subprocess.run([os.environ["PROGRAM"], "2026-12"], env={**os.environ, **settings}, capture_output=True, text=True)
-print(f"{count} orders took {time.time() - began:.1f} s")
-assert run.returncode == 1 and run.stderr == "", (run.returncode, run.stderr)
+with serving(orders, payments) as reconcile:
+    report = reconcile()
 
-bridge = run.stdout.split("\nBRIDGE\n")[1]
-print(bridge)
-lines = {title: int(size) for title, size in re.findall(r"^    (.*) \((\d+)\) ", bridge, re.M)}
-assert lines == {
+assert report.exit_code == 1, report.exit_code
+assert report.counts == {
     "Charged more than the order": planted,
     "Sales and refunds with an undecided match": 3 * planted,
     "Payments with an undecided match": 2 * planted,
-}, lines
+}, report.counts

@@ -2,16 +2,12 @@
 # Runs the built program over a real socket on a large month whose true matches are known.
 # The arguments are the number of orders, the share of charges that have a reference, and the share
 # of orders whose references have words around the id.
-import os
 import random
 import re
-import subprocess
 import sys
-import time
 
 sys.dont_write_bytecode = True
-sys.path.insert(0, os.path.join(os.path.dirname(os.path.abspath(__file__)), "..", "demo"))
-from services import order, payment, serve
+from harness import order, payment, serving
 
 count = int(sys.argv[1]) if len(sys.argv) > 1 else 100_000
 named_share = float(sys.argv[2]) if len(sys.argv) > 2 else 0.95
@@ -31,17 +27,11 @@ for n in range(count):
     for at, amount in refunds:
         payments.append(payment(f"o{n}.r", "refund", at + 0.01, amount, charge=f"o{n}.0"))
 
-server = serve(int(os.environ["PORT"]), orders, payments, page_size=500)
-url = f"http://127.0.0.1:{server.server_port}"
-settings = {"SHOP_URL": url, "SHOP_TOKEN": "shop", "PROCESSOR_URL": url, "PROCESSOR_TOKEN": "processor"}
-began = time.time()
-run = subprocess.run([os.environ["PROGRAM"], "2026-12"], env={**os.environ, **settings}, capture_output=True, text=True)
-print(f"{count} orders took {time.time() - began:.1f} s")
-assert run.stderr == "", run.stderr
+with serving(orders, payments) as reconcile:
+    report = reconcile()
 
-bridge = run.stdout.split("\nBRIDGE\n")[1]
-print(bridge)
-assert run.returncode == (1 if "to settle" in bridge or "Mismatches" in bridge else 0), run.returncode
+bridge, figures = report.bridge, report.figures
+assert report.exit_code == (1 if "to settle" in bridge or "Mismatches" in bridge else 0), report.exit_code
 
 
 def in_month(moment):
@@ -56,11 +46,10 @@ received = sum(
     for p in payments
     if in_month(p["created_at"])
 )
-figures = [int(re.sub("[,.]", "", figure)) for figure in re.findall(r" (-?[\d,]+\.\d\d)$", bridge, re.M)]
 assert figures[0] == sold - refunded and figures[-1] == received == sum(figures[:-1]), figures
 
 # No payment is in two groups, and each is with the order that it was made for.
-groups = run.stdout.split("\nACROSS THE MONTH'S EDGES\n")[0]
+groups = report.text.split("\nACROSS THE MONTH'S EDGES\n")[0]
 matches = re.findall(r"  ((o\d+)\.\w), .*for (o\d+) by", groups)
 wrong = [id for id, made_for, matched_to in matches if made_for != matched_to]
 print(f"{len(matches)} payments are matched, {len(wrong)} of them wrongly")
