@@ -69,7 +69,7 @@ fn main() -> u8 {
 
 fn run(options: Options) -> Exit {
   // The report on a listing that was cut short calls nothing unpaid.
-  claim before report.whole(shown, _, _, _) {
+  claim before report.sections(shown, _, _) {
     last Services.read returned listed
       and (listed.is_whole() or every line in shown.lines {
         line.reason is not :unpaid and line.reason.category is not :mismatch
@@ -96,7 +96,8 @@ fn run(options: Options) -> Exit {
   currency = choose_currency(listings, options.currency)
   input = input_of(listings, currency, setup.period, take setup.decided)
   outcome = reconcile.run(input)
-  print(report.whole(outcome, input, warnings, setup.settings))
+  heading = report.heading(outcome, input, warnings, setup.settings)
+  print(heading + report.sections(outcome, setup.settings.local, setup.settings.has_decisions))
   exit_for(outcome, warnings)
 }
 

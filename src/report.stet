@@ -24,10 +24,14 @@ pub data Settings {
 }
 
 // `warnings` has a sentence for each listing that was cut short.
-pub fn whole(outcome: Reconciliation, input: Input, warnings: [Text], settings: Settings) -> Text {
+pub fn heading(
+  outcome: Reconciliation,
+  input: Input,
+  warnings: [Text],
+  settings: Settings,
+) -> Text {
   lines = scope_lines(input, settings) + caution_lines(outcome, input, warnings, settings.local)
-  heading = lines.map(line => "{printf.replace_control_chars(line)}\n").join("")
-  heading + "\n" + sections(outcome, settings.local, settings.has_decisions)
+  lines.map(line => "{printf.replace_control_chars(line)}\n").join("") + "\n"
 }
 
 // The heading begins with what the report covers.
@@ -72,7 +76,7 @@ fn caution_lines(
 }
 
 // Returns every section of the report, with times as they were in `local`.
-fn sections(outcome: Reconciliation, local: Zone, has_decisions: Bool) -> Text {
+pub fn sections(outcome: Reconciliation, local: Zone, has_decisions: Bool) -> Text {
   page = Page { books: outcome.books, local, unit: outcome.unit }
   var texts: List<Text> = [
     section("MATCHED", page.groups()),
