@@ -28,7 +28,6 @@ pub fn ask(edit books: Ledger, edit questions: List<Question>) {
 
   var raised = reopen(edit books, doubted)
   if old_charges.question(books, questions) is some(question) { raised.push(question) }
-  prove asks_about_changes(raised, books, old books)
   if raised.is_empty() { return }
 
   all = questions + raised

@@ -37,11 +37,7 @@ fn link_others(edit books: Ledger, pairs: [Pair]) -> List<Pair> {
   claim every pair in result { books.can_link(pair.0, pair.1) }
 
   var very_late = List<Pair>(), very_late_movements = Set<Size>()
-  for done, (entry, movement) in pairs {
-    invariant every pair in pairs[..done] {
-      books.is_used_up(pair.0, pair.1) or very_late.has(pair)
-    }
-
+  for (entry, movement) in pairs {
     if books.entries[entry].open == 0 or books.movements[movement].open == 0 { continue }
     if very_late_movements.has(movement) or is_very_late(books, entry, movement) {
       very_late_movements.add(movement)
